@@ -1,0 +1,116 @@
+// Follows the count through a whole pattern, in one size.
+import ./rows { Count }
+import ./work { Mismatch, Outcome, Work }
+
+// What a line tells the knitter to do.
+pub type Instruction = note | cast_on(figure: Size) | work(Work) | unread
+
+// An unchecked line names the line where the count was lost, which may be itself.
+pub type Check = skipped | cast_on(Int) | counted(Outcome) | unchecked(cause: Size)
+
+type Needle = empty | holding(Int) | lost(cause: Size)
+
+pub fn Check.mismatch(self) -> Mismatch? {
+  :counted(outcome) = self else return none
+  outcome.mismatch
+}
+
+// The stitches on the needle after the line, if it was counted.
+pub fn Check.after(self) -> Int? {
+  match self {
+    :cast_on(count) => count
+    :counted(outcome) => outcome.after
+    :skipped | :unchecked(_) => none
+  }
+}
+
+// Whether the line was counted and nothing is wrong with it.
+pub fn Check.is_sound(self) -> Bool { self is :counted(outcome) and outcome.mismatch is none }
+
+// Returns a check for each line. It's given the numbers of one size, so it can't mix in another's.
+pub fn check_lines(instructions: [Instruction], numbers: [Count]) -> List<Check> {
+  claim result.size == instructions.size
+  claim unread_lines_spread(instructions, result)
+  claim every line in 0..result.size { is_justified(instructions, numbers, result, line) }
+
+  var checks = List<Check>(), needle = Needle.empty
+  spec var last = -1
+  for line, instruction in instructions {
+    invariant checks.size == line and -1 <= last < line
+    invariant every k in last + 1..line { instructions[k] is :note }
+    invariant needle == if last < 0 { Needle.empty } else { needle_after(checks[last]) }
+    invariant last < 0 or checks[last] is not :skipped
+    invariant every i in 0..line {
+      if instructions[i] is :unread and has_no_cast_on(instructions, i, line) { needle is :lost(_) }
+    }
+
+    invariant unread_lines_spread(instructions, checks)
+    invariant every j in 0..line { is_justified(instructions, numbers, checks, j) }
+
+    check = check_line(instruction, line, numbers, needle)
+    if check is not :skipped {
+      needle = needle_after(check)
+      spec last = line
+    }
+
+    checks.push(check)
+  }
+
+  checks
+}
+
+fn check_line(instruction: Instruction, line: Size, numbers: [Count], needle: Needle) -> Check {
+  match (instruction, needle) {
+    (:note, _) => :skipped
+    (:cast_on(figure), _) => :cast_on(numbers[figure])
+    (:unread, _) | (:work(_), :empty) => :unchecked(line)
+    (:work(_), :lost(cause)) => :unchecked(cause)
+    (:work(work), :holding(count)) => {
+      :counted(work.outcome(numbers, count) else return :unchecked(line))
+    }
+  }
+}
+
+fn needle_after(check: Check) -> Needle {
+  match check {
+    :skipped => :empty
+    :cast_on(count) => :holding(count)
+    :counted(outcome) => :holding(outcome.after)
+    :unchecked(cause) => :lost(cause)
+  }
+}
+
+// A line that can't be read is unchecked, and so is every instruction from there to the next
+// cast-on.
+spec fn unread_lines_spread(instructions: [Instruction], checks: [Check]) -> Bool {
+  every j in 0..checks.size {
+    every i in 0..=j {
+      if instructions[i] is :unread and has_no_cast_on(instructions, i, j + 1) {
+        instructions[j] is :note or checks[j] is :unchecked(_)
+      }
+    }
+  }
+}
+
+spec fn has_no_cast_on(instructions: [Instruction], from: Int, to: Int) -> Bool {
+  every k in from..to { instructions[k] is not :cast_on(_) }
+}
+
+// Only notes are skipped, and a line is counted from what the instruction before it left.
+spec fn is_justified(
+  instructions: [Instruction],
+  numbers: [Count],
+  checks: [Check],
+  line: Int,
+) -> Bool {
+  match checks[line] {
+    :skipped => instructions[line] is :note
+    :cast_on(count) => instructions[line] is :cast_on(figure) and numbers[figure] == count
+    :counted(outcome) => instructions[line] is :work(work) and any before in 0..line {
+      checks[before].after() is some(count)
+        and work.outcome(numbers, count) == outcome
+        and every k in before + 1..line { instructions[k] is :note }
+    }
+    :unchecked(_) => instructions[line] is :unread | :work(_)
+  }
+}

@@ -1,0 +1,113 @@
+// What one line of a pattern does to the count, and whether its numbers agree with that.
+import ./rows { Amount, Count, Row, Worked }
+
+// A line that works more rows than this isn't counted.
+const most_passes = 1000
+
+// How often a line's rows are worked: "5 more times", "until it measures 10 cm" or "until 40 sts
+// remain".
+pub type Rounds = times(Amount) | to_length | to_total
+
+// A printed change such as "4 sts dec'd".
+pub data Change { figure: Size, is_decrease: Bool }
+
+// The rows that a line works. Most lines have one, "Rep Rows 1–4" has four, and "Work even" none.
+pub data Work {
+  rows: List<Row>,
+  rounds: Rounds = :times(rows.one),
+  total: Size? = none,
+  change: Change? = none,
+}
+
+pub type Mismatch =
+  | misfit(pass: Size)
+  | total(printed: Int, counted: Int)
+  | change(printed: Int, counted: Int)
+
+// `passes` has the rows in the order that they were worked. Once a round of them leaves the count
+// as it was, every later round would be the same, and those are left out.
+pub data Outcome { available: Int, after: Int, passes: List<Worked>, mismatch: Mismatch? }
+
+// Returns none if the line can't be counted.
+pub fn Work.outcome(self, numbers: [Count], available: Int) -> Outcome? {
+  claim if result is some(outcome) {
+    outcome.available == available and is_chain(outcome.passes, available, outcome.after)
+  }
+
+  // A line is passed just when each row uses exactly the stitches that it has, and what's printed
+  // agrees with what's made.
+  claim if result is some(outcome) {
+    (outcome.mismatch is none)
+      == ((every pass in outcome.passes { pass.is_exact() })
+        and (if @total is some(figure) { numbers[figure] == outcome.after })
+        and (if @change is some(change) { change.value(numbers) == outcome.after - available }))
+  }
+
+  (passes, after) = try @work_rounds(numbers, available)
+  mismatch = @compare(numbers, passes, available, after)
+  Outcome { available, after, passes, mismatch }
+}
+
+pub fn Change.value(self, numbers: [Count]) -> Int {
+  if @is_decrease { -numbers[@figure] } else { numbers[@figure] }
+}
+
+// The count that the line's own text says it ends with, if it says.
+pub fn Work.printed_after(self, numbers: [Count], available: Int) -> Int? {
+  if @total is some(figure) { return numbers[figure] }
+  available + (try @change).value(numbers)
+}
+
+// Each row starts with the stitches that the one before it left.
+spec fn is_chain(passes: [Worked], first: Int, last: Int) -> Bool {
+  if passes.is_empty() { return first == last }
+  passes[0].available == first
+    and passes[passes.size - 1].after() == last
+    and every i in 1..passes.size { passes[i].available == passes[i - 1].after() }
+}
+
+fn Work.work_rounds(self, numbers: [Count], available: Int) -> (List<Worked>, Int)? {
+  claim if result is some((passes, after)) { is_chain(passes, available, after) }
+
+  var passes = List<Worked>(), count = available
+  var rounds_left = if @rounds is :times(amount) { amount.value(numbers) } else { most_passes }
+  if rounds_left < 0 { return none }
+  while rounds_left > 0 {
+    invariant is_chain(passes, available, count)
+
+    before = count
+    for row in @rows {
+      invariant is_chain(passes, available, count)
+
+      worked = try row.work(numbers, count)
+      count = worked.after()
+      passes.push(worked)
+    }
+
+    rounds_left -= 1
+    if count == before or @has_reached_total(numbers, before, count) { break }
+
+    // Nothing says how many rounds make up a length, so the count that they end with is unknown.
+    if @rounds is :to_length or passes.size >= most_passes { return none }
+  }
+
+  (passes, count)
+}
+
+// Whether another round could only take the count further from the printed total.
+fn Work.has_reached_total(self, numbers: [Count], before: Int, count: Int) -> Bool {
+  if @rounds is not :to_total { return false }
+  figure = @total else return true
+  if count > before { count >= numbers[figure] } else { count <= numbers[figure] }
+}
+
+// A row that doesn't fit makes no meaningful total, so that's reported first.
+fn Work.compare(self, numbers: [Count], passes: [Worked], available: Int, after: Int) -> Mismatch? {
+  if passes.find_where(pass => not pass.is_exact()) is some(pass) { return :misfit(pass) }
+  if @total is some(figure) and numbers[figure] != after { return :total(numbers[figure], after) }
+  if @change is some(change) and change.value(numbers) != after - available {
+    return :change(change.value(numbers), after - available)
+  }
+
+  none
+}
