@@ -1,0 +1,159 @@
+// Splits a line into words, marks and figures.
+import unicode
+import ../rules/figures { Figure, Numeral }
+import ../rules/rows { Count, Span }
+
+// `text` is in lower case, and is "#" for a figure. `figure` is then its place among the pattern's.
+pub data Token { text: Text, start: Size, end: Size, figure: Size? = none }
+
+pub fn Token.is_word(self) -> Bool { @text.chars.any(is_word_char) }
+
+// A token before "82 (90, 98)" has been gathered into one.
+data Atom { text: Text, start: Size, end: Size, value: Count? = none, suffix: Text = "" }
+
+const digits = ascii_set("0123456789")
+
+// Words that may touch a number, as in "k2" or "p2tog". Any other, such as "m1l", stays whole.
+const prefixes: List<Text> = ["", "k", "p", "sl", "co", "bo", "x", "r", "row", "rnd", "inc", "dec"]
+const suffixes: List<Text> = ["", "tog", "togtbl", "tbl", "wyif", "wyib"]
+
+const number_words: List<Text> = [
+  "one", "two", "three", "four", "five", "six", "seven", "eight", "nine", "ten", "eleven", "twelve",
+]
+
+// Adds the line's figures to `figures`.
+pub fn tokenize(text: Str, line: Size, edit figures: List<Figure>) -> List<Token> {
+  atoms = split(text)
+  var tokens = List<Token>(), at = 0
+  while at < atoms.size {
+    first = atoms[at]
+    taken = atoms[at..at + figure_length(atoms[at..])]
+    if taken.is_empty() {
+      tokens.push(Token { text: first.text, start: first.start, end: first.end })
+      at += 1
+      continue
+    }
+
+    span = Span { line, start: first.start, end: taken[taken.size - 1].end }
+    numerals =
+      taken.filter_map(atom => Numeral { value: try atom.value, start: atom.start, end: atom.end })
+    tokens.push(Token { text: "#", start: span.start, end: span.end, figure: figures.size })
+    figures.push(Figure { span, numerals, suffix: first.suffix })
+    at += taken.size
+  }
+
+  tokens
+}
+
+// How many atoms make up the figure that these begin with, as in "4", "4 (5, 6) [7]" or "(4, 5)".
+fn figure_length(atoms: [Atom]) -> Size {
+  if atoms[0].value is none {
+    length = bracket_length(atoms)
+    return if length > 3 { length } else { 0 }
+  }
+
+  if not atoms[0].suffix.is_empty() { return 1 }
+  var length = 1
+  while bracket_length(atoms[length..]) > 0 { length += bracket_length(atoms[length..]) }
+  length
+}
+
+// How many atoms make up the bracket that these begin with, if it has nothing but numbers in it.
+fn bracket_length(atoms: [Atom]) -> Size {
+  open = atoms.first() else return 0
+  if open.text is not "(" | "[" | "\{" { return 0 }
+  for at in 1..atoms.size - 1 by 2 {
+    if atoms[at].value is none { return 0 }
+    match atoms[at + 1].text {
+      ")" | "]" | "}" => return at + 2
+      "," | ":" | ";" | "/" | "-" => {}
+      else => return 0
+    }
+  }
+
+  0
+}
+
+fn split(text: Str) -> List<Atom> {
+  chars = unicode.char_indices(text).list()
+  offset = chars.map(((at, _)) => at) + [text.size]
+  letters = chars.map(((_, c)) => c)
+  var atoms = List<Atom>(), at = 0
+  while at < letters.size {
+    var end = at + 1
+    if is_word_char(letters[at]) {
+      while end < letters.size and continues_word(letters, end) { end += 1 }
+      add_word(edit atoms, text[offset[at]..offset[end]], offset[at])
+    } else if not is_gap(letters, at) {
+      atoms.push(Atom { text: plain_mark(letters[at]), start: offset[at], end: offset[end] })
+    }
+
+    at = end
+  }
+
+  atoms
+}
+
+fn is_word_char(c: Char) -> Bool { unicode.is_letter(c) or c.is_digit() }
+
+// A word can hold a mark, as in "dec'd", "4.5" and "2/2".
+fn continues_word(letters: [Char], at: Size) -> Bool {
+  if is_word_char(letters[at]) { return true }
+  next = letters.get(at + 1) else return false
+  match letters[at] {
+    '\'' | '’' => unicode.is_letter(next)
+    '.' | '/' => letters[at - 1].is_digit() and next.is_digit()
+    else => false
+  }
+}
+
+// The hyphens in "set-up" and "sl1-k1-psso" count as spaces.
+fn is_gap(letters: [Char], at: Size) -> Bool {
+  if letters[at] == '-' and 0 < at < letters.size - 1 {
+    return is_word_char(letters[at - 1]) and unicode.is_letter(letters[at + 1])
+  }
+
+  unicode.trim("{letters[at]}").is_empty() or unicode.is_default_ignorable(letters[at])
+}
+
+fn plain_mark(mark: Char) -> Text {
+  match mark {
+    '–' | '—' | '−' | '‑' => "-"
+    '×' => "x"
+    // A token of "#" stands for a figure.
+    '#' => "№"
+    else => "{mark}"
+  }
+}
+
+fn add_word(edit atoms: List<Atom>, written: Str, start: Size) {
+  word = written.lower_ascii()
+  end = start + word.size
+  if word is "once" | "twice" {
+    value: Count = if word == "once" { 1 } else { 2 }
+    atoms.push(Atom { text: "#", start, end, value, suffix: " times" })
+    atoms.push(Atom { text: "times", start: end, end })
+  } else if number_words.find(word) is some(index) {
+    atoms.push(Atom { text: "#", start, end, value: Count.of(index + 1) })
+  } else if split_at_number(word, start) is some(pieces) {
+    atoms.extend(pieces)
+  } else {
+    atoms.push(Atom { text: word.replace("’", "'"), start, end })
+  }
+}
+
+// Splits "k2tog" into "k", 2 and "tog", and "6th" into 6 and "th".
+fn split_at_number(word: Str, start: Size) -> List<Atom>? {
+  from = try word.bytes.find_in(digits)
+  to = word.bytes.skip(from, digits)
+  (prefix, suffix) = (word[..from], word[to..])
+  is_unit = prefix.is_empty() and suffix.chars.all(unicode.is_letter)
+  if not (is_unit or (prefixes.has(prefix) and suffixes.has(suffix))) { return none }
+  value = try Count.of(try word[from..to].to_int())
+  pieces: List<Atom> = [
+    Atom { text: prefix, start, end: start + from },
+    Atom { text: "#", start: start + from, end: start + to, value },
+    Atom { text: suffix, start: start + to, end: start + word.size },
+  ]
+  pieces.filter(piece => not piece.text.is_empty())
+}

@@ -1,0 +1,16 @@
+// The numbers that are printed in a pattern, and the value that each has in each size.
+import ./rows { Count, Span }
+
+// One value of a figure, and the bytes of its line that it's written in.
+pub data Numeral { value: Count, start: Size, end: Size }
+
+// "82 (90, 98)" is one figure with three numerals. A figure with just one serves every size.
+// `suffix` has to follow it if it's rewritten in digits, as "twice" becomes "3 times".
+pub data Figure { span: Span, numerals: List<Numeral>, suffix: Text = "" }
+
+pub fn Figure.is_shared(self) -> Bool { @numerals.size == 1 }
+
+pub fn Figure.suits(self, size_count: Size) -> Bool { @is_shared() or @numerals.size == size_count }
+
+// A figure that doesn't suit the sizes makes its line unread, so its value there is never counted.
+pub fn Figure.printed(self, size: Size) -> Count { (@numerals.get(size) else @numerals[0]).value }
