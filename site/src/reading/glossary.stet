@@ -1,0 +1,33 @@
+// The stitches that the page knows by name.
+import json { Json }
+
+pub type Width = Int where 0 <= it <= 99, "must be from 0 to 99"
+
+// An abbreviation that the editor has taught the page, in lower case.
+pub data Definition { key name: Text, uses: Width, makes: Width }
+pub Definition is Json
+
+// `phrases` are as Cursor.eat takes them.
+pub data Stitch { phrases: List<Text>, uses: Int, makes: Int }
+
+pub const stitches: List<Stitch> = [
+  Stitch { phrases: ["pm|sm|slm|rm", "place|slip|sl|remove marker|m"], uses: 0, makes: 0 },
+  Stitch {
+    phrases: ["yo|yon|yfwd|yrn|yfrn|m1|m1l|m1r|m1p|m1lp|m1rp|m1pl|m1pr|lli|rli", "yarn over"],
+    uses: 0,
+    makes: 1,
+  },
+  Stitch { phrases: ["kfb|pfb|kf|pf & b", "kfb|pfb|k1fb|p1fb"], uses: 1, makes: 2 },
+  Stitch { phrases: ["kfbf|kyok"], uses: 1, makes: 3 },
+  Stitch { phrases: ["ssk|ssp|skp|skpo|spp"], uses: 2, makes: 1 },
+  Stitch { phrases: ["sssk|sssp|sk2p|sk2po|s2kp|s2kpo|s2kp2|cdd"], uses: 3, makes: 1 },
+  Stitch { phrases: ["psso"], uses: 0, makes: -1 },
+  Stitch { phrases: ["p2sso"], uses: 0, makes: -2 },
+]
+
+// These take a count, as in "k3".
+pub const counted_stitches: List<Stitch> = [
+  Stitch { phrases: ["k|knit|p|purl|sl|slip|work|rib|patt"], uses: 1, makes: 1 },
+  Stitch { phrases: ["bo", "bind|cast off"], uses: 1, makes: 0 },
+  Stitch { phrases: ["co", "cast on", "pick up and knit|k", "pick up"], uses: 0, makes: 1 },
+]

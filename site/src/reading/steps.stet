@@ -1,0 +1,268 @@
+// Reads the stitches of one row, such as "k2, *p2, k2; rep from * to end".
+import ../rules/rows { Amount, Extent, Part, Row, Term, one }
+import ./cursor { Cursor, Problem }
+import ./glossary { Definition }
+
+const deepest_bracket = 6
+
+pub const sts = "st|sts|stitch|stitches"
+
+pub const to_the_end = Extent.until(Amount {}, 0)
+
+// Words that say how a stitch is worked, and don't change what it uses or makes.
+const manners: List<Str> = [
+  "tbl|wyif|wyib|kwise|pwise|knitwise|purlwise|loosely|even",
+  "through the? back loop|loops",
+  "with yarn in|at front|back",
+  "in established? rib|ribbing|patt|pattern",
+  "as set|established",
+  "with|in|using mc|cc|a|b|c|cc1|cc2",
+]
+
+const ends: List<Str> = [
+  "to the? end of the? row|rnd|round",
+  "to the? end",
+  "across|around the? row|rnd|round?",
+]
+
+// A stitch or a group, before the words that say how often it's worked. A `bare` one, such as
+// "knit", needs those words, and a `counted` one, such as "k2", can't have them.
+type Form = bare | counted | whole | starred
+data Item { terms: List<Term>, form: Form }
+
+data Reader { cursor: Cursor, definitions: [Definition], goes_to_marker: Bool = false }
+
+// Reads all that's left of the cursor's tokens.
+pub fn read_row(cursor: Cursor, definitions: [Definition]) -> Row {
+  var reader = Reader { cursor, definitions }
+  parts = reader.parts()
+
+  // Markers aren't tracked, so the stitches up to one are left for a plain "k to end" to take.
+  fills = parts.filter(part => part.extent is :until(_, _))
+  if reader.goes_to_marker and (fills.is_empty() or not fills.all(part => is_plain(part.terms))) {
+    fail reader.cursor.unclear(
+      "It depends on where a marker is, and markers aren’t tracked.",
+      from: cursor.at,
+    )
+  }
+
+  Row { parts, goes_to_marker: reader.goes_to_marker }
+}
+
+// Whether the terms are just one knit, purl or the like, which fits any count.
+pub fn is_plain(terms: [Term]) -> Bool { terms == [Term { uses: 1, makes: 1 }] }
+
+fn Reader.parts(edit self) -> List<Part> {
+  var parts = List<Part>()
+  loop {
+    @cursor.skip_separators()
+    if @cursor.is_done() { return parts }
+    if @cursor.sees("turn|w") {
+      if not parts.any(part => part.extent is :until(leave, _) and leave == Amount {}) {
+        fail @cursor.unclear("It looks like a short row, and those aren’t counted.")
+      }
+
+      if @cursor.eat("turn work?") { continue }
+    }
+
+    start = @cursor.at
+    item = @item(0)
+    extent = @extent(item, start, is_first: parts.is_empty()) else continue
+    parts.push(Part { span: @cursor.span_from(start), terms: item.terms, extent })
+  }
+}
+
+// Returns none for plain stitches up to a marker.
+fn Reader.extent(edit self, item: Item, start: Size, is_first: Bool) -> Extent? fails Problem {
+  if item.form is :bare and is_plain(item.terms) and @eat_way_to_marker() { return none }
+  if item.form is :whole and @cursor.sees(",? rep|repeat to|across|around|#") {
+    @cursor.eat(",? rep|repeat")
+  }
+
+  if @stated_extent(item.form) is some(extent) {
+    if item.form is not :counted { return extent }
+    fail @cursor.unclear("It doesn’t show where the repeat begins.", from: start)
+  }
+
+  match item.form {
+    :counted | :whole => :times(one)
+    :bare if is_first and @cursor.is_done() => to_the_end
+    :starred if @cursor.is_done() => :until(Amount {}, 1)
+    :bare => fail @cursor.unclear("It doesn’t say how many stitches.", from: start)
+    :starred => fail @cursor.unclear("It doesn’t say where the repeat ends.", from: start)
+  }
+}
+
+fn Reader.stated_extent(edit self, form: Form) -> Extent? {
+  least: Size = if form is :bare { 0 } else { 1 }
+  if @cursor.eat_any([
+    "in|into each|every {sts}",
+    "all rem? remaining? {sts}",
+    "rem|remaining {sts}",
+  ]) {
+    @skip_manners()
+    return @far_end(least) else Extent.until(Amount {}, least)
+  }
+
+  if @far_end(least) is some(extent) { return extent }
+  :times(try @times(form))
+}
+
+fn Reader.far_end(edit self, least: Size) -> Extent? {
+  if @cursor.sees("across|around to") { @cursor.at += 1 }
+  if @cursor.eat_any(ends) { return :until(Amount {}, least) }
+  if @cursor.eat("to|until the? last|final st|stitch") { return :until(one, least) }
+  for phrase in ["to|until the? last|final # {sts}?", "until # {sts} rem|remain|remains"] {
+    if @cursor.amount_in(phrase) is some(leave) { return :until(leave, least) }
+  }
+
+  none
+}
+
+// The words after a star count the repeats that follow the first, unless they say "in all".
+fn Reader.times(edit self, form: Form) -> Amount? {
+  repeats = try read_repeats(edit @cursor)
+  is_extra = repeats.wording is :more or (repeats.wording is :plain and form is :starred)
+  Amount { figure: repeats.figure, plus: if is_extra { 1 } else { 0 } }
+}
+
+pub type Wording = plain | more | in_all
+pub data Repeats { figure: Size, wording: Wording }
+
+// Reads "3 times", "3 more times", "a total of 3 times" and the like.
+pub fn read_repeats(edit cursor: Cursor) -> Repeats? {
+  times = "times|time|x"
+  ways: List<(Text, Wording)> = [
+    ("a? further? another? # more {times}", :more),
+    ("# {times} more", :more),
+    ("a? further|another # {times}", :more),
+    ("for? a total of # {times}", :in_all),
+    ("# {times} in? all|total|altogether", :in_all),
+    ("# {times}", :plain),
+    ("x #", :plain),
+  ]
+  for (phrase, wording) in ways {
+    if cursor.figure_in(phrase) is some(figure) { return Repeats { figure, wording } }
+  }
+
+  none
+}
+
+fn Reader.eat_way_to_marker(edit self) -> Bool {
+  found = @cursor.eat_any(["to #? {sts}? before next? m|marker", "to the? next? m|marker"])
+  if found { @goes_to_marker = true }
+  found
+}
+
+fn Reader.item(edit self, depth: Int) -> Item fails Problem {
+  if depth > deepest_bracket { fail @cursor.unclear("Its brackets go too deep.") }
+  start = @cursor.at
+  if depth == 0 and @cursor.eat("*") {
+    terms = @group("*|rep|repeat", start, depth)
+    @cursor.eat("* ,|;|.?")
+    @cursor.eat("rep|repeat")
+    @cursor.eat_any(["from * to *", "from *", "between * and? *?"])
+    return Item { terms, form: :starred }
+  }
+
+  if not @cursor.eat("(|[|\{") { return @stitch() }
+  terms = @group(")|]|}", start, depth)
+  @cursor.at += 1
+  if @cursor.eat("all? in|into the? next|same|# st|stitch") {
+    return Item { terms: in_one_stitch(terms), form: :whole }
+  }
+
+  Item { terms, form: :whole }
+}
+
+// Everything is made as usual, but only one stitch is used.
+fn in_one_stitch(terms: [Term]) -> List<Term> {
+  terms.map(term => Term { ..term, uses: 0 }) + [Term { uses: 1, makes: 0 }]
+}
+
+// Reads up to `closer`, and leaves that for the caller.
+fn Reader.group(edit self, closer: Str, opened_at: Size, depth: Int) -> List<Term> fails Problem {
+  var terms = List<Term>()
+  loop {
+    @cursor.skip_separators()
+    if @cursor.sees(closer) { return terms }
+    if @cursor.is_done() {
+      fail @cursor.unclear("This repeat is never closed.", from: opened_at)
+    }
+
+    start = @cursor.at
+    item = @item(depth + 1)
+    :times(times) = (@extent(item, start, is_first: false) else continue)
+      else fail @cursor.unclear("One repeat runs to the end from inside another.", from: start)
+
+    terms.extend(item.terms.map(term => Term { ..term, factors: term.factors + [times] }))
+  }
+}
+
+fn Reader.stitch(edit self) -> Item {
+  item = @named_stitch() else fail @unknown()
+  @skip_manners()
+  item
+}
+
+fn Reader.named_stitch(edit self) -> Item? {
+  // The longest name goes first, so that "c4" doesn't hide "c4 left".
+  for definition in @definitions.sorted_by(definition => -definition.name.size) {
+    if @cursor.eat(definition.name) { return whole(definition.uses, definition.makes) }
+  }
+
+  for stitch in glossary.stitches {
+    if stitch.phrases.any(phrase => @cursor.eat(phrase)) { return whole(stitch.uses, stitch.makes) }
+  }
+
+  if @cursor.sees("k|knit|p|purl # {sts}? tog|together|togtbl") { return @together() }
+  if @cursor.amount_in(
+    "place|put|slip|sl|transfer next? # {sts} on|onto|to a? st? stitch? holder|hold|waste|scrap yarn?"
+  ) is some(count) {
+    return Item { terms: [Term { uses: 1, makes: 0, factors: [count] }], form: :counted }
+  }
+
+  for stitch in glossary.counted_stitches {
+    if not stitch.phrases.any(phrase => @cursor.eat(phrase)) { continue }
+    term = Term { uses: stitch.uses, makes: stitch.makes }
+    @skip_manners()
+    count = @cursor.amount_in("the? next? # {sts}?") else return Item { terms: [term], form: :bare }
+    return Item { terms: [Term { ..term, factors: [count] }], form: :counted }
+  }
+
+  none
+}
+
+// The 2 in "k2tog" is part of the stitch's name, so it's never a number to repair.
+fn Reader.together(edit self) -> Item {
+  @cursor.at += 1
+  uses = @cursor.plain_number() else fail @cursor.unclear("A decrease differs between sizes.")
+  @cursor.eat("{sts}? tog|together|togtbl")
+  whole(uses, 1)
+}
+
+fn whole(uses: Int, makes: Int) -> Item { Item { terms: [Term { uses, makes }], form: :whole } }
+
+fn Reader.skip_manners(edit self) {
+  while @cursor.eat_any(manners) {}
+}
+
+// Takes the words up to the next mark or figure, which may be the name of a stitch.
+fn Reader.unknown(edit self) -> Problem {
+  start = @cursor.at
+  var words = List<Text>()
+  while @cursor.tokens.get(@cursor.at) is some(token) and token.is_word() {
+    if not words.is_empty() and token.text is "k" | "p" | "to" | "rep" | "across" | "around" {
+      break
+    }
+
+    words.push(token.text)
+    @cursor.at += 1
+  }
+
+  if words.is_empty() {
+    return @cursor.unclear("The page doesn’t know what to make of this.")
+  }
+
+  Problem { reason: :unknown_words(words.join(" ")), span: @cursor.span_from(start) }
+}
