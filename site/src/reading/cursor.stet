@@ -91,3 +91,26 @@ pub fn Cursor.span_from(self, start: Size) -> Span {
 pub fn Cursor.unclear(self, why: Str, from: Size? = none) -> Problem {
   Problem { reason: :unclear(why), span: @span_from(from else @at) }
 }
+
+// Whether the phrase comes anywhere in the tokens that are left.
+pub fn Cursor.has(self, phrase: Str) -> Bool {
+  for at in @at..@tokens.size {
+    if (Cursor { ..self, at }).sees(phrase) { return true }
+  }
+
+  false
+}
+
+pub fn Cursor.up_to(self, end: Size) -> Cursor { Cursor { ..self, tokens: @tokens[..end] } }
+
+// Drops any of these marks, such as ".|;", from the end.
+pub fn Cursor.without_last(self, marks: Str) -> Cursor {
+  var end = @tokens.size
+  while end > @at and (Cursor { ..self, at: end - 1 }).sees(marks) { end -= 1 }
+  @up_to(end)
+}
+
+// A problem with all the tokens that are left.
+pub fn Cursor.unclear_rest(self, why: Str) -> Problem {
+  (Cursor { ..self, at: @tokens.size }).unclear(why, from: @at)
+}

@@ -1,0 +1,101 @@
+// Sentences such as "Change to larger needles", which leave the count as it is.
+//
+// A sentence is only passed over if every word of it is known to be harmless. Skipping one that
+// shapes the piece would make every later count wrong without a warning.
+import ./cursor { Cursor }
+
+const harmless_words = """
+  a an the and or with in into on at to for from of until when approx approximately about more
+  work working continue cont even evenly straight plain st stitch stockinette stocking reverse rev
+  garter seed moss rib ribbing patt pattern established set
+  piece it body sleeve cuff back front hat leg foot neck neckline armhole armholes underarm edge hem
+  measures measure long length beg beginning start end ending finishing cm mm inch inches
+  row rows rnd rnds round rounds rs ws right wrong side facing along around
+  change switch using use larger smaller size us circular needle needles dpn dpns
+  mc cc b c yarn color colour contrast main held double loosely provisionally
+  tail method cable tubular provisional pm marker bor being careful taking care not twist
+  break cut leaving pull tight fasten weave ends
+  """
+
+const harmless_phrases: List<Str> = [
+  "cast on edge|method",
+  "tail|cable|tubular|provisional cast on",
+  "as set|established",
+  "place a? marker",
+  "join to? for? work|working|knit|knitting? in the? round",
+  "join mc|cc|yarn",
+  "draw|thread it? through the? rem|remaining? sts|stitches",
+]
+
+// "Work as established" may go on with the shaping, so a sentence about work has to name one.
+const even_fabrics =
+  "even|straight|plain|stockinette|stocking|st|garter|seed|moss|rib|ribbing|patt|pattern"
+
+pub fn is_aside(sentence: Cursor) -> Bool {
+  if sentence.sees("work|continue|cont") {
+    // "Work 10 in patt" could be ten stitches.
+    if sentence.sees("work # st|stitch|in|rib|patt") and not sentence.sees("work # in in") {
+      return false
+    }
+
+    return sentence.has(even_fabrics) and is_harmless(sentence, allows_figures: true)
+  }
+
+  opens = "change|switch|join|pm|place|break|cut|end|ending|weave|fasten"
+  sentence.sees(opens) and is_harmless(sentence, allows_figures: false)
+}
+
+// Whether all the tokens that are left are harmless. Unless `allows_figures` is true, the only
+// harmless number is a needle's size.
+pub fn is_harmless(rest: Cursor, allows_figures: Bool) -> Bool {
+  var cursor = rest
+  skip_harmless(edit cursor, allows_figures)
+  cursor.is_done()
+}
+
+// Moves past the start of "With smaller needles, cast on 82 sts".
+pub fn skip_lead_in(edit cursor: Cursor) {
+  if not cursor.sees("with|using|loosely|provisionally") { return }
+  var ahead = copy cursor
+  skip_harmless(edit ahead, allows_figures: false)
+
+  // Some harmless words, such as "work", also begin an instruction.
+  passed = cursor.tokens[cursor.at..ahead.at]
+  cursor.at += passed.find_where(token => token.text is "work" | "rib" | "patt" | "pm")
+    else passed.size
+}
+
+fn skip_harmless(edit cursor: Cursor, allows_figures: Bool) {
+  names_a_rib = cursor.has("rib|ribbing")
+  while not cursor.is_done() {
+    if cursor.eat_any(harmless_phrases) or cursor.eat_any(["# mm", "us|size #"]) { continue }
+    if allows_figures and (cursor.eat("# x?") or (names_a_rib and cursor.eat("k|p #"))) { continue }
+    token = cursor.tokens[cursor.at]
+    is_measure = token.text[0].is_digit() and not token.text.has('/')
+    is_mark = not token.is_word() and token.text is not "#" | "*" | "["
+    if not (is_measure or is_mark or harmless_words.words().any(word => word == token.text)) {
+      return
+    }
+
+    cursor.at += 1
+  }
+}
+
+// Returns the tokens without the asides that come before and after the instruction.
+pub fn without_asides(whole: Cursor) -> Cursor {
+  var cursor = whole
+  loop {
+    while cursor.eat(".") {}
+    rest = cursor.tokens[cursor.at..]
+    end = cursor.at + (rest.find_where(token => token.text == ".") else rest.size)
+    if not is_aside(cursor.up_to(end)) { break }
+    cursor.at = end
+  }
+
+  loop {
+    cursor = cursor.without_last(".")
+    stop = cursor.tokens[cursor.at..].find_last_where(token => token.text == ".") else return cursor
+    if not is_aside(Cursor { ..cursor, at: cursor.at + stop + 1 }) { return cursor }
+    cursor = cursor.up_to(cursor.at + stop)
+  }
+}

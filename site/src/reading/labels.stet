@@ -1,0 +1,107 @@
+// What comes before a line's colon, as in "Row 3 (RS):", "Dec rnd:" or "Gauge:".
+import ./cursor { Cursor }
+
+pub const row_word = "row|rows|rnd|rnds|round|rounds|r"
+
+// "Rows 2–6" are worked one after another. "Rows 2, 4 and 6" and "Row 2 and all WS rows" have
+// others between them.
+pub data RowLabel {
+  name: Text = "",
+  numbers: List<Int> = [],
+  row_count: Size = 1,
+  is_scattered: Bool = false,
+  covers_gaps: Bool = false,
+}
+
+const note_words = "note|notes|tip|gauge|tension|yarn|yarns|needle|needles|notions|materials|"
+  + "measurements|finished|abbreviations|size|sizes|designer|design|by|difficulty|ease"
+
+// A title that has one of these is an instruction in disguise, such as "Work as for back".
+const instruction_words =
+  "work|knit|purl|k|p|inc|dec|increase|decrease|bind|cast|co|bo|rep|repeat|pick|"
+    + "place|slip|divide|join|continue|cont|as|at|until|only|size|sizes|st|sts|stitches|turn|#"
+
+// Moves past the label, and returns its tokens.
+pub fn cut_label(edit cursor: Cursor) -> Cursor? {
+  if cursor.tokens.find_where(token => token.text == ":") is some(colon) {
+    cursor.at = colon + 1
+    return Cursor { ..cursor.up_to(colon), at: 0 }
+  }
+
+  // Some designers write "Row 1 (RS) K2, p2" or "Row 1. K2, p2".
+  if not cursor.eat("{row_word} #") { return none }
+  cursor.eat("- #")
+  cursor.eat("( rs|ws )")
+  label = Cursor { ..cursor.up_to(cursor.at), at: 0 }
+  cursor.eat(".|-")
+  label
+}
+
+pub fn is_note_label(label: Cursor) -> Bool {
+  label.sees(note_words)
+    and not label.has("only")
+    and not label.has(row_word)
+    and not (label.sees("size|sizes") and label.tokens.size > 1)
+}
+
+// Whether the words could be the name of a piece or a section, such as "Shape armholes".
+pub fn is_title(words: Cursor) -> Bool {
+  count = words.tokens.size - words.at
+  0 < count <= 5 and not words.has(instruction_words) and not words.has("{row_word}|.|,|;|*")
+}
+
+// Returns none if the label isn't a row's.
+pub fn read_row_label(label: Cursor) -> RowLabel? {
+  if not label.has(row_word) { return none }
+  if label.has("only|size|sizes") { fail label.unclear_rest("It’s only for some of the sizes.") }
+  var cursor = label
+  if cursor.eat("next") and cursor.plain_number() is some(row_count) {
+    if row_count > 0 and cursor.eat(row_word) { return RowLabel { row_count: Size(row_count) } }
+  }
+
+  cursor.at = 0
+  found = read_numbers(edit cursor) else RowLabel { name: name_of(label) }
+  if cursor.has("#") {
+    fail label.unclear_rest("The page can’t tell which rows these are.")
+  }
+
+  if not cursor.has("all|every|alt|odd|even") { return found }
+  RowLabel { ..found, is_scattered: true, covers_gaps: true }
+}
+
+fn read_numbers(edit cursor: Cursor) -> RowLabel? {
+  if cursor.sees("# st|nd|rd|th {row_word}") {
+    return RowLabel { numbers: [try cursor.plain_number()] }
+  }
+
+  if not cursor.eat(row_word) { return none }
+  first = try cursor.plain_number()
+  if cursor.eat("-|to|through") {
+    last = try cursor.plain_number()
+    if last < first {
+      fail cursor.unclear("Its rows are numbered backward.", from: 0)
+    }
+
+    return RowLabel {
+      numbers: List.filled_by(last - first + 1, i => first + i),
+      row_count: Size(last - first + 1),
+    }
+  }
+
+  var numbers: List<Int> = [first]
+  while cursor.eat(",? and|&?") and cursor.plain_number() is some(next) { numbers.push(next) }
+  if numbers == [first, first + 1] { return RowLabel { numbers, row_count: 2 } }
+  RowLabel { is_scattered: numbers.size > 1, numbers }
+}
+
+// "Dec row (RS)" and "Next row (decrease)" are both named "dec".
+pub fn name_of(label: Cursor) -> Text {
+  var cursor = label, words = List<Text>()
+  while not cursor.is_done() {
+    if cursor.eat("{row_word}|next|the|rs|ws|(|)") { continue }
+    words.push(cursor.next().replace("decrease", "dec").replace("increase", "inc"))
+    cursor.at += 1
+  }
+
+  words.join(" ")
+}

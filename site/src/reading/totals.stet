@@ -1,0 +1,57 @@
+// The counts that are printed at the end of a row, as in "(2 sts dec'd; 80 (88, 96) sts rem)".
+import ../rules/work { Change }
+import ./cursor { Cursor }
+import ./steps { sts }
+
+pub data Totals { total: Size? = none, change: Change? = none }
+
+const marks = ".|,|;|:|-|=|(|["
+
+// Cuts the totals off the end of the cursor's tokens, and returns them.
+pub fn cut_totals(edit cursor: Cursor) -> Totals {
+  for at in cursor.at..cursor.tokens.size {
+    // Without something to set it off, "3 sts" belongs to the row, as in "to last 3 sts".
+    is_set_off = at == cursor.at
+      or (Cursor { ..cursor, at: at - 1 }).sees("{marks}|)|]|end|around|across|times")
+    if not is_set_off { continue }
+    totals = read_totals(Cursor { ..cursor, at }) else continue
+    cursor = cursor.up_to(at).without_last(marks)
+    return totals
+  }
+
+  Totals {}
+}
+
+// Returns none unless the tokens are totals and nothing else.
+fn read_totals(tail: Cursor) -> Totals? {
+  var cursor = tail, totals = Totals {}
+  while not cursor.is_done() {
+    if totals.change is none and read_change(edit cursor) is some(change) {
+      totals.change = change
+    } else if totals.total is none and read_total(edit cursor) is some(total) {
+      totals.total = total
+    } else {
+      return none
+    }
+
+    while cursor.eat("{marks}|)|]") {}
+  }
+
+  totals
+}
+
+fn read_change(edit cursor: Cursor) -> Change? {
+  if cursor.figure_in("# {sts} dec|dec'd|decreased") is some(figure) {
+    return Change { figure, is_decrease: true }
+  }
+
+  Change { figure: try cursor.figure_in("# {sts} inc|inc'd|increased"), is_decrease: false }
+}
+
+fn read_total(edit cursor: Cursor) -> Size? {
+  cursor.eat_any(["you should? now? have", "there are now?"])
+  figure = try cursor.figure_in("# {sts}")
+  cursor.eat("rem|remain|remains|remaining|left")
+  cursor.eat_any(["in? total|all", "on the? needle|needles"])
+  figure
+}
