@@ -1,0 +1,175 @@
+// Decides what each line is, from its words and from the lines above it.
+import unicode
+import ../rules/counts { Instruction }
+import ../rules/rows { Amount, Row }
+import ../rules/work { Work }
+import ./asides
+import ./cursor { Cursor, Problem }
+import ./glossary { Definition }
+import ./labels { RowLabel, row_word }
+import ./steps { sts }
+import ./totals
+
+// `name` is what the editor would call the line, such as "Row 3", and `heading` is any that it
+// gives.
+pub data Reading { instruction: Instruction, name: Text = "", heading: Text = "" }
+
+// A piece runs from a cast-on to the last bind-off. One that's `adrift` began with an unread line.
+type Piece = finished | knitting | adrift
+
+pub type LineReader {
+  definitions: [Definition],
+  piece: Piece = :finished,
+  // Whether a blank line or a heading has come since the last instruction.
+  is_after_break: Bool = true,
+}
+
+pub fn LineReader.new(definitions: [Definition]) -> LineReader { LineReader { definitions } }
+
+pub fn LineReader.is_in_piece(self) -> Bool { @piece is not :finished }
+
+// Returns the reason too, if the line is unread.
+pub fn LineReader.read(edit self, text: Str, whole: Cursor) -> (Reading, Problem?) {
+  var reading = Reading { instruction: :note }, problem: Problem? = none
+  reading.instruction = @instruction(text, whole, edit reading) catch found {
+    problem = found
+    Instruction.unread
+  }
+
+  if reading.instruction is :unread and @piece is :finished { @piece = :adrift }
+  if whole.is_done() or reading.instruction is not :note { @is_after_break = whole.is_done() }
+  if reading.instruction is :note and not reading.heading.is_empty() { @is_after_break = true }
+  (reading, problem)
+}
+
+fn LineReader.instruction(
+  edit self,
+  text: Str,
+  whole: Cursor,
+  edit reading: Reading,
+) -> Instruction {
+  if whole.is_done() { return :note }
+  if is_heading(text, whole, @definitions) {
+    reading.heading = unicode.trim(unicode.trim(text).trim_start_chars(ascii_set("#")))
+    return :note
+  }
+
+  var body = copy whole
+  label = labels.cut_label(edit body) else return @unlabeled(whole, edit reading)
+  if labels.is_note_label(label) { return :note }
+  words = if label.is_done() {
+    ""
+  } else {
+    unicode.trim(text[..label.span_from(label.tokens.size).end])
+  }
+
+  if label.has(row_word) { reading.name = unicode.trim(words.cut('(').0) }
+  if labels.read_row_label(label) is some(rows) { return @labeled_row(body, rows) }
+  if not labels.is_title(label) { return @unlabeled(whole, edit reading) }
+  reading.heading = words
+  @is_after_break = true
+  if body.is_done() { :note } else { @unlabeled(body, edit reading) }
+}
+
+fn is_heading(text: Str, whole: Cursor, definitions: [Definition]) -> Bool {
+  if text.trim_start().starts_with("#") { return not whole.has("only") }
+  if not labels.is_title(whole) or whole.has(":") or asides.is_aside(whole) { return false }
+  _ = steps.read_row(whole, definitions) catch _ {
+    return not unicode.trim(text).first_chars(1).chars.any(unicode.is_lower)
+  }
+
+  false
+}
+
+fn LineReader.unlabeled(edit self, body: Cursor, edit reading: Reading) -> Instruction {
+  if read_cast_on(body) is some(figure) {
+    if @piece is :knitting and not @is_after_break {
+      fail body.unclear_rest(
+        "It may add stitches or start a new piece. A heading above it would start one."
+      )
+    }
+
+    reading.name = "Cast-on"
+    @piece = :knitting
+    return :cast_on(figure)
+  }
+
+  // Between pieces there's no count to spoil, so prose there is only a note.
+  if @piece is not :knitting and not counts_stitches(body) { return :note }
+  @labeled_row(body, RowLabel {})
+}
+
+// A colon here is likely to follow an abbreviation that's being explained.
+fn counts_stitches(prose: Cursor) -> Bool {
+  if prose.has("co|cast #|on") or prose.has("pick up") { return not prose.sees("co :") }
+  not prose.has(":")
+    and (prose.has("k|p #") or prose.has("# {sts}") or prose.sees("knit|purl|rep|repeat"))
+}
+
+fn LineReader.labeled_row(edit self, body: Cursor, label: RowLabel) -> Instruction {
+  if @piece is not :knitting and read_cast_on(body) is some(figure) {
+    @piece = :knitting
+    return :cast_on(figure)
+  }
+
+  if @piece is :finished {
+    fail body.unclear_rest("It has no count to start from, such as “Cast on 80 (88) sts” above it.")
+  }
+
+  var cursor = asides.without_asides(body)
+  printed = totals.cut_totals(edit cursor)
+  work = @work(asides.without_asides(cursor), label)
+  if work.rows.last() is some(row) and binds_off_all(row) { @piece = :finished }
+  :work(Work { ..work, total: printed.total, change: printed.change })
+}
+
+fn LineReader.work(edit self, body: Cursor, label: RowLabel) -> Work {
+  if body.is_done() { return Work { rows: [] } }
+  if body.without_last(",").tokens.size < body.tokens.size {
+    fail body.unclear_rest(
+      "It breaks off in the middle. If the next line is the rest of it, join them."
+    )
+  }
+
+  var cursor = copy body
+  asides.skip_lead_in(edit cursor)
+  if cursor.eat("knit|k|purl|p # {row_word}")
+      and asides.is_harmless(cursor, allows_figures: false) {
+    return Work { rows: [] }
+  }
+
+  cursor = body
+  asides.skip_lead_in(edit cursor)
+  row = steps.read_row(cursor, @definitions)
+  if label.is_scattered and not fits_any_count(row) {
+    fail body.unclear_rest("It’s worked at several points, and may have a different count at each.")
+  }
+
+  Work { rows: [row], rounds: :times(Amount { plus: label.row_count }) }
+}
+
+// Reads "With smaller needles, cast on 82 (90) sts. Join in the round."
+fn read_cast_on(body: Cursor) -> Size? {
+  var cursor = asides.without_asides(body)
+  asides.skip_lead_in(edit cursor)
+  if not cursor.eat_any(["co", "cast on", "pick up and knit|k", "pick up", "start|begin with"]) {
+    return none
+  }
+
+  figure = try cursor.figure_in("loosely? # {sts}?")
+  if cursor.has("beg|beginning|end") or not asides.is_harmless(cursor, allows_figures: false) {
+    return none
+  }
+
+  figure
+}
+
+fn binds_off_all(row: Row) -> Bool {
+  row.parts.all(part => part.terms.all(term => term.makes == 0))
+    and row.parts.any(part => part.extent == steps.to_the_end)
+}
+
+fn fits_any_count(row: Row) -> Bool {
+  row.parts.all(part => part.terms.all(term => term.uses == term.makes))
+    and row.parts.any(part => steps.is_plain(part.terms) and part.extent is :until(_, _))
+}

@@ -1,0 +1,64 @@
+// Reads a whole pattern.
+import ../rules/counts { Instruction }
+import ../rules/figures { Figure }
+import ../rules/pattern { Pattern }
+import ./cursor { Cursor, Problem }
+import ./glossary { Definition }
+import ./lines { LineReader }
+import ./sizes
+import ./tokens { Token }
+
+// `section` is the headings that the line is under, as in "Back, Armholes".
+pub data Line { text: Text, name: Text, section: Text, is_heading: Bool, problem: Problem? }
+
+pub data Manuscript { title: Text, sizes: List<Text>, lines: List<Line>, pattern: Pattern }
+
+// Such as "Back, Row 3".
+pub fn Line.place(self) -> Text {
+  if @section.is_empty() { @name } else { "{@section}, {@name}" }
+}
+
+pub fn read(texts: [Str], definitions: [Definition]) -> Manuscript {
+  var figures = List<Figure>(), all_tokens = List<List<Token>>()
+  for line, text in texts { all_tokens.push(tokens.tokenize(text, line, edit figures)) }
+  names = sizes.size_names(texts, figures)
+
+  var reader = LineReader(definitions), headings = Headings {}
+  var found = List<Line>(), instructions = List<Instruction>()
+  for line, text in texts {
+    cursor = Cursor { tokens: all_tokens[line], figures, size_count: names.size, line }
+    (reading, problem) = reader.read(text, cursor)
+    headings.follow(reading)
+    found.push(Line {
+      text,
+      name: if reading.name.is_empty() { "Line {line + 1}" } else { reading.name },
+      section: headings.section(),
+      is_heading: reading.instruction is :note and not reading.heading.is_empty(),
+      problem,
+    })
+
+    instructions.push(reading.instruction)
+    if not reader.is_in_piece() { headings.piece = "" }
+  }
+
+  numbers = List.filled_by(names.size, size => figures.map(figure => figure.printed(size)))
+  first = found.first_where(line => not line.text.is_blank())
+  Manuscript {
+    title: if first is some(line) and line.is_heading { line.section } else { "Untitled pattern" },
+    sizes: names,
+    lines: found,
+    pattern: Pattern { instructions, figures, numbers },
+  }
+}
+
+// `piece` is the heading that the latest cast-on was under.
+data Headings { piece: Text = "", latest: Text = "" }
+
+fn Headings.follow(edit self, reading: lines.Reading) {
+  if not reading.heading.is_empty() { @latest = reading.heading }
+  if reading.instruction is :cast_on(_) { @piece = @latest }
+}
+
+fn Headings.section(self) -> Text {
+  if @piece.is_empty() or @piece == @latest { @latest } else { "{@piece}, {@latest}" }
+}

@@ -1,0 +1,107 @@
+// What each line leaves on the needle in one size. A fault is "!", a line that can't be read is
+// "?", one that depends on it is "~", and a note is "-".
+pub fn counted(text: Str, size: Size = 0) -> Text {
+  var marks = List<Text>()
+  for line, check in read(text.lines(), []).pattern.check(size) {
+    marks.push(match check {
+      :skipped => "-"
+      :cast_on(count) => "{count}"
+      :counted(outcome) => if outcome.mismatch is none {
+        "{outcome.after}"
+      } else {
+        "{outcome.after}!"
+      }
+      :unchecked(cause) => if cause == line { "?" } else { "~" }
+    })
+  }
+
+  marks.join(" ")
+}
+
+const cuff = """
+  Plain Cuff
+  Sizes: S (M, L)
+  Gauge: 22 sts and 30 rows = 10 cm
+  A quick knit for cold wrists.
+
+  # Cuff
+  With smaller needles, cast on 40 (44, 48) sts. Join in the round.
+  Rnds 1–10: *K2, p2; rep from * to end.
+  Change to larger needles.
+  Thumb
+  Inc rnd: [K10 (11, 12), m1] 4 times. (44 (48, 53) sts)
+  Knit 3 rounds.
+  Bind off all sts loosely.
+  Sew up the thumb, and block.
+  """
+
+test "a pattern is counted in each size" {
+  expect counted(cuff, 0) == "- - - - - - 40 40 40 - 44 44 0 -"
+  expect counted(cuff, 1) == "- - - - - - 44 44 44 - 48 48 0 -"
+  expect counted(cuff, 2) == "- - - - - - 48 48 48 - 52! 52 0 -"
+}
+
+test "a pattern has a title, sizes and a place for each line" {
+  manuscript = read(cuff.lines(), [])
+  expect manuscript.title == "Plain Cuff" and manuscript.sizes == ["S", "M", "L"]
+  expect manuscript.lines[6].place() == "Cuff, Cast-on"
+  expect manuscript.lines[10].place() == "Cuff, Thumb, Inc rnd"
+  expect manuscript.lines[11].place() == "Cuff, Thumb, Line 12"
+}
+
+test "sizes that aren't named are numbered" {
+  expect read(["CO 8 (10, 12) sts", "k2 (3), k to end", "k1 (2, 3), k to end"], []).sizes
+    == ["1", "2", "3"]
+  expect read(["CO 8 sts"], []).sizes == ["One size"]
+}
+
+test "an unread row leaves the counts after it unchecked, even those with a printed total" {
+  expect counted("CO 8\nRow 1: k2, C4F, k2\nRow 2: p8 (8 sts)\n\nCO 6\nRow 1: k6") == "8 ? ~ - 6 6"
+}
+
+test "prose in the middle of a piece is never taken for a heading or a note if it might shape it" {
+  prose = each(
+    "Work as for back",
+    "Shape neck as for front.",
+    "Size M only:",
+    "# Size M only",
+    "At the same time",
+    "Dec at neck edge",
+    "Size M: k2tog, k to end",
+    "shape the neck",
+  )
+  expect counted("CO 8\n{prose}\nKnit.") == "8 ? ~"
+  expect counted("CO 8\nNote: keep the floats loose.\nKnit.") == "8 - 8"
+}
+
+test "rows with no cast-on are unchecked" {
+  expect counted("Row 1: k2, p2\nRow 2: k4 (4 sts)") == "? ~"
+  expect counted("Start with 4 sts.\nRow 1: k2, p2") == "4 4"
+  expect counted("CO 4\nBind off.\nRow 1: k4") == "4 0 ?"
+}
+
+test "a list of abbreviations isn't knitted" {
+  expect counted("k2tog: knit 2 sts together\nCO: cast on\nCO 4\nk2tog twice") == "- - 4 2"
+}
+
+test "a cast-on in the middle of a piece isn't guessed at" {
+  expect counted("CO 8\nCast on 4 sts.") == "8 ?"
+  expect counted("CO 8\nCast on 4 sts, k to end.") == "8 12"
+  expect counted("CO 8\nSleeve: Cast on 4 sts.") == "8 4"
+  expect counted("Pick up 20 sts along the front and 30 along the back.") == "?"
+}
+
+test "a label can stand for several rows" {
+  expect counted("CO 10\nRows 1-3: k2tog, k to end (7 sts)") == "10 7"
+  expect counted("CO 10\nNext 2 rows: k2tog, k to end") == "10 8"
+  expect counted("CO 10\nRow 2 and all WS rows: k1, p to last st, k1") == "10 10"
+  expect counted("CO 10\nRows 1, 3 and 5: k2tog, k to end") == "10 ?"
+}
+
+test "a row that was wrapped onto two lines isn't counted as two rows" {
+  expect counted("CO 8\nRow 1: k2, p2,\nk2, p2.") == "8 ? ~"
+}
+
+test "any text can be read" (text: Text) {
+  expect read(text.lines(), []).lines.size == text.lines().size
+}
