@@ -33,6 +33,11 @@ const even_fabrics =
 
 pub fn is_aside(sentence: Cursor) -> Bool {
   if sentence.sees("work|continue|cont") {
+    // "Work Rows 1–8 of the pattern" is a repeat, and may shape the piece.
+    if sentence.has("rows|rnds|rounds # -|to|and") or sentence.sees("work row|rnd|round") {
+      return false
+    }
+
     // "Work 10 in patt" could be ten stitches.
     if sentence.sees("work # st|stitch|in|rib|patt") and not sentence.sees("work # in in") {
       return false

@@ -7,6 +7,8 @@ import ./asides
 import ./cursor { Cursor, Problem }
 import ./glossary { Definition }
 import ./labels { RowLabel, row_word }
+import ./repeats { History }
+import ./shaping
 import ./steps { sts }
 import ./totals
 
@@ -20,6 +22,7 @@ type Piece = finished | knitting | adrift
 pub type LineReader {
   definitions: [Definition],
   piece: Piece = :finished,
+  history: History = History {},
   // Whether a blank line or a heading has come since the last instruction.
   is_after_break: Bool = true,
 }
@@ -36,6 +39,8 @@ pub fn LineReader.read(edit self, text: Str, whole: Cursor) -> (Reading, Problem
     Instruction.unread
   }
 
+  if reading.instruction is :cast_on(_) { @history = History {} }
+  if reading.instruction is :unread { @history.has_unread_row = true }
   if reading.instruction is :unread and @piece is :finished { @piece = :adrift }
   if whole.is_done() or reading.instruction is not :note { @is_after_break = whole.is_done() }
   if reading.instruction is :note and not reading.heading.is_empty() { @is_after_break = true }
@@ -64,7 +69,7 @@ fn LineReader.instruction(
   }
 
   if label.has(row_word) { reading.name = unicode.trim(words.cut('(').0) }
-  if labels.read_row_label(label) is some(rows) { return @labeled_row(body, rows) }
+  if labels.read_row_label(label) is some(rows) { return @row(body, rows) }
   if not labels.is_title(label) { return @unlabeled(whole, edit reading) }
   reading.heading = words
   @is_after_break = true
@@ -96,7 +101,7 @@ fn LineReader.unlabeled(edit self, body: Cursor, edit reading: Reading) -> Instr
 
   // Between pieces there's no count to spoil, so prose there is only a note.
   if @piece is not :knitting and not counts_stitches(body) { return :note }
-  @labeled_row(body, RowLabel {})
+  @row(body, none)
 }
 
 // A colon here is likely to follow an abbreviation that's being explained.
@@ -106,7 +111,7 @@ fn counts_stitches(prose: Cursor) -> Bool {
     and (prose.has("k|p #") or prose.has("# {sts}") or prose.sees("knit|purl|rep|repeat"))
 }
 
-fn LineReader.labeled_row(edit self, body: Cursor, label: RowLabel) -> Instruction {
+fn LineReader.row(edit self, body: Cursor, label: RowLabel?) -> Instruction {
   if @piece is not :knitting and read_cast_on(body) is some(figure) {
     @piece = :knitting
     return :cast_on(figure)
@@ -119,12 +124,20 @@ fn LineReader.labeled_row(edit self, body: Cursor, label: RowLabel) -> Instructi
   var cursor = asides.without_asides(body)
   printed = totals.cut_totals(edit cursor)
   work = @work(asides.without_asides(cursor), label)
+  if label?.is_scattered == true and not work.rows.all(fits_any_count) {
+    fail body.unclear_rest("It’s worked at several points, and may have a different count at each.")
+  }
+
+  if work.total is not none and printed.total is not none {
+    fail body.unclear_rest("It gives two totals.")
+  }
+
+  @history.record(label else RowLabel {}, work)
   if work.rows.last() is some(row) and binds_off_all(row) { @piece = :finished }
-  :work(Work { ..work, total: printed.total, change: printed.change })
+  :work(Work { ..work, total: work.total else printed.total, change: printed.change })
 }
 
-fn LineReader.work(edit self, body: Cursor, label: RowLabel) -> Work {
-  if body.is_done() { return Work { rows: [] } }
+fn LineReader.work(self, body: Cursor, label: RowLabel?) -> Work {
   if body.without_last(",").tokens.size < body.tokens.size {
     fail body.unclear_rest(
       "It breaks off in the middle. If the next line is the rest of it, join them."
@@ -133,19 +146,29 @@ fn LineReader.work(edit self, body: Cursor, label: RowLabel) -> Work {
 
   var cursor = copy body
   asides.skip_lead_in(edit cursor)
-  if cursor.eat("knit|k|purl|p # {row_word}")
-      and asides.is_harmless(cursor, allows_figures: false) {
-    return Work { rows: [] }
+  row_count = label?.row_count else 1
+  if cursor.is_done() or is_plain_rows(cursor) {
+    if label is none { return Work { rows: [] } }
+    return Work {
+      rows: [Row { parts: [steps.plain_to_end(body.line)] }],
+      rounds: :times(Amount { plus: row_count }),
+    }
   }
 
-  cursor = body
-  asides.skip_lead_in(edit cursor)
-  row = steps.read_row(cursor, @definitions)
-  if label.is_scattered and not fits_any_count(row) {
-    fail body.unclear_rest("It’s worked at several points, and may have a different count at each.")
+  if @history.read_repeat(cursor, label?.row_count) is some(work) { return work }
+  work = shaping.read_shaping(cursor) else Work { rows: [steps.read_row(cursor, @definitions)] }
+  if row_count == 1 { return work }
+  if work.rounds != :times(rows.one) {
+    fail body.unclear_rest("It’s repeated by its label and by its words.")
   }
 
-  Work { rows: [row], rounds: :times(Amount { plus: label.row_count }) }
+  Work { ..work, rounds: :times(Amount { plus: row_count }) }
+}
+
+// Such as "Knit 4 rows".
+fn is_plain_rows(body: Cursor) -> Bool {
+  var cursor = copy body
+  cursor.eat("knit|k|purl|p # {row_word}") and asides.is_harmless(cursor, allows_figures: false)
 }
 
 // Reads "With smaller needles, cast on 82 (90) sts. Join in the round."

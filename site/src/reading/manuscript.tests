@@ -105,3 +105,60 @@ test "a row that was wrapped onto two lines isn't counted as two rows" {
 test "any text can be read" (text: Text) {
   expect read(text.lines(), []).lines.size == text.lines().size
 }
+
+const shaped = "CO 20 (30)\nRow 1: k2tog, k to end.\nRow 2: Purl.\n"
+
+// What the last line does, after two rows that take 20 stitches down to 19.
+fn after_shaping(lines: Str) -> Text { counted(shaped + lines).cut_last(' ').1 else "" }
+
+test "earlier rows are repeated by number, by name or as the last few" {
+  expect after_shaping("Rep Rows 1–2 3 (4) more times. (16 (25) sts)") == "16"
+  expect after_shaping("Repeat Rows 1 and 2 twice.") == "17"
+  expect after_shaping("Rep last 2 rows 5 times in all.") == "15"
+  expect after_shaping("Rep last row 5 more times.") == "19"
+  expect after_shaping("Rep Row 1 every 6th (4th) row 4 (5) times more") == "15"
+  expect after_shaping("Rows 3–8: Rep Rows 1–2.") == "16"
+  expect after_shaping("Row 3: As Row 1.\nRep Rows 2-3 once more.") == "17"
+  expect after_shaping("Inc row: kfb, k to end\nRep increase row every other row twice") == "22"
+  expect after_shaping("Rep Rows 1–2 until 12 (20) sts remain.") == "12"
+  expect after_shaping("Rep Row 2 until piece measures 10 (12) cm.") == "19"
+}
+
+test "a repeat of rows that can't be pinned down is unchecked" {
+  expect after_shaping("Rep Rows 1–2.") == "?"
+  expect after_shaping("Work Rows 1–2 5 times.") == "?"
+  expect after_shaping("Work Rows 1–2 of the pattern 5 times.") == "?"
+  expect after_shaping("Rep Rows 1–4 twice.") == "?"
+  expect after_shaping("Rep Rows 1–2 until piece measures 10 cm.") == "?"
+  expect after_shaping("Rep Rows 1–2 twice, ending with Row 1.") == "?"
+  expect after_shaping("Work even for 2 cm.\nRep last 2 rows twice.") == "?"
+  expect after_shaping("\nCO 10\nRep Rows 1–2 twice.") == "?"
+}
+
+test "a row number means the latest row that had it" {
+  expect after_shaping("Row 1: kfb, k to end\nRep Row 1 twice") == "22"
+  expect after_shaping("Row 1: kfb, k to end\nRep Rows 1-2 twice") == "?"
+}
+
+test "a row that's worked even can be repeated" {
+  expect after_shaping("Row 3: Work even.\nRow 4: Work to end of row.\nRep Rows 1-4 twice") == "17"
+}
+
+test "all WS rows fill the gaps in a repeat" {
+  rows = "CO 9\nRow 1: kfb, k to end\nRow 2 and all WS rows: Purl\nRow 3: kfb, k to end\n"
+  expect counted(rows + "Rep Rows 1-4 twice") == "9 10 10 11 15"
+}
+
+test "shaping can be described in words" {
+  expect after_shaping("Bind off 3 (4) sts at beg of next 2 rows.") == "13"
+  expect after_shaping("Cast on 3 sts at the beginning of the next row.") == "22"
+  expect after_shaping("Next row: Knit, inc 6 (8) sts evenly across. (25 (37) sts)") == "25"
+  expect after_shaping("Dec 10 sts evenly.") == "9!"
+  expect after_shaping("Dec 1 st at each end of next row.") == "17"
+  expect after_shaping("Inc 1 st at each end of every 6th row 4 (5) times.") == "27"
+  expect after_shaping("Inc 1 st each end of next row, then every 6th row 4 times.") == "29"
+  expect after_shaping("Inc 1 st each end of next row and every 6th row 4 times in all.") == "27"
+  expect after_shaping("Inc 1 st each end of next row and every 6th row 4 times.") == "?"
+  expect after_shaping("Dec 1 st at each end every RS row until 11 sts rem.") == "11"
+  expect after_shaping("Dec 1 st at each end every row twice, then every 4th row 3 times.") == "?"
+}

@@ -1,5 +1,5 @@
 // Reads the stitches of one row, such as "k2, *p2, k2; rep from * to end".
-import ../rules/rows { Amount, Extent, Part, Row, Term, one }
+import ../rules/rows { Amount, Extent, Part, Row, Span, Term, one }
 import ./cursor { Cursor, Problem }
 import ./glossary { Definition }
 
@@ -51,6 +51,23 @@ pub fn read_row(cursor: Cursor, definitions: [Definition]) -> Row {
 
 // Whether the terms are just one knit, purl or the like, which fits any count.
 pub fn is_plain(terms: [Term]) -> Bool { terms == [Term { uses: 1, makes: 1 }] }
+
+// The rest of a row, where a line leaves that unsaid. Its span is empty.
+pub fn plain_to_end(line: Size) -> Part {
+  Part {
+    span: Span { line, start: 0, end: 0 },
+    terms: [Term { uses: 1, makes: 1 }],
+    extent: to_the_end,
+  }
+}
+
+// Whether each part makes as many stitches as it uses, whatever the size.
+pub fn keeps_count(row: Row) -> Bool {
+  row.parts.all(part => part.terms.all(term => {
+    alike = part.terms.filter(other => other.factors == term.factors)
+    alike.sum(other => other.uses) == alike.sum(other => other.makes)
+  }))
+}
 
 fn Reader.parts(edit self) -> List<Part> {
   var parts = List<Part>()

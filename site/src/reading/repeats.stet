@@ -1,0 +1,148 @@
+// Lines that work earlier rows again, such as "Rep Rows 3–4 5 (6, 7) more times".
+import ../rules/rows { Amount, Row }
+import ../rules/work { Work }
+import ./asides
+import ./cursor { Cursor, Problem }
+import ./labels { RowLabel, row_word }
+import ./steps { sts }
+
+// The rows of the piece so far, by the ways that a later line may refer to them. The maps and
+// `latest` hold positions in `rows`.
+pub data History {
+  rows: List<Row> = [],
+  numbered: Map<Int, Size> = Map(),
+  named: Map<Text, Size> = Map(),
+  // The rows that were worked last, as far back as their order is known.
+  latest: List<Size> = [],
+  // The row that "and all WS rows" stands for.
+  gap_filler: Size? = none,
+  has_unread_row: Bool = false,
+}
+
+pub fn History.record(edit self, label: RowLabel, work: Work) {
+  // The numbering has started again, so the old numbers no longer apply.
+  if label.numbers.any(number => @numbered.has(number)) {
+    @numbered.clear()
+    @gap_filler = none
+  }
+
+  is_known = work.rounds is :times(amount)
+    and amount.figure is none
+    and amount.plus * work.rows.size == label.row_count
+  if not is_known { return @latest.clear() }
+  first = @rows.size
+  @rows.extend(work.rows)
+  for i, number in label.numbers { @numbered[number] = first + i % work.rows.size }
+  for i in 0..label.row_count { @latest.push(first + i % work.rows.size) }
+  if not label.name.is_empty() and work.rows.size == 1 { @named[label.name] = first }
+  if label.covers_gaps { @gap_filler = first }
+  if label.is_scattered { @latest.clear() }
+}
+
+// Returns none if the line isn't a repeat of rows. `row_count` is how many its label stands for.
+pub fn History.read_repeat(self, body: Cursor, row_count: Size?) -> Work? {
+  var cursor = copy body
+  if not cursor.has(row_word) or not cursor.eat_any(["rep|repeat", "work|same? as", "work"]) {
+    return none
+  }
+
+  rows = @referred_to(edit cursor) else {
+    if body.sees("work") and not body.sees("work as|{row_word}") { return none }
+    if @has_unread_row {
+      fail Problem { reason: :repeats_unread_row, span: body.span_from(body.at) }
+    }
+
+    fail body.unclear_rest("The page can’t find the rows that it repeats in this piece.")
+  }
+
+  cursor.eat(",")
+  if rows.size == 1 { _ = eat_interval(edit cursor) }
+  if not cursor.is_done() {
+    return read_rounds(cursor, rows, is_repeat: body.sees("rep|repeat"))
+  }
+
+  if row_count is some(count) and count % rows.size == 0 {
+    return Work { rounds: :times(Amount { plus: count / rows.size }), rows }
+  }
+
+  fail body.unclear_rest("It doesn’t say how many times.")
+}
+
+fn History.referred_to(self, edit cursor: Cursor) -> List<Row>? {
+  positions = try @positions(edit cursor)
+  positions.map(position => @rows[position])
+}
+
+fn History.positions(self, edit cursor: Cursor) -> List<Size>? {
+  if cursor.eat("the? last|these|this|previous") {
+    count = cursor.plain_number() else 1
+    if not cursor.eat(row_word) or not (0 < count <= @latest.size) { return none }
+    return @latest[@latest.size - count..]
+  }
+
+  if not cursor.eat(row_word) {
+    start = cursor.at
+    while not cursor.is_done() and not cursor.eat(row_word) { cursor.at += 1 }
+    return [try @named.get(labels.name_of(Cursor { ..cursor.up_to(cursor.at), at: start }))]
+  }
+
+  first = try cursor.plain_number()
+  is_pair = cursor.eat("and|&")
+  last = if is_pair or cursor.eat("-|to|through") { try cursor.plain_number() } else { first }
+  if last < first or (is_pair and last != first + 1) or last > (try @numbered.keys().max()) + 1 {
+    return none
+  }
+
+  var found = List<Size>()
+  for number in first..=last { found.push(@numbered.get(number) else try @gap_filler) }
+  found
+}
+
+// Moves past "every 6th (4th) row". The rows between are worked even, so they don't matter here.
+pub fn eat_interval(edit cursor: Cursor) -> Bool {
+  start = cursor.at
+  if not cursor.eat("on? every") { return false }
+  while cursor.eat("#|st|nd|rd|th|other|alt|alternate|foll|following|rs|ws|(|)|[|]|,") {}
+  if cursor.eat(row_word) { return true }
+  cursor.at = start
+  false
+}
+
+// Reads "5 more times", "until 40 sts remain" or "until it measures 10 cm". If the rows have been
+// worked once already, "6 times in all" is 5 more.
+pub fn read_rounds(
+  rest: Cursor,
+  take rows: List<Row>,
+  is_repeat: Bool,
+  is_new: Bool = false,
+) -> Work {
+  var cursor = copy rest, work = Work { rows }
+  if steps.read_repeats(edit cursor) is some(repeats) {
+    if repeats.wording is :plain and not (is_repeat or is_new) {
+      fail rest.unclear_rest("It doesn’t say whether that’s so many more times, or so many in all.")
+    }
+
+    plus = if repeats.wording is :in_all and not is_new { -1 } else { 0 }
+    work.rounds = :times(Amount { figure: repeats.figure, plus })
+  } else if cursor.figure_in("until there|you? are|have? # {sts} rem|remain|remains?")
+      is some(total) {
+    (work.rounds, work.total) = (:to_total, total)
+    cursor.eat("on the? needle|needles")
+  } else if cursor.sees("until|for") and cursor.has("cm|in|inch|inches|measures|\"|”") {
+    work.rounds = :to_length
+  } else {
+    fail rest.unclear_rest("The page can’t tell how many times that is.")
+  }
+
+  is_harmless = asides.is_harmless(cursor, allows_figures: work.rounds is :to_length)
+  if not is_harmless or may_stop_early(cursor, work.rows) {
+    fail cursor.unclear_rest("The page can’t tell what this does to the count.")
+  }
+
+  work
+}
+
+// "Ending with Row 3" stops partway through the rows, which matters if they change the count.
+fn may_stop_early(rest: Cursor, rows: [Row]) -> Bool {
+  rest.has("end|ending") and rows.size > 1 and not rows.all(steps.keeps_count)
+}

@@ -1,0 +1,62 @@
+// Shaping that's described and not spelled out, such as "Dec 1 st at each end of next row".
+import ../rules/rows { Amount, Part, Row, Term }
+import ../rules/work { Work }
+import ./cursor { Cursor }
+import ./labels { row_word }
+import ./repeats
+import ./steps { sts }
+
+// Returns none if the line isn't of that kind.
+pub fn read_shaping(body: Cursor) -> Work? {
+  var cursor = copy body
+  cursor.eat("knit|k|purl|p|work to? end|across|around? ,")
+  start = cursor.at
+  stitch = try read_verb(edit cursor)
+  count = try cursor.amount_in("# {sts}?")
+  term = Term { ..stitch, factors: [count] }
+
+  if cursor.eat("at? each|both end|ends|side|sides|edge|edges") {
+    return read_schedule(cursor, row_with([term, term], cursor, start))
+  }
+
+  at_start = "at the? beg|beginning|start of the? next"
+  times = cursor.amount_in("{at_start} # {row_word}")
+  is_once =
+    cursor.eat_any(["{at_start} {row_word}", "evenly spaced? across|around? the? {row_word}?"])
+  if not cursor.is_done() or (times is none and not is_once) { return none }
+  Work { rows: [row_with([term], cursor, start)], rounds: :times(times else rows.one) }
+}
+
+fn read_verb(edit cursor: Cursor) -> Term? {
+  if cursor.eat("inc|increase|increasing") { return Term { uses: 0, makes: 1 } }
+  if cursor.eat("dec|decrease|decreasing") { return Term { uses: 2, makes: 1 } }
+  if cursor.eat_any(["bo", "bind|cast off"]) { return Term { uses: 1, makes: 0 } }
+  if cursor.eat_any(["co", "cast on"]) { return Term { uses: 0, makes: 1 } }
+  none
+}
+
+// A row that has these stitches, and is otherwise plain.
+fn row_with(take terms: List<Term>, cursor: Cursor, start: Size) -> Row {
+  Row { parts: [Part { span: cursor.span_from(start), terms }, steps.plain_to_end(cursor.line)] }
+}
+
+// Reads "of next row", "every 6th row 8 times" or "of next row, then every 6th row 7 more times".
+fn read_schedule(rest: Cursor, take row: Row) -> Work? {
+  var cursor = copy rest
+  cursor.eat("of|on the? needle?")
+  has_first = cursor.eat("on? the? next|this rs|ws? {row_word}")
+  if not has_first { cursor.eat(row_word) }
+  if cursor.is_done() { return Work { rows: [row] } }
+
+  // After "next row and every 6th row", a bare "7 times" may or may not count the first.
+  follows = cursor.eat(",? and? then")
+  cursor.eat(",? and?")
+  if not repeats.eat_interval(edit cursor) { return none }
+  cursor.eat(",")
+  var work = repeats.read_rounds(cursor, [row], is_repeat: follows, is_new: not has_first)
+  if has_first and work.rounds is :times(amount) {
+    work.rounds = :times(Amount { ..amount, plus: amount.plus + 1 })
+  }
+
+  work
+}
