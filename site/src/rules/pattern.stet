@@ -14,3 +14,45 @@ pub data Pattern {
 pub fn Pattern.check(self, size: Size) -> List<Check> {
   counts.check_lines(@instructions, @numbers[size])
 }
+
+// A change to one figure. Which size it's for is said beside it.
+pub data Edit { figure: Size, from: Count, to: Count }
+
+pub fn edited(numbers: [Count], edits: [Edit]) -> List<Count> {
+  claim result.size == numbers.size
+  claim every figure in 0..numbers.size {
+    result[figure] == numbers[figure] or edits.any(change => change.figure == figure)
+  }
+
+  var changed: List<Count> = numbers
+  for at, change in edits {
+    invariant changed.size == numbers.size
+    invariant every figure in 0..numbers.size {
+      changed[figure] == numbers[figure] or edits[..at].any(done => done.figure == figure)
+    }
+
+    changed[change.figure] = change.to
+  }
+
+  changed
+}
+
+// What would be found in a size if these edits were made.
+pub fn Pattern.check_with(self, size: Size, edits: [Edit]) -> List<Check> {
+  counts.check_lines(@instructions, edited(@numbers[size], edits))
+}
+
+// This is the only way that a pattern's numbers change.
+pub fn Pattern.fix(edit self, size: Size, edits: [Edit]) {
+  claim @numbers[size] == edited(old @numbers[size], edits)
+  claim identical(self, Pattern { ..old self, numbers: @numbers })
+  claim @numbers.size == old @numbers.size
+
+  // Fixing one size never changes another: not its numbers, and not what's found in it.
+  claim every other in 0..@numbers.size {
+    other == size
+      or (@numbers[other] == old @numbers[other] and @check(other) == (old self).check(other))
+  }
+
+  @numbers[size] = edited(@numbers[size], edits)
+}

@@ -1,0 +1,139 @@
+// Small changes that might mend a line. These are only proposals, and repairs.stet judges them.
+import ./pattern { Edit, Pattern }
+import ./rows { Amount, Count, Part, one }
+import ./work { Outcome, Work }
+
+// No guess moves a number further than this, unless it's by just what the line is out by, or it
+// swaps two digits.
+pub const reach = 12
+
+pub type Target = repeat | other_stitches | cast_on | total
+
+pub data Guess { target: Target, edits: List<Edit> }
+
+// A figure that the line works with. `is_repeated` is true if it's inside a repeat, where a change
+// has a larger effect.
+data Knob { figure: Size, target: Target, is_repeated: Bool }
+
+// Changes to one of the line's own numbers, or to two equal ones, such as the stitches at each
+// edge.
+pub fn in_row(
+  pattern: Pattern,
+  size: Size,
+  line: Size,
+  work: Work,
+  outcome: Outcome,
+) -> List<Guess> {
+  numbers = pattern.numbers[size]
+  knobs = knobs_of(work).filter(knob => pattern.figures[knob.figure].span.line == line)
+  var found = List<Guess>()
+  for at, knob in knobs {
+    from = numbers[knob.figure]
+    nearby = if knob.is_repeated {
+      near(from, (from / 2).clamp(2, reach), [])
+    } else {
+      near(from, reach, gaps(outcome))
+    }
+
+    twins = knobs[at + 1..].filter(
+      other => numbers[other.figure] == from and other.is_repeated == knob.is_repeated
+    )
+    for to in nearby {
+      change = Edit { figure: knob.figure, from, to }
+      found.push(Guess { target: knob.target, edits: [change] })
+      if twins.last() is some(twin) {
+        found.push(Guess {
+          target: knob.target,
+          edits: [change, Edit { ..change, figure: twin.figure }],
+        })
+      }
+    }
+  }
+
+  found
+}
+
+// Changes to the cast-on that the line's count comes from.
+pub fn to_cast_on(pattern: Pattern, size: Size, line: Size, outcome: Outcome) -> List<Guess> {
+  :cast_on(figure) =
+    (pattern.instructions[..line].last_where(it => it is :cast_on(_)) else return []) else return []
+  from = pattern.numbers[size][figure]
+  near(from, reach, gaps(outcome))
+    .map(to => Guess { target: :cast_on, edits: [Edit { figure, from, to }] })
+}
+
+// Prints what the line really makes.
+pub fn to_total(numbers: [Count], work: Work, outcome: Outcome) -> Guess? {
+  (figure, counted) = match try outcome.mismatch {
+    :misfit(_) => return none
+    :total(_, counted) => (try work.total, counted)
+    :change(_, counted) => ((try work.change).figure, counted.abs())
+  }
+
+  Guess {
+    target: :total,
+    edits: [Edit { figure, from: numbers[figure], to: try Count.of(counted) }],
+  }
+}
+
+// How far out the line is.
+pub fn gaps(outcome: Outcome) -> List<Int> {
+  match outcome.mismatch else return [] {
+    :misfit(pass) => [outcome.passes[pass].available - outcome.passes[pass].uses()]
+    :total(printed, counted) | :change(printed, counted) => [printed - counted]
+  }
+}
+
+// The positive numbers that `from` might be a slip for.
+pub fn near(from: Int, distance: Int, gaps: [Int]) -> List<Count> {
+  var values = Set<Int>()
+  for step in List.filled_by(distance, i => i + 1) + gaps {
+    values.add(from - step)
+    values.add(from + step)
+  }
+
+  if from >= 10 {
+    values.add(from - from % 100 + from % 10 * 10 + from % 100 / 10)
+  }
+
+  var found = List<Count>()
+  for value in values {
+    if value > 0 and value != from and Count.of(value) is some(count) { found.push(count) }
+  }
+
+  found
+}
+
+// A row that goes to a marker has none. Its stitches are counted but not placed, so there would be
+// no telling whether a change to it still fits between the markers.
+fn knobs_of(work: Work) -> List<Knob> {
+  var knobs = List<Knob>()
+  if work.rounds is :times(amount) { add_knob(edit knobs, amount, :repeat, is_repeated: false) }
+  for row in work.rows {
+    if row.goes_to_marker { continue }
+    for part in row.parts { add_knobs(edit knobs, part) }
+  }
+
+  knobs
+}
+
+fn add_knobs(edit knobs: List<Knob>, part: Part) {
+  is_repeated = part.extent != :times(one)
+  for term in part.terms {
+    for factor in term.factors {
+      add_knob(edit knobs, factor, if is_repeated { :repeat } else { :other_stitches }, is_repeated)
+    }
+  }
+
+  match part.extent {
+    :times(amount) => add_knob(edit knobs, amount, :repeat, is_repeated: false)
+    :until(leave, _) => add_knob(edit knobs, leave, :other_stitches, is_repeated: false)
+  }
+}
+
+fn add_knob(edit knobs: List<Knob>, amount: Amount, target: Target, is_repeated: Bool) {
+  figure = amount.figure else return
+  if not knobs.any(knob => knob.figure == figure) {
+    knobs.push(Knob { figure, target, is_repeated })
+  }
+}
