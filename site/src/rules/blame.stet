@@ -1,0 +1,127 @@
+// Tells the first wrong number from the mismatches that only follow from it.
+//
+// A fault suggests counts that the designer may have meant, such as the printed total, or what the
+// row would make once it's repaired. Each is carried down the pattern for as long as the rows add
+// up with it. A later mismatch follows from the fault if it adds up with one of those counts.
+import ./counts { Check }
+import ./guesses
+import ./pattern { Pattern, edited }
+import ./work { Outcome, Work }
+import ./rows
+
+// Older suspects are dropped past this, which bounds the work on a pattern that's full of faults.
+const most_suspects = 80
+
+// A first fault is in `doubt` if one above it may yet change the count that it starts from.
+pub type Role = clear | first(doubt: Size?) | follows(origin: Size)
+
+// A count that the fault at `origin` suggests was meant.
+data Suspect { origin: Size, count: Int }
+
+// Returns a role for each line of one size. `checks` is `pattern.check(size)`.
+pub fn assign(pattern: Pattern, size: Size, checks: [Check]) -> List<Role> {
+  claim result.size == checks.size
+  claim every line in 0..result.size { is_accounted_for(checks, result, line) }
+
+  var roles = List<Role>(), suspects = List<Suspect>()
+  for line, check in checks {
+    invariant roles.size == line
+    invariant every above in 0..line { is_accounted_for(checks, roles, above) }
+    invariant every suspect in suspects { is_origin(checks, roles, suspect.origin, line) }
+
+    if check is :cast_on(_) { suspects.clear() }
+    :counted(outcome) = check else {
+      roles.push(:clear)
+      continue
+    }
+
+    fitting = carry(suspects, pattern, size, line, must_add_up: true)
+    if outcome.mismatch is none {
+      roles.push(:clear)
+      suspects = fitting
+    } else if fitting.first() is some(suspect) {
+      roles.push(:follows(suspect.origin))
+      suspects = fitting
+    } else {
+      roles.push(:first(suspects.first()?.origin))
+      if suspects.size > most_suspects { suspects.remove_range(0, suspects.size - most_suspects) }
+      suspects = carry(suspects, pattern, size, line, must_add_up: false)
+      suspects.extend(suspects_at(pattern, size, line, outcome))
+    }
+  }
+
+  roles
+}
+
+// No mismatch is lost: each is a first fault, or is listed under one above it in the same piece.
+spec fn is_accounted_for(checks: [Check], roles: [Role], line: Int) -> Bool {
+  match roles[line] {
+    :clear => checks[line].mismatch() is none
+    :first(_) => checks[line].mismatch() is not none
+    :follows(origin) =>
+      checks[line].mismatch() is not none and is_origin(checks, roles, origin, line)
+  }
+}
+
+spec fn is_origin(checks: [Check], roles: [Role], origin: Int, line: Int) -> Bool {
+  origin < line
+    and roles[origin] is :first(_)
+    and every k in origin..line { checks[k] is not :cast_on(_) }
+}
+
+// Works the line from each suspect's count.
+fn carry(
+  suspects: [Suspect],
+  pattern: Pattern,
+  size: Size,
+  line: Size,
+  must_add_up: Bool,
+) -> List<Suspect> {
+  claim every kept in result {
+    any suspect in suspects { suspect.origin == kept.origin }
+  }
+
+  :work(work) = pattern.instructions[line] else return []
+  suspects.filter_map(suspect => {
+    outcome = try work.outcome(pattern.numbers[size], suspect.count)
+    if must_add_up and outcome.mismatch is not none { return none }
+    Suspect { ..suspect, count: outcome.after }
+  })
+}
+
+fn suspects_at(pattern: Pattern, size: Size, line: Size, outcome: Outcome) -> List<Suspect> {
+  claim every suspect in result { suspect.origin == line }
+
+  meant_counts(pattern, size, line, outcome).map(count => Suspect { origin: line, count })
+}
+
+// The counts other than its own that a faulty line may have been meant to leave.
+fn meant_counts(pattern: Pattern, size: Size, line: Size, outcome: Outcome) -> List<Int> {
+  :work(work) = pattern.instructions[line] else return []
+  numbers = pattern.numbers[size]
+  var meant = Set<Int>()
+  if work.printed_after(numbers, outcome.available) is some(count) { meant.add(count) }
+  if work.total is none and outcome.mismatch is some(:misfit(_)) {
+    for start in guesses.near(outcome.available, guesses.reach, guesses.gaps(outcome)) {
+      if sound_count(work, numbers, start) is some(count) { meant.add(count) }
+    }
+
+    for guess in guesses.in_row(pattern, size, line, work, outcome) {
+      if sound_count(work, edited(numbers, guess.edits), outcome.available) is some(count) {
+        meant.add(count)
+      }
+    }
+  }
+
+  var found = List<Int>()
+  for count in meant {
+    if count != outcome.after { found.push(count) }
+  }
+
+  found
+}
+
+fn sound_count(work: Work, numbers: [rows.Count], available: Int) -> Int? {
+  outcome = try work.outcome(numbers, available)
+  if outcome.mismatch is none { outcome.after } else { none }
+}
