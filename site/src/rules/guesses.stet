@@ -7,7 +7,8 @@ import ./work { Outcome, Work }
 // swaps two digits.
 pub const reach = 12
 
-pub type Target = repeat | other_stitches | cast_on | total
+// They're in order of how little they disturb the design, which breaks ties between repairs.
+pub type Target = total | cast_on | other_stitches | repeat
 
 pub data Guess { target: Target, edits: List<Edit> }
 

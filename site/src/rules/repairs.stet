@@ -142,12 +142,18 @@ fn newly_sound(before: [Check], after: [Check]) -> List<Size> {
 
 // The likeliest repair is the one that mends the most. After that, a number that's given for each
 // size is more suspect than one that they share, and the sizes' numbers should stay in order.
-fn unlikeliness(repair: Repair, pattern: Pattern, size: Size) -> (Int, Int, Int, Int) {
+fn unlikeliness(repair: Repair, pattern: Pattern, size: Size) -> (Int, Int, Int, Int, Int) {
   is_shared = repair.edits.any(change => pattern.figures[change.figure].is_shared())
   is_out_of_order = repair.edits.any(change => breaks_order(pattern, size, change))
   oddness = if is_shared { 2 } else if is_out_of_order { 1 } else { 0 }
   distance = repair.edits.sum(change => (change.to - change.from).abs())
-  (repair.upsets.size - repair.clears.size, oddness, repair.edits.size, distance)
+  (
+    repair.upsets.size - repair.clears.size,
+    oddness,
+    Int(repair.target),
+    repair.edits.size,
+    distance,
+  )
 }
 
 fn breaks_order(pattern: Pattern, size: Size, change: Edit) -> Bool {

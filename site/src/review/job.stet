@@ -1,0 +1,85 @@
+// All that's saved: the designer's text, which is never rewritten, and what the editor has decided.
+import diff
+import json { Json }
+import ../reading/glossary { Definition }
+import ../reading/manuscript
+import ../rules/rows { Count }
+
+// What a query found. A verdict only stands while the same thing is still wrong.
+pub type Fault =
+  | misfit(available: Int, uses: Int)
+  | total(printed: Int, counted: Int)
+  | change(printed: Int, counted: Int)
+  | unread
+
+// A change to the figure that starts at a byte of a line.
+pub data Correction { line: Size, start: Size, from: Count, to: Count }
+
+pub type Decision = repaired(List<Correction>) | reworded(Text) | asked(Text) | left
+
+// A line that can't be read is one query for all sizes, and has none.
+pub data Verdict { line: Size, size: Size?, fault: Fault, decision: Decision }
+
+pub data Job { text: Text, definitions: List<Definition> = [], verdicts: List<Verdict> = [] }
+pub Job is Json
+
+// A new question or stet replaces an earlier one on the same fault, and a new wording replaces all
+// that was decided about the old.
+pub fn Job.decide(edit self, take verdict: Verdict) {
+  if verdict.decision is :reworded(_) {
+    @verdicts.retain(other => not other.lines().has(verdict.line))
+  }
+
+  @verdicts.retain(
+    other => other.decision is :repaired(_) | :reworded(_) or not other.is_about(verdict)
+  )
+  @verdicts.push(verdict)
+}
+
+pub fn Job.withdraw(edit self, index: Size) {
+  verdict = @verdicts.remove(index)
+  if verdict.decision is :reworded(_) {
+    @verdicts.retain(other => not other.lines().has(verdict.line))
+  }
+}
+
+pub fn Job.define(edit self, take definition: Definition) {
+  @forget(definition.name)
+  @definitions.push(definition)
+}
+
+pub fn Job.forget(edit self, name: Str) { @definitions.retain(other => other.name != name) }
+
+// Replaces the text. A verdict moves with its lines, and is dropped if one of them has changed, or
+// if the sizes have.
+pub fn Job.retype(edit self, text: Str) {
+  (before, after) = (@text.lines(), text.lines())
+  var moved = Map<Size, Size>()
+  for change in diff.items(before, after) {
+    if change is :same(from, to) { moved[from] = to }
+  }
+
+  has_same_sizes = manuscript.read(before, []).sizes == manuscript.read(after, []).sizes
+  @verdicts = @verdicts
+    .filter(verdict => has_same_sizes or verdict.size is none)
+    .filter_map(verdict => verdict.moved(moved))
+  @text = text
+}
+
+fn Verdict.is_about(self, other: Verdict) -> Bool {
+  (@line, @size, @fault) == (other.line, other.size, other.fault)
+}
+
+fn Verdict.lines(self) -> List<Size> {
+  :repaired(corrections) = @decision else return [@line]
+  corrections.map(correction => correction.line) + [@line]
+}
+
+fn Verdict.moved(self, new_lines: Map<Size, Size>) -> Verdict? {
+  var verdict = Verdict { ..self, line: try new_lines.get(@line) }
+  if edit verdict.decision is :repaired(corrections) {
+    for edit correction in corrections { correction.line = try new_lines.get(correction.line) }
+  }
+
+  verdict
+}

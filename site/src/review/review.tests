@@ -1,0 +1,107 @@
+import ../reading/glossary { Definition }
+import ../rules/rows
+
+const hat = """
+  Sizes: S (M, L)
+  CO 40 (45, 48) sts
+  Rnd 1: *k2, p2; rep from *
+  Rnd 2: Knit (40 (44, 48) sts)
+  Rnd 3: *C4F; rep from *
+  Rep Rnds 2-3 twice
+  Rnd 4: k2tog around (20 (22, 25) sts)
+  """
+
+fn summary(job: Job) -> List<Text> {
+  review(job).queries.map(query => {
+    size = query.spot.size.map(size => "{size}") else "all"
+    followers = query.followers.map(line => "{line}").join(",")
+    "{query.spot.line}/{size} [{followers}]{if query.is_open() { "" } else { " settled" }}"
+  })
+}
+
+fn accept_best(edit job: Job) {
+  found = review(job)
+  job.decide(found.accept(found.queries[0], found.repairs(found.queries[0])[0]))
+}
+
+fn settle(edit job: Job, query: Size, take decision: Decision) {
+  job.decide(review(job).queries[query].verdict(decision))
+}
+
+test "the queue has first faults and unread lines, each with what depends on it" {
+  expect summary(Job { text: hat }) == ["2/1 [3]", "4/all [5,6]"]
+}
+
+test "a repair clears its followers and changes one number of the text" {
+  var job = Job { text: hat }
+  accept_best(edit job)
+  expect summary(job) == ["4/all [5,6]"]
+  expect review(job).corrected_text() == hat.replace("(45, 48)", "(44, 48)") + "\n"
+  job.withdraw(0)
+  expect job == Job { text: hat }
+}
+
+test "teaching a stitch uncovers the fault that it hid" {
+  var job = Job { text: hat }
+  accept_best(edit job)
+  job.define(Definition { name: "c4f", uses: 4, makes: 4 })
+  expect summary(job) == ["6/2 []"]
+}
+
+test "a line that's left or asked about stays unchecked" {
+  var job = Job { text: hat }
+  settle(edit job, 1, :left)
+  settle(edit job, 1, :asked("What is C4F?"))
+  expect summary(job) == ["2/1 [3]", "4/all [5,6] settled"] and job.verdicts.size == 1
+  expect review(job).statuses[0][4..] == [:unread, :unchecked(4), :unchecked(4)]
+}
+
+test "a stet lapses when the numbers that it was about have changed" {
+  var job = Job { text: "CO 9\n*k2; rep from *\nk2tog, k to end (50 sts)" }
+  settle(edit job, 1, :left)
+  expect summary(job) == ["1/0 []", "2/0 [] settled"]
+  accept_best(edit job)
+  expect summary(job) == ["2/0 []"]
+}
+
+test "withdrawing a wording takes the repairs to it along" {
+  var job = Job { text: "CO 9\nk9\nk3, MB, k3" }
+  settle(edit job, 0, :reworded("k3, p1, k3"))
+  accept_best(edit job)
+  expect review(job).corrected_line(2) == "k5, p1, k3" and review(job).changes.size == 2
+  job.withdraw(0)
+  expect job.verdicts == []
+}
+
+test "a repair that was made on top of another lapses with it" {
+  var job = Job { text: "CO 9\nk10" }
+  for (from, to) in [(9, 10), (10, 11)] {
+    correction = Correction { line: 0, start: 3, from: rows.Count(from), to: rows.Count(to) }
+    job.decide(Verdict { line: 1, size: 0, fault: :unread, decision: :repaired([correction]) })
+  }
+
+  expect review(job).corrected_line(0) == "CO 11"
+  job.withdraw(0)
+  expect review(job).corrected_line(0) == "CO 9" and review(job).changes == []
+}
+
+test "verdicts follow their lines when the text is edited" {
+  var job = Job { text: hat }
+  accept_best(edit job)
+  settle(edit job, 0, :left)
+  job.retype("Hat\n\n" + hat)
+  expect summary(job) == ["6/all [7,8] settled"]
+  job.retype(job.text.replace("CO 40", "Cast on 40"))
+  expect summary(job) == ["4/1 [5]", "6/all [7,8] settled"]
+}
+
+test "a repair is dropped when the sizes are changed" {
+  var job = Job { text: hat }
+  accept_best(edit job)
+  job.retype(hat.replace("S (M, L)", "M (S, L)"))
+  expect job.verdicts == []
+}
+
+test "any saved job can be reviewed" (job: Job) {
+  expect review(Job { ..job, text: hat }).lines.size == 7
+}
