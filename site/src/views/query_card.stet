@@ -1,0 +1,66 @@
+// The query that's being looked at: what's wrong, and what follows from it.
+import ../desk
+import ../review/review { Query, fault_of }
+import ../review/wording
+import ./line_text { LineText, UnreadText }
+import ./queue { SizeTag }
+
+pub view QueryCard(query: Query) {
+  live line = desk.review.lines[query.spot.line]
+
+  <article class="query sheet" aria-label="Query">
+    <header>
+      <SizeTag size={query.spot.size}/>
+      <hgroup>
+        <p>{wording.spot_name(desk.review, query.spot)}</p>
+        <h2>{wording.headline(query.fault)}</h2>
+      </hgroup>
+    </header>
+    <blockquote>
+      <span class="line-number" aria-label="Line {query.spot.line + 1}">{query.spot.line + 1}</span>
+      match query.spot.size {
+        some(size) => <LineText
+          text={@line.text}
+          line={query.spot.line}
+          pattern={desk.review.pattern}
+          size={size}
+        />
+        none => <UnreadText text={@line.text} span={@line.problem?.span}/>
+      }
+    </blockquote>
+    <p class="explanation">{wording.explanation(desk.review, query)}</p>
+    if query.doubt is some(above) {
+      <p class="alert warning">
+        "The fault at {desk.review.lines[above].place()} may change the count that this starts from, so it’s best settled first."
+      </p>
+    }
+    <Followers query={query}/>
+  </article>
+}
+
+view Followers(query: Query) {
+  heading = wording.consequence(query) else return
+
+  <section class="followers">
+    <h3>{heading}</h3>
+    <p class="muted">
+      if query.fault is :unread {
+        "Their counts are unchecked until this line can be read."
+      } else {
+        "They add up with a count that the designer may have meant here, so they aren’t queries of their own."
+      }
+    </p>
+    <ol class.unchecked={query.fault is :unread}>
+      for line in query.followers {
+        <li>
+          <span class="line-number">{line + 1}</span>
+          <span class="excerpt">{desk.review.corrected_line(line)}</span>
+          if query.spot.size is some(size)
+              and fault_of(desk.review.checks[size][line]) is some(fault) {
+            <strong>{wording.headline(fault)}</strong>
+          }
+        </li>
+      }
+    </ol>
+  </section>
+}

@@ -1,0 +1,15 @@
+.queue { display: grid; gap: 0.5rem }
+h2 { color: var(--muted-foreground); font: 650 0.78rem var(--font-sans); letter-spacing: 0.07em; text-transform: uppercase }
+ol { display: grid; gap: 0.35rem; margin: 0; padding: 0; list-style: none }
+li { margin: 0 }
+
+.entry {
+  display: grid; grid-template-columns: auto minmax(0, 1fr); gap: 0 0.7rem; align-items: start; width: 100%;
+  padding: 0.6rem 0.7rem; border: 1px solid transparent; border-radius: var(--radius); text-align: start;
+}
+button.entry:hover { background: color-mix(in srgb, var(--sheet) 60%, transparent) }
+button.entry[aria-current="true"] { border-color: var(--yarn); background: var(--sheet) }
+.entry > :first-child { grid-row: span 3 }
+.entry > :not(:first-child) { grid-column: 2; overflow-wrap: anywhere }
+.entry small { color: var(--muted-foreground) }
+.entry .consequence { color: var(--follows) }
