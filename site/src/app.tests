@@ -1,4 +1,4 @@
-import test_tabs { css, open_tab }
+import test_tabs { BrowserTab, css, open_tab }
 
 with test_tabs
 
@@ -28,4 +28,67 @@ test "an unread row shows the words that stopped it, and the lines that depend o
   tab.click("Collar, Rnd 2")
   expect tab.texts(css("blockquote mark")) == ["C4F"]
   expect tab.texts(css(".followers .line-number")) == ["34", "35", "36"]
+}
+
+fn open_sizes(tab: BrowserTab) -> List<Text> { tab.texts(css(".queue .entry .size-tag")) }
+
+test "the repair that clears the most comes first, and shows the line as it would read" {
+  tab = open_tab("/")
+  expect tab.texts(css(".repair strong"))[0] == "Cast on 98 instead of 89"
+  expect tab.texts(css(".best .line-text"))
+    == ["With smaller needles, cast on 82 (90, 98, 106, 114) sts."]
+  expect tab.texts(css(".best .effect")) == ["The line adds up. Clears all 6 errors that follow."]
+  tab.click("Sleeves, Rnd 13, size M")
+  expect tab.texts(css(".repair strong")) == ["Print 50 instead of 52"]
+}
+
+test "accepting a repair moves on to the next query, and it can be reopened" {
+  tab = open_tab("/")
+  tab.click("Accept: Cast on 98 instead of 89")
+  expect open_sizes(tab) == ["XL", "M", "?"]
+  expect tab.texts(css(".query h2")) == ["Says 87 sts but makes 89"]
+  expect tab.texts(css(".settled span")) == ["89 → 98"]
+  tab.click("Reopen Back, Cast-on, size L")
+  expect open_sizes(tab) == ["L", "XL", "M", "?"]
+  expect tab.texts(css(".query h2")) == ["Uses 86 of 89 sts"]
+}
+
+test "a double click settles only one query" {
+  tab = open_tab("/")
+  tab.double_click("Leave as printed")
+  expect open_sizes(tab) == ["XL", "M", "?"]
+}
+
+test "a half-written question isn't carried to another query, and a blank one can't be sent" {
+  tab = open_tab("/")
+  tab.click("Ask the designer")
+  tab.type("Your question", "  ")
+  expect tab.is_disabled("Add to the letter")
+  tab.click("Sleeves, Rnd 13, size M")
+  tab.click("Ask the designer")
+  expect tab.value("Your question")
+    == "It starts with 40 sts and ends with 50, but the printed total is 52. Which did you intend?"
+  tab.click("Add to the letter")
+  expect open_sizes(tab) == ["L", "XL", "?"]
+}
+
+test "verdicts can be undone and redone, and outlast a reload" {
+  tab = open_tab("/")
+  expect tab.is_disabled("Undo")
+  tab.click("Leave as printed")
+  tab.click("Accept: Change “6 more times” to “7 more times”")
+  tab.click("Undo")
+  expect open_sizes(tab) == ["XL", "M", "?"]
+    and tab.texts(css(".query h2")) == ["Says 87 sts but makes 89"]
+  tab.click("Redo")
+  tab.reload()
+  expect tab.texts(css(".settled span")) == ["Left as printed", "6 → 7"]
+}
+
+test "two tabs share the verdicts, and neither undoes the other's" {
+  (first, second) = (open_tab("/"), open_tab("/"))
+  first.click("Leave as printed")
+  second.click("Accept: Change “6 more times” to “7 more times”")
+  expect open_sizes(first) == ["M", "?"] and open_sizes(second) == ["M", "?"]
+  expect first.is_disabled("Undo") and not second.is_disabled("Undo")
 }

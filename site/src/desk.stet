@@ -1,10 +1,15 @@
 // The page's state: the saved job, and the query that's being looked at.
 import storage
-import ./review/job { Job }
-import ./review/review as reviewing { Query, Review, Spot }
+import extra/undo
+import ./review/job { Job, Verdict }
+import ./review/review as reviewing { Query, Review, Spot, Standing }
 import ./sample
 
-live saved = storage.slot("job", Job { text: sample.text })
+// Undo goes back to the query that was being looked at, as well as to the job.
+data Step { job: Job, chosen: Spot? }
+
+var history = undo.History<Step>.new(max_steps: 200)
+live saved = storage.slot("job", Job { text: sample.text }, on.outside_change: @history.clear())
 var chosen: Spot? = none
 
 pub live job = @saved.value
@@ -15,4 +20,45 @@ pub live open_queries = @review.queries.filter(query => query.is_open())
 pub live current: Query? =
   @review.queries.first_where(query => query.spot == @chosen) else @open_queries.first()
 
+pub live can_undo = @history.can_undo()
+pub live can_redo = @history.can_redo()
+
 pub fn choose(spot: Spot) { @chosen = spot }
+
+// Records a verdict, and moves on to the next query that's open.
+pub fn decide(verdict: Verdict) {
+  change(it => it.decide(verdict))
+  @chosen = @review.open_query_from(Spot { line: verdict.line, size: verdict.size })?.spot
+}
+
+pub fn withdraw(standing: Standing) {
+  // The list may have been drawn before another tab changed it.
+  if @job.verdicts.get(standing.index) != standing.verdict { return }
+  change(it => it.withdraw(standing.index))
+  @chosen = Spot { line: standing.verdict.line, size: standing.verdict.size }
+}
+
+pub fn undo_change() {
+  var step = this_step()
+  if @history.undo(edit step) { restore(step) }
+}
+
+pub fn redo_change() {
+  var step = this_step()
+  if @history.redo(edit step) { restore(step) }
+}
+
+fn change(make_change: fn(edit Job)) {
+  var changed = copy @job
+  make_change(edit changed)
+  if changed == @job { return }
+  @history.record(this_step())
+  @saved.set(changed)
+}
+
+fn this_step() -> Step { Step { job: @job, chosen: @current?.spot } }
+
+fn restore(step: Step) {
+  @saved.set(step.job)
+  @chosen = step.chosen
+}

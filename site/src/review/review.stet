@@ -60,7 +60,6 @@ pub fn review(job: Job) -> Review {
   queries.extend(unread_queries(lines.size, statuses))
   queries.sort_by(query => query.spot.order())
   for edit query in queries { query.answer = answer_to(query, job.verdicts) }
-  changes.sort_by(change => change.verdict.line)
   Review { title, sizes, lines, pattern, checks, statuses, queries, changes }
 }
 
@@ -220,4 +219,27 @@ pub fn Review.corrected_text(self) -> Text {
 pub fn Review.open_query_from(self, spot: Spot) -> Query? {
   open = @queries.filter(query => query.is_open())
   open.first_where(query => query.spot.order() >= spot.order()) else try open.first()
+}
+
+// The line that a change was made to, which for a cast-on is above the query that led to it.
+pub fn Standing.spot(self) -> Spot {
+  line = if @verdict.decision is :repaired(corrections) {
+    corrections.first()?.line else @verdict.line
+  } else {
+    @verdict.line
+  }
+
+  Spot { line, size: @verdict.size }
+}
+
+// Every verdict that stands, in the order of the pattern.
+pub fn Review.settled(self) -> List<Standing> {
+  (@changes + @queries.filter_map(query => query.answer)).sorted_by(
+    standing => standing.spot().order()
+  )
+}
+
+// Whether a repair leaves nothing of the query, and upsets nothing else.
+pub fn Query.is_settled_by(self, repair: Repair) -> Bool {
+  repair.upsets.is_empty() and (@followers + [@spot.line]).all(line => repair.clears.has(line))
 }

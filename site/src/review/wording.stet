@@ -1,7 +1,12 @@
 // Puts what was found into sentences.
-import ../rules/rows { Worked }
-import ./job { Fault }
+import ../reading/manuscript { Line }
+import ../rules/guesses { Target }
+import ../rules/repairs { Repair }
+import ../rules/rows { Span, Worked }
+import ./job { Fault, Verdict }
 import ./review { Query, Review, Spot }
+
+const letters = ascii_set_where(c => c is 'a'..='z' | 'A'..='Z')
 
 pub fn stitches(count: Int) -> Text { count.with_noun("st", "sts") }
 
@@ -101,4 +106,98 @@ pub fn consequence(query: Query) -> Text? {
   }
 
   count.with_noun("error follows from it", "errors follow from it")
+}
+
+// Such as "Cast on 98 instead of 89".
+pub fn repair_title(review: Review, repair: Repair) -> Text {
+  (from, to) = (repair.edits[0].from, repair.edits[0].to)
+  others = repair.edits.size - 1
+  span = review.pattern.figures[repair.edits[0].figure].span
+  (stitch, unit) = words_around(review.lines[span.line].text, span)
+  swap = "Change “{stitch}{from}{unit}” to “{stitch}{to}{unit}”"
+  match repair.target {
+    :cast_on => "Cast on {to} instead of {from}"
+    :total if others == 0 => "Print {to} instead of {from}"
+    :total =>
+      "Print {to} instead of {from}, and correct {others.with_noun("later total", "later totals")}"
+    :other_stitches | :repeat if others == 0 => swap
+    :other_stitches | :repeat => "{swap}, and another {from} to match"
+  }
+}
+
+// The "k" of "k2", or the " times" of "6 times".
+fn words_around(text: Str, span: Span) -> (Str, Str) {
+  before = text[..span.start]
+  stitch = before[before.trim_end_chars(letters).size..]
+  after = text[span.end..]
+  units: List<Str> = [" more times", " times", " sts", " rows"]
+  (stitch, units.first_where(unit => after.starts_with(unit)) else "")
+}
+
+pub table target_name(target: Target) -> Str {
+  :total          => "Printed total"
+  :cast_on        => "Starting count"
+  :other_stitches => "Stitches in the row"
+  :repeat         => "Repeat"
+}
+
+// What a repair does to its query, the errors that follow from that, and the rest of the size.
+pub fn repair_effect(query: Query, repair: Repair) -> Text {
+  cleared = query.followers.count(line => repair.clears.has(line))
+  count = query.followers.size
+  own = if repair.clears.has(query.spot.line) {
+    "The line adds up"
+  } else {
+    "The row fits, but what’s printed after it doesn’t agree"
+  }
+
+  followers = if count == 0 {
+    ""
+  } else if cleared == count {
+    if count == 1 {
+      " Clears the error that follows."
+    } else {
+      " Clears all {count} errors that follow."
+    }
+  } else {
+    " Leaves {count - cleared} of the {count.with_noun("error that follows", "errors that follow")}."
+  }
+
+  upset = repair.upsets.size
+  "{own}.{followers}{if upset == 0 { "" } else { " Upsets {upset.with_noun("line", "lines")} that added up." }}"
+}
+
+// A question for the editor to start from.
+pub fn question(review: Review, query: Query) -> Text {
+  if query.fault is :unread { return unread_question(review.lines[query.spot.line]) }
+  ask = if query.fault is :misfit(_, _) {
+    "Should the row change, or the count before it?"
+  } else {
+    "Which did you intend?"
+  }
+
+  "{explanation(review, query)} {ask}"
+}
+
+fn unread_question(line: Line) -> Text {
+  general = "I couldn’t check the count here. How many stitches should there be afterward?"
+  problem = line.problem else return general
+  written = line.text[problem.span.start..problem.span.end]
+  match problem.reason {
+    :unknown_words(_) => "How is “{written}” worked, and how many stitches does it use and make?"
+    :wrong_size_count(given, wanted) => {
+      "“{written}” gives {given} numbers for {wanted.with_noun("size", "sizes")}. What should each size have?"
+    }
+    :unclear(_) | :repeats_unread_row => general
+  }
+}
+
+// Such as "89 → 98".
+pub fn decision(verdict: Verdict) -> Text {
+  match verdict.decision {
+    :repaired(corrections) => corrections.map(it => "{it.from} → {it.to}").join(", ")
+    :reworded(_) => "Reworded"
+    :asked(_) => "Asking the designer"
+    :left => if verdict.fault is :unread { "Left unchecked" } else { "Left as printed" }
+  }
 }

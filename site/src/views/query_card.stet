@@ -4,6 +4,7 @@ import ../review/review { Query, fault_of }
 import ../review/wording
 import ./line_text { LineText, UnreadText }
 import ./queue { SizeTag }
+import ./verdicts { Answer, OtherVerdicts, Repairs }
 
 pub view QueryCard(query: Query) {
   live line = desk.review.lines[query.spot.line]
@@ -33,6 +34,12 @@ pub view QueryCard(query: Query) {
       <p class="alert warning">
         "The fault at {desk.review.lines[above].place()} may change the count that this starts from, so it’s best settled first."
       </p>
+    }
+    if query.answer is some(answer) {
+      <Answer answer={answer}/>
+    } else {
+      if query.spot.size is some(size) { <Repairs query={query} size={size}/> }
+      <OtherVerdicts key={query.fault} query={query}/>
     }
     <Followers query={query}/>
   </article>

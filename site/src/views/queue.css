@@ -1,6 +1,6 @@
 .queue { display: grid; gap: 0.5rem }
 h2 { color: var(--muted-foreground); font: 650 0.78rem var(--font-sans); letter-spacing: 0.07em; text-transform: uppercase }
-ol { display: grid; gap: 0.35rem; margin: 0; padding: 0; list-style: none }
+ul { display: grid; gap: 0.35rem; margin: 0; padding: 0; list-style: none }
 li { margin: 0 }
 
 .entry {
@@ -13,3 +13,10 @@ button.entry[aria-current="true"] { border-color: var(--yarn); background: var(-
 .entry > :not(:first-child) { grid-column: 2; overflow-wrap: anywhere }
 .entry small { color: var(--muted-foreground) }
 .entry .consequence { color: var(--follows) }
+
+ul + h2 { margin-block-start: 0.8rem }
+.settled { display: flex; align-items: center; gap: 0.7rem; padding: 0.2rem 0 0.2rem 1.2rem }
+.settled div { display: grid; flex: 1; min-width: 0; overflow-wrap: anywhere }
+.settled small { color: var(--muted-foreground) }
+.settled :global(svg) { flex: none; color: var(--muted-foreground) }
+.settled :global(svg.mended) { color: var(--mended) }

@@ -1,16 +1,25 @@
 // The list of queries, in the order of the pattern.
+import icons { Icon }
 import ../desk
-import ../review/review { Query }
+import ../review/review { Query, Standing }
 import ../review/wording
 
 pub view Queue() {
-  <nav class="queue" aria-label="Queue">
+  live settled = desk.review.settled()
+
+  <section class="queue" aria-label="Queue">
     <h2>"To settle"</h2>
     if desk.open_queries.is_empty() { <p class="muted">"Nothing is waiting."</p> }
-    <ol>
+    <ul>
       for query in desk.open_queries key query.spot { <Entry query={query}/> }
-    </ol>
-  </nav>
+    </ul>
+    if not @settled.is_empty() {
+      <h2>"Settled"</h2>
+      <ul tabindex="-1">
+        for standing in @settled { <Settled standing={standing}/> }
+      </ul>
+    }
+  </section>
 }
 
 view Entry(query: Query) {
@@ -25,6 +34,26 @@ view Entry(query: Query) {
       <strong>{wording.headline(query.fault)}</strong>
       <small>{desk.review.lines[query.spot.line].place()}</small>
       if wording.consequence(query) is some(words) { <small class="consequence">{words}</small> }
+    </button>
+  </li>
+}
+
+view Settled(standing: Standing) {
+  name = wording.spot_name(desk.review, standing.spot())
+
+  <li class="settled">
+    match standing.verdict.decision {
+      :repaired(_) | :reworded(_) => <Icon name={icons.check} class="mended"/>
+      :asked(_) => <Icon name={icons.message_circle}/>
+      :left => <Icon name={icons.ellipsis}/>
+    }
+    <div><span>{wording.decision(standing.verdict)}</span><small>{name}</small></div>
+    <button
+      class="ghost small"
+      aria-label="Reopen {name}"
+      on.click={if event.click_count < 2 { desk.withdraw(standing) }}
+    >
+      "Reopen"
     </button>
   </li>
 }

@@ -1,0 +1,115 @@
+// What the editor can decide about a query.
+//
+// Each verdict brings up the next query, whose buttons are in much the same place. So they ignore
+// the second click of a double click, which would settle a query that she hasn't seen.
+import icons { Icon }
+import ../desk
+import ../review/review { Query, Standing }
+import ../review/wording
+import ../rules/pattern { Pattern }
+import ../rules/repairs { Repair }
+import ./line_text { LineText }
+
+pub view Repairs(query: Query, size: Size) {
+  live offered = desk.review.repairs(query)
+
+  // Once some repair settles everything, those that don't are folded away.
+  live has_complete = @offered.any(repair => query.is_settled_by(repair))
+  live shown = @offered.filter(repair => query.is_settled_by(repair) or not @has_complete)
+  live folded = @offered.filter(repair => not @shown.has(repair))
+
+  <section class="repairs" aria-label="Repairs">
+    if @offered.is_empty() {
+      <p class="muted">"No small repair was found. It may be one for the designer."</p>
+    }
+    <ol>
+      for i, repair in @shown key i {
+        <RepairChoice query={query} size={size} repair={repair} is_first={i == 0}/>
+      }
+    </ol>
+    if not @folded.is_empty() {
+      <details>
+        <summary>
+          {@folded.size.with_noun(
+            "other repair, which leaves errors",
+            "other repairs, which leave errors",
+          )}
+        </summary>
+        <ol>
+          for i, repair in @folded key i {
+            <RepairChoice query={query} size={size} repair={repair} is_first={false}/>
+          }
+        </ol>
+      </details>
+    }
+  </section>
+}
+
+view RepairChoice(query: Query, size: Size, repair: Repair, is_first: Bool) {
+  live title = wording.repair_title(desk.review, repair)
+  live is_complete = query.is_settled_by(repair)
+  live line = desk.review.pattern.figures[repair.edits[0].figure].span.line
+
+  <li class="repair" class.best={is_first and @is_complete}>
+    <div>
+      <p>
+        <strong>{@title}</strong> <span class="badge">{wording.target_name(repair.target)}</span>
+      </p>
+      <LineText
+        text={desk.review.lines[@line].text}
+        line={@line}
+        pattern={preview(desk.review.pattern, size, repair)}
+        size={size}
+        marked={repair.edits.map(change => change.figure)}
+      />
+      <p class="effect" class.complete={@is_complete}>{wording.repair_effect(query, repair)}</p>
+    </div>
+    <button
+      class.primary={is_first and @is_complete}
+      aria-label="Accept: {@title}"
+      on.click={if event.click_count < 2 { desk.decide(desk.review.accept(query, repair)) }}
+    >
+      "Accept"
+    </button>
+  </li>
+}
+
+fn preview(take pattern: Pattern, size: Size, repair: Repair) -> Pattern {
+  pattern.fix(size, repair.edits)
+  pattern
+}
+
+pub view OtherVerdicts(query: Query) {
+  var is_asking = false
+  var question = wording.question(desk.review, query)
+
+  if @is_asking {
+    <form class="question" on.submit={desk.decide(query.verdict(:asked(@question.trim())))}>
+      <label>"Your question" <textarea autofocus value={edit @question}></textarea></label>
+      <footer>
+        <button class="primary" disabled={@question.is_blank()}>"Add to the letter"</button>
+        <button type="button" on.click={@is_asking = false}>"Cancel"</button>
+      </footer>
+    </form>
+  } else {
+    <div class="row">
+      <button on.click={if event.click_count < 2 { @is_asking = true }}>
+        <Icon name={icons.message_circle}/>"Ask the designer"
+      </button>
+      <button on.click={if event.click_count < 2 { desk.decide(query.verdict(:left)) }}>
+        <Icon name={icons.ellipsis}/>
+        if query.fault is :unread { "Leave unchecked" } else { "Leave as printed" }
+      </button>
+    </div>
+  }
+}
+
+pub view Answer(answer: Standing) {
+  <div class="answer">
+    <div>
+      <strong>{wording.decision(answer.verdict)}</strong>
+      if answer.verdict.decision is :asked(question) { <p>{question}</p> }
+    </div>
+    <button on.click={desk.withdraw(answer)}>"Reopen"</button>
+  </div>
+}
