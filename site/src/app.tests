@@ -92,3 +92,24 @@ test "two tabs share the verdicts, and neither undoes the other's" {
   expect open_sizes(first) == ["M", "?"] and open_sizes(second) == ["M", "?"]
   expect first.is_disabled("Undo") and not second.is_disabled("Undo")
 }
+
+// How many stitches are drawn as worked, as spare and as missing.
+fn drawn_stitches(tab: BrowserTab) -> (Int, Int, Int) {
+  (
+    tab.count(css(".bundle.tone-dark i, .bundle.tone-pale i")),
+    tab.count(css(".bundle.tone-spare i")),
+    tab.count(css(".bundle.tone-missing i")),
+  )
+}
+
+test "the drawing has a stitch for each one, and the sum beside it agrees" {
+  tab = open_tab("/")
+  expect drawn_stitches(tab) == (86, 3, 0)
+  expect tab.texts(css(".legend dt")) == ["K2", "*p2, k2; rep from * to end", "Left over"]
+  expect tab.texts(css(".legend dd")) == ["2", "21 × 4 = 84", "3"]
+  tab.click("Back, Armholes, Line 16, size XL")
+  expect drawn_stitches(tab) == (87, 2, 0)
+  tab.click("Sleeves, Rnd 13, size M")
+  expect drawn_stitches(tab) == (50, 0, 2)
+  expect tab.texts(css(".legend dd")) == ["10 × 5 = 50", "2"]
+}

@@ -1,8 +1,10 @@
 // The query that's being looked at: what's wrong, and what follows from it.
 import ../desk
+import ../review/needle
 import ../review/review { Query, fault_of }
 import ../review/wording
 import ./line_text { LineText, UnreadText }
+import ./needle_view { Needle }
 import ./queue { SizeTag }
 import ./verdicts { Answer, OtherVerdicts, Repairs }
 
@@ -30,6 +32,10 @@ pub view QueryCard(query: Query) {
       }
     </blockquote>
     <p class="explanation">{wording.explanation(desk.review, query)}</p>
+    if query.spot.size is some(size)
+        and needle.picture(desk.review, size, query.spot.line) is some(picture) {
+      <Needle picture={picture}/>
+    }
     if query.doubt is some(above) {
       <p class="alert warning">
         "The fault at {desk.review.lines[above].place()} may change the count that this starts from, so it’s best settled first."
