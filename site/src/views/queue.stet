@@ -48,11 +48,7 @@ view Settled(standing: Standing) {
       :left => <Icon name={icons.ellipsis}/>
     }
     <div><span>{wording.decision(standing.verdict)}</span><small>{name}</small></div>
-    <button
-      class="ghost small"
-      aria-label="Reopen {name}"
-      on.click={if event.click_count < 2 { desk.withdraw(standing) }}
-    >
+    <button class="ghost small" aria-label="Reopen {name}" on.click={desk.withdraw(standing)}>
       "Reopen"
     </button>
   </li>

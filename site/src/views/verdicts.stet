@@ -1,7 +1,4 @@
 // What the editor can decide about a query.
-//
-// Each verdict brings up the next query, whose buttons are in much the same place. So they ignore
-// the second click of a double click, which would settle a query that she hasn't seen.
 import icons { Icon }
 import ../desk
 import ../review/review { Query, Standing }
@@ -67,7 +64,7 @@ view RepairChoice(query: Query, size: Size, repair: Repair, is_first: Bool) {
     <button
       class.primary={is_first and @is_complete}
       aria-label="Accept: {@title}"
-      on.click={if event.click_count < 2 { desk.decide(desk.review.accept(query, repair)) }}
+      on.click={desk.decide(desk.review.accept(query, repair))}
     >
       "Accept"
     </button>
@@ -93,10 +90,10 @@ pub view OtherVerdicts(query: Query) {
     </form>
   } else {
     <div class="row">
-      <button on.click={if event.click_count < 2 { @is_asking = true }}>
+      <button on.click={@is_asking = true}>
         <Icon name={icons.message_circle}/>"Ask the designer"
       </button>
-      <button on.click={if event.click_count < 2 { desk.decide(query.verdict(:left)) }}>
+      <button on.click={desk.decide(query.verdict(:left))}>
         <Icon name={icons.ellipsis}/>
         if query.fault is :unread { "Leave unchecked" } else { "Leave as printed" }
       </button>
