@@ -32,6 +32,8 @@ h1 { font-size: clamp(1.6rem, 4vw, 2.1rem); line-height: 1.15; overflow-wrap: an
 h1, h2 { font-family: var(--font-heading) }
 h3 { font-family: var(--font-sans); font-size: 1rem }
 
+.title { display: flex; flex-wrap: wrap; align-items: baseline; justify-content: space-between; gap: 0.3rem 2rem }
+
 .workbench { display: grid; grid-template-columns: 19rem minmax(0, 1fr); gap: 1.25rem; align-items: start }
 
 .sheet { padding: clamp(1rem, 2.5vw, 1.6rem); border: 1px solid var(--rule); border-radius: 14px; background: var(--sheet) }

@@ -4,6 +4,7 @@ import widgets/tooltips
 import ./desk
 import ./views/query_card { QueryCard }
 import ./views/queue { Queue }
+import ./views/strands { Strands, Tally }
 
 view Page() {
   <div class="app">
@@ -29,7 +30,8 @@ view Page() {
       </button>
     </header>
     <main>
-      <h1>{desk.review.title}</h1>
+      <div class="title"><h1>{desk.review.title}</h1><Tally/></div>
+      <Strands/>
       <div class="workbench">
         <Queue/>
         if desk.current is some(query) { <QueryCard key={query.spot} query={query}/> }

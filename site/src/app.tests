@@ -113,3 +113,39 @@ test "the drawing has a stitch for each one, and the sum beside it agrees" {
   expect drawn_stitches(tab) == (50, 0, 2)
   expect tab.texts(css(".legend dd")) == ["10 × 5 = 50", "2"]
 }
+
+// How many of a size's lines are drawn as sound, as first faults, as following and as unchecked.
+fn strand(tab: BrowserTab, size: Int) -> List<Int> {
+  row = ".strand:nth-child({size + 2})"
+  [
+    tab.count(css("{row} .sound")),
+    tab.count(css("{row} .first")),
+    tab.count(css("{row} .follows")),
+    tab.count(css("{row} .unread, {row} .unchecked")),
+  ]
+}
+
+test "the strands and the tally show each size's faults, and a repair only changes its own" {
+  tab = open_tab("/")
+  expect tab.texts(css(".names .piece")) == ["Back", "Sleeves", "Collar"]
+  expect tab.texts(css(".tally li"))
+    == ["3 first faults", "7 errors that follow", "4 lines unchecked"]
+  expect strand(tab, 0) == [21, 0, 0, 4]
+    and strand(tab, 2) == [14, 1, 6, 4]
+    and strand(tab, 3) == [19, 1, 1, 4]
+  tab.click("Accept: Cast on 98 instead of 89")
+  expect strand(tab, 2) == [21, 0, 0, 4] and strand(tab, 3) == [19, 1, 1, 4]
+  expect tab.count(css(".bead.corrected")) == 1
+  expect tab.attribute(css(".bead.corrected"), "data-tip") == "Back, Cast-on: 98 sts"
+  expect tab.texts(css(".tally li"))
+    == ["2 first faults", "1 error that follows", "4 lines unchecked"]
+}
+
+test "a knot opens its query, even one that's settled" {
+  tab = open_tab("/")
+  tab.click("Leave as printed")
+  tab.click("Line 7 in size L")
+  expect tab.texts(css(".answer strong")) == ["Left as printed"]
+  tab.click("Reopen")
+  expect open_sizes(tab) == ["L", "XL", "M", "?"]
+}

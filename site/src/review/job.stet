@@ -70,6 +70,7 @@ fn Verdict.is_about(self, other: Verdict) -> Bool {
   (@line, @size, @fault) == (other.line, other.size, other.fault)
 }
 
+// The lines that it's about or changes.
 fn Verdict.lines(self) -> List<Size> {
   :repaired(corrections) = @decision else return [@line]
   corrections.map(correction => correction.line) + [@line]

@@ -243,3 +243,9 @@ pub fn Review.settled(self) -> List<Standing> {
 pub fn Query.is_settled_by(self, repair: Repair) -> Bool {
   repair.upsets.is_empty() and (@followers + [@spot.line]).all(line => repair.clears.has(line))
 }
+
+// Whether a change rewrites any of this line.
+pub fn Standing.touches(self, line: Size) -> Bool {
+  :repaired(corrections) = @verdict.decision else return @verdict.line == line
+  corrections.any(correction => correction.line == line)
+}

@@ -1,0 +1,62 @@
+// The whole pattern at a glance: its pieces, and what each line comes to in each size.
+import ./review { Review, Spot, fault_of }
+import ./wording
+
+// The instructions from one cast-on to the next.
+pub data Piece { name: Text, lines: List<Size> }
+
+pub fn pieces(review: Review) -> List<Piece> {
+  var found = List<Piece>()
+  for line, instruction in review.pattern.instructions {
+    if instruction is :note { continue }
+    if instruction is :cast_on(_) or found.is_empty() {
+      found.push(Piece { name: review.lines[line].section, lines: [] })
+    }
+
+    found[found.size - 1].lines.push(line)
+  }
+
+  found
+}
+
+// The query that a line is listed under in one size, if it's wrong or unchecked there.
+pub fn spot_for(review: Review, size: Size, line: Size) -> Spot? {
+  match review.statuses[size][line] {
+    :note | :sound => none
+    :first => Spot { line, size }
+    :follows(origin) => Spot { line: origin, size }
+    :unread => Spot { line, size: none }
+    :unchecked(origin) => Spot { line: origin, size: none }
+  }
+}
+
+pub fn is_corrected(review: Review, size: Size, line: Size) -> Bool {
+  review.changes.any(change => change.touches(line) and (change.verdict.size else size) == size)
+}
+
+// Such as "88 sts" or "Uses 86 of 89 sts, following from line 7".
+pub fn finding(review: Review, size: Size, line: Size) -> Text {
+  check = review.checks[size][line]
+  fault = fault_of(check).map(wording.headline) else ""
+  match review.statuses[size][line] {
+    :note => ""
+    :sound => wording.stitches(check.after() else 0)
+    :first => fault
+    :follows(origin) => "{fault}, following from line {origin + 1}"
+    :unread => "Unchecked"
+    :unchecked(origin) => "Unchecked, since it depends on line {origin + 1}"
+  }
+}
+
+// The figures for the top of the page. They count what's still wrong, whatever has been decided.
+pub data Tally { first_faults: Int, followers: Int, unchecked_lines: Int }
+
+pub fn tally(review: Review) -> Tally {
+  Tally {
+    first_faults: review.statuses.sum(size => size.count(status => status is :first)),
+    followers: review.statuses.sum(size => size.count(status => status is :follows(_))),
+    unchecked_lines: review.queries
+      .filter(query => query.fault is :unread)
+      .sum(query => 1 + query.followers.size),
+  }
+}
