@@ -34,6 +34,9 @@ h3 { font-family: var(--font-sans); font-size: 1rem }
 
 .title { display: flex; flex-wrap: wrap; align-items: baseline; justify-content: space-between; gap: 0.3rem 2rem }
 
+.title h1 { margin: 0 }
+.intro { margin: -0.6rem 0 0; color: var(--muted-foreground) }
+
 .workbench { display: grid; grid-template-columns: 19rem minmax(0, 1fr); gap: 1.25rem; align-items: start }
 
 .sheet { padding: clamp(1rem, 2.5vw, 1.6rem); border: 1px solid var(--rule); border-radius: 14px; background: var(--sheet) }

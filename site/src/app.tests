@@ -149,3 +149,75 @@ test "a knot opens its query, even one that's settled" {
   tab.click("Reopen")
   expect open_sizes(tab) == ["L", "XL", "M", "?"]
 }
+
+fn open_with(text: Str) -> BrowserTab {
+  tab = open_tab("/")
+  tab.click("Paste a pattern")
+  tab.type("Pattern", text)
+  tab.click("Check it")
+  tab
+}
+
+const cowl = """
+  Cowl
+  Sizes: Child (Adult)
+  CO 60 (82) sts.
+  Rnd 1: *K2, p2; rep from * to end.
+  Rnd 2: *K2, k2tog; rep from * to end. (45 (60) sts)
+  """
+
+test "a pasted pattern replaces the sample, and Undo brings that back" {
+  tab = open_with(cowl)
+  expect tab.texts(css("h1")) == ["Cowl"] and open_sizes(tab) == ["Adult"]
+  tab.click("Undo")
+  expect tab.texts(css("h1")) == ["Harbour Pullover"]
+}
+
+test "the dialog says what it can read, and won't check nothing" {
+  tab = open_tab("/")
+  tab.click("Paste a pattern")
+  expect tab.is_disabled("Check it")
+  tab.type("Pattern", cowl + "\nRnd 3: MB around")
+  expect tab.is_visible(
+    "4 instructions in 2 sizes. 1 can’t be read, and will be reported as unchecked."
+  )
+}
+
+test "Escape keeps a draft, and Cancel throws it away" {
+  tab = open_tab("/")
+  tab.click("Paste a pattern")
+  tab.type("Pattern", cowl)
+  tab.press("escape")
+  expect tab.texts(css("h1")) == ["Harbour Pullover"]
+  tab.click("Paste a pattern")
+  expect tab.value("Pattern") == cowl
+  tab.click("Cancel")
+  tab.click("Paste a pattern")
+  expect tab.value("Pattern") == ""
+}
+
+test "editing the text keeps a correction, unless its line is changed" {
+  tab = open_with(cowl)
+  tab.click("Accept: Cast on 80 instead of 82")
+  tab.click("Edit text")
+  tab.type("Pattern", cowl.replace("Cowl\n", "Snood\n\n"))
+  tab.click("Check it")
+  expect tab.texts(css(".settled small")) == ["Snood, Cast-on, size Adult"]
+    and open_sizes(tab) == []
+  tab.click("Edit text")
+  tab.type("Pattern", tab.value("Pattern").replace("CO 60", "Cast on 60"))
+  tab.click("Check it")
+  expect open_sizes(tab) == ["Adult"]
+  expect tab.has_text(css(".toast"), "1 verdict was dropped")
+}
+
+test "a pattern can be opened from a text file, but not from a PDF" {
+  tab = open_tab("/")
+  tab.click("Paste a pattern")
+  tab.add_file("cowl.pdf", "application/pdf", [0x25, 0xff, 0xfe])
+  tab.type(css("input[type=file]"), "cowl.pdf")
+  expect tab.has_text(css(".toast"), "That isn’t a plain text file") and tab.value("Pattern") == ""
+  tab.add_file("cowl.txt", "text/plain", cowl.bytes)
+  tab.type(css("input[type=file]"), "cowl.txt")
+  expect tab.value("Pattern") == cowl
+}

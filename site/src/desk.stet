@@ -20,6 +20,7 @@ pub live open_queries = @review.queries.filter(query => query.is_open())
 pub live current: Query? =
   @review.queries.first_where(query => query.spot == @chosen) else @open_queries.first()
 
+pub live is_sample = @job.text == sample.text
 pub live can_undo = @history.can_undo()
 pub live can_redo = @history.can_redo()
 
@@ -36,6 +37,21 @@ pub fn withdraw(standing: Standing) {
   if @job.verdicts.get(standing.index) != standing.verdict { return }
   change(it => it.withdraw(standing.index))
   @chosen = Spot { line: standing.verdict.line, size: standing.verdict.size }
+}
+
+// Another designer may mean something else by an abbreviation, so even the definitions start
+// afresh.
+pub fn start(text: Str) {
+  change(it => it = Job { text })
+  @chosen = none
+}
+
+// Returns how many verdicts were dropped.
+pub fn retype(text: Str) -> Int {
+  before = @job.verdicts.size
+  change(it => it.retype(text))
+  @chosen = none
+  before - @job.verdicts.size
 }
 
 pub fn undo_change() {
