@@ -221,3 +221,40 @@ test "a pattern can be opened from a text file, but not from a PDF" {
   tab.type(css("input[type=file]"), "cowl.txt")
   expect tab.value("Pattern") == cowl
 }
+
+test "teaching a stitch checks the rows that were behind it, and forgetting it unchecks them" {
+  tab = open_tab("/")
+  tab.click("Collar, Rnd 2")
+  tab.type("Stitches it uses", "4")
+  expect tab.is_disabled("Teach it")
+  tab.type("Stitches it makes", "-1")
+  expect tab.is_disabled("Teach it")
+  tab.type("Stitches it makes", "4")
+  tab.click("Teach it")
+  expect open_sizes(tab) == ["L", "XL", "M", "2X"]
+  expect tab.texts(css(".query h2")) == ["Says 82 sts but makes 80"]
+  expect tab.texts(css(".tally li"))[2] == "0 lines unchecked"
+  tab.click("Forget C4F")
+  expect open_sizes(tab) == ["L", "XL", "M", "?"]
+}
+
+test "a line can be reworded, and the page says first whether that would help" {
+  tab = open_tab("/")
+  tab.click("Collar, Rnd 2")
+  expect tab.is_disabled("Reword")
+  tab.type("Reword the line", "Rnd 2: *cable, p2; rep from * to end.")
+  expect tab.is_visible("It would still be unchecked. The page doesn’t know “cable”.")
+  tab.type("Reword the line", "Rnd 2: *K4, p2; rep from * to end.")
+  expect tab.is_visible("The page can read that.")
+  tab.click("Reword")
+  expect open_sizes(tab) == ["L", "XL", "M", "2X"]
+    and tab.texts(css(".settled span")) == ["Reworded"]
+}
+
+test "leaving an unread row doesn't pass its counts" {
+  tab = open_tab("/")
+  tab.click("Collar, Rnd 2")
+  tab.click("Leave unchecked")
+  expect open_sizes(tab) == ["L", "XL", "M"]
+    and tab.texts(css(".tally li"))[2] == "4 lines unchecked"
+}

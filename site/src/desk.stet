@@ -1,6 +1,7 @@
 // The page's state: the saved job, and the query that's being looked at.
 import storage
 import extra/undo
+import ./reading/glossary { Definition }
 import ./review/job { Job, Verdict }
 import ./review/review as reviewing { Query, Review, Spot, Standing }
 import ./sample
@@ -31,6 +32,14 @@ pub fn decide(verdict: Verdict) {
   change(it => it.decide(verdict))
   @chosen = @review.open_query_from(Spot { line: verdict.line, size: verdict.size })?.spot
 }
+
+// `spot` is the query that led to it.
+pub fn define(definition: Definition, spot: Spot) {
+  change(it => it.define(definition))
+  @chosen = @review.open_query_from(spot)?.spot
+}
+
+pub fn forget(name: Str) { change(it => it.forget(name)) }
 
 pub fn withdraw(standing: Standing) {
   // The list may have been drawn before another tab changed it.

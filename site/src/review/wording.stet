@@ -3,7 +3,7 @@ import ../reading/manuscript { Line }
 import ../rules/guesses { Target }
 import ../rules/repairs { Repair }
 import ../rules/rows { Span, Worked }
-import ./job { Fault, Verdict }
+import ./job { Fault, Job, Verdict }
 import ./review { Query, Review, Spot }
 
 const letters = ascii_set_where(c => c is 'a'..='z' | 'A'..='Z')
@@ -45,7 +45,7 @@ fn change(by: Int) -> Text {
 }
 
 pub fn explanation(review: Review, query: Query) -> Text {
-  size = query.spot.size else return why_unread(review, query.spot.line)
+  size = query.spot.size else return why_unread(review.lines[query.spot.line])
   :counted(outcome) = review.checks[size][query.spot.line] else return ""
   if outcome.mismatch is some(:misfit(pass)) {
     lead = if pass == 0 {
@@ -83,21 +83,35 @@ fn why_misfit(row: Worked) -> Text {
   }
 }
 
-pub fn why_unread(review: Review, line: Size) -> Text {
-  problem = review.lines[line].problem
+pub fn why_unread(line: Line) -> Text {
+  problem = line.problem
     else return "The page can read it, but can’t tell what count it ends with. It may shape the piece for an unknown number of rows."
 
-  written = review.lines[line].text[problem.span.start..problem.span.end]
+  written = line.text[problem.span.start..problem.span.end]
   match problem.reason {
     :unknown_words(_) => "The page doesn’t know “{written}”."
-    :wrong_size_count(given, wanted) =>
+    :wrong_size_count(given, wanted) => {
       "“{written}” gives {given} numbers for {wanted.with_noun("size", "sizes")}."
+    }
     :unclear(why) => why
     :repeats_unread_row => "It repeats a row that couldn’t be read."
   }
 }
 
-// Such as "5 follow from it".
+// What the page would make of a line if it had this text.
+pub fn how_it_reads(review: Review, job: Job, line: Size, text: Str) -> Text {
+  var texts = review.lines.map(it => it.text[..])
+  texts[line] = text
+  reading = manuscript.read(texts, job.definitions)
+  match reading.pattern.instructions[line] {
+    :unread => "It would still be unchecked. {why_unread(reading.lines[line])}"
+    :note => "That would be a note, with no stitches to count."
+    :cast_on(_) => "That would start a new count."
+    :work(_) => "The page can read that."
+  }
+}
+
+// Such as "5 errors follow from it".
 pub fn consequence(query: Query) -> Text? {
   count = query.followers.size
   if count == 0 { return none }

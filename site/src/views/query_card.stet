@@ -6,6 +6,7 @@ import ../review/wording
 import ./line_text { LineText, UnreadText }
 import ./needle_view { Needle }
 import ./queue { SizeTag }
+import ./unread { MakeReadable }
 import ./verdicts { Answer, OtherVerdicts, Repairs }
 
 pub view QueryCard(query: Query) {
@@ -44,7 +45,11 @@ pub view QueryCard(query: Query) {
     if query.answer is some(answer) {
       <Answer answer={answer}/>
     } else {
-      if query.spot.size is some(size) { <Repairs query={query} size={size}/> }
+      if query.spot.size is some(size) {
+        <Repairs query={query} size={size}/>
+      } else {
+        <MakeReadable query={query}/>
+      }
       <OtherVerdicts key={query.fault} query={query}/>
     }
     <Followers query={query}/>

@@ -1,6 +1,7 @@
 // The list of queries, in the order of the pattern.
 import icons { Icon }
 import ../desk
+import ../reading/glossary { Definition }
 import ../review/review { Query, Standing }
 import ../review/wording
 
@@ -17,6 +18,12 @@ pub view Queue() {
       <h2>"Settled"</h2>
       <ul tabindex="-1">
         for standing in @settled { <Settled standing={standing}/> }
+      </ul>
+    }
+    if not desk.job.definitions.is_empty() {
+      <h2>"Stitches you’ve taught"</h2>
+      <ul tabindex="-1">
+        for definition in desk.job.definitions { <Taught definition={definition}/> }
       </ul>
     }
   </section>
@@ -50,6 +57,18 @@ view Settled(standing: Standing) {
     <div><span>{wording.decision(standing.verdict)}</span><small>{name}</small></div>
     <button class="ghost small" aria-label="Reopen {name}" on.click={desk.withdraw(standing)}>
       "Reopen"
+    </button>
+  </li>
+}
+
+view Taught(definition: Definition) {
+  name = definition.name.upper_ascii()
+
+  <li class="settled taught">
+    <Icon name={icons.book_open}/>
+    <div><span>{name}</span><small>"Uses {definition.uses}, makes {definition.makes}"</small></div>
+    <button class="ghost small" aria-label="Forget {name}" on.click={desk.forget(definition.name)}>
+      "Forget"
     </button>
   </li>
 }

@@ -1,0 +1,6 @@
+form.remedy { display: grid; gap: 0.4rem; margin: 0; padding: 0.7rem 0.9rem; border: 1px solid var(--rule); border-radius: var(--radius) }
+form.remedy > * { margin: 0 }
+.row { align-items: end }
+.row label { width: 8.5rem; margin: 0 }
+.wording { flex: 1 1 14rem; width: auto; font-family: var(--font-heading) }
+small { color: var(--muted-foreground) }
