@@ -21,6 +21,15 @@ const instruction_words =
   "work|knit|purl|k|p|inc|dec|increase|decrease|bind|cast|co|bo|rep|repeat|pick|"
     + "place|slip|divide|join|continue|cont|as|at|until|only|size|sizes|st|sts|stitches|turn|#"
 
+// In the middle of a piece, a few unknown words could as well be stitches. So they're only taken
+// for a heading there if one of them is among these.
+const section_words = """
+  back front fronts sleeve sleeves body yoke neck neckline neckband collar hood band bands cuff cuffs
+  hem armhole armholes shoulder shoulders cap waist bust raglan pocket pockets brim crown hat thumb
+  gusset hand fingers leg heel flap foot toe ribbing edging border section shaping finishing
+  decreases increases
+  """
+
 // Moves past the label, and returns its tokens.
 pub fn cut_label(edit cursor: Cursor) -> Cursor? {
   if cursor.tokens.find_where(token => token.text == ":") is some(colon) {
@@ -43,6 +52,11 @@ pub fn is_note_label(label: Cursor) -> Bool {
     and not label.has(row_word)
     and not (label.sees("size|sizes") and label.tokens.size > 1)
 }
+
+// In the middle of a piece, "Needle 1:" and "Yarn A:" introduce stitches.
+pub fn may_introduce_stitches(label: Cursor) -> Bool { label.sees("needle|needles|yarn|yarns") }
+
+pub fn names_a_section(words: Cursor) -> Bool { section_words.words().any(word => words.has(word)) }
 
 // Whether the words could be the name of a piece or a section, such as "Shape armholes".
 pub fn is_title(words: Cursor) -> Bool {

@@ -69,9 +69,20 @@ test "prose in the middle of a piece is never taken for a heading or a note if i
     "Dec at neck edge",
     "Size M: k2tog, k to end",
     "shape the neck",
+    "MB",
+    "C4F C4B",
+    "Needle 1: k2tog, k2",
   )
   expect counted("CO 8\n{prose}\nKnit.") == "8 ? ~"
   expect counted("CO 8\nNote: keep the floats loose.\nKnit.") == "8 - 8"
+}
+
+test "a piece that's worked as for another is unchecked" {
+  expect counted("CO 4\nBind off.\nFront\nWork as for Back.\nWork even.") == "4 0 - ? -"
+}
+
+test "a heading can have any words if it's marked" {
+  expect counted("CO 8\n# The Clever Bit\nKnit.\nShape crown\nKnit.") == "8 - 8 - 8"
 }
 
 test "rows with no cast-on are unchecked" {
