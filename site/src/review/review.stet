@@ -148,7 +148,7 @@ fn arithmetic_queries(size: Size, checks: [Check], roles: [Role]) -> List<Query>
   var queries = List<Query>()
   for line, role in roles {
     (:first(doubt), some(fault)) = (role, fault_of(checks[line])) else continue
-    followers = lines_where(roles.size, other => roles[other] == :follows(line))
+    followers = positions_where(roles.size, other => roles[other] == :follows(line))
     queries.push(Query { spot: Spot { line, size }, fault, followers, doubt })
   }
 
@@ -156,23 +156,24 @@ fn arithmetic_queries(size: Size, checks: [Check], roles: [Role]) -> List<Query>
 }
 
 fn unread_queries(line_count: Size, statuses: [List<Status>]) -> List<Query> {
-  lines_where(line_count, line => statuses.any(size => size[line] is :unread)).map(line => Query {
+  positions_where(line_count, line => statuses.any(size => size[line] is :unread)).map(line => Query {
     spot: Spot { line, size: none },
     fault: :unread,
-    followers: lines_where(
+    followers: positions_where(
       line_count,
       other => statuses.any(size => size[other] == :unchecked(line)),
     ),
   })
 }
 
-pub fn lines_where(line_count: Size, is_wanted: fn(Size) -> Bool) -> List<Size> {
-  var lines = List<Size>()
-  for line in 0..line_count {
-    if is_wanted(line) { lines.push(line) }
+// The numbers below `count` that are wanted.
+pub fn positions_where(count: Size, is_wanted: fn(Size) -> Bool) -> List<Size> {
+  var found = List<Size>()
+  for position in 0..count {
+    if is_wanted(position) { found.push(position) }
   }
 
-  lines
+  found
 }
 
 pub fn fault_of(check: Check) -> Fault? {
