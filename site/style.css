@@ -37,7 +37,9 @@ h3 { font-family: var(--font-sans); font-size: 1rem }
 .title h1 { margin: 0 }
 .intro { margin: -0.6rem 0 0; color: var(--muted-foreground) }
 
-.workbench { display: grid; grid-template-columns: 19rem minmax(0, 1fr); gap: 1.25rem; align-items: start }
+.workbench { display: grid; grid-template-columns: 19rem minmax(0, 1fr); gap: 1rem 1.25rem; align-items: start }
+.workbench > .strands { grid-column: 1 / -1 }
+[role="tabpanel"] { padding: 0 }
 
 .sheet { padding: clamp(1rem, 2.5vw, 1.6rem); border: 1px solid var(--rule); border-radius: 14px; background: var(--sheet) }
 

@@ -1,4 +1,7 @@
-import test_tabs { BrowserTab, css, open_tab }
+import json
+import test_tabs { BrowserTab, css, open_blank_tab, open_tab }
+import ./review/job { Job }
+import ./sample
 
 with test_tabs
 
@@ -150,11 +153,11 @@ test "a knot opens its query, even one that's settled" {
   expect open_sizes(tab) == ["L", "XL", "M", "?"]
 }
 
+// Opens the page with a pattern already saved.
 fn open_with(text: Str) -> BrowserTab {
-  tab = open_tab("/")
-  tab.click("Paste a pattern")
-  tab.type("Pattern", text)
-  tab.click("Check it")
+  tab = open_blank_tab()
+  tab.store(:local, "job", json.encode(Job { text }))
+  tab.visit("/")
   tab
 }
 
@@ -167,7 +170,10 @@ const cowl = """
   """
 
 test "a pasted pattern replaces the sample, and Undo brings that back" {
-  tab = open_with(cowl)
+  tab = open_tab("/")
+  tab.click("Paste a pattern")
+  tab.type("Pattern", cowl)
+  tab.click("Check it")
   expect tab.texts(css("h1")) == ["Cowl"] and open_sizes(tab) == ["Adult"]
   tab.click("Undo")
   expect tab.texts(css("h1")) == ["Harbour Pullover"]
@@ -257,4 +263,60 @@ test "leaving an unread row doesn't pass its counts" {
   tab.click("Leave unchecked")
   expect open_sizes(tab) == ["L", "XL", "M"]
     and tab.texts(css(".tally li"))[2] == "4 lines unchecked"
+}
+
+test "settling the whole sample yields its corrected text, and nothing else is changed" {
+  tab = open_tab("/")
+  tab.click("Accept: Cast on 98 instead of 89")
+  tab.click("Accept: Change “6 more times” to “7 more times”")
+  tab.click("Accept: Print 50 instead of 52")
+  tab.type("Stitches it uses", "4")
+  tab.type("Stitches it makes", "4")
+  tab.click("Teach it")
+  tab.click("Accept: Print 80 instead of 82")
+  expect tab.is_visible("Every row adds up")
+  tab.click("See the corrected pattern")
+  expect tab.is_visible("4 lines corrected") and tab.count(css(".document .alert")) == 0
+  tab.click("Copy")
+  expected = sample.text
+    .replace("82 (90, 89, 106", "82 (90, 98, 106")
+    .replace("4 (5, 6, 6, 8) more", "4 (5, 6, 7, 8) more")
+    .replace("50 (52, 55", "50 (50, 55")
+    .replace("75, 80, 82)", "75, 80, 80)")
+  expect tab.copied() == expected + "\n"
+}
+
+test "a repair to a number that the sizes share leaves the other size as it was" {
+  tab = open_with("Sizes: S (L)\nCO 10 (11) sts\nKnit (10 (11) sts)\nK2, *p2, k2; rep from *")
+  tab.click("Accept: Change “K2” to “K3”")
+  expect tab.is_visible("Every row adds up")
+  tab.click("Corrected pattern")
+  tab.click("Download")
+  expect tab.downloads().map(file => file.name) == ["Untitled pattern - corrected pattern.txt"]
+  tab.click("Copy")
+  expect tab.copied()
+    == "Sizes: S (L)\nCO 10 (11) sts\nKnit (10 (11) sts)\nK2 (3), *p2, k2; rep from *\n"
+}
+
+test "the letter has her question, and neither result hides what's still wrong" {
+  tab = open_with(cowl + "\nRnd 3: MB around")
+  tab.click("Ask the designer")
+  tab.type("Your question", "Is it 80?")
+  tab.click("Add to the letter")
+  tab.click("Leave unchecked")
+  expect tab.is_visible("Every query has a verdict")
+  tab.click("Read the letter")
+  expect tab.texts(css(".letter h3")) == ["Questions for you", "Not checked"]
+  expect tab.texts(css(".letter li strong"))
+    == ["Cowl, Rnd 1, size Adult (line 4)", "Cowl, Rnd 3 (line 6)"]
+  expect tab.is_visible("Is it 80?") and tab.is_visible("This also throws out line 5.")
+  tab.click("Corrected pattern")
+  expect tab.is_visible(
+    "This text still has 1 fault and 1 unchecked line. The letter lists what’s left."
+  )
+}
+
+test "text with no rows in it isn't passed as correct" {
+  tab = open_with("Dear editor,\nThe pattern is attached.")
+  expect tab.texts(css(".finished h2")) == ["No rows were found"]
 }

@@ -6,12 +6,19 @@ import ./review/job { Job, Verdict }
 import ./review/review as reviewing { Query, Review, Spot, Standing }
 import ./sample
 
+pub table Tab | label: Str {
+  queries     | "Queries"
+  corrected   | "Corrected pattern"
+  letter      | "Letter"
+}
+
 // Undo goes back to the query that was being looked at, as well as to the job.
 data Step { job: Job, chosen: Spot? }
 
 var history = undo.History<Step>.new(max_steps: 200)
 live saved = storage.slot("job", Job { text: sample.text }, on.outside_change: @history.clear())
 var chosen: Spot? = none
+pub var tab = Tab.queries
 
 pub live job = @saved.value
 pub live review: Review = reviewing.review(@job)
@@ -25,7 +32,9 @@ pub live is_sample = @job.text == sample.text
 pub live can_undo = @history.can_undo()
 pub live can_redo = @history.can_redo()
 
-pub fn choose(spot: Spot) { @chosen = spot }
+pub fn show(wanted: Tab) { @tab = wanted }
+
+pub fn choose(spot: Spot) { (@chosen, @tab) = (spot, :queries) }
 
 // Records a verdict, and moves on to the next query that's open.
 pub fn decide(verdict: Verdict) {
@@ -52,7 +61,7 @@ pub fn withdraw(standing: Standing) {
 // afresh.
 pub fn start(text: Str) {
   change(it => it = Job { text })
-  @chosen = none
+  (@chosen, @tab) = (none, :queries)
 }
 
 // Returns how many verdicts were dropped.

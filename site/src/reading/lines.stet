@@ -57,7 +57,9 @@ fn LineReader.instruction(
   if is_heading(text, whole, @definitions) {
     is_marked = text.trim_start().starts_with("#")
     if @piece is :knitting and not is_marked and not labels.names_a_section(whole) {
-      fail whole.unclear_rest("It may be a heading or some stitches. If it’s a heading, begin it with “#”.")
+      fail whole.unclear_rest(
+        "It may be a heading or some stitches. If it’s a heading, begin it with “#”."
+      )
     }
 
     reading.heading = unicode.trim(unicode.trim(text).trim_start_chars(ascii_set("#")))
@@ -114,7 +116,10 @@ fn LineReader.unlabeled(edit self, body: Cursor, edit reading: Reading) -> Instr
 fn counts_stitches(prose: Cursor) -> Bool {
   if prose.has("co|cast #|on") or prose.has("pick up") { return not prose.sees("co :") }
   not prose.has(":")
-    and (prose.has("k|p #") or prose.has("# {sts}") or prose.sees("knit|purl|rep|repeat") or prose.has("work|same as"))
+    and (prose.has("k|p #")
+      or prose.has("# {sts}")
+      or prose.sees("knit|purl|rep|repeat")
+      or prose.has("work|same as"))
 }
 
 fn LineReader.row(edit self, body: Cursor, label: RowLabel?) -> Instruction {

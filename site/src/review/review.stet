@@ -156,14 +156,15 @@ fn arithmetic_queries(size: Size, checks: [Check], roles: [Role]) -> List<Query>
 }
 
 fn unread_queries(line_count: Size, statuses: [List<Status>]) -> List<Query> {
-  positions_where(line_count, line => statuses.any(size => size[line] is :unread)).map(line => Query {
-    spot: Spot { line, size: none },
-    fault: :unread,
-    followers: positions_where(
-      line_count,
-      other => statuses.any(size => size[other] == :unchecked(line)),
-    ),
-  })
+  positions_where(line_count, line => statuses.any(size => size[line] is :unread))
+    .map(line => Query {
+      spot: Spot { line, size: none },
+      fault: :unread,
+      followers: positions_where(
+        line_count,
+        other => statuses.any(size => size[other] == :unchecked(line)),
+      ),
+    })
 }
 
 // The numbers below `count` that are wanted.

@@ -1,7 +1,8 @@
 .query { display: grid; grid-template-columns: minmax(0, 1fr); gap: 1rem }
+.query p { margin: 0 }
 header { display: flex; align-items: center; gap: 0.9rem }
 header :global(.size-tag) { flex: none; font-size: 1.15rem }
-hgroup p { margin: 0; color: var(--muted-foreground) }
+hgroup p { color: var(--muted-foreground) }
 h2 { margin: 0; font-size: 1.5rem; line-height: 1.2 }
 
 blockquote {

@@ -29,7 +29,8 @@ section.strands { display: grid; grid-template-columns: fit-content(6rem) minmax
 }
 .bead.settled button.plain { background: var(--sheet) }
 .bead.unread button.plain { border-color: var(--unknown); background: var(--sheet) }
-.bead.current button.plain { box-shadow: 0 0 0 2px var(--sheet), 0 0 0 4px var(--yarn) }
+.bead.first.current button.plain { box-shadow: 0 0 0 2px var(--sheet), 0 0 0 4px var(--yarn) }
+.bead.unread.current button.plain { border-color: var(--yarn); background: var(--yarn); color: var(--sheet) }
 
 .tally { display: flex; flex-wrap: wrap; gap: 0.2rem 1.2rem; margin: 0; padding: 0; list-style: none }
 .tally li { display: flex; align-items: center; gap: 0.45rem; margin: 0 }
