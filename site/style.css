@@ -21,7 +21,7 @@
   --highlight: light-dark(#fdeeb0, #554716);
 }
 
-body { background: var(--paper) }
+html, body { background: var(--paper) }
 
 .top, .app > main { max-width: 76rem; margin-inline: auto; padding-inline: clamp(0.9rem, 3vw, 2rem) }
 .top { display: flex; align-items: center; gap: 0.4rem; padding-block: 0.8rem }

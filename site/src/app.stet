@@ -4,6 +4,7 @@ import widgets/tabs
 import widgets/toasts
 import widgets/tooltips
 import ./desk { Tab }
+import ./views/counts_table { CountsTable }
 import ./views/finished { Finished }
 import ./views/query_card { QueryCard }
 import ./views/queue { Queue }
@@ -33,6 +34,7 @@ view Page() {
       <tabs.Panel id="views">
         match desk.tab {
           :queries => <Workbench/>
+          :counts => <CountsTable/>
           :corrected => <CorrectedPattern/>
           :letter => <Letter/>
         }

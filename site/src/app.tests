@@ -320,3 +320,14 @@ test "text with no rows in it isn't passed as correct" {
   tab = open_with("Dear editor,\nThe pattern is attached.")
   expect tab.texts(css(".finished h2")) == ["No rows were found"]
 }
+
+test "the table has each line's count in each size, and a wrong one leads to its query" {
+  tab = open_with(cowl + "\nRnd 3: MB around\nKnit.")
+  tab.click("Counts")
+  expect tab.texts(css(".count")) == [
+    "60", "82", "60", "80 of 82", "60 → 45", "80 of 82", "unchecked", "unchecked", "unchecked",
+    "unchecked",
+  ]
+  tab.click("Line 7 in size Child: Unchecked, since it depends on line 6")
+  expect tab.texts(css("blockquote mark")) == ["MB"]
+}

@@ -8,6 +8,7 @@ import ./sample
 
 pub table Tab | label: Str {
   queries     | "Queries"
+  counts      | "Counts"
   corrected   | "Corrected pattern"
   letter      | "Letter"
 }

@@ -48,6 +48,23 @@ pub fn finding(review: Review, size: Size, line: Size) -> Text {
   }
 }
 
+// Such as "82 → 90" for the stitches that a line uses and makes, or "82" if those are the same.
+pub fn brief_count(review: Review, size: Size, line: Size) -> Text {
+  match review.checks[size][line] {
+    :skipped => ""
+    :unchecked(_) => "unchecked"
+    :cast_on(count) => "{count}"
+    :counted(outcome) => match fault_of(review.checks[size][line]) {
+      some(:misfit(available, uses)) => "{uses} of {available}"
+      else => if outcome.after == outcome.available {
+        "{outcome.after}"
+      } else {
+        "{outcome.available} → {outcome.after}"
+      }
+    }
+  }
+}
+
 // The figures for the top of the page. They count what's still wrong, whatever has been decided.
 pub data Tally { first_faults: Int, followers: Int, unchecked_lines: Int }
 

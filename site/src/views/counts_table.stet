@@ -1,0 +1,97 @@
+// Every line's count in every size.
+import fields
+import extra/data_table
+import ../desk
+import ../review/overview
+import ./strands { status_class }
+
+// `number` counts from 1, as it's shown.
+data Entry { number: Size, text: Text, section: Text }
+Entry is fields.Fields
+
+const size_prefix = "size "
+
+pub view CountsTable() {
+  live entries: List<Entry> = overview.pieces(desk.review)
+    .flat_map(piece => piece.lines)
+    .map(line => Entry {
+      number: line + 1,
+      text: desk.review.corrected_line(line),
+      section: opened_section(line),
+    })
+
+  live columns = [
+    data_table.column("number", "Line", sortable: false, width: 60),
+    data_table.column("text", "Instruction", sortable: false, cell_class: "wrap"),
+  ]
+    + List.filled_by(desk.review.sizes.size, size => {
+      data_table.column(
+        "{size_prefix}{size}",
+        desk.review.sizes[size],
+        width: 120,
+        numeric: true,
+        has_data: false,
+      )
+    })
+
+  live table = data_table.table(@entries, entry => "{entry.number}", @columns, is_paged: false)
+
+  <section class="counts sheet">
+    <header>
+      <p class="muted">
+        "The stitches that each line uses → makes. “86 of 89” is a row that uses 86 when it has 89."
+      </p>
+      <data_table.Search table={@table} label="Find a line"/>
+    </header>
+    <data_table.Table
+      table={@table}
+      label="Counts"
+      empty="There are no rows to count."
+      cards={false}
+      style.max-height="75vh"
+    >
+      view cell(entry, field) {
+        if field.strip_prefix(size_prefix)?.to_int() is some(index)
+            and Size.of(index) is some(size) {
+          <Count size={size} line={entry.number - 1}/>
+        } else if field == "text" {
+          <span class="line-text">
+            if not entry.section.is_empty() { <strong>{entry.section}</strong> }
+            {entry.text}
+          </span>
+        } else {
+          <span class="line-number">{entry.number}</span>
+        }
+      }
+    </data_table.Table>
+  </section>
+}
+
+// The section that a line is the first instruction of, or "" if it's not the first.
+fn opened_section(line: Size) -> Text {
+  section = desk.review.lines[line].section
+  above = desk.review.pattern.instructions[..line].find_last_where(it => it is not :note)
+    else return section
+  if desk.review.lines[above].section == section { "" } else { section }
+}
+
+view Count(size: Size, line: Size) {
+  status = (desk.review.statuses.get(size) else return).get(line) else return
+  brief = overview.brief_count(desk.review, size, line)
+
+  if overview.spot_for(desk.review, size, line) is some(spot) {
+    finding = overview.finding(desk.review, size, line)
+    <button
+      class="plain count {status_class(status)}"
+      aria-label="Line {line + 1} in size {desk.review.sizes[size]}: {finding}"
+      data-tip={finding}
+      on.click={desk.choose(spot)}
+    >
+      {brief}
+    </button>
+  } else {
+    <span class="count" class.corrected={overview.is_corrected(desk.review, size, line)}>
+      {brief}
+    </span>
+  }
+}
