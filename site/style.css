@@ -61,3 +61,9 @@ h3 { font-family: var(--font-sans); font-size: 1rem }
 @media (max-width: 52rem) {
   .workbench { grid-template-columns: minmax(0, 1fr) }
 }
+
+@media print {
+  html, body { background: none }
+  .top, .intro, [role="tablist"] { display: none }
+  .sheet { padding: 0; border: 0; background: none }
+}

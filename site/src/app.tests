@@ -331,3 +331,13 @@ test "the table has each line's count in each size, and a wrong one leads to its
   tab.click("Line 7 in size Child: Unchecked, since it depends on line 6")
   expect tab.texts(css("blockquote mark")) == ["MB"]
 }
+
+test "every tab fits a phone" {
+  set_time_limit(120s)
+  tab = open_tab("/")
+  tab.resize(360, 740)
+  for name in ["Counts", "Corrected pattern", "Letter", "Queries"] {
+    tab.click(name)
+    expect not tab.overflows_horizontally(css("html"))
+  }
+}

@@ -13,6 +13,6 @@ blockquote {
 .followers { display: grid; grid-template-columns: minmax(0, 1fr); gap: 0.3rem; padding-block-start: 1rem; border-block-start: 1px solid var(--rule) }
 .followers ol { margin: 0.3rem 0 0; padding: 0; border-inline-start: 3px solid var(--follows-mark); list-style: none }
 .followers ol.unchecked { border-inline-start: 3px dashed var(--unknown) }
-.followers li { display: flex; align-items: baseline; gap: 0.7rem; margin: 0; padding: 0.15rem 0.5rem }
-.followers strong { flex: none; color: var(--follows); font-size: 0.9rem; font-weight: 600 }
-.excerpt { flex: 1; min-width: 0; overflow: hidden; font-family: var(--font-heading); text-overflow: ellipsis; white-space: nowrap }
+.followers li { display: flex; flex-wrap: wrap; align-items: baseline; gap: 0 0.7rem; margin: 0; padding: 0.15rem 0.5rem }
+.followers strong { flex: none; margin-inline-start: auto; color: var(--follows); font-size: 0.9rem; font-weight: 600 }
+.excerpt { flex: 1 1 12rem; min-width: 0; overflow: hidden; font-family: var(--font-heading); text-overflow: ellipsis; white-space: nowrap }

@@ -8,25 +8,31 @@ import ../review/wording
 pub view Queue() {
   live settled = desk.review.settled()
 
-  <section class="queue" aria-label="Queue">
-    <h2>"To settle"</h2>
-    if desk.open_queries.is_empty() { <p class="muted">"Nothing is waiting."</p> }
-    <ul>
-      for query in desk.open_queries key query.spot { <Entry query={query}/> }
-    </ul>
-    if not @settled.is_empty() {
-      <h2>"Settled"</h2>
-      <ul tabindex="-1">
-        for standing in @settled { <Settled standing={standing}/> }
+  <div class="queue">
+    <section class="open" aria-label="To settle">
+      <h2>"To settle ({desk.open_queries.size})"</h2>
+      if desk.open_queries.is_empty() { <p class="muted">"Nothing is waiting."</p> }
+      <ul>
+        for query in desk.open_queries key query.spot { <Entry query={query}/> }
       </ul>
+    </section>
+    if not @settled.is_empty() {
+      <section aria-label="Settled">
+        <h2>"Settled"</h2>
+        <ul tabindex="-1">
+          for standing in @settled { <Settled standing={standing}/> }
+        </ul>
+      </section>
     }
     if not desk.job.definitions.is_empty() {
-      <h2>"Stitches you’ve taught"</h2>
-      <ul tabindex="-1">
-        for definition in desk.job.definitions { <Taught definition={definition}/> }
-      </ul>
+      <section aria-label="Stitches you’ve taught">
+        <h2>"Stitches you’ve taught"</h2>
+        <ul tabindex="-1">
+          for definition in desk.job.definitions { <Taught definition={definition}/> }
+        </ul>
+      </section>
     }
-  </section>
+  </div>
 }
 
 view Entry(query: Query) {
