@@ -14,12 +14,16 @@ const harmless_words = """
   change switch using use larger smaller size us circular needle needles dpn dpns
   mc cc b c yarn color colour contrast main held double loosely provisionally
   tail method cable tubular provisional pm marker bor being careful taking care not twist
+  next brim desired
   break cut leaving pull tight fasten weave ends
   """
 
 const harmless_phrases: List<Str> = [
   "cast on edge|method",
   "tail|cable|tubular|provisional cast on",
+  "from the? cast on",
+  "from the? co",
+  "with a k|knit|p|purl row",
   "as set|established",
   "place a? marker",
   "join to? for? work|working|knit|knitting? in the? round",
@@ -32,7 +36,7 @@ const even_fabrics =
   "even|straight|plain|stockinette|stocking|st|garter|seed|moss|rib|ribbing|patt|pattern"
 
 pub fn is_aside(sentence: Cursor) -> Bool {
-  if sentence.sees("work|continue|cont") {
+  if sentence.sees("work|continue|cont") or sentence.sees("beg|beginning|starting with a") {
     // "Work Rows 1–8 of the pattern" is a repeat, and may shape the piece.
     if sentence.has("rows|rnds|rounds # -|to|and") or sentence.sees("work row|rnd|round") {
       return false
@@ -50,8 +54,15 @@ pub fn is_aside(sentence: Cursor) -> Bool {
   sentence.sees(opens) and is_harmless(sentence, allows_figures: false)
 }
 
+// Such as "These 2 rows form the rib", which only names the rows above it.
+pub fn is_remark(line: Cursor) -> Bool {
+  var cursor = copy line
+  cursor.eat("these|this|last #? row|rows|rnd|rnds form|forms|set|sets")
+    and is_harmless(cursor, allows_figures: false)
+}
+
 // Whether all the tokens that are left are harmless. Unless `allows_figures` is true, the only
-// harmless number is a needle's size.
+// harmless number is a length or a needle's size.
 pub fn is_harmless(rest: Cursor, allows_figures: Bool) -> Bool {
   var cursor = rest
   skip_harmless(edit cursor, allows_figures)
@@ -73,8 +84,12 @@ pub fn skip_lead_in(edit cursor: Cursor) {
 fn skip_harmless(edit cursor: Cursor, allows_figures: Bool) {
   names_a_rib = cursor.has("rib|ribbing")
   while not cursor.is_done() {
-    if cursor.eat_any(harmless_phrases) or cursor.eat_any(["# mm", "us|size #"]) { continue }
+    if cursor.eat_any(harmless_phrases) or cursor.eat_any(["# mm|cm|\"|”", "us|size #"]) {
+      continue
+    }
+
     if allows_figures and (cursor.eat("# x?") or (names_a_rib and cursor.eat("k|p #"))) { continue }
+    if cursor.at == cursor.tokens.size - 1 and cursor.eat("join") { return }
     token = cursor.tokens[cursor.at]
     is_measure = token.text[0].is_digit() and not token.text.has('/')
     is_mark = not token.is_word() and token.text is not "#" | "*" | "["

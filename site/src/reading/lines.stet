@@ -53,7 +53,7 @@ fn LineReader.instruction(
   whole: Cursor,
   edit reading: Reading,
 ) -> Instruction {
-  if whole.is_done() { return :note }
+  if whole.is_done() or asides.is_remark(whole) { return :note }
   if is_heading(text, whole, @definitions) {
     is_marked = text.trim_start().starts_with("#")
     if @piece is :knitting and not is_marked and not labels.names_a_section(whole) {
@@ -179,7 +179,8 @@ fn LineReader.work(self, body: Cursor, label: RowLabel?) -> Work {
 // Such as "Knit 4 rows".
 fn is_plain_rows(body: Cursor) -> Bool {
   var cursor = copy body
-  cursor.eat("knit|k|purl|p # {row_word}") and asides.is_harmless(cursor, allows_figures: false)
+  cursor.eat_any(["knit|k|purl|p # {row_word}", "knit|k the knits and? ,? purl|p the purls"])
+    and asides.is_harmless(cursor, allows_figures: false)
 }
 
 // Reads "With smaller needles, cast on 82 (90) sts. Join in the round."
@@ -191,7 +192,9 @@ fn read_cast_on(body: Cursor) -> Size? {
   }
 
   figure = try cursor.figure_in("loosely? # {sts}?")
-  if cursor.has("beg|beginning|end") or not asides.is_harmless(cursor, allows_figures: false) {
+  if cursor.has("next|row|rows")
+      or cursor.has("at the? end")
+      or not asides.is_harmless(cursor, allows_figures: false) {
     return none
   }
 

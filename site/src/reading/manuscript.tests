@@ -173,3 +173,40 @@ test "shaping can be described in words" {
   expect after_shaping("Dec 1 st at each end every RS row until 11 sts rem.") == "11"
   expect after_shaping("Dec 1 st at each end every row twice, then every 4th row 3 times.") == "?"
 }
+
+test "a hat is read as its designer wrote it" {
+  hat = """
+    Sizes: Baby (Child, Adult)
+    Using 3.5mm needles and the long-tail method, CO 72 (88, 104) sts, pm for beg of rnd and join.
+    Rnd 1: (K1tbl, p1) to end of rnd.
+    Repeat Rnd 1 until brim measures 1.5 (2, 2)".
+    Rnd 2: Knit the knits and purl the purls.
+    Work in Stockinette stitch until hat measures 5 (6, 7) inches from cast on.
+    Crown Shaping
+    Round 1: *K6, k2tog* around – 63 (77, 91) sts
+    Round 2 and all even rounds: Knit.
+    Round 3: *K5, k2tog* 9 (11, 13) times. 54 (66, 78) sts remain.
+    Round 5: * k4, k2tog, rep from * to end (45, 55, 65 sts)
+    Round 7: K3, k2tog, *k3, k2tog, rep from * to end of round (36, 44, 52) sts
+    Break yarn, leaving a 6" tail, and draw through remaining sts.
+    """
+  expect counted(hat, 1) == "- 88 88 88 88 88 - 77 77 66 55 44 44"
+}
+
+test "so is a British one" {
+  front = """
+    FRONT
+    Cast on 61 [65: 69] sts with 4mm needles.
+    1st row: K1, *p1, k1, rep from * to end.
+    2nd row: P1, *k1, p1, rep from * to end.
+    These 2 rows form rib.
+    Rep these 2 rows 4 times more.
+    Beg with a k row, work 10 rows in st st.
+    Next row: Kfb in first st, knit until 1 st remains, kfb in last st. 2 sts increased.
+    Cast off 3 sts at beg of next 2 rows.
+    Dec 1 st at each end of next and every foll alt row until 41 [43: 45] sts rem.
+    Cont straight until armhole measures 18cm, ending with RS facing for next row.
+    Cast off.
+    """
+  expect counted(front, 2) == "- 69 69 69 - 69 69 71 65 45 45 0"
+}

@@ -128,7 +128,7 @@ pub fn read_rounds(
       is some(total) {
     (work.rounds, work.total) = (:to_total, total)
     cursor.eat("on the? needle|needles")
-  } else if cursor.sees("until|for") and cursor.has("cm|in|inch|inches|measures|\"|”") {
+  } else if cursor.sees("until|for") and cursor.has("cm|in|inch|inches|length|measures|\"|”") {
     work.rounds = :to_length
   } else {
     fail rest.unclear_rest("The page can’t tell how many times that is.")

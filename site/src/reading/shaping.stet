@@ -44,7 +44,7 @@ fn row_with(take terms: List<Term>, cursor: Cursor, start: Size) -> Row {
 fn read_schedule(rest: Cursor, take row: Row) -> Work? {
   var cursor = copy rest
   cursor.eat("of|on the? needle?")
-  has_first = cursor.eat("on? the? next|this rs|ws? {row_word}")
+  has_first = cursor.eat("on? the? next|this rs|ws? {row_word}?")
   if not has_first { cursor.eat(row_word) }
   if cursor.is_done() { return Work { rows: [row] } }
 

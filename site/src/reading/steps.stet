@@ -16,6 +16,7 @@ const manners: List<Str> = [
   "with yarn in|at front|back",
   "in established? rib|ribbing|patt|pattern",
   "as set|established",
+  "in|into the? next|first|last st|stitch",
   "with|in|using mc|cc|a|b|c|cc1|cc2",
 ]
 
@@ -177,7 +178,9 @@ fn Reader.item(edit self, depth: Int) -> Item fails Problem {
   if depth == 0 and @cursor.eat("*") {
     terms = @group("*|rep|repeat", start, depth)
     @cursor.eat("* ,|;|.?")
-    @cursor.eat("rep|repeat")
+
+    // In "*k2, p2* 5 times", the stars are just brackets.
+    if not @cursor.eat("rep|repeat") and @cursor.sees("#|x") { return Item { terms, form: :whole } }
     @cursor.eat_any(["from * to *", "from *", "between * and? *?"])
     return Item { terms, form: :starred }
   }

@@ -27,7 +27,9 @@ pub fn tokenize(text: Str, line: Size, edit figures: List<Figure>) -> List<Token
   var tokens = List<Token>(), at = 0
   while at < atoms.size {
     first = atoms[at]
-    taken = atoms[at..at + figure_length(atoms[at..])]
+    taken = atoms[
+      at..at + figure_length(atoms[at..], is_bracketed: at > 0 and atoms[at - 1].text is "(" | "[")
+    ]
     if taken.is_empty() {
       tokens.push(Token { text: first.text, start: first.start, end: first.end })
       at += 1
@@ -46,16 +48,34 @@ pub fn tokenize(text: Str, line: Size, edit figures: List<Figure>) -> List<Token
 }
 
 // How many atoms make up the figure that these begin with, as in "4", "4 (5, 6) [7]" or "(4, 5)".
-fn figure_length(atoms: [Atom]) -> Size {
+fn figure_length(atoms: [Atom], is_bracketed: Bool) -> Size {
   if atoms[0].value is none {
     length = bracket_length(atoms)
     return if length > 3 { length } else { 0 }
   }
 
   if not atoms[0].suffix.is_empty() { return 1 }
-  var length = 1
+  var length: Size = if is_bracketed { bare_list_length(atoms) } else { 1 }
   while bracket_length(atoms[length..]) > 0 { length += bracket_length(atoms[length..]) }
   length
+}
+
+// A total may be listed with no brackets of its own, as in "(36, 44, 52 sts)".
+fn bare_list_length(atoms: [Atom]) -> Size {
+  var length: Size = 1
+  while length + 2 < atoms.size
+      and atoms[length].text == ","
+      and atoms[length + 1].value is not none {
+    length += 2
+  }
+
+  if length + 1 < atoms.size
+      and atoms[length].text is "sts" | "stitches"
+      and atoms[length + 1].text is ")" | "]" {
+    length
+  } else {
+    1
+  }
 }
 
 // How many atoms make up the bracket that these begin with, if it has nothing but numbers in it.

@@ -12,7 +12,7 @@ pub fn cut_totals(edit cursor: Cursor) -> Totals {
   for at in cursor.at..cursor.tokens.size {
     // Without something to set it off, "3 sts" belongs to the row, as in "to last 3 sts".
     is_set_off = at == cursor.at
-      or (Cursor { ..cursor, at: at - 1 }).sees("{marks}|)|]|end|around|across|times")
+      or (Cursor { ..cursor, at: at - 1 }).sees("{marks}|)|]|end|row|rnd|round|around|across|times")
     if not is_set_off { continue }
     totals = read_totals(Cursor { ..cursor, at }) else continue
     cursor = cursor.up_to(at).without_last(marks)
