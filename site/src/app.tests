@@ -1,6 +1,5 @@
-import json
-import test_tabs { BrowserTab, css, open_blank_tab, open_tab }
-import ./review/job { Job }
+import test_tabs { BrowserTab, css, open_tab }
+import ./app_helpers { open_with }
 import ./sample
 
 with test_tabs
@@ -151,14 +150,6 @@ test "a knot opens its query, even one that's settled" {
   expect tab.texts(css(".answer strong")) == ["Left as printed"]
   tab.click("Reopen")
   expect open_sizes(tab) == ["L", "XL", "M", "?"]
-}
-
-// Opens the page with a pattern already saved.
-fn open_with(text: Str) -> BrowserTab {
-  tab = open_blank_tab()
-  tab.store(:local, "job", json.encode(Job { text }))
-  tab.visit("/")
-  tab
 }
 
 const cowl = """

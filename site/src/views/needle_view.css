@@ -1,8 +1,10 @@
 figure { display: grid; gap: 0.5rem; margin: 0 }
 figcaption { margin: 0; color: var(--muted-foreground); font-size: 0.85rem; text-align: start }
 
-.stitches { display: flex; flex-wrap: wrap; gap: 6px 4px }
-.bundle { display: flex; flex-wrap: wrap; row-gap: 6px }
+.stitches { display: flex; flex-wrap: wrap; row-gap: 6px }
+.bundle { display: flex }
+.bundle.long { display: contents }
+.bundle > :last-child { margin-inline-end: 5px }
 
 /* A knit stitch is two leaning lobes. */
 i { display: inline-flex; flex: none; width: 14px; height: 19px }

@@ -27,7 +27,7 @@ section.strands { display: grid; grid-template-columns: fit-content(6rem) minmax
   padding: 0; border: 2px solid var(--fault); border-radius: 50%; background: var(--fault);
   color: var(--unknown); font-size: 11px; font-weight: 700; line-height: 14px; text-align: center;
 }
-.bead.settled button.plain { background: var(--sheet) }
+.bead button.plain.settled { background: var(--sheet) }
 .bead.unread button.plain { border-color: var(--unknown); background: var(--sheet) }
 .bead.first.current button.plain { box-shadow: 0 0 0 2px var(--sheet), 0 0 0 4px var(--yarn) }
 .bead.unread.current button.plain { border-color: var(--yarn); background: var(--yarn); color: var(--sheet) }

@@ -41,12 +41,12 @@ view Bead(size: Size, line: Size) {
     class="bead {status_class(@status)}"
     class.corrected={overview.is_corrected(desk.review, size, line)}
     class.current={@spot is not none and @spot == desk.current?.spot}
-    class.settled={not desk.open_queries.any(query => query.spot == @spot)}
     data-tip={@tip}
   >
     if @status is :first | :unread and @spot is some(knot) {
       <button
         class="plain"
+        class.settled={not desk.open_queries.any(query => query.spot == knot)}
         aria-label="Line {line + 1} in size {desk.review.sizes[size]}"
         on.click={desk.choose(knot)}
       >

@@ -1,0 +1,11 @@
+import json
+import test_tabs { BrowserTab, open_blank_tab }
+import ./review/job { Job }
+
+// Opens the page with a pattern already saved.
+pub fn open_with(text: Str) -> BrowserTab {
+  tab = open_blank_tab()
+  tab.store(:local, "job", json.encode(Job { text }))
+  tab.visit("/")
+  tab
+}

@@ -1,0 +1,30 @@
+// A pattern far longer than a real sweater's, with nine sizes and a wrong total every ten rows.
+import test_tabs { css }
+import ./app_helpers { open_with }
+
+fn graded(first: Int) -> Text {
+  "{first} ({List.filled_by(8, size => "{first + (size + 1) * 8}").join(", ")})"
+}
+
+fn long_pattern(piece_count: Int) -> Text {
+  var text = "Sizes: 1 (2, 3, 4, 5, 6, 7, 8, 9)\n"
+  for piece in 0..piece_count {
+    text.add("\n# Piece {piece + 1}\nCast on {graded(80)} sts.\n")
+    for row in 0..25 {
+      total = 82 + row * 2 + if row % 5 == 4 { 1 } else { 0 }
+      text.add("Row {row * 2 + 1}: K1, m1, k to last st, m1, k1. ({graded(total)} sts)\n")
+      text.add("Row {row * 2 + 2}: *K1, p1; rep from * to end.\n")
+    }
+  }
+
+  text
+}
+
+test "a long pattern with many faults can be worked through" with test_tabs {
+  set_time_limit(120s)
+  tab = open_with(long_pattern(8))
+  expect tab.texts(css(".tally li"))
+    == ["360 first faults", "0 errors that follow", "0 lines unchecked"]
+  tab.click("Accept: Print 90 instead of 91")
+  expect tab.texts(css(".tally li"))[0] == "359 first faults"
+}
