@@ -332,3 +332,14 @@ test "every tab fits a phone" {
     expect not tab.overflows_horizontally(css("html"))
   }
 }
+
+test "a slip that several sizes share can be mended in just those, as one step" {
+  tab = open_with(
+    "Sizes: S (M, L, XL)\nCO 10 (12, 14, 16)\nKnit (10 (12, 14, 16) sts)\nk2tog, k to end (8 (11, 12, 10) sts)"
+  )
+  expect open_sizes(tab) == ["S", "L", "XL"]
+  tab.click("Accept, and do the same in size L")
+  expect open_sizes(tab) == ["XL"] and tab.texts(css(".settled span")) == ["8 → 9", "12 → 13"]
+  tab.click("Undo")
+  expect open_sizes(tab) == ["S", "L", "XL"]
+}

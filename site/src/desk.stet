@@ -3,6 +3,7 @@ import storage
 import extra/undo
 import ./reading/glossary { Definition }
 import ./review/job { Job, Verdict }
+import ./review/offers as offering
 import ./review/review as reviewing { Query, Review, Spot, Standing }
 import ./sample
 
@@ -29,6 +30,12 @@ pub live open_queries = @review.queries.filter(query => query.is_open())
 pub live current: Query? =
   @review.queries.first_where(query => query.spot == @chosen) else @open_queries.first()
 
+pub live offers = if @current is some(query) and query.is_open() {
+  offering.offers(@review, query)
+} else {
+  []
+}
+
 pub live is_sample = @job.text == sample.text
 pub live can_undo = @history.can_undo()
 pub live can_redo = @history.can_redo()
@@ -37,9 +44,14 @@ pub fn show(wanted: Tab) { @tab = wanted }
 
 pub fn choose(spot: Spot) { (@chosen, @tab) = (spot, :queries) }
 
-// Records a verdict, and moves on to the next query that's open.
-pub fn decide(verdict: Verdict) {
-  change(it => it.decide(verdict))
+// Records a verdict, and moves on to the next query that's open. Those in `alike` are part of the
+// same step.
+pub fn decide(verdict: Verdict, alike: [Verdict] = []) {
+  change(it => {
+    it.decide(verdict)
+    for other in alike { it.decide(other) }
+  })
+
   @chosen = @review.open_query_from(Spot { line: verdict.line, size: verdict.size })?.spot
 }
 

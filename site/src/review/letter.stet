@@ -50,7 +50,7 @@ pub fn opening(review: Review) -> Text {
     return "I found no rows to count."
   }
 
-  sizes = if review.sizes.size == 1 { "" } else { " in sizes {wording.listed(review.sizes)}" }
+  sizes = if review.sizes.size == 1 { "" } else { " in {wording.sizes_named(review.sizes)}" }
   if review.queries.is_empty() and review.changes.is_empty() {
     return "I’ve counted the stitches{sizes}, and every row adds up."
   }
@@ -117,8 +117,7 @@ fn corrections(review: Review, job: Job) -> List<Item> {
   changed_lines(review, job).map(line => {
     names = positions_where(review.sizes.size, size => overview.is_corrected(review, size, line))
       .map(size => review.sizes[size])
-    noun = if names.size == 1 { "size" } else { "sizes" }
-    sizes = if names.size == review.sizes.size { "" } else { ", {noun} {wording.listed(names)}" }
+    sizes = if names.size == review.sizes.size { "" } else { ", {wording.sizes_named(names)}" }
     Item {
       heading: "{review.lines[line].place()}{sizes}{line_note(review, line)}",
       details: ["Was: {originals[line].trim()}", "Now: {review.corrected_line(line).trim()}"],

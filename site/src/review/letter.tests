@@ -1,3 +1,4 @@
+import ./offers
 import ./review as reviewing
 
 const mitt = """
@@ -16,7 +17,7 @@ fn written(job: Job) -> Text { plain_text(reviewing.review(job), job) }
 test "the letter has each verdict, and says what's unsettled or unchecked" {
   var job = Job { text: mitt }
   found = reviewing.review(job)
-  job.decide(found.accept(found.queries[0], found.repairs(found.queries[0])[0]))
+  job.decide(offers.offers(found, found.queries[0])[0].verdict)
   job.decide(found.queries[1].verdict(:asked("Is 49 a slip?\nI make it 48.")))
   expect written(job) == """
     Stitch count queries: Mitt

@@ -4,7 +4,6 @@ import ../reading/writer
 import ../rules/blame { Role }
 import ../rules/counts { Check }
 import ../rules/pattern { Edit, Pattern }
-import ../rules/repairs { Repair }
 import ./job { Correction, Decision, Fault, Job, Verdict }
 
 // Where a query is. Queries are ordered by this.
@@ -198,17 +197,6 @@ pub fn Query.verdict(self, take decision: Decision) -> Verdict {
   Verdict { line: @spot.line, size: @spot.size, fault: @fault, decision }
 }
 
-pub fn Review.repairs(self, query: Query) -> List<Repair> {
-  repairs.repairs_for(@pattern, query.spot.size else return [], query.spot.line)
-}
-
-pub fn Review.accept(self, query: Query, repair: Repair) -> Verdict {
-  query.verdict(:repaired(repair.edits.map(change => {
-    span = @pattern.figures[change.figure].span
-    Correction { line: span.line, start: span.start, from: change.from, to: change.to }
-  })))
-}
-
 pub fn Review.corrected_line(self, line: Size) -> Text {
   writer.write_line(@lines[line].text, line, @pattern)
 }
@@ -239,11 +227,6 @@ pub fn Review.settled(self) -> List<Standing> {
   (@changes + @queries.filter_map(query => query.answer)).sorted_by(
     standing => standing.spot().order()
   )
-}
-
-// Whether a repair leaves nothing of the query, and upsets nothing else.
-pub fn Query.is_settled_by(self, repair: Repair) -> Bool {
-  repair.upsets.is_empty() and (@followers + [@spot.line]).all(line => repair.clears.has(line))
 }
 
 // Whether a change rewrites any of this line.

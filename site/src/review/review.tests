@@ -1,3 +1,4 @@
+import ./offers
 import ../reading/glossary { Definition }
 import ../rules/rows
 
@@ -21,7 +22,7 @@ fn summary(job: Job) -> List<Text> {
 
 fn accept_best(edit job: Job) {
   found = review(job)
-  job.decide(found.accept(found.queries[0], found.repairs(found.queries[0])[0]))
+  job.decide(offers.offers(found, found.queries[0])[0].verdict)
 }
 
 fn settle(edit job: Job, query: Size, take decision: Decision) {

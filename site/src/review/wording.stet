@@ -16,6 +16,11 @@ pub fn listed(items: [Text]) -> Text {
   "{items[..items.size - 1].join(", ")} and {last}"
 }
 
+// Such as "size M" or "sizes M and L".
+pub fn sizes_named(names: [Text]) -> Text {
+  "{if names.size == 1 { "size" } else { "sizes" }} {listed(names)}"
+}
+
 // Such as "Back, Row 3, size M".
 pub fn spot_name(review: Review, spot: Spot) -> Text {
   place = review.lines[spot.line].place()

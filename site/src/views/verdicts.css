@@ -17,3 +17,4 @@ ol { display: grid; gap: 0.5rem; margin: 0; padding: 0; list-style: none }
 details { padding: 0; border: 0 }
 summary { width: fit-content; gap: 0.5rem; padding-block: 0.2rem; color: var(--muted-foreground); font-weight: 400 }
 details ol { margin-block-start: 0.4rem }
+button.link { justify-self: start; font-size: 0.9rem; text-align: start; white-space: normal }

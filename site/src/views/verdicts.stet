@@ -1,6 +1,7 @@
 // What the editor can decide about a query.
 import icons { Icon }
 import ../desk
+import ../review/offers { Offer }
 import ../review/review { Query, Standing }
 import ../review/wording
 import ../rules/pattern { Pattern }
@@ -8,20 +9,18 @@ import ../rules/repairs { Repair }
 import ./line_text { LineText }
 
 pub view Repairs(query: Query, size: Size) {
-  live offered = desk.review.repairs(query)
-
   // Once some repair settles everything, those that don't are folded away.
-  live has_complete = @offered.any(repair => query.is_settled_by(repair))
-  live shown = @offered.filter(repair => query.is_settled_by(repair) or not @has_complete)
-  live folded = @offered.filter(repair => not @shown.has(repair))
+  live has_complete = desk.offers.any(offer => offer.is_complete)
+  live shown = desk.offers.filter(offer => offer.is_complete or not @has_complete)
+  live folded = desk.offers.filter(offer => not offer.is_complete and @has_complete)
 
   <section class="repairs" aria-label="Repairs">
-    if @offered.is_empty() {
+    if desk.offers.is_empty() {
       <p class="muted">"No small repair was found. It may be one for the designer."</p>
     }
     <ol>
-      for i, repair in @shown key i {
-        <RepairChoice query={query} size={size} repair={repair} is_first={i == 0}/>
+      for i, offer in @shown key i {
+        <Choice query={query} size={size} offer={offer} is_best={i == 0 and @has_complete}/>
       }
     </ol>
     if not @folded.is_empty() {
@@ -33,38 +32,45 @@ pub view Repairs(query: Query, size: Size) {
           )}
         </summary>
         <ol>
-          for i, repair in @folded key i {
-            <RepairChoice query={query} size={size} repair={repair} is_first={false}/>
-          }
+          for i, offer in @folded key i { <Choice query={query} size={size} offer={offer}/> }
         </ol>
       </details>
     }
   </section>
 }
 
-view RepairChoice(query: Query, size: Size, repair: Repair, is_first: Bool) {
-  live title = wording.repair_title(desk.review, repair)
-  live is_complete = query.is_settled_by(repair)
-  live line = desk.review.pattern.figures[repair.edits[0].figure].span.line
+view Choice(query: Query, size: Size, offer: Offer, is_best: Bool = false) {
+  live repair = offer.repair
+  live title = wording.repair_title(desk.review, @repair)
+  live line = desk.review.pattern.figures[@repair.edits[0].figure].span.line
 
-  <li class="repair" class.best={is_first and @is_complete}>
+  <li class="repair" class.best={is_best}>
     <div>
       <p>
-        <strong>{@title}</strong> <span class="badge">{wording.target_name(repair.target)}</span>
+        <strong>{@title}</strong> <span class="badge">{wording.target_name(@repair.target)}</span>
       </p>
       <LineText
         text={desk.review.lines[@line].text}
         line={@line}
-        pattern={preview(desk.review.pattern, size, repair)}
+        pattern={preview(desk.review.pattern, size, @repair)}
         size={size}
-        marked={repair.edits.map(change => change.figure)}
+        marked={@repair.edits.map(change => change.figure)}
       />
-      <p class="effect" class.complete={@is_complete}>{wording.repair_effect(query, repair)}</p>
+      <p class="effect" class.complete={offer.is_complete}>
+        {wording.repair_effect(query, @repair)}
+      </p>
+      if not offer.alike.is_empty() {
+        sizes =
+          offer.alike.filter_map(verdict => verdict.size).map(other => desk.review.sizes[other])
+        <button class="link" on.click={desk.decide(offer.verdict, offer.alike)}>
+          "Accept, and do the same in {wording.sizes_named(sizes)}"
+        </button>
+      }
     </div>
     <button
-      class.primary={is_first and @is_complete}
+      class.primary={is_best}
       aria-label="Accept: {@title}"
-      on.click={desk.decide(desk.review.accept(query, repair))}
+      on.click={desk.decide(offer.verdict)}
     >
       "Accept"
     </button>
