@@ -3,9 +3,12 @@ import icons { Icon }
 import widgets/tabs
 import widgets/toasts
 import widgets/tooltips
+import ./commands
 import ./desk { Tab }
+import ./review/wording
 import ./views/counts_table { CountsTable }
 import ./views/finished { Finished }
+import ./views/help { Help }
 import ./views/query_card { QueryCard }
 import ./views/queue { Queue }
 import ./views/results { CorrectedPattern, Letter }
@@ -13,7 +16,7 @@ import ./views/strands { Strands, Tally }
 import ./views/text_dialog { TextDialog }
 
 view Page() {
-  <div class="app">
+  <div class="app" on.keydown={commands.press(event)}>
     <TopBar/>
     <main>
       <div class="title"><h1>{desk.review.title}</h1><Tally/></div>
@@ -40,6 +43,7 @@ view Page() {
         }
       </tabs.Panel>
     </main>
+    if commands.shows_help { <Help on.close={commands.set_help(false)}/> }
     <TextDialog/>
     <toasts.ToastList/>
     <tooltips.Tooltips/>
@@ -70,6 +74,14 @@ view TopBar() {
     >
       <Icon name={icons.redo_2}/>
     </button>
+    <button
+      class="ghost icon"
+      aria-label="Help"
+      data-tip="What the page reads"
+      on.click={commands.set_help(true)}
+    >
+      <Icon name={icons.circle_question_mark}/>
+    </button>
     <button class="ghost" aria-label="Edit text" on.click={text_dialog.edit_text()}>
       <Icon name={icons.pencil}/><span class="wide-only">"Edit text"</span>
     </button>
@@ -81,6 +93,11 @@ view TopBar() {
 
 view Workbench() {
   <div class="workbench">
+    <p class="sr-only" role="status">
+      if desk.current is some(query) {
+        "{wording.spot_name(desk.review, query.spot)}: {wording.headline(query.fault)}"
+      }
+    </p>
     <Strands/>
     <Queue/>
     match desk.current {

@@ -343,3 +343,28 @@ test "a slip that several sizes share can be mended in just those, as one step" 
   tab.click("Undo")
   expect open_sizes(tab) == ["S", "L", "XL"]
 }
+
+test "the queue can be worked from the keyboard" {
+  tab = open_tab("/")
+  tab.press("k")
+  expect tab.texts(css(".query h2")) == ["Unchecked"]
+  tab.press("a")
+  tab.press("j")
+  tab.press("a")
+  tab.press("s")
+  expect tab.texts(css(".settled span")) == ["89 → 98", "Left as printed"]
+  tab.press("ctrl+z")
+  expect open_sizes(tab) == ["XL", "M", "?"]
+  tab.press("?")
+  expect tab.is_visible("What the page reads")
+}
+
+test "a key settles nothing while she's writing, or looking at another tab" {
+  tab = open_tab("/")
+  tab.click("Ask the designer")
+  tab.press_in("Your question", "a")
+  tab.click("Letter")
+  tab.press("s")
+  tab.click("Queries")
+  expect open_sizes(tab) == ["L", "XL", "M", "?"]
+}

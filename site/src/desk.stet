@@ -36,6 +36,7 @@ pub live offers = if @current is some(query) and query.is_open() {
   []
 }
 
+pub live best_offer = @offers.first_where(offer => offer.is_complete)
 pub live is_sample = @job.text == sample.text
 pub live can_undo = @history.can_undo()
 pub live can_redo = @history.can_redo()

@@ -1,0 +1,60 @@
+// What the page can read, and its keyboard shortcuts.
+import widgets/dialog
+import widgets/shortcuts
+import ../commands
+
+data Topic { key title: Text, examples: List<Text>, remark: Text }
+
+// Read from top to bottom, the examples are a pattern, which help.tests counts.
+const topics: List<Topic> = [
+  Topic {
+    title: "Sizes and the starting count",
+    examples: ["Sizes: S (M, L)", "Cast on 40 (44, 48) sts."],
+    remark: "“Pick up and knit” and “Start with” begin a count too.",
+  },
+  Topic {
+    title: "Rows and rounds",
+    examples: [
+      "Row 1 (RS): *K2, p2; rep from * to end.",
+      "Row 2: K1, ssk, k to last 3 sts, k2tog, k1. (38 (42, 46) sts)",
+      "Inc rnd: K1 (3, 5), [m1, k9] 4 times, k to end. (4 sts inc’d)",
+    ],
+    remark: "It knows k, p, sl, yo, m1, kfb, k2tog, ssk, skp, cdd, psso, BO, CO and their relatives. You can teach it others.",
+  },
+  Topic {
+    title: "Repeats of rows, and shaping",
+    examples: [
+      "Rep Row 2 every 4th row 3 (3, 4) more times.",
+      "Bind off 3 sts at beg of next 2 rows.",
+      "Dec 1 st at each end of every RS row until 20 (24, 24) sts rem.",
+      "Work even until piece measures 10 cm.",
+    ],
+    remark: "“Rep from * 3 times” and “Rep Rows 1–2 3 times” are taken as 3 more times, unless they say “in all”.",
+  },
+  Topic {
+    title: "Lines with nothing to count",
+    examples: ["# Any heading", "Note: anything at all"],
+    remark: "Short rows, charts and rows for only some sizes are reported as unchecked. Rows that go to a marker are counted, but where the markers are is taken on trust.",
+  },
+]
+
+pub view Help(on.close) {
+  <dialog.Sheet side={:right} class="help" aria-label="Help" on.close={on.close()}>
+    <header>
+      <h2>"What the page reads"</h2>
+      <button on.click={on.close()}>"Close"</button>
+    </header>
+    for topic in topics {
+      <h3>{topic.title}</h3>
+      <ul class="line-text">
+        for example in topic.examples { <li>{example}</li> }
+      </ul>
+      <p class="muted">{topic.remark}</p>
+    }
+    <h3>"Keys"</h3>
+    <shortcuts.Sheet commands={commands.all}/>
+    <p class="muted">
+      "Your pattern and verdicts are kept in this browser, and are never sent anywhere."
+    </p>
+  </dialog.Sheet>
+}
