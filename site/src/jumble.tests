@@ -1,0 +1,130 @@
+// Builds patterns from scraps of real ones, in any order, and does all that the page does with
+// them.
+import ./review/job { Job }
+import ./review/letter
+import ./review/needle
+import ./review/offers
+import ./review/overview
+import ./review/review { Review }
+import ./review/wording
+
+const labels: List<Str> = [
+  "",
+  "",
+  "",
+  "Row 1: ",
+  "Row 2 (WS): ",
+  "Rows 3–4: ",
+  "Dec row: ",
+  "Next 2 rows: ",
+  "Row 1. ",
+  ": ",
+  "Row 2 and all WS rows: ",
+  "Back: ",
+  "Rows 0-9999: ",
+  "# ",
+]
+
+const scraps: List<Str> = [
+  "k2",
+  "p1 (2, 3)",
+  "k1tbl",
+  "k0",
+  "k2tog",
+  "k0tog",
+  "yo",
+  "psso",
+  "kfb across",
+  "k to end",
+  "Knit",
+  "k to last 3 sts, k3",
+  "*k2, p2; rep from * to end",
+  "*k1, k2tog; rep from * twice more",
+  "[k2, m1] 3 (4, 4) times",
+  "(k1, yo) x2",
+  "(k1, yo, k1) in next st",
+  "[k9999] 9999 times",
+  "[k to m, sm, m1] four times",
+  "BO 2 sts",
+  "CO 12",
+  "Cast on 8 (9, 16) sts",
+  "Bind off",
+  "Work even",
+  "Rep Rows 1–2 twice",
+  "Rep last row 2 (3, 1) times in all",
+  "Rep Row 1 until 6 sts rem",
+  "Rep Dec row until piece measures 5 cm",
+  "As Row 1",
+  "Dec 1 st at each end of every row 2 times",
+  "Inc 4 sts evenly",
+  "Bind off 2 sts at beg of next 2 rows",
+  "MB",
+  "é’",
+  "*",
+  "[",
+  ")",
+  "3",
+  "(1, 2)",
+]
+
+const endings: List<Str> = [
+  "",
+  "",
+  ".",
+  ",",
+  " (10 sts)",
+  ". (10 (12, 14) sts)",
+  " (9, 12, 15 sts)",
+  " - 2 sts dec'd",
+  " (0 sts)",
+]
+
+data Jumble { label: u8, scraps: List<u8>, ending: u8 } where @scraps.size <= 3
+type Lines = List<Jumble> where it.size <= 5
+
+fn pick(choices: [Str], index: u8) -> Str { choices[Int(index) % choices.size] }
+
+fn text_of(lines: [Jumble]) -> Text {
+  written = lines.map(line => {
+    body = line.scraps.map(scrap => pick(scraps, scrap)).join(", ")
+    "{pick(labels, line.label)}{body}{pick(endings, line.ending)}\n"
+  })
+
+  "Sizes: S (M, L)\nCO 12 (13, 16) sts\nRow 1: k2tog, k to end\nRow 2: Purl\n" + written.join("")
+}
+
+// What's found in one size, at every line.
+fn findings(found: Review, size: Size) -> List<Text> {
+  List.filled_by(found.lines.size, line => {
+    "{overview.finding(found, size, line)} {overview.brief_count(found, size, line)}"
+  })
+}
+
+test "any jumble can be reviewed, and no repair to it changes another size" (lines: Lines) {
+  set_time_limit(180s)
+  job = Job { text: text_of(lines) }
+  before = review.review(job)
+  expect before.corrected_text() == job.text
+  expect not letter.plain_text(before, job).is_empty()
+  for query in before.queries {
+    expect not wording.question(before, query).is_empty()
+    size = query.spot.size else continue
+    expect needle.picture(before, size, query.spot.line) is not none
+    for offer in offers.offers(before, query) {
+      expect not wording.repair_title(before, offer.repair).is_empty()
+      after = review.review(Job { ..job, verdicts: [offer.verdict] })
+      reread = review.review(Job { text: after.corrected_text() })
+      expect review.fault_of(reread.checks[size][query.spot.line]) is not some(:misfit(_, _))
+      for other in 0..3 {
+        expect findings(reread, other)
+          == findings(if other == size { after } else { before }, other)
+      }
+    }
+  }
+}
+
+test "a pattern with Windows line endings reads the same" {
+  text = "CO 9\nk2tog, k to end (9 sts)\n"
+  expect findings(review.review(Job { text: text.replace("\n", "\r\n") }), 0)
+    == findings(review.review(Job { text }), 0)
+}
