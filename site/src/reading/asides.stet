@@ -75,6 +75,9 @@ pub fn skip_lead_in(edit cursor: Cursor) {
   var ahead = copy cursor
   skip_harmless(edit ahead, allows_figures: false)
 
+  // A bracket just before the stitches opens a repeat.
+  if ahead.tokens[ahead.at - 1].text == "(" { ahead.at -= 1 }
+
   // Some harmless words, such as "work", also begin an instruction.
   passed = cursor.tokens[cursor.at..ahead.at]
   cursor.at += passed.find_where(token => token.text is "work" | "rib" | "patt" | "pm")

@@ -19,7 +19,7 @@ const note_words = "note|notes|tip|gauge|tension|yarn|yarns|needle|needles|notio
 // A title that has one of these is an instruction in disguise, such as "Work as for back".
 const instruction_words =
   "work|knit|purl|k|p|inc|dec|increase|decrease|bind|cast|co|bo|rep|repeat|pick|"
-    + "place|slip|divide|join|continue|cont|as|at|until|only|size|sizes|st|sts|stitches|turn|#"
+    + "reverse|make|graft|add|remove|place|slip|divide|join|continue|cont|as|at|until|only|size|sizes|st|sts|stitches|turn|#"
 
 // In the middle of a piece, a few unknown words could as well be stitches. So they're only taken
 // for a heading there if one of them is among these.

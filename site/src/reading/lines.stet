@@ -12,6 +12,8 @@ import ./shaping
 import ./steps { sts }
 import ./totals
 
+const join_them = "If the next line is the rest of it, edit the text to join them."
+
 // `name` is what the editor would call the line, such as "Row 3", and `heading` is any that it
 // gives.
 pub data Reading { instruction: Instruction, name: Text = "", heading: Text = "" }
@@ -55,33 +57,34 @@ fn LineReader.instruction(
 ) -> Instruction {
   if whole.is_done() or asides.is_remark(whole) { return :note }
   if is_heading(text, whole, @definitions) {
-    is_marked = text.trim_start().starts_with("#")
-    if @piece is :knitting and not is_marked and not labels.names_a_section(whole) {
-      fail whole.unclear_rest(
-        "It may be a heading or some stitches. If it’s a heading, begin it with “#”."
-      )
-    }
-
-    reading.heading = unicode.trim(unicode.trim(text).trim_start_chars(ascii_set("#")))
+    reading.heading = @heading(text, whole)
     return :note
   }
 
   var body = copy whole
   label = labels.cut_label(edit body) else return @unlabeled(whole, edit reading)
-  is_mid_piece = @piece is :knitting and labels.may_introduce_stitches(label)
-  if labels.is_note_label(label) and not is_mid_piece { return :note }
-  words = if label.is_done() {
-    ""
-  } else {
-    unicode.trim(text[..label.span_from(label.tokens.size).end])
+  may_be_stitches = @piece is :knitting and labels.may_introduce_stitches(label)
+  if labels.is_note_label(label) and not may_be_stitches { return :note }
+  words = unicode.trim(text[..label.span_from(label.tokens.size).end])
+  if label.has(row_word) { reading.name = unicode.trim(words.cut('(').0) }
+  if labels.read_row_label(label) is some(rows) {
+    if body.is_done() { fail label.unclear_rest("It has no stitches. {join_them}") }
+    return @row(body, rows)
   }
 
-  if label.has(row_word) { reading.name = unicode.trim(words.cut('(').0) }
-  if labels.read_row_label(label) is some(rows) { return @row(body, rows) }
   if not labels.is_title(label) { return @unlabeled(whole, edit reading) }
   reading.heading = words
   @is_after_break = true
   if body.is_done() { :note } else { @unlabeled(body, edit reading) }
+}
+
+fn LineReader.heading(self, text: Str, whole: Cursor) -> Text {
+  is_marked = text.trim_start().starts_with("#")
+  if @piece is :knitting and not is_marked and not labels.names_a_section(whole) {
+    fail whole.unclear_rest("It may be a heading or some stitches. If it’s a heading, begin it with “#”.")
+  }
+
+  unicode.trim(unicode.trim(text).trim_start_chars(ascii_set("#")))
 }
 
 fn is_heading(text: Str, whole: Cursor, definitions: [Definition]) -> Bool {
@@ -102,7 +105,7 @@ fn LineReader.unlabeled(edit self, body: Cursor, edit reading: Reading) -> Instr
       )
     }
 
-    reading.name = "Cast-on"
+    reading.name = if body.has("pick up") { "Pick-up" } else { "Cast-on" }
     @piece = :knitting
     return :cast_on(figure)
   }
@@ -112,10 +115,10 @@ fn LineReader.unlabeled(edit self, body: Cursor, edit reading: Reading) -> Instr
   @row(body, none)
 }
 
-// A colon here is likely to follow an abbreviation that's being explained.
+// A colon here is likely to follow an abbreviation that's being explained, and "= 10 cm" a gauge.
 fn counts_stitches(prose: Cursor) -> Bool {
   if prose.has("co|cast #|on") or prose.has("pick up") { return not prose.sees("co :") }
-  not prose.has(":")
+  not prose.has(":|gauge|tension") and not prose.has("= #")
     and (prose.has("k|p #")
       or prose.has("# {sts}")
       or prose.sees("knit|purl|rep|repeat")
@@ -150,9 +153,7 @@ fn LineReader.row(edit self, body: Cursor, label: RowLabel?) -> Instruction {
 
 fn LineReader.work(self, body: Cursor, label: RowLabel?) -> Work {
   if body.without_last(",").tokens.size < body.tokens.size {
-    fail body.unclear_rest(
-      "It breaks off in the middle. If the next line is the rest of it, join them."
-    )
+    fail body.unclear_rest("It breaks off in the middle. {join_them}")
   }
 
   var cursor = copy body

@@ -91,6 +91,10 @@ test "rows with no cast-on are unchecked" {
   expect counted("CO 4\nBind off.\nRow 1: k4") == "4 0 ?"
 }
 
+test "a gauge isn't knitted, and a change of yarn doesn't hide a row" {
+  expect counted("22 sts and 30 rows = 10 cm\nCO 8\nWith CC, (k2, k2tog) around.") == "- 8 6"
+}
+
 test "a list of abbreviations isn't knitted" {
   expect counted("k2tog: knit 2 sts together\nCO: cast on\nCO 4\nk2tog twice") == "- - 4 2"
 }
@@ -111,6 +115,7 @@ test "a label can stand for several rows" {
 
 test "a row that was wrapped onto two lines isn't counted as two rows" {
   expect counted("CO 8\nRow 1: k2, p2,\nk2, p2.") == "8 ? ~"
+  expect counted("CO 8\nRow 1:\nk2tog, k to end.\nRep Row 1 twice.") == "8 ? ~ ?"
 }
 
 test "any text can be read" (text: Text) {

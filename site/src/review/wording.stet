@@ -135,6 +135,7 @@ pub fn repair_title(review: Review, repair: Repair) -> Text {
   (stitch, unit) = words_around(review.lines[span.line].text, span)
   swap = "Change “{stitch}{from}{unit}” to “{stitch}{to}{unit}”"
   match repair.target {
+    :cast_on if review.lines[span.line].name == "Pick-up" => "Pick up {to} instead of {from}"
     :cast_on => "Cast on {to} instead of {from}"
     :total if others == 0 => "Print {to} instead of {from}"
     :total =>
