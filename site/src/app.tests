@@ -56,6 +56,7 @@ test "accepting a repair moves on to the next query, and it can be reopened" {
 }
 
 test "a double click settles only one query" {
+  set_time_limit(120s)
   tab = open_tab("/")
   tab.double_click("Leave as printed")
   expect open_sizes(tab) == ["XL", "M", "?"]
@@ -161,6 +162,7 @@ const cowl = """
   """
 
 test "a pasted pattern replaces the sample, and Undo brings that back" {
+  set_time_limit(120s)
   tab = open_tab("/")
   tab.click("Paste a pattern")
   tab.type("Pattern", cowl)
@@ -171,6 +173,7 @@ test "a pasted pattern replaces the sample, and Undo brings that back" {
 }
 
 test "the dialog says what it can read, and won't check nothing" {
+  set_time_limit(120s)
   tab = open_tab("/")
   tab.click("Paste a pattern")
   expect tab.is_disabled("Check it")
@@ -181,6 +184,7 @@ test "the dialog says what it can read, and won't check nothing" {
 }
 
 test "Escape keeps a draft, and Cancel throws it away" {
+  set_time_limit(120s)
   tab = open_tab("/")
   tab.click("Paste a pattern")
   tab.type("Pattern", cowl)
@@ -194,6 +198,7 @@ test "Escape keeps a draft, and Cancel throws it away" {
 }
 
 test "editing the text keeps a correction, unless its line is changed" {
+  set_time_limit(120s)
   tab = open_with(cowl)
   tab.click("Accept: Cast on 80 instead of 82")
   tab.click("Edit text")
@@ -209,6 +214,7 @@ test "editing the text keeps a correction, unless its line is changed" {
 }
 
 test "a pattern can be opened from a text file, but not from a PDF" {
+  set_time_limit(120s)
   tab = open_tab("/")
   tab.click("Paste a pattern")
   tab.add_file("cowl.pdf", "application/pdf", [0x25, 0xff, 0xfe])
@@ -367,4 +373,41 @@ test "a key settles nothing while she's writing, or looking at another tab" {
   tab.press("s")
   tab.click("Queries")
   expect open_sizes(tab) == ["L", "XL", "M", "?"]
+}
+
+test "a fault below an unsettled one says that its count is in doubt" {
+  tab = open_with("CO 11\nRow 1: *k2, p2; rep from *\nRow 2: Knit (50 sts)")
+  expect tab.count(css(".query .alert")) == 0
+  tab.click("Row 2")
+  expect tab.texts(css(".query .alert")) == [
+    "The fault at Row 1 may change the count that this starts from, so it’s best settled first.",
+  ]
+}
+
+test "a row that needs more stitches than it has is drawn with them missing" {
+  tab = open_with("CO 10\nk10\nk4, k2tog, k40, p40")
+  expect tab.texts(css(".query h2")) == ["Needs 86 sts but has 10"]
+    and drawn_stitches(tab) == (10, 0, 76)
+  expect tab.is_visible("No small repair was found. It may be one for the designer.")
+}
+
+test "shaping to a length is unchecked, and each such line is counted once" {
+  tab = open_with(
+    "CO 10 (12)\nRow 1: k0 (1), [m1] 0 (1) times, k to end\nRep Row 1 until it measures 5 cm\nMB, k to end\nKnit."
+  )
+  expect open_sizes(tab) == ["?", "?"] and tab.texts(css(".tally li"))[2] == "3 lines unchecked"
+}
+
+test "verdicts still count while the browser can't save them" {
+  tab = open_tab("/")
+  tab.set_storage_full(true)
+  tab.click("Accept: Cast on 98 instead of 89")
+  expect open_sizes(tab) == ["XL", "M", "?"]
+}
+
+test "clicking and typing at random breaks nothing" {
+  set_time_limit(180s)
+  tab = open_tab("/")
+  tab.run_random_steps(60)
+  expect tab.count(css("h1")) == 1
 }

@@ -81,7 +81,9 @@ fn LineReader.instruction(
 fn LineReader.heading(self, text: Str, whole: Cursor) -> Text {
   is_marked = text.trim_start().starts_with("#")
   if @piece is :knitting and not is_marked and not labels.names_a_section(whole) {
-    fail whole.unclear_rest("It may be a heading or some stitches. If it’s a heading, begin it with “#”.")
+    fail whole.unclear_rest(
+      "It may be a heading or some stitches. If it’s a heading, begin it with “#”."
+    )
   }
 
   unicode.trim(unicode.trim(text).trim_start_chars(ascii_set("#")))
@@ -118,7 +120,8 @@ fn LineReader.unlabeled(edit self, body: Cursor, edit reading: Reading) -> Instr
 // A colon here is likely to follow an abbreviation that's being explained, and "= 10 cm" a gauge.
 fn counts_stitches(prose: Cursor) -> Bool {
   if prose.has("co|cast #|on") or prose.has("pick up") { return not prose.sees("co :") }
-  not prose.has(":|gauge|tension") and not prose.has("= #")
+  not prose.has(":|gauge|tension")
+    and not prose.has("= #")
     and (prose.has("k|p #")
       or prose.has("# {sts}")
       or prose.sees("knit|purl|rep|repeat")

@@ -1,5 +1,5 @@
 // The whole pattern at a glance: its pieces, and what each line comes to in each size.
-import ./review { Review, Spot, fault_of }
+import ./review { Review, Spot, fault_of, positions_where }
 import ./wording
 
 // The instructions from one cast-on to the next.
@@ -72,8 +72,9 @@ pub fn tally(review: Review) -> Tally {
   Tally {
     first_faults: review.statuses.sum(size => size.count(status => status is :first)),
     followers: review.statuses.sum(size => size.count(status => status is :follows(_))),
-    unchecked_lines: review.queries
-      .filter(query => query.fault is :unread)
-      .sum(query => 1 + query.followers.size),
+    unchecked_lines: positions_where(
+      review.lines.size,
+      line => review.checks.any(size => size[line] is :unchecked(_)),
+    ).size,
   }
 }

@@ -50,7 +50,7 @@ pub view QueryCard(query: Query) {
       } else {
         <MakeReadable query={query}/>
       }
-      <OtherVerdicts key={query.fault} query={query}/>
+      <OtherVerdicts key={wording.question(desk.review, query)} query={query}/>
     }
     <Followers query={query}/>
   </article>
@@ -63,9 +63,9 @@ view Followers(query: Query) {
     <h3>{heading}</h3>
     <p class="muted">
       if query.fault is :unread {
-        "Their counts are unchecked until this line can be read."
+        "The rest of this piece is unchecked until the line can be counted."
       } else {
-        "They add up with a count that the designer may have meant here, so they aren’t queries of their own."
+        "With a count that the designer may have meant here, the arithmetic below comes out right."
       }
     </p>
     <ol class.unchecked={query.fault is :unread}>
