@@ -24,10 +24,15 @@ fn own_offers(review: Review, query: Query) -> List<Offer> {
   size = query.spot.size else return []
   repairs.repairs_for(review.pattern, size, query.spot.line).map(repair => Offer {
     verdict: query.verdict(:repaired(corrections(review, repair))),
-    is_complete: repair.upsets.is_empty()
-      and (query.followers + [query.spot.line]).all(line => repair.clears.has(line)),
+    is_complete: settles(query, repair),
     repair,
   })
+}
+
+fn settles(query: Query, repair: Repair) -> Bool {
+  repair.upsets.is_empty()
+    and repair.clears.has(query.spot.line)
+    and query.followers.all(line => repair.clears.has(line))
 }
 
 fn corrections(review: Review, repair: Repair) -> List<Correction> {

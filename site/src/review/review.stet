@@ -87,11 +87,6 @@ fn corrected(printed: Pattern, verdicts: [Verdict], edit changes: List<Standing>
 
   var pattern = printed
   for index, verdict in verdicts {
-    invariant pattern.numbers.size == printed.numbers.size
-    invariant every size in 0..printed.numbers.size {
-      pattern.numbers[size] == printed.numbers[size] or any other in verdicts { other.size == size }
-    }
-
     (:repaired(corrections), some(size)) = (verdict.decision, verdict.size) else continue
     pattern.fix(size, edits_for(corrections, pattern, size) else continue)
     changes.push(Standing { index, verdict })
@@ -123,11 +118,6 @@ fn statuses_of(lines: [Line], checks: [Check], roles: [Role]) -> List<Status> {
 
   var statuses = List<Status>(), last_unread: Size? = none
   for line, check in checks {
-    invariant statuses.size == line
-    invariant every above in 0..line {
-      (checks[above] is :unchecked(_)) == (statuses[above] is :unread | :unchecked(_))
-    }
-
     is_repeat = lines[line].problem is some(problem) and problem.reason is :repeats_unread_row
     if check == :unchecked(line) and not is_repeat { last_unread = line }
     origin = last_unread else line

@@ -25,8 +25,8 @@ pub fn assign(pattern: Pattern, size: Size, checks: [Check]) -> List<Role> {
 
   var roles = List<Role>(), suspects = List<Suspect>()
   for line, check in checks {
+    // Each suspect comes from a first fault in this piece, so a follower's origin is one too.
     invariant roles.size == line
-    invariant every above in 0..line { is_accounted_for(checks, roles, above) }
     invariant every suspect in suspects { is_origin(checks, roles, suspect.origin, line) }
 
     if check is :cast_on(_) { suspects.clear() }

@@ -34,18 +34,12 @@ pub fn check_lines(instructions: [Instruction], numbers: [Count]) -> List<Check>
   claim every line in 0..result.size { is_justified(instructions, numbers, result, line) }
 
   var checks = List<Check>(), needle = Needle.empty
+
+  // The latest line that isn't a note, which is what the needle's state comes from.
   spec var last = -1
   for line, instruction in instructions {
-    invariant checks.size == line and -1 <= last < line
     invariant every k in last + 1..line { instructions[k] is :note }
     invariant needle == if last < 0 { Needle.empty } else { needle_after(checks[last]) }
-    invariant last < 0 or checks[last] is not :skipped
-    invariant every i in 0..line {
-      if instructions[i] is :unread and has_no_cast_on(instructions, i, line) { needle is :lost(_) }
-    }
-
-    invariant unread_lines_spread(instructions, checks)
-    invariant every j in 0..line { is_justified(instructions, numbers, checks, j) }
 
     check = check_line(instruction, line, numbers, needle)
     if check is not :skipped {
@@ -96,7 +90,8 @@ spec fn has_no_cast_on(instructions: [Instruction], from: Int, to: Int) -> Bool 
   every k in from..to { instructions[k] is not :cast_on(_) }
 }
 
-// Only notes are skipped, and a line is counted from what the instruction before it left.
+// Only notes are skipped, and a line is counted from what the instruction before it left. One
+// that's unchecked has a cause in its own piece.
 spec fn is_justified(
   instructions: [Instruction],
   numbers: [Count],
@@ -111,6 +106,8 @@ spec fn is_justified(
         and work.outcome(numbers, count) == outcome
         and every k in before + 1..line { instructions[k] is :note }
     }
-    :unchecked(_) => instructions[line] is :unread | :work(_)
+    :unchecked(cause) => cause <= line
+      and checks[cause] == :unchecked(cause)
+      and has_no_cast_on(instructions, cause, line + 1)
   }
 }

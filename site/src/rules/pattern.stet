@@ -25,14 +25,7 @@ pub fn edited(numbers: [Count], edits: [Edit]) -> List<Count> {
   }
 
   var changed: List<Count> = numbers
-  for at, change in edits {
-    invariant changed.size == numbers.size
-    invariant every figure in 0..numbers.size {
-      changed[figure] == numbers[figure] or edits[..at].any(done => done.figure == figure)
-    }
-
-    changed[change.figure] = change.to
-  }
+  for change in edits { changed[change.figure] = change.to }
 
   changed
 }

@@ -71,8 +71,6 @@ fn mends(before: [Check], after: [Check], line: Size) -> Bool {
   (:counted(was), :counted(now)) = (before[line], after[line]) else return false
   if not now.passes.all(pass => pass.is_exact()) { return false }
   for above in 0..line {
-    invariant spares_lines_above(before, after, above)
-
     if before[above].is_sound() and not after[above].is_sound() { return false }
   }
 

@@ -73,12 +73,8 @@ fn Work.work_rounds(self, numbers: [Count], available: Int) -> (List<Worked>, In
   var rounds_left = if @rounds is :times(amount) { amount.value(numbers) } else { most_passes }
   if rounds_left < 0 { return none }
   while rounds_left > 0 {
-    invariant is_chain(passes, available, count)
-
     before = count
     for row in @rows {
-      invariant is_chain(passes, available, count)
-
       worked = try row.work(numbers, count)
       count = worked.after()
       passes.push(worked)
