@@ -38,6 +38,7 @@ h3 { font-family: var(--font-sans); font-size: 1rem }
 .intro { margin: -0.6rem 0 0; color: var(--muted-foreground) }
 
 .workbench { display: grid; grid-template-columns: 19rem minmax(0, 1fr); gap: 1rem 1.25rem; align-items: start }
+.workbench:focus-visible { outline: none }
 .workbench > .strands { grid-column: 1 / -1 }
 [role="tabpanel"] { padding: 0 }
 

@@ -92,7 +92,8 @@ view TopBar() {
 }
 
 view Workbench() {
-  <div class="workbench">
+  // The focus comes here when a verdict removes the button that had it.
+  <div class="workbench" tabindex="-1">
     <p class="sr-only" role="status">
       if desk.current is some(query) {
         "{wording.spot_name(desk.review, query.spot)}: {wording.headline(query.fault)}"
