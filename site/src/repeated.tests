@@ -60,6 +60,9 @@ test "a repeat that's still wrong once its row is repaired becomes a query" with
     Rep Inc row every 4th row 4 more times. (72 sts)
     """)
   expect queue(tab) == (["Uses 59 of 60 sts"], ["3"])
+  expect tab.texts(css(".followers .muted")) == [
+    "Each line below repeats this row, or comes out right with a count that the designer may have meant.",
+  ]
   tab.click("Accept: Change “3 sts” to “2 sts”")
   expect queue(tab) == (["Says 72 sts but makes 70"], [])
 }

@@ -149,7 +149,7 @@ fn LineReader.row(edit self, body: Cursor, label: RowLabel?) -> Instruction {
     fail body.unclear_rest("It gives two totals.")
   }
 
-  @history.record(label else RowLabel {}, work)
+  @history.record(body.line, label else RowLabel {}, work)
   if work.rows.last() is some(row) and binds_off_all(row) { @piece = :finished }
   :work(Work { ..work, total: work.total else printed.total, change: printed.change })
 }

@@ -19,7 +19,7 @@ pub data History {
   has_unread_row: Bool = false,
 }
 
-pub fn History.record(edit self, label: RowLabel, work: Work) {
+pub fn History.record(edit self, line: Size, label: RowLabel, work: Work) {
   // The numbering has started again, so the old numbers no longer apply.
   if label.numbers.any(number => @numbered.has(number)) {
     @numbered.clear()
@@ -31,7 +31,7 @@ pub fn History.record(edit self, label: RowLabel, work: Work) {
     and amount.plus * work.rows.size == label.row_count
   if not is_known { return @latest.clear() }
   first = @rows.size
-  @rows.extend(work.rows)
+  @rows.extend(work.rows.map(row => Row { ..row, repeated_from: row.repeated_from + [line] }))
   for i, number in label.numbers { @numbered[number] = first + i % work.rows.size }
   for i in 0..label.row_count { @latest.push(first + i % work.rows.size) }
   if not label.name.is_empty() and work.rows.size == 1 { @named[label.name] = first }

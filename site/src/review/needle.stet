@@ -22,13 +22,7 @@ pub fn picture(review: Review, size: Size, line: Size) -> Picture? {
     :misfit(pass) => {
       worked = outcome.passes[pass]
       var drawn = Picture { caption: "The stitches that the row uses" }
-      drawn.add_row(
-        review,
-        size,
-        work.rows[pass % work.rows.size],
-        worked.stretches,
-        stretch => stretch.uses,
-      )
+      drawn.add_row(review, size, work.row_at(pass), worked.stretches, stretch => stretch.uses)
       drawn.add_gap(:spare, "Left over", worked.available - worked.uses())
       drawn.recolor_last(:missing, "Not on the needle", worked.uses() - worked.available)
       return drawn

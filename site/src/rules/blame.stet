@@ -3,7 +3,10 @@
 // A fault suggests counts that the designer may have meant, such as the printed total, or what the
 // row would make once it's repaired. Each is carried down the pattern for as long as the rows add
 // up with it. A later mismatch follows from the fault if it adds up with one of those counts.
+//
+// A mismatch that echoes a fault, as a repeat of its row may, follows from that one in any case.
 import ./counts { Check }
+import ./echoes { echoes_of }
 import ./guesses
 import ./pattern { Pattern, edited }
 import ./work { Outcome, Work }
@@ -24,12 +27,20 @@ pub fn assign(pattern: Pattern, size: Size, checks: [Check]) -> List<Role> {
   claim every line in 0..result.size { is_accounted_for(checks, result, line) }
 
   var roles = List<Role>(), suspects = List<Suspect>()
+
+  // The lines that echo a fault, each with the earliest that it echoes.
+  var echoed = Map<Size, Size>()
   for line, check in checks {
     // Each suspect comes from a first fault in this piece, so a follower's origin is one too.
     invariant roles.size == line
     invariant every suspect in suspects { is_origin(checks, roles, suspect.origin, line) }
+    invariant every _, origin in echoed { is_origin(checks, roles, origin, line) }
 
-    if check is :cast_on(_) { suspects.clear() }
+    if check is :cast_on(_) {
+      suspects.clear()
+      echoed.clear()
+    }
+
     :counted(outcome) = check else {
       roles.push(:clear)
       continue
@@ -40,13 +51,22 @@ pub fn assign(pattern: Pattern, size: Size, checks: [Check]) -> List<Role> {
       roles.push(:clear)
       suspects = fitting
     } else if fitting.first() is some(suspect) {
-      roles.push(:follows(suspect.origin))
+      roles.push(:follows(echoed.get(line) else suspect.origin))
       suspects = fitting
     } else {
-      roles.push(:first(suspects.first()?.origin))
+      origin = echoed.get(line) else line
+      if origin == line {
+        roles.push(:first(suspects.first()?.origin))
+        for echo in echoes_of(pattern, size, checks, line) {
+          if not echoed.has(echo) { echoed[echo] = line }
+        }
+      } else {
+        roles.push(:follows(origin))
+      }
+
       if suspects.size > most_suspects { suspects.remove_range(0, suspects.size - most_suspects) }
       suspects = carry(suspects, pattern, size, line, must_add_up: false)
-      suspects.extend(suspects_at(pattern, size, line, outcome))
+      suspects.extend(suspects_at(pattern, size, line, outcome, origin))
     }
   }
 
@@ -89,10 +109,17 @@ fn carry(
   })
 }
 
-fn suspects_at(pattern: Pattern, size: Size, line: Size, outcome: Outcome) -> List<Suspect> {
-  claim every suspect in result { suspect.origin == line }
+// An echo suggests counts too, and its `origin` is the fault that it echoes.
+fn suspects_at(
+  pattern: Pattern,
+  size: Size,
+  line: Size,
+  outcome: Outcome,
+  origin: Size,
+) -> List<Suspect> {
+  claim every suspect in result { suspect.origin == origin }
 
-  meant_counts(pattern, size, line, outcome).map(count => Suspect { origin: line, count })
+  meant_counts(pattern, size, line, outcome).map(count => Suspect { origin, count })
 }
 
 // The counts other than its own that a faulty line may have been meant to leave.

@@ -38,3 +38,58 @@ test "a second slip is a fault of its own, and the first still explains what it 
 test "a fault doesn't reach into the next piece" {
   expect roles(["CO 83", rib, "", "CO 83", rib]) == ". F . . F"
 }
+
+const misfit = "K2, m1, k to last 3 sts, m1, k2"
+
+test "a repeat that fails on the row that doesn't fit follows from it, however it names the row" {
+  repeat = each(
+    "Rep Row 1 twice",
+    "Rep last 2 rows twice",
+    "Row 3: As Row 1",
+    "Rep Rows 1-2 until 30 sts rem",
+  )
+  expect roles(["CO 20", "Row 1: {misfit}", "Row 2: Purl", repeat]) == ". F . 1"
+}
+
+test "a repeat follows from a row that no repair can mend" {
+  expect roles(["CO 20", "k20", "Row 1: k50, p60", "Rep Row 1 twice"]) == ". . F 2"
+}
+
+test "a repeat of a repeat follows from whichever of them is the first fault" {
+  expect roles(["CO 20", "Row 1: {misfit}", "Row 2: As Row 1", "Rep Row 2 twice"]) == ". F 1 1"
+  expect roles(["CO 10", "Row 1: k2tog, k8", "Row 2: As Row 1", "Rep Row 2 twice"]) == ". . F 2"
+}
+
+test "of two rows that don't fit, a repeat follows from the one that it fails on" {
+  both = ["CO 20", "Row 1: {misfit}", "Row 2: {misfit}"]
+  expect roles(both + ["Rep Rows 1-2 twice", "Rep Row 2 twice"]) == ". F F 1 2"
+}
+
+test "a repeat that fails on another row is a fault of its own" {
+  expect roles(["CO 20", "Row 1: k20", "Row 2: {misfit}", "Rep Rows 1-2 twice"]) == ". . F F"
+}
+
+test "a repeat that no repair to its row clears is a fault of its own" {
+  expect roles(["CO 20", "Row 1: kfb, k to end (22 sts)", "Rep Row 1 twice (40 sts)"]) == ". F F?"
+}
+
+test "a row that's written out again isn't a repeat" {
+  expect roles(["CO 20", "Row 1: {misfit}", "Row 2: {misfit}"]) == ". F F"
+}
+
+test "a repeat follows from the latest row that had its number" {
+  expect roles(["CO 20", "Row 1: {misfit}", "Row 1: {misfit}", "Rep Row 1 twice"]) == ". F F 2"
+}
+
+test "what a repeat's own total explains, or puts in doubt, is put down to the row's fault" {
+  lines = ["CO 20", "Row 1: {misfit} (22 sts)", "Rep Row 1 twice (40 sts)", "k40", "k70"]
+  expect roles(lines) == ". F 1 1 F?"
+  pattern = manuscript.read(lines.map(line => line[..]), []).pattern
+  expect assign(pattern, 0, pattern.check(0))[4] == :first(1)
+}
+
+test "a repair takes in the mismatches after a repeat that it clears, and no others" {
+  (row, repeat) = ("Row 1: [K4, m1] 3 times, k to end (44 sts)", "Rep Row 1 twice")
+  expect roles(["CO 40", row, "{repeat} (52 sts)", "k60", "k52"]) == ". F 1 F? 1"
+  expect roles(["CO 40", row, repeat, "k52"]) == ". F . F?"
+}

@@ -15,6 +15,11 @@ pub fn Pattern.check(self, size: Size) -> List<Check> {
   counts.check_lines(@instructions, @numbers[size])
 }
 
+// Whether `line` works a row of the line `earlier` again.
+pub fn Pattern.repeats(self, line: Size, earlier: Size) -> Bool {
+  @instructions[line] is :work(work) and work.rows.any(row => row.repeated_from.has(earlier))
+}
+
 // A change to one figure. Which size it's for is said beside it.
 pub data Edit { figure: Size, from: Count, to: Count }
 

@@ -31,7 +31,9 @@ pub data Span { line: Size, start: Size, end: Size }
 // "K2, *p2, k2; rep from * to end" has two parts.
 pub data Part { span: Span, terms: List<Term>, extent: Extent = :times(one) }
 
-pub data Row { parts: List<Part>, goes_to_marker: Bool = false }
+// `repeated_from` has the lines above that the row was taken from. After "Row 3: As Row 1", the row
+// in "Rep Row 3" is from them both.
+pub data Row { parts: List<Part>, goes_to_marker: Bool = false, repeated_from: List<Size> = [] }
 
 // A part as it was worked. `uses` and `makes` are for one of its `times`. `spare` is how many
 // stitches before its stated end a repeat stopped, and is negative if it ran past.

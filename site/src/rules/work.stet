@@ -58,6 +58,9 @@ pub fn Work.printed_after(self, numbers: [Count], available: Int) -> Int? {
   available + (try @change).value(numbers)
 }
 
+// The row that one of an outcome's passes worked.
+pub fn Work.row_at(self, pass: Size) -> read Row { @rows[pass % @rows.size] }
+
 // Each row starts with the stitches that the one before it left.
 spec fn is_chain(passes: [Worked], first: Int, last: Int) -> Bool {
   if passes.is_empty() { return first == last }

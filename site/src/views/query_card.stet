@@ -64,6 +64,8 @@ view Followers(query: Query) {
     <p class="muted">
       if query.fault is :unread {
         "The rest of this piece is unchecked until the line can be counted."
+      } else if query.followers.any(line => desk.review.pattern.repeats(line, query.spot.line)) {
+        "Each line below repeats this row, or comes out right with a count that the designer may have meant."
       } else {
         "With a count that the designer may have meant here, the arithmetic below comes out right."
       }

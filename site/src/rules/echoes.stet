@@ -1,0 +1,38 @@
+// Finds the mismatches that a faulty row causes further down, by being repeated.
+import ./counts { Check }
+import ./pattern { Pattern }
+import ./repairs
+import ./rows { Row }
+
+// The lines that follow from the first fault at `origin` because its row is repeated. A repeat does
+// if it fails on the row that doesn't fit, or if a repair that's offered for the fault clears it.
+// So does each later line that such a repair clears.
+pub fn echoes_of(pattern: Pattern, size: Size, checks: [Check], origin: Size) -> List<Size> {
+  var repeats = List<Size>()
+  for line in origin + 1..checks.size {
+    if checks[line].mismatch() is not none and pattern.repeats(line, origin) { repeats.push(line) }
+  }
+
+  // The search for repairs is slow, and most faults aren't repeated.
+  if repeats.is_empty() { return [] }
+  var echoes = repeats.filter(line => fails_on_same_row(pattern, checks, origin, line))
+  for repair in repairs.repairs_for(pattern, size, origin) {
+    first = repeats.first_where(line => repair.clears.has(line)) else continue
+    echoes.extend(repair.clears.filter(line => line >= first))
+  }
+
+  echoes
+}
+
+fn fails_on_same_row(pattern: Pattern, checks: [Check], origin: Size, line: Size) -> Bool {
+  (some(faulty), some(repeated)) =
+    (misfit_row(pattern, checks, origin), misfit_row(pattern, checks, line)) else return false
+  repeated.repeated_from.has(origin) and repeated.parts == faulty.parts
+}
+
+// The first of a line's rows that doesn't fit.
+fn misfit_row(pattern: Pattern, checks: [Check], line: Size) -> Row? {
+  (:work(work), some(:misfit(pass))) =
+    (pattern.instructions[line], checks[line].mismatch()) else return none
+  work.row_at(pass)
+}
