@@ -28,3 +28,16 @@ test "a long pattern with many faults can be worked through" with test_tabs {
   tab.click("Accept: Print 90 instead of 91")
   expect tab.texts(css(".tally li"))[0] == "359 first faults"
 }
+
+test "so can one in which every faulty row is repeated" with test_tabs {
+  set_time_limit(120s)
+  var text = "Sizes: 1 (2, 3, 4, 5, 6, 7, 8, 9)\nCast on {graded(80)} sts.\n"
+  for section in 0..40 {
+    text.add("Row 1: K1, m1, k to last 2 sts, m1, k1. ({graded(82 + section * 4)} sts)\n")
+    text.add("*K1, p1; rep from * to end.\n".repeat(8))
+    text.add("Rep Row 1 once more. ({graded(84 + section * 4)} sts)\n")
+  }
+
+  expect open_with(text).texts(css(".tally li"))
+    == ["360 first faults", "360 errors that follow", "0 lines unchecked"]
+}

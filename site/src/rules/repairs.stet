@@ -101,7 +101,9 @@ fn propose(pattern: Pattern, size: Size, line: Size, checks: [Check]) -> List<Gu
       and is_better(outcome, now)
   })
 
-  found.extend(guesses.to_cast_on(pattern, size, line, outcome))
+  found.extend(guesses.to_cast_on(pattern, size, line, outcome)
+    .filter(guess => { may_mend(pattern, size, line, checks, guess.edits[0].to) }))
+
   if guesses.to_total(numbers, work, outcome) is some(guess) {
     found.push(guess)
     later = totals_out_by_as_much(pattern, size, line, checks)
@@ -109,6 +111,21 @@ fn propose(pattern: Pattern, size: Size, line: Size, checks: [Check]) -> List<Gu
   }
 
   found
+}
+
+// Tries another cast-on only as far as the line, or the first one above it that it spoils.
+fn may_mend(pattern: Pattern, size: Size, line: Size, checks: [Check], cast_on: Int) -> Bool {
+  start = checks[..line].find_last_where(check => check is :cast_on(_)) else return false
+  var count = cast_on
+  for at in start + 1..=line {
+    (:work(work), :counted(was)) = (pattern.instructions[at], checks[at]) else continue
+    now = work.outcome(pattern.numbers[size], count) else return false
+    if at == line { return is_better(was, now) }
+    if was.mismatch is none and now.mismatch is not none { return false }
+    count = now.after
+  }
+
+  false
 }
 
 // A designer who adds on from a wrong total gets each later one wrong by the same amount.

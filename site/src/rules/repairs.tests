@@ -54,3 +54,24 @@ test "a repair says which lines it clears and which it upsets" {
     .first_where(it => it.edits[0].to == 12)
   expect best?.clears == [1, 2] and best?.upsets == [3]
 }
+
+const some_rows: List<Str> = [
+  "Knit",
+  "Knit (12 sts)",
+  "*k2, p2; rep from *",
+  "*k1, k2tog; rep from *",
+  "kfb, k to end (13 sts)",
+  "Note: block it",
+  "MB",
+]
+
+test "no cast-on is passed over that a full count would allow" {
+  lines: List<Str> = ["CO 11", some_rows[each(0..7)], some_rows[each(0..7)], some_rows[each(0..5)]]
+  pattern = manuscript.read(lines, []).pattern
+  checks = pattern.check(0)
+  :counted(outcome) = checks[3] else return
+  for guess in guesses.to_cast_on(pattern, 0, 3, outcome) {
+    expect may_mend(pattern, 0, 3, checks, guess.edits[0].to)
+      == (judge(pattern, 0, 3, checks, guess) is not none)
+  }
+}
