@@ -25,6 +25,7 @@ data Suspect { origin: Size, count: Int }
 pub fn assign(pattern: Pattern, size: Size, checks: [Check]) -> List<Role> {
   claim result.size == checks.size
   claim every line in 0..result.size { is_accounted_for(checks, result, line) }
+  claim every line in 0..result.size { is_queued_once(pattern, size, checks, result, line) }
 
   var roles = List<Role>(), suspects = List<Suspect>()
 
@@ -35,6 +36,11 @@ pub fn assign(pattern: Pattern, size: Size, checks: [Check]) -> List<Role> {
     invariant roles.size == line
     invariant every suspect in suspects { is_origin(checks, roles, suspect.origin, line) }
     invariant every _, origin in echoed { is_origin(checks, roles, origin, line) }
+    invariant every origin in 0..line {
+      if is_origin(checks, roles, origin, line) {
+        every echo in echoes_of(pattern, size, checks, origin) { echoed.has(echo) }
+      }
+    }
 
     if check is :cast_on(_) {
       suspects.clear()
@@ -57,9 +63,7 @@ pub fn assign(pattern: Pattern, size: Size, checks: [Check]) -> List<Role> {
       origin = echoed.get(line) else line
       if origin == line {
         roles.push(:first(suspects.first()?.origin))
-        for echo in echoes_of(pattern, size, checks, line) {
-          if not echoed.has(echo) { echoed[echo] = line }
-        }
+        add_echoes(edit echoed, echoes_of(pattern, size, checks, line), line)
       } else {
         roles.push(:follows(origin))
       }
@@ -83,10 +87,36 @@ spec fn is_accounted_for(checks: [Check], roles: [Role], line: Int) -> Bool {
   }
 }
 
+// No first fault is an echo of one above it in the same piece.
+spec fn is_queued_once(
+  pattern: Pattern,
+  size: Size,
+  checks: [Check],
+  roles: [Role],
+  line: Size,
+) -> Bool {
+  roles[line] is not :first(_) or every origin in 0..line {
+    if is_origin(checks, roles, origin, line) {
+      not echoes_of(pattern, size, checks, origin).has(line)
+    }
+  }
+}
+
 spec fn is_origin(checks: [Check], roles: [Role], origin: Int, line: Int) -> Bool {
   origin < line
     and roles[origin] is :first(_)
     and every k in origin..line { checks[k] is not :cast_on(_) }
+}
+
+// A line that already echoes an earlier fault stays with that one.
+fn add_echoes(edit echoed: Map<Size, Size>, lines: [Size], origin: Size) {
+  claim every line in lines { echoed.has(line) }
+  claim every line, earlier in old echoed { echoed.get(line) == earlier }
+  claim every line, fault in echoed { fault == origin or (old echoed).get(line) == fault }
+
+  for line in lines {
+    if not echoed.has(line) { echoed[line] = origin }
+  }
 }
 
 // Works the line from each suspect's count.
