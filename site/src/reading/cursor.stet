@@ -12,7 +12,8 @@ pub type Reason =
 // Why a line can't be read, and the part of it that's to blame.
 pub data Problem { reason: Reason, span: Span }
 
-pub data Cursor { tokens: [Token], figures: [Figure], size_count: Size, line: Size, at: Size = 0 }
+// Until `size_count` is known, a figure may have any number of values.
+pub data Cursor { tokens: [Token], figures: [Figure], size_count: Size?, line: Size, at: Size = 0 }
 
 pub fn Cursor.is_done(self) -> Bool { @at >= @tokens.size }
 
@@ -61,8 +62,8 @@ pub fn Cursor.figure_in(edit self, phrase: Str) -> Size? {
   if not @eat(phrase) { return none }
   index = try @tokens[start..@at].filter_map(token => token.figure).first()
   figure = @figures[index]
-  if not figure.suits(@size_count) {
-    fail Problem { reason: :wrong_size_count(figure.numerals.size, @size_count), span: figure.span }
+  if @size_count is some(count) and not figure.suits(count) {
+    fail Problem { reason: :wrong_size_count(figure.numerals.size, count), span: figure.span }
   }
 
   index

@@ -21,12 +21,37 @@ pub fn Line.place(self) -> Text {
 pub fn read(texts: [Str], definitions: [Definition]) -> Manuscript {
   var figures = List<Figure>(), all_tokens = List<List<Token>>()
   for line, text in texts { all_tokens.push(tokens.tokenize(text, line, edit figures)) }
-  names = sizes.size_names(texts, figures)
 
+  // The sizes depend on which lines are instructions, so those are read first. They only have to be
+  // read again if one of them turns out not to suit the sizes.
+  var (found, instructions) = read_lines(texts, all_tokens, figures, definitions, none)
+  given = figures.filter(figure => instructions[figure.span.line] is not :note)
+  names = sizes.size_names(texts, given)
+  if not given.all(figure => figure.suits(names.size)) {
+    (found, instructions) = read_lines(texts, all_tokens, figures, definitions, names.size)
+  }
+
+  numbers = List.filled_by(names.size, size => figures.map(figure => figure.printed(size)))
+  first = found.first_where(line => not line.text.is_blank())
+  Manuscript {
+    title: if first is some(line) and line.is_heading { line.section } else { "Untitled pattern" },
+    sizes: names,
+    lines: found,
+    pattern: Pattern { instructions, figures, numbers },
+  }
+}
+
+fn read_lines(
+  texts: [Str],
+  all_tokens: [List<Token>],
+  figures: [Figure],
+  definitions: [Definition],
+  size_count: Size?,
+) -> (List<Line>, List<Instruction>) {
   var reader = LineReader(definitions), headings = Headings {}
   var found = List<Line>(), instructions = List<Instruction>()
   for line, text in texts {
-    cursor = Cursor { tokens: all_tokens[line], figures, size_count: names.size, line }
+    cursor = Cursor { tokens: all_tokens[line], figures, size_count, line }
     (reading, problem) = reader.read(text, cursor)
     headings.follow(reading)
     found.push(Line {
@@ -41,14 +66,7 @@ pub fn read(texts: [Str], definitions: [Definition]) -> Manuscript {
     if not reader.is_in_piece() { headings.piece = "" }
   }
 
-  numbers = List.filled_by(names.size, size => figures.map(figure => figure.printed(size)))
-  first = found.first_where(line => not line.text.is_blank())
-  Manuscript {
-    title: if first is some(line) and line.is_heading { line.section } else { "Untitled pattern" },
-    sizes: names,
-    lines: found,
-    pattern: Pattern { instructions, figures, numbers },
-  }
+  (found, instructions)
 }
 
 // `piece` is the heading that the latest cast-on was under.

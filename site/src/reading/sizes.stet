@@ -4,25 +4,38 @@ import ../rules/figures { Figure }
 
 const between_names = ascii_set(`,;()[]{}`)
 
-// Uses the line "Sizes: S (M, L)" if there is one, and otherwise numbers the sizes.
+// The last four are inch marks: straight, curly either way, and the double prime.
+const units: List<Str> = ["cm", "in", "inch", "inches", "\"", "”", "“", "\u{2033}"]
+
+// A line such as "Sizes: S (M, L)". One that says "Size:" may hold measurements instead.
+data Listing { is_plural: Bool, names: List<Text> }
+
+// `figures` are those of the instructions, since a note's numbers never make sizes. Sizes that no
+// line lists are numbered.
 pub fn size_names(lines: [Str], figures: [Figure]) -> List<Text> {
-  for line in lines {
-    if listed_names(line) is some(names) { return names }
+  listings = lines.filter_map(listing)
+  first = listings.first()?.names
+  several = listings.first_where(it => it.is_plural and it.names.size > 1)?.names
+  count = usual_count(figures) else {
+    return several else if first is some([name]) { [name] } else { ["One size"] }
   }
 
-  count = usual_count(figures) else return ["One size"]
-  List.filled_by(count, index => "{index + 1}")
+  // A line of measurements may come above the real list.
+  if first?.size != count and several is some(names) and names.size == count { return names }
+  first else List.filled_by(count, index => "{index + 1}")
 }
 
-fn listed_names(line: Str) -> List<Text>? {
-  (label, some(list)) = line.cut(':') else return none
-  if unicode.trim(label).lower_ascii() is not "sizes" | "size" { return none }
+fn listing(line: Str) -> Listing? {
+  (before, some(list)) = line.cut(':') else return none
+  label = unicode.trim(before).lower_ascii()
+  if label is not "sizes" | "size" { return none }
   var names = List<Text>()
   for name in unicode.trim(list).trim_suffix(".").split_in(between_names) {
     if not unicode.trim(name).is_empty() { names.push(unicode.trim(name)) }
   }
 
-  if names.is_empty() { none } else { names }
+  last = try names.find_last_where(name => not units.has(name.lower_ascii().trim_suffix(".")))
+  Listing { is_plural: label == "sizes", names: names[..=last] }
 }
 
 // How many numbers most figures have, of those that have several. The first wins a tie.

@@ -103,6 +103,21 @@ test "a repair is dropped when the sizes are changed" {
   expect job.verdicts == []
 }
 
+test "a saved repair lapses if the pattern doesn't have its size" {
+  var job = Job { text: "Size: One size (adult)\nCO 9\nKnit (8 sts)" }
+  for (size, to) in [(0, 9), (1, 7)] {
+    correction = Correction { line: 2, start: 6, from: 8, to: rows.Count(to) }
+    job.decide(Verdict {
+      line: 2,
+      size: Size(size),
+      fault: :total(8, 9),
+      decision: :repaired([correction]),
+    })
+  }
+
+  expect review(job).corrected_line(2) == "Knit (9 sts)" and review(job).changes.size == 1
+}
+
 test "any saved job can be reviewed" (job: Job) {
   expect review(Job { ..job, text: hat }).lines.size == 7
 }

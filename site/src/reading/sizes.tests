@@ -1,0 +1,39 @@
+import ./manuscript { counted }
+
+fn found(text: Str) -> Text { manuscript.read(text.lines(), []).sizes.join("|") }
+
+test found {
+  "Size: M\nCO 8"                                  => "M"
+  "Size: S (M, L)\nCO 8"                           => "One size"
+  "Sizes: One size\nCO 8"                          => "One size"
+  "Sizes: 50 (cm)\nCO 8"                           => "50"
+  "SIZES: S (M)\nCO 8"                             => "S|M"
+  "Sizes: 81, 91, 102 cm\nCO 8"                    => "81|91|102 cm"
+  "Sizes: 32 (36) (in.)\nCO 8"                     => "32|36"
+  "Sizes: in (out)\nCO 8"                          => "in|out"
+  "Sizes: cm\nCO 8 (9)"                            => "1|2"
+  "Size: S (M)\nCO 8\nWork even for 20 (22) cm"    => "S|M"
+  "CO 8\nRow 1: C4F, k4 (5, 6)"                    => "1|2|3"
+  "CO 8\nNote: it blocks to 20 (51) in (cm)\nKnit" => "One size"
+}
+
+test "notes can't outvote the instructions" {
+  expect found("Gauge: 4 (10) in (cm)\nNeedles: 7 (4)\nCO 8 (10, 12)") == "1|2|3"
+}
+
+test "a line of measurements doesn't hide the list of sizes below it" {
+  expect found("Size: 8 inches (20 cm)\nSizes: S (M, L)\n{each("CO 8", "CO 8 (9, 8)")}") == "S|M|L"
+}
+
+test "otherwise the first list names the sizes, even if the instructions disagree with it" {
+  expect found("Size: S (M)\nSizes: 32 (36)\nCO 8 (9)") == "S|M"
+  expect counted("Sizes: S (M, L)\nSizes: 32 (36)\nCO 8 (9)") == "- - ?"
+  expect counted("Size: One size\nCO 8\nKnit (8 (9) sts)\nKnit") == "- 8 ? ~"
+}
+
+test "a measurement is taken for sizes in an instruction, or after “Sizes:”" {
+  expect found("CO 8\nWork even until it measures 20 (51) in (cm)") == "1|2"
+  expect found("Size: One size\nCO 8\nWork even until it measures 20 (51) in (cm)") == "One size"
+  expect counted("Size: One size\nCO 8\nWork even until it measures 20 (51) in (cm)") == "- 8 8"
+  expect found("Sizes: 20 (51) in (cm)\nCO 8") == "20|51"
+}
