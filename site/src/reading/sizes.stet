@@ -14,8 +14,8 @@ data Listing { is_plural: Bool, names: List<Text> }
 // line lists are numbered.
 pub fn size_names(lines: [Str], figures: [Figure]) -> List<Text> {
   listings = lines.filter_map(listing)
-  first = listings.first()?.names
-  several = listings.first_where(it => it.is_plural and it.names.size > 1)?.names
+  first = copy listings.first()?.names
+  several = copy listings.first_where(it => it.is_plural and it.names.size > 1)?.names
   count = usual_count(figures) else {
     return several else if first is some([name]) { [name] } else { ["One size"] }
   }

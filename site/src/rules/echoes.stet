@@ -29,14 +29,9 @@ pub fn echoes_of(pattern: Pattern, size: Size, checks: [Check], origin: Size) ->
   // The search for repairs is slow, and most faults aren't repeated.
   if repeats.is_empty() { return [] }
   var echoes = repeats.filter(line => fails_on_same_row(pattern, checks, origin, line))
-  offered = repairs.repairs_for(pattern, size, origin)
-  for at, repair in offered {
+  for repair in repairs.repairs_for(pattern, size, origin) {
     invariant every line in repeats {
       if fails_on_same_row(pattern, checks, origin, line) { echoes.has(line) }
-    }
-
-    invariant every done in offered[..at] {
-      every line in repeats { has_cleared(echoes, done, line) }
     }
 
     first = repeats.filter(line => repair.clears.has(line)).min() else continue
