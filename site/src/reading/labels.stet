@@ -56,6 +56,10 @@ pub fn is_note_label(label: Cursor) -> Bool {
 // In the middle of a piece, "Needle 1:" and "Yarn A:" introduce stitches.
 pub fn may_introduce_stitches(label: Cursor) -> Bool { label.sees("needle|needles|yarn|yarns") }
 
+pub fn never_introduces_stitches(label: Cursor) -> Bool {
+  label.sees("note|notes|gauge|tension|abbreviations")
+}
+
 pub fn names_a_section(words: Cursor) -> Bool { section_words.words().any(word => words.has(word)) }
 
 // Whether the words could be the name of a piece or a section, such as "Shape armholes".

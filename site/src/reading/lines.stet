@@ -9,6 +9,7 @@ import ./glossary { Definition }
 import ./labels { RowLabel, row_word }
 import ./repeats { History }
 import ./shaping
+import ./signs
 import ./steps { sts }
 import ./totals
 
@@ -56,6 +57,7 @@ fn LineReader.instruction(
   edit reading: Reading,
 ) -> Instruction {
   if whole.is_done() or asides.is_remark(whole) { return :note }
+  if @piece is not :knitting and signs.explains_a_stitch(whole, @definitions) { return :note }
   if is_heading(text, whole, @definitions) {
     reading.heading = @heading(text, whole)
     return :note
@@ -63,8 +65,7 @@ fn LineReader.instruction(
 
   var body = copy whole
   label = labels.cut_label(edit body) else return @unlabeled(whole, edit reading)
-  may_be_stitches = @piece is :knitting and labels.may_introduce_stitches(label)
-  if labels.is_note_label(label) and not may_be_stitches { return :note }
+  if @is_labelled_note(label, body) { return :note }
   words = unicode.trim(text[..label.span_from(label.tokens.size).end])
   if label.has(row_word) { reading.name = unicode.trim(words.cut('(').0) }
   if labels.read_row_label(label) is some(rows) {
@@ -72,10 +73,25 @@ fn LineReader.instruction(
     return @row(body, rows)
   }
 
-  if not labels.is_title(label) { return @unlabeled(whole, edit reading) }
+  if not labels.is_title(label) or signs.has_stitches(label, @definitions) {
+    if @piece is :knitting or not signs.opens_as_row(body, @definitions) {
+      return @unlabeled(whole, edit reading)
+    }
+
+    return @row(whole, none)
+  }
+
   reading.heading = words
   @is_after_break = true
   if body.is_done() { :note } else { @unlabeled(body, edit reading) }
+}
+
+// "Tip:" may begin some advice, or the tip of a mitten.
+fn LineReader.is_labelled_note(self, label: Cursor, body: Cursor) -> Bool {
+  if not labels.is_note_label(label) { return false }
+  if labels.never_introduces_stitches(label) { return true }
+  if @piece is :knitting and labels.may_introduce_stitches(label) { return false }
+  not signs.opens_as_row(body, @definitions) and not signs.has_stitches(body, @definitions)
 }
 
 fn LineReader.heading(self, text: Str, whole: Cursor) -> Text {
@@ -92,6 +108,10 @@ fn LineReader.heading(self, text: Str, whole: Cursor) -> Text {
 fn is_heading(text: Str, whole: Cursor, definitions: [Definition]) -> Bool {
   if text.trim_start().starts_with("#") { return not whole.has("only") }
   if not labels.is_title(whole) or whole.has(":") or asides.is_aside(whole) { return false }
+  if signs.has_stitches(whole, definitions) or signs.opens_as_row(whole, definitions) {
+    return false
+  }
+
   _ = steps.read_row(whole, definitions) catch _ {
     return not unicode.trim(text).first_chars(1).chars.any(unicode.is_lower)
   }
@@ -113,19 +133,8 @@ fn LineReader.unlabeled(edit self, body: Cursor, edit reading: Reading) -> Instr
   }
 
   // Between pieces there's no count to spoil, so prose there is only a note.
-  if @piece is not :knitting and not counts_stitches(body) { return :note }
+  if @piece is not :knitting and not signs.is_stray_row(body, @definitions) { return :note }
   @row(body, none)
-}
-
-// A colon here is likely to follow an abbreviation that's being explained, and "= 10 cm" a gauge.
-fn counts_stitches(prose: Cursor) -> Bool {
-  if prose.has("co|cast #|on") or prose.has("pick up") { return not prose.sees("co :") }
-  not prose.has(":|gauge|tension")
-    and not prose.has("= #")
-    and (prose.has("k|p #")
-      or prose.has("# {sts}")
-      or prose.sees("knit|purl|rep|repeat")
-      or prose.has("work|same as"))
 }
 
 fn LineReader.row(edit self, body: Cursor, label: RowLabel?) -> Instruction {

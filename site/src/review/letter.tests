@@ -65,3 +65,20 @@ test "a fault that's left as printed is still reported" {
   job.decide(reviewing.review(job).queries[0].verdict(:left))
   expect sections(reviewing.review(job), job).map(section => section.title) == ["Left as printed"]
 }
+
+test "rows that come after the bind-off, with no count of their own, are in the letter" {
+  text = "Cast on 40 sts.\nRow 1: Knit.\nBind off.\n\nEdging\n*Ssk, yo; rep from * to end.\nKfb in each st."
+  expect written(Job { text }) == """
+    Stitch count queries: Untitled pattern
+
+    I’ve counted the stitches, and here is what I found.
+
+    Not checked
+
+    1. Edging, Line 6
+       “*Ssk, yo; rep from * to end.”
+       I haven’t checked this line.
+       Nor have I checked line 7.
+
+    """
+}

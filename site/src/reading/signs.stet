@@ -1,0 +1,112 @@
+// Signs that a line has stitches in it, even if it can't be read or has no count to start from.
+//
+// A row that's taken for a note is never checked, and nobody is told. Prose that's taken for a row
+// only costs a query, so a doubt is settled that way.
+import ./asides
+import ./cursor { Cursor }
+import ./glossary { Definition }
+import ./labels { row_word }
+import ./steps { sts }
+import ./tokens { Token }
+import ./totals
+
+const openings: List<Str> = [
+  "k|knit|p|purl|sl|slip|rib|patt|work #",
+  "k|p to|across|around",
+  "bo|inc|dec|increase|decrease",
+  "bind|cast off",
+]
+
+// These mark a row even if none of its stitches is known.
+const row_phrases: List<Str> = [
+  "k|p|sl #",
+  "k|p to|across|around",
+  "rep|repeat from|between *",
+  ")|]|}|* # times",
+  "in|into each|every {sts}",
+  "to the? last #? {sts}",
+  "to the? end of the? {row_word}",
+  "rc|lc|rpc|lpc",
+]
+
+// Whether a line that isn't in a piece is a row all the same.
+pub fn is_stray_row(line: Cursor, definitions: [Definition]) -> Bool {
+  if opens_as_row(line, definitions) { return true }
+  if line.has("co|cast #|on") or line.has("pick up") { return true }
+  if line.has("gauge|tension") or line.has("= # cm|in|inch|inches|\"|”") { return false }
+  if has_stitches(line, definitions) { return true }
+
+  // These are as likely in a line such as "Stitch multiple: 4 sts".
+  not line.has(":")
+    and not line.has("= #")
+    and (line.has("# {sts}") or line.sees("knit|purl|rep|repeat") or line.has("work|same as"))
+}
+
+// Whether the words have a stitch or a repeat anywhere.
+pub fn has_stitches(words: Cursor, definitions: [Definition]) -> Bool {
+  for at in words.at..words.tokens.size {
+    var rest = Cursor { ..words, at }
+    if rest.eat_any(row_phrases) or eat_stitch_name(edit rest, definitions) { return true }
+    starts_clause = at == words.at or not words.tokens[at - 1].is_word()
+    if starts_clause and is_worked_to_end(rest) { return true }
+  }
+
+  false
+}
+
+// Whether the words begin as a row does, once any "With CC" is passed over.
+pub fn opens_as_row(words: Cursor, definitions: [Definition]) -> Bool {
+  var cursor = asides.without_asides(words)
+  asides.skip_lead_in(edit cursor)
+  if is_readable(cursor, definitions) { return true }
+  is_bracketed = cursor.eat("*|(|[")
+  (is_bracketed and has_stitches(cursor, definitions))
+    or cursor.eat_any(openings)
+    or eat_stitch_name(edit cursor, definitions)
+}
+
+// Such as "ssk: slip, slip, knit" or "yo = yarn over". A number after the mark would be a total,
+// and dashes can also come between the stitches of a row.
+pub fn explains_a_stitch(line: Cursor, definitions: [Definition]) -> Bool {
+  if line.sees("k|p|sl # :|=") { return not line.sees("k|p|sl # :|= #|*") }
+  var cursor = copy line
+  is_named = eat_stitch_name(edit cursor, definitions)
+    or cursor.eat_any(["k|p # tog|togtbl|tbl tbl?", "k|p|sl|co|bo|inc|dec|rep|pm|sm"])
+  is_named
+    and (cursor.eat(":|=") or (cursor.eat("-") and not cursor.has("-")))
+    and not cursor.sees("#|*")
+}
+
+// By itself, "Rib" is more often a heading.
+fn is_readable(words: Cursor, definitions: [Definition]) -> Bool {
+  var cursor = copy words
+  if cursor.at == cursor.tokens.size - 1 and cursor.sees("rib") { return false }
+  _ = totals.cut_totals(edit cursor) catch _ { return true }
+  row = steps.read_row(cursor, definitions) catch _ { return false }
+  not row.parts.is_empty()
+}
+
+// The names for moving a marker are left out, since "sm" and "pm" mean other things too.
+fn eat_stitch_name(edit cursor: Cursor, definitions: [Definition]) -> Bool {
+  if cursor.tokens.get(cursor.at) is some(token) and is_cable_name(token) {
+    cursor.at += 1
+    return true
+  }
+
+  definitions.any(definition => cursor.eat(definition.name)) or glossary.stitches.any(stitch => {
+    stitch.uses != stitch.makes and stitch.phrases.any(phrase => cursor.eat(phrase))
+  })
+}
+
+// Such as "C4F" or "T3B".
+fn is_cable_name(token: Token) -> Bool {
+  token.text.bytes is ['c' | 't', width, 'b' | 'f' | 'l' | 'r'] and width.is_digit()
+}
+
+// A clause such as "MB across", in which one word is all that's worked.
+fn is_worked_to_end(clause: Cursor) -> Bool {
+  var cursor = Cursor { ..clause, at: clause.at + 1 }
+  clause.tokens[clause.at].is_word()
+    and cursor.eat_any(["to end", "across|around"])
+    and cursor.tokens.get(cursor.at)?.is_word() != true
+}
