@@ -23,6 +23,39 @@ test "each common stitch uses and makes what it should" {
   expect knit("(k1, yo, k1) in next st", 1) == "makes 3"
 }
 
+// What each spelling uses and makes. The proofs take these numbers from the glossary on trust.
+const spellings: List<(Str, Int, Int)> = [
+  ("pm, sm, slm, rm, place marker, slip marker, sl m, remove marker", 0, 0),
+  ("yo, yon, yfwd, yrn, yfrn, yarn over, lli, rli", 0, 1),
+  ("m1, m1l, m1r, m1p, m1lp, m1rp, m1pl, m1pr", 0, 1),
+  ("kfb, pfb, k1fb, p1fb, kf&b, pf&b", 1, 2),
+  ("kfbf, kyok", 1, 3),
+  ("ssk, ssp, skp, skpo, spp, k2tog, p2tog", 2, 1),
+  ("sssk, sssp, sk2p, sk2po, s2kp, s2kpo, s2kp2, cdd, k3tog", 3, 1),
+  ("psso", 0, -1),
+  ("p2sso", 0, -2),
+  ("k3, knit 3, p3, purl 3, sl3, slip 3, work 3, rib 3, patt 3", 3, 3),
+  ("bo 3, bind off 3, cast off 3", 3, 0),
+  ("co 3, cast on 3, pick up and knit 3, pick up 3", 0, 3),
+]
+
+test "so does every spelling, by itself" {
+  for (names, uses, makes) in spellings {
+    for name in names.split_text(", ") {
+      expect (name, knit("k5, {name}", 5 + uses)) == (name, "makes {5 + makes}")
+    }
+  }
+}
+
+test "the glossary has no stitch that isn't tried above" {
+  tried = spellings.flat_map(((names, _, _)) => names.split_in(ascii_set(", &3")).list())
+  for stitch in glossary.stitches + glossary.counted_stitches {
+    for phrase in stitch.phrases {
+      for word in phrase.cut(' ').0.split('|') { expect (word, tried.has(word)) == (word, true) }
+    }
+  }
+}
+
 test "a repeat runs to the end, or to the last few stitches" {
   expect knit("K2, *p2, k2; rep from * to end", 82) == "makes 82"
   expect knit("K2, *p2, k2; rep from * to end", 83) == "uses 82"

@@ -1,4 +1,5 @@
 // Follows the count through a whole pattern, in one size.
+import ./knitting { knit_row }
 import ./rows { Count }
 import ./work { Mismatch, Outcome, Work }
 
@@ -32,6 +33,13 @@ pub fn check_lines(instructions: [Instruction], numbers: [Count]) -> List<Check>
   claim result.size == instructions.size
   claim unread_lines_spread(instructions, result)
   claim every line in 0..result.size { is_justified(instructions, numbers, result, line) }
+
+  // A line whose rows were all found to fit can really be knitted.
+  claim every line, check in result {
+    if check is :counted(outcome) and every pass in outcome.passes { pass.is_exact() } {
+      is_knittable(instructions[line], numbers, check)
+    }
+  }
 
   var checks = List<Check>(), needle = Needle.empty
 
@@ -71,6 +79,15 @@ fn needle_after(check: Check) -> Needle {
     :cast_on(count) => :holding(count)
     :counted(outcome) => :holding(outcome.after)
     :unchecked(cause) => :lost(cause)
+  }
+}
+
+// A knitter can work each of the line's rows in turn, using every stitch that the one before left.
+pub spec fn is_knittable(instruction: Instruction, numbers: [Count], check: Check) -> Bool {
+  (:work(work), :counted(outcome)) = (instruction, check) else return false
+  if work.rows.is_empty() { return outcome.passes.is_empty() }
+  every i, pass in outcome.passes {
+    knit_row(work.rows[i % work.rows.size], numbers, pass.available) == some(pass.after())
   }
 }
 

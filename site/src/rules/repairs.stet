@@ -1,5 +1,5 @@
 // Decides which guesses are offered as repairs, and in what order.
-import ./counts { Check }
+import ./counts { Check, is_knittable }
 import ./guesses { Guess, Target }
 import ./pattern { Edit, Pattern, edited }
 import ./work { Mismatch, Outcome, Work }
@@ -14,6 +14,11 @@ pub fn repairs_for(pattern: Pattern, size: Size, line: Size) -> List<Repair> {
   claim every repair in result {
     if pattern.check_with(size, repair.edits) returns after {
       is_safe(pattern.check(size), after, line)
+        and is_knittable(
+          pattern.instructions[line],
+          edited(pattern.numbers[size], repair.edits),
+          after[line],
+        )
     }
   }
 
@@ -38,7 +43,8 @@ spec fn is_safe(before: [Check], after: [Check], line: Size) -> Bool {
 }
 
 spec fn uses_exactly(check: Check) -> Bool {
-  check is :counted(outcome) and every pass in outcome.passes { pass.uses() == pass.available }
+  check is :counted(outcome)
+    and every pass in outcome.passes { pass.uses() == pass.available and pass.is_exact() }
 }
 
 spec fn spares_lines_above(before: [Check], after: [Check], line: Size) -> Bool {

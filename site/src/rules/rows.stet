@@ -1,4 +1,7 @@
 // How many stitches one row uses and makes, in one size.
+import ./knitting {
+  Needles, is_absurd, is_true_to, knit_row, knit_parts, made_by, product, times_worked, used_by,
+}
 
 // A number that's printed in a pattern.
 pub type Count = Int where 0 <= it <= 9999
@@ -64,8 +67,35 @@ pub fn Row.work(self, numbers: [Count], available: Int) -> Worked? {
     worked.available == available and worked.stretches.size == @parts.size
   }
 
+  // The row is found to fit just when a knitter could work it and have no stitch over, and it
+  // makes what she would.
+  claim if result is some(worked) { is_true_to(worked, self, numbers) }
+
+  // Each part is shown as using and making what its stitches do, even in a row that doesn't fit.
+  claim if result is some(worked) {
+    every i, stretch in worked.stretches { is_once_through(stretch, @parts[i].terms, numbers) }
+  }
+
+  // A row that she could work is counted, unless it's absurdly long.
+  claim if knit_row(self, numbers, available) is some(made) and 0 <= made <= most_stitches {
+    result is not none or any part in @parts { is_absurd(part.terms, numbers) }
+  }
+
   var stretches = List<Stretch>(), remaining = available
-  for part in @parts {
+  for at, part in @parts {
+    invariant stretches.size == at
+    invariant remaining == available - stretches.sum(stretch => stretch.uses * stretch.times)
+    invariant knit_parts(@parts[..at], numbers, available)
+      == if stretches.all(stretch => stretch.spare == 0) {
+        some(Needles {
+          left: remaining,
+          right: stretches.sum(stretch => stretch.makes * stretch.times),
+        })
+      } else {
+        none
+      }
+
+    proof knitting.stays_stuck(@parts, at + 1, numbers, available)
     stretch = try part.work(numbers, remaining)
     remaining -= stretch.uses * stretch.times
     stretches.push(stretch)
@@ -77,6 +107,16 @@ pub fn Row.work(self, numbers: [Count], available: Int) -> Worked? {
 }
 
 fn Part.work(self, numbers: [Count], remaining: Int) -> Stretch? {
+  claim if result is some(stretch) {
+    is_once_through(stretch, @terms, numbers)
+      and times_worked(self, numbers, remaining)
+        == if stretch.spare == 0 { some(stretch.times) } else { none }
+  }
+
+  claim if result is none {
+    is_absurd(@terms, numbers) or times_worked(self, numbers, remaining) is none
+  }
+
   (uses, makes) = try tally(@terms, numbers)
   match @extent {
     :times(amount) => Stretch { uses, makes, times: amount.value(numbers) }
@@ -87,22 +127,38 @@ fn Part.work(self, numbers: [Count], remaining: Int) -> Stretch? {
   }
 }
 
+spec fn is_once_through(stretch: Stretch, terms: [Term], numbers: [Count]) -> Bool {
+  stretch.uses == used_by(terms, numbers) and stretch.makes == made_by(terms, numbers)
+}
+
 // Works as many whole repeats as there's room for.
 fn fill(room: Int, uses: Int, makes: Int, least: Size) -> Stretch {
   require uses > 0
   claim result.times >= least and result.times * uses + result.spare == room
   claim (result.spare == 0) == (room % uses == 0 and room >= least * uses)
+  claim knitting.repeats_in(room, uses, least)
+    == if result.spare == 0 { some(result.times) } else { none }
 
+  proof knitting.repeats_divide(room, uses, least)
   times = max(least, room / uses)
   Stretch { uses, makes, times, spare: room - times * uses }
 }
 
 // The stitches that the terms use and make, worked once through.
 fn tally(terms: [Term], numbers: [Count]) -> (Int, Int)? {
+  claim result is not none or is_absurd(terms, numbers)
+  claim if result is some((used, made)) {
+    used == used_by(terms, numbers) and made == made_by(terms, numbers)
+  }
+
   var uses = 0, makes = 0
-  for term in terms {
+  for i, term in terms {
+    invariant uses == used_by(terms[..i], numbers) and makes == made_by(terms[..i], numbers)
+
     var times = 1
-    for factor in term.factors {
+    for j, factor in term.factors {
+      invariant times == product(term.factors[..j], numbers)
+
       times *= factor.value(numbers)
       if times > most_stitches { return none }
     }

@@ -1,4 +1,5 @@
 // What one line of a pattern does to the count, and whether its numbers agree with that.
+import ./knitting { is_true_to }
 import ./rows { Amount, Count, Row, Worked }
 
 // A line that works more rows than this isn't counted.
@@ -32,6 +33,12 @@ pub data Outcome { available: Int, after: Int, passes: List<Worked>, mismatch: M
 pub fn Work.outcome(self, numbers: [Count], available: Int) -> Outcome? {
   claim if result is some(outcome) {
     outcome.available == available and is_chain(outcome.passes, available, outcome.after)
+  }
+
+  // The passes are the line's rows, in turn, and none that could change the count is left out.
+  claim if result is some(outcome) {
+    works_in_turn(@rows, numbers, outcome.passes)
+      and has_every_round(self, numbers, outcome.passes, outcome.after)
   }
 
   // A line is passed just when each row uses exactly the stitches that it has, and what's printed
@@ -69,15 +76,45 @@ spec fn is_chain(passes: [Worked], first: Int, last: Int) -> Bool {
     and every i in 1..passes.size { passes[i].available == passes[i - 1].after() }
 }
 
+pub spec fn works_in_turn(rows: [Row], numbers: [Count], passes: [Worked]) -> Bool {
+  if rows.is_empty() { return passes.is_empty() }
+  every i, pass in passes { is_true_to(pass, rows[i % rows.size], numbers) }
+}
+
+// A line stops short of its stated rounds only after one that left the count as it was.
+spec fn has_every_round(work: Work, numbers: [Count], passes: [Worked], after: Int) -> Bool {
+  if work.rows.is_empty() { return true }
+  rounds = passes.size / work.rows.size
+  is_steady = rounds > 0 and passes[passes.size - work.rows.size].available == after
+  passes.size % work.rows.size == 0 and match work.rounds {
+    :times(amount) => rounds == knitting.number(amount, numbers)
+      or (is_steady and rounds < knitting.number(amount, numbers))
+    :to_length => is_steady
+    :to_total => rounds > 0
+  }
+}
+
 fn Work.work_rounds(self, numbers: [Count], available: Int) -> (List<Worked>, Int)? {
   claim if result is some((passes, after)) { is_chain(passes, available, after) }
+  claim if result is some((passes, _)) { works_in_turn(@rows, numbers, passes) }
+  claim if result is some((passes, after)) { has_every_round(self, numbers, passes, after) }
 
   var passes = List<Worked>(), count = available
   var rounds_left = if @rounds is :times(amount) { amount.value(numbers) } else { most_passes }
   if rounds_left < 0 { return none }
+  spec wanted = rounds_left
   while rounds_left > 0 {
+    invariant 0 <= rounds_left <= wanted and passes.size == (wanted - rounds_left) * @rows.size
+    invariant works_in_turn(@rows, numbers, passes)
+    invariant @rounds is not :to_length or rounds_left == wanted
+
     before = count
-    for row in @rows {
+    spec start = passes.size
+    for at, row in @rows {
+      invariant passes.size == start + at and works_in_turn(@rows, numbers, passes)
+      invariant if at == 0 { count == before } else { passes[start].available == before }
+
+      prove passes.size % @rows.size == at
       worked = try row.work(numbers, count)
       count = worked.after()
       passes.push(worked)
