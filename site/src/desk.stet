@@ -24,7 +24,7 @@ pub var tab = Tab.queries
 
 pub live job = @saved.value
 pub live review: Review = reviewing.review(@job)
-pub live open_queries = @review.queries.filter(query => query.is_open())
+pub live open_queries = @review.open_queries()
 
 // Until a query is chosen, or if that one has gone, it's the first that's open.
 pub live current: Query? =

@@ -19,6 +19,9 @@ pub fn Line.place(self) -> Text {
 }
 
 pub fn read(texts: [Str], definitions: [Definition]) -> Manuscript {
+  claim result.lines.size == texts.size and result.pattern.instructions.size == texts.size
+  claim result.sizes.size > 0 and result.pattern.numbers.size == result.sizes.size
+
   var figures = List<Figure>(), all_tokens = List<List<Token>>()
   for line, text in texts { all_tokens.push(tokens.tokenize(text, line, edit figures)) }
 
@@ -48,6 +51,8 @@ fn read_lines(
   definitions: [Definition],
   size_count: Size?,
 ) -> (List<Line>, List<Instruction>) {
+  claim result.0.size == texts.size and result.1.size == texts.size
+
   var reader = LineReader(definitions), headings = Headings {}
   var found = List<Line>(), instructions = List<Instruction>()
   for line, text in texts {

@@ -13,6 +13,9 @@ data Listing { is_plural: Bool, names: List<Text> }
 // `figures` are those of the instructions, since a note's numbers never make sizes. Sizes that no
 // line lists are numbered.
 pub fn size_names(lines: [Str], figures: [Figure]) -> List<Text> {
+  // With no size, nothing would be counted and nothing found wrong.
+  claim result.size > 0
+
   listings = lines.filter_map(listing)
   first = copy listings.first()?.names
   several = copy listings.first_where(it => it.is_plural and it.names.size > 1)?.names

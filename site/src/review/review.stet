@@ -2,8 +2,12 @@
 import ../reading/manuscript { Line }
 import ../reading/writer
 import ../rules/blame { Role }
-import ../rules/counts { Check }
+import ../rules/counts { Check, skips_only_notes }
 import ../rules/pattern { Edit, Pattern }
+import ./coverage {
+  are_true_statuses, has_each_mismatch, has_each_unchecked, has_no_spot_twice, is_real,
+  is_real_mismatch, is_really_unchecked, is_wrong, names_line,
+}
 import ./job { Correction, Decision, Fault, Job, Verdict }
 
 // Where a query is. Queries are ordered by this.
@@ -30,18 +34,45 @@ pub fn Query.is_open(self) -> Bool { @answer is none }
 pub type Status = note | sound | first | follows(origin: Size) | unread | unchecked(origin: Size)
 
 // `pattern` has the corrections in it. `checks` and `statuses` are by size and then by line.
-pub data Review {
-  title: Text,
-  sizes: List<Text>,
-  lines: List<Line>,
-  pattern: Pattern,
-  checks: List<List<Check>>,
-  statuses: List<List<Status>>,
-  queries: List<Query>,
-  changes: List<Standing>,
+pub type Review {
+  pub readonly title: Text,
+  pub readonly sizes: List<Text>,
+  pub readonly lines: List<Line>,
+  pub readonly pattern: Pattern,
+  pub readonly checks: List<List<Check>>,
+  pub readonly statuses: List<List<Status>>,
+  pub readonly queries: List<Query>,
+  pub readonly changes: List<Standing>,
+}
+  // Every line is counted in every size.
+  claim @sizes.size > 0 and @checks.size == @sizes.size and @statuses.size == @sizes.size
+  claim @lines.size == @pattern.instructions.size
+  claim every size, checks in @checks {
+    skips_only_notes(@pattern.instructions, checks) and are_true_statuses(@statuses[size], checks)
+  }
+  // No mismatch and no unchecked line is missing from the queue, whatever has been decided.
+  claim every size, checks in @checks { has_each_mismatch(@queries, size, checks) }
+  claim every checks in @checks { has_each_unchecked(@queries, checks) }
+  // Nothing else is in it, and nothing is a query twice.
+  claim every query in @queries { is_real(query, @checks) }
+  claim has_no_spot_twice(@queries)
+  // A query is only closed by a question or a stet on that very fault.
+  claim every query in @queries {
+    if query.answer is some(answer) { is_answer(answer.verdict, query) }
+  }
+
+spec fn is_answer(verdict: Verdict, query: Query) -> Bool {
+  verdict.decision is :asked(_) | :left
+    and (verdict.line, verdict.size, verdict.fault)
+      == (query.spot.line, query.spot.size, query.fault)
 }
 
 pub fn review(job: Job) -> Review {
+  // The counts are those of the pattern with its corrections made.
+  claim every size, checks in result.checks {
+    if result.pattern.check(size) returns counted { checks == counted }
+  }
+
   var changes = List<Standing>()
   texts = reworded_lines(job, edit changes)
   manuscript.Manuscript { title, sizes, lines, pattern: printed } =
@@ -50,6 +81,22 @@ pub fn review(job: Job) -> Review {
 
   var checks = List<List<Check>>(), statuses = List<List<Status>>(), queries = List<Query>()
   for size in 0..sizes.size {
+    invariant checks.size == size and statuses.size == size
+    invariant every done, found in checks {
+      skips_only_notes(pattern.instructions, found) and are_true_statuses(statuses[done], found)
+    }
+
+    invariant every done, found in checks {
+      if pattern.check(done) returns counted { found == counted }
+    }
+
+    invariant every done, found in checks { has_each_mismatch(queries, done, found) }
+    invariant every query in queries {
+      query.spot.size is some(done) and done < size and is_real_mismatch(query, checks[done])
+    }
+
+    invariant has_no_spot_twice(queries)
+
     checks.push(pattern.check(size))
     roles = blame.assign(pattern, size, checks[size])
     statuses.push(statuses_of(lines, checks[size], roles))
@@ -57,9 +104,42 @@ pub fn review(job: Job) -> Review {
   }
 
   queries.extend(unread_queries(lines.size, statuses))
+  prove every found in checks { has_each_unchecked(queries, found) }
+  prove every query in queries { is_real(query, checks) }
+  Review {
+    title,
+    sizes,
+    lines,
+    pattern,
+    checks,
+    statuses,
+    queries: queued(queries, job.verdicts),
+    changes,
+  }
+}
+
+// Puts the queries in order, each with any answer that it has.
+fn queued(take queries: List<Query>, verdicts: [Verdict]) -> List<Query> {
+  claim every query in old queries {
+    any kept in result { asks_the_same(kept, query) }
+  }
+
+  claim every kept in result {
+    any query in old queries { asks_the_same(kept, query) }
+  }
+
+  claim if has_no_spot_twice(old queries) { has_no_spot_twice(result) }
+  claim every query in result {
+    if query.answer is some(answer) { is_answer(answer.verdict, query) }
+  }
+
   queries.sort_by(query => query.spot.order())
-  for edit query in queries { query.answer = answer_to(query, job.verdicts) }
-  Review { title, sizes, lines, pattern, checks, statuses, queries, changes }
+  for edit query in queries { query.answer = answer_to(query, verdicts) }
+  queries
+}
+
+spec fn asks_the_same(one: Query, other: Query) -> Bool {
+  one.spot == other.spot and one.fault == other.fault and one.followers == other.followers
 }
 
 fn reworded_lines(job: Job, edit changes: List<Standing>) -> List<Str> {
@@ -78,6 +158,7 @@ fn reworded_lines(job: Job, edit changes: List<Standing>) -> List<Str> {
 // that has been withdrawn.
 fn corrected(printed: Pattern, verdicts: [Verdict], edit changes: List<Standing>) -> Pattern {
   claim result.numbers.size == printed.numbers.size
+  claim identical(result, Pattern { ..printed, numbers: result.numbers })
 
   // A size that has no verdict of its own keeps the numbers that were printed for it.
   claim every size in 0..printed.numbers.size {
@@ -111,13 +192,15 @@ fn edits_for(corrections: [Correction], pattern: Pattern, size: Size) -> List<Ed
 
 // A line that repeats an unread row isn't a query of its own, since reading that row settles it.
 fn statuses_of(lines: [Line], checks: [Check], roles: [Role]) -> List<Status> {
-  claim result.size == checks.size
-  claim every line, check in checks {
-    (check is :unchecked(_)) == (result[line] is :unread | :unchecked(_))
-  }
+  proved require are_true_roles(roles, checks)
+  claim are_true_statuses(result, checks)
 
   var statuses = List<Status>(), last_unread: Size? = none
   for line, check in checks {
+    invariant are_true_statuses(statuses, checks[..line])
+    invariant if last_unread is some(above) { above < line and statuses[above] is :unread }
+    invariant every done in 0..line { (statuses[done] is :first) == (roles[done] is :first(_)) }
+
     is_repeat = lines[line].problem is some(problem) and problem.reason is :repeats_unread_row
     if check == :unchecked(line) and not is_repeat { last_unread = line }
     origin = last_unread else line
@@ -133,9 +216,30 @@ fn statuses_of(lines: [Line], checks: [Check], roles: [Role]) -> List<Status> {
   statuses
 }
 
+spec fn are_true_roles(roles: [Role], checks: [Check]) -> Bool {
+  roles.size == checks.size
+    and every line in 0..roles.size { blame.is_accounted_for(checks, roles, line) }
+}
+
 fn arithmetic_queries(size: Size, checks: [Check], roles: [Role]) -> List<Query> {
+  proved require are_true_roles(roles, checks)
+  claim has_each_mismatch(result, size, checks) and has_no_spot_twice(result)
+  claim every query in result { query.spot.size == size and is_real_mismatch(query, checks) }
+
   var queries = List<Query>()
   for line, role in roles {
+    invariant every query in queries {
+      query.spot.line < line and query.spot.size == size and is_real_mismatch(query, checks)
+    }
+
+    invariant has_no_spot_twice(queries)
+    invariant every other in 0..roles.size {
+      if (other < line and roles[other] is :first(_))
+          or (roles[other] is :follows(origin) and origin < line) {
+        any query in queries { names_line(query, other) }
+      }
+    }
+
     (:first(doubt), some(fault)) = (role, fault_of(checks[line])) else continue
     followers = positions_where(roles.size, other => roles[other] == :follows(line))
     queries.push(Query { spot: Spot { line, size }, fault, followers, doubt })
@@ -145,19 +249,57 @@ fn arithmetic_queries(size: Size, checks: [Check], roles: [Role]) -> List<Query>
 }
 
 fn unread_queries(line_count: Size, statuses: [List<Status>]) -> List<Query> {
-  positions_where(line_count, line => statuses.any(size => size[line] is :unread))
-    .map(line => Query {
-      spot: Spot { line, size: none },
-      fault: :unread,
-      followers: positions_where(
-        line_count,
-        other => statuses.any(size => size[other] == :unchecked(line)),
-      ),
-    })
+  claim has_no_spot_twice(result)
+  claim every size in statuses {
+    every line in 0..min(line_count, size.size) {
+      if size[line] is :unread
+          or (size[line] is :unchecked(origin) and origin < line and size[origin] is :unread) {
+        any query in result { names_line(query, line) }
+      }
+    }
+  }
+
+  claim every query in result {
+    query.spot.size is none
+      and query.fault is :unread
+      and (any size in statuses { size.get(query.spot.line) is some(:unread) })
+      and every line in query.followers {
+        any size in statuses { size.get(line) is some(:unchecked(_)) }
+      }
+  }
+
+  var queries = List<Query>()
+  for line in 0..line_count {
+    invariant has_no_spot_twice(queries)
+    invariant every query in queries { query.spot.line < line }
+    invariant every size in statuses {
+      every other in 0..min(line_count, size.size) {
+        if (other < line and size[other] is :unread)
+            or (size[other] is :unchecked(origin)
+              and origin < min(line, other)
+              and size[origin] is :unread) {
+          any query in queries { names_line(query, other) }
+        }
+      }
+    }
+
+    if not statuses.any(size => size[line] is :unread) { continue }
+    followers =
+      positions_where(line_count, other => statuses.any(size => size[other] == :unchecked(line)))
+    queries.push(Query { spot: Spot { line, size: none }, fault: :unread, followers })
+  }
+
+  queries
 }
 
 // The numbers below `count` that are wanted.
 pub fn positions_where(count: Size, is_wanted: fn(Size) -> Bool) -> List<Size> {
+  claim every position in result { position < count and is_wanted(position) }
+  claim every position in 0..count { result.has(position) or not is_wanted(position) }
+  claim every later in 0..result.size {
+    every earlier in 0..later { result[earlier] < result[later] }
+  }
+
   var found = List<Size>()
   for position in 0..count {
     if is_wanted(position) { found.push(position) }
@@ -195,9 +337,16 @@ pub fn Review.corrected_text(self) -> Text {
   List.filled_by(@lines.size, line => "{@corrected_line(line)}\n").join("")
 }
 
+// The list that the editor works through.
+pub fn Review.open_queries(self) -> List<Query> {
+  claim result == @queries.filter(query => query.answer is none)
+
+  @queries.filter(query => query.is_open())
+}
+
 // The first open query from a spot on, going round to the top if need be.
 pub fn Review.open_query_from(self, spot: Spot) -> Query? {
-  open = @queries.filter(query => query.is_open())
+  open = @open_queries()
   open.first_where(query => query.spot.order() >= spot.order()) else try open.first()
 }
 

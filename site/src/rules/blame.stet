@@ -78,7 +78,7 @@ pub fn assign(pattern: Pattern, size: Size, checks: [Check]) -> List<Role> {
 }
 
 // No mismatch is lost: each is a first fault, or is listed under one above it in the same piece.
-spec fn is_accounted_for(checks: [Check], roles: [Role], line: Int) -> Bool {
+pub spec fn is_accounted_for(checks: [Check], roles: [Role], line: Int) -> Bool {
   match roles[line] {
     :clear => checks[line].mismatch() is none
     :first(_) => checks[line].mismatch() is not none

@@ -91,6 +91,13 @@ pub spec fn is_knittable(instruction: Instruction, numbers: [Count], check: Chec
   }
 }
 
+// Only notes are skipped, and nothing is counted from an unread line to the next cast-on.
+pub spec fn skips_only_notes(instructions: [Instruction], checks: [Check]) -> Bool {
+  checks.size == instructions.size
+    and unread_lines_spread(instructions, checks)
+    and every line, check in checks { (check is :skipped) == (instructions[line] is :note) }
+}
+
 // A line that can't be read is unchecked, and so is every instruction from there to the next
 // cast-on.
 spec fn unread_lines_spread(instructions: [Instruction], checks: [Check]) -> Bool {

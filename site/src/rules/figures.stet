@@ -6,7 +6,7 @@ pub data Numeral { value: Count, start: Size, end: Size }
 
 // "82 (90, 98)" is one figure with three numerals. A figure with just one serves every size.
 // `suffix` has to follow it if it's rewritten in digits, as "twice" becomes "3 times".
-pub data Figure { span: Span, numerals: List<Numeral>, suffix: Text = "" }
+pub data Figure { span: Span, numerals: List<Numeral>, suffix: Text = "" } where numerals.size > 0
 
 pub fn Figure.is_shared(self) -> Bool { @numerals.size == 1 }
 

@@ -12,6 +12,8 @@ pub data Pattern {
 }
 
 pub fn Pattern.check(self, size: Size) -> List<Check> {
+  claim counts.skips_only_notes(@instructions, result)
+
   counts.check_lines(@instructions, @numbers[size])
 }
 
