@@ -87,3 +87,10 @@ pub spec fn are_true_statuses(statuses: [Status], checks: [Check]) -> Bool {
     }
   }
 }
+
+// No line is wrong or unchecked, in any size.
+pub spec fn adds_up(checks: [List<Check>]) -> Bool {
+  every size in checks {
+    every check in size { not is_wrong(check) and check is not :unchecked(_) }
+  }
+}

@@ -1,7 +1,8 @@
 // The letter to the designer: the questions, the corrections, and what wasn't checked or settled.
-import ./job { Job }
+import ./coverage { adds_up }
+import ./job { Decision, Job }
 import ./overview
-import ./review { Query, Review, positions_where }
+import ./review { Query, Review, Spot, positions_where }
 import ./wording
 
 pub data Item { heading: Text, details: List<Text> }
@@ -10,29 +11,29 @@ pub data Section { key title: Text, items: List<Item> }
 
 // Sections with nothing in them are left out.
 pub fn sections(review: Review, job: Job) -> List<Section> {
-  faults = review.queries.filter(query => query.fault is not :unread)
+  // Every query is reported, whatever was decided, along with each line that follows from it.
+  claim every query in review.queries {
+    any section in result {
+      section.title == section_for(query)
+        and any item in section.items { reports(item, review, query) }
+    }
+  }
+
+  // Each question that the editor wrote is put to the designer, even one about an unread line.
+  claim every query in review.queries {
+    if query.answer is some(answer) and answer.verdict.decision is :asked(words) {
+      any section in result {
+        any item in section.items { reports(item, review, query) and item.details.has(words) }
+      }
+    }
+  }
+
   all: List<Section> = [
-    Section {
-      title: "Questions for you",
-      items: review.queries.filter_map(query => question(review, query)),
-    },
+    Section { title: "Questions for you", items: questions(review) },
     Section { title: "Corrections I’ve made", items: corrections(review, job) },
-    Section {
-      title: "Left as printed",
-      items: faults
-        .filter(query => query.answer?.verdict.decision == :left)
-        .map(query => finding(review, query)),
-    },
-    Section {
-      title: "Not settled yet",
-      items: faults.filter(query => query.is_open()).map(query => finding(review, query)),
-    },
-    Section {
-      title: "Not checked",
-      items: review.queries
-        .filter(query => query.fault is :unread)
-        .map(query => unchecked(review, query)),
-    },
+    Section { title: "Left as printed", items: findings(review, :left) },
+    Section { title: "Not settled yet", items: findings(review, none) },
+    Section { title: "Not checked", items: unchecked_lines(review) },
     Section {
       title: "Stitches as I’ve counted them",
       items: job.definitions.map(it => Item {
@@ -42,10 +43,49 @@ pub fn sections(review: Review, job: Job) -> List<Section> {
     },
   ]
 
+  prove every query in review.queries {
+    at = if query.fault is :unread {
+      4
+    } else if query.answer is some(answer) {
+      if answer.verdict.decision is :left { 2 } else { 0 }
+    } else {
+      3
+    }
+
+    all[at].title == section_for(query)
+      and any item in all[at].items { reports(item, review, query) }
+  }
+
   all.filter(section => not section.items.is_empty())
 }
 
+spec fn section_for(query: Query) -> Str {
+  if query.fault is :unread { return "Not checked" }
+  answer = query.answer else return "Not settled yet"
+  if answer.verdict.decision is :left { "Left as printed" } else { "Questions for you" }
+}
+
+// People count lines from 1.
+spec fn reports(item: Item, review: Review, query: Query) -> Bool {
+  names_spot(item.heading, review, query.spot) and every line in query.followers {
+    any detail in item.details { detail.contains("{line + 1}") }
+  }
+}
+
+spec fn names_spot(heading: Str, review: Review, spot: Spot) -> Bool {
+  heading.contains("ine {spot.line + 1}")
+    and if spot.size is some(size) and review.sizes.size > 1 {
+      size < review.sizes.size and heading.contains("size {review.sizes[size]}")
+    }
+}
+
 pub fn opening(review: Review) -> Text {
+  // It says so just when there are rows, each adds up in every size, and none was changed.
+  claim result.ends_with("every row adds up.")
+    == (adds_up(review.checks)
+      and review.changes.is_empty()
+      and any instruction in review.pattern.instructions { instruction is not :note })
+
   if review.pattern.instructions.all(instruction => instruction is :note) {
     return "I found no rows to count."
   }
@@ -59,40 +99,91 @@ pub fn opening(review: Review) -> Text {
 }
 
 pub fn plain_text(review: Review, job: Job) -> Text {
-  var text = "Stitch count queries: {review.title}\n\n{opening(review)}\n"
-  for section in sections(review, job) {
-    text.add("\n{section.title}\n")
-    for i, item in section.items {
-      text.add("\n{i + 1}. {item.heading}\n")
-      for detail in item.details { text.add("   {detail.replace("\n", "\n   ")}\n") }
+  // The text that's copied has all that the page shows.
+  claim if opening(review) returns words { result.contains(words) }
+  claim if sections(review, job) returns all {
+    every section in all {
+      result.contains(section.title) and every item in section.items { has_item(result, item) }
     }
+  }
+
+  var text = "Stitch count queries: {review.title}\n\n{opening(review)}\n"
+  for section in sections(review, job) { text.add(section.text()) }
+
+  text
+}
+
+fn Section.text(self) -> Text {
+  claim result.contains(@title) and every item in @items { has_item(result, item) }
+
+  var text = "\n{@title}\n"
+  for i, item in @items {
+    text.add("\n{i + 1}. {item.heading}\n")
+    for detail in item.details { text.add("   {detail.replace("\n", "\n   ")}\n") }
   }
 
   text
 }
 
-fn question(review: Review, query: Query) -> Item? {
-  :asked(words) = (try query.answer).verdict.decision else return none
-  lead = if query.fault is :unread { "The answer also affects" } else { "This also throws out" }
-  item(review, query, [words] + also(lead, query))
+spec fn has_item(text: Str, item: Item) -> Bool {
+  text.contains(item.heading)
+    and every detail in item.details { text.contains(detail.replace("\n", "\n   ")) }
 }
 
-fn finding(review: Review, query: Query) -> Item {
-  item(review, query, [wording.explanation(review, query)] + also("This also throws out", query))
+fn questions(review: Review) -> List<Item> {
+  claim every query in review.queries {
+    if query.answer is some(answer) and answer.verdict.decision is :asked(words) {
+      any item in result { reports(item, review, query) and item.details.has(words) }
+    }
+  }
+
+  review.queries.filter_map(query => {
+    :asked(words) = (try query.answer).verdict.decision else return none
+    lead = if query.fault is :unread { "The answer also affects" } else { "This also throws out" }
+    item(review, query, words, lead)
+  })
 }
 
-fn unchecked(review: Review, query: Query) -> Item {
-  item(review, query, ["I haven’t checked this line."] + also("Nor have I checked", query))
+// The faults that have this decision, or that have none yet.
+fn findings(review: Review, decision: Decision?) -> List<Item> {
+  claim every query in review.queries {
+    if query.fault is not :unread and query.answer?.verdict.decision == decision {
+      any item in result { reports(item, review, query) }
+    }
+  }
+
+  review.queries
+    .filter(query => query.fault is not :unread and query.answer?.verdict.decision == decision)
+    .map(query => item(review, query, wording.explanation(review, query), "This also throws out"))
 }
 
-fn item(review: Review, query: Query, details: [Text]) -> Item {
+fn unchecked_lines(review: Review) -> List<Item> {
+  claim every query in review.queries {
+    if query.fault is :unread {
+      any item in result { reports(item, review, query) }
+    }
+  }
+
+  review.queries
+    .filter(query => query.fault is :unread)
+    .map(query => item(review, query, "I haven’t checked this line.", "Nor have I checked"))
+}
+
+// `lead` introduces the lines that follow from the query.
+fn item(review: Review, query: Query, words: Str, lead: Str) -> Item {
+  claim reports(result, review, query) and result.details.has(words)
+
   Item {
     heading: wording.spot_name(review, query.spot) + line_note(review, query.spot.line),
-    details: ["“{review.corrected_line(query.spot.line).trim()}”"] + details,
+    details: ["“{review.corrected_line(query.spot.line).trim()}”", words] + also(lead, query),
   }
 }
 
 fn also(lead: Str, query: Query) -> List<Text> {
+  claim every line in query.followers {
+    any sentence in result { sentence.contains("{line + 1}") }
+  }
+
   if query.followers.is_empty() { return [] }
   noun = if query.followers.size == 1 { "line" } else { "lines" }
   ["{lead} {noun} {wording.listed(query.followers.map(line => "{line + 1}"))}."]

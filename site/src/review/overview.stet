@@ -1,4 +1,5 @@
 // The whole pattern at a glance: its pieces, and what each line comes to in each size.
+import ./coverage { is_unchecked_somewhere, is_wrong }
 import ./review { Review, Spot, fault_of, positions_where }
 import ./wording
 
@@ -69,12 +70,27 @@ pub fn brief_count(review: Review, size: Size, line: Size) -> Text {
 pub data Tally { first_faults: Int, followers: Int, unchecked_lines: Int }
 
 pub fn tally(review: Review) -> Tally {
+  // The page says "Every row adds up" when both of these are 0.
+  claim (result.first_faults == 0) == every size in review.checks {
+    every check in size { not is_wrong(check) }
+  }
+
+  claim (result.unchecked_lines == 0) == every size in review.checks {
+    every check in size { check is not :unchecked(_) }
+  }
+
+  unchecked = positions_where(review.lines.size, line => is_unchecked(review, line))
   Tally {
     first_faults: review.statuses.sum(size => size.count(status => status is :first)),
     followers: review.statuses.sum(size => size.count(status => status is :follows(_))),
-    unchecked_lines: positions_where(
-      review.lines.size,
-      line => review.checks.any(size => size[line] is :unchecked(_)),
-    ).size,
+    unchecked_lines: unchecked.size,
   }
+}
+
+fn is_unchecked(review: Review, line: Size) -> Bool {
+  require line < review.lines.size
+  claim result == is_unchecked_somewhere(review.checks, line)
+  claim never panics
+
+  review.checks.any(size => size[line] is :unchecked(_))
 }

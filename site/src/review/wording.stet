@@ -12,6 +12,8 @@ pub fn stitches(count: Int) -> Text { count.with_noun("st", "sts") }
 
 // Such as "S, M and L".
 pub fn listed(items: [Text]) -> Text {
+  claim every item in items { result.contains(item) }
+
   [.., _, last] = items else return items.join("")
   "{items[..items.size - 1].join(", ")} and {last}"
 }
