@@ -1,6 +1,6 @@
 // Reads a whole pattern.
 import ../rules/counts { Instruction }
-import ../rules/figures { Figure }
+import ../rules/figures { Figure, are_in_order }
 import ../rules/pattern { Pattern }
 import ./cursor { Cursor, Problem }
 import ./glossary { Definition }
@@ -21,9 +21,14 @@ pub fn Line.place(self) -> Text {
 pub fn read(texts: [Str], definitions: [Definition]) -> Manuscript {
   claim result.lines.size == texts.size and result.pattern.instructions.size == texts.size
   claim result.sizes.size > 0 and result.pattern.numbers.size == result.sizes.size
+  claim are_in_order(result.pattern.figures)
 
   var figures = List<Figure>(), all_tokens = List<List<Token>>()
-  for line, text in texts { all_tokens.push(tokens.tokenize(text, line, edit figures)) }
+  for line, text in texts {
+    invariant are_in_order(figures) and every figure in figures { figure.span.line < line }
+
+    all_tokens.push(tokens.tokenize(text, line, edit figures))
+  }
 
   // The sizes depend on which lines are instructions, so those are read first. They only have to be
   // read again if one of them turns out not to suit the sizes.

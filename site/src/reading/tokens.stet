@@ -1,6 +1,6 @@
 // Splits a line into words, marks and figures.
 import unicode
-import ../rules/figures { Figure, Numeral }
+import ../rules/figures { Figure, Numeral, are_in_order }
 import ../rules/rows { Count, Span }
 
 // `text` is in lower case, and is "#" for a figure. `figure` is then its place among the pattern's.
@@ -23,9 +23,23 @@ const number_words: List<Text> = [
 
 // Adds the line's figures to `figures`.
 pub fn tokenize(text: Str, line: Size, edit figures: List<Figure>) -> List<Token> {
+  claim if are_in_order(old figures) and every figure in old figures { figure.span.line < line } {
+    are_in_order(figures) and every figure in figures { figure.span.line <= line }
+  }
+
   atoms = split(text)
   var tokens = List<Token>(), at = 0
   while at < atoms.size {
+    invariant at >= 0
+    invariant if are_in_order(old figures)
+        and every figure in old figures { figure.span.line < line } {
+      are_in_order(figures) and every figure in figures {
+        figure.span.line < line
+          or (figure.span.line == line
+            and (at >= atoms.size or figure.span.start < atoms[at].start))
+      }
+    }
+
     first = atoms[at]
     taken = atoms[
       at..at + figure_length(atoms[at..], is_bracketed: at > 0 and atoms[at - 1].text is "(" | "[")
@@ -49,6 +63,8 @@ pub fn tokenize(text: Str, line: Size, edit figures: List<Figure>) -> List<Token
 
 // How many atoms make up the figure that these begin with, as in "4", "4 (5, 6) [7]" or "(4, 5)".
 fn figure_length(atoms: [Atom], is_bracketed: Bool) -> Size {
+  claim result == 0 or atoms[0].value is not none or atoms[0].text != "times"
+
   if atoms[0].value is none {
     length = bracket_length(atoms)
     return if length > 3 { length } else { 0 }
@@ -94,12 +110,30 @@ fn bracket_length(atoms: [Atom]) -> Size {
   0
 }
 
+// The atoms are in order and end by `end`. Only the "times" that "twice" stands for is empty.
+spec fn are_apart(atoms: [Atom], end: Int) -> Bool {
+  every later, atom in atoms {
+    atom.start <= atom.end <= end
+      and (atom.start < atom.end or (atom.text == "times" and atom.value is none))
+      and every earlier in 0..later { atoms[earlier].end <= atom.start }
+  }
+}
+
 fn split(text: Str) -> List<Atom> {
+  claim are_apart(result, text.size)
+
   chars = unicode.char_indices(text).list()
   offset = chars.map(((at, _)) => at) + [text.size]
   letters = chars.map(((_, c)) => c)
   var atoms = List<Atom>(), at = 0
+  prove every i in 0..letters.size { offset[i] < offset[i + 1] }
+  prove every i in 0..offset.size {
+    every j in i + 1..offset.size { offset[i] < offset[j] }
+  }
+
   while at < letters.size {
+    invariant 0 <= at <= letters.size and are_apart(atoms, offset[at])
+
     var end = at + 1
     if is_word_char(letters[at]) {
       while end < letters.size and continues_word(letters, end) { end += 1 }
@@ -147,6 +181,10 @@ fn plain_mark(mark: Char) -> Text {
 }
 
 fn add_word(edit atoms: List<Atom>, written: Str, start: Size) {
+  claim if are_apart(old atoms, start) and not written.is_empty() {
+    are_apart(atoms, start + written.size)
+  }
+
   word = written.lower_ascii()
   end = start + word.size
   if word is "once" | "twice" {
@@ -164,6 +202,10 @@ fn add_word(edit atoms: List<Atom>, written: Str, start: Size) {
 
 // Splits "k2tog" into "k", 2 and "tog", and "6th" into 6 and "th".
 fn split_at_number(word: Str, start: Size) -> List<Atom>? {
+  claim if result is some(pieces) {
+    are_apart(pieces, start + word.size) and every piece in pieces { piece.start >= start }
+  }
+
   from = try word.bytes.find_in(digits)
   to = word.bytes.skip(from, digits)
   (prefix, suffix) = (word[..from], word[to..])

@@ -14,3 +14,14 @@ pub fn Figure.suits(self, size_count: Size) -> Bool { @is_shared() or @numerals.
 
 // A figure that doesn't suit the sizes makes its line unread, so its value there is never counted.
 pub fn Figure.printed(self, size: Size) -> Count { (@numerals.get(size) else @numerals[0]).value }
+
+// No two figures start at the same place, so a saved correction can name one by where it starts.
+pub spec fn are_in_order(figures: [Figure]) -> Bool {
+  every later in 0..figures.size {
+    every earlier in 0..later { starts_before(figures[earlier].span, figures[later].span) }
+  }
+}
+
+spec fn starts_before(one: Span, other: Span) -> Bool {
+  one.line < other.line or (one.line == other.line and one.start < other.start)
+}

@@ -1,5 +1,5 @@
 // Small changes that might mend a line. These are only proposals, and repairs.stet judges them.
-import ./pattern { Edit, Pattern }
+import ./pattern { Edit, Pattern, start_from }
 import ./rows { Amount, Count, Part, one }
 import ./work { Outcome, Work }
 
@@ -25,6 +25,8 @@ pub fn in_row(
   work: Work,
   outcome: Outcome,
 ) -> List<Guess> {
+  claim every guess in result { start_from(guess.edits, pattern.numbers[size]) }
+
   numbers = pattern.numbers[size]
   knobs = knobs_of(work).filter(knob => pattern.figures[knob.figure].span.line == line)
   var found = List<Guess>()
@@ -56,6 +58,8 @@ pub fn in_row(
 
 // Changes to the cast-on that the line's count comes from.
 pub fn to_cast_on(pattern: Pattern, size: Size, line: Size, outcome: Outcome) -> List<Guess> {
+  claim every guess in result { start_from(guess.edits, pattern.numbers[size]) }
+
   :cast_on(figure) =
     (pattern.instructions[..line].last_where(it => it is :cast_on(_)) else return []) else return []
   from = pattern.numbers[size][figure]
@@ -65,6 +69,8 @@ pub fn to_cast_on(pattern: Pattern, size: Size, line: Size, outcome: Outcome) ->
 
 // Prints what the line really makes.
 pub fn to_total(numbers: [Count], work: Work, outcome: Outcome) -> Guess? {
+  claim if result is some(guess) { start_from(guess.edits, numbers) }
+
   (figure, counted) = match try outcome.mismatch {
     :misfit(_) => return none
     :total(_, counted) => (try work.total, counted)

@@ -25,8 +25,23 @@ pub fn Pattern.repeats(self, line: Size, earlier: Size) -> Bool {
 // A change to one figure. Which size it's for is said beside it.
 pub data Edit { figure: Size, from: Count, to: Count }
 
-pub fn edited(numbers: [Count], edits: [Edit]) -> List<Count> {
+// Each edit changes a figure from the value that it has now.
+pub spec fn start_from(edits: [Edit], numbers: [Count]) -> Bool {
+  every change in edits {
+    change.figure < numbers.size and numbers[change.figure] == change.from
+  }
+}
+
+pub spec fn with_edits(numbers: [Count], edits: [Edit]) -> [Count] {
   claim result.size == numbers.size
+
+  last = edits.last() else return numbers
+  earlier = with_edits(numbers, edits[..edits.size - 1])
+  if last.figure < earlier.size { earlier.with_item_at(last.figure, last.to) } else { earlier }
+}
+
+pub fn edited(numbers: [Count], edits: [Edit]) -> List<Count> {
+  claim result.size == numbers.size and result == with_edits(numbers, edits)
   claim every figure in 0..numbers.size {
     result[figure] == numbers[figure] or edits.any(change => change.figure == figure)
   }

@@ -1,7 +1,7 @@
 // Decides which guesses are offered as repairs, and in what order.
 import ./counts { Check, is_knittable }
 import ./guesses { Guess, Target }
-import ./pattern { Edit, Pattern, edited }
+import ./pattern { Edit, Pattern, edited, start_from }
 import ./work { Mismatch, Outcome, Work }
 
 const most_repairs = 5
@@ -21,6 +21,8 @@ pub fn repairs_for(pattern: Pattern, size: Size, line: Size) -> List<Repair> {
         )
     }
   }
+
+  claim every repair in result { start_from(repair.edits, pattern.numbers[size]) }
 
   before = pattern.check(size)
   var found = List<Repair>()
@@ -98,6 +100,8 @@ table progress(mismatch: Mismatch?) -> Int {
 }
 
 fn propose(pattern: Pattern, size: Size, line: Size, checks: [Check]) -> List<Guess> {
+  claim every guess in result { start_from(guess.edits, pattern.numbers[size]) }
+
   (:work(work), :counted(outcome)) = (pattern.instructions[line], checks[line]) else return []
   numbers = pattern.numbers[size]
 
@@ -136,6 +140,8 @@ fn may_mend(pattern: Pattern, size: Size, line: Size, checks: [Check], cast_on: 
 
 // A designer who adds on from a wrong total gets each later one wrong by the same amount.
 fn totals_out_by_as_much(pattern: Pattern, size: Size, line: Size, checks: [Check]) -> List<Edit> {
+  claim result.is_empty() or start_from(result, pattern.numbers[size])
+
   some(:total(printed, counted)) = checks[line].mismatch() else return []
   var edits = List<Edit>()
   for later in line + 1..checks.size {
