@@ -23,6 +23,14 @@ pub data Verdict { line: Size, size: Size?, fault: Fault, decision: Decision }
 pub data Job { text: Text, definitions: List<Definition> = [], verdicts: List<Verdict> = [] }
 pub Job is Json
 
+pub spec fn repairs_in(verdicts: [Verdict], size: Int) -> [Verdict] {
+  verdicts.filter(verdict => verdict.decision is :repaired(_) and verdict.size == some(size))
+}
+
+pub spec fn rewordings(verdicts: [Verdict]) -> [Verdict] {
+  verdicts.filter(verdict => verdict.decision is :reworded(_))
+}
+
 // A new question or stet replaces an earlier one on the same fault, and a new wording replaces all
 // that was decided about the old.
 pub fn Job.decide(edit self, take verdict: Verdict) {

@@ -3,12 +3,14 @@ import ../reading/manuscript { Line }
 import ../reading/writer
 import ../rules/blame { Role }
 import ../rules/counts { Check, skips_only_notes }
-import ../rules/pattern { Edit, Pattern }
+import ../rules/figures { are_in_order }
+import ../rules/pattern { Pattern }
 import ./coverage {
   are_true_statuses, has_each_mismatch, has_each_unchecked, has_no_spot_twice, is_real,
   is_real_mismatch, is_really_unchecked, is_wrong, names_line,
 }
-import ./job { Correction, Decision, Fault, Job, Verdict }
+import ./job { Decision, Fault, Job, Verdict }
+import ./replay { is_replay }
 
 // Where a query is. Queries are ordered by this.
 pub data Spot { line: Size, size: Size? }
@@ -46,7 +48,8 @@ pub type Review {
 }
   // Every line is counted in every size.
   claim @sizes.size > 0 and @checks.size == @sizes.size and @statuses.size == @sizes.size
-  claim @lines.size == @pattern.instructions.size
+  claim @lines.size == @pattern.instructions.size and @pattern.numbers.size == @sizes.size
+  claim are_in_order(@pattern.figures)
   claim every size, checks in @checks {
     skips_only_notes(@pattern.instructions, checks) and are_true_statuses(@statuses[size], checks)
   }
@@ -68,16 +71,16 @@ spec fn is_answer(verdict: Verdict, query: Query) -> Bool {
 }
 
 pub fn review(job: Job) -> Review {
+  claim is_replay(result.pattern, replay.printed(job).pattern, job.verdicts)
+
   // The counts are those of the pattern with its corrections made.
   claim every size, checks in result.checks {
     if result.pattern.check(size) returns counted { checks == counted }
   }
 
-  var changes = List<Standing>()
-  texts = reworded_lines(job, edit changes)
-  manuscript.Manuscript { title, sizes, lines, pattern: printed } =
-    take manuscript.read(texts, job.definitions)
-  pattern = corrected(printed, job.verdicts, edit changes)
+  manuscript.Manuscript { title, sizes, lines, pattern: printed } = take replay.printed(job)
+  var changes = replay.new_wordings(job.verdicts, lines.size)
+  pattern = replay.corrected(printed, job.verdicts, edit changes)
 
   var checks = List<List<Check>>(), statuses = List<List<Status>>(), queries = List<Query>()
   for size in 0..sizes.size {
@@ -140,54 +143,6 @@ fn queued(take queries: List<Query>, verdicts: [Verdict]) -> List<Query> {
 
 spec fn asks_the_same(one: Query, other: Query) -> Bool {
   one.spot == other.spot and one.fault == other.fault and one.followers == other.followers
-}
-
-fn reworded_lines(job: Job, edit changes: List<Standing>) -> List<Str> {
-  var texts = job.text.lines()
-  for index, verdict in job.verdicts {
-    if verdict.decision is :reworded(text) and verdict.line < texts.size {
-      texts[verdict.line] = text
-      changes.push(Standing { index, verdict })
-    }
-  }
-
-  texts
-}
-
-// A repair lapses if a number that it changed is no longer there, as when it was made on top of one
-// that has been withdrawn.
-fn corrected(printed: Pattern, verdicts: [Verdict], edit changes: List<Standing>) -> Pattern {
-  claim result.numbers.size == printed.numbers.size
-  claim identical(result, Pattern { ..printed, numbers: result.numbers })
-
-  // A size that has no verdict of its own keeps the numbers that were printed for it.
-  claim every size in 0..printed.numbers.size {
-    result.numbers[size] == printed.numbers[size]
-      or any verdict in verdicts { verdict.size == size }
-  }
-
-  var pattern = printed
-  for index, verdict in verdicts {
-    (:repaired(corrections), some(size)) = (verdict.decision, verdict.size) else continue
-    pattern.fix(size, edits_for(corrections, pattern, size) else continue)
-    changes.push(Standing { index, verdict })
-  }
-
-  pattern
-}
-
-fn edits_for(corrections: [Correction], pattern: Pattern, size: Size) -> List<Edit>? {
-  numbers = try pattern.numbers.get(size)
-  var edits = List<Edit>()
-  for correction in corrections {
-    figure = try pattern.figures.find_where(
-      it => (it.span.line, it.span.start) == (correction.line, correction.start)
-    )
-    if numbers[figure] != correction.from { return none }
-    edits.push(Edit { figure, from: correction.from, to: correction.to })
-  }
-
-  edits
 }
 
 // A line that repeats an unread row isn't a query of its own, since reading that row settles it.

@@ -1,3 +1,4 @@
+import ./job { Correction }
 import ./offers
 import ../reading/glossary { Definition }
 import ../rules/rows
