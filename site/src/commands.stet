@@ -23,7 +23,7 @@ pub fn press(key: KeyEvent) {
   match @listener.press(key, all) else return {
     :next => step(1)
     :previous => step(-1)
-    :accept => if can_decide(key) and desk.best_offer is some(offer) { desk.decide(offer.verdict) }
+    :accept => if can_decide(key) and desk.best_offer is some(offer) { desk.accept(offer) }
     :leave => if can_decide(key) and desk.current is some(query) and query.is_open() {
       desk.decide(query.verdict(:left))
     }

@@ -2,8 +2,9 @@
 import storage
 import extra/undo
 import ./reading/glossary { Definition }
+import ./review/acceptance
 import ./review/job { Job, Verdict }
-import ./review/offers as offering
+import ./review/offers as offering { Offer }
 import ./review/review as reviewing { Query, Review, Spot, Standing }
 import ./sample
 
@@ -45,14 +46,18 @@ pub fn show(wanted: Tab) { @tab = wanted }
 
 pub fn choose(spot: Spot) { (@chosen, @tab) = (spot, :queries) }
 
-// Records a verdict, and moves on to the next query that's open. Those in `alike` are part of the
-// same step.
-pub fn decide(verdict: Verdict, alike: [Verdict] = []) {
-  change(it => {
-    it.decide(verdict)
-    for other in alike { it.decide(other) }
-  })
+pub fn decide(verdict: Verdict) {
+  change(it => it.decide(verdict))
+  move_on_from(verdict)
+}
 
+// The same repair in other sizes is part of the same step.
+pub fn accept(offer: Offer, with_alike: Bool = false) {
+  change(it => it = acceptance.accepted(it, offer, with_alike))
+  move_on_from(offer.verdict)
+}
+
+fn move_on_from(verdict: Verdict) {
   @chosen = @review.open_query_from(Spot { line: verdict.line, size: verdict.size })?.spot
 }
 

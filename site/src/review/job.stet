@@ -34,14 +34,34 @@ pub spec fn rewordings(verdicts: [Verdict]) -> [Verdict] {
 // A new question or stet replaces an earlier one on the same fault, and a new wording replaces all
 // that was decided about the old.
 pub fn Job.decide(edit self, take verdict: Verdict) {
+  // A repair goes on top of those already made, and disturbs none of them.
+  claim if verdict.decision is :repaired(_) {
+    rewordings(@verdicts) == rewordings(old @verdicts) and every size: Size {
+      repairs_in(@verdicts, size) == repairs_in(old @verdicts, size) + repairs_in([verdict], size)
+    }
+  }
+
+  claim @text == old @text and @definitions == old @definitions
+
   if verdict.decision is :reworded(_) {
     @verdicts.retain(other => not other.lines().has(verdict.line))
   }
 
+  proof keeps_changes(@verdicts, verdict)
   @verdicts.retain(
     other => other.decision is :repaired(_) | :reworded(_) or not other.is_about(verdict)
   )
   @verdicts.push(verdict)
+}
+
+proof fn keeps_changes(verdicts: [Verdict], verdict: Verdict) {
+  spec kept = verdicts.filter(
+    other => other.decision is :repaired(_) | :reworded(_) or not other.is_about(verdict)
+  )
+  claim rewordings(kept) == rewordings(verdicts)
+  claim every size: Size { repairs_in(kept, size) == repairs_in(verdicts, size) }
+
+  if verdicts.size > 0 { keeps_changes(verdicts[..verdicts.size - 1], verdict) }
 }
 
 pub fn Job.withdraw(edit self, index: Size) {

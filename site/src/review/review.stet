@@ -64,6 +64,13 @@ pub type Review {
     if query.answer is some(answer) { is_answer(answer.verdict, query) }
   }
 
+pub spec fn is_counted(found: Review) -> Bool {
+  every size, checks in found.checks {
+    counts.check_lines(found.pattern.instructions, found.pattern.numbers[size]) returns _
+      and checks == counts.check_lines(found.pattern.instructions, found.pattern.numbers[size])
+  }
+}
+
 spec fn is_answer(verdict: Verdict, query: Query) -> Bool {
   verdict.decision is :asked(_) | :left
     and (verdict.line, verdict.size, verdict.fault)
@@ -71,12 +78,11 @@ spec fn is_answer(verdict: Verdict, query: Query) -> Bool {
 }
 
 pub fn review(job: Job) -> Review {
+  claim replay.printed(job) returns _
   claim is_replay(result.pattern, replay.printed(job).pattern, job.verdicts)
 
   // The counts are those of the pattern with its corrections made.
-  claim every size, checks in result.checks {
-    if result.pattern.check(size) returns counted { checks == counted }
-  }
+  claim is_counted(result)
 
   manuscript.Manuscript { title, sizes, lines, pattern: printed } = take replay.printed(job)
   var changes = replay.new_wordings(job.verdicts, lines.size)
@@ -90,7 +96,8 @@ pub fn review(job: Job) -> Review {
     }
 
     invariant every done, found in checks {
-      if pattern.check(done) returns counted { found == counted }
+      counts.check_lines(pattern.instructions, pattern.numbers[done]) returns _
+        and found == counts.check_lines(pattern.instructions, pattern.numbers[done])
     }
 
     invariant every done, found in checks { has_each_mismatch(queries, done, found) }

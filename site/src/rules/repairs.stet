@@ -1,7 +1,8 @@
 // Decides which guesses are offered as repairs, and in what order.
 import ./counts { Check, is_knittable }
 import ./guesses { Guess, Target }
-import ./pattern { Edit, Pattern, edited, start_from }
+import ./pattern { Edit, Pattern, edited, start_from, with_edits }
+import ./rows { Count }
 import ./work { Mismatch, Outcome, Work }
 
 const most_repairs = 5
@@ -14,14 +15,10 @@ pub fn repairs_for(pattern: Pattern, size: Size, line: Size) -> List<Repair> {
   claim every repair in result {
     if pattern.check_with(size, repair.edits) returns after {
       is_safe(pattern.check(size), after, line)
-        and is_knittable(
-          pattern.instructions[line],
-          edited(pattern.numbers[size], repair.edits),
-          after[line],
-        )
     }
   }
 
+  claim every repair in result { makes_knittable(pattern, size, line, repair.edits) }
   claim every repair in result { start_from(repair.edits, pattern.numbers[size]) }
 
   before = pattern.check(size)
@@ -31,11 +28,26 @@ pub fn repairs_for(pattern: Pattern, size: Size, line: Size) -> List<Repair> {
       if pattern.check_with(size, repair.edits) returns after { is_safe(before, after, line) }
     }
 
+    invariant every repair in found { makes_knittable(pattern, size, line, repair.edits) }
+
     if judge(pattern, size, line, before, guess) is some(repair) { found.push(repair) }
   }
 
   found.sort_by(repair => unlikeliness(repair, pattern, size))
   shortlist(found)
+}
+
+// With the edits made, a knitter of that size can work each row of the line and have no stitch
+// over.
+pub spec fn makes_knittable(pattern: Pattern, size: Size, line: Size, edits: [Edit]) -> Bool {
+  opaque
+
+  size < pattern.numbers.size and line < pattern.instructions.size and every numbers: List<Count> {
+    if numbers == with_edits(pattern.numbers[size], edits)
+        and counts.check_lines(pattern.instructions, numbers) returns after {
+      is_knittable(pattern.instructions[line], numbers, after[line])
+    }
+  }
 }
 
 // After a repair, each row of the line uses exactly the stitches that are available to it, and
@@ -59,6 +71,7 @@ spec fn spares_lines_above(before: [Check], after: [Check], line: Size) -> Bool 
 fn judge(pattern: Pattern, size: Size, line: Size, before: [Check], guess: Guess) -> Repair? {
   claim if result is some(repair) {
     is_safe(before, pattern.check_with(size, repair.edits), line)
+      and makes_knittable(pattern, size, line, repair.edits)
   }
 
   after = pattern.check_with(size, guess.edits)

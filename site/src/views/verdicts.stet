@@ -61,17 +61,13 @@ view Choice(query: Query, size: Size, offer: Offer, is_best: Bool = false) {
       </p>
       if not offer.alike.is_empty() {
         sizes =
-          offer.alike.filter_map(verdict => verdict.size).map(other => desk.review.sizes[other])
-        <button class="link" on.click={desk.decide(offer.verdict, offer.alike)}>
+          offer.alike.filter_map(other => other.verdict.size).map(other => desk.review.sizes[other])
+        <button class="link" on.click={desk.accept(offer, with_alike: true)}>
           "Accept, and do the same in {wording.sizes_named(sizes)}"
         </button>
       }
     </div>
-    <button
-      class.primary={is_best}
-      aria-label="Accept: {@title}"
-      on.click={desk.decide(offer.verdict)}
-    >
+    <button class.primary={is_best} aria-label="Accept: {@title}" on.click={desk.accept(offer)}>
       "Accept"
     </button>
   </li>
