@@ -137,7 +137,7 @@ fn split(text: Str) -> List<Atom> {
     var end = at + 1
     if is_word_char(letters[at]) {
       while end < letters.size and continues_word(letters, end) { end += 1 }
-      add_word(edit atoms, text[offset[at]..offset[end]], offset[at])
+      add_word(edit atoms, text[offset[at]..offset[end]], offset[at], is_tied_on(letters, at, end))
     } else if not is_gap(letters, at) {
       atoms.push(Atom { text: plain_mark(letters[at]), start: offset[at], end: offset[end] })
     }
@@ -161,10 +161,19 @@ fn continues_word(letters: [Char], at: Size) -> Bool {
   }
 }
 
-// The hyphens in "set-up" and "sl1-k1-psso" count as spaces.
+// Whether digits in the word's place would run into what's beside it, as in "knit-two" or
+// "1.twice". Such a word isn't taken for a number, since a repair couldn't be written there.
+fn is_tied_on(letters: [Char], start: Size, end: Size) -> Bool {
+  (start > 0 and letters[start - 1] == '-' and is_gap(letters, start - 1))
+    or (letters[..start] is [.., before, '.' | '/'] and is_word_char(before))
+    or (letters[end..] is ['.' | '/', after, ..] and is_word_char(after))
+}
+
+// The hyphens in "set-up" and "sl1-k1-psso" count as spaces, and so does the one in "k2 (3)-p2".
 fn is_gap(letters: [Char], at: Size) -> Bool {
   if letters[at] == '-' and 0 < at < letters.size - 1 {
-    return is_word_char(letters[at - 1]) and unicode.is_letter(letters[at + 1])
+    return (is_word_char(letters[at - 1]) or letters[at - 1] == ')')
+      and unicode.is_letter(letters[at + 1])
   }
 
   unicode.trim("{letters[at]}").is_empty() or unicode.is_default_ignorable(letters[at])
@@ -180,18 +189,18 @@ fn plain_mark(mark: Char) -> Text {
   }
 }
 
-fn add_word(edit atoms: List<Atom>, written: Str, start: Size) {
+fn add_word(edit atoms: List<Atom>, written: Str, start: Size, is_tied: Bool) {
   claim if are_apart(old atoms, start) and not written.is_empty() {
     are_apart(atoms, start + written.size)
   }
 
   word = written.lower_ascii()
   end = start + word.size
-  if word is "once" | "twice" {
+  if word is "once" | "twice" and not is_tied {
     value: Count = if word == "once" { 1 } else { 2 }
     atoms.push(Atom { text: "#", start, end, value, suffix: " times" })
     atoms.push(Atom { text: "times", start: end, end })
-  } else if number_words.find(word) is some(index) {
+  } else if number_words.find(word) is some(index) and not is_tied {
     atoms.push(Atom { text: "#", start, end, value: Count.of(index + 1) })
   } else if split_at_number(word, start) is some(pieces) {
     atoms.extend(pieces)

@@ -14,6 +14,7 @@ test "only the one size's number is replaced, and the punctuation is kept" {
 
 test "a shared number is written out for each size" {
   expect rewritten("K2, p2", 1, 3) == "K2, p2 (3, 2)"
+  expect rewritten("K2-p2", 0, 3) == "K2 (3, 2)-p2"
   expect rewritten("k1tbl", 0, 2) == "k1 (2, 1) tbl"
   expect rewritten("[k1, yo] twice, k1", 1, 3) == "[k1, yo] 2 (3, 2) times, k1"
 }
