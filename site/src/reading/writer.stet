@@ -1,60 +1,156 @@
 // Writes lines back out with their corrected numbers, and every other character as it was.
 import unicode
-import ../rules/figures { Figure }
+import ../rules/figures { Figure, Numeral }
 import ../rules/pattern { Pattern }
 import ../rules/rows { Span }
+import ./written {
+  are_end_to_end, has_each_size, is_as_printed, is_faithful, is_kept, is_written, put_back,
+}
 
-// A run of a line's text. One that's a number has the size that it's for, unless it's for them all.
-pub data Run { text: Text, figure: Size? = none, size: Size? = none }
+// A run of a line's text, which takes the place of the printed bytes from `start` to `end`. One
+// that's a number has the size that it's for, unless it's for them all.
+pub data Run { text: Text, start: Size, end: Size, figure: Size? = none, size: Size? = none }
 
 pub fn write_line(text: Str, line: Size, pattern: Pattern) -> Text {
-  runs(text, line, pattern).map(run => run.text).join("")
+  claim if runs(text, line, pattern) returns all { result == all.flat_map(run => run.text.bytes) }
+  claim if is_as_printed(line, pattern) { result == text }
+
+  all = runs(text, line, pattern)
+  proof if is_as_printed(line, pattern) { put_back(all, text, 0, text.size) }
+  var written = ""
+  for run in all { written.add(run.text) }
+
+  written
 }
 
 pub fn runs(text: Str, line: Size, pattern: Pattern) -> List<Run> {
+  // No byte is dropped, moved or repeated, and only numbers are rewritten.
+  claim are_end_to_end(result, 0, text.size)
+  claim every run in result { is_faithful(run, text, line, pattern) }
+
+  // Each size has its own value written for each of the line's figures.
+  claim every index, figure in pattern.figures {
+    if is_written(figure, line, pattern) { has_each_size(result, index, pattern.numbers.size) }
+  }
+
+  claim if is_as_printed(line, pattern) {
+    every run in result { is_kept(run, text) }
+  }
+
   var found = List<Run>(), at: Size = 0
   for index, figure in pattern.figures {
-    if figure.span.line != line or not figure.suits(pattern.numbers.size) { continue }
-    values = pattern.numbers.map(numbers => Int(numbers[index]))
-    for size, numeral in figure.numerals {
-      found.push(Run { text: text[at..numeral.start] })
-      at = numeral.end
-      if figure.is_shared() and values.any(value => value != values[0]) {
-        found.extend(spread(index, values))
-        found.push(Run { text: after_spread(figure, text[at..]) })
-        continue
+    invariant are_end_to_end(found, 0, at)
+    invariant every run in found { is_faithful(run, text, line, pattern) }
+    invariant every done in 0..index {
+      if is_written(pattern.figures[done], line, pattern) {
+        has_each_size(found, done, pattern.numbers.size)
       }
+    }
 
-      written = if values[size] == numeral.value {
+    invariant if is_as_printed(line, pattern) {
+      every run in found { is_kept(run, text) }
+    }
+
+    if figure.span.line != line or not figure.suits(pattern.numbers.size) { continue }
+    found.extend(figure_runs(text, at, index, pattern))
+    at = figure.numerals[figure.numerals.size - 1].end
+  }
+
+  found.push(kept(text, at, text.size))
+  found
+}
+
+// The runs from the byte `from` to the end of a figure's last number.
+fn figure_runs(text: Str, from: Size, index: Size, pattern: Pattern) -> List<Run> {
+  proved require index < pattern.figures.size
+  spec own = pattern.figures[index]
+  proved require is_written(own, own.span.line, pattern)
+  claim are_end_to_end(result, from, own.numerals[own.numerals.size - 1].end)
+  claim every run in result { is_faithful(run, text, own.span.line, pattern) }
+  claim has_each_size(result, index, pattern.numbers.size)
+  claim if is_as_printed(own.span.line, pattern) {
+    every run in result { is_kept(run, text) }
+  }
+
+  figure = pattern.figures[index]
+  values = pattern.numbers.map(numbers => Int(numbers[index]))
+  if figure.is_shared() and values.any(value => value != values[0]) {
+    Numeral { start, end, .. } = figure.numerals[0]
+    list = spread(index, values, start, end)
+    prove every i, run in list { is_faithful(run, text, own.span.line, pattern) } by {
+      prove i == 2 * (i / 2) or i == 2 * (i / 2) + 1
+      prove values[i / 2] == pattern.numbers[i / 2][index]
+    }
+
+    return [kept(text, from, start)] + list + [added(after_spread(figure, text[end..]), end)]
+  }
+
+  var found = List<Run>(), at = from
+  for size, numeral in figure.numerals {
+    invariant are_end_to_end(found, from, at) and (size == 0 or at == figure.numerals[size - 1].end)
+    invariant every run in found { is_faithful(run, text, figure.span.line, pattern) }
+    invariant has_each_size(
+      found,
+      index,
+      if figure.is_shared() and size > 0 { values.size } else { size },
+    )
+    invariant if is_as_printed(figure.span.line, pattern) {
+      every run in found { is_kept(run, text) }
+    }
+
+    found.push(kept(text, at, numeral.start))
+    at = numeral.end
+    found.push(Run {
+      text: if values[size] == numeral.value {
         text[numeral.start..at]
       } else {
         "{values[size]}{figure.suffix}"
-      }
-
-      found.push(Run {
-        text: written,
-        figure: index,
-        size: if figure.is_shared() { none } else { size },
-      })
-    }
+      },
+      start: numeral.start,
+      end: at,
+      figure: index,
+      size: if figure.is_shared() { none } else { size },
+    })
   }
 
-  found.push(Run { text: text[at..] })
-  found.filter(run => not run.text.is_empty())
+  found
 }
 
-// A number that the sizes shared is written out for each, so that the others keep their value.
-fn spread(figure: Size, values: [Int]) -> List<Run> {
-  var found = List<Run>()
-  for size, value in values {
-    if size > 0 {
-      found.push(Run { text: if size == 1 { " (" } else { ", " } })
-    }
+fn kept(text: Str, start: Size, end: Size) -> Run { Run { text: text[start..end], start, end } }
 
-    found.push(Run { text: "{value}", figure, size })
+fn added(text: Str, at: Size) -> Run { Run { text, start: at, end: at } }
+
+// A number that the sizes shared is written out for each, so that the others keep their value.
+fn spread(figure: Size, values: [Int], start: Size, end: Size) -> List<Run> {
+  proved require values.size > 1
+
+  // The values are in the order of the sizes, as in "2 (3, 2)".
+  claim result.size == 2 * values.size and every size, value in values {
+    result[2 * size]
+        == Run { text: "{value}", start: if size == 0 { start } else { end }, end, figure, size }
+      and result[2 * size + 1] == Run { text: mark_after(size, values.size), start: end, end }
   }
 
-  found + [Run { text: ")" }]
+  var found = List<Run>()
+  for size, value in values {
+    found.push(Run {
+      text: "{value}",
+      start: if size == 0 { start } else { end },
+      end,
+      figure,
+      size,
+    })
+
+    found.push(
+      added(if size == 0 { " (" } else if size < values.size - 1 { ", " } else { ")" }, end)
+    )
+  }
+
+  found
+}
+
+spec fn mark_after(size: Int, size_count: Int) -> Str {
+  if size == size_count - 1 { ")" } else if size == 0 { " (" } else { ", " }
 }
 
 // The "tbl" of "k1tbl" needs a space once the 1 has become "1 (2, 1)".
