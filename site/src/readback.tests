@@ -1,6 +1,8 @@
 // Reads back the sentences, figures and marks that an editor would rely on.
+import json
 import test_tabs { css, open_tab }
 import ./app_helpers { open_with }
+import ./review/job { Correction, Job, Verdict }
 
 with test_tabs
 
@@ -58,4 +60,29 @@ test "holding a key down settles only one query" {
   tab.key_repeat("s")
   tab.key_up("s")
   expect tab.count(css(".settled span")) == 1
+}
+
+test "a row with no count above it is queued, and the page doesn't say that all adds up" {
+  tab = open_with(
+    "Cast on 40 sts.\nRow 1: Knit.\nBind off.\n\nEdging\n*Ssk, yo; rep from * to end.\nKfb in each st."
+  )
+  expect tab.texts(css(".queue .entry strong")) == ["Unchecked"]
+  expect tab.texts(css(".followers .line-number")) == ["7"]
+  expect tab.texts(css(".tally li"))[2] == "2 lines unchecked"
+  tab.click("Leave unchecked")
+  expect tab.texts(css(".finished h2")) == ["Every query has a verdict"]
+}
+
+// No offer changes the 2 of "k2tog", so the verdict is put straight into storage.
+test "a corrected text that wouldn't read back comes with a warning" {
+  text = "Sizes: S (M)\nCO 8\nk2tog, k to end"
+  tab = open_with(text)
+  tab.click("Corrected pattern")
+  expect tab.count(css(".document .alert")) == 0
+  correction = Correction { line: 2, start: 1, from: 2, to: 3 }
+  verdict = Verdict { line: 2, size: 1, fault: :misfit(8, 9), decision: :repaired([correction]) }
+  tab.store(:local, "job", json.encode(Job { text, verdicts: [verdict] }))
+  tab.reload()
+  tab.click("Corrected pattern")
+  expect tab.has_text(css(".document .alert"), "reads this text differently")
 }

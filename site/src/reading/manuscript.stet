@@ -7,6 +7,7 @@ import ./glossary { Definition }
 import ./lines { LineReader }
 import ./sizes
 import ./tokens { Token }
+import ./written { is_as_printed }
 
 // `section` is the headings that the line is under, as in "Back, Armholes".
 pub data Line { text: Text, name: Text, section: Text, is_heading: Bool, problem: Problem? }
@@ -22,6 +23,11 @@ pub fn read(texts: [Str], definitions: [Definition]) -> Manuscript {
   claim result.lines.size == texts.size and result.pattern.instructions.size == texts.size
   claim result.sizes.size > 0 and result.pattern.numbers.size == result.sizes.size
   claim are_in_order(result.pattern.figures)
+
+  // Each line keeps its text, and each size starts with the numbers that are printed for it.
+  claim every line, text in texts {
+    result.lines[line].text == text and is_as_printed(line, result.pattern)
+  }
 
   var figures = List<Figure>(), all_tokens = List<List<Token>>()
   for line, text in texts {
@@ -57,6 +63,7 @@ fn read_lines(
   size_count: Size?,
 ) -> (List<Line>, List<Instruction>) {
   claim result.0.size == texts.size and result.1.size == texts.size
+  claim every line, text in texts { result.0[line].text == text }
 
   var reader = LineReader(definitions), headings = Headings {}
   var found = List<Line>(), instructions = List<Instruction>()

@@ -7,11 +7,13 @@ import widgets/toasts
 import ../desk
 import ../review/letter
 import ../review/overview
+import ../review/proofreading
 import ../review/wording
 
 pub view CorrectedPattern() {
   live changed = letter.changed_lines(desk.review, desk.job).size
   live text = desk.review.corrected_text()
+  live reads_back = proofreading.reads_back(desk.review, desk.job)
 
   <article class="sheet document">
     <header>
@@ -24,6 +26,11 @@ pub view CorrectedPattern() {
       </h2>
       <TakeAway text={@text} file_name="corrected pattern"/>
     </header>
+    if not @reads_back {
+      <p class="alert danger" role="alert">
+        "The page reads this text differently from the pattern that it checked. Compare each corrected line with the original, in every size, before you send it."
+      </p>
+    }
     if remaining() is some(words) { <p class="alert warning">{words}</p> }
     <diff_view.Prose
       class="pattern"
