@@ -215,3 +215,18 @@ test "so is a British one" {
     """
   expect counted(front, 2) == "- 69 69 69 - 69 69 71 65 45 45 0"
 }
+
+test "a repeat that stops partway is only counted if its rows keep the count" {
+  expect after_shaping("Rep Rows 1–2 twice, ending with a RS row.") == "?"
+  expect after_shaping(
+    "Row 3: *k1, yo, k2tog; rep from * to last st, k1\nRep Rows 2-3 twice, ending with a WS row."
+  ) == "19"
+}
+
+test "rows that can't be put in order are unchecked, and so is a short row" {
+  expect after_shaping("Rows 5–3: Knit.") == "?"
+  expect after_shaping("Rep Row 1 every 3 times.") == "?"
+  expect after_shaping("K to last 2 sts, turn.") == "?"
+  expect after_shaping("K2tog, k to end, turn.") == "18"
+  expect after_shaping("Rows 3 and 4: k2tog, k to end.") == "17"
+}

@@ -122,3 +122,12 @@ test "a saved repair lapses if the pattern doesn't have its size" {
 test "any saved job can be reviewed" (job: Job) {
   expect review(Job { ..job, text: hat }).lines.size == 7
 }
+
+test "a new wording drops what was decided about the old one, and nothing else" {
+  var job = Job { text: "CO 9\nKnit (9 sts)\nKnit (8 sts)\nk3, MB, k3" }
+  accept_best(edit job)
+  settle(edit job, 0, :asked("What is MB?"))
+  settle(edit job, 0, :reworded("k3, p3, k3"))
+  expect job.verdicts.map(verdict => verdict.line) == [2, 3] and summary(job) == []
+  expect review(job).corrected_text() == "CO 9\nKnit (9 sts)\nKnit (9 sts)\nk3, p3, k3\n"
+}
