@@ -34,6 +34,13 @@ const rows: List<Str> = [
   "C4F C4B",
   "2/2 RC, 2/2 LC.",
   "Ssk across back",
+  "Work Rows 1-4 twice.",
+  "Work Chart A.",
+  "Continue in rib, dec at each end.",
+  "Now bind off.",
+  "RS: Knit. WS: Purl.",
+  "Slip all sts, twist.",
+  "Next row - twist",
   "K2 - p2",
   "Ssk - yo - ssk",
   "Kfb - 41 sts",
@@ -91,6 +98,8 @@ test "prose, a gauge and a list of abbreviations are still notes" {
     "Sew the seam from end to end, and wrap it around.",
     "Break yarn. Weave in ends.",
     "Rib",
+    "Dec 2026",
+    "A cosy sweater, knit top down.",
     "Blocks to (about 20 cm) x 30 cm.",
     "* Use any wool",
     "Print on A4 paper.",

@@ -13,14 +13,21 @@ import ./totals
 const openings: List<Str> = [
   "k|knit|p|purl|sl|slip|rib|patt|work #",
   "k|p to|across|around",
-  "bo|inc|dec|increase|decrease",
+  "bo",
   "bind|cast off",
+  "next {row_word}",
+  "work|follow the? chart",
 ]
 
 // These mark a row even if none of its stitches is known.
 const row_phrases: List<Str> = [
   "k|p|sl #",
   "k|p to|across|around",
+  "k|knit|p|purl|sl|slip all|each|every rem|remaining? {sts}",
+  "inc|dec|increase|decrease # {sts}",
+  "inc|dec|increase|decrease #? at|evenly|each|across|around",
+  "now|then|and bind|cast off",
+  "work|rep|repeat {row_word} #",
   "rep|repeat from|between *",
   ")|]|}|* # times",
   "in|into each|every {sts}",
@@ -103,10 +110,10 @@ fn is_cable_name(token: Token) -> Bool {
   token.text.bytes is ['c' | 't', width, 'b' | 'f' | 'l' | 'r'] and width.is_digit()
 }
 
-// A clause such as "MB across", in which one word is all that's worked.
+// A clause such as "MB across" or "Purl", in which one word is all that's worked.
 fn is_worked_to_end(clause: Cursor) -> Bool {
   var cursor = Cursor { ..clause, at: clause.at + 1 }
   clause.tokens[clause.at].is_word()
-    and cursor.eat_any(["to end", "across|around"])
+    and (cursor.eat_any(["to end", "across|around"]) or clause.sees("knit|purl"))
     and cursor.tokens.get(cursor.at)?.is_word() != true
 }
