@@ -73,7 +73,7 @@ spec fn reports(item: Item, review: Review, query: Query) -> Bool {
 }
 
 spec fn names_spot(heading: Str, review: Review, spot: Spot) -> Bool {
-  heading.contains("ine {spot.line + 1}")
+  (heading.contains("Line {spot.line + 1}") or heading.contains("line {spot.line + 1}"))
     and if spot.size is some(size) and review.sizes.size > 1 {
       size < review.sizes.size and heading.contains("size {review.sizes[size]}")
     }
