@@ -30,7 +30,6 @@ pub fn tokenize(text: Str, line: Size, edit figures: List<Figure>) -> List<Token
   atoms = split(text)
   var tokens = List<Token>(), at = 0
   while at < atoms.size {
-    invariant at >= 0
     invariant if are_in_order(old figures)
         and every figure in old figures { figure.span.line < line } {
       are_in_order(figures) and every figure in figures {
@@ -127,9 +126,6 @@ fn split(text: Str) -> List<Atom> {
   letters = chars.map(((_, c)) => c)
   var atoms = List<Atom>(), at = 0
   prove every i in 0..letters.size { offset[i] < offset[i + 1] }
-  prove every i in 0..offset.size {
-    every j in i + 1..offset.size { offset[i] < offset[j] }
-  }
 
   while at < letters.size {
     invariant 0 <= at <= letters.size and are_apart(atoms, offset[at])

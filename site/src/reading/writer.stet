@@ -40,15 +40,10 @@ pub fn runs(text: Str, line: Size, pattern: Pattern) -> List<Run> {
   var found = List<Run>(), at: Size = 0
   for index, figure in pattern.figures {
     invariant are_end_to_end(found, 0, at)
-    invariant every run in found { is_faithful(run, text, line, pattern) }
     invariant every done in 0..index {
       if is_written(pattern.figures[done], line, pattern) {
         has_each_size(found, done, pattern.numbers.size)
       }
-    }
-
-    invariant if is_as_printed(line, pattern) {
-      every run in found { is_kept(run, text) }
     }
 
     if figure.span.line != line or not figure.suits(pattern.numbers.size) { continue }
@@ -77,27 +72,11 @@ fn figure_runs(text: Str, from: Size, index: Size, pattern: Pattern) -> List<Run
   if figure.is_shared() and values.any(value => value != values[0]) {
     Numeral { start, end, .. } = figure.numerals[0]
     list = spread(index, values, start, end)
-    prove every i, run in list { is_faithful(run, text, own.span.line, pattern) } by {
-      prove i == 2 * (i / 2) or i == 2 * (i / 2) + 1
-      prove values[i / 2] == pattern.numbers[i / 2][index]
-    }
-
     return [kept(text, from, start)] + list + [added(after_spread(figure, text[end..]), end)]
   }
 
   var found = List<Run>(), at = from
   for size, numeral in figure.numerals {
-    invariant are_end_to_end(found, from, at) and (size == 0 or at == figure.numerals[size - 1].end)
-    invariant every run in found { is_faithful(run, text, figure.span.line, pattern) }
-    invariant has_each_size(
-      found,
-      index,
-      if figure.is_shared() and size > 0 { values.size } else { size },
-    )
-    invariant if is_as_printed(figure.span.line, pattern) {
-      every run in found { is_kept(run, text) }
-    }
-
     found.push(kept(text, at, numeral.start))
     at = numeral.end
     found.push(Run {

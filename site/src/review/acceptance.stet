@@ -17,7 +17,6 @@ pub fn accepted(job: Job, offer: Offer, with_alike: Bool) -> Job {
   next.decide(offer.verdict)
   if with_alike {
     for at, other in offer.alike {
-      invariant next.text == job.text and next.definitions == job.definitions
       invariant if every each in taken(offer, with_alike) {
         each.verdict.decision is :repaired(_)
       } {

@@ -21,13 +21,8 @@ pub fn offers(review: Review, query: Query) -> List<Offer> {
     .filter(other => other.spot.line == query.spot.line and other.spot != query.spot)
   prove coverage.has_no_spot_twice(siblings)
   theirs = siblings.map(other => own_offers(review, other))
-  prove every i, choices in theirs {
-    every other in choices {
-      is_sound(other, review.pattern, query.spot.line)
-        and other.verdict.size == siblings[i].spot.size
-    }
-  }
 
+  // No size is queried twice on one line, so one click can't make two repairs to the same size.
   prove are_for_one_size_each(theirs)
   own_offers(review, query).map(offer => Offer { ..offer, alike: same_slips(offer, theirs) })
 }

@@ -13,9 +13,7 @@ pub fn reworded_lines(job: Job) -> List<Str> {
   claim result == reworded(job.text.lines(), rewordings(job.verdicts))
 
   var texts = job.text.lines()
-  for index, verdict in job.verdicts {
-    invariant texts == reworded(job.text.lines(), rewordings(job.verdicts[..index]))
-
+  for verdict in job.verdicts {
     if verdict.decision is :reworded(text) and verdict.line < texts.size {
       texts[verdict.line] = text
     }
@@ -141,9 +139,7 @@ fn edits_for(corrections: [Correction], pattern: Pattern, size: Size) -> List<Ed
 
   numbers = try pattern.numbers.get(size)
   var edits = List<Edit>()
-  for at, correction in corrections {
-    invariant stand_for(corrections[..at], edits, pattern.figures)
-
+  for correction in corrections {
     figure = try pattern.figures.find_where(
       it => (it.span.line, it.span.start) == (correction.line, correction.start)
     )

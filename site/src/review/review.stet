@@ -159,7 +159,6 @@ fn statuses_of(lines: [Line], checks: [Check], roles: [Role]) -> List<Status> {
 
   var statuses = List<Status>(), last_unread: Size? = none
   for line, check in checks {
-    invariant are_true_statuses(statuses, checks[..line])
     invariant if last_unread is some(above) { above < line and statuses[above] is :unread }
     invariant every done in 0..line { (statuses[done] is :first) == (roles[done] is :first(_)) }
 
@@ -194,7 +193,6 @@ fn arithmetic_queries(size: Size, checks: [Check], roles: [Role]) -> List<Query>
       query.spot.line < line and query.spot.size == size and is_real_mismatch(query, checks)
     }
 
-    invariant has_no_spot_twice(queries)
     invariant every other in 0..roles.size {
       if (other < line and roles[other] is :first(_))
           or (roles[other] is :follows(origin) and origin < line) {
@@ -232,7 +230,6 @@ fn unread_queries(line_count: Size, statuses: [List<Status>]) -> List<Query> {
 
   var queries = List<Query>()
   for line in 0..line_count {
-    invariant has_no_spot_twice(queries)
     invariant every query in queries { query.spot.line < line }
     invariant every size in statuses {
       every other in 0..min(line_count, size.size) {

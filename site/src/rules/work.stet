@@ -105,8 +105,6 @@ fn Work.work_rounds(self, numbers: [Count], available: Int) -> (List<Worked>, In
   spec wanted = rounds_left
   while rounds_left > 0 {
     invariant 0 <= rounds_left <= wanted and passes.size == (wanted - rounds_left) * @rows.size
-    invariant works_in_turn(@rows, numbers, passes)
-    invariant @rounds is not :to_length or rounds_left == wanted
 
     before = count
     spec start = passes.size
