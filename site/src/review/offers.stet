@@ -17,6 +17,12 @@ pub fn offers(review: Review, query: Query) -> List<Offer> {
       and has_sound_alike(offer, review.pattern, query.spot.line)
   }
 
+  // Nothing is offered but what the search has judged, so no line above is spoiled.
+  claim every offer in result {
+    is_judged(offer, review.pattern, query.spot.line)
+      and every other in offer.alike { is_judged(other, review.pattern, query.spot.line) }
+  }
+
   siblings = review.open_queries()
     .filter(other => other.spot.line == query.spot.line and other.spot != query.spot)
   prove coverage.has_no_spot_twice(siblings)
@@ -37,6 +43,15 @@ pub spec fn is_sound(offer: Offer, pattern: Pattern, line: Size) -> Bool {
     and stand_for(corrections, offer.repair.edits, pattern.figures)
     and start_from(offer.repair.edits, pattern.numbers[size])
     and repairs.makes_knittable(pattern, size, line, offer.repair.edits)
+}
+
+spec fn is_judged(offer: Offer, pattern: Pattern, line: Size) -> Bool {
+  opaque
+
+  offer.verdict.size is some(size)
+    and if repairs.repairs_for(pattern, size, line) returns all {
+      any repair in all { repair == offer.repair }
+    }
 }
 
 // Each is for another size, and moves the same figures by the same amounts.
@@ -89,6 +104,8 @@ fn own_offers(review: Review, query: Query) -> List<Offer> {
   claim every offer in result {
     is_sound(offer, review.pattern, query.spot.line) and offer.verdict.size == query.spot.size
   }
+
+  claim every offer in result { is_judged(offer, review.pattern, query.spot.line) }
 
   size = query.spot.size else return []
   repairs.repairs_for(review.pattern, size, query.spot.line).map(repair => Offer {

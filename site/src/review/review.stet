@@ -71,6 +71,10 @@ pub spec fn is_counted(found: Review) -> Bool {
   }
 }
 
+spec fn is_answered_from(query: Query, verdicts: [Verdict]) -> Bool {
+  if query.answer is some(answer) { verdicts.get(answer.index) == some(answer.verdict) }
+}
+
 spec fn is_answer(verdict: Verdict, query: Query) -> Bool {
   verdict.decision is :asked(_) | :left
     and (verdict.line, verdict.size, verdict.fault)
@@ -83,6 +87,9 @@ pub fn review(job: Job) -> Review {
 
   // The counts are those of the pattern with its corrections made.
   claim is_counted(result)
+
+  // Only the editor closes a query.
+  claim every query in result.queries { is_answered_from(query, job.verdicts) }
 
   manuscript.Manuscript { title, sizes, lines, pattern: printed } = take replay.printed(job)
   var changes = replay.new_wordings(job.verdicts, lines.size)
@@ -138,6 +145,7 @@ fn queued(take queries: List<Query>, verdicts: [Verdict]) -> List<Query> {
     any query in old queries { asks_the_same(kept, query) }
   }
 
+  claim every query in result { is_answered_from(query, verdicts) }
   claim if has_no_spot_twice(old queries) { has_no_spot_twice(result) }
   claim every query in result {
     if query.answer is some(answer) { is_answer(answer.verdict, query) }
