@@ -107,3 +107,33 @@ test "stitches that go into one stitch use only that one" {
   expect knit("k4, k1, p1, k1 into next st, k5", 10) == "unread at “k1 into next st”"
   expect knit("k1, (k1, p1) in 2 st, k7", 10).starts_with("unread")
 }
+
+type Loop = knit | purl | over
+type Loops = List<Loop> where 1 <= it.size <= 4
+
+table loop_name(made: Loop) -> Str {
+  :knit => "k1"
+  :purl => "p1"
+  :over => "yo"
+}
+
+test "loops in one stitch use one and make one each, and are unread with no brackets" (
+  more: Loops,
+) {
+  loops = "k1, {more.map(made => loop_name(made)).join(", ")}, p1"
+  made = more.size + 2
+  for into in ["in", "into", "all in"] {
+    for which in ["next", "the next", "same", "first", "the last", "one", "1"] {
+      row = "k3, ({loops}) {into} {which} st"
+      expect (row, knit(row, 4)) == (row, "makes {3 + made}")
+      expect knit("k3, {loops} {into} {which} st", 4).starts_with("unread")
+    }
+
+    for which in ["each st", "every st", "each stitch across", "each st to end"] {
+      row = "[{loops}] {into} {which}"
+      expect (row, knit(row, 12)) == (row, "makes {12 * made}")
+      expect knit("{loops} {into} {which}", 12).starts_with("unread")
+      expect knit("*{loops}; rep from * {into} {which}", 12).starts_with("unread")
+    }
+  }
+}
