@@ -16,9 +16,11 @@ const manners: List<Str> = [
   "with yarn in|at front|back",
   "in established? rib|ribbing|patt|pattern",
   "as set|established",
-  "in|into the? next|first|last st|stitch",
   "with|in|using mc|cc|a|b|c|cc1|cc2",
 ]
+
+const in_one = "all? in|into the? next|same|first|last st|stitch"
+const in_each = "all? in|into each|every {sts}"
 
 const ends: List<Str> = [
   "to the? end of the? row|rnd|round",
@@ -113,11 +115,8 @@ fn Reader.extent(edit self, item: Item, start: Size, is_first: Bool) -> Extent? 
 
 fn Reader.stated_extent(edit self, form: Form) -> Extent? {
   least: Size = if form is :bare { 0 } else { 1 }
-  if @cursor.eat_any([
-    "in|into each|every {sts}",
-    "all rem? remaining? {sts}",
-    "rem|remaining {sts}",
-  ]) {
+  if form is :starred and @cursor.sees(in_each) { return none }
+  if @cursor.eat_any([in_each, "all rem? remaining? {sts}", "rem|remaining {sts}"]) {
     @skip_manners()
     return @far_end(least) else Extent.until(Amount {}, least)
   }
@@ -188,11 +187,21 @@ fn Reader.item(edit self, depth: Int) -> Item fails Problem {
   if not @cursor.eat("(|[|\{") { return @stitch() }
   terms = @group(")|]|}", start, depth)
   @cursor.at += 1
-  if @cursor.eat("all? in|into the? next|same|# st|stitch") {
+  if @eat_in_one_stitch() or @cursor.sees(in_each) {
     return Item { terms: in_one_stitch(terms), form: :whole }
   }
 
   Item { terms, form: :whole }
+}
+
+fn Reader.eat_in_one_stitch(edit self) -> Bool {
+  var ahead = copy @cursor
+  if ahead.eat("all? in|into the?") and ahead.plain_number() == 1 and ahead.eat("st|stitch") {
+    @cursor.at = ahead.at
+    return true
+  }
+
+  @cursor.eat(in_one)
 }
 
 // Everything is made as usual, but only one stitch is used.
@@ -220,7 +229,14 @@ fn Reader.group(edit self, closer: Str, opened_at: Size, depth: Int) -> List<Ter
 }
 
 fn Reader.stitch(edit self) -> Item {
+  start = @cursor.at
   item = @named_stitch() else fail @unknown()
+  @skip_manners()
+  is_shared = @cursor.sees("all in|into") or @cursor.sees("in|into the? same|#")
+  if @eat_in_one_stitch() and (is_shared or item.form is not :whole) {
+    fail @cursor.unclear("It needs brackets round all that goes into that one stitch.", from: start)
+  }
+
   @skip_manners()
   item
 }

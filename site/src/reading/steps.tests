@@ -105,6 +105,7 @@ test "stitches that go into one stitch use only that one" {
   expect knit("(k1, yo, k1) in each st", 10) == "makes 30"
   expect knit("k2 in next st, k9", 10) == "unread at “k2 in next st”"
   expect knit("k4, k1, p1, k1 into next st, k5", 10) == "unread at “k1 into next st”"
+  expect knit("k1, kfb in same st, k9", 10) == "unread at “kfb in same st”"
   expect knit("k1, (k1, p1) in 2 st, k7", 10).starts_with("unread")
 }
 
