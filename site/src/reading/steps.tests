@@ -138,3 +138,7 @@ test "loops in one stitch use one and make one each, and are unread with no brac
     }
   }
 }
+
+test "a repeat with no star isn't taken for a repeat of the last stitch" {
+  expect knit("k6, k2tog, repeat to end", 64) == "unread at “repeat”"
+}
