@@ -142,3 +142,20 @@ test "loops in one stitch use one and make one each, and are unread with no brac
 test "a repeat with no star isn't taken for a repeat of the last stitch" {
   expect knit("k6, k2tog, repeat to end", 64) == "unread at “repeat”"
 }
+
+test "a repeat covers all that's marked, and is unread if its beginning is in doubt" {
+  (stitch, uses, makes) =
+    each(("k2tog", 2, 1), ("kfb", 1, 2), ("p2", 2, 2), ("(k1, yo, k1) in next st", 1, 3))
+  for rep in [", rep", ", repeat", " rep", "; repeat"] {
+    for extent in ["to end", "across", "around"] {
+      row = "k2, {stitch}{rep} {extent}"
+      expect (row, knit(row, 12).starts_with("unread")) == (row, true)
+      expect (row, knit("*{row}", 12)) == (row, "makes {12 / (2 + uses) * (2 + makes)}")
+    }
+
+    expect knit("k to m, {stitch}{rep} 3 times, k to end", 12).starts_with("unread")
+  }
+
+  expect knit("k2, [{stitch}], rep to end", 12) == "makes {2 + 10 / uses * makes}"
+  expect knit("k2tog, rep to end", 12) == "makes 6"
+}
