@@ -4,6 +4,7 @@ import ./cursor { Cursor, Problem }
 import ./glossary { Definition }
 
 const deepest_bracket = 6
+const no_beginning = "It doesn’t show where the repeat begins."
 
 pub const sts = "st|sts|stitch|stitches"
 
@@ -30,7 +31,7 @@ const ends: List<Str> = [
 
 // A stitch or a group, before the words that say how often it's worked. A `bare` one, such as
 // "knit", needs those words, and a `counted` one, such as "k2", can't have them.
-type Form = bare | counted | whole | starred
+type Form = bare | counted | whole | bracketed | starred
 data Item { terms: List<Term>, form: Form }
 
 data Reader { cursor: Cursor, definitions: [Definition], goes_to_marker: Bool = false }
@@ -85,9 +86,10 @@ fn Reader.parts(edit self) -> List<Part> {
       if @cursor.eat("turn work?") { continue }
     }
 
+    if @cursor.sees("rep|repeat") { fail @cursor.unclear(no_beginning) }
     start = @cursor.at
     item = @item(0)
-    extent = @extent(item, start, is_first: parts.is_empty()) else continue
+    extent = @extent(item, start, is_first: parts.is_empty() and not @goes_to_marker) else continue
     parts.push(Part { span: @cursor.span_from(start), terms: item.terms, extent })
   }
 }
@@ -95,17 +97,20 @@ fn Reader.parts(edit self) -> List<Part> {
 // Returns none for plain stitches up to a marker.
 fn Reader.extent(edit self, item: Item, start: Size, is_first: Bool) -> Extent? fails Problem {
   if item.form is :bare and is_plain(item.terms) and @eat_way_to_marker() { return none }
-  if item.form is :whole and @cursor.sees(",? rep|repeat to|across|around|#") {
+
+  // In "k6, k2tog, rep to end", the repeat may begin at either stitch.
+  shows_beginning = item.form is :bracketed or (item.form is :whole and is_first)
+  if shows_beginning and @cursor.sees(",? rep|repeat to|across|around|#") {
     @cursor.eat(",? rep|repeat")
   }
 
   if @stated_extent(item.form) is some(extent) {
     if item.form is not :counted { return extent }
-    fail @cursor.unclear("It doesn’t show where the repeat begins.", from: start)
+    fail @cursor.unclear(no_beginning, from: start)
   }
 
   match item.form {
-    :counted | :whole => :times(one)
+    :counted | :whole | :bracketed => :times(one)
     :bare if is_first and @cursor.is_done() => to_the_end
     :starred if @cursor.is_done() => :until(Amount {}, 1)
     :bare => fail @cursor.unclear("It doesn’t say how many stitches.", from: start)
@@ -179,7 +184,10 @@ fn Reader.item(edit self, depth: Int) -> Item fails Problem {
     @cursor.eat("* ,|;|.?")
 
     // In "*k2, p2* 5 times", the stars are just brackets.
-    if not @cursor.eat("rep|repeat") and @cursor.sees("#|x") { return Item { terms, form: :whole } }
+    if not @cursor.eat("rep|repeat") and @cursor.sees("#|x") {
+      return Item { terms, form: :bracketed }
+    }
+
     @cursor.eat_any(["from * to *", "from *", "between * and? *?"])
     return Item { terms, form: :starred }
   }
@@ -191,7 +199,7 @@ fn Reader.item(edit self, depth: Int) -> Item fails Problem {
     return Item { terms: in_one_stitch(terms), form: :whole }
   }
 
-  Item { terms, form: :whole }
+  Item { terms, form: :bracketed }
 }
 
 fn Reader.eat_in_one_stitch(edit self) -> Bool {
