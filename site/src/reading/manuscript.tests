@@ -230,3 +230,9 @@ test "rows that can't be put in order are unchecked, and so is a short row" {
   expect after_shaping("K2tog, k to end, turn.") == "18"
   expect after_shaping("Rows 3 and 4: k2tog, k to end.") == "17"
 }
+
+test "“these rows” and “the last 2 rows” are never taken for some other rows" {
+  expect after_shaping("Rep these rows 3 more times.") == "?"
+  rows = "CO 40\nInc row: kfb, k to end\nDec row: k2tog, k to end. Work 1 row even.\n"
+  expect counted(rows + "Rep last 2 rows 3 more times. (37 sts)") == "40 41 40 ?"
+}
