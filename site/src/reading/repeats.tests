@@ -1,0 +1,30 @@
+import ./manuscript { counted }
+
+// Each line, and the stitches that each of its rows adds.
+const lines: List<(Str, List<Int>)> = [
+  ("Inc row: kfb, k to end.", [1]),
+  ("Next row: m1, k to end, m1.", [2]),
+  ("Purl.", [0]),
+  ("Next 2 rows: CO 5, k to end.", [5, 5]),
+  ("CO 3, k to end. Work 1 row even.", [3, 0]),
+  ("Work 2 rows even. CO 7, k to end.", [0, 0, 7]),
+  ("Change to CC. CO 11, k to end.", [11]),
+  ("Knit 2 rows.", [0, 0]),
+]
+
+test "a repeat of the last rows works those that the knitter worked last, or is unchecked" {
+  chosen = [lines[each(0..lines.size)], lines[each(0..lines.size)]]
+  text = "CO 10\nCO 20, k to end.\n{chosen[0].0}\n{chosen[1].0}\n"
+  gains: List<Int> = [20] + chosen[0].1 + chosen[1].1
+  has_loose_rows = text.contains("Work") or text.contains("Knit 2 rows")
+  for count in 1..=gains.size {
+    repeated = "{text}Rep last {count} rows once."
+    found = counted(repeated).cut_last(' ').1 else ""
+    if has_loose_rows and found == "?" { continue }
+    expect (repeated, found) == (repeated, "{10 + gains.sum() + gains[gains.size - count..].sum()}")
+  }
+
+  for which in ["these", "the last", "previous", "Inc"] {
+    expect counted("{text}Rep {which} rows once.").ends_with("?")
+  }
+}
