@@ -36,7 +36,7 @@ const even_fabrics =
   "even|straight|plain|stockinette|stocking|st|garter|seed|moss|rib|ribbing|patt|pattern"
 
 pub fn is_aside(sentence: Cursor) -> Bool {
-  if sentence.sees("work|continue|cont") or sentence.sees("beg|beginning|starting with a") {
+  if is_about_work(sentence) {
     // "Work Rows 1–8 of the pattern" is a repeat, and may shape the piece.
     if sentence.has("rows|rnds|rounds # -|to|and") or sentence.sees("work row|rnd|round") {
       return false
@@ -52,6 +52,29 @@ pub fn is_aside(sentence: Cursor) -> Bool {
 
   opens = "change|switch|join|pm|place|break|cut|end|ending|weave|fasten"
   sentence.sees(opens) and is_harmless(sentence, allows_figures: false)
+}
+
+fn is_about_work(sentence: Cursor) -> Bool {
+  sentence.sees("work|continue|cont") or sentence.sees("beg|beginning|starting with a")
+}
+
+// The asides such as "Work 3 rows even" that come before or after a line's stitches.
+pub fn work_beside(stitches: Cursor, line: Cursor) -> List<Cursor> {
+  var found = List<Cursor>(), at = line.at
+  if stitches.is_done() { return found }
+  while at < line.tokens.size {
+    sentence = first_sentence(Cursor { ..line, at })
+    at = sentence.tokens.size + 1
+    is_beside = not (stitches.at <= sentence.at < stitches.tokens.size)
+    if is_beside and is_about_work(sentence) { found.push(sentence) }
+  }
+
+  found
+}
+
+fn first_sentence(rest: Cursor) -> Cursor {
+  stop = rest.tokens[rest.at..].find_where(token => token.text == ".") else return rest
+  rest.up_to(rest.at + stop)
 }
 
 // Such as "These 2 rows form the rib", which only names the rows above it.
@@ -109,10 +132,9 @@ pub fn without_asides(whole: Cursor) -> Cursor {
   var cursor = whole
   loop {
     while cursor.eat(".") {}
-    rest = cursor.tokens[cursor.at..]
-    end = cursor.at + (rest.find_where(token => token.text == ".") else rest.size)
-    if not is_aside(cursor.up_to(end)) { break }
-    cursor.at = end
+    sentence = first_sentence(cursor)
+    if not is_aside(sentence) { break }
+    cursor.at = sentence.tokens.size
   }
 
   loop {

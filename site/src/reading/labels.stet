@@ -2,6 +2,7 @@
 import ./cursor { Cursor }
 
 pub const row_word = "row|rows|rnd|rnds|round|rounds|r"
+pub const rows_word = "rows|rnds|rounds"
 
 // "Rows 2–6" are worked one after another. "Rows 2, 4 and 6" and "Row 2 and all WS rows" have
 // others between them.

@@ -149,7 +149,9 @@ fn LineReader.row(edit self, body: Cursor, label: RowLabel?) -> Instruction {
 
   var cursor = asides.without_asides(body)
   printed = totals.cut_totals(edit cursor)
-  work = @work(asides.without_asides(cursor), label)
+  stitches = asides.without_asides(cursor)
+  plain_work = asides.work_beside(stitches, body)
+  work = @work(stitches, label)
   if label?.is_scattered == true and not work.rows.all(fits_any_count) {
     fail body.unclear_rest("It’s worked at several points, and may have a different count at each.")
   }
@@ -159,6 +161,9 @@ fn LineReader.row(edit self, body: Cursor, label: RowLabel?) -> Instruction {
   }
 
   @history.record(body.line, label else RowLabel {}, work)
+
+  // The plain rows in "K2tog, k to end. Work 3 rows even." aren't recorded.
+  if not plain_work.is_empty() { @history.latest.clear() }
   if work.rows.last() is some(row) and binds_off_all(row) { @piece = :finished }
   :work(Work { ..work, total: work.total else printed.total, change: printed.change })
 }

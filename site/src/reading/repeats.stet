@@ -75,6 +75,7 @@ fn History.referred_to(self, edit cursor: Cursor) -> List<Row>? {
 
 fn History.positions(self, edit cursor: Cursor) -> List<Size>? {
   if cursor.eat("the? last|these|this|previous") {
+    if cursor.sees(labels.rows_word) { return none }
     count = cursor.plain_number() else 1
     if not cursor.eat(row_word) or not (0 < count <= @latest.size) { return none }
     return @latest[@latest.size - count..]
@@ -83,7 +84,9 @@ fn History.positions(self, edit cursor: Cursor) -> List<Size>? {
   if not cursor.eat(row_word) {
     start = cursor.at
     while not cursor.is_done() and not cursor.eat(row_word) { cursor.at += 1 }
-    return [try @named.get(labels.name_of(Cursor { ..cursor.up_to(cursor.at), at: start }))]
+    name = Cursor { ..cursor.up_to(cursor.at), at: start }
+    if name.has(labels.rows_word) { return none }
+    return [try @named.get(labels.name_of(name))]
   }
 
   first = try cursor.plain_number()

@@ -5,6 +5,7 @@ const lines: List<(Str, List<Int>)> = [
   ("Inc row: kfb, k to end.", [1]),
   ("Next row: m1, k to end, m1.", [2]),
   ("Purl.", [0]),
+  ("Next row: work even. (0 sts inc'd)", [0]),
   ("Next 2 rows: CO 5, k to end.", [5, 5]),
   ("CO 3, k to end. Work 1 row even.", [3, 0]),
   ("Work 2 rows even. CO 7, k to end.", [0, 0, 7]),
