@@ -236,3 +236,8 @@ test "“these rows” and “the last 2 rows” are never taken for some other 
   rows = "CO 40\nInc row: kfb, k to end\nDec row: k2tog, k to end. Work 1 row even.\n"
   expect counted(rows + "Rep last 2 rows 3 more times. (37 sts)") == "40 41 40 ?"
 }
+
+test "the rest of a row may be in a sentence of its own" {
+  expect counted("CO 40\nRow 1: Bind off 5 sts. Work in pattern to end. (35 sts)") == "40 35"
+  expect counted("CO 40\nRow 1: Bind off 5 sts. Continue in pattern.") == "40 ?"
+}
