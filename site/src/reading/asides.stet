@@ -3,6 +3,7 @@
 // A sentence is only passed over if every word of it is known to be harmless. Skipping one that
 // shapes the piece would make every later count wrong without a warning.
 import ./cursor { Cursor }
+import ./labels
 
 const harmless_words = """
   a an the and or with in into on at to for from of until when approx approximately about more
@@ -56,6 +57,19 @@ pub fn is_aside(sentence: Cursor) -> Bool {
 
 fn is_about_work(sentence: Cursor) -> Bool {
   sentence.sees("work|continue|cont") or sentence.sees("beg|beginning|starting with a")
+}
+
+// Whether a sentence about work gives a number of rows or a length.
+pub fn is_whole_rows(sentence: Cursor) -> Bool {
+  sentence.has("until|for|measures|{labels.rows_word}|cm|inch|inches|\"|”")
+    or sentence.has("# in|{labels.row_word}")
+}
+
+// Such as "Work in pattern to end".
+fn finishes_a_row(sentence: Cursor) -> Bool {
+  is_about_work(sentence)
+    and not is_whole_rows(sentence)
+    and (sentence.has("to the? end") or sentence.has("around"))
 }
 
 // The asides such as "Work 3 rows even" that come before or after a line's stitches.
@@ -140,7 +154,8 @@ pub fn without_asides(whole: Cursor) -> Cursor {
   loop {
     cursor = cursor.without_last(".")
     stop = cursor.tokens[cursor.at..].find_last_where(token => token.text == ".") else return cursor
-    if not is_aside(Cursor { ..cursor, at: cursor.at + stop + 1 }) { return cursor }
+    sentence = Cursor { ..cursor, at: cursor.at + stop + 1 }
+    if not is_aside(sentence) or finishes_a_row(sentence) { return cursor }
     cursor = cursor.up_to(cursor.at + stop)
   }
 }

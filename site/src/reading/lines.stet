@@ -152,6 +152,10 @@ fn LineReader.row(edit self, body: Cursor, label: RowLabel?) -> Instruction {
   stitches = asides.without_asides(cursor)
   plain_work = asides.work_beside(stitches, body)
   work = @work(stitches, label)
+  if not plain_work.all(asides.is_whole_rows) and work.rows.any(may_be_unfinished) {
+    fail body.unclear_rest("If the plain work is part of this row, say how far it goes.")
+  }
+
   if label?.is_scattered == true and not work.rows.all(fits_any_count) {
     fail body.unclear_rest("It’s worked at several points, and may have a different count at each.")
   }
@@ -222,6 +226,13 @@ fn read_cast_on(body: Cursor) -> Size? {
 fn binds_off_all(row: Row) -> Bool {
   row.parts.all(part => part.terms.all(term => term.makes == 0))
     and row.parts.any(part => part.extent == steps.to_the_end)
+}
+
+// Whether the row is written in this line, and nothing in it takes up the stitches that are left.
+fn may_be_unfinished(row: Row) -> Bool {
+  if not row.repeated_from.is_empty() { return false }
+  fill = row.parts.find_last_where(part => part.extent is :until(_, _)) else return true
+  fill == row.parts.size - 1 and row.parts[fill].extent != steps.to_the_end
 }
 
 fn fits_any_count(row: Row) -> Bool {
