@@ -241,3 +241,10 @@ test "the rest of a row may be in a sentence of its own" {
   expect counted("CO 40\nRow 1: Bind off 5 sts. Work in pattern to end. (35 sts)") == "40 35"
   expect counted("CO 40\nRow 1: Bind off 5 sts. Continue in pattern.") == "40 ?"
 }
+
+test "a size that already has the stitches that a repeat stops at doesn't work it" {
+  sleeve = "CO 20 (24)\nDec row: k2tog, k to last 2 sts, ssk.\nRep Dec row until 18 sts rem."
+  expect counted(sleeve, 0) == "20 18 18" and counted(sleeve, 1) == "24 22 18"
+  expect counted("CO 18\nDec 1 st at each end of every row until 18 sts rem.") == "18 18"
+  expect counted("CO 18\nDec 1 st at each end of next and every row until 18 sts rem.") == "18 16!"
+}
