@@ -90,8 +90,18 @@ spec fn has_every_round(work: Work, numbers: [Count], passes: [Worked], after: I
     :times(amount) => rounds == knitting.number(amount, numbers)
       or (is_steady and rounds < knitting.number(amount, numbers))
     :to_length => is_steady
-    :to_total => rounds > 0
+    :to_total => stops_at_total(work, numbers, passes, after)
   }
+}
+
+// The last round isn't begun with the total already on the needle, and doesn't end on the way to
+// it.
+spec fn stops_at_total(work: Work, numbers: [Count], passes: [Worked], after: Int) -> Bool {
+  figure = work.total else return true
+  total = numbers.get(figure) else return true
+  if passes.size < work.rows.size or work.rows.is_empty() { return after == total }
+  before = passes[passes.size - work.rows.size].available
+  before != total and not (before < after < total) and not (before > after > total)
 }
 
 fn Work.work_rounds(self, numbers: [Count], available: Int) -> (List<Worked>, Int)? {
