@@ -129,7 +129,7 @@ pub fn read_rounds(
     work.rounds = :times(Amount { figure: repeats.figure, plus })
   } else if cursor.figure_in("until there|you? are|have? # {sts} rem|remain|remains?")
       is some(total) {
-    (work.rounds, work.total) = (:to_total, total)
+    (work.rounds, work.total) = (:to_total(false), total)
     cursor.eat("on the? needle|needles")
   } else if cursor.sees("until|for") and cursor.has("cm|in|inch|inches|length|measures|\"|”") {
     work.rounds = :to_length

@@ -54,6 +54,7 @@ fn read_schedule(rest: Cursor, take row: Row) -> Work? {
   if not repeats.eat_interval(edit cursor) { return none }
   cursor.eat(",")
   var work = repeats.read_rounds(cursor, [row], is_repeat: follows, is_new: not has_first)
+  if has_first and work.rounds is :to_total(_) { work.rounds = :to_total(true) }
   if has_first and work.rounds is :times(amount) {
     work.rounds = :times(Amount { ..amount, plus: amount.plus + 1 })
   }

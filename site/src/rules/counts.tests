@@ -39,7 +39,7 @@ test "rows are repeated a number of times, or until a total" {
   expect after_ten(repeated, 0).after() == 10
   expect after_ten(repeated, 4).after() == 6
   expect after_ten(repeated, 10).mismatch() == :misfit(9)
-  pairs = Work { rows: [decrease(), decrease()], rounds: :to_total, total: 1 }
+  pairs = Work { rows: [decrease(), decrease()], rounds: :to_total(false), total: 1 }
   expect after_ten(pairs, 4).is_sound()
   expect after_ten(pairs, 5).mismatch() == :total(5, 4)
 }

@@ -6,8 +6,8 @@ import ./rows { Amount, Count, Row, Worked }
 const most_passes = 1000
 
 // How often a line's rows are worked: "5 more times", "until it measures 10 cm" or "until 40 sts
-// remain".
-pub type Rounds = times(Amount) | to_length | to_total
+// remain". That `owes_one` whatever the count is if it begins "on the next row".
+pub type Rounds = times(Amount) | to_length | to_total(owes_one: Bool)
 
 // A printed change such as "4 sts dec'd".
 pub data Change { figure: Size, is_decrease: Bool }
@@ -90,18 +90,25 @@ spec fn has_every_round(work: Work, numbers: [Count], passes: [Worked], after: I
     :times(amount) => rounds == knitting.number(amount, numbers)
       or (is_steady and rounds < knitting.number(amount, numbers))
     :to_length => is_steady
-    :to_total => stops_at_total(work, numbers, passes, after)
+    :to_total(owes_one) => stops_at_total(work, owes_one, numbers, passes, after)
   }
 }
 
 // The last round isn't begun with the total already on the needle, and doesn't end on the way to
 // it.
-spec fn stops_at_total(work: Work, numbers: [Count], passes: [Worked], after: Int) -> Bool {
+spec fn stops_at_total(
+  work: Work,
+  owes_one: Bool,
+  numbers: [Count],
+  passes: [Worked],
+  after: Int,
+) -> Bool {
   figure = work.total else return true
   total = numbers.get(figure) else return true
-  if passes.size < work.rows.size or work.rows.is_empty() { return after == total }
+  if passes.size < work.rows.size or work.rows.is_empty() { return after == total and not owes_one }
   before = passes[passes.size - work.rows.size].available
-  before != total and not (before < after < total) and not (before > after > total)
+  is_owed = owes_one and passes.size == work.rows.size
+  (before != total or is_owed) and not (before < after < total) and not (before > after > total)
 }
 
 fn Work.work_rounds(self, numbers: [Count], available: Int) -> (List<Worked>, Int)? {
@@ -112,9 +119,16 @@ fn Work.work_rounds(self, numbers: [Count], available: Int) -> (List<Worked>, In
   var passes = List<Worked>(), count = available
   var rounds_left = if @rounds is :times(amount) { amount.value(numbers) } else { most_passes }
   if rounds_left < 0 { return none }
+  if @rounds is :to_total(false) and @total is some(figure) and numbers[figure] == available {
+    return (passes, count)
+  }
+
   spec wanted = rounds_left
   while rounds_left > 0 {
     invariant 0 <= rounds_left <= wanted and passes.size == (wanted - rounds_left) * @rows.size
+    invariant if @rounds is :to_total(owes_one) and @total is some(figure) {
+      numbers.get(figure) != some(count) or (owes_one and rounds_left == wanted)
+    }
 
     before = count
     spec start = passes.size
@@ -140,7 +154,7 @@ fn Work.work_rounds(self, numbers: [Count], available: Int) -> (List<Worked>, In
 
 // Whether another round could only take the count further from the printed total.
 fn Work.has_reached_total(self, numbers: [Count], before: Int, count: Int) -> Bool {
-  if @rounds is not :to_total { return false }
+  if @rounds is not :to_total(_) { return false }
   figure = @total else return true
   if count > before { count >= numbers[figure] } else { count <= numbers[figure] }
 }
