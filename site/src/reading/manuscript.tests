@@ -248,3 +248,9 @@ test "a size that already has the stitches that a repeat stops at doesn't work i
   expect counted("CO 18\nDec 1 st at each end of every row until 18 sts rem.") == "18 18"
   expect counted("CO 18\nDec 1 st at each end of next and every row until 18 sts rem.") == "18 16!"
 }
+
+test "a change isn't taken for a total, nor a thousand for two sizes" {
+  expect counted("CO 40\nk2tog, k to last 2 sts, ssk. (-2 sts)") == "40 38"
+  expect counted("CO 40\nk2tog, k to last 2 sts, ssk.\n(2 sts dec'd)") == "40 38 ?"
+  expect counted("CO 576\nKfb around. (1,152 sts)") == "576 1152"
+}
