@@ -149,6 +149,12 @@ fn LineReader.row(edit self, body: Cursor, label: RowLabel?) -> Instruction {
 
   var cursor = asides.without_asides(body)
   printed = totals.cut_totals(edit cursor)
+  if printed.change is not none and totals.is_only_totals(body) {
+    fail body.unclear_rest(
+      "It has no stitches. If it belongs to the line above, edit the text to join them."
+    )
+  }
+
   stitches = asides.without_asides(cursor)
   plain_work = asides.work_beside(stitches, body)
   work = @work(stitches, label)

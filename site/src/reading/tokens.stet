@@ -12,6 +12,7 @@ pub fn Token.is_word(self) -> Bool { @text.chars.any(is_word_char) }
 data Atom { text: Text, start: Size, end: Size, value: Count? = none, suffix: Text = "" }
 
 const digits = ascii_set("0123456789")
+const digits_and_commas = ascii_set("0123456789,")
 
 // Words that may touch a number, as in "k2" or "p2tog". Any other, such as "m1l", stays whole.
 const prefixes: List<Text> = ["", "k", "p", "sl", "co", "bo", "x", "r", "row", "rnd", "inc", "dec"]
@@ -146,15 +147,23 @@ fn split(text: Str) -> List<Atom> {
 
 fn is_word_char(c: Char) -> Bool { unicode.is_letter(c) or c.is_digit() }
 
-// A word can hold a mark, as in "dec'd", "4.5" and "2/2".
+// A word can hold a mark, as in "dec'd", "4.5", "2/2" and "1,152".
 fn continues_word(letters: [Char], at: Size) -> Bool {
   if is_word_char(letters[at]) { return true }
   next = letters.get(at + 1) else return false
   match letters[at] {
     '\'' | '’' => unicode.is_letter(next)
     '.' | '/' => letters[at - 1].is_digit() and next.is_digit()
+    ',' => marks_thousands(letters, at)
     else => false
   }
+}
+
+// No list of sizes goes from one digit to three.
+fn marks_thousands(letters: [Char], comma: Size) -> Bool {
+  start = (letters[..comma].find_last_where(c => not c.is_digit()) else -1) + 1
+  after = letters[comma + 1..]
+  start == comma - 1 and (after.find_where(c => not c.is_digit()) else after.size) == 3
 }
 
 // Whether digits in the word's place would run into what's beside it, as in "knit-two" or
@@ -212,11 +221,11 @@ fn split_at_number(word: Str, start: Size) -> List<Atom>? {
   }
 
   from = try word.bytes.find_in(digits)
-  to = word.bytes.skip(from, digits)
+  to = word.bytes.skip(from, digits_and_commas)
   (prefix, suffix) = (word[..from], word[to..])
   is_unit = prefix.is_empty() and suffix.chars.all(unicode.is_letter)
   if not (is_unit or (prefixes.has(prefix) and suffixes.has(suffix))) { return none }
-  value = try Count.of(try word[from..to].to_int())
+  value = try Count.of(try word[from..to].replace(",", "").to_int())
   pieces: List<Atom> = [
     Atom { text: prefix, start, end: start + from },
     Atom { text: "#", start: start + from, end: start + to, value },

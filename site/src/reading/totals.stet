@@ -22,6 +22,12 @@ pub fn cut_totals(edit cursor: Cursor) -> Totals {
   Totals {}
 }
 
+pub fn is_only_totals(rest: Cursor) -> Bool {
+  var cursor = Cursor { ..rest, size_count: none }
+  found = cut_totals(edit cursor) catch _ { panic("any figure suits an unknown number of sizes") }
+  cursor.is_done() and found != Totals {}
+}
+
 // Returns none unless the tokens are totals and nothing else.
 fn read_totals(tail: Cursor) -> Totals? {
   var cursor = tail, totals = Totals {}
@@ -41,6 +47,13 @@ fn read_totals(tail: Cursor) -> Totals? {
 }
 
 fn read_change(edit cursor: Cursor) -> Change? {
+  // A dash is a minus if it opens a bracket. Elsewhere it only sets off a total.
+  opens_bracket = cursor.at > 0 and cursor.tokens[cursor.at - 1].text is "(" | "["
+  is_decrease = cursor.sees("-")
+  if opens_bracket and cursor.figure_in("-|+ # {sts}") is some(figure) {
+    return Change { figure, is_decrease }
+  }
+
   if cursor.figure_in("# {sts} dec|dec'd|decreased") is some(figure) {
     return Change { figure, is_decrease: true }
   }
