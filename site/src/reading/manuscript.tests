@@ -254,3 +254,10 @@ test "a change isn't taken for a total, nor a thousand for two sizes" {
   expect counted("CO 40\nk2tog, k to last 2 sts, ssk.\n(2 sts dec'd)") == "40 38 ?"
   expect counted("CO 576\nKfb around. (1,152 sts)") == "576 1152"
 }
+
+test "the words before a colon aren't thrown away" {
+  expect counted("CO 8\nKfb across row: 16 sts") == "8 16"
+  expect counted("CO 8\nRow 1. Ssk, k to end: 7 sts") == "8 7"
+  expect counted("CO 8\nDouble each loop: 16 sts") == "8 ?"
+  expect counted("CO 8\nRow 1 and each following row: k2tog, k to end") == "8 ?"
+}
