@@ -121,7 +121,7 @@ pub fn skip_lead_in(edit cursor: Cursor) {
     else passed.size
 }
 
-fn skip_harmless(edit cursor: Cursor, allows_figures: Bool) {
+pub fn skip_harmless(edit cursor: Cursor, allows_figures: Bool) {
   names_a_rib = cursor.has("rib|ribbing")
   while not cursor.is_done() {
     if cursor.eat_any(harmless_phrases) or cursor.eat_any(["# mm|cm|\"|”", "us|size #"]) {

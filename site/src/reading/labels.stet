@@ -1,5 +1,7 @@
 // What comes before a line's colon, as in "Row 3 (RS):", "Dec rnd:" or "Gauge:".
+import ./asides
 import ./cursor { Cursor }
+import ./totals
 
 pub const row_word = "row|rows|rnd|rnds|round|rounds|r"
 pub const rows_word = "rows|rnds|rounds"
@@ -13,6 +15,11 @@ pub data RowLabel {
   is_scattered: Bool = false,
   covers_gaps: Bool = false,
 }
+
+const label_words: List<Str> = [
+  "[|as|follows|through|nd|rd|th|all|every|each|other|alt|alternate|odd|foll|following",
+  "dec|inc|decrease|increase|decreases|increases|setup|up|eyelet|eyelets|buttonhole|lace|cc1|cc2",
+]
 
 const note_words = "note|notes|tip|gauge|tension|yarn|yarns|needle|needles|notions|materials|"
   + "measurements|finished|abbreviations|size|sizes|designer|design|by|difficulty|ease"
@@ -34,8 +41,12 @@ const section_words = """
 // Moves past the label, and returns its tokens.
 pub fn cut_label(edit cursor: Cursor) -> Cursor? {
   if cursor.tokens.find_where(token => token.text == ":") is some(colon) {
-    cursor.at = colon + 1
-    return Cursor { ..cursor.up_to(colon), at: 0 }
+    // In "Kfb across: 16 sts", the colon only sets off the total.
+    before = Cursor { ..cursor.up_to(colon), at: 0 }
+    if is_note_label(before) or not totals.is_only_totals(Cursor { ..cursor, at: colon + 1 }) {
+      cursor.at = colon + 1
+      return before
+    }
   }
 
   // Some designers write "Row 1 (RS) K2, p2" or "Row 1. K2, p2".
@@ -74,18 +85,43 @@ pub fn read_row_label(label: Cursor) -> RowLabel? {
   if not label.has(row_word) { return none }
   if label.has("only|size|sizes") { fail label.unclear_rest("It’s only for some of the sizes.") }
   var cursor = label
-  if cursor.eat("next") and cursor.plain_number() is some(row_count) {
-    if row_count > 0 and cursor.eat(row_word) { return RowLabel { row_count: Size(row_count) } }
-  }
-
-  cursor.at = 0
-  found = read_numbers(edit cursor) else RowLabel { name: name_of(label) }
+  found = read_next_few(edit cursor)
+    else read_numbers(edit cursor)
+    else RowLabel { name: name_of(label), is_scattered: label.has(rows_word) }
   if cursor.has("#") {
     fail label.unclear_rest("The page can’t tell which rows these are.")
   }
 
-  if not cursor.has("all|every|alt|odd|even") { return found }
+  if not only_names_rows(label) {
+    fail label.unclear_rest("The words before the colon may do more than name the row.")
+  }
+
+  recurs =
+    cursor.has("all|every|each|alt|alternate|odd|even") or label.has("and|& the? foll|following")
+  if not recurs { return found }
   RowLabel { ..found, is_scattered: true, covers_gaps: true }
+}
+
+// A row may have any name, as in "Eyelet row". Each of a label's other words has to be known.
+fn only_names_rows(label: Cursor) -> Bool {
+  var cursor = copy label
+  while cursor.has(row_word) { cursor.at += 1 }
+  loop {
+    asides.skip_harmless(edit cursor, allows_figures: true)
+    if not cursor.eat_any(label_words) { break }
+  }
+
+  cursor.is_done() and not label.has("at|across|around|evenly|until")
+}
+
+// Such as "Next 2 rows".
+fn read_next_few(edit cursor: Cursor) -> RowLabel? {
+  var ahead = copy cursor
+  if not ahead.eat("next") { return none }
+  row_count = try ahead.plain_number()
+  if row_count == 0 or not ahead.eat(row_word) { return none }
+  cursor.at = ahead.at
+  RowLabel { row_count: Size(row_count) }
 }
 
 fn read_numbers(edit cursor: Cursor) -> RowLabel? {

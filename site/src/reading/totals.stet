@@ -62,7 +62,7 @@ fn read_change(edit cursor: Cursor) -> Change? {
 }
 
 fn read_total(edit cursor: Cursor) -> Size? {
-  cursor.eat_any(["you should? now? have", "there are now?"])
+  cursor.eat_any(["you should? now? have", "there are now?", "total :", "total? st|stitch count :"])
   figure = try cursor.figure_in("# {sts}")
   cursor.eat("rem|remain|remains|remaining|left")
   cursor.eat_any(["in? total|all", "on the? needle|needles"])
