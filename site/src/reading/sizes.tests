@@ -37,3 +37,8 @@ test "a measurement is taken for sizes in an instruction, or after “Sizes:”"
   expect counted("Size: One size\nCO 8\nWork even until it measures 20 (51) in (cm)") == "- 8 8"
   expect found("Sizes: 20 (51) in (cm)\nCO 8") == "20|51"
 }
+
+test "a row for one size isn't counted in them all" {
+  text = "Sizes: S (M, L)\nCO 20 (22, 24)\nFor M and L: k2tog, k to end.\nKnit. (20 (21, 23) sts)"
+  expect counted(text) == "- 20 ? ~"
+}
