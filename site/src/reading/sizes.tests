@@ -42,3 +42,24 @@ test "a row for one size isn't counted in them all" {
   text = "Sizes: S (M, L)\nCO 20 (22, 24)\nFor M and L: k2tog, k to end.\nKnit. (20 (21, 23) sts)"
   expect counted(text) == "- 20 ? ~"
 }
+
+test "whatever a size is called, a label or a heading that names it stops the count" {
+  (listed, name) = each(
+    ("Sizes: S (M, L)", "L"),
+    ("Sizes: XL (2X, 3X)", "2X"),
+    ("Sizes: Baby (Child, Adult)", "Child"),
+    ("Sizes: XS/S (M/L, X-Large)", "X-Large"),
+    ("Sizes: Teen (Adult Small, Adult Large)", "Adult Small"),
+    ("Sizes: 1 (2, 3)", "Size 2"),
+    ("To fit: M (L, XL)", "XL"),
+  )
+  above = "{listed}\nCO 20 (22, 24)\n"
+  for words in ["{name}", "For {name}", "Armholes ({name})", "Row 1 ({name})", "{name} dec row"] {
+    for lead in ["{words}: ", "{words}:\n", "{words}\n", "# {words}\n"] {
+      expect (lead, counted("{above}{lead}k2tog, k to end.\nKnit.").ends_with("~")) == (lead, true)
+    }
+  }
+
+  expect counted("{above}# All sizes\nArmholes: k2tog, k to end.") == "- 20 - 19"
+  expect counted("# {name} Hat\n{above}") == "- - 20"
+}
