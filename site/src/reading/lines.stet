@@ -24,13 +24,16 @@ type Piece = finished | knitting | adrift
 
 pub type LineReader {
   definitions: [Definition],
+  size_phrases: List<Text>,
   piece: Piece = :finished,
   history: History = History {},
   // Whether a blank line or a heading has come since the last instruction.
   is_after_break: Bool = true,
 }
 
-pub fn LineReader.new(definitions: [Definition]) -> LineReader { LineReader { definitions } }
+pub fn LineReader.new(definitions: [Definition], take size_phrases: List<Text>) -> LineReader {
+  LineReader { definitions, size_phrases }
+}
 
 pub fn LineReader.is_in_piece(self) -> Bool { @piece is not :finished }
 
@@ -59,6 +62,7 @@ fn LineReader.instruction(
   if whole.is_done() or asides.is_remark(whole) { return :note }
   if @piece is not :knitting and signs.explains_a_stitch(whole, @definitions) { return :note }
   if is_heading(text, whole, @definitions) {
+    @refuse_some_sizes(whole)
     reading.heading = @heading(text, whole)
     return :note
   }
@@ -69,6 +73,7 @@ fn LineReader.instruction(
   words = unicode.trim(text[..label.span_from(label.tokens.size).end])
   if label.has(row_word) { reading.name = unicode.trim(words.cut('(').0) }
   if labels.read_row_label(label) is some(rows) {
+    @refuse_some_sizes(label)
     if body.is_done() { fail label.unclear_rest("It has no stitches. {join_them}") }
     return @row(body, rows)
   }
@@ -81,9 +86,17 @@ fn LineReader.instruction(
     return @row(whole, none)
   }
 
+  @refuse_some_sizes(label)
   reading.heading = words
   @is_after_break = true
   if body.is_done() { :note } else { @unlabeled(body, edit reading) }
+}
+
+// Every size is counted through the same rows, so a piece can't go on with those for just some.
+fn LineReader.refuse_some_sizes(self, words: Cursor) {
+  if @piece is :knitting and @size_phrases.any(phrase => words.has(phrase)) {
+    fail words.unclear_rest("It may be only for some of the sizes.")
+  }
 }
 
 // "Tip:" may begin some advice, or the tip of a mitten.

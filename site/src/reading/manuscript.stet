@@ -65,7 +65,7 @@ fn read_lines(
   claim result.0.size == texts.size and result.1.size == texts.size
   claim every line, text in texts { result.0[line].text == text }
 
-  var reader = LineReader(definitions), headings = Headings {}
+  var reader = LineReader(definitions, sizes.size_phrases(texts)), headings = Headings {}
   var found = List<Line>(), instructions = List<Instruction>()
   for line, text in texts {
     cursor = Cursor { tokens: all_tokens[line], figures, size_count, line }

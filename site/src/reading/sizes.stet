@@ -1,6 +1,7 @@
 // Finds out what the sizes are.
 import unicode
 import ../rules/figures { Figure }
+import ./tokens
 
 const between_names = ascii_set(`,;()[]{}`)
 
@@ -26,6 +27,19 @@ pub fn size_names(lines: [Str], figures: [Figure]) -> List<Text> {
   // A line of measurements may come above the real list.
   if first?.size != count and several is some(names) and names.size == count { return names }
   first else List.filled_by(count, index => "{index + 1}")
+}
+
+// The phrases, as Cursor.eat takes them, by which a label or a heading may single out a size.
+pub fn size_phrases(lines: [Str]) -> List<Text> {
+  var phrases: List<Text> = ["xxs|xs|s|m|l|xl|xxl", "size|sizes #"]
+  for listed in lines.filter_map(listing).filter(it => it.names.size > 1) {
+    for name in listed.names.filter(it => it.chars.any(unicode.is_letter)) {
+      var figures = List<Figure>()
+      phrases.push(tokens.tokenize(name, 0, edit figures).map(token => token.text).join(" "))
+    }
+  }
+
+  phrases
 }
 
 fn listing(line: Str) -> Listing? {
