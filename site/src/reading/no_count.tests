@@ -123,3 +123,11 @@ test "prose, a gauge and a list of abbreviations are still notes" {
   )
   expect counted("{prose}\nCO 4\nBind off.\n{prose}") == "- 4 0 -"
 }
+
+test "the tip of a mitten, and a piece that's made like another, aren't passed over" {
+  expect counted("CO 20\nRnd 1: k2tog, k to end\nRnd 2: Knit\nTip: Rep last 2 rnds 5 times.")
+    == "20 19 19 ?"
+  expect counted(bound_off + "Complete to match Left Front.") == "40 40 0 - - ?"
+  expect counted(bound_off + "Work even.") == "40 40 0 - - ?"
+  expect counted("CO 8\nMB:\nKnit.") == "8 ? ~"
+}
