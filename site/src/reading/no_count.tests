@@ -131,3 +131,27 @@ test "the tip of a mitten, and a piece that's made like another, aren't passed o
   expect counted(bound_off + "Work even.") == "40 40 0 - - ?"
   expect counted("CO 8\nMB:\nKnit.") == "8 ? ~"
 }
+
+test "an instruction that's only described is never a note or a heading" {
+  instruction = each(
+    "Rep last 2 rnds 5 times.",
+    "Repeat this row twice",
+    "Rep Dec rnd until it measures 5 cm.",
+    "Decrease until 8 sts remain.",
+    "Continue decreasing to 8 sts",
+    "Cast on 3 sts at beg of next 2 rows.",
+    "Work even.",
+    "Continue in rib until it measures 5 cm.",
+    "Work as for back",
+    "As Row 1",
+    "Shape armholes like back",
+    "Complete to match left front",
+    "Graft rem 8 sts.",
+  )
+  for above in ["CO 40\n", bound_off] {
+    for lead_in in ["", "Tip: ", "Border: "] {
+      text = "{above}{lead_in}{instruction}"
+      expect (text, counted(text).ends_with("-")) == (text, false)
+    }
+  }
+}
