@@ -86,7 +86,7 @@ pub fn work_beside(stitches: Cursor, line: Cursor) -> List<Cursor> {
   found
 }
 
-fn first_sentence(rest: Cursor) -> Cursor {
+pub fn first_sentence(rest: Cursor) -> Cursor {
   stop = rest.tokens[rest.at..].find_where(token => token.text == ".") else return rest
   rest.up_to(rest.at + stop)
 }

@@ -87,7 +87,7 @@ fn LineReader.instruction(
   }
 
   @refuse_some_sizes(label)
-  reading.heading = words
+  reading.heading = if body.is_done() { @heading(words, label) } else { words }
   @is_after_break = true
   if body.is_done() { :note } else { @unlabeled(body, edit reading) }
 }
@@ -104,6 +104,7 @@ fn LineReader.is_labelled_note(self, label: Cursor, body: Cursor) -> Bool {
   if not labels.is_note_label(label) { return false }
   if labels.never_introduces_stitches(label) { return true }
   if @piece is :knitting and labels.may_introduce_stitches(label) { return false }
+  if label.sees("tip") { return not signs.is_stray_row(body, @definitions) }
   not signs.opens_as_row(body, @definitions) and not signs.has_stitches(body, @definitions)
 }
 
@@ -121,7 +122,9 @@ fn LineReader.heading(self, text: Str, whole: Cursor) -> Text {
 fn is_heading(text: Str, whole: Cursor, definitions: [Definition]) -> Bool {
   if text.trim_start().starts_with("#") { return not whole.has("only") }
   if not labels.is_title(whole) or whole.has(":") or asides.is_aside(whole) { return false }
-  if signs.has_stitches(whole, definitions) or signs.opens_as_row(whole, definitions) {
+  if signs.has_stitches(whole, definitions)
+      or signs.opens_as_row(whole, definitions)
+      or signs.is_described(whole) {
     return false
   }
 

@@ -78,7 +78,7 @@ test "prose in the middle of a piece is never taken for a heading or a note if i
 }
 
 test "a piece that's worked as for another is unchecked" {
-  expect counted("CO 4\nBind off.\nFront\nWork as for Back.\nWork even.") == "4 0 - ? -"
+  expect counted("CO 4\nBind off.\nFront\nWork as for Back.\nWork even.") == "4 0 - ? ~"
 }
 
 test "a heading can have any words if it's marked" {

@@ -126,7 +126,7 @@ test "prose, a gauge and a list of abbreviations are still notes" {
 
 test "the tip of a mitten, and a piece that's made like another, aren't passed over" {
   expect counted("CO 20\nRnd 1: k2tog, k to end\nRnd 2: Knit\nTip: Rep last 2 rnds 5 times.")
-    == "20 19 19 ?"
+    == "20 19 19 14"
   expect counted(bound_off + "Complete to match Left Front.") == "40 40 0 - - ?"
   expect counted(bound_off + "Work even.") == "40 40 0 - - ?"
   expect counted("CO 8\nMB:\nKnit.") == "8 ? ~"

@@ -28,7 +28,9 @@ const row_phrases: List<Str> = [
   "inc|dec|increase|decrease #? at|evenly|each|across|around",
   "now|then|and bind|cast off",
   "work|rep|repeat {row_word} #",
+  "rep|repeat the? last|these|this|previous|dec|inc|decrease|increase #? {row_word}",
   "rep|repeat from|between *",
+  "as {row_word} #",
   ")|]|}|* # times",
   "in|into each|every {sts}",
   "to the? last #? {sts}",
@@ -38,7 +40,7 @@ const row_phrases: List<Str> = [
 
 // Whether a line that isn't in a piece is a row all the same.
 pub fn is_stray_row(line: Cursor, definitions: [Definition]) -> Bool {
-  if opens_as_row(line, definitions) { return true }
+  if opens_as_row(line, definitions) or is_described(line) { return true }
   if line.has("co|cast #|on") or line.has("pick up") { return true }
   if line.has("gauge|tension") or line.has("= # cm|in|inch|inches|\"|”") { return false }
   if has_stitches(line, definitions) { return true }
@@ -47,6 +49,13 @@ pub fn is_stray_row(line: Cursor, definitions: [Definition]) -> Bool {
   not line.has(":")
     and not line.has("= #")
     and (line.has("# {sts}") or line.sees("knit|purl|rep|repeat") or line.has("work|same as"))
+}
+
+// Knitting that names no stitch, such as "Work even" or "Complete to match left front".
+pub fn is_described(line: Cursor) -> Bool {
+  (line.sees("work|continue|cont") and asides.is_aside(asides.first_sentence(line)))
+    or (line.sees("work|make|shape|complete|finish")
+      and (line.has("like") or line.has("as for") or line.has("to match")))
 }
 
 // Whether the words have a stitch or a repeat anywhere.
