@@ -155,3 +155,8 @@ test "an instruction that's only described is never a note or a heading" {
     }
   }
 }
+
+test "a few stitches that are cast on don't restart a count that was lost" {
+  back = "Cast on 80 sts using the German twisted method.\nRow 1: Knit.\n"
+  expect counted(back + "Cast on 4 sts.\nRow 2: Knit. (84 sts)") == "? ~ ? ~"
+}
