@@ -19,8 +19,9 @@ const join_them = "If the next line is the rest of it, edit the text to join the
 // gives.
 pub data Reading { instruction: Instruction, name: Text = "", heading: Text = "" }
 
-// A piece runs from a cast-on to the last bind-off. One that's `adrift` began with an unread line.
-type Piece = finished | knitting | adrift
+// A piece runs from a cast-on to the last bind-off. One that's `adrift` began with an unread line,
+// which may only be prose. It's `lost` once it plainly has stitches on the needle.
+type Piece = finished | knitting | adrift | lost
 
 pub type LineReader {
   definitions: [Definition],
@@ -48,10 +49,20 @@ pub fn LineReader.read(edit self, text: Str, whole: Cursor) -> (Reading, Problem
   if reading.instruction is :cast_on(_) { @history = History {} }
   if reading.instruction is :unread { @history.has_unread_row = true }
   if reading.instruction is :unread and @piece is :finished { @piece = :adrift }
+  if @piece is :adrift and is_plainly_knitted(reading, whole) { @piece = :lost }
   if whole.is_done() or reading.instruction is not :note { @is_after_break = whole.is_done() }
   if reading.instruction is :note and not reading.heading.is_empty() { @is_after_break = true }
   (reading, problem)
 }
+
+fn is_plainly_knitted(reading: Reading, whole: Cursor) -> Bool {
+  if reading.instruction is not :unread { return reading.instruction is :work(_) }
+  has_row_label = not reading.name.is_empty()
+  has_row_label or whole.has("co|cast on? #") or whole.has("pick up and? knit|k? #")
+}
+
+// Otherwise a cast-on may be adding to the stitches that are there.
+fn LineReader.may_start_piece(self) -> Bool { @piece is :finished | :adrift or @is_after_break }
 
 fn LineReader.instruction(
   edit self,
@@ -137,7 +148,7 @@ fn is_heading(text: Str, whole: Cursor, definitions: [Definition]) -> Bool {
 
 fn LineReader.unlabeled(edit self, body: Cursor, edit reading: Reading) -> Instruction {
   if read_cast_on(body) is some(figure) {
-    if @piece is :knitting and not @is_after_break {
+    if not @may_start_piece() {
       fail body.unclear_rest(
         "It may add stitches or start a new piece. A heading above it would start one."
       )
@@ -154,7 +165,7 @@ fn LineReader.unlabeled(edit self, body: Cursor, edit reading: Reading) -> Instr
 }
 
 fn LineReader.row(edit self, body: Cursor, label: RowLabel?) -> Instruction {
-  if @piece is not :knitting and read_cast_on(body) is some(figure) {
+  if @piece is not :knitting and @may_start_piece() and read_cast_on(body) is some(figure) {
     @piece = :knitting
     return :cast_on(figure)
   }
