@@ -39,3 +39,13 @@ test "whatever she's writing is still there when she comes back from anywhere el
     tab.click("Queries")
   }
 }
+
+test "Cancel throws a question away" {
+  tab = open_tab("/")
+  tab.click("Ask the designer")
+  suggested = tab.value("Your question")
+  tab.type("Your question", "Did you mean")
+  tab.click("Cancel")
+  tab.click("Ask the designer")
+  expect tab.value("Your question") == suggested
+}

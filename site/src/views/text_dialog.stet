@@ -15,6 +15,7 @@ type Purpose = paste | revise
 data Draft { purpose: Purpose, source: Text, text: Text }
 
 var draft = Draft { purpose: :paste, source: "", text: "" }
+var other_draft = Draft { purpose: :revise, source: "", text: "" }
 var is_open = false
 
 const example =
@@ -25,10 +26,8 @@ pub fn paste_new() { open(:paste, "") }
 pub fn edit_text() { open(:revise, desk.job.text) }
 
 fn open(purpose: Purpose, source: Str) {
-  if @draft.purpose != purpose or @draft.source != source {
-    @draft = Draft { purpose, source, text: source }
-  }
-
+  if @draft.purpose != purpose { (@draft, @other_draft) = (@other_draft, @draft) }
+  if @draft.source != source { @draft = Draft { purpose, source, text: source } }
   @is_open = true
 }
 

@@ -1,5 +1,6 @@
 // The ways to make a line readable: teach the page a stitch, or reword the line.
 import ../desk
+import ../drafts
 import ../reading/glossary { Definition, Width }
 import ../review/review { Query }
 import ../review/wording
@@ -43,13 +44,20 @@ view Teach(query: Query, name: Str, written: Str) {
 }
 
 view Reword(query: Query, text: Str) {
-  var draft: Text = text
+  live field = drafts.Field { spot: query.spot, source: text }
+  live draft: Text = drafts.get(@field) else text
   live is_changed = not @draft.is_blank() and @draft != text
 
   <form class="remedy" on.submit={if @is_changed { desk.decide(query.verdict(:reworded(@draft))) }}>
     <label for="wording"><strong>"Reword the line"</strong></label>
     <div class="row">
-      <input id="wording" class="wording" spellcheck="false" value={edit @draft}/>
+      <input
+        id="wording"
+        class="wording"
+        spellcheck="false"
+        value={@draft}
+        on.input={drafts.set(@field, value)}
+      />
       <button disabled={not @is_changed}>"Reword"</button>
     </div>
     <small role="status">

@@ -1,6 +1,7 @@
 // What the editor can decide about a query.
 import icons { Icon }
 import ../desk
+import ../drafts
 import ../review/offers { Offer }
 import ../review/review { Query, Standing }
 import ../review/wording
@@ -79,20 +80,40 @@ fn preview(take pattern: Pattern, size: Size, repair: Repair) -> Pattern {
 }
 
 pub view OtherVerdicts(query: Query) {
-  var is_asking = false
-  var question = wording.question(desk.review, query)
+  live field = drafts.Field { spot: query.spot, source: wording.question(desk.review, query) }
 
-  if @is_asking {
-    <form class="question" on.submit={desk.decide(query.verdict(:asked(@question.trim())))}>
-      <label>"Your question" <textarea autofocus value={edit @question}></textarea></label>
+  // A draft that she only comes back to mustn't take the keys that move through the queue.
+  var has_just_asked = false
+
+  fn begin() {
+    @has_just_asked = true
+    drafts.set(@field, @field.source)
+  }
+
+  fn ask() {
+    question = drafts.get(@field) else return
+    drafts.discard(@field)
+    desk.decide(query.verdict(:asked(question.trim())))
+  }
+
+  if drafts.get(@field) is some(question) {
+    <form class="question" on.submit={ask()}>
+      <label>
+        "Your question"
+        <textarea
+          autofocus={@has_just_asked}
+          value={question}
+          on.input={drafts.set(@field, value)}
+        ></textarea>
+      </label>
       <footer>
-        <button class="primary" disabled={@question.is_blank()}>"Add to the letter"</button>
-        <button type="button" on.click={@is_asking = false}>"Cancel"</button>
+        <button class="primary" disabled={question.is_blank()}>"Add to the letter"</button>
+        <button type="button" on.click={drafts.discard(@field)}>"Cancel"</button>
       </footer>
     </form>
   } else {
     <div class="row">
-      <button on.click={@is_asking = true}>
+      <button on.click={begin()}>
         <Icon name={icons.message_circle}/>"Ask the designer"
       </button>
       <button on.click={desk.decide(query.verdict(:left))}>
