@@ -26,4 +26,5 @@ test "but whole rows of plain work hide nothing" {
   expect counted("CO 40\nK2tog, k38. {plain}.") == "40 39"
   expect counted("CO 40\nK2tog, k37. {plain}.") == "40 39!"
   expect counted("CO 40\nK to last 2 sts, k2tog. Continue in pattern.") == "40 39"
+  expect counted("CO 40\n*K2, p2; rep from * to end. Work in rib as set.") == "40 40"
 }

@@ -265,7 +265,7 @@ fn binds_off_all(row: Row) -> Bool {
 fn may_be_unfinished(row: Row) -> Bool {
   if not row.repeated_from.is_empty() { return false }
   fill = row.parts.find_last_where(part => part.extent is :until(_, _)) else return true
-  fill == row.parts.size - 1 and row.parts[fill].extent != steps.to_the_end
+  fill == row.parts.size - 1 and row.parts[fill].extent is :until(leave, _) and leave != Amount {}
 }
 
 fn fits_any_count(row: Row) -> Bool {
