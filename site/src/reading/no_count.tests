@@ -182,3 +182,8 @@ test "however a piece began, only a cast-on after a break starts another" {
   // Prose that's taken for a row doesn't begin a piece.
   expect counted("Use a multiple of 4 sts.\nCO 4\nKnit.") == "? 4 4"
 }
+
+test "a cast-on that has a total isn't a row of the piece above it" {
+  expect counted("CO 40\nKnit.\n\nSleeve\nCast on 20 sts. (20 sts)\nKnit. (20 sts)")
+    == "40 40 - - ? ~"
+}
