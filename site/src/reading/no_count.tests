@@ -187,3 +187,12 @@ test "a cast-on that has a total isn't a row of the piece above it" {
   expect counted("CO 40\nKnit.\n\nSleeve\nCast on 20 sts. (20 sts)\nKnit. (20 sts)")
     == "40 40 - - ? ~"
 }
+
+test "a new piece reads the same whether or not the one above was bound off" {
+  cast_on = each("CO 20", "With CC, cast on 20 sts", "Pick up and knit 20 sts")
+  for ending in ["", ". (20 sts)", ": 20 sts", " – 21 sts", ". Join in the round. (20 sts)"] {
+    sleeve = "\n\nSleeve\n{cast_on}{ending}\nKnit."
+    expect (sleeve, counted("CO 40\nKnit.{sleeve}").cut('-').1)
+      == (sleeve, counted("CO 40\nBind off.{sleeve}").cut('-').1)
+  }
+}
