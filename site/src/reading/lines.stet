@@ -183,6 +183,10 @@ fn LineReader.row(edit self, body: Cursor, label: RowLabel?) -> Instruction {
   }
 
   stitches = asides.without_asides(cursor)
+  if label is none and read_cast_on(stitches) is not none {
+    fail body.unclear_rest("The page only reads a cast-on that has no total after it.")
+  }
+
   plain_work = asides.work_beside(stitches, body)
   work = @work(stitches, label)
   if not plain_work.all(asides.is_whole_rows) and work.rows.any(may_be_unfinished) {
