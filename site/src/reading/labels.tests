@@ -22,6 +22,10 @@ test "a colon before a total means what brackets round it do" {
   }
 }
 
+test "a few unknown words and a total are unchecked outside a piece too" {
+  expect counted("{each("", "Border: ")}Double each loop: 16 sts") == "?"
+}
+
 test "a count by itself is still checked" {
   label = each("Total", "Stitch count", "St count", "Row 5")
   expect counted("CO 8\n{label}: 8 sts\n{label}: 9 sts") == "8 8 8!"

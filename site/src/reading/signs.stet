@@ -43,12 +43,20 @@ pub fn is_stray_row(line: Cursor, definitions: [Definition]) -> Bool {
   if opens_as_row(line, definitions) or is_described(line) { return true }
   if line.has("co|cast #|on") or line.has("pick up") { return true }
   if line.has("gauge|tension") or line.has("= # cm|in|inch|inches|\"|”") { return false }
-  if has_stitches(line, definitions) { return true }
+  if has_stitches(line, definitions) or is_short_with_total(line) { return true }
 
   // These are as likely in a line such as "Stitch multiple: 4 sts".
   not line.has(":")
     and not line.has("= #")
     and (line.has("# {sts}") or line.sees("knit|purl|rep|repeat") or line.has("work|same as"))
+}
+
+// Such as "Double each loop: 16 sts".
+fn is_short_with_total(line: Cursor) -> Bool {
+  colon = line.tokens.find_last_where(token => token.text == ":") else return false
+  colon > line.at
+    and labels.is_title(line.up_to(colon))
+    and totals.is_only_totals(Cursor { ..line, at: colon + 1 })
 }
 
 // Knitting that names no stitch, such as "Work even" or "Complete to match left front".
