@@ -159,3 +159,63 @@ test "a repeat covers all that's marked, and is unread if its beginning is in do
   expect knit("k2, [{stitch}], rep to end", 12) == "makes {2 + 10 / uses * makes}"
   expect knit("k2tog, rep to end", 12) == "makes 6"
 }
+
+const far_ends: List<Str> = [
+  "around",
+  "across",
+  "across the row",
+  "to end",
+  "to the end of the rnd",
+  "across to last st, k1",
+  "to last 2 sts, k2",
+  "until 2 sts rem, k2",
+]
+
+const taught: List<Definition> = [
+  Definition { name: "cluster", uses: 3, makes: 2 },
+  Definition { name: "c4f", uses: 4, makes: 4 },
+]
+
+test "shaping is only repeated to the end if the row shows where the repeat begins" {
+  (stitch, uses, makes) = each(
+    ("k2tog", 2, 1),
+    ("p3tog tbl", 3, 1),
+    ("ssk", 2, 1),
+    ("kfb", 1, 2),
+    ("kfb in next st", 1, 2),
+    ("(k1, yo, k1) in next st", 1, 3),
+    ("cluster", 3, 2),
+  )
+
+  // Each is what comes first, and the stitches that it uses and makes.
+  leads: List<(Str, Int, Int)> = [
+    ("k6", 6, 6), ("sl1, pm", 1, 1), ("yo", 0, 1), ("ssk", 2, 1), ("[k1, p1] twice", 4, 4),
+  ]
+  for end in far_ends {
+    left = if end.ends_with("k2") { 2 } else if end.ends_with("k1") { 1 } else { 0 }
+    for (lead, used, made) in leads {
+      for mark in [", ", "; ", " ", ", then "] {
+        row = "{lead}{mark}{stitch} {end}"
+        expect (row, knit(row, used + 12 + left, taught).starts_with("unread")) == (row, true)
+      }
+
+      for row in ["{lead}, [{stitch}] {end}", "{lead}, *{stitch}; rep from * {end}"] {
+        expect (row, knit(row, used + 12 + left, taught))
+          == (row, "makes {made + 12 / uses * makes + left}")
+      }
+    }
+
+    // A marker isn't a stitch.
+    for row in ["{stitch} {end}", "sm, {stitch} {end}"] {
+      expect (row, knit(row, 12 + left, taught)) == (row, "makes {12 / uses * makes + left}")
+    }
+  }
+}
+
+test "a row that can only be taken one way needs no star" {
+  expect knit("k2, kfb in each st to last 2 sts, k2", 10) == "makes 16"
+  expect knit("k2, kfb in every st around", 10) == "makes 18"
+  expect knit("k2, k2tog 4 times", 10) == "makes 6"
+  expect knit("k2, bind off to last 2 sts, k2", 10) == "makes 4"
+  expect knit("k2tog, C4F across", 10, taught) == "makes 9"
+}
