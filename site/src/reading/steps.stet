@@ -66,12 +66,17 @@ pub fn plain_to_end(line: Size) -> Part {
 }
 
 // Whether each part makes as many stitches as it uses, whatever the size.
-pub fn keeps_count(row: Row) -> Bool {
-  row.parts.all(part => part.terms.all(term => {
-    alike = part.terms.filter(other => other.factors == term.factors)
+pub fn keeps_count(row: Row) -> Bool { row.parts.all(part => are_balanced(part.terms)) }
+
+fn are_balanced(terms: [Term]) -> Bool {
+  terms.all(term => {
+    alike = terms.filter(other => other.factors == term.factors)
     alike.sum(other => other.uses) == alike.sum(other => other.makes)
-  }))
+  })
 }
+
+// A part that only moves a marker has none.
+fn has_stitches(part: Part) -> Bool { part.terms.any(term => term.uses != 0 or term.makes != 0) }
 
 fn Reader.parts(edit self) -> List<Part> {
   var parts = List<Part>()
@@ -89,6 +94,13 @@ fn Reader.parts(edit self) -> List<Part> {
     if @cursor.sees("rep|repeat") { fail @cursor.unclear(no_beginning) }
     start = @cursor.at
     item = @item(0)
+
+    // In "k6, k2tog around", the repeat may begin at either stitch.
+    is_shaping = item.form is :whole and not are_balanced(item.terms)
+    if is_shaping and parts.any(has_stitches) and @far_end(1) is not none {
+      fail @cursor.unclear(no_beginning, from: start)
+    }
+
     extent = @extent(item, start, is_first: parts.is_empty() and not @goes_to_marker) else continue
     parts.push(Part { span: @cursor.span_from(start), terms: item.terms, extent })
   }

@@ -19,7 +19,7 @@ const topics: List<Topic> = [
       "Row 2: K1, ssk, k to last 3 sts, k2tog, k1. (38 (42, 46) sts)",
       "Inc rnd: K1 (3, 5), [m1, k9] 4 times, k to end. (4 sts inc’d)",
     ],
-    remark: "It knows k, p, sl, yo, m1, kfb, k2tog, ssk, skp, cdd, psso, BO, CO and their relatives. You can teach it others.",
+    remark: "It knows k, p, sl, yo, m1, kfb, k2tog, ssk, skp, cdd, psso, BO, CO and their relatives. You can teach it others. “K6, k2tog around” is unchecked, since it needs a star or brackets to show what’s repeated.",
   },
   Topic {
     title: "Repeats of rows, and shaping",
