@@ -35,3 +35,30 @@ test "one that shows what's repeated is counted" {
   expect counted(crown) == "64 56 28 54 53 27"
   expect open_with(crown).is_visible("Every row adds up")
 }
+
+test "stitches that are added after a blank line don't restart the count" {
+  added = each("Cast on 8 sts at underarm.", "Pick up and knit 8 sts along edge.")
+  text = "Cast on 80 sts.\nRow 1: Knit.\n\n{added}\nNext row: Knit. (88 sts)"
+  expect counted(text) == "80 80 - ? ~"
+  expect counted(text.replace("Row 1: Knit.", "Row 1: K2, zq, k to end.")) == "80 ? - ? ~"
+  tab = open_with(text)
+  expect queue(tab) == (["Unchecked"], ["5"]) and tab.count(css(".repair")) == 0
+}
+
+test "a piece still starts at the first cast-on, after a bind-off, and under a heading" {
+  pieces = """
+    Row 1: *K1, p1; rep from * to end.
+
+    Cast on 20 sts.
+    Row 1: K20.
+    Bind off.
+
+    Cast on 8 sts.
+    Row 1: K8.
+
+    Sleeve
+    Cast on 12 sts.
+    Row 1: K12.
+    """
+  expect counted(pieces) == "? - 20 20 0 - 8 8 - - 12 12"
+}
