@@ -1,0 +1,67 @@
+// When a cast-on starts a count of its own, and when it may be adding to the piece above it.
+import ./manuscript { counted }
+
+const cast_ons: List<Str> = [
+  "Cast on 80 sts.",
+  "Row 1: CO 80",
+  "Start with 80 sts.",
+  "Cast on 80 sts with an i-cord.",
+  "Cast on 80 sts. (80 sts)",
+  "With a hook, cast on eighty stitches.",
+  "Using a knitted cast on, make 80 sts.",
+  "Pick up and knit sts evenly along the edge.",
+  "Start with 80 sts from the holder.",
+  "Cast on as for back.\nRow 1: Knit.",
+]
+
+const piece_lines: List<Str> = [
+  "",
+  "Knit.",
+  "Row 2: MB",
+  "Note: keep it loose.",
+  "Armholes\nKnit.",
+  "Bind off 3 sts at beg of next 2 rows.",
+  "Bind off the left side only.",
+]
+
+// The marks of the last two lines.
+fn last_two(text: Str) -> Text {
+  marks = counted(text).words().list()
+  marks[marks.size - 2..].join(" ")
+}
+
+test "from a piece's cast-on to its bind-off, only a heading lets another start a count" {
+  above = each("", "CO 4\nBind off.\n\n", "Row 9: Knit.\n\n", "CO 4\n# Front\n")
+  for cast_on in cast_ons {
+    // A label makes this one a row of the piece that wasn't bound off.
+    if above.contains("Front") and cast_on.starts_with("Row") { continue }
+    for line in piece_lines {
+      piece = "{above}{cast_on}\n{line}\n"
+      for added in ["Cast on 8 sts.", "Pick up 8 sts along edge."] {
+        for gap in ["", "\n", "\n\nNote: at the underarm.\n\n"] {
+          text = "{piece}{gap}{added}\nKnit."
+          expect (text, last_two(text)) == (text, "? ~")
+        }
+
+        for gap in ["Sleeve\n", "\n# Next\n\nNote: make two.\n\n", "Knit.\nBind off.\n\n"] {
+          text = "{piece}{gap}{added}\nKnit."
+          expect (text, last_two(text)) == (text, "8 8")
+        }
+      }
+    }
+  }
+}
+
+test "where nothing is cast on, a blank line is enough" {
+  above = each("", "CO 4\nBind off.\n", "Cast on 4 sts with an i-cord.\nBind off.\n")
+  for lines in [
+    "Row 1: *K1, p1; rep from * to end.",
+    "Row 1: MB\nRow 2: Purl.",
+    "Use a stretchy cast on.\nRow 1: Knit.",
+    "The hat is cast on at the brim, and has few stitches.",
+    "Cast on loosely, so that it can stretch.",
+  ] {
+    text = "{above}{lines}\n\nCast on 8 sts.\nKnit."
+    expect (text, last_two(text)) == (text, "8 8")
+  }
+}
