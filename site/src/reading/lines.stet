@@ -23,13 +23,17 @@ pub data Reading { instruction: Instruction, name: Text = "", heading: Text = ""
 // which may only be prose. It's `lost` once it plainly has stitches on the needle.
 type Piece = finished | knitting | adrift | lost
 
+// The clearest break that has come since the last instruction.
+type Gap = unbroken | blank_line | heading
+
 pub type LineReader {
   definitions: [Definition],
   size_phrases: List<Text>,
   piece: Piece = :finished,
   history: History = History {},
-  // Whether a blank line or a heading has come since the last instruction.
-  is_after_break: Bool = true,
+  // Whether one of the piece's unread lines may be its cast-on.
+  has_unread_cast_on: Bool = false,
+  gap: Gap = :unbroken,
 }
 
 pub fn LineReader.new(definitions: [Definition], take size_phrases: List<Text>) -> LineReader {
@@ -50,19 +54,33 @@ pub fn LineReader.read(edit self, text: Str, whole: Cursor) -> (Reading, Problem
   if reading.instruction is :unread { @history.has_unread_row = true }
   if reading.instruction is :unread and @piece is :finished { @piece = :adrift }
   if @piece is :adrift and is_plainly_knitted(reading, whole) { @piece = :lost }
-  if whole.is_done() or reading.instruction is not :note { @is_after_break = whole.is_done() }
-  if reading.instruction is :note and not reading.heading.is_empty() { @is_after_break = true }
+  if reading.instruction is :unread and signs.casts_on(whole) { @has_unread_cast_on = true }
+  if @piece is :finished { @has_unread_cast_on = false }
+  if reading.instruction is not :note {
+    @gap = :unbroken
+  } else if not reading.heading.is_empty() {
+    @gap = :heading
+  } else if whole.is_done() and @gap is :unbroken {
+    @gap = :blank_line
+  }
+
   (reading, problem)
 }
 
 fn is_plainly_knitted(reading: Reading, whole: Cursor) -> Bool {
   if reading.instruction is not :unread { return reading.instruction is :work(_) }
   has_row_label = not reading.name.is_empty()
-  has_row_label or whole.has("co|cast on? #") or whole.has("pick up and? knit|k? #")
+  has_row_label or signs.casts_on_a_number(whole) or (signs.casts_on(whole) and whole.has(sts))
 }
 
 // Otherwise a cast-on may be adding to the stitches that are there.
-fn LineReader.may_start_piece(self) -> Bool { @piece is :finished | :adrift or @is_after_break }
+fn LineReader.may_start_piece(self) -> Bool {
+  match @piece {
+    :finished | :adrift => true
+    :knitting => @gap is :heading
+    :lost => @gap is :heading or (@gap is :blank_line and not @has_unread_cast_on)
+  }
+}
 
 fn LineReader.instruction(
   edit self,
@@ -99,7 +117,7 @@ fn LineReader.instruction(
 
   @refuse_some_sizes(label)
   reading.heading = if body.is_done() { @heading(words, label) } else { words }
-  @is_after_break = true
+  @gap = :heading
   if body.is_done() { :note } else { @unlabeled(body, edit reading) }
 }
 

@@ -56,7 +56,8 @@ test "sizes that aren't named are numbered" {
 }
 
 test "an unread row leaves the counts after it unchecked, even those with a printed total" {
-  expect counted("CO 8\nRow 1: k2, C4F, k2\nRow 2: p8 (8 sts)\n\nCO 6\nRow 1: k6") == "8 ? ~ - 6 6"
+  expect counted("CO 8\nRow 1: k2, C4F, k2\nRow 2: p8 (8 sts)\nSleeve\nCO 6\nRow 1: k6")
+    == "8 ? ~ - 6 6"
 }
 
 test "prose in the middle of a piece is never taken for a heading or a note if it might shape it" {
@@ -148,7 +149,7 @@ test "a repeat of rows that can't be pinned down is unchecked" {
   expect after_shaping("Rep Rows 1–2 until piece measures 10 cm.") == "?"
   expect after_shaping("Rep Rows 1–2 twice, ending with Row 1.") == "?"
   expect after_shaping("Work even for 2 cm.\nRep last 2 rows twice.") == "?"
-  expect after_shaping("\nCO 10\nRep Rows 1–2 twice.") == "?"
+  expect after_shaping("Sleeve\nCO 10\nRep Rows 1–2 twice.") == "?"
 }
 
 test "a row number means the latest row that had it" {

@@ -66,13 +66,32 @@ pub fn is_described(line: Cursor) -> Bool {
       and (line.has("like") or line.has("as for") or line.has("to match")))
 }
 
+// Whether a line tells the knitter to cast on or pick up, as "Use a stretchy cast on" doesn't.
+pub fn casts_on(line: Cursor) -> Bool {
+  if casts_on_a_number(line) or line.has("start|begin with # {sts}") { return true }
+  for at in line.at..line.tokens.size {
+    var rest = Cursor { ..line, at }
+    if not rest.eat_any(["co", "cast on", "pick up"]) { continue }
+    if starts_clause(line, at) or rest.has("# {sts}") { return true }
+  }
+
+  false
+}
+
+pub fn casts_on_a_number(line: Cursor) -> Bool {
+  line.has("co|cast on? #") or line.has("pick up and? knit|k? #")
+}
+
+fn starts_clause(words: Cursor, at: Size) -> Bool {
+  at == words.at or not words.tokens[at - 1].is_word()
+}
+
 // Whether the words have a stitch or a repeat anywhere.
 pub fn has_stitches(words: Cursor, definitions: [Definition]) -> Bool {
   for at in words.at..words.tokens.size {
     var rest = Cursor { ..words, at }
     if rest.eat_any(row_phrases) or eat_stitch_name(edit rest, definitions) { return true }
-    starts_clause = at == words.at or not words.tokens[at - 1].is_word()
-    if starts_clause and is_worked_to_end(rest) { return true }
+    if starts_clause(words, at) and is_worked_to_end(rest) { return true }
   }
 
   false

@@ -36,7 +36,7 @@ test "a second slip is a fault of its own, and the first still explains what it 
 }
 
 test "a fault doesn't reach into the next piece" {
-  expect roles(["CO 83", rib, "", "CO 83", rib]) == ". F . . F"
+  expect roles(["CO 83", rib, "Sleeve", "CO 83", rib]) == ". F . . F"
 }
 
 const misfit = "K2, m1, k to last 3 sts, m1, k2"
