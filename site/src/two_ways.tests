@@ -62,3 +62,14 @@ test "a piece still starts at the first cast-on, after a bind-off, and under a h
     """
   expect counted(pieces) == "? - 20 20 0 - 8 8 - - 12 12"
 }
+
+test "a cast-on below a few bound-off stitches is unchecked, and below all of them is repaired" {
+  text = "Cast on 20 sts.\nBind off 5 sts at beg of next 2 rows.\n\nCast on 9 sts.\nRow 1: K8."
+  tab = open_with(text)
+  expect queue(tab) == (["Unchecked"], ["5"])
+    and tab.texts(css(".explanation"))
+      == ["It may add stitches or start a new piece. A heading above it would start one."]
+  other = open_with(text.replace("5 sts", "10 sts"))
+  other.click("Accept: Cast on 8 instead of 9")
+  expect other.is_visible("Every row adds up")
+}

@@ -13,6 +13,9 @@ import ./signs
 import ./steps { sts }
 import ./totals
 
+pub const may_add_stitches =
+  "It may add stitches or start a new piece. A heading above it would start one."
+
 const join_them = "If the next line is the rest of it, edit the text to join them."
 
 // `name` is what the editor would call the line, such as "Row 3", and `heading` is any that it
@@ -33,6 +36,8 @@ pub type LineReader {
   history: History = History {},
   // Whether one of the piece's unread lines may be its cast-on.
   has_unread_cast_on: Bool = false,
+  // Whether some of its stitches have been bound off, which may have been all of them.
+  has_bound_off: Bool = false,
   gap: Gap = :unbroken,
 }
 
@@ -50,7 +55,10 @@ pub fn LineReader.read(edit self, text: Str, whole: Cursor) -> (Reading, Problem
     Instruction.unread
   }
 
-  if reading.instruction is :cast_on(_) { @history = History {} }
+  if reading.instruction.first_count() is not none {
+    (@history, @has_bound_off) = (History {}, false)
+  }
+
   if reading.instruction is :unread { @history.has_unread_row = true }
   if reading.instruction is :unread and @piece is :finished { @piece = :adrift }
   if @piece is :adrift and is_plainly_knitted(reading, whole) { @piece = :lost }
@@ -166,15 +174,12 @@ fn is_heading(text: Str, whole: Cursor, definitions: [Definition]) -> Bool {
 
 fn LineReader.unlabeled(edit self, body: Cursor, edit reading: Reading) -> Instruction {
   if read_cast_on(body) is some(figure) {
-    if not @may_start_piece() {
-      fail body.unclear_rest(
-        "It may add stitches or start a new piece. A heading above it would start one."
-      )
-    }
-
+    is_sure = @may_start_piece()
+    may_be_empty = @piece is :knitting and @has_bound_off and @gap is :blank_line
+    if not (is_sure or may_be_empty) { fail body.unclear_rest(may_add_stitches) }
     reading.name = if body.has("pick up") { "Pick-up" } else { "Cast-on" }
     @piece = :knitting
-    return :cast_on(figure)
+    return if is_sure { :cast_on(figure) } else { :cast_on_if_empty(figure) }
   }
 
   // Between pieces there's no count to spoil, so prose there is only a note.
@@ -223,6 +228,7 @@ fn LineReader.row(edit self, body: Cursor, label: RowLabel?) -> Instruction {
 
   // The plain rows in "K2tog, k to end. Work 3 rows even." aren't recorded.
   if not plain_work.is_empty() { @history.latest.clear() }
+  if body.has("bo") or body.has("bind|cast off") { @has_bound_off = true }
   if work.rows.last() is some(row) and binds_off_all(row) { @piece = :finished }
   :work(Work { ..work, total: work.total else printed.total, change: printed.change })
 }

@@ -91,7 +91,7 @@ data Headings { piece: Text = "", latest: Text = "" }
 
 fn Headings.follow(edit self, reading: lines.Reading) {
   if not reading.heading.is_empty() { @latest = reading.heading }
-  if reading.instruction is :cast_on(_) { @piece = @latest }
+  if reading.instruction.first_count() is not none { @piece = @latest }
 }
 
 fn Headings.section(self) -> Text {

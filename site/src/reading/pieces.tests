@@ -65,3 +65,12 @@ test "where nothing is cast on, a blank line is enough" {
     expect (text, last_two(text)) == (text, "8 8")
   }
 }
+
+test "so it is after a number of stitches is bound off, in each size where that's all of them" {
+  bind_off = each("Bind off 20 sts.", "BO 10 sts at beg of next 2 rows.\nBreak yarn.")
+  text = "CO 20 (24)\n{bind_off}\n\nCast on 8 sts.\nKnit."
+  expect counted(text, 0).ends_with("0 - 8 8") and counted(text, 1).ends_with("- ? ~")
+  expect last_two("CO 20\n{bind_off}\nCast on 8 sts.\nKnit.") == "? ~"
+  expect last_two("CO 20\nMB\n{bind_off}\n\nCast on 8 sts.\nKnit.") == "? ~"
+  expect last_two("CO 20\nPlace 20 sts on holder.\n\nCast on 8 sts.\nKnit.") == "? ~"
+}

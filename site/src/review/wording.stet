@@ -1,4 +1,5 @@
 // Puts what was found into sentences.
+import ../reading/lines
 import ../reading/manuscript { Line }
 import ../rules/guesses { Target }
 import ../rules/repairs { Repair }
@@ -52,7 +53,7 @@ fn change(by: Int) -> Text {
 }
 
 pub fn explanation(review: Review, query: Query) -> Text {
-  size = query.spot.size else return why_unread(review.lines[query.spot.line])
+  size = query.spot.size else return why_unchecked(review, query.spot.line)
   :counted(outcome) = review.checks[size][query.spot.line] else return ""
   if outcome.mismatch is some(:misfit(pass)) {
     lead = if pass == 0 {
@@ -90,6 +91,11 @@ fn why_misfit(row: Worked) -> Text {
   }
 }
 
+fn why_unchecked(review: Review, line: Size) -> Text {
+  if review.pattern.instructions[line] is :cast_on_if_empty(_) { return lines.may_add_stitches }
+  why_unread(review.lines[line])
+}
+
 pub fn why_unread(line: Line) -> Text {
   problem = line.problem
     else return "The page can read it, but can’t tell what count it ends with. It may shape the piece for an unknown number of rows."
@@ -114,6 +120,7 @@ pub fn how_it_reads(review: Review, job: Job, line: Size, text: Str) -> Text {
     :unread => "It would still be unchecked. {why_unread(reading.lines[line])}"
     :note => "That would be a note, with no stitches to count."
     :cast_on(_) => "That would start a new count."
+    :cast_on_if_empty(_) => "That would start a new count, if every stitch above is bound off."
     :work(_) => "The page can read that."
   }
 }

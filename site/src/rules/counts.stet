@@ -3,8 +3,22 @@ import ./knitting { knit_row }
 import ./rows { Count }
 import ./work { Mismatch, Outcome, Work }
 
-// What a line tells the knitter to do.
-pub type Instruction = note | cast_on(figure: Size) | work(Work) | unread
+// What a line tells the knitter to do. Only the count can say whether "Bind off 20 sts" ended a
+// piece, so a cast-on below that is a `cast_on_if_empty`.
+pub type Instruction =
+  | note
+  | cast_on(figure: Size)
+  | cast_on_if_empty(figure: Size)
+  | work(Work)
+  | unread
+
+// The figure that a cast-on of either kind starts from.
+pub fn Instruction.first_count(self) -> Size? {
+  match self {
+    :cast_on(figure) | :cast_on_if_empty(figure) => figure
+    :note | :work(_) | :unread => none
+  }
+}
 
 // An unchecked line names the line where the count was lost, which may be itself.
 pub type Check = skipped | cast_on(Int) | counted(Outcome) | unchecked(cause: Size)
@@ -64,8 +78,8 @@ pub fn check_lines(instructions: [Instruction], numbers: [Count]) -> List<Check>
 fn check_line(instruction: Instruction, line: Size, numbers: [Count], needle: Needle) -> Check {
   match (instruction, needle) {
     (:note, _) => :skipped
-    (:cast_on(figure), _) => :cast_on(numbers[figure])
-    (:unread, _) | (:work(_), :empty) => :unchecked(line)
+    (:cast_on(figure), _) | (:cast_on_if_empty(figure), :holding(0)) => :cast_on(numbers[figure])
+    (:unread, _) | (:cast_on_if_empty(_), _) | (:work(_), :empty) => :unchecked(line)
     (:work(_), :lost(cause)) => :unchecked(cause)
     (:work(work), :holding(count)) => {
       :counted(work.outcome(numbers, count) else return :unchecked(line))
@@ -124,7 +138,14 @@ spec fn is_justified(
 ) -> Bool {
   match checks[line] {
     :skipped => instructions[line] is :note
-    :cast_on(count) => instructions[line] is :cast_on(figure) and numbers[figure] == count
+    :cast_on(count) => match instructions[line] {
+      :cast_on(figure) => numbers[figure] == count
+      :cast_on_if_empty(figure) => numbers[figure] == count and any before in 0..line {
+        checks[before].after() == some(0)
+          and every k in before + 1..line { instructions[k] is :note }
+      }
+      :note | :work(_) | :unread => false
+    }
     :counted(outcome) => instructions[line] is :work(work) and any before in 0..line {
       checks[before].after() is some(count)
         and work.outcome(numbers, count) == outcome

@@ -60,8 +60,7 @@ pub fn in_row(
 pub fn to_cast_on(pattern: Pattern, size: Size, line: Size, outcome: Outcome) -> List<Guess> {
   claim every guess in result { start_from(guess.edits, pattern.numbers[size]) }
 
-  :cast_on(figure) =
-    (pattern.instructions[..line].last_where(it => it is :cast_on(_)) else return []) else return []
+  figure = pattern.instructions[..line].filter_map(it => it.first_count()).last() else return []
   from = pattern.numbers[size][figure]
   near(from, reach, gaps(outcome))
     .map(to => Guess { target: :cast_on, edits: [Edit { figure, from, to }] })
