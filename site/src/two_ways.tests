@@ -73,3 +73,19 @@ test "a cast-on below a few bound-off stitches is unchecked, and below all of th
   other.click("Accept: Cast on 8 instead of 9")
   expect other.is_visible("Every row adds up")
 }
+
+const increase = "Cast on 20 sts.\nRow 1: K1, m1, k to end.\nRow 2: Purl.\n"
+
+test "a label and words that have different numbers of rows are unchecked" {
+  text = "{increase}Rows 3–10: Rep Rows 1–2 twice.\nNext row: K23."
+  tab = open_with(text)
+  expect queue(tab) == (["Unchecked"], ["5"])
+  expect tab.texts(css(".explanation")) == ["The label has 8 rows and the words have 4."]
+  expect counted(text.replace("3–10", "3–6")) == "20 21 21 23 23"
+}
+
+test "no repair makes them differ" {
+  tab = open_with("{increase}Rows 3–10: Rep Rows 1–2 4 times. (27 sts)")
+  expect queue(tab) == (["Says 27 sts but makes 25"], [])
+  expect tab.texts(css(".repair strong")) == ["Print 25 instead of 27", "Cast on 22 instead of 20"]
+}
