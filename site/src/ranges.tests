@@ -85,3 +85,7 @@ test "a repair that was saved before this rule doesn't get past it" {
   expect explanations(Job { text, verdicts: [verdict] })
     == ["The label has 8 rows and the words have 12 (8)."]
 }
+
+test "rows that are spaced differently in each size aren't counted under one range" {
+  expect counted("{above}Rows 3–14: Rep Row 1 every 4th (6th) row 3 (2) times.").ends_with("?")
+}

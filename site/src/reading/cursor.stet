@@ -6,6 +6,7 @@ import ./tokens { Token }
 pub type Reason =
   | unknown_words(Text)
   | wrong_size_count(given: Int, wanted: Int)
+  | wrong_row_count(labelled: Int, worded: List<Int>)
   | unclear(why: Text)
   | repeats_unread_row
 
@@ -111,7 +112,9 @@ pub fn Cursor.without_last(self, marks: Str) -> Cursor {
   @up_to(end)
 }
 
+pub fn Cursor.rest_span(self) -> Span { (Cursor { ..self, at: @tokens.size }).span_from(@at) }
+
 // A problem with all the tokens that are left.
 pub fn Cursor.unclear_rest(self, why: Str) -> Problem {
-  (Cursor { ..self, at: @tokens.size }).unclear(why, from: @at)
+  Problem { reason: :unclear(why), span: @rest_span() }
 }

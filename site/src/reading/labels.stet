@@ -12,6 +12,7 @@ pub data RowLabel {
   name: Text = "",
   numbers: List<Int> = [],
   row_count: Size = 1,
+  is_range: Bool = false,
   is_scattered: Bool = false,
   covers_gaps: Bool = false,
 }
@@ -121,7 +122,7 @@ fn read_next_few(edit cursor: Cursor) -> RowLabel? {
   row_count = try ahead.plain_number()
   if row_count == 0 or not ahead.eat(row_word) { return none }
   cursor.at = ahead.at
-  RowLabel { row_count: Size(row_count) }
+  RowLabel { row_count: Size(row_count), is_range: true }
 }
 
 fn read_numbers(edit cursor: Cursor) -> RowLabel? {
@@ -140,12 +141,13 @@ fn read_numbers(edit cursor: Cursor) -> RowLabel? {
     return RowLabel {
       numbers: List.filled_by(last - first + 1, i => first + i),
       row_count: Size(last - first + 1),
+      is_range: true,
     }
   }
 
   var numbers: List<Int> = [first]
   while cursor.eat(",? and|&?") and cursor.plain_number() is some(next) { numbers.push(next) }
-  if numbers == [first, first + 1] { return RowLabel { numbers, row_count: 2 } }
+  if numbers == [first, first + 1] { return RowLabel { numbers, row_count: 2, is_range: true } }
   RowLabel { is_scattered: numbers.size > 1, numbers }
 }
 

@@ -249,7 +249,7 @@ fn LineReader.work(self, body: Cursor, label: RowLabel?) -> Work {
     }
   }
 
-  if @history.read_repeat(cursor, label?.row_count) is some(work) { return work }
+  if @history.read_repeat(cursor, label) is some(work) { return work }
   work = shaping.read_shaping(cursor) else Work { rows: [steps.read_row(cursor, @definitions)] }
   if row_count == 1 { return work }
   if work.rounds != :times(rows.one) {

@@ -46,7 +46,7 @@ pub fn read(texts: [Str], definitions: [Definition]) -> Manuscript {
   }
 
   numbers = List.filled_by(names.size, size => figures.map(figure => figure.printed(size)))
-  first = found.first_where(line => not line.text.is_blank())
+  first: read Line? = found.first_where(line => not line.text.is_blank())
   Manuscript {
     title: if first is some(line) and line.is_heading { line.section } else { "Untitled pattern" },
     sizes: names,

@@ -1,6 +1,6 @@
 // Lines that work earlier rows again, such as "Rep Rows 3–4 5 (6, 7) more times".
 import ../rules/rows { Amount, Row }
-import ../rules/work { Work }
+import ../rules/work { RowRange, Work }
 import ./asides
 import ./cursor { Cursor, Problem }
 import ./labels { RowLabel, row_word }
@@ -39,8 +39,8 @@ pub fn History.record(edit self, line: Size, label: RowLabel, work: Work) {
   if label.is_scattered { @latest.clear() }
 }
 
-// Returns none if the line isn't a repeat of rows. `row_count` is how many its label stands for.
-pub fn History.read_repeat(self, body: Cursor, row_count: Size?) -> Work? {
+// Returns none if the line isn't a repeat of rows.
+pub fn History.read_repeat(self, body: Cursor, label: RowLabel?) -> Work? {
   var cursor = copy body
   if not cursor.has(row_word) or not cursor.eat_any(["rep|repeat", "work|same? as", "work"]) {
     return none
@@ -56,16 +56,50 @@ pub fn History.read_repeat(self, body: Cursor, row_count: Size?) -> Work? {
   }
 
   cursor.eat(",")
-  if rows.size == 1 { _ = eat_interval(edit cursor) }
-  if not cursor.is_done() {
-    return read_rounds(cursor, rows, is_repeat: body.sees("rep|repeat"))
+  start = cursor.at
+  has_interval = rows.size == 1 and eat_interval(edit cursor)
+  per_round: List<Int> = if has_interval {
+    spacing(Cursor { ..cursor.up_to(cursor.at), at: start })
+  } else {
+    [rows.size]
   }
 
-  if row_count is some(count) and count % rows.size == 0 {
+  if not cursor.is_done() {
+    work = read_rounds(cursor, rows, is_repeat: body.sees("rep|repeat"))
+    if label is some(named) and named.is_range {
+      return held_to_range(work, named.row_count, per_round, body)
+    }
+
+    return work
+  }
+
+  if label?.row_count is some(count) and count % rows.size == 0 {
     return Work { rounds: :times(Amount { plus: count / rows.size }), rows }
   }
 
   fail body.unclear_rest("It doesn’t say how many times.")
+}
+
+// A stated number of rounds has to come to the label's rows in every size. `per_round` has one
+// number for them all, or one for each.
+fn held_to_range(take work: Work, row_count: Size, per_round: [Int], body: Cursor) -> Work {
+  :times(amount) = work.rounds else return work
+  times = body.figures[amount.figure else return work]
+  worded = List.filled_by(
+    max(times.numerals.size, per_round.size),
+    size => (times.printed(size) + amount.plus) * (per_round.get(size) else per_round[0]),
+  )
+  if worded.any(count => count != row_count) {
+    fail Problem { reason: :wrong_row_count(row_count, worded), span: body.rest_span() }
+  }
+
+  if per_round.any(count => count != per_round[0]) {
+    fail body.unclear_rest(
+      "Its label is for all sizes, but its rows are spaced differently in each."
+    )
+  }
+
+  Work { ..work, range: RowRange { rows: row_count, per_round: per_round[0] } }
 }
 
 fn History.referred_to(self, edit cursor: Cursor) -> List<Row>? {
@@ -109,6 +143,17 @@ pub fn eat_interval(edit cursor: Cursor) -> Bool {
   if cursor.eat(row_word) { return true }
   cursor.at = start
   false
+}
+
+// How many rows each repeat takes up: 6 and 4 for "every 6th (4th) row", or 2 for "every RS row".
+fn spacing(interval: Cursor) -> List<Int> {
+  alternate = if interval.has("other|alt|alternate") { 2 } else { 1 }
+  one_side = if interval.has("rs|ws {row_word}") { 2 } else { 1 }
+  stated = interval.tokens[interval.at..]
+    .filter_map(token => token.figure)
+    .flat_map(figure => interval.figures[figure].numerals.map(numeral => Int(numeral.value)))
+  if stated.is_empty() { return [alternate * one_side] }
+  stated.map(count => count * alternate * one_side)
 }
 
 // Reads "5 more times", "until 40 sts remain" or "until it measures 10 cm". If the rows have been

@@ -92,7 +92,15 @@ fn why_misfit(row: Worked) -> Text {
 }
 
 fn why_unchecked(review: Review, line: Size) -> Text {
-  if review.pattern.instructions[line] is :cast_on_if_empty(_) { return lines.may_add_stitches }
+  instruction = review.pattern.instructions[line]
+  if instruction is :cast_on_if_empty(_) { return lines.may_add_stitches }
+
+  // No repair that's offered can do this, but a saved one may have.
+  if instruction is :work(work) and work.range is some(range) {
+    worded = review.pattern.numbers.filter_map(numbers => work.stated_rows(numbers))
+    if worded.any(count => count != range.rows) { return row_counts(range.rows, worded) }
+  }
+
   why_unread(review.lines[line])
 }
 
@@ -106,9 +114,21 @@ pub fn why_unread(line: Line) -> Text {
     :wrong_size_count(given, wanted) => {
       "“{written}” gives {given} numbers for {wanted.with_noun("size", "sizes")}."
     }
+    :wrong_row_count(labelled, worded) => row_counts(labelled, worded)
     :unclear(why) => why
     :repeats_unread_row => "It repeats a row that couldn’t be read."
   }
+}
+
+// If the sizes differ, their numbers are listed as a pattern would have them.
+fn row_counts(labelled: Int, worded: [Int]) -> Text {
+  others = if worded.all(count => count == worded[0]) {
+    ""
+  } else {
+    " ({worded[1..].map(count => "{count}").join(", ")})"
+  }
+
+  "The label has {labelled.with_noun("row", "rows")} and the words have {worded[0]}{others}."
 }
 
 // What the page would make of a line if it had this text.
@@ -217,6 +237,7 @@ fn unread_question(line: Line) -> Text {
     :wrong_size_count(given, wanted) => {
       "“{written}” gives {given} numbers for {wanted.with_noun("size", "sizes")}. What should each size have?"
     }
+    :wrong_row_count(labelled, worded) => "{row_counts(labelled, worded)} Which did you intend?"
     :unclear(_) | :repeats_unread_row => general
   }
 }

@@ -1,7 +1,7 @@
 // Follows the count through a whole pattern, in one size.
 import ./knitting { knit_row }
 import ./rows { Count }
-import ./work { Mismatch, Outcome, Work }
+import ./work { Mismatch, Outcome, Work, fills_its_range }
 
 // What a line tells the knitter to do. Only the count can say whether "Bind off 20 sts" ended a
 // piece, so a cast-on below that is a `cast_on_if_empty`.
@@ -96,9 +96,11 @@ fn needle_after(check: Check) -> Needle {
   }
 }
 
-// A knitter can work each of the line's rows in turn, using every stitch that the one before left.
+// A knitter can work each of the line's rows in turn, using every stitch that the one before left,
+// and has as many to work by its label as by its words.
 pub spec fn is_knittable(instruction: Instruction, numbers: [Count], check: Check) -> Bool {
   (:work(work), :counted(outcome)) = (instruction, check) else return false
+  if not fills_its_range(work, numbers) { return false }
   if work.rows.is_empty() { return outcome.passes.is_empty() }
   every i, pass in outcome.passes {
     knit_row(work.rows[i % work.rows.size], numbers, pass.available) == some(pass.after())

@@ -12,12 +12,17 @@ pub type Rounds = times(Amount) | to_length | to_total(owes_one: Bool)
 // A printed change such as "4 sts dec'd".
 pub data Change { figure: Size, is_decrease: Bool }
 
+// The `rows` of a label such as "Rows 3–10". A round takes up `per_round` of them, with the plain
+// ones between in "every 4th row".
+pub data RowRange { rows: Size, per_round: Int }
+
 // The rows that a line works. Most lines have one, "Rep Rows 1–4" has four, and "Work even" none.
 pub data Work {
   rows: List<Row>,
   rounds: Rounds = :times(rows.one),
   total: Size? = none,
   change: Change? = none,
+  range: RowRange? = none,
 }
 
 pub type Mismatch =
@@ -50,9 +55,24 @@ pub fn Work.outcome(self, numbers: [Count], available: Int) -> Outcome? {
         and (if @change is some(change) { change.value(numbers) == outcome.after - available }))
   }
 
+  claim result is none or fills_its_range(self, numbers)
+
+  if @range is some(range) and @stated_rows(numbers) != range.rows { return none }
   (passes, after) = try @work_rounds(numbers, available)
   mismatch = @compare(numbers, passes, available, after)
   Outcome { available, after, passes, mismatch }
+}
+
+// How many rows the words have, where the label has a range of them.
+pub fn Work.stated_rows(self, numbers: [Count]) -> Int? {
+  :times(amount) = @rounds else return none
+  amount.value(numbers) * (try @range).per_round
+}
+
+// A knitter who goes by the label stops on the same row as one who goes by the words.
+pub spec fn fills_its_range(work: Work, numbers: [Count]) -> Bool {
+  range = work.range else return true
+  work.rounds is :times(amount) and knitting.number(amount, numbers) * range.per_round == range.rows
 }
 
 pub fn Change.value(self, numbers: [Count]) -> Int {

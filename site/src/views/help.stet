@@ -29,7 +29,7 @@ const topics: List<Topic> = [
       "Dec 1 st at each end of every RS row until 20 (24, 24) sts rem.",
       "Work even until piece measures 10 cm.",
     ],
-    remark: "“Rep from * 3 times” and “Rep Rows 1–2 3 times” are taken as 3 more times, unless they say “in all”.",
+    remark: "“Rep from * 3 times” and “Rep Rows 1–2 3 times” are taken as 3 more times, unless they say “in all”. After a label such as “Rows 3–10”, a repeat has to come to that many rows in every size.",
   },
   Topic {
     title: "Lines with nothing to count",
