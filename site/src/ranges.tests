@@ -89,3 +89,7 @@ test "a repair that was saved before this rule doesn't get past it" {
 test "rows that are spaced differently in each size aren't counted under one range" {
   expect counted("{above}Rows 3–14: Rep Row 1 every 4th (6th) row 3 (2) times.").ends_with("?")
 }
+
+test "a range with no number of times is filled, with the rows between worked even" {
+  expect counted("{above}Rows 3–10: Rep Row 1 every 4th row. (23 (33) sts)").ends_with(" 23")
+}
