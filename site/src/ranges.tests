@@ -93,3 +93,17 @@ test "rows that are spaced differently in each size aren't counted under one ran
 test "a range with no number of times is filled, with the rows between worked even" {
   expect counted("{above}Rows 3–10: Rep Row 1 every 4th row. (23 (33) sts)").ends_with(" 23")
 }
+
+test "it's counted just as it is with the number of times that fills it" {
+  (words, width, done) = repeats[each(0..repeats.size)]
+  bare = words.replace(" @ more times", "").replace(" @ times in all", "").replace(" @ times", "")
+  for rows in 2..=12 {
+    lead = "{above}Rows 3–{rows + 2}: "
+    stated = words.replace("@", "{rows / width + done}")
+    expect (rows, counted("{lead}{bare}.")) == (rows, counted("{lead}{stated}."))
+  }
+
+  for interval in ["4th (2nd)", "0th"] {
+    expect counted("{above}Rows 3–10: Rep Row 1 every {interval} row.").ends_with("?")
+  }
+}
