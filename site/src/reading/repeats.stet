@@ -58,7 +58,8 @@ pub fn History.read_repeat(self, body: Cursor, label: RowLabel?) -> Work? {
   cursor.eat(",")
   start = cursor.at
   has_interval = rows.size == 1 and eat_interval(edit cursor)
-  per_round: List<Int> = if has_interval {
+  (row_count, is_range) = (label?.row_count else 1, label?.is_range == true)
+  per_round: List<Int> = if has_interval and is_range {
     spacing(Cursor { ..cursor.up_to(cursor.at), at: start })
   } else {
     [rows.size]
@@ -66,15 +67,13 @@ pub fn History.read_repeat(self, body: Cursor, label: RowLabel?) -> Work? {
 
   if not cursor.is_done() {
     work = read_rounds(cursor, rows, is_repeat: body.sees("rep|repeat"))
-    if label is some(named) and named.is_range {
-      return held_to_range(work, named.row_count, per_round, body)
-    }
-
-    return work
+    return if is_range { held_to_range(work, row_count, per_round, body) } else { work }
   }
 
-  if label?.row_count is some(count) and count % rows.size == 0 {
-    return Work { rounds: :times(Amount { plus: count / rows.size }), rows }
+  width = per_round[0]
+  is_whole = width > 0 and row_count % width == 0 and per_round.all(count => count == width)
+  if label is not none and is_whole {
+    return Work { rounds: :times(Amount { plus: row_count / width }), rows }
   }
 
   fail body.unclear_rest("It doesn’t say how many times.")
@@ -135,7 +134,7 @@ fn History.positions(self, edit cursor: Cursor) -> List<Size>? {
   found
 }
 
-// Moves past "every 6th (4th) row". The rows between are worked even, so they don't matter here.
+// Moves past "every 6th (4th) row". The rows between are worked even, so they keep the count.
 pub fn eat_interval(edit cursor: Cursor) -> Bool {
   start = cursor.at
   if not cursor.eat("on? every") { return false }
