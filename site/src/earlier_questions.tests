@@ -1,5 +1,5 @@
 // A question leaves the letter when its line's counts change, but her words aren't lost.
-import test_tabs { BrowserTab, css }
+import test_tabs { BrowserTab, css, open_blank_tab }
 import ./app_helpers { open_with }
 
 with test_tabs
@@ -99,4 +99,18 @@ test "nothing is shown if the repair leaves the line right" {
   tab.click("Accept: Change “K30” to “K38”")
   expect tab.is_visible("Every row adds up") and not tab.screen().contains(question)
   expect times_in_letter(tab, question) == 0
+}
+
+test "a question that was saved with no starting count is in the letter until its fault changes" {
+  tab = open_blank_tab()
+  tab.store(
+    :local,
+    "job",
+    `{"text":"Cast on 40 sts.\nRow 1: K2tog, k to end. (38 sts)\nRow 2: K30.","definitions":[],`
+      + `"verdicts":[{"line":2,"size":0,"fault":{"misfit":[39,30]},"decision":{"asked":"Why?"}}]}`,
+  )
+  tab.visit("/")
+  expect times_in_letter(tab, "Why?") == 1
+  tab.click("Accept: Cast on 39 instead of 40")
+  expect times_in_letter(tab, "Why?") == 0 and earlier_question(tab) == ["Why?"]
 }

@@ -34,6 +34,7 @@ pub spec fn has_each_unchecked(queries: [Query], checks: [Check]) -> Bool {
 pub spec fn is_real_mismatch(query: Query, checks: [Check]) -> Bool {
   checks.get(query.spot.line) is some(check)
     and states_fault(query.fault, check)
+    and (check is :counted(outcome) and query.available == some(outcome.available))
     and every line in query.followers {
       query.spot.line < line < checks.size and is_wrong(checks[line])
     }

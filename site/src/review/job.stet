@@ -17,8 +17,15 @@ pub data Correction { line: Size, start: Size, from: Count, to: Count }
 
 pub type Decision = repaired(List<Correction>) | reworded(Text) | asked(Text) | left
 
-// A line that can't be read is one query for all sizes, and has none.
-pub data Verdict { line: Size, size: Size?, fault: Fault, decision: Decision }
+// A line that can't be read is one query for all sizes, and has none. `available` is the count that
+// the line started from, which an unchecked line and an older job don't have.
+pub data Verdict {
+  line: Size,
+  size: Size?,
+  fault: Fault,
+  decision: Decision,
+  available: Int? = none,
+}
 
 pub data Job { text: Text, definitions: List<Definition> = [], verdicts: List<Verdict> = [] }
 pub Job is Json
@@ -31,8 +38,8 @@ pub spec fn rewordings(verdicts: [Verdict]) -> [Verdict] {
   verdicts.filter(verdict => verdict.decision is :reworded(_))
 }
 
-// A new question or stet replaces an earlier one on the same fault, and a new wording replaces all
-// that was decided about the old.
+// A new question or stet replaces an earlier one on the same fault and count, and a new wording
+// replaces all that was decided about the old.
 pub fn Job.decide(edit self, take verdict: Verdict) {
   // A repair goes on top of those already made, and disturbs none of them.
   claim if verdict.decision is :repaired(_) {
@@ -95,7 +102,7 @@ pub fn Job.retype(edit self, text: Str) {
 }
 
 fn Verdict.is_about(self, other: Verdict) -> Bool {
-  (@line, @size, @fault) == (other.line, other.size, other.fault)
+  (@line, @size, @fault, @available) == (other.line, other.size, other.fault, other.available)
 }
 
 // The lines that it's about or changes.

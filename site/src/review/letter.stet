@@ -137,6 +137,15 @@ fn questions(review: Review) -> List<Item> {
     }
   }
 
+  // There's no item for a question that has lapsed.
+  claim every item in result {
+    any query in review.queries {
+      query.answer is some(answer)
+        and answer.verdict.decision is :asked(words)
+        and item.details.has(words)
+    }
+  }
+
   review.queries.filter_map(query => {
     :asked(words) = (try query.answer).verdict.decision else return none
     lead = if query.fault is :unread { "The answer also affects" } else { "This also throws out" }

@@ -20,13 +20,16 @@ pub fn Spot.order(self) -> (Int, Int) { (@line, @size else 0) }
 // A verdict that stands, and its position among the job's.
 pub data Standing { key index: Size, verdict: Verdict }
 
-// `followers` are the lines that are wrong or unchecked because of this one.
+// `available` is the count that the line starts from. `followers` are the lines that are wrong or
+// unchecked because of this one. An open query may have an `earlier_question`, for other counts.
 pub data Query {
   spot: Spot,
   fault: Fault,
+  available: Int? = none,
   followers: List<Size>,
   doubt: Size? = none,
   answer: Standing? = none,
+  earlier_question: Text? = none,
 }
 
 pub fn Query.is_open(self) -> Bool { @answer is none }
@@ -59,7 +62,7 @@ pub type Review {
   // Nothing else is in it, and nothing is a query twice.
   claim every query in @queries { is_real(query, @checks) }
   claim has_no_spot_twice(@queries)
-  // A query is only closed by a question or a stet on that very fault.
+  // A query is only closed by a stet on that very fault, or a question on that fault and count.
   claim every query in @queries {
     if query.answer is some(answer) { is_answer(answer.verdict, query) }
   }
@@ -79,6 +82,25 @@ spec fn is_answer(verdict: Verdict, query: Query) -> Bool {
   verdict.decision is :asked(_) | :left
     and (verdict.line, verdict.size, verdict.fault)
       == (query.spot.line, query.spot.size, query.fault)
+    and if verdict.decision is :asked(_) and verdict.available is some(count) {
+      query.available == some(count)
+    }
+}
+
+// An open query has the last question that was asked at its line and size, if there was one.
+spec fn keeps_last_question(query: Query, verdicts: [Verdict]) -> Bool {
+  if query.answer is not none { return query.earlier_question is none }
+  words = query.earlier_question
+    else return every verdict in verdicts { not asks_at(verdict, query.spot) }
+  any at, verdict in verdicts {
+    asks_at(verdict, query.spot)
+      and (verdict.decision is :asked(written) and written == words)
+      and every later in at + 1..verdicts.size { not asks_at(verdicts[later], query.spot) }
+  }
+}
+
+spec fn asks_at(verdict: Verdict, spot: Spot) -> Bool {
+  verdict.decision is :asked(_) and verdict.line == spot.line and verdict.size == spot.size
 }
 
 pub fn review(job: Job) -> Review {
@@ -90,6 +112,9 @@ pub fn review(job: Job) -> Review {
 
   // Only the editor closes a query.
   claim every query in result.queries { is_answered_from(query, job.verdicts) }
+
+  // Her words aren't lost when it reopens.
+  claim every query in result.queries { keeps_last_question(query, job.verdicts) }
 
   manuscript.Manuscript { title, sizes, lines, pattern: printed } = take replay.printed(job)
   var changes = replay.new_wordings(job.verdicts, lines.size)
@@ -146,18 +171,30 @@ fn queued(take queries: List<Query>, verdicts: [Verdict]) -> List<Query> {
   }
 
   claim every query in result { is_answered_from(query, verdicts) }
+  claim every query in result { keeps_last_question(query, verdicts) }
   claim if has_no_spot_twice(old queries) { has_no_spot_twice(result) }
   claim every query in result {
     if query.answer is some(answer) { is_answer(answer.verdict, query) }
   }
 
   queries.sort_by(query => query.spot.order())
-  for edit query in queries { query.answer = answer_to(query, verdicts) }
+  for edit query in queries {
+    query.answer = answer_to(query, verdicts)
+    query.earlier_question = if query.is_open() {
+      last_question(query.spot, verdicts)
+    } else {
+      none
+    }
+  }
+
   queries
 }
 
 spec fn asks_the_same(one: Query, other: Query) -> Bool {
-  one.spot == other.spot and one.fault == other.fault and one.followers == other.followers
+  one.spot == other.spot
+    and one.fault == other.fault
+    and one.available == other.available
+    and one.followers == other.followers
 }
 
 // A line that repeats an unread row isn't a query of its own, since reading that row settles it.
@@ -210,7 +247,8 @@ fn arithmetic_queries(size: Size, checks: [Check], roles: [Role]) -> List<Query>
 
     (:first(doubt), some(fault)) = (role, fault_of(checks[line])) else continue
     followers = positions_where(roles.size, other => roles[other] == :follows(line))
-    queries.push(Query { spot: Spot { line, size }, fault, followers, doubt })
+    available = checks[line].before()
+    queries.push(Query { spot: Spot { line, size }, fault, available, followers, doubt })
   }
 
   queries
@@ -285,15 +323,32 @@ pub fn fault_of(check: Check) -> Fault? {
 }
 
 fn answer_to(query: Query, verdicts: [Verdict]) -> Standing? {
-  index = try verdicts.find_last_where(verdict => {
-    verdict.decision is :asked(_) | :left and verdict == query.verdict(verdict.decision)
-  })
-
+  index = try verdicts.find_last_where(verdict => answers(verdict, query))
   Standing { index, verdict: verdicts[index] }
 }
 
+// A wrong "(2 sts dec'd)" is the same fault from any count, but a question may quote that count.
+fn answers(verdict: Verdict, query: Query) -> Bool {
+  is_same_fault = spot_of(verdict) == query.spot and verdict.fault == query.fault
+  is_same_fault and match verdict.decision {
+    :asked(_) => verdict.available is none or verdict.available == query.available
+    :left => true
+    :repaired(_) | :reworded(_) => false
+  }
+}
+
+fn spot_of(verdict: Verdict) -> Spot { Spot { line: verdict.line, size: verdict.size } }
+
+fn last_question(spot: Spot, verdicts: [Verdict]) -> Text? {
+  for verdict in reverse verdicts {
+    if verdict.decision is :asked(words) and spot_of(verdict) == spot { return words }
+  }
+
+  none
+}
+
 pub fn Query.verdict(self, take decision: Decision) -> Verdict {
-  Verdict { line: @spot.line, size: @spot.size, fault: @fault, decision }
+  Verdict { line: @spot.line, size: @spot.size, fault: @fault, decision, available: @available }
 }
 
 pub fn Review.corrected_line(self, line: Size) -> Text {

@@ -131,3 +131,33 @@ test "a new wording drops what was decided about the old one, and nothing else" 
   expect job.verdicts.map(verdict => verdict.line) == [2, 3] and summary(job) == []
   expect review(job).corrected_text() == "CO 9\nKnit (9 sts)\nKnit (9 sts)\nk3, p3, k3\n"
 }
+
+test "an open query has her last question, and each is back in force with its own counts" {
+  var job = Job { text: "CO 40\nk2tog, k to end (2 sts dec'd)" }
+  for start in [40, 41] {
+    settle(edit job, 0, :asked("From {start}?"))
+    correction = Correction {
+      line: 0,
+      start: 3,
+      from: rows.Count(start),
+      to: rows.Count(start + 1),
+    }
+
+    job.decide(Verdict { line: 0, size: 0, fault: :unread, decision: :repaired([correction]) })
+    expect review(job).open_queries()[0].earlier_question == "From {start}?"
+  }
+
+  job.withdraw(3)
+  expect review(job).queries[0].answer?.verdict.decision == :asked("From 41?")
+  job.withdraw(1)
+  expect review(job).queries[0].answer?.verdict.decision == :asked("From 40?")
+}
+
+test "a stet stands while its fault does, whatever the count" {
+  var job = Job { text: "CO 40\nKnit (39 sts)\nk2tog, k to end (2 sts dec'd)" }
+  settle(edit job, 1, :left)
+  found = review(job)
+  choices = offers.offers(found, found.queries[0])
+  job.decide(choices.filter(offer => offer.repair.target is :cast_on)[0].verdict)
+  expect summary(job) == ["2/0 [] settled"]
+}

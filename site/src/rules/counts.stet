@@ -30,6 +30,12 @@ pub fn Check.mismatch(self) -> Mismatch? {
   outcome.mismatch
 }
 
+// The stitches on the needle before a line's rows, if they were counted.
+pub fn Check.before(self) -> Int? {
+  :counted(outcome) = self else return none
+  outcome.available
+}
+
 // The stitches on the needle after the line, if it was counted.
 pub fn Check.after(self) -> Int? {
   match self {

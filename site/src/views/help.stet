@@ -51,6 +51,10 @@ pub view Help(on.close) {
       </ul>
       <p class="muted">{topic.remark}</p>
     }
+    <h3>"Questions"</h3>
+    <p class="muted">
+      "A question leaves the letter if its line’s counts change. The query reopens and shows it, so that you can revise it and add it again."
+    </p>
     <h3>"Keys"</h3>
     <shortcuts.Sheet commands={commands.all}/>
     <p class="muted">

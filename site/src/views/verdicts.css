@@ -11,8 +11,11 @@ ol { display: grid; gap: 0.5rem; margin: 0; padding: 0; list-style: none }
 .repair strong { margin-inline-end: 0.5rem }
 .effect { color: var(--follows); font-size: 0.9rem }
 .effect.complete { color: var(--mended) }
-.answer p { overflow-wrap: anywhere; white-space: pre-wrap }
-.repair p { margin: 0 }
+.earlier-question {
+  display: grid; gap: 0.15rem; padding: 0.7rem 0.9rem; border: 1px dashed var(--follows-mark); border-radius: var(--radius);
+}
+.answer p, .words { overflow-wrap: anywhere; white-space: pre-wrap }
+.repair p, .words { margin: 0 }
 
 details { padding: 0; border: 0 }
 summary { width: fit-content; gap: 0.5rem; padding-block: 0.2rem; color: var(--muted-foreground); font-weight: 400 }

@@ -87,7 +87,7 @@ pub view OtherVerdicts(query: Query) {
 
   fn begin() {
     @has_just_asked = true
-    drafts.set(@field, @field.source)
+    drafts.set(@field, query.earlier_question else @field.source)
   }
 
   fn ask() {
@@ -96,6 +96,15 @@ pub view OtherVerdicts(query: Query) {
     desk.decide(query.verdict(:asked(question.trim())))
   }
 
+  if query.earlier_question is some(words) {
+    <div class="earlier-question">
+      <strong>"Your question was written for earlier counts"</strong>
+      <p class="words">{words}</p>
+      <small class="muted">
+        "It’s out of the letter until you ask the designer again. You can revise it first."
+      </small>
+    </div>
+  }
   if drafts.get(@field) is some(question) {
     <form class="question" on.submit={ask()}>
       <label>
