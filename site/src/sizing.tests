@@ -51,3 +51,19 @@ test "instructions that disagree with the list of sizes are unchecked" {
   expect tab.texts(css(".tally li"))
     == ["0 first faults", "0 errors that follow", "2 lines unchecked"]
 }
+
+test "a child's pattern has the three sizes that it lists" {
+  (size_line, third) = each(
+    ("Sizes: 2 (4, 6) years", "6"),
+    ("Sizes: 0-3 (3-6, 6-12) months", "6-12"),
+    ("Sizes: Newborn (3 months, 6 months)", "6 months"),
+  )
+  tab = open_with(
+    "{size_line}\nCast on 40 (44, 48) sts.\nRow 1: K2tog, k to end. (39 (43, 46) sts)"
+  )
+  expect sizes(tab).size == 3
+    and tab.texts(css(".tally li"))
+      == ["1 first fault", "0 errors that follow", "0 lines unchecked"]
+  expect tab.texts(css(".queue .entry strong")) == ["Says 46 sts but makes 47"]
+  expect tab.texts(css(".queue .size-tag")) == [third]
+}
