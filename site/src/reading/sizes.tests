@@ -63,3 +63,27 @@ test "whatever a size is called, a label or a heading that names it stops the co
   expect counted("{above}# All sizes\nArmholes: k2tog, k to end.") == "- 20 - 19"
   expect counted("# {name} Hat\n{above}") == "- - 20"
 }
+
+test "an age after the list's last bracket changes nothing, just as “cm” doesn't" {
+  age = each("month", "months", "mos", "year", "years", "yrs", "Years", "MOS.")
+  for list in ["2 (4, 6)", "0-3 [3-6, 6-12]", "1 (2) [3]", "Newborn (3 months, 6 months)"] {
+    for ending in [" {age}", age, " ({age})", ", {age}. "] {
+      for label in ["Sizes", "Size"] {
+        text = "{label}: {list}{ending}\nCO 8 (9, 10)"
+        expect (text, found(text)) == (text, found("{label}: {list}\nCO 8 (9, 10)"))
+      }
+    }
+  }
+}
+
+test "anywhere else, it's part of a size's name" {
+  expect found("Sizes: Newborn (3 months, 6 months)\nCO 8") == "Newborn|3 months|6 months"
+  expect found("Sizes: 2, 4, 6 years\nCO 8") == "2|4|6 years"
+  expect found("Sizes: Week (Month, Year)\nCO 8") == "Week|Month|Year"
+}
+
+test "a heading that names one of the ages stops the count" {
+  for heading in ["# 6 years", "# For 4-6 yrs"] {
+    expect counted("Sizes: 2 (4, 6) years\nCO 8 (9, 10)\n{heading}\nk2tog, k to end") == "- 8 ? ~"
+  }
+}
