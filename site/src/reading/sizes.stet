@@ -8,8 +8,12 @@ const between_names = ascii_set(`,;()[]{}`)
 // The last four are inch marks: straight, curly either way, and the double prime.
 const units: List<Str> = ["cm", "in", "inch", "inches", "\"", "”", "“", "\u{2033}"]
 
+// These are units too, after the list's last bracket.
+const ages: List<Str> = ["month", "months", "mos", "year", "years", "yrs"]
+const around_age = ascii_set(`,;()[]{}. `)
+
 // A line such as "Sizes: S (M, L)". One that says "Size:" may hold measurements instead.
-data Listing { is_plural: Bool, names: List<Text> }
+data Listing { is_plural: Bool, names: List<Text>, is_by_age: Bool }
 
 // `figures` are those of the instructions, since a note's numbers never make sizes. Sizes that no
 // line lists are numbered.
@@ -33,6 +37,7 @@ pub fn size_names(lines: [Str], figures: [Figure]) -> List<Text> {
 pub fn size_phrases(lines: [Str]) -> List<Text> {
   var phrases: List<Text> = ["xxs|xs|s|m|l|xl|xxl", "size|sizes #"]
   for listed in lines.filter_map(listing).filter(it => it.names.size > 1) {
+    if listed.is_by_age { phrases.push("# {ages.join("|")}") }
     for name in listed.names.filter(it => it.chars.any(unicode.is_letter)) {
       var figures = List<Figure>()
       phrases.push(tokens.tokenize(name, 0, edit figures).map(token => token.text).join(" "))
@@ -46,13 +51,25 @@ fn listing(line: Str) -> Listing? {
   (before, some(list)) = line.cut(':') else return none
   label = unicode.trim(before).lower_ascii()
   if label is not "sizes" | "size" { return none }
+  ageless = before_age(list)
   var names = List<Text>()
-  for name in unicode.trim(list).trim_suffix(".").split_in(between_names) {
+  for name in unicode.trim(ageless else list).trim_suffix(".").split_in(between_names) {
     if not unicode.trim(name).is_empty() { names.push(unicode.trim(name)) }
   }
 
   last = try names.find_last_where(name => not units.has(name.lower_ascii().trim_suffix(".")))
-  Listing { is_plural: label == "sizes", names: names[..=last] }
+  Listing { is_plural: label == "sizes", names: names[..=last], is_by_age: ageless is not none }
+}
+
+// The "2 (4, 6)" of "2 (4, 6) years".
+fn before_age(list: Str) -> Str? {
+  for at, byte in list.bytes {
+    if byte is not ')' | ']' | '}' { continue }
+    rest = unicode.trim(list[at + 1..]).trim_chars(around_age)
+    if ages.any(age => rest.equals_no_case_ascii(age)) { return list[..=at] }
+  }
+
+  none
 }
 
 // How many numbers most figures have, of those that have several. The first wins a tie.

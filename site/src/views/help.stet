@@ -10,7 +10,7 @@ const topics: List<Topic> = [
   Topic {
     title: "Sizes and the starting count",
     examples: ["Sizes: S (M, L)", "Cast on 40 (44, 48) sts."],
-    remark: "“Pick up and knit” and “Start with” begin a count too. Until a piece is bound off, another needs a heading above it, and a blank line isn’t enough.",
+    remark: "A unit after the sizes, such as “cm”, “months” or “years”, isn’t another size. “Pick up and knit” and “Start with” begin a count too. Until a piece is bound off, another needs a heading above it, and a blank line isn’t enough.",
   },
   Topic {
     title: "Rows and rounds",
