@@ -107,3 +107,8 @@ test "it's counted just as it is with the number of times that fills it" {
     expect counted("{above}Rows 3–10: Rep Row 1 every {interval} row.").ends_with("?")
   }
 }
+
+test "a printed change is over all of a range's rows" {
+  expect counted("CO 10\nRows 1–3: k2tog, k to end. (3 sts dec’d)") == "10 7"
+  expect counted("CO 10\nRows 1–3: k2tog, k to end. (1 st dec’d)") == "10 7!"
+}
