@@ -1,5 +1,6 @@
 // The stitches that the page knows by name.
 import json { Json }
+import ../rules/rows { Action }
 
 pub type Width = Int where 0 <= it <= 99, "must be from 0 to 99"
 
@@ -11,7 +12,6 @@ pub Definition is Json
 pub data Stitch { phrases: List<Text>, uses: Int, makes: Int }
 
 pub const stitches: List<Stitch> = [
-  Stitch { phrases: ["pm|sm|slm|rm", "place|slip|sl|remove marker|m"], uses: 0, makes: 0 },
   Stitch {
     phrases: ["yo|yon|yfwd|yrn|yfrn|m1|m1l|m1r|m1p|m1lp|m1rp|m1pl|m1pr|lli|rli", "yarn over"],
     uses: 0,
@@ -30,4 +30,12 @@ pub const counted_stitches: List<Stitch> = [
   Stitch { phrases: ["k|knit|p|purl|sl|slip|work|rib|patt"], uses: 1, makes: 1 },
   Stitch { phrases: ["bo", "bind|cast off"], uses: 1, makes: 0 },
   Stitch { phrases: ["co", "cast on", "pick up and knit|k", "pick up"], uses: 0, makes: 1 },
+]
+
+pub const place_marker: List<Str> = ["pm", "place marker|m"]
+
+pub const marker_actions: List<(Action, List<Str>)> = [
+  (:place, place_marker),
+  (:slip, ["sm|slm", "slip|sl marker|m"]),
+  (:remove, ["rm", "remove marker|m"]),
 ]

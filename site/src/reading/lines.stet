@@ -244,7 +244,7 @@ fn LineReader.work(self, body: Cursor, label: RowLabel?) -> Work {
   if cursor.is_done() or is_plain_rows(cursor) {
     if label is none { return Work { rows: [] } }
     return Work {
-      rows: [Row { parts: [steps.plain_to_end(body.line)] }],
+      rows: [Row { parts: [steps.plain_to_end(body.line)], steps: [steps.plain_stitches(steps.to_the_end)] }],
       rounds: :times(Amount { plus: row_count }),
     }
   }

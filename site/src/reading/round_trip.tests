@@ -58,7 +58,7 @@ fn counted_figures(instruction: Instruction) -> List<Size> {
   for part in work.rows.flat_map(row => row.parts) {
     amounts.extend(part.terms.flat_map(term => term.factors))
     match part.extent {
-      :times(amount) | :until(amount, _) => amounts.push(amount)
+      :times(amount) | :until(amount, _) | :to_marker(amount, _) => amounts.push(amount)
     }
   }
 

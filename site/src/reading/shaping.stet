@@ -1,5 +1,5 @@
 // Shaping that's described and not spelled out, such as "Dec 1 st at each end of next row".
-import ../rules/rows { Amount, Part, Row, Term }
+import ../rules/rows { Amount, Part, Row, Step, Stitch, Term, one }
 import ../rules/work { Work }
 import ./cursor { Cursor }
 import ./labels { row_word }
@@ -15,16 +15,33 @@ pub fn read_shaping(body: Cursor) -> Work? {
   count = try cursor.amount_in("# {sts}?")
   term = Term { ..stitch, factors: [count] }
 
+  (edge, width) = at_edge(stitch, count)
   if cursor.eat("at? each|both end|ends|side|sides|edge|edges") {
-    return read_schedule(cursor, row_with([term, term], cursor, start))
+    between = steps.plain_stitches(:until(width, 0))
+    return read_schedule(cursor, row_with([term, term], [edge, between, edge], cursor, start))
   }
 
   at_start = "at the? beg|beginning|start of the? next"
   times = cursor.amount_in("{at_start} # {row_word}")
-  is_once =
-    cursor.eat_any(["{at_start} {row_word}", "evenly spaced? across|around? the? {row_word}?"])
+  is_spaced = cursor.eat("evenly spaced? across|around? the? {row_word}?")
+  is_once = is_spaced or cursor.eat("{at_start} {row_word}")
   if not cursor.is_done() or (times is none and not is_once) { return none }
-  Work { rows: [row_with([term], cursor, start)], rounds: :times(times else rows.one) }
+  spaced = Stitch { uses: Amount { plus: stitch.uses }, makes: stitch.makes, kind: :spaced }
+  first: Step = if is_spaced { :stitches(spaced, :times(count)) } else { edge }
+  row = row_with([term], [first, steps.plain_stitches(steps.to_the_end)], cursor, start)
+  Work { rows: [row], rounds: :times(times else one) }
+}
+
+// The shaping at one edge, and the stitches that it takes. A decrease is worked as one stitch, so
+// that it keeps as near to the edge as it can.
+fn at_edge(term: Term, count: Amount) -> (Step, Amount) {
+  if term.uses == 0 { return (:stitches(Stitch { uses: Amount {}, makes: 1 }, :times(count)), Amount {}) }
+  if term.makes == 0 {
+    return (:stitches(Stitch { uses: one, makes: 0, kind: :gone }, :times(count)), count)
+  }
+
+  uses = Amount { ..count, plus: 1 }
+  (:stitches(Stitch { uses, makes: 1 }, :times(one)), uses)
 }
 
 fn read_verb(edit cursor: Cursor) -> Term? {
@@ -36,8 +53,9 @@ fn read_verb(edit cursor: Cursor) -> Term? {
 }
 
 // A row that has these stitches, and is otherwise plain.
-fn row_with(take terms: List<Term>, cursor: Cursor, start: Size) -> Row {
-  Row { parts: [Part { span: cursor.span_from(start), terms }, steps.plain_to_end(cursor.line)] }
+fn row_with(take terms: List<Term>, take order: List<Step>, cursor: Cursor, start: Size) -> Row {
+  parts: List<Part> = [Part { span: cursor.span_from(start), terms }, steps.plain_to_end(cursor.line)]
+  Row { parts, steps: order }
 }
 
 // Reads "of next row", "every 6th row 8 times" or "of next row, then every 6th row 7 more times".

@@ -1,5 +1,5 @@
 // Reads the stitches of one row, such as "k2, *p2, k2; rep from * to end".
-import ../rules/rows { Amount, Extent, Part, Row, Span, Term, one }
+import ../rules/rows { Amount, Extent, Kind, Part, Row, Span, Step, Stitch, Term, one }
 import ./cursor { Cursor, Problem }
 import ./glossary { Definition }
 
@@ -32,14 +32,14 @@ const ends: List<Str> = [
 // A stitch or a group, before the words that say how often it's worked. A `bare` one, such as
 // "knit", needs those words, and a `counted` one, such as "k2", can't have them.
 type Form = bare | counted | whole | bracketed | starred
-data Item { terms: List<Term>, form: Form }
+data Item { terms: List<Term>, steps: List<Step>, form: Form }
 
 data Reader { cursor: Cursor, definitions: [Definition], goes_to_marker: Bool = false }
 
 // Reads all that's left of the cursor's tokens.
 pub fn read_row(cursor: Cursor, definitions: [Definition]) -> Row {
   var reader = Reader { cursor, definitions }
-  parts = reader.parts()
+  (parts, steps) = reader.parts()
 
   // Markers aren't tracked, so the stitches up to one are left for a plain "k to end" to take.
   fills = parts.filter(part => part.extent is :until(_, _))
@@ -50,7 +50,7 @@ pub fn read_row(cursor: Cursor, definitions: [Definition]) -> Row {
     )
   }
 
-  Row { parts, goes_to_marker: reader.goes_to_marker }
+  Row { parts, steps, goes_to_marker: reader.goes_to_marker }
 }
 
 // Whether the terms are just one knit, purl or the like, which fits any count.
@@ -65,6 +65,8 @@ pub fn plain_to_end(line: Size) -> Part {
   }
 }
 
+pub fn plain_stitches(extent: Extent) -> Step { :stitches(Stitch { uses: one, makes: 1 }, extent) }
+
 // Whether each part makes as many stitches as it uses, whatever the size.
 pub fn keeps_count(row: Row) -> Bool { row.parts.all(part => are_balanced(part.terms)) }
 
@@ -78,11 +80,12 @@ fn are_balanced(terms: [Term]) -> Bool {
 // A part that only moves a marker has none.
 fn has_stitches(part: Part) -> Bool { part.terms.any(term => term.uses != 0 or term.makes != 0) }
 
-fn Reader.parts(edit self) -> List<Part> {
-  var parts = List<Part>()
+// There's a step for each part.
+fn Reader.parts(edit self) -> (List<Part>, List<Step>) {
+  var parts = List<Part>(), steps = List<Step>()
   loop {
     @cursor.skip_separators()
-    if @cursor.is_done() { return parts }
+    if @cursor.is_done() { return (parts, steps) }
     if @cursor.sees("turn|w") {
       if not parts.any(part => part.extent is :until(leave, _) and leave == Amount {}) {
         fail @cursor.unclear("It looks like a short row, and those aren’t counted.")
@@ -103,7 +106,17 @@ fn Reader.parts(edit self) -> List<Part> {
 
     extent = @extent(item, start, is_first: parts.is_empty() and not @goes_to_marker) else continue
     parts.push(Part { span: @cursor.span_from(start), terms: item.terms, extent })
+    steps.push(worked_for(item.steps, extent))
   }
+}
+
+fn worked_for(steps: [Step], extent: Extent) -> Step {
+  if steps is [only] and extent == :times(one) { return only }
+  if steps is [:stitches(stitch, :times(times))] and times == one {
+    return :stitches(stitch, extent)
+  }
+
+  :repeat(steps, extent)
 }
 
 // Returns none for plain stitches up to a marker.
@@ -192,26 +205,20 @@ fn Reader.item(edit self, depth: Int) -> Item fails Problem {
   if depth > deepest_bracket { fail @cursor.unclear("Its brackets go too deep.") }
   start = @cursor.at
   if depth == 0 and @cursor.eat("*") {
-    terms = @group("*|rep|repeat", start, depth)
+    group = @group("*|rep|repeat", start, depth)
     @cursor.eat("* ,|;|.?")
 
     // In "*k2, p2* 5 times", the stars are just brackets.
-    if not @cursor.eat("rep|repeat") and @cursor.sees("#|x") {
-      return Item { terms, form: :bracketed }
-    }
+    if not @cursor.eat("rep|repeat") and @cursor.sees("#|x") { return group }
 
     @cursor.eat_any(["from * to *", "from *", "between * and? *?"])
-    return Item { terms, form: :starred }
+    return Item { ..group, form: :starred }
   }
 
   if not @cursor.eat("(|[|\{") { return @stitch() }
-  terms = @group(")|]|}", start, depth)
+  group = @group(")|]|}", start, depth)
   @cursor.at += 1
-  if @eat_in_one_stitch() or @cursor.sees(in_each) {
-    return Item { terms: in_one_stitch(terms), form: :whole }
-  }
-
-  Item { terms, form: :bracketed }
+  if @eat_in_one_stitch() or @cursor.sees(in_each) { in_one_stitch(group) } else { group }
 }
 
 fn Reader.eat_in_one_stitch(edit self) -> Bool {
@@ -225,16 +232,29 @@ fn Reader.eat_in_one_stitch(edit self) -> Bool {
 }
 
 // Everything is made as usual, but only one stitch is used.
-fn in_one_stitch(terms: [Term]) -> List<Term> {
-  terms.map(term => Term { ..term, uses: 0 }) + [Term { uses: 1, makes: 0 }]
+fn in_one_stitch(group: Item) -> Item {
+  taking = Step.stitches(Stitch { uses: one, makes: 0 }, :times(one))
+  Item {
+    terms: group.terms.map(term => Term { ..term, uses: 0 }) + [Term { uses: 1, makes: 0 }],
+    steps: [taking] + group.steps.map(using_none),
+    form: :whole,
+  }
+}
+
+fn using_none(step: Step) -> Step {
+  match step {
+    :stitches(stitch, extent) => :stitches(Stitch { ..stitch, uses: Amount {} }, extent)
+    :marker(_) => step
+    :repeat(steps, extent) => :repeat(steps.map(using_none), extent)
+  }
 }
 
 // Reads up to `closer`, and leaves that for the caller.
-fn Reader.group(edit self, closer: Str, opened_at: Size, depth: Int) -> List<Term> fails Problem {
-  var terms = List<Term>()
+fn Reader.group(edit self, closer: Str, opened_at: Size, depth: Int) -> Item fails Problem {
+  var terms = List<Term>(), steps = List<Step>()
   loop {
     @cursor.skip_separators()
-    if @cursor.sees(closer) { return terms }
+    if @cursor.sees(closer) { return Item { terms, steps, form: :bracketed } }
     if @cursor.is_done() {
       fail @cursor.unclear("This repeat is never closed.", from: opened_at)
     }
@@ -245,6 +265,7 @@ fn Reader.group(edit self, closer: Str, opened_at: Size, depth: Int) -> List<Ter
       else fail @cursor.unclear("One repeat runs to the end from inside another.", from: start)
 
     terms.extend(item.terms.map(term => Term { ..term, factors: term.factors + [times] }))
+    steps.push(worked_for(item.steps, :times(times)))
   }
 }
 
@@ -267,6 +288,12 @@ fn Reader.named_stitch(edit self) -> Item? {
     if @cursor.eat(definition.name) { return whole(definition.uses, definition.makes) }
   }
 
+  for (action, phrases) in glossary.marker_actions {
+    if @cursor.eat_any(phrases) {
+      return Item { terms: [Term { uses: 0, makes: 0 }], steps: [:marker(action)], form: :whole }
+    }
+  }
+
   for stitch in glossary.stitches {
     if stitch.phrases.any(phrase => @cursor.eat(phrase)) { return whole(stitch.uses, stitch.makes) }
   }
@@ -275,15 +302,16 @@ fn Reader.named_stitch(edit self) -> Item? {
   if @cursor.amount_in(
     "place|put|slip|sl|transfer next? # {sts} on|onto|to a? st? stitch? holder|hold|waste|scrap yarn?"
   ) is some(count) {
-    return Item { terms: [Term { uses: 1, makes: 0, factors: [count] }], form: :counted }
+    return counted(whole(1, 0), count)
   }
 
+  is_slipped = @cursor.sees("sl|slip")
   for stitch in glossary.counted_stitches {
     if not stitch.phrases.any(phrase => @cursor.eat(phrase)) { continue }
-    term = Term { uses: stitch.uses, makes: stitch.makes }
+    single = whole(stitch.uses, stitch.makes, is_slipped)
     @skip_manners()
-    count = @cursor.amount_in("the? next? # {sts}?") else return Item { terms: [term], form: :bare }
-    return Item { terms: [Term { ..term, factors: [count] }], form: :counted }
+    count = @cursor.amount_in("the? next? # {sts}?") else return Item { ..single, form: :bare }
+    return counted(single, count)
   }
 
   none
@@ -297,7 +325,19 @@ fn Reader.together(edit self) -> Item {
   whole(uses, 1)
 }
 
-fn whole(uses: Int, makes: Int) -> Item { Item { terms: [Term { uses, makes }], form: :whole } }
+fn whole(uses: Int, makes: Int, is_slipped: Bool = false) -> Item {
+  kind: Kind = if is_slipped { :slipped } else if uses > 0 and makes == 0 { :gone } else { :worked }
+  stitch = Stitch { uses: Amount { plus: uses }, makes, kind }
+  Item { terms: [Term { uses, makes }], steps: [:stitches(stitch, :times(one))], form: :whole }
+}
+
+fn counted(single: Item, count: Amount) -> Item {
+  Item {
+    terms: single.terms.map(term => Term { ..term, factors: [count] }),
+    steps: [worked_for(single.steps, :times(count))],
+    form: :counted,
+  }
+}
 
 fn Reader.skip_manners(edit self) {
   while @cursor.eat_any(manners) {}

@@ -49,11 +49,29 @@ test "so does every spelling, by itself" {
 
 test "the glossary has no stitch that isn't tried above" {
   tried = spellings.flat_map(((names, _, _)) => names.split_in(ascii_set(", &3")).list())
-  for stitch in glossary.stitches + glossary.counted_stitches {
-    for phrase in stitch.phrases {
-      for word in phrase.cut(' ').0.split('|') { expect (word, tried.has(word)) == (word, true) }
-    }
+  stitches = (glossary.stitches + glossary.counted_stitches).flat_map(stitch => stitch.phrases)
+  markers = glossary.marker_actions.flat_map(((_, phrases)) => phrases.map(phrase => "{phrase}"))
+  for phrase in stitches + markers {
+    for word in phrase.cut(' ').0.split('|') { expect (word, tried.has(word)) == (word, true) }
   }
+}
+
+fn steps_of(text: Str) -> List<Step> {
+  var figures = List<Figure>()
+  found = tokens.tokenize(text, 0, edit figures)
+  read_row(Cursor { tokens: found, figures, size_count: 1, line: 0 }, []).steps
+}
+
+test "each spelling of a marker has its action" {
+  expect steps_of("pm, place marker, place m") == List.filled(3, Step.marker(:place))
+  expect steps_of("sm, slm, slip marker, sl m") == List.filled(4, Step.marker(:slip))
+  expect steps_of("rm, remove marker, remove m") == List.filled(3, Step.marker(:remove))
+}
+
+test "a row's steps keep the order of a repeat's stitches and markers" {
+  knits = plain_stitches(:times(Amount { figure: 0 }))
+  expect steps_of("*k8, pm; rep from * around")
+    == [:repeat([knits, :marker(:place)], :until(Amount {}, 1))]
 }
 
 test "a repeat runs to the end, or to the last few stitches" {

@@ -34,6 +34,7 @@ pub spec fn times_worked(part: Part, numbers: [Count], left: Int) -> Int? {
     :times(amount) => number(amount, numbers)
     :until(leave, least) =>
       repeats_in(left - number(leave, numbers), used_by(part.terms, numbers), least)
+    :to_marker(_, _) => none
   }
 }
 

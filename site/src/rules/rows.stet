@@ -25,8 +25,22 @@ pub fn Amount.value(self, numbers: [Count]) -> Int {
 // A kind of stitch and how often it's worked. The k3 in "[k3, yo] twice" has the factors 3 and 2.
 pub data Term { uses: Int, makes: Int, factors: List<Amount> = [] }
 
-// A part is worked a number of times, or until `leave` stitches remain and at least `least` times.
-pub type Extent = times(Amount) | until(leave: Amount, least: Size)
+// A part is worked a number of times, or until `leave` stitches remain, in the row or before the
+// next marker, and at least `least` times.
+pub type Extent =
+  | times(Amount)
+  | until(leave: Amount, least: Size)
+  | to_marker(leave: Amount, least: Size)
+
+// A stitch that's `gone` is bound off or held. One that's `spaced` evenly may be anywhere in its row.
+pub type Kind = worked | slipped | gone | spaced
+
+pub data Stitch { uses: Amount, makes: Int, kind: Kind = :worked }
+
+pub type Action = place | slip | remove
+
+// Terms only add up a row. Steps have it in the order that it's worked, which markers depend on.
+pub type Step = stitches(Stitch, Extent) | marker(Action) | repeat(List<Step>, Extent)
 
 // Some bytes of one line of the pattern.
 pub data Span { line: Size, start: Size, end: Size }
@@ -36,7 +50,12 @@ pub data Part { span: Span, terms: List<Term>, extent: Extent = :times(one) }
 
 // `repeated_from` has the lines above that the row was taken from. After "Row 3: As Row 1", the row
 // in "Rep Row 3" is from them both.
-pub data Row { parts: List<Part>, goes_to_marker: Bool = false, repeated_from: List<Size> = [] }
+pub data Row {
+  parts: List<Part>,
+  steps: List<Step> = [],
+  goes_to_marker: Bool = false,
+  repeated_from: List<Size> = [],
+}
 
 // A part as it was worked. `uses` and `makes` are for one of its `times`. `spare` is how many
 // stitches before its stated end a repeat stopped, and is negative if it ran past.
@@ -124,6 +143,7 @@ fn Part.work(self, numbers: [Count], remaining: Int) -> Stretch? {
       if uses <= 0 { return none }
       fill(remaining - leave.value(numbers), uses, makes, least)
     }
+    :to_marker(_, _) => none
   }
 }
 
@@ -132,7 +152,7 @@ spec fn is_once_through(stretch: Stretch, terms: [Term], numbers: [Count]) -> Bo
 }
 
 // Works as many whole repeats as there's room for.
-fn fill(room: Int, uses: Int, makes: Int, least: Size) -> Stretch {
+pub fn fill(room: Int, uses: Int, makes: Int, least: Size) -> Stretch {
   require uses > 0
   claim result.times >= least and result.times * uses + result.spare == room
   claim (result.spare == 0) == (room % uses == 0 and room >= least * uses)
