@@ -32,7 +32,7 @@ pub const counted_stitches: List<Stitch> = [
   Stitch { phrases: ["co", "cast on", "pick up and knit|k", "pick up"], uses: 0, makes: 1 },
 ]
 
-pub const place_marker: List<Str> = ["pm", "place marker|m"]
+pub const place_marker: List<Str> = ["pm", "place a? marker|m"]
 
 pub const marker_actions: List<(Action, List<Str>)> = [
   (:place, place_marker),

@@ -1,7 +1,9 @@
 // What comes before a line's colon, as in "Row 3 (RS):", "Dec rnd:" or "Gauge:".
+import ../rules/markers { Side }
 import ./asides
 import ./cursor { Cursor }
 import ./totals
+import ./turns
 
 pub const row_word = "row|rows|rnd|rnds|round|rounds|r"
 pub const rows_word = "rows|rnds|rounds"
@@ -15,6 +17,7 @@ pub data RowLabel {
   is_range: Bool = false,
   is_scattered: Bool = false,
   covers_gaps: Bool = false,
+  side: Side? = none,
 }
 
 const label_words: List<Str> = [
@@ -86,7 +89,7 @@ pub fn read_row_label(label: Cursor) -> RowLabel? {
   if not label.has(row_word) { return none }
   if label.has("only|size|sizes") { fail label.unclear_rest("It’s only for some of the sizes.") }
   var cursor = label
-  found = read_next_few(edit cursor)
+  var found = read_next_few(edit cursor)
     else read_numbers(edit cursor)
     else RowLabel { name: name_of(label), is_scattered: label.has(rows_word) }
   if cursor.has("#") {
@@ -97,6 +100,7 @@ pub fn read_row_label(label: Cursor) -> RowLabel? {
     fail label.unclear_rest("The words before the colon may do more than name the row.")
   }
 
+  found.side = turns.side_in(label)
   recurs =
     cursor.has("all|every|each|alt|alternate|odd|even") or label.has("and|& the? foll|following")
   if not recurs { return found }

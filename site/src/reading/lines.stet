@@ -1,6 +1,7 @@
 // Decides what each line is, from its words and from the lines above it.
 import unicode
 import ../rules/counts { Instruction }
+import ../rules/markers { Course }
 import ../rules/rows { Amount, Row }
 import ../rules/work { Work }
 import ./asides
@@ -12,6 +13,7 @@ import ./shaping
 import ./signs
 import ./steps { sts }
 import ./totals
+import ./turns
 
 pub const may_add_stitches =
   "It may add stitches or start a new piece. A heading above it would start one."
@@ -211,7 +213,8 @@ fn LineReader.row(edit self, body: Cursor, label: RowLabel?) -> Instruction {
   }
 
   plain_work = asides.work_beside(stitches, body)
-  work = @work(stitches, label)
+  var work = @work(stitches, label)
+  @add_cues(edit work.course, body, stitches, label)
   if not plain_work.all(asides.is_whole_rows) and work.rows.any(may_be_unfinished) {
     fail body.unclear_rest("If the plain work is part of this row, say how far it goes.")
   }
@@ -231,6 +234,21 @@ fn LineReader.row(edit self, body: Cursor, label: RowLabel?) -> Instruction {
   if body.has("bo") or body.has("bind|cast off") { @has_bound_off = true }
   if work.rows.last() is some(row) and binds_off_all(row) { @piece = :finished }
   :work(Work { ..work, total: work.total else printed.total, change: printed.change })
+}
+
+// Adds the cues from a line's label, and from the words on either side of its stitches.
+fn LineReader.add_cues(self, edit course: Course, body: Cursor, stitches: Cursor, label: RowLabel?) {
+  var own = copy stitches
+  asides.skip_lead_in(edit own)
+  if label is some(rows) { course.before = @history.cues_of(rows) }
+  if not own.is_done() and not is_plain_rows(own) {
+    course.before.extend(turns.cues_in(body.up_to(own.at)))
+    course.after.extend(turns.cues_in(Cursor { ..body, at: own.tokens.size }))
+  } else if label is some(rows) {
+    course.after = turns.after_plain_label(body, rows.is_range)
+  } else {
+    course.before = turns.cues_in(body)
+  }
 }
 
 fn LineReader.work(self, body: Cursor, label: RowLabel?) -> Work {

@@ -1,10 +1,12 @@
 // Lines that work earlier rows again, such as "Rep Rows 3–4 5 (6, 7) more times".
-import ../rules/rows { Amount, Row }
+import ../rules/markers { Course, Cue }
+import ../rules/rows { Amount, Row, Span }
 import ../rules/work { RowRange, Work }
 import ./asides
 import ./cursor { Cursor, Problem }
 import ./labels { RowLabel, row_word }
 import ./steps { sts }
+import ./turns
 
 // The rows of the piece so far, by the ways that a later line may refer to them. The maps and
 // `latest` hold positions in `rows`.
@@ -17,6 +19,21 @@ pub data History {
   // The row that "and all WS rows" stands for.
   gap_filler: Size? = none,
   has_unread_row: Bool = false,
+  // The number of the last row that had one. The cast-on's is 0.
+  last_number: Int = 0,
+  // Where each of the latest rows is written, as far back as no other may be implied between them.
+  unbroken: List<Span> = [],
+}
+
+// The cues in a row's label.
+pub fn History.cues_of(self, label: RowLabel) -> List<Cue> {
+  var cues = List<Cue>()
+  if label.numbers.first() is some(number) {
+    cues.push(:numbered(number, number > @last_number + 1))
+  }
+
+  if label.side is some(side) { cues.push(:next_is(side)) }
+  cues
 }
 
 pub fn History.record(edit self, line: Size, label: RowLabel, work: Work) {
@@ -29,14 +46,46 @@ pub fn History.record(edit self, line: Size, label: RowLabel, work: Work) {
   is_known = work.rounds is :times(amount)
     and amount.figure is none
     and amount.plus * work.rows.size == label.row_count
+  @record_order(label, work, is_known)
   if not is_known { return @latest.clear() }
   first = @rows.size
-  @rows.extend(work.rows.map(row => Row { ..row, repeated_from: row.repeated_from + [line] }))
+  for row in work.rows {
+    side = if label.row_count == 1 { label.side } else { none }
+    @rows.push(Row { ..row, repeated_from: row.repeated_from + [line], side })
+  }
+
   for i, number in label.numbers { @numbered[number] = first + i % work.rows.size }
   for i in 0..label.row_count { @latest.push(first + i % work.rows.size) }
   if not label.name.is_empty() and work.rows.size == 1 { @named[label.name] = first }
   if label.covers_gaps { @gap_filler = first }
   if label.is_scattered { @latest.clear() }
+}
+
+fn History.record_order(edit self, label: RowLabel, work: Work, is_known: Bool) {
+  if not label.numbers.is_empty() {
+    @last_number = label.numbers[if label.is_range { label.numbers.size - 1 } else { 0 }]
+  }
+
+  course = work.course
+  if not is_known or implies_rows(course.before + course.first + course.between) {
+    @unbroken.clear()
+  }
+
+  for i in 0..if is_known { label.row_count } else { work.rows.size } {
+    if work.row_at(i).parts.first() is some(part) { @unbroken.push(part.span) }
+  }
+
+  if implies_rows(course.after) { @unbroken.clear() }
+}
+
+fn implies_rows(cues: [Cue]) -> Bool {
+  cues.any(cue => cue is :rows(_) | :some_rows | :numbered(_, true))
+}
+
+// How many rows have been worked since this one.
+fn History.rows_since(self, row: Row) -> Int? {
+  span = (try row.parts.first()).span
+  @unbroken.size - 1 - try @unbroken.find_last_where(other => other == span)
 }
 
 // Returns none if the line isn't a repeat of rows.
@@ -59,24 +108,48 @@ pub fn History.read_repeat(self, body: Cursor, label: RowLabel?) -> Work? {
   start = cursor.at
   has_interval = rows.size == 1 and eat_interval(edit cursor)
   (row_count, is_range) = (label?.row_count else 1, label?.is_range == true)
-  per_round: List<Int> = if has_interval and is_range {
-    spacing(Cursor { ..cursor.up_to(cursor.at), at: start })
+  interval = Cursor { ..cursor.up_to(cursor.at), at: start }
+  per_round: List<Int> = if has_interval and is_range { spacing(interval) } else { [rows.size] }
+  course = if has_interval {
+    at_intervals(interval, @rows_since(rows[0]), is_range)
   } else {
-    [rows.size]
+    Course { is_unordered: @may_have_gaps(rows, body) }
   }
 
   if not cursor.is_done() {
-    work = read_rounds(cursor, rows, is_repeat: body.sees("rep|repeat"))
+    work = read_rounds(cursor, rows, course, is_repeat: body.sees("rep|repeat"))
     return if is_range { held_to_range(work, row_count, per_round, body) } else { work }
   }
 
   width = per_round[0]
   is_whole = width > 0 and row_count % width == 0 and per_round.all(count => count == width)
   if label is not none and is_whole {
-    return Work { rounds: :times(Amount { plus: row_count / width }), rows }
+    return Work { rounds: :times(Amount { plus: row_count / width }), rows, course }
   }
 
   fail body.unclear_rest("It doesn’t say how many times.")
+}
+
+// "The last 2 rows" may have had others between them, if their numbers or their sides say so.
+fn History.may_have_gaps(self, rows: [Row], body: Cursor) -> Bool {
+  if rows.size == 1 or not body.has("last|these|previous") { return false }
+  for at in 1..rows.size {
+    if rows[at].side is not none and rows[at].side == rows[at - 1].side { return true }
+  }
+
+  rows.size > @unbroken.size
+}
+
+// The interval counts from where the row was last worked, `since` rows ago. The line ends with the
+// last repeat, unless it has a range of rows to fill.
+pub fn at_intervals(interval: Cursor, since: Int?, is_range: Bool = false) -> Course {
+  spacings = spacing(interval)
+  rest: Cue = if since is some(plus) { :rows(Amount { plus }) } else { :some_rows }
+  Course {
+    first: turns.lead_in_interval(interval, spacings, since),
+    between: turns.lead_in_interval(interval, spacings, 0),
+    after: if is_range and since != 0 { [rest] } else { [] },
+  }
 }
 
 // A stated number of rounds has to come to the label's rows in every size. `per_round` has one
@@ -160,10 +233,11 @@ fn spacing(interval: Cursor) -> List<Int> {
 pub fn read_rounds(
   rest: Cursor,
   take rows: List<Row>,
+  take course: Course,
   is_repeat: Bool,
   is_new: Bool = false,
 ) -> Work {
-  var cursor = copy rest, work = Work { rows }
+  var cursor = copy rest, work = Work { rows, course }
   if steps.read_repeats(edit cursor) is some(repeats) {
     if repeats.wording is :plain and not (is_repeat or is_new) {
       fail rest.unclear_rest("It doesn’t say whether that’s so many more times, or so many in all.")
@@ -177,6 +251,7 @@ pub fn read_rounds(
     cursor.eat("on the? needle|needles")
   } else if cursor.sees("until|for") and cursor.has("cm|in|inch|inches|length|measures|\"|”") {
     work.rounds = :to_length
+    work.course.after.push(:some_rows)
   } else {
     fail rest.unclear_rest("The page can’t tell how many times that is.")
   }
@@ -186,6 +261,7 @@ pub fn read_rounds(
     fail cursor.unclear_rest("The page can’t tell what this does to the count.")
   }
 
+  work.course.after.extend(turns.cues_in(cursor))
   work
 }
 

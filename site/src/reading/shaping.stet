@@ -1,10 +1,12 @@
 // Shaping that's described and not spelled out, such as "Dec 1 st at each end of next row".
+import ../rules/markers { Course, Cue }
 import ../rules/rows { Amount, Part, Row, Step, Stitch, Term, one }
 import ../rules/work { Work }
 import ./cursor { Cursor }
 import ./labels { row_word }
 import ./repeats
 import ./steps { sts }
+import ./turns
 
 // Returns none if the line isn't of that kind.
 pub fn read_shaping(body: Cursor) -> Work? {
@@ -64,14 +66,22 @@ fn read_schedule(rest: Cursor, take row: Row) -> Work? {
   cursor.eat("of|on the? needle?")
   has_first = cursor.eat("on? the? next|this rs|ws? {row_word}?")
   if not has_first { cursor.eat(row_word) }
-  if cursor.is_done() { return Work { rows: [row] } }
+  side = turns.side_in(rest.up_to(cursor.at))
+  first: List<Cue> = if side is some(wanted) { [:some_rows, :next_is(wanted)] } else { [] }
+  if cursor.is_done() { return Work { rows: [row], course: Course { first } } }
 
   // After "next row and every 6th row", a bare "7 times" may or may not count the first.
   follows = cursor.eat(",? and? then")
   cursor.eat(",? and?")
+  start = cursor.at
   if not repeats.eat_interval(edit cursor) { return none }
+  interval = Cursor { ..cursor.up_to(cursor.at), at: start }
+
+  // "Every RS row" begins with the next of those, however soon it comes.
+  var course = repeats.at_intervals(interval, if turns.side_in(interval) is none { 0 } else { none })
+  if has_first { course.first = first }
   cursor.eat(",")
-  var work = repeats.read_rounds(cursor, [row], is_repeat: follows, is_new: not has_first)
+  var work = repeats.read_rounds(cursor, [row], course, is_repeat: follows, is_new: not has_first)
   if has_first and work.rounds is :to_total(_) { work.rounds = :to_total(true) }
   if has_first and work.rounds is :times(amount) {
     work.rounds = :times(Amount { ..amount, plus: amount.plus + 1 })

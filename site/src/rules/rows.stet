@@ -3,6 +3,8 @@ import ./knitting {
   Needles, is_absurd, is_true_to, knit_row, knit_parts, made_by, product, times_worked, used_by,
 }
 
+import ./markers { Side }
+
 // A number that's printed in a pattern.
 pub type Count = Int where 0 <= it <= 9999
 
@@ -49,12 +51,13 @@ pub data Span { line: Size, start: Size, end: Size }
 pub data Part { span: Span, terms: List<Term>, extent: Extent = :times(one) }
 
 // `repeated_from` has the lines above that the row was taken from. After "Row 3: As Row 1", the row
-// in "Rep Row 3" is from them both.
+// in "Rep Row 3" is from them both. `side` is from the label that it had there.
 pub data Row {
   parts: List<Part>,
   steps: List<Step> = [],
   goes_to_marker: Bool = false,
   repeated_from: List<Size> = [],
+  side: Side? = none,
 }
 
 // A part as it was worked. `uses` and `makes` are for one of its `times`. `spare` is how many

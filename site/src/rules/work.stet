@@ -1,5 +1,6 @@
 // What one line of a pattern does to the count, and whether its numbers agree with that.
 import ./knitting { is_true_to }
+import ./markers { Course }
 import ./rows { Amount, Count, Row, Worked }
 
 // A line that works more rows than this isn't counted.
@@ -23,6 +24,7 @@ pub data Work {
   total: Size? = none,
   change: Change? = none,
   range: RowRange? = none,
+  course: Course = Course {},
 }
 
 pub type Mismatch =
