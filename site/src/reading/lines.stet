@@ -1,6 +1,6 @@
 // Decides what each line is, from its words and from the lines above it.
 import unicode
-import ../rules/counts { Instruction }
+import ../rules/counts { CastOn, Instruction }
 import ../rules/markers { Course }
 import ../rules/rows { Amount, Row }
 import ../rules/work { Work }
@@ -175,13 +175,13 @@ fn is_heading(text: Str, whole: Cursor, definitions: [Definition]) -> Bool {
 }
 
 fn LineReader.unlabeled(edit self, body: Cursor, edit reading: Reading) -> Instruction {
-  if read_cast_on(body) is some(figure) {
+  if read_cast_on(body) is some(start) {
     is_sure = @may_start_piece()
     may_be_empty = @piece is :knitting and @has_bound_off and @gap is :blank_line
     if not (is_sure or may_be_empty) { fail body.unclear_rest(may_add_stitches) }
     reading.name = if body.has("pick up") { "Pick-up" } else { "Cast-on" }
     @piece = :knitting
-    return if is_sure { :cast_on(figure) } else { :cast_on_if_empty(figure) }
+    return if is_sure { :cast_on(start) } else { :cast_on_if_empty(start) }
   }
 
   // Between pieces there's no count to spoil, so prose there is only a note.
@@ -190,9 +190,9 @@ fn LineReader.unlabeled(edit self, body: Cursor, edit reading: Reading) -> Instr
 }
 
 fn LineReader.row(edit self, body: Cursor, label: RowLabel?) -> Instruction {
-  if @piece is not :knitting and @may_start_piece() and read_cast_on(body) is some(figure) {
+  if @piece is not :knitting and @may_start_piece() and read_cast_on(body) is some(start) {
     @piece = :knitting
-    return :cast_on(figure)
+    return :cast_on(start)
   }
 
   if @piece is :finished {
@@ -237,7 +237,13 @@ fn LineReader.row(edit self, body: Cursor, label: RowLabel?) -> Instruction {
 }
 
 // Adds the cues from a line's label, and from the words on either side of its stitches.
-fn LineReader.add_cues(self, edit course: Course, body: Cursor, stitches: Cursor, label: RowLabel?) {
+fn LineReader.add_cues(
+  self,
+  edit course: Course,
+  body: Cursor,
+  stitches: Cursor,
+  label: RowLabel?,
+) {
   var own = copy stitches
   asides.skip_lead_in(edit own)
   if label is some(rows) { course.before = @history.cues_of(rows) }
@@ -262,7 +268,12 @@ fn LineReader.work(self, body: Cursor, label: RowLabel?) -> Work {
   if cursor.is_done() or is_plain_rows(cursor) {
     if label is none { return Work { rows: [] } }
     return Work {
-      rows: [Row { parts: [steps.plain_to_end(body.line)], steps: [steps.plain_stitches(steps.to_the_end)] }],
+      rows: [
+        Row {
+          parts: [steps.plain_to_end(body.line)],
+          steps: [steps.plain_stitches(steps.to_the_end)],
+        },
+      ],
       rounds: :times(Amount { plus: row_count }),
     }
   }
@@ -285,9 +296,10 @@ fn is_plain_rows(body: Cursor) -> Bool {
 }
 
 // Reads "With smaller needles, cast on 82 (90) sts. Join in the round."
-fn read_cast_on(body: Cursor) -> Size? {
+fn read_cast_on(body: Cursor) -> CastOn? {
   var cursor = asides.without_asides(body)
   asides.skip_lead_in(edit cursor)
+  lead = body.up_to(cursor.at)
   if not cursor.eat_any(["co", "cast on", "pick up and knit|k", "pick up", "start|begin with"]) {
     return none
   }
@@ -299,7 +311,8 @@ fn read_cast_on(body: Cursor) -> Size? {
     return none
   }
 
-  figure
+  after = turns.cues_in(Cursor { ..body, at: cursor.at })
+  CastOn { figure, course: Course { before: turns.cues_in(lead), after } }
 }
 
 fn binds_off_all(row: Row) -> Bool {

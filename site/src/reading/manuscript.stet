@@ -7,6 +7,7 @@ import ./glossary { Definition }
 import ./lines { LineReader }
 import ./sizes
 import ./tokens { Token }
+import ./ways { Sign }
 import ./written { is_as_printed }
 
 // `section` is the headings that the line is under, as in "Back, Armholes".
@@ -66,7 +67,7 @@ fn read_lines(
   claim every line, text in texts { result.0[line].text == text }
 
   var reader = LineReader(definitions, sizes.size_phrases(texts)), headings = Headings {}
-  var found = List<Line>(), instructions = List<Instruction>()
+  var found = List<Line>(), instructions = List<Instruction>(), signs = List<Sign>()
   for line, text in texts {
     cursor = Cursor { tokens: all_tokens[line], figures, size_count, line }
     (reading, problem) = reader.read(text, cursor)
@@ -79,10 +80,12 @@ fn read_lines(
       problem,
     })
 
+    signs.push(ways.sign_of(cursor, reading.instruction))
     instructions.push(reading.instruction)
     if not reader.is_in_piece() { headings.piece = "" }
   }
 
+  ways.settle(edit instructions, signs)
   (found, instructions)
 }
 

@@ -37,7 +37,10 @@ pub fn read_shaping(body: Cursor) -> Work? {
 // The shaping at one edge, and the stitches that it takes. A decrease is worked as one stitch, so
 // that it keeps as near to the edge as it can.
 fn at_edge(term: Term, count: Amount) -> (Step, Amount) {
-  if term.uses == 0 { return (:stitches(Stitch { uses: Amount {}, makes: 1 }, :times(count)), Amount {}) }
+  if term.uses == 0 {
+    return (:stitches(Stitch { uses: Amount {}, makes: 1 }, :times(count)), Amount {})
+  }
+
   if term.makes == 0 {
     return (:stitches(Stitch { uses: one, makes: 0, kind: :gone }, :times(count)), count)
   }
@@ -56,7 +59,10 @@ fn read_verb(edit cursor: Cursor) -> Term? {
 
 // A row that has these stitches, and is otherwise plain.
 fn row_with(take terms: List<Term>, take order: List<Step>, cursor: Cursor, start: Size) -> Row {
-  parts: List<Part> = [Part { span: cursor.span_from(start), terms }, steps.plain_to_end(cursor.line)]
+  parts: List<Part> = [
+    Part { span: cursor.span_from(start), terms },
+    steps.plain_to_end(cursor.line),
+  ]
   Row { parts, steps: order }
 }
 
@@ -78,7 +84,8 @@ fn read_schedule(rest: Cursor, take row: Row) -> Work? {
   interval = Cursor { ..cursor.up_to(cursor.at), at: start }
 
   // "Every RS row" begins with the next of those, however soon it comes.
-  var course = repeats.at_intervals(interval, if turns.side_in(interval) is none { 0 } else { none })
+  var course =
+    repeats.at_intervals(interval, if turns.side_in(interval) is none { 0 } else { none })
   if has_first { course.first = first }
   cursor.eat(",")
   var work = repeats.read_rounds(cursor, [row], course, is_repeat: follows, is_new: not has_first)

@@ -1,21 +1,20 @@
 // Follows the count through a whole pattern, in one size.
 import ./knitting { knit_row }
+import ./markers { Course }
 import ./rows { Count }
 import ./work { Mismatch, Outcome, Work, fills_its_range }
 
+// `figure` is the number of stitches.
+pub data CastOn { figure: Size, course: Course = Course {} }
+
 // What a line tells the knitter to do. Only the count can say whether "Bind off 20 sts" ended a
 // piece, so a cast-on below that is a `cast_on_if_empty`.
-pub type Instruction =
-  | note
-  | cast_on(figure: Size)
-  | cast_on_if_empty(figure: Size)
-  | work(Work)
-  | unread
+pub type Instruction = note | cast_on(CastOn) | cast_on_if_empty(CastOn) | work(Work) | unread
 
 // The figure that a cast-on of either kind starts from.
 pub fn Instruction.first_count(self) -> Size? {
   match self {
-    :cast_on(figure) | :cast_on_if_empty(figure) => figure
+    :cast_on(start) | :cast_on_if_empty(start) => start.figure
     :note | :work(_) | :unread => none
   }
 }
@@ -84,7 +83,8 @@ pub fn check_lines(instructions: [Instruction], numbers: [Count]) -> List<Check>
 fn check_line(instruction: Instruction, line: Size, numbers: [Count], needle: Needle) -> Check {
   match (instruction, needle) {
     (:note, _) => :skipped
-    (:cast_on(figure), _) | (:cast_on_if_empty(figure), :holding(0)) => :cast_on(numbers[figure])
+    (:cast_on(start), _) | (:cast_on_if_empty(start), :holding(0)) =>
+      :cast_on(numbers[start.figure])
     (:unread, _) | (:cast_on_if_empty(_), _) | (:work(_), :empty) => :unchecked(line)
     (:work(_), :lost(cause)) => :unchecked(cause)
     (:work(work), :holding(count)) => {
@@ -147,8 +147,8 @@ spec fn is_justified(
   match checks[line] {
     :skipped => instructions[line] is :note
     :cast_on(count) => match instructions[line] {
-      :cast_on(figure) => numbers[figure] == count
-      :cast_on_if_empty(figure) => numbers[figure] == count and any before in 0..line {
+      :cast_on(start) => numbers[start.figure] == count
+      :cast_on_if_empty(start) => numbers[start.figure] == count and any before in 0..line {
         checks[before].after() == some(0)
           and every k in before + 1..line { instructions[k] is :note }
       }

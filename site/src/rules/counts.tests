@@ -1,6 +1,8 @@
 import ./rows { Amount, Part, Row, Span, Term }
 import ./work { Change }
 
+const cast_on = Instruction.cast_on(CastOn { figure: 0 })
+
 // A row that knits two together, and then knits to the end.
 fn decrease() -> Row {
   span = Span { line: 0, start: 0, end: 0 }
@@ -10,18 +12,18 @@ fn decrease() -> Row {
 }
 
 fn after_ten(take work: Work, printed: Count) -> Check {
-  check_lines([:cast_on(0), :work(work)], [10, printed])[1]
+  check_lines([cast_on, :work(work)], [10, printed])[1]
 }
 
 test "the count passes from line to line, and over notes" {
   row = Instruction.work(Work { rows: [decrease()] })
-  checks = check_lines([:cast_on(0), row, :note, row], [10])
+  checks = check_lines([cast_on, row, :note, row], [10])
   expect checks.map(check => check.after()) == [10, 9, none, 8]
 }
 
 test "an unread line leaves the rest of its piece unchecked, but not the next piece" {
   row = Instruction.work(Work { rows: [decrease()] })
-  checks = check_lines([:cast_on(0), :unread, :note, row, :cast_on(0), row], [10])
+  checks = check_lines([cast_on, :unread, :note, row, cast_on, row], [10])
   expect checks[..5] == [:cast_on(10), :unchecked(1), :skipped, :unchecked(1), :cast_on(10)]
   expect checks[5].after() == 9
 }

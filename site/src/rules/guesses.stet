@@ -133,7 +133,8 @@ fn add_knobs(edit knobs: List<Knob>, part: Part) {
 
   match part.extent {
     :times(amount) => add_knob(edit knobs, amount, :repeat, is_repeated: false)
-    :until(leave, _) | :to_marker(leave, _) => add_knob(edit knobs, leave, :other_stitches, is_repeated: false)
+    :until(leave, _) | :to_marker(leave, _) =>
+      add_knob(edit knobs, leave, :other_stitches, is_repeated: false)
   }
 }
 

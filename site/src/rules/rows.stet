@@ -34,7 +34,8 @@ pub type Extent =
   | until(leave: Amount, least: Size)
   | to_marker(leave: Amount, least: Size)
 
-// A stitch that's `gone` is bound off or held. One that's `spaced` evenly may be anywhere in its row.
+// A stitch that's `gone` is bound off or held. One that's `spaced` evenly may be anywhere in its
+// row.
 pub type Kind = worked | slipped | gone | spaced
 
 pub data Stitch { uses: Amount, makes: Int, kind: Kind = :worked }

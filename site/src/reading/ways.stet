@@ -1,0 +1,104 @@
+// Decides which lines are worked flat and which in the round.
+import ../rules/counts { Instruction }
+import ./cursor { Cursor }
+import ./turns
+
+const rows = "row|rows"
+
+// What a line's words call its rows. A row that's worked `around` may be a loose name for a round,
+// and one on a named `side` can't be.
+pub type Name = unsaid | round | row | row_around | row_on_side
+
+// A line that `joins` does so after its own rows.
+pub data Sign { name: Name = :unsaid, joins: Bool = false }
+
+// A piece is `joined` until it calls a round by that name, and till then a "row" is a round too.
+type Way = unknown | flat | joined | in_rounds
+
+table next_way(way: Way, name: Name) -> Way {
+  _       | :unsaid      => way
+  _       | :round       => :in_rounds
+  _       | :row_on_side => :flat
+  :joined | _            => :joined
+  :flat   | _            => :flat
+  _       | :row_around  => :joined
+  _       | :row         => :flat
+}
+
+pub fn sign_of(line: Cursor, instruction: Instruction) -> Sign {
+  if instruction is :note | :unread { return Sign {} }
+  joins = line.has("in the? round")
+    or line.has("bor")
+    or line.has("pm|marker for|at the? beg|beginning|start|end of the? rnd|round")
+    or line.without_last(".").tokens.last()?.text == "join"
+
+  // The first word for a row is the label's, if there's a label.
+  first = line.tokens.find_where(token => is_row_word(token.text))
+  is_around = instruction is :work(_) and line.has("around")
+  name: Name = if first is some(at) and (Cursor { ..line, at }).sees(rows) {
+    if turns.side_in(line) is not none {
+      :row_on_side
+    } else if is_around {
+      :row_around
+    } else {
+      :row
+    }
+  } else if first is some(at) and at > 0 and line.tokens[at - 1].text is "the" | "of" and joins {
+    :unsaid
+  } else if first is not none or is_around {
+    :round
+  } else {
+    :unsaid
+  }
+
+  Sign { name, joins }
+}
+
+fn is_row_word(word: Str) -> Bool { word is "row" | "rows" | "rnd" | "rnds" | "round" | "rounds" }
+
+// Gives each line's course its way. A line that doesn't say goes on as the one before it, or at the
+// start of a piece as the first that does say. A piece that never says is flat.
+pub fn settle(edit instructions: List<Instruction>, signs: [Sign]) {
+  claim instructions.size == old instructions.size
+
+  var way = Way.unknown, was_round = false
+  for line in 0..instructions.size {
+    is_cast_on = instructions[line].first_count() is not none
+    if is_cast_on { way = :unknown }
+    has_rows = instructions[line] is :work(work) and not work.rows.is_empty()
+    way = next_way(way, signs[line].name)
+    if signs[line].joins and not has_rows { way = joined(way) }
+    is_round = if way is not :unknown {
+      way is not :flat
+    } else if is_cast_on {
+      begins_in_round(instructions, signs, line)
+    } else {
+      was_round
+    }
+
+    if edit instructions[line] is :work(work) {
+      (work.course.line, work.course.is_round) = (line, is_round)
+      if is_round != was_round { work.course.before.insert(0, :new_way) }
+    } else if edit instructions[line] is :cast_on(start) | :cast_on_if_empty(start) {
+      (start.course.line, start.course.is_round) = (line, is_round)
+    }
+
+    if instructions[line] is not :note { was_round = is_round }
+    if signs[line].joins { way = joined(way) }
+  }
+}
+
+fn joined(way: Way) -> Way {
+  if way is :in_rounds { way } else { :joined }
+}
+
+fn begins_in_round(instructions: [Instruction], signs: [Sign], cast_on: Size) -> Bool {
+  for line in cast_on + 1..instructions.size {
+    if instructions[line].first_count() is not none { break }
+    way = next_way(:unknown, signs[line].name)
+    if way is not :unknown { return way is not :flat }
+    if signs[line].joins { return true }
+  }
+
+  false
+}
