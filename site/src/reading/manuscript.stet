@@ -86,7 +86,25 @@ fn read_lines(
   }
 
   ways.settle(edit instructions, signs)
+  find_pieces_with_markers(edit instructions)
   (found, instructions)
+}
+
+fn find_pieces_with_markers(edit instructions: List<Instruction>) {
+  claim instructions.size == old instructions.size
+
+  var has_markers = false
+  for line in reverse 0..instructions.size {
+    match edit instructions[line] {
+      :work(work) => if work.rows.any(row => row.places_markers or row.needs_markers) {
+        has_markers = true
+      }
+      :cast_on(start) | :cast_on_if_empty(start) => {
+        (start.has_markers, has_markers) = (has_markers, false)
+      }
+      :note | :unread => {}
+    }
+  }
 }
 
 // `piece` is the heading that the latest cast-on was under.

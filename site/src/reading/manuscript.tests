@@ -5,7 +5,7 @@ pub fn counted(text: Str, size: Size = 0) -> Text {
   for line, check in read(text.lines(), []).pattern.check(size) {
     marks.push(match check {
       :skipped => "-"
-      :cast_on(count) => "{count}"
+      :cast_on(needle) => "{needle.count}"
       :counted(outcome) => if outcome.mismatch is none {
         "{outcome.after}"
       } else {

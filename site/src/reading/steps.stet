@@ -34,7 +34,13 @@ const ends: List<Str> = [
 type Form = bare | counted | whole | bracketed | starred
 data Item { terms: List<Term>, steps: List<Step>, form: Form }
 
-data Reader { cursor: Cursor, definitions: [Definition], goes_to_marker: Bool = false }
+data Reader {
+  cursor: Cursor,
+  definitions: [Definition],
+  places_markers: Bool = false,
+  needs_markers: Bool = false,
+  goes_to_marker: Bool = false,
+}
 
 // Reads all that's left of the cursor's tokens.
 pub fn read_row(cursor: Cursor, definitions: [Definition]) -> Row {
@@ -50,7 +56,13 @@ pub fn read_row(cursor: Cursor, definitions: [Definition]) -> Row {
     )
   }
 
-  Row { parts, steps, goes_to_marker: reader.goes_to_marker }
+  Row {
+    parts,
+    steps,
+    places_markers: reader.places_markers,
+    needs_markers: reader.needs_markers and not reader.goes_to_marker,
+    goes_to_marker: reader.goes_to_marker,
+  }
 }
 
 // Whether the terms are just one knit, purl or the like, which fits any count.
@@ -290,6 +302,7 @@ fn Reader.named_stitch(edit self) -> Item? {
 
   for (action, phrases) in glossary.marker_actions {
     if @cursor.eat_any(phrases) {
+      if action is :place { @places_markers = true } else { @needs_markers = true }
       return Item { terms: [Term { uses: 0, makes: 0 }], steps: [:marker(action)], form: :whole }
     }
   }

@@ -54,7 +54,7 @@ pub fn brief_count(review: Review, size: Size, line: Size) -> Text {
   match review.checks[size][line] {
     :skipped => ""
     :unchecked(_) => "unchecked"
-    :cast_on(count) => "{count}"
+    :cast_on(needle) => "{needle.count}"
     :counted(outcome) => match fault_of(review.checks[size][line]) {
       some(:misfit(available, uses)) => "{uses} of {available}"
       else => if outcome.after == outcome.available {

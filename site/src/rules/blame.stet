@@ -8,8 +8,9 @@
 import ./counts { Check }
 import ./echoes { echoes_of }
 import ./guesses
+import ./markers { Needle }
 import ./pattern { Pattern, edited }
-import ./work { Outcome, Work }
+import ./work { Work }
 import ./rows
 
 // Older suspects are dropped past this, which bounds the work on a pattern that's full of faults.
@@ -19,7 +20,7 @@ const most_suspects = 80
 pub type Role = clear | first(doubt: Size?) | follows(origin: Size)
 
 // A count that the fault at `origin` suggests was meant.
-data Suspect { origin: Size, count: Int }
+data Suspect { origin: Size, needle: Needle }
 
 // Returns a role for each line of one size. `checks` is `pattern.check(size)`.
 pub fn assign(pattern: Pattern, size: Size, checks: [Check]) -> List<Role> {
@@ -70,7 +71,7 @@ pub fn assign(pattern: Pattern, size: Size, checks: [Check]) -> List<Role> {
 
       if suspects.size > most_suspects { suspects.remove_range(0, suspects.size - most_suspects) }
       suspects = carry(suspects, pattern, size, line, must_add_up: false)
-      suspects.extend(suspects_at(pattern, size, line, outcome, origin))
+      suspects.extend(suspects_at(pattern, size, checks, line, origin))
     }
   }
 
@@ -133,9 +134,9 @@ fn carry(
 
   :work(work) = pattern.instructions[line] else return []
   suspects.filter_map(suspect => {
-    outcome = try work.outcome(pattern.numbers[size], suspect.count)
+    outcome = try work.outcome(pattern.numbers[size], suspect.needle)
     if must_add_up and outcome.mismatch is not none { return none }
-    Suspect { ..suspect, count: outcome.after }
+    Suspect { origin: suspect.origin, needle: outcome.needle() }
   })
 }
 
@@ -143,42 +144,44 @@ fn carry(
 fn suspects_at(
   pattern: Pattern,
   size: Size,
+  checks: [Check],
   line: Size,
-  outcome: Outcome,
   origin: Size,
 ) -> List<Suspect> {
   claim every suspect in result { suspect.origin == origin }
 
-  meant_counts(pattern, size, line, outcome).map(count => Suspect { origin, count })
+  meant_counts(pattern, size, checks, line).map(needle => Suspect { origin, needle })
 }
 
 // The counts other than its own that a faulty line may have been meant to leave.
-fn meant_counts(pattern: Pattern, size: Size, line: Size, outcome: Outcome) -> List<Int> {
-  :work(work) = pattern.instructions[line] else return []
-  numbers = pattern.numbers[size]
-  var meant = Set<Int>()
-  if work.printed_after(numbers, outcome.available) is some(count) { meant.add(count) }
+fn meant_counts(pattern: Pattern, size: Size, checks: [Check], line: Size) -> List<Needle> {
+  (:work(work), :counted(outcome), some(start)) =
+    (pattern.instructions[line], checks[line], counts.needle_before(checks, line)) else return []
+  (numbers, left) = (pattern.numbers[size], outcome.needle())
+  var meant = Set<Needle>()
+  if work.printed_after(numbers, outcome.available) is some(count) {
+    meant.add(left.resized(count))
+  }
+
   if work.total is none and outcome.mismatch is some(:misfit(_)) {
-    for start in guesses.near(outcome.available, guesses.reach, guesses.gaps(outcome)) {
-      if sound_count(work, numbers, start) is some(count) { meant.add(count) }
+    for count in guesses.near(outcome.available, guesses.reach, guesses.gaps(outcome)) {
+      if sound_end(work, numbers, start.resized(count)) is some(end) { meant.add(end) }
     }
 
     for guess in guesses.in_row(pattern, size, line, work, outcome) {
-      if sound_count(work, edited(numbers, guess.edits), outcome.available) is some(count) {
-        meant.add(count)
-      }
+      if sound_end(work, edited(numbers, guess.edits), start) is some(end) { meant.add(end) }
     }
   }
 
-  var found = List<Int>()
-  for count in meant {
-    if count != outcome.after { found.push(count) }
+  var found = List<Needle>()
+  for needle in meant {
+    if needle != left { found.push(needle) }
   }
 
   found
 }
 
-fn sound_count(work: Work, numbers: [rows.Count], available: Int) -> Int? {
-  outcome = try work.outcome(numbers, available)
-  if outcome.mismatch is none { outcome.after } else { none }
+fn sound_end(work: Work, numbers: [rows.Count], start: Needle) -> Needle? {
+  outcome = try work.outcome(numbers, start)
+  if outcome.mismatch is none { outcome.needle() } else { none }
 }

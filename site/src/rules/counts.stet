@@ -1,11 +1,17 @@
 // Follows the count through a whole pattern, in one size.
 import ./knitting { knit_row }
-import ./markers { Course }
+import ./markers { Course, Needle }
 import ./rows { Count }
 import ./work { Mismatch, Outcome, Work, fills_its_range }
 
-// `figure` is the number of stitches.
-pub data CastOn { figure: Size, course: Course = Course {} }
+// `figure` is the number of stitches. Markers are only followed if the piece `has_markers`.
+pub data CastOn { figure: Size, course: Course = Course {}, has_markers: Bool = false }
+
+pub fn CastOn.needle(self, numbers: [Count]) -> Needle {
+  count = numbers[@figure]
+  if not @has_markers { return Needle { count } }
+  Needle { count, markers: markers.cast_on(count, [], @course, numbers) }
+}
 
 // What a line tells the knitter to do. Only the count can say whether "Bind off 20 sts" ended a
 // piece, so a cast-on below that is a `cast_on_if_empty`.
@@ -20,9 +26,9 @@ pub fn Instruction.first_count(self) -> Size? {
 }
 
 // An unchecked line names the line where the count was lost, which may be itself.
-pub type Check = skipped | cast_on(Int) | counted(Outcome) | unchecked(cause: Size)
+pub type Check = skipped | cast_on(Needle) | counted(Outcome) | unchecked(cause: Size)
 
-type Needle = empty | holding(Int) | lost(cause: Size)
+type State = empty | holding(Needle) | lost(cause: Size)
 
 pub fn Check.mismatch(self) -> Mismatch? {
   :counted(outcome) = self else return none
@@ -38,10 +44,24 @@ pub fn Check.before(self) -> Int? {
 // The stitches on the needle after the line, if it was counted.
 pub fn Check.after(self) -> Int? {
   match self {
-    :cast_on(count) => count
+    :cast_on(needle) => needle.count
     :counted(outcome) => outcome.after
     :skipped | :unchecked(_) => none
   }
+}
+
+// The same, with the markers.
+pub fn Check.needle(self) -> Needle? {
+  match self {
+    :cast_on(needle) => needle
+    :counted(outcome) => outcome.needle()
+    :skipped | :unchecked(_) => none
+  }
+}
+
+// What the instruction before a line left, if that was counted.
+pub fn needle_before(checks: [Check], line: Size) -> Needle? {
+  checks[try checks[..line].find_last_where(check => check is not :skipped)].needle()
 }
 
 // Whether the line was counted and nothing is wrong with it.
@@ -55,22 +75,22 @@ pub fn check_lines(instructions: [Instruction], numbers: [Count]) -> List<Check>
 
   // A line whose rows were all found to fit can really be knitted.
   claim every line, check in result {
-    if check is :counted(outcome) and every pass in outcome.passes { pass.is_exact() } {
+    if check is :counted(outcome) and every pass in outcome.passes { pass.fits() } {
       is_knittable(instructions[line], numbers, check)
     }
   }
 
-  var checks = List<Check>(), needle = Needle.empty
+  var checks = List<Check>(), state = State.empty
 
-  // The latest line that isn't a note, which is what the needle's state comes from.
+  // The latest line that isn't a note, which is what the state comes from.
   spec var last = -1
   for line, instruction in instructions {
     invariant every k in last + 1..line { instructions[k] is :note }
-    invariant needle == if last < 0 { Needle.empty } else { needle_after(checks[last]) }
+    invariant state == if last < 0 { State.empty } else { state_after(checks[last]) }
 
-    check = check_line(instruction, line, numbers, needle)
+    check = check_line(instruction, line, numbers, state)
     if check is not :skipped {
-      needle = needle_after(check)
+      state = state_after(check)
       spec last = line
     }
 
@@ -80,24 +100,24 @@ pub fn check_lines(instructions: [Instruction], numbers: [Count]) -> List<Check>
   checks
 }
 
-fn check_line(instruction: Instruction, line: Size, numbers: [Count], needle: Needle) -> Check {
-  match (instruction, needle) {
+fn check_line(instruction: Instruction, line: Size, numbers: [Count], state: State) -> Check {
+  match (instruction, state) {
     (:note, _) => :skipped
-    (:cast_on(start), _) | (:cast_on_if_empty(start), :holding(0)) =>
-      :cast_on(numbers[start.figure])
+    (:cast_on(start), _) => :cast_on(start.needle(numbers))
+    (:cast_on_if_empty(start), :holding(left)) if left.count == 0 => :cast_on(start.needle(numbers))
     (:unread, _) | (:cast_on_if_empty(_), _) | (:work(_), :empty) => :unchecked(line)
     (:work(_), :lost(cause)) => :unchecked(cause)
-    (:work(work), :holding(count)) => {
-      :counted(work.outcome(numbers, count) else return :unchecked(line))
+    (:work(work), :holding(needle)) => {
+      :counted(work.outcome(numbers, needle) else return :unchecked(line))
     }
   }
 }
 
-fn needle_after(check: Check) -> Needle {
+fn state_after(check: Check) -> State {
   match check {
     :skipped => :empty
-    :cast_on(count) => :holding(count)
-    :counted(outcome) => :holding(outcome.after)
+    :cast_on(needle) => :holding(needle)
+    :counted(outcome) => :holding(outcome.needle())
     :unchecked(cause) => :lost(cause)
   }
 }
@@ -146,17 +166,17 @@ spec fn is_justified(
 ) -> Bool {
   match checks[line] {
     :skipped => instructions[line] is :note
-    :cast_on(count) => match instructions[line] {
-      :cast_on(start) => numbers[start.figure] == count
-      :cast_on_if_empty(start) => numbers[start.figure] == count and any before in 0..line {
+    :cast_on(needle) => match instructions[line] {
+      :cast_on(start) => start.needle(numbers) == needle
+      :cast_on_if_empty(start) => start.needle(numbers) == needle and any before in 0..line {
         checks[before].after() == some(0)
           and every k in before + 1..line { instructions[k] is :note }
       }
       :note | :work(_) | :unread => false
     }
     :counted(outcome) => instructions[line] is :work(work) and any before in 0..line {
-      checks[before].after() is some(count)
-        and work.outcome(numbers, count) == outcome
+      checks[before].needle() is some(needle)
+        and work.outcome(numbers, needle) == outcome
         and every k in before + 1..line { instructions[k] is :note }
     }
     :unchecked(cause) => cause <= line

@@ -24,7 +24,8 @@ test "the count passes from line to line, and over notes" {
 test "an unread line leaves the rest of its piece unchecked, but not the next piece" {
   row = Instruction.work(Work { rows: [decrease()] })
   checks = check_lines([cast_on, :unread, :note, row, cast_on, row], [10])
-  expect checks[..5] == [:cast_on(10), :unchecked(1), :skipped, :unchecked(1), :cast_on(10)]
+  ten = Check.cast_on(Needle { count: 10 })
+  expect checks[..5] == [ten, :unchecked(1), :skipped, :unchecked(1), ten]
   expect checks[5].after() == 9
 }
 

@@ -45,6 +45,19 @@ pub data Layout { places: List<Int>, side: Side, is_reversed: Bool = false }
 // There's a layout for each way that the text leaves open. After a `loss` they only have a side.
 pub data Markers { layouts: List<Layout>, is_odd_row: Bool? = false, loss: Loss? = none }
 
+// The stitches between two lines. It has no `markers` in a piece that mentions none.
+pub data Needle { count: Int, markers: Markers? = none }
+
+// The same needle with another count. The last section takes up the difference, as far as it can.
+pub fn Needle.resized(self, count: Int) -> Needle {
+  var markers = @markers else return Needle { count }
+  for edit layout in markers.layouts {
+    layout.places = layout.places.map(place => min(place, count))
+  }
+
+  Needle { count, markers }
+}
+
 // A cast-on lies as a row does, and is numbered 0.
 pub fn cast_on(count: Int, places: [Int], course: Course, numbers: [Count]) -> Markers {
   sides: List<Side> = if course.is_round { [:right] } else { [:right, :wrong] }

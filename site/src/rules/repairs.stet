@@ -50,15 +50,15 @@ pub spec fn makes_knittable(pattern: Pattern, size: Size, line: Size, edits: [Ed
   }
 }
 
-// After a repair, each row of the line uses exactly the stitches that are available to it, and
-// no line above it that added up has stopped adding up.
+// After a repair, each row of the line uses exactly the stitches that are available to it and
+// meets its markers, and no line above it that added up has stopped adding up.
 spec fn is_safe(before: [Check], after: [Check], line: Size) -> Bool {
   uses_exactly(after[line]) and spares_lines_above(before, after, line)
 }
 
 spec fn uses_exactly(check: Check) -> Bool {
   check is :counted(outcome)
-    and every pass in outcome.passes { pass.uses() == pass.available and pass.is_exact() }
+    and every pass in outcome.passes { pass.uses() == pass.available and pass.fits() }
 }
 
 spec fn spares_lines_above(before: [Check], after: [Check], line: Size) -> Bool {
@@ -90,7 +90,7 @@ fn mends(before: [Check], after: [Check], line: Size) -> Bool {
   }
 
   (:counted(was), :counted(now)) = (before[line], after[line]) else return false
-  if not now.passes.all(pass => pass.is_exact()) { return false }
+  if not now.passes.all(pass => pass.fits()) { return false }
   for above in 0..line {
     if before[above].is_sound() and not after[above].is_sound() { return false }
   }
@@ -115,17 +115,17 @@ table progress(mismatch: Mismatch?) -> Int {
 fn propose(pattern: Pattern, size: Size, line: Size, checks: [Check]) -> List<Guess> {
   claim every guess in result { start_from(guess.edits, pattern.numbers[size]) }
 
-  (:work(work), :counted(outcome)) = (pattern.instructions[line], checks[line]) else return []
+  (:work(work), :counted(outcome), some(start)) =
+    (pattern.instructions[line], checks[line], counts.needle_before(checks, line)) else return []
   numbers = pattern.numbers[size]
 
   // Most guesses fail on the line itself, which is far quicker to try than the whole pattern.
   var found = guesses.in_row(pattern, size, line, work, outcome).filter(guess => {
-    work.outcome(edited(numbers, guess.edits), outcome.available) is some(now)
-      and is_better(outcome, now)
+    work.outcome(edited(numbers, guess.edits), start) is some(now) and is_better(outcome, now)
   })
 
   found.extend(guesses.to_cast_on(pattern, size, line, outcome)
-    .filter(guess => { may_mend(pattern, size, line, checks, guess.edits[0].to) }))
+    .filter(guess => { may_mend(pattern, size, line, checks, guess.edits) }))
 
   if guesses.to_total(numbers, work, outcome) is some(guess) {
     found.push(guess)
@@ -137,15 +137,16 @@ fn propose(pattern: Pattern, size: Size, line: Size, checks: [Check]) -> List<Gu
 }
 
 // Tries another cast-on only as far as the line, or the first one above it that it spoils.
-fn may_mend(pattern: Pattern, size: Size, line: Size, checks: [Check], cast_on: Int) -> Bool {
+fn may_mend(pattern: Pattern, size: Size, line: Size, checks: [Check], edits: [Edit]) -> Bool {
   start = checks[..line].find_last_where(check => check is :cast_on(_)) else return false
-  var count = cast_on
+  (:cast_on(cast_on) | :cast_on_if_empty(cast_on)) = pattern.instructions[start] else return false
+  var needle = cast_on.needle(edited(pattern.numbers[size], edits))
   for at in start + 1..=line {
     (:work(work), :counted(was)) = (pattern.instructions[at], checks[at]) else continue
-    now = work.outcome(pattern.numbers[size], count) else return false
+    now = work.outcome(pattern.numbers[size], needle) else return false
     if at == line { return is_better(was, now) }
     if was.mismatch is none and now.mismatch is not none { return false }
-    count = now.after
+    needle = now.needle()
   }
 
   false

@@ -71,7 +71,7 @@ test "no cast-on is passed over that a full count would allow" {
   checks = pattern.check(0)
   :counted(outcome) = checks[3] else return
   for guess in guesses.to_cast_on(pattern, 0, 3, outcome) {
-    expect may_mend(pattern, 0, 3, checks, guess.edits[0].to)
+    expect may_mend(pattern, 0, 3, checks, guess.edits)
       == (judge(pattern, 0, 3, checks, guess) is not none)
   }
 }

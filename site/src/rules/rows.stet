@@ -4,6 +4,7 @@ import ./knitting {
 }
 
 import ./markers { Side }
+import ./tracker { Snag }
 
 // A number that's printed in a pattern.
 pub type Count = Int where 0 <= it <= 9999
@@ -56,9 +57,17 @@ pub data Part { span: Span, terms: List<Term>, extent: Extent = :times(one) }
 pub data Row {
   parts: List<Part>,
   steps: List<Step> = [],
+  places_markers: Bool = false,
+  // Whether it slips, removes or goes to a marker.
+  needs_markers: Bool = false,
   goes_to_marker: Bool = false,
   repeated_from: List<Size> = [],
   side: Side? = none,
+}
+
+// Whether it only works one stitch into each, which leaves every marker where it is.
+pub fn Row.is_even(self) -> Bool {
+  @parts.all(part => part.terms.all(term => term.uses == 1 and term.makes == 1))
 }
 
 // A part as it was worked. `uses` and `makes` are for one of its `times`. `spare` is how many
@@ -66,7 +75,7 @@ pub data Row {
 pub data Stretch { uses: Int, makes: Int, times: Int, spare: Int = 0 }
 
 // A row as it was worked, with a stretch for each of its parts.
-pub data Worked { available: Int, stretches: List<Stretch> }
+pub data Worked { available: Int, stretches: List<Stretch>, snag: Snag? = none }
 
 pub fn Worked.uses(self) -> Int { @stretches.sum(stretch => stretch.uses * stretch.times) }
 
@@ -76,6 +85,9 @@ pub fn Worked.makes(self) -> Int { @stretches.sum(stretch => stretch.makes * str
 pub fn Worked.is_exact(self) -> Bool {
   @uses() == @available and @stretches.all(stretch => stretch.spare == 0)
 }
+
+// Whether it meets its markers too.
+pub fn Worked.fits(self) -> Bool { @is_exact() and @snag is none }
 
 // The count after the row. Stitches that it didn't reach are still on the needle.
 pub fn Worked.after(self) -> Int {

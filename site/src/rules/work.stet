@@ -1,7 +1,8 @@
 // What one line of a pattern does to the count, and whether its numbers agree with that.
 import ./knitting { is_true_to }
-import ./markers { Course }
+import ./markers { Course, Markers, Needle }
 import ./rows { Amount, Count, Row, Worked }
+import ./tracker { Doubt, Tracker }
 
 // A line that works more rows than this isn't counted.
 const most_passes = 1000
@@ -33,11 +34,21 @@ pub type Mismatch =
   | change(printed: Int, counted: Int)
 
 // `passes` has the rows in the order that they were worked. Once a round of them leaves the count
-// as it was, every later round would be the same, and those are left out.
-pub data Outcome { available: Int, after: Int, passes: List<Worked>, mismatch: Mismatch? }
+// as it was, and the markers have come back to where they were, every later round would be the
+// same, and those are left out. `markers` is as the line leaves them.
+pub data Outcome {
+  available: Int,
+  after: Int,
+  passes: List<Worked>,
+  mismatch: Mismatch?,
+  markers: Markers?,
+}
+
+pub fn Outcome.needle(self) -> Needle { Needle { count: @after, markers: @markers } }
 
 // Returns none if the line can't be counted.
-pub fn Work.outcome(self, numbers: [Count], available: Int) -> Outcome? {
+pub fn Work.outcome(self, numbers: [Count], needle: Needle) -> Outcome? {
+  spec available = needle.count
   claim if result is some(outcome) {
     outcome.available == available and is_chain(outcome.passes, available, outcome.after)
   }
@@ -48,11 +59,11 @@ pub fn Work.outcome(self, numbers: [Count], available: Int) -> Outcome? {
       and has_every_round(self, numbers, outcome.passes, outcome.after)
   }
 
-  // A line is passed just when each row uses exactly the stitches that it has, and what's printed
-  // agrees with what's made.
+  // A line is passed just when each row uses exactly the stitches that it has and meets its
+  // markers, and what's printed agrees with what's made.
   claim if result is some(outcome) {
     (outcome.mismatch is none)
-      == ((every pass in outcome.passes { pass.is_exact() })
+      == ((every pass in outcome.passes { pass.fits() })
         and (if @total is some(figure) { numbers[figure] == outcome.after })
         and (if @change is some(change) { change.value(numbers) == outcome.after - available }))
   }
@@ -60,9 +71,17 @@ pub fn Work.outcome(self, numbers: [Count], available: Int) -> Outcome? {
   claim result is none or fills_its_range(self, numbers)
 
   if @range is some(range) and @stated_rows(numbers) != range.rows { return none }
-  (passes, after) = try @work_rounds(numbers, available)
-  mismatch = @compare(numbers, passes, available, after)
-  Outcome { available, after, passes, mismatch }
+  var tracker = Tracker(@course, numbers, needle.markers, needle.count)
+  (passes, after) = try (@work_rounds(numbers, needle.count, edit tracker) catch _ { return none })
+  mismatch = @compare(numbers, passes, needle.count, after)
+  Outcome { available: needle.count, after, passes, mismatch, markers: tracker.finish(after) }
+}
+
+// Why the line can't be counted, if it's the markers that stop it.
+pub fn Work.doubt(self, numbers: [Count], needle: Needle) -> Doubt? {
+  var tracker = Tracker(@course, numbers, needle.markers, needle.count)
+  _ = @work_rounds(numbers, needle.count, edit tracker) catch doubt { return doubt }
+  none
 }
 
 // How many rows the words have, where the label has a range of them.
@@ -133,10 +152,17 @@ spec fn stops_at_total(
   (before != total or is_owed) and not (before < after < total) and not (before > after > total)
 }
 
-fn Work.work_rounds(self, numbers: [Count], available: Int) -> (List<Worked>, Int)? {
-  claim if result is some((passes, after)) { is_chain(passes, available, after) }
-  claim if result is some((passes, _)) { works_in_turn(@rows, numbers, passes) }
-  claim if result is some((passes, after)) { has_every_round(self, numbers, passes, after) }
+fn Work.work_rounds(
+  self,
+  numbers: [Count],
+  available: Int,
+  edit tracker: Tracker,
+) -> (List<Worked>, Int)? {
+  claim if succeeds and result is some((passes, after)) { is_chain(passes, available, after) }
+  claim if succeeds and result is some((passes, _)) { works_in_turn(@rows, numbers, passes) }
+  claim if succeeds and result is some((passes, after)) {
+    has_every_round(self, numbers, passes, after)
+  }
 
   var passes = List<Worked>(), count = available
   var rounds_left = if @rounds is :times(amount) { amount.value(numbers) } else { most_passes }
@@ -153,25 +179,38 @@ fn Work.work_rounds(self, numbers: [Count], available: Int) -> (List<Worked>, In
     }
 
     before = count
+    tracker.begin_round(count)
     spec start = passes.size
     for at, row in @rows {
       invariant passes.size == start + at and works_in_turn(@rows, numbers, passes)
       invariant if at == 0 { count == before } else { passes[start].available == before }
 
       prove passes.size % @rows.size == at
-      worked = try row.work(numbers, count)
+      worked = try tracker.work(row, count)
       count = worked.after()
       passes.push(worked)
     }
 
     rounds_left -= 1
-    if count == before or @has_reached_total(numbers, before, count) { break }
+    tracker.end_round()
+    if count == before and @may_stop(tracker, rounds_left) { break }
+    if count != before and @has_reached_total(numbers, before, count) { break }
 
     // Nothing says how many rounds make up a length, so the count that they end with is unknown.
-    if @rounds is :to_length or passes.size >= most_passes { return none }
+    if (@rounds is :to_length and count != before) or passes.size >= most_passes { return none }
   }
 
+  if @rounds is :to_length { tracker.blur_by_length(@rows.any(row => row.needs_markers)) }
   (passes, count)
+}
+
+// Whether a round that has left the count as it was can be the last.
+fn Work.may_stop(self, tracker: Tracker, rounds_left: Int) -> Bool {
+  match @rounds {
+    :times(_) => rounds_left == 0 or tracker.may_stop(rounds_left)
+    :to_length => tracker.may_stop(none)
+    :to_total(_) => true
+  }
 }
 
 // Whether another round could only take the count further from the printed total.
@@ -183,7 +222,7 @@ fn Work.has_reached_total(self, numbers: [Count], before: Int, count: Int) -> Bo
 
 // A row that doesn't fit makes no meaningful total, so that's reported first.
 fn Work.compare(self, numbers: [Count], passes: [Worked], available: Int, after: Int) -> Mismatch? {
-  if passes.find_where(pass => not pass.is_exact()) is some(pass) { return :misfit(pass) }
+  if passes.find_where(pass => not pass.fits()) is some(pass) { return :misfit(pass) }
   if @total is some(figure) and numbers[figure] != after { return :total(numbers[figure], after) }
   if @change is some(change) and change.value(numbers) != after - available {
     return :change(change.value(numbers), after - available)
