@@ -114,7 +114,8 @@ test "any jumble can be reviewed, and no repair to it changes another size" (lin
       expect not wording.repair_title(before, offer.repair).is_empty()
       after = review.review(Job { ..job, verdicts: [offer.verdict] })
       reread = review.review(Job { text: after.corrected_text() })
-      expect review.fault_of(reread.checks[size][query.spot.line]) is not some(:misfit(_, _))
+      expect review.fault_of(reread.checks[size][query.spot.line])
+        is not some(:misfit(_, _) | :marker(_, _))
       for other in 0..3 {
         expect findings(reread, other)
           == findings(if other == size { after } else { before }, other)

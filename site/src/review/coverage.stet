@@ -47,6 +47,11 @@ pub spec fn states_fault(fault: job.Fault, check: Check) -> Bool {
       and outcome.passes.get(pass) is some(row)
       and row.available == available
       and row.stretches.sum(stretch => stretch.uses * stretch.times) == uses
+      and row.snag is none
+    :marker(available, miss) => outcome.mismatch is some(:misfit(pass))
+      and outcome.passes.get(pass) is some(row)
+      and row.available == available
+      and (row.snag is some(snag) and snag.miss == miss)
     :total(printed, counted) => outcome.mismatch == some(:total(printed, counted))
     :change(printed, counted) => outcome.mismatch == some(:change(printed, counted))
     :unread => false

@@ -4,6 +4,7 @@ import json { Json }
 import ../reading/glossary { Definition }
 import ../reading/manuscript
 import ../rules/rows { Count }
+import ../rules/walk { Miss }
 
 // What a query found. A verdict only stands while the same thing is still wrong.
 pub type Fault =
@@ -11,6 +12,7 @@ pub type Fault =
   | total(printed: Int, counted: Int)
   | change(printed: Int, counted: Int)
   | unread
+  | marker(available: Int, miss: Miss)
 
 // A change to the figure that starts at a byte of a line.
 pub data Correction { line: Size, start: Size, from: Count, to: Count }

@@ -1,6 +1,7 @@
 // The letter to the designer: the questions, the corrections, and what wasn't checked or settled.
 import ./coverage { adds_up }
 import ./job { Decision, Job }
+import ./marker_wording
 import ./overview
 import ./review { Query, Review, Spot, positions_where }
 import ./wording
@@ -175,7 +176,12 @@ fn unchecked_lines(review: Review) -> List<Item> {
 
   review.queries
     .filter(query => query.fault is :unread)
-    .map(query => item(review, query, "I haven’t checked this line.", "Nor have I checked"))
+    .map(query => item(review, query, not_checked(review, query.spot.line), "Nor have I checked"))
+}
+
+fn not_checked(review: Review, line: Size) -> Text {
+  words = "I haven’t checked this line."
+  "{words} {marker_wording.why_in_doubt(review, line) else return words}"
 }
 
 // `lead` introduces the lines that follow from the query.
@@ -183,7 +189,7 @@ fn item(review: Review, query: Query, words: Str, lead: Str) -> Item {
   claim reports(result, review, query) and result.details.has(words)
 
   Item {
-    heading: wording.spot_name(review, query.spot) + line_note(review, query.spot.line),
+    heading: wording.spot_name(review, query.spot) + wording.line_note(review, query.spot.line),
     details: ["“{review.corrected_line(query.spot.line).trim()}”", words] + also(lead, query),
   }
 }
@@ -196,11 +202,6 @@ fn also(lead: Str, query: Query) -> List<Text> {
   if query.followers.is_empty() { return [] }
   noun = if query.followers.size == 1 { "line" } else { "lines" }
   ["{lead} {noun} {wording.listed(query.followers.map(line => "{line + 1}"))}."]
-}
-
-// A line with no label is already named by its number.
-fn line_note(review: Review, line: Size) -> Text {
-  if review.lines[line].name == "Line {line + 1}" { "" } else { " (line {line + 1})" }
 }
 
 // The lines that now read differently from the designer's text.
@@ -219,7 +220,7 @@ fn corrections(review: Review, job: Job) -> List<Item> {
       .map(size => review.sizes[size])
     sizes = if names.size == review.sizes.size { "" } else { ", {wording.sizes_named(names)}" }
     Item {
-      heading: "{review.lines[line].place()}{sizes}{line_note(review, line)}",
+      heading: "{review.lines[line].place()}{sizes}{wording.line_note(review, line)}",
       details: ["Was: {originals[line].trim()}", "Now: {review.corrected_line(line).trim()}"],
     }
   })

@@ -1,6 +1,8 @@
 // Lays out a faulty row's stitches for drawing, and the sum that they make.
 import ../reading/writer
+import ../rules/markers
 import ../rules/rows { Row, Stretch }
+import ./marker_wording
 import ./review { Review }
 
 // A `spare` stitch is on the needle but isn't accounted for, and a `missing` one is the reverse.
@@ -21,6 +23,7 @@ pub fn picture(review: Review, size: Size, line: Size) -> Picture? {
   printed = match try outcome.mismatch {
     :misfit(pass) => {
       worked = outcome.passes[pass]
+      if worked.snag is some(snag) { return between_markers(snag.places, worked.available) }
       var drawn = Picture { caption: "The stitches that the row uses" }
       drawn.add_row(review, size, work.row_at(pass), worked.stretches, stretch => stretch.uses)
       drawn.add_gap(:spare, "Left over", worked.available - worked.uses())
@@ -41,6 +44,18 @@ pub fn picture(review: Review, size: Size, line: Size) -> Picture? {
   drawn.add_gap(:missing, "Printed but not made", printed - outcome.after)
   drawn.recolor_last(:spare, "Of those, more than is printed", outcome.after - max(printed, 0))
   drawn
+}
+
+fn between_markers(places: [Int], count: Int) -> Picture {
+  sections = markers.sections_of(places, count)
+  Picture {
+    caption: "The stitches as the row meets them",
+    bundles: List.filled_by(sections.size, i => Bundle {
+      tone: if i % 2 == 0 { :dark } else { :pale },
+      count: sections[i],
+    }),
+    legend: [Entry { tone: :dark, label: "Between the markers", sum: marker_wording.sections(sections) }],
+  }
 }
 
 fn Picture.add_row(

@@ -57,6 +57,7 @@ pub fn brief_count(review: Review, size: Size, line: Size) -> Text {
     :cast_on(needle) => "{needle.count}"
     :counted(outcome) => match fault_of(review.checks[size][line]) {
       some(:misfit(available, uses)) => "{uses} of {available}"
+      some(:marker(_, _)) => "marker"
       else => if outcome.after == outcome.available {
         "{outcome.after}"
       } else {

@@ -316,7 +316,14 @@ pub fn positions_where(count: Size, is_wanted: fn(Size) -> Bool) -> List<Size> {
 pub fn fault_of(check: Check) -> Fault? {
   :counted(outcome) = check else return none
   match try outcome.mismatch {
-    :misfit(pass) => :misfit(outcome.passes[pass].available, outcome.passes[pass].uses())
+    :misfit(pass) => {
+      row = outcome.passes[pass]
+      if row.snag is some(snag) {
+        :marker(row.available, snag.miss)
+      } else {
+        :misfit(row.available, row.uses())
+      }
+    }
     :total(printed, counted) => :total(printed, counted)
     :change(printed, counted) => :change(printed, counted)
   }

@@ -5,6 +5,7 @@ import ../rules/guesses { Target }
 import ../rules/repairs { Repair }
 import ../rules/rows { Span, Worked }
 import ./job { Fault, Job, Verdict }
+import ./marker_wording
 import ./review { Query, Review, Spot }
 
 const letters = ascii_set_where(c => c is 'a'..='z' | 'A'..='Z')
@@ -31,6 +32,11 @@ pub fn spot_name(review: Review, spot: Spot) -> Text {
   "{place}, size {review.sizes[spot.size else return place]}"
 }
 
+// A line with no label is already named by its number.
+pub fn line_note(review: Review, line: Size) -> Text {
+  if review.lines[line].name == "Line {line + 1}" { "" } else { " (line {line + 1})" }
+}
+
 pub fn headline(fault: Fault) -> Text {
   match fault {
     :misfit(available, uses) if uses < available => "Uses {uses} of {stitches(available)}"
@@ -39,6 +45,7 @@ pub fn headline(fault: Fault) -> Text {
     :total(printed, counted) => "Says {stitches(printed)} but makes {counted}"
     :change(printed, counted) => "Says it {change(printed)} but {change(counted)}"
     :unread => "Unchecked"
+    :marker(_, miss) => marker_wording.headline(miss)
   }
 }
 
@@ -62,14 +69,16 @@ pub fn explanation(review: Review, query: Query) -> Text {
       "After {Int(pass).with_noun("row", "rows")} of this there are"
     }
 
-    return "{lead} {stitches(outcome.passes[pass].available)} on the needle. {why_misfit(outcome.passes[pass])}"
+    row = outcome.passes[pass]
+    if row.snag is some(snag) { return "{lead} {marker_wording.why_missed(snag, row.available)}" }
+    return "{lead} {stitches(row.available)} on the needle. {why_misfit(row)}"
   }
 
   counts = "It starts with {stitches(outcome.available)} and ends with {outcome.after}"
   match query.fault {
     :total(printed, _) => "{counts}, but the printed total is {printed}."
     :change(printed, _) => "{counts}, but the pattern says that it {change(printed)}."
-    :misfit(_, _) | :unread => "{counts}."
+    :misfit(_, _) | :unread | :marker(_, _) => "{counts}."
   }
 }
 
@@ -101,7 +110,7 @@ fn why_unchecked(review: Review, line: Size) -> Text {
     if worded.any(count => count != range.rows) { return row_counts(range.rows, worded) }
   }
 
-  why_unread(review.lines[line])
+  marker_wording.why_in_doubt(review, line) else why_unread(review.lines[line])
 }
 
 pub fn why_unread(line: Line) -> Text {
@@ -218,11 +227,17 @@ pub fn repair_effect(query: Query, repair: Repair) -> Text {
 
 // A question for the editor to start from.
 pub fn question(review: Review, query: Query) -> Text {
-  if query.fault is :unread { return unread_question(review.lines[query.spot.line]) }
-  ask = if query.fault is :misfit(_, _) {
-    "Should the row change, or the count before it?"
-  } else {
-    "Which did you intend?"
+  if query.fault is :unread {
+    why = marker_wording.why_in_doubt(review, query.spot.line)
+      else return unread_question(review.lines[query.spot.line])
+
+    return "{why} How many stitches should this row find between the markers?"
+  }
+
+  ask = match query.fault {
+    :misfit(_, _) => "Should the row change, or the count before it?"
+    :marker(_, _) => "Should the row change, or the markers before it?"
+    else => "Which did you intend?"
   }
 
   "{explanation(review, query)} {ask}"

@@ -1,0 +1,87 @@
+// Puts what was found about markers into sentences.
+import ../rules/counts
+import ../rules/markers { Cause }
+import ../rules/tracker { Doubt, Snag }
+import ../rules/walk { Miss }
+import ./review { Review, positions_where }
+import ./wording { stitches }
+
+// Such as "28 | 12 | 28 | 12".
+pub fn sections(counts: [Int]) -> Text { counts.map(count => "{count}").join(" | ") }
+
+pub fn headline(miss: Miss) -> Text {
+  match miss {
+    :not_there(action, _, none) => "No marker to {action.name}"
+    :not_there(action, taken, some(nearest)) => {
+      word = if action is :slip { "Sm" } else { "Rm" }
+      where = if taken < nearest { "before" } else { "after" }
+      "“{word}” comes {stitches((nearest - taken).abs())} {where} the marker"
+    }
+  }
+}
+
+// What's on the needle, and what the row needs. It follows "There are".
+pub fn why_missed(snag: Snag, available: Int) -> Text {
+  layout = if snag.places.is_empty() {
+    "with no marker among them"
+  } else {
+    "which the row meets as {sections(markers.sections_of(snag.places, available))}"
+  }
+
+  "{stitches(available)} on the needle, {layout}. {need(snag.miss, available)}"
+}
+
+fn need(miss: Miss, available: Int) -> Text {
+  match miss {
+    :not_there(action, taken, nearest) => {
+      found = match nearest {
+        none => "there’s none"
+        some(place) if place == available => "the nearest is at the end, after {place}"
+        some(place) => "the nearest comes after {place}"
+      }
+
+      "The row needs a marker to {action.name} after {stitches(taken)}, but {found}."
+    }
+  }
+}
+
+// Why the markers leave a line unchecked, if they do in any size.
+pub fn why_in_doubt(review: Review, line: Size) -> Text? {
+  :work(work) = review.pattern.instructions[line] else return none
+  doubts = List.filled_by(review.sizes.size, size => {
+    work.doubt(review.pattern.numbers[size], try counts.needle_before(review.checks[size], line))
+  })
+
+  var sentences = List<Text>()
+  for size, found in doubts {
+    doubt = found else continue
+    if doubts[..size].has(found) { continue }
+    names = positions_where(doubts.size, other => doubts[other] == found)
+      .map(other => review.sizes[other])
+    lead = if names.size == doubts.size { "The" } else { "In {wording.sizes_named(names)}, the" }
+    sentences.push("{lead} {reason(review, line, doubt)}")
+  }
+
+  if sentences.is_empty() { none } else { sentences.join(" ") }
+}
+
+fn reason(review: Review, line: Size, doubt: Doubt) -> Text {
+  :lost(loss) = doubt
+    else return "text doesn’t settle which side this row is on, so it could meet its markers from either end."
+
+  place = if loss.line == line {
+    "partway through this line"
+  } else {
+    "after {review.lines[loss.line].name}{wording.line_note(review, loss.line)}"
+  }
+
+  "markers’ places aren’t known {place}, since {cause_of(loss.cause)}."
+}
+
+table cause_of(cause: Cause) -> Str {
+  :straddled    => "a stitch takes from both sides of one"
+  :spaced       => "its shaping is spaced evenly"
+  :to_length    => "rows that move them are repeated to a length"
+  :unknown_side => "the text doesn’t settle which end was shaped"
+  :stray        => "it places one without saying how many stitches come first"
+}
