@@ -2,8 +2,10 @@
 import ./review/job { Job }
 import ./review/letter
 import ./review/needle
+import ./review/offers
 import ./review/review { Review }
 import ./review/wording
+import ./rules/tracker { ends, followed }
 
 fn reviewed(text: Str) -> Review { review.review(Job { text }) }
 
@@ -20,6 +22,19 @@ fn queue(text: Str) -> List<Text> {
 fn said(text: Str) -> Text {
   found = reviewed(text)
   "{wording.headline(found.queries[0].fault)}: {wording.explanation(found, found.queries[0])}"
+}
+
+// The titles of the repairs for the first query.
+fn offered(text: Str) -> List<Text> {
+  found = reviewed(text)
+  offers.offers(found, found.queries[0]).map(offer => wording.repair_title(found, offer.repair))
+}
+
+// The corrected text, once the likeliest repair for the first query is accepted.
+fn repaired(text: Str) -> Text {
+  found = reviewed(text)
+  verdict = offers.offers(found, found.queries[0])[0].verdict
+  review.review(Job { text, verdicts: [verdict] }).corrected_text().trim()
 }
 
 const turned = "Cast on 30 sts.\nRow 1 (RS): K5, pm, k25.\n"
@@ -58,6 +73,77 @@ test "an unchecked row names the line that lost the markers, and the sizes that 
   expect found.statuses[1][4..] == [:sound, :sound]
   expect letter.plain_text(found, Job { text }).contains("I haven’t checked this line. {why}")
   expect wording.question(found, found.queries[0]).starts_with(why)
+}
+
+pub const crown = """
+  Sizes: S (M, L)
+  Cast on 64 (80, 96) sts. Pm and join to work in the round.
+  Set-up rnd: *K8 (10, 12), pm; rep from * around.
+  Dec rnd: *Knit to 2 sts before m, k2tog, sm; rep from * around. (8 sts dec'd)
+  Next rnd: Knit.
+  Rep last 2 rnds 5 (7, 9) more times. (16 sts)
+  Next rnd: *K2tog; rep from * around. (8 sts)
+  """
+
+test "case 1: a crown that's decreased too often runs out of stitches before its markers" {
+  expect queue(crown) == []
+  expect followed(crown)[1..5]
+    == ["8|8|8|8|8|8|8|8", "7|7|7|7|7|7|7|7", "7|7|7|7|7|7|7|7", "2|2|2|2|2|2|2|2"]
+  wrong = crown.replace("5 (7, 9)", "5 (9, 9)")
+  expect queue(wrong) == ["6 M +7"]
+  expect said(wrong)
+    == "Needs 2 sts before a marker but has 1: After 16 rows of this there are 8 sts on the needle, which the row meets as 1 | 1 | 1 | 1 | 1 | 1 | 1 | 1. The row needs 2 sts before a marker, but has 1."
+  expect offered(wrong)[0] == "Change “9 more times” to “7 more times”" and repaired(wrong) == crown
+}
+
+pub const raglan = """
+  Sizes: S (M)
+  Cast on 80 (88) sts.
+  Set-up rnd: K28 (32), pm, k12, pm, k28 (32), pm, k12.
+  Inc rnd: *K1, m1, k to 1 st before m, m1, k1, sm; rep from * 3 more times. (8 sts inc'd)
+  Rep Inc rnd every other rnd 9 (11) more times. (160 (184) sts)
+  Next rnd: [K to m, rm, place next 32 (34) sts on holder, CO 4 sts, sm] twice. (104 (120) sts)
+  """
+
+test "case 2: a raglan's sleeve is held up to its marker" {
+  expect followed(raglan, 0)[3] == "48|32|48|32" and followed(raglan, 1)[3] == "56|36|56|36"
+  expect queue(raglan) == ["6 M"] and said(raglan).starts_with("“Sm” comes 2 sts before the marker")
+  expect offered(raglan) == ["Change “34 sts” to “36 sts”"]
+  mended = repaired(raglan)
+  expect queue(mended) == [] and ends(mended, 0) == "52|52" and ends(mended, 1) == "60|60"
+}
+
+test "case 3: a wrong-side row meets its marker from the other end" {
+  text = turned
+    + "Row 2: P25, sm, p5.\nRow 3: K to 2 sts before m, k2tog, sm, k to end. (29 sts)\nRow 4: P4, sm, p25."
+  expect followed(text) == ["30", "5|25", "5|25", "4|25", "!"]
+  expect queue(text) == ["5 One size"] and offered(text) == []
+  expect said(text).ends_with("after 4 sts, but the nearest comes after 25.")
+  expect queue(text.replace("P4, sm, p25", "P25, sm, p4")) == []
+}
+
+test "case 4: a repair that would miss a marker isn't offered" {
+  text =
+    "Cast on 30 sts.\nRow 1 (RS): K5, pm, k to last 5 sts, pm, k5.\nRow 2: K5, sm, p20, sm, k6."
+  expect queue(text) == ["3 One size"] and offered(text) == ["Change “k6” to “k5”"]
+  bare = "Cast on 30 sts.\nRow 1 (RS): Knit.\nRow 2: K5, sm, p20, sm, k5."
+  expect queue(bare) == ["3 One size"] and said(bare).starts_with("No marker to slip")
+}
+
+test "case 5: a marker that travels is followed though the count stays the same" {
+  text = """
+    Cast on 40 sts.
+    Rnd 1: K10, pm, k30.
+    Rnd 2: K to 2 sts before m, k2tog, sm, m1, k to end.
+    Rep Rnd 2 9 more times. (40 sts)
+    """
+  expect reviewed(text).checks[0].all(check => check.after() == 40)
+  expect queue(text) == ["4 One size"]
+  expect said(text).starts_with("Needs 2 sts before a marker but has 1: After 8 rows")
+  eight = text.replace("9 more", "8 more")
+  expect queue(eight) == [] and ends(eight) == "1|39"
+  to_length = text.replace("9 more times. (40 sts)", "until piece measures 10 cm.")
+  expect queue(to_length) == ["4 unchecked"] and said(to_length).contains("repeated to a length")
 }
 
 test "case 8: a row whose side isn't known is unchecked" {

@@ -38,6 +38,8 @@ const even_fabrics =
 
 pub fn is_aside(sentence: Cursor) -> Bool {
   if is_about_work(sentence) {
+    if goes_to_marker(sentence) { return false }
+
     // "Work Rows 1–8 of the pattern" is a repeat, and may shape the piece.
     if sentence.has("rows|rnds|rounds # -|to|and") or sentence.sees("work row|rnd|round") {
       return false
@@ -54,6 +56,9 @@ pub fn is_aside(sentence: Cursor) -> Bool {
   opens = "change|switch|join|pm|place|break|cut|end|ending|weave|fasten"
   sentence.sees(opens) and is_harmless(sentence, allows_figures: false)
 }
+
+// "Work in rib to marker" is part of a row, though each of its words is harmless.
+pub fn goes_to_marker(words: Cursor) -> Bool { words.has("to the? next? marker") }
 
 fn is_about_work(sentence: Cursor) -> Bool {
   sentence.sees("work|continue|cont") or sentence.sees("beg|beginning|starting with a")

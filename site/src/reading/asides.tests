@@ -11,7 +11,7 @@ const rows: List<List<Str>> = [
 
 test "a row counts the same with full stops as with commas" {
   row = rows[each(0..rows.size)].join(each(", ", ". ")) + each("", ".", ". (39 sts)", " (39 sts).")
-  expect (row, counted("CO 40\n{row}")) == (row, "40 39")
+  expect (row, counted("CO 40\nK20, pm, k20\n{row}")) == (row, "40 40 39")
 }
 
 test "a row isn't found short if some plain work may be the rest of it" {

@@ -293,6 +293,7 @@ fn is_plain_rows(body: Cursor) -> Bool {
   var cursor = copy body
   cursor.eat_any(["knit|k|purl|p # {row_word}", "knit|k the knits and? ,? purl|p the purls"])
     and asides.is_harmless(cursor, allows_figures: false)
+    and not asides.goes_to_marker(cursor)
 }
 
 // Reads "With smaller needles, cast on 82 (90) sts. Join in the round."

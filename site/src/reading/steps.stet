@@ -46,21 +46,11 @@ data Reader {
 pub fn read_row(cursor: Cursor, definitions: [Definition]) -> Row {
   var reader = Reader { cursor, definitions }
   (parts, steps) = reader.parts()
-
-  // Markers aren't tracked, so the stitches up to one are left for a plain "k to end" to take.
-  fills = parts.filter(part => part.extent is :until(_, _))
-  if reader.goes_to_marker and (fills.is_empty() or not fills.all(part => is_plain(part.terms))) {
-    fail reader.cursor.unclear(
-      "It depends on where a marker is, and markers aren’t tracked.",
-      from: cursor.at,
-    )
-  }
-
   Row {
     parts,
     steps,
     places_markers: reader.places_markers,
-    needs_markers: reader.needs_markers and not reader.goes_to_marker,
+    needs_markers: reader.needs_markers,
     goes_to_marker: reader.goes_to_marker,
   }
 }
@@ -90,7 +80,10 @@ fn are_balanced(terms: [Term]) -> Bool {
 }
 
 // A part that only moves a marker has none.
-fn has_stitches(part: Part) -> Bool { part.terms.any(term => term.uses != 0 or term.makes != 0) }
+fn has_stitches(terms: [Term]) -> Bool { terms.any(term => term.uses != 0 or term.makes != 0) }
+
+// After other stitches, as in "k6, k2tog around", a repeat of this may begin at either.
+fn is_bare_shaping(item: Item) -> Bool { item.form is :whole and not are_balanced(item.terms) }
 
 // There's a step for each part.
 fn Reader.parts(edit self) -> (List<Part>, List<Step>) {
@@ -109,14 +102,13 @@ fn Reader.parts(edit self) -> (List<Part>, List<Step>) {
     if @cursor.sees("rep|repeat") { fail @cursor.unclear(no_beginning) }
     start = @cursor.at
     item = @item(0)
-
-    // In "k6, k2tog around", the repeat may begin at either stitch.
-    is_shaping = item.form is :whole and not are_balanced(item.terms)
-    if is_shaping and parts.any(has_stitches) and @far_end(1) is not none {
+    if is_bare_shaping(item)
+        and parts.any(part => has_stitches(part.terms))
+        and @far_end(1) is not none {
       fail @cursor.unclear(no_beginning, from: start)
     }
 
-    extent = @extent(item, start, is_first: parts.is_empty() and not @goes_to_marker) else continue
+    extent = @extent(item, start, is_first: parts.is_empty())
     parts.push(Part { span: @cursor.span_from(start), terms: item.terms, extent })
     steps.push(worked_for(item.steps, extent))
   }
@@ -131,10 +123,7 @@ fn worked_for(steps: [Step], extent: Extent) -> Step {
   :repeat(steps, extent)
 }
 
-// Returns none for plain stitches up to a marker.
-fn Reader.extent(edit self, item: Item, start: Size, is_first: Bool) -> Extent? fails Problem {
-  if item.form is :bare and is_plain(item.terms) and @eat_way_to_marker() { return none }
-
+fn Reader.extent(edit self, item: Item, start: Size, is_first: Bool) -> Extent fails Problem {
   // In "k6, k2tog, rep to end", the repeat may begin at either stitch.
   shows_beginning = item.form is :bracketed or (item.form is :whole and is_first)
   if shows_beginning and @cursor.sees(",? rep|repeat to|across|around|#") {
@@ -169,6 +158,7 @@ fn Reader.stated_extent(edit self, form: Form) -> Extent? {
 
 fn Reader.far_end(edit self, least: Size) -> Extent? {
   if @cursor.sees("across|around to") { @cursor.at += 1 }
+  if @way_to_marker() is some(leave) { return :to_marker(leave, least) }
   if @cursor.eat_any(ends) { return :until(Amount {}, least) }
   if @cursor.eat("to|until the? last|final st|stitch") { return :until(one, least) }
   for phrase in ["to|until the? last|final # {sts}?", "until # {sts} rem|remain|remains"] {
@@ -207,16 +197,26 @@ pub fn read_repeats(edit cursor: Cursor) -> Repeats? {
   none
 }
 
-fn Reader.eat_way_to_marker(edit self) -> Bool {
-  found = @cursor.eat_any(["to #? {sts}? before next? m|marker", "to the? next? m|marker"])
-  if found { @goes_to_marker = true }
-  found
+// Reads "to m" or "to 2 sts before m", and returns how many stitches that leaves.
+fn Reader.way_to_marker(edit self) -> Amount? {
+  marker = "the? next? m|marker"
+  leave = if @cursor.eat("to before? {marker}") {
+    Amount {}
+  } else if @cursor.eat("to|until the? last? st|stitch before {marker}") {
+    one
+  } else {
+    try @cursor.amount_in("to|until the? last? # {sts}? rem|remain|remains? before {marker}")
+  }
+
+  (@needs_markers, @goes_to_marker) = (true, true)
+  leave
 }
 
 fn Reader.item(edit self, depth: Int) -> Item fails Problem {
   if depth > deepest_bracket { fail @cursor.unclear("Its brackets go too deep.") }
   start = @cursor.at
-  if depth == 0 and @cursor.eat("*") {
+  if @cursor.sees("*") and (depth == 0 or @cursor.has("m|marker")) {
+    @cursor.at += 1
     group = @group("*|rep|repeat", start, depth)
     @cursor.eat("* ,|;|.?")
 
@@ -273,11 +273,19 @@ fn Reader.group(edit self, closer: Str, opened_at: Size, depth: Int) -> Item fai
 
     start = @cursor.at
     item = @item(depth + 1)
-    :times(times) = (@extent(item, start, is_first: false) else continue)
-      else fail @cursor.unclear("One repeat runs to the end from inside another.", from: start)
+    extent = @extent(item, start, is_first: false)
+    times = match extent {
+      :times(amount) => amount
+      :until(_, _) =>
+        fail @cursor.unclear("One repeat runs to the end from inside another.", from: start)
+      :to_marker(_, _) if is_bare_shaping(item) and has_stitches(terms) =>
+        fail @cursor.unclear(no_beginning, from: start)
+      // Only the markers can say how often, so such a row is counted by its steps.
+      :to_marker(_, _) => Amount {}
+    }
 
     terms.extend(item.terms.map(term => Term { ..term, factors: term.factors + [times] }))
-    steps.push(worked_for(item.steps, :times(times)))
+    steps.push(worked_for(item.steps, extent))
   }
 }
 

@@ -96,10 +96,14 @@ test "a repeat is worked as often as its wording says" {
   expect knit("[k1, (yo, k2) twice] three times, k2tog twice", 19) == "makes 23"
 }
 
-test "a raglan round is counted, though its markers aren't placed" {
-  expect knit("[k to 2 sts before m, k2tog, sm, ssk] 4 times, k to end", 100) == "makes 92"
-  expect knit("k to marker, sm, k10", 100) == "unread at “k to marker, sm, k10”"
-  expect knit("k to m, *k2, p2; rep from *", 100).starts_with("unread")
+test "a row that goes to a marker is read, but can't be counted without its markers" {
+  for row in [
+    "[k to 2 sts before m, k2tog, sm, ssk] 4 times, k to end",
+    "k to marker, sm, k10",
+    "k to m, *k2, p2; rep from *",
+  ] {
+    expect (row, knit(row, 100)) == (row, "uncountable")
+  }
 }
 
 test "what isn't understood is pointed out, and never guessed at" {

@@ -17,6 +17,9 @@ pub fn headline(miss: Miss) -> Text {
       where = if taken < nearest { "before" } else { "after" }
       "“{word}” comes {stitches((nearest - taken).abs())} {where} the marker"
     }
+    :none_ahead(_) => "No marker to go to"
+    :too_few(needs, has) => "Needs {stitches(needs)} before a marker but has {has}"
+    :uneven(_, room) => "The repeat doesn’t fit the {stitches(room)} before a marker"
   }
 }
 
@@ -42,6 +45,12 @@ fn need(miss: Miss, available: Int) -> Text {
 
       "The row needs a marker to {action.name} after {stitches(taken)}, but {found}."
     }
+    :none_ahead(0) => "The row needs a marker to go to, but there’s none."
+    :none_ahead(taken) =>
+      "After {stitches(taken)} the row needs another marker to go to, but there’s none."
+    :too_few(needs, has) => "The row needs {stitches(needs)} before a marker, but has {has}."
+    :uneven(width, room) =>
+      "The row needs a repeat of {width} to fit the {stitches(room)} before a marker, but it goes {(room / width).with_noun("time", "times")} with {room % width} over."
   }
 }
 

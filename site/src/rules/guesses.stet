@@ -1,6 +1,7 @@
 // Small changes that might mend a line. These are only proposals, and repairs.stet judges them.
 import ./pattern { Edit, Pattern, start_from }
-import ./rows { Amount, Count, Part, one }
+import ./rows { Amount, Count, Part, Step, one }
+import ./walk { Miss }
 import ./work { Outcome, Work }
 
 // No guess moves a number further than this, unless it's by just what the line is out by, or it
@@ -85,8 +86,20 @@ pub fn to_total(numbers: [Count], work: Work, outcome: Outcome) -> Guess? {
 // How far out the line is.
 pub fn gaps(outcome: Outcome) -> List<Int> {
   match outcome.mismatch else return [] {
-    :misfit(pass) => [outcome.passes[pass].available - outcome.passes[pass].uses()]
+    :misfit(pass) => {
+      row = outcome.passes[pass]
+      [row.available - row.uses()] + if row.snag is some(snag) { gaps_of(snag.miss) } else { [] }
+    }
     :total(printed, counted) | :change(printed, counted) => [printed - counted]
+  }
+}
+
+pub fn gaps_of(miss: Miss) -> List<Int> {
+  match miss {
+    :not_there(_, taken, some(nearest)) => [nearest - taken]
+    :not_there(_, _, none) | :none_ahead(_) => []
+    :too_few(needs, has) => [needs - has]
+    :uneven(width, room) => [room % width, width - room % width]
   }
 }
 
@@ -110,14 +123,12 @@ pub fn near(from: Int, distance: Int, gaps: [Int]) -> List<Count> {
   found
 }
 
-// A row that goes to a marker has none. Its stitches are counted but not placed, so there would be
-// no telling whether a change to it still fits between the markers.
 fn knobs_of(work: Work) -> List<Knob> {
   var knobs = List<Knob>()
   if work.rounds is :times(amount) { add_knob(edit knobs, amount, :repeat, is_repeated: false) }
   for row in work.rows {
-    if row.goes_to_marker { continue }
     for part in row.parts { add_knobs(edit knobs, part) }
+    if row.goes_to_marker { add_ways_to_markers(edit knobs, row.steps) }
   }
 
   knobs
@@ -135,6 +146,17 @@ fn add_knobs(edit knobs: List<Knob>, part: Part) {
     :times(amount) => add_knob(edit knobs, amount, :repeat, is_repeated: false)
     :until(leave, _) | :to_marker(leave, _) =>
       add_knob(edit knobs, leave, :other_stitches, is_repeated: false)
+  }
+}
+
+// The 2 in "[k to 2 sts before m, k2tog, sm] twice" is in none of the row's terms.
+fn add_ways_to_markers(edit knobs: List<Knob>, steps: [Step]) {
+  for step in steps {
+    if step is :stitches(_, :to_marker(leave, _)) | :repeat(_, :to_marker(leave, _)) {
+      add_knob(edit knobs, leave, :repeat, is_repeated: true)
+    }
+
+    if step is :repeat(inner, _) { add_ways_to_markers(edit knobs, inner) }
   }
 }
 

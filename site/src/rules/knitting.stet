@@ -7,6 +7,7 @@ pub spec data Needles { left: Int, right: Int }
 
 // The count after the row, if it can be knitted as it's written and leaves no stitch over.
 pub spec fn knit_row(row: Row, numbers: [Count], available: Int) -> Int? {
+  if row.goes_to_marker { return none }
   needles = try knit_parts(row.parts, numbers, available)
   if needles.left == 0 { needles.right } else { none }
 }

@@ -43,9 +43,16 @@ test "the cast-on isn't changed if that would spoil a row above" {
   expect not offered("CO 10\nk10\nk2tog, k to end (8 sts)", 2).has("cast_on 10>9")
 }
 
-test "a row between markers only has its total or the cast-on repaired" {
-  raglan = "CO 40\nKnit (40 sts)\n[k to m, sm, m1] 4 times, k to end (45 sts)"
-  expect offered(raglan, 2) == ["total 45>44"]
+test "a row between markers is repaired as any other is" {
+  markers = "CO 40\nRnd 1: [K8, pm] 4 times, k8\n"
+  raglan = "{markers}[k to m, sm, m1] 3 times, k to end (44 sts)"
+  expect offered(raglan, 2) == ["total 44>43", "repeat 3>4"]
+  expect offered("{markers}*K to 3 sts before m, k2tog, sm; rep from * around", 2) == ["repeat 3>2"]
+  expect offered("{markers}K to 5 sts before m, k2tog, sm, k to end", 2) == ["other_stitches 5>2"]
+}
+
+test "a number can move as far as it is from its marker" {
+  expect offered("CO 90\nRnd 1: K60, pm, k30\nK20, sm, k to end", 2) == ["other_stitches 20>60"]
 }
 
 test "a repair says which lines it clears and which it upsets" {

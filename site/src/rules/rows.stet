@@ -97,6 +97,7 @@ pub fn Worked.after(self) -> Int {
 }
 
 // Returns none if the row can't be counted, as when a repeat uses no stitches and so never ends.
+// A row that goes to a marker is counted by walking it instead.
 pub fn Row.work(self, numbers: [Count], available: Int) -> Worked? {
   claim if result is some(worked) {
     worked.available == available and worked.stretches.size == @parts.size
@@ -116,6 +117,7 @@ pub fn Row.work(self, numbers: [Count], available: Int) -> Worked? {
     result is not none or any part in @parts { is_absurd(part.terms, numbers) }
   }
 
+  if @goes_to_marker { return none }
   var stretches = List<Stretch>(), remaining = available
   for at, part in @parts {
     invariant stretches.size == at

@@ -1,7 +1,7 @@
 // Follows the markers through the rows of one line.
 import ./markers { Course, Layout, Loss, Markers }
 import ./rows { Count, Row, Worked }
-import ./walk { Blur, Miss, Start }
+import ./walk { Blur, Miss, Start, Walk }
 
 // Why a row that needs its markers can't be checked.
 pub type Doubt = lost(Loss) | unknown_side
@@ -40,46 +40,75 @@ pub fn Tracker.begin_round(edit self, count: Int) {
 
 // Returns none if the row can't be counted.
 pub fn Tracker.work(edit self, row: Row, count: Int) -> Worked? fails Doubt {
-  var worked = try row.work(@numbers, count)
-  some(markers) = edit @markers else return if row.needs_markers { none } else { worked }
+  var markers = @markers.take()
+    else return if row.needs_markers { none } else { row.work(@numbers, count) }
+
   if @course.is_unordered { markers.follow([:some_rows], @course, @numbers, count) }
   if row.side is some(side) { markers.prefer(side) }
-  is_guess = @failed_in is not none
-  if row.needs_markers and not is_guess {
+  if row.needs_markers and @failed_in is none {
     if markers.loss is some(loss) { fail Doubt.lost(loss) }
     if not markers.are_met_alike(count) { fail Doubt.unknown_side }
   }
 
-  if not row.is_even() {
-    // If this row sets the layouts apart, the first is shown, and has them in its order.
-    if markers.are_placed_alike() { markers.layouts.sort_by(layout => layout.is_reversed) }
-    var layouts = List<Layout>(), blur: Blur? = none
-    for layout in markers.layouts {
-      start = Start { count, places: layout.as_met(count), is_round: @course.is_round }
-      walked = walk.walk(row.steps, @numbers, start) catch _ { return none }
-      blur = blur else walked.blur()
-      if walked.is_in_doubt and worked.is_exact() and not is_guess {
-        fail Doubt.lost(loss_by(blur else panic("only a blur raises a doubt"), @course))
-      }
-
-      if walked.miss is some(miss) and not walked.is_in_doubt {
-        worked.snag = Snag { miss, places: start.places }
-      }
-
-      places = walked.places_after(worked.after())
-      if places != start.places { @has_moved = true }
-      layouts.push(layout.left_by_row(places, worked.after()))
-    }
-
-    if markers.loss is none { markers.set_layouts(layouts) }
-    if blur is some(cause) and not is_guess and (worked.fits() or not row.needs_markers) {
-      markers.lose(loss_by(cause, @course))
-    }
+  worked = try if row.is_even() and not row.needs_markers {
+    row.work(@numbers, count)
+  } else {
+    @walk_along(row, count, edit markers)
   }
 
   if not worked.fits() { @failed_in = @failed_in else @ends.size }
   markers.turn(@course)
+  @markers = markers
   worked
+}
+
+fn Tracker.walk_along(edit self, row: Row, count: Int, edit markers: Markers) -> Worked?
+    fails Doubt {
+  // If this row sets the layouts apart, the first is shown, and has them in the row's order.
+  if markers.are_placed_alike() { markers.layouts.sort_by(layout => layout.is_reversed) }
+  places = markers.layouts[0].as_met(count)
+  walked = try @walk_on(row, count, places)
+  var worked = try if row.goes_to_marker { walked.worked() } else { row.work(@numbers, count) }
+
+  // A row that doesn't add up is wrong wherever its markers are.
+  is_plainly_wrong = not row.goes_to_marker and not worked.is_exact()
+  if walked.is_in_doubt and not is_plainly_wrong and @failed_in is none {
+    fail Doubt.lost(loss_by(walked.blur() else panic("only a blur raises a doubt"), @course))
+  }
+
+  if walked.miss is some(miss) and not (walked.is_in_doubt and is_plainly_wrong) {
+    worked.snag = Snag { miss, places }
+  }
+
+  after = worked.after()
+  var layouts = List<Layout>(), blur = walked.blur(), has_moved = @has_moved
+  for layout in markers.layouts {
+    met = layout.as_met(count)
+    left = if met == places {
+      walked.places_after(after)
+    } else {
+      other = try @walk_on(row, count, met)
+      blur = blur else other.blur()
+      other.places_after(after)
+    }
+
+    if left != met { has_moved = true }
+    layouts.push(layout.left_by_row(left, after))
+  }
+
+  @has_moved = has_moved
+  if markers.loss is none { markers.set_layouts(layouts) }
+  if blur is some(cause) and @failed_in is none and (worked.fits() or not row.needs_markers) {
+    markers.lose(loss_by(cause, @course))
+  }
+
+  worked
+}
+
+fn Tracker.walk_on(self, row: Row, count: Int, places: [Int]) -> Walk? {
+  walk.walk(row.steps, @numbers, Start { count, places, is_round: @course.is_round }) catch _ {
+    none
+  }
 }
 
 fn loss_by(blur: Blur, course: Course) -> Loss {

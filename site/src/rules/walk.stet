@@ -1,12 +1,16 @@
 // Works one row along the needle, to see whether it finds its markers and where it leaves them.
-import ./rows { Action, Count, Extent, Step, Stitch, most_stitches }
+import ./rows { Action, Count, Extent, Step, Stitch, Stretch, Worked, most_stitches }
 
 // The stitches that a row starts with. A marker's place is how many of them come before it, and
 // the one at the end of a round isn't among `places`.
 pub data Start { count: Int, places: List<Int>, is_round: Bool }
 
 // How a row fails to meet its markers, once it has `taken` some stitches.
-pub type Miss = not_there(action: Action, taken: Int, nearest: Int?)
+pub type Miss =
+  | not_there(action: Action, taken: Int, nearest: Int?)
+  | none_ahead(taken: Int)
+  | too_few(needs: Int, has: Int)
+  | uneven(width: Int, room: Int)
 
 // What keeps the page from knowing where the markers are.
 pub type Blur = straddled | spaced
@@ -29,6 +33,9 @@ data Right {
   blur: Blur? = none,
 }
 
+// How often a step was worked, and how far short of the row's stated end it stopped.
+data Run { times: Int, spare: Int = 0 }
+
 pub type Walk {
   numbers: [Count],
   start: Start,
@@ -40,6 +47,7 @@ pub type Walk {
   unmentioned: Int? = none,
   right: Right = Right {},
   turns: Int = 0,
+  stretches: List<Stretch> = [],
   // Whether the stitches have run out, or a repeat hasn't ended where it says.
   is_astray: Bool = false,
   pub readonly miss: Miss? = none,
@@ -50,8 +58,29 @@ pub type Walk {
 // After a miss the row is worked on as well as it can be, so that the count goes on.
 pub fn walk(steps: [Step], numbers: [Count], take start: Start) -> Walk {
   var walked = Walk { numbers, start }
-  walked.work_all(steps)
+  for step in steps {
+    (taken, made) = (walked.taken, walked.right.count)
+    run = walked.work(step)
+    times = if run.times > 0 and is_fixed(step) { run.times } else { 1 }
+    (uses, makes) = ((walked.taken - taken) / times, (walked.right.count - made) / times)
+    walked.stretches.push(Stretch { uses, makes, times, spare: run.spare })
+  }
+
   walked
+}
+
+// The count of a row that goes to a marker, with a stretch for each step.
+pub fn Walk.worked(self) -> Worked? {
+  worked = Worked { available: @start.count, stretches: @stretches }
+  if worked.after() > most_stitches or worked.makes() < 0 { none } else { worked }
+}
+
+// Whether each time that it's worked is like the last, wherever the markers are.
+fn is_fixed(step: Step) -> Bool {
+  :repeat(steps, _) = step else return true
+  steps.all(inner => {
+    inner is not (:stitches(_, :to_marker(_, _)) | :repeat(_, :to_marker(_, _))) and is_fixed(inner)
+  })
 }
 
 pub fn Walk.blur(self) -> Blur? { @right.blur }
@@ -93,44 +122,96 @@ fn Walk.need_marker(edit self) {
   if @right.blur is not none and @is_on_course() { @is_in_doubt = true }
 }
 
-fn Walk.work_all(edit self, steps: [Step]) fails Endless {
-  for step in steps { @work(step) }
-}
-
-fn Walk.work(edit self, step: Step) fails Endless {
+fn Walk.work(edit self, step: Step) -> ignorable Run fails Endless {
   @turns += 1
   if @turns > 10 * most_stitches { fail Endless {} }
-  match step {
-    :marker(:place) => @right.pins.push(Pin { place: @right.count, is_new: true })
-    :marker(action) => @meet(action)
-    :stitches(stitch, :times(times)) => @work_stitches(stitch, times.value(@numbers))
-    :stitches(stitch, :until(leave, least) | :to_marker(leave, least)) => {
-      uses = stitch.uses.value(@numbers)
-      if uses <= 0 { fail Endless {} }
-      filled = rows.fill(@start.count - leave.value(@numbers) - @taken, uses, stitch.makes, least)
-      if filled.spare != 0 { @is_astray = true }
-      @work_stitches(stitch, filled.times)
+  extent = match step {
+    :marker(action) => {
+      @meet(action)
+      return Run { times: 1 }
     }
-    :repeat(steps, :times(times)) => for _ in 0..times.value(@numbers) { @work_all(steps) }
-    :repeat(steps, :until(leave, least) | :to_marker(leave, least)) =>
-      @repeat_to(@start.count - leave.value(@numbers), steps, least)
+    :stitches(_, extent) | :repeat(_, extent) => extent
+  }
+
+  match extent {
+    :times(amount) => @work_times(step, amount.value(@numbers))
+    :until(leave, least) => {
+      goal = @start.count - leave.value(@numbers)
+      times = @work_to(goal, step, least)
+      if @taken != goal { @is_astray = true }
+      Run { times, spare: goal - @taken }
+    }
+    :to_marker(leave, least) => Run { times: @work_to_marker(step, leave.value(@numbers), least) }
   }
 }
 
-fn Walk.repeat_to(edit self, goal: Int, steps: [Step], least: Size) fails Endless {
-  var times = 0, width = 0
-  while times < least or @taken + max(width, 1) <= goal {
-    before = @taken
-    @work_all(steps)
-    (times, width) = (times + 1, @taken - before)
-    if width == 0 { fail Endless {} }
+fn Walk.work_times(edit self, step: Step, times: Int) -> ignorable Run fails Endless {
+  match step {
+    :stitches(stitch, _) => @work_stitches(stitch, times)
+    :repeat(steps, _) => for _ in 0..times {
+      for inner in steps { @work(inner) }
+    }
+    :marker(_) => panic("a marker has no extent")
   }
 
-  if @taken != goal { @is_astray = true }
+  Run { times }
 }
 
-// Slips or removes the marker that's at the tip of the needle.
+fn Walk.work_to_marker(edit self, step: Step, leave: Int, least: Size) -> Int fails Endless {
+  @need_marker()
+  (from, marker) = (
+    @taken,
+    @next_marker() else {
+      @note(:none_ahead(@taken))
+      return 0
+    },
+  )
+
+  if marker - from < leave {
+    @note(:too_few(leave, marker - from))
+    return 0
+  }
+
+  times = @work_to(marker - leave, step, least)
+  if @taken != marker - leave {
+    (width, room) = ((@taken - from) / max(times, 1), marker - leave - from)
+    @note(if room < width { :too_few(width + leave, marker - from) } else { :uneven(width, room) })
+  }
+
+  times
+}
+
+// Works the step until `goal` stitches have been taken, or as near as it can, and says how often.
+fn Walk.work_to(edit self, goal: Int, step: Step, least: Size) -> Int fails Endless {
+  if step is :stitches(stitch, _) {
+    uses = stitch.uses.value(@numbers)
+    if uses <= 0 { fail Endless {} }
+    times = rows.fill(goal - @taken, uses, stitch.makes, least).times
+    @work_stitches(stitch, times)
+    return times
+  }
+
+  has_width = is_fixed(step)
+  var times = 0, width = 1
+  while times < least or @taken + width <= goal {
+    (taken, passed) = (@taken, @passed)
+    @work_times(step, 1)
+    times += 1
+    if has_width { width = max(1, @taken - taken) }
+    is_stuck = (@taken, @passed) == (taken, passed)
+    if is_stuck and @is_on_course() { fail Endless {} }
+    if is_stuck or (not has_width and not @is_on_course() and @next_marker() is none) { break }
+  }
+
+  times
+}
+
+// Places a marker, or slips or removes the one that's at the tip of the needle.
 fn Walk.meet(edit self, action: Action) {
+  if action is :place {
+    return @right.pins.push(Pin { place: @right.count, is_new: true })
+  }
+
   @need_marker()
   is_here = @next_marker() == some(@taken)
   if is_here and @passed < @start.places.size {

@@ -11,6 +11,13 @@ fn worked(text: Str, places: [Int], is_round: Bool = false) -> Text {
     return "{action.name} at {taken}, not {nearest.map(place => "{place}") else "anywhere"}"
   }
 
+  match walked.miss {
+    some(:none_ahead(taken)) => return "none after {taken}"
+    some(:too_few(needs, has)) => return "needs {needs}, has {has}"
+    some(:uneven(width, room)) => return "{width} into {room}"
+    else => {}
+  }
+
   if walked.blur() is some(blur) { return blur.name }
   walked.places_after(30 - walked.taken + walked.right.count).map(place => "{place}").join(" ")
 }
@@ -90,4 +97,54 @@ test "so does shaping that's spaced evenly, if there is any" {
 test "a row that never ends is given up" {
   expect worked("*pm, yo; rep from * to end", []) == "endless"
   expect worked("[[[pm] 9999 times] 9999 times] 9999 times, k30", []) == "endless"
+}
+
+test "a row goes to the next marker that hasn't been slipped or removed" {
+  expect worked("K to m, m1, k to m, m1, sm, k to m, rm, k to end", [5, 20]) == "7"
+  expect worked("K6, k to 2 sts before m, k2tog, k to end", [5, 20]) == "5 19"
+  expect worked("K to m, pm, k to m, sm, k to m", [5]) == "none after 5"
+  expect worked("K to 2 sts before m, k2tog, k to 2 sts before m", [5, 20]) == "needs 2, has 0"
+  expect round("K to m, sm, k to 1 st before m, pm, k1", [5]) == "5 29"
+  expect round("K to m, sm, k to m", []) == "none after 30"
+}
+
+test "there are several ways to say how far before it" {
+  for way in [
+    "to 2 sts before m",
+    "to last 2 sts before the marker",
+    "until 2 sts rem before next m",
+  ] {
+    expect (way, worked("K {way}, pm, k to end", [5])) == (way, "3 5")
+  }
+
+  expect worked("K to st before marker, pm, k to end", [5]) == "4 5"
+  expect worked("Work in rib to the next marker, pm, work in rib to end", [5]) == "5 5"
+  for named in ["K to marker A, k to end", "K5, pm B, k25", "K5, slip marker A, k25"] {
+    expect (named, worked(named, [5])) == (named, "unread")
+  }
+}
+
+test "a repeat has to end at its marker, inside another repeat too" {
+  rib = each("*K2, k2tog; rep from * to m, sm", "[K2, k2tog] to m, sm")
+  expect worked("{rib}, k to end", [8]) == "6"
+  expect worked("{rib}, k to end", [11]) == "4 into 11"
+  expect worked("{rib}, k to end", [3]) == "needs 4, has 3"
+  expect worked("[{rib}] twice, k to end", [8, 20]) == "6 15"
+  expect worked("[{rib}] twice, k to end", [8, 21]) == "4 into 13"
+  expect worked("K2tog to m, k to end", [9]) == "2 into 9"
+}
+
+test "a repeat between markers takes each section as it finds it" {
+  crown = "*K to 2 sts before m, k2tog, sm; rep from * around"
+  expect round(crown, [2, 20]) == "1 18"
+  expect round(crown, [2, 29]) == "needs 2, has 1"
+  expect worked(crown, [2, 20]) == "none after 20"
+  expect round("*K to m, sm, m1; rep from * around", [5, 5]) == "6 7"
+  expect round("*K to m, m1; rep from * around", [5]) == "endless"
+}
+
+test "shaping after other stitches needs a star to be repeated to a marker" {
+  for row in ["K2, k2tog to m, k to end", "[K2, k2tog to m, sm] twice", "K2, p2 to m, k to end"] {
+    expect (row, worked(row, [10, 20])) == (row, "unread")
+  }
 }
