@@ -146,6 +146,27 @@ test "case 5: a marker that travels is followed though the count stays the same"
   expect queue(to_length) == ["4 unchecked"] and said(to_length).contains("repeated to a length")
 }
 
+test "case 6: an increase falls before a marker that the row doesn't mention" {
+  text = """
+    Cast on 10 sts, pm, cast on 20 sts.
+    Rnd 1: K10, m1, k to end.
+    Rnd 2: *K2, p2; rep from * to m, sm, k to end.
+    """
+  expect followed(text) == ["10|20", "11|20", "!"] and queue(text) == ["3 One size"]
+  expect said(text).ends_with(
+    "The row needs a repeat of 4 to fit the 11 sts before a marker, but it goes 2 times with 3 over."
+  )
+  twelve = text.replace("K10, m1", "K9, m1, k1, m1")
+  expect followed(twelve)[1] == "12|20" and queue(twelve) == []
+}
+
+test "a cast-on with markers is repaired as any other is, in one size" {
+  text = "Sizes: S (M)\nCO 10 (13), pm, CO 20.\nRnd 1: *K2, p2; rep from * to 2 sts before m, k2, sm, k20."
+  expect queue(text) == ["3 M"] and repaired(text) == text.replace("(13)", "(14)")
+  twins = "CO 11, pm, CO 20, pm, CO 11.\nRnd 1: K10, sm, k20, sm, k10."
+  expect offered(twins).has("Cast on 10 instead of 11, and another 11 to match")
+}
+
 test "case 8: a row whose side isn't known is unchecked" {
   text = turned + "Work even until piece measures 10 cm.\nNext row: K5, sm, k25."
   expect queue(text) == ["4 unchecked"] and said(text).contains("which side this row is on")

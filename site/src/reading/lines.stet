@@ -1,10 +1,11 @@
 // Decides what each line is, from its words and from the lines above it.
 import unicode
-import ../rules/counts { CastOn, Instruction }
+import ../rules/counts { Instruction }
 import ../rules/markers { Course }
 import ../rules/rows { Amount, Row }
 import ../rules/work { Work }
 import ./asides
+import ./cast_ons { read_cast_on }
 import ./cursor { Cursor, Problem }
 import ./glossary { Definition }
 import ./labels { RowLabel, row_word }
@@ -57,7 +58,7 @@ pub fn LineReader.read(edit self, text: Str, whole: Cursor) -> (Reading, Problem
     Instruction.unread
   }
 
-  if reading.instruction.first_count() is not none {
+  if reading.instruction.as_cast_on() is not none {
     (@history, @has_bound_off) = (History {}, false)
   }
 
@@ -294,26 +295,6 @@ fn is_plain_rows(body: Cursor) -> Bool {
   cursor.eat_any(["knit|k|purl|p # {row_word}", "knit|k the knits and? ,? purl|p the purls"])
     and asides.is_harmless(cursor, allows_figures: false)
     and not asides.goes_to_marker(cursor)
-}
-
-// Reads "With smaller needles, cast on 82 (90) sts. Join in the round."
-fn read_cast_on(body: Cursor) -> CastOn? {
-  var cursor = asides.without_asides(body)
-  asides.skip_lead_in(edit cursor)
-  lead = body.up_to(cursor.at)
-  if not cursor.eat_any(["co", "cast on", "pick up and knit|k", "pick up", "start|begin with"]) {
-    return none
-  }
-
-  figure = try cursor.figure_in("loosely? # {sts}?")
-  if cursor.has("next|row|rows")
-      or cursor.has("at the? end")
-      or not asides.is_harmless(cursor, allows_figures: false) {
-    return none
-  }
-
-  after = turns.cues_in(Cursor { ..body, at: cursor.at })
-  CastOn { figure, course: Course { before: turns.cues_in(lead), after } }
 }
 
 fn binds_off_all(row: Row) -> Bool {

@@ -100,7 +100,7 @@ fn find_pieces_with_markers(edit instructions: List<Instruction>) {
         has_markers = true
       }
       :cast_on(start) | :cast_on_if_empty(start) => {
-        (start.has_markers, has_markers) = (has_markers, false)
+        (start.has_markers, has_markers) = (has_markers or start.figures.size > 1, false)
       }
       :note | :unread => {}
     }
@@ -112,7 +112,7 @@ data Headings { piece: Text = "", latest: Text = "" }
 
 fn Headings.follow(edit self, reading: lines.Reading) {
   if not reading.heading.is_empty() { @latest = reading.heading }
-  if reading.instruction.first_count() is not none { @piece = @latest }
+  if reading.instruction.as_cast_on() is not none { @piece = @latest }
 }
 
 fn Headings.section(self) -> Text {

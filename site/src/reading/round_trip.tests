@@ -48,7 +48,7 @@ const joints: List<Str> = [", ", ",", " ", "", "-", " – ", ".", ";", "'", "/",
 
 // The figures that the line counts with.
 fn counted_figures(instruction: Instruction) -> List<Size> {
-  if instruction is :cast_on(start) { return [start.figure] }
+  if instruction is :cast_on(start) { return start.figures }
   :work(work) = instruction else return []
   var amounts: List<Amount> = [
     Amount { figure: work.total },

@@ -63,7 +63,7 @@ pub fn settle(edit instructions: List<Instruction>, signs: [Sign]) {
 
   var way = Way.unknown, was_round = false
   for line in 0..instructions.size {
-    is_cast_on = instructions[line].first_count() is not none
+    is_cast_on = instructions[line].as_cast_on() is not none
     if is_cast_on { way = :unknown }
     has_rows = instructions[line] is :work(work) and not work.rows.is_empty()
     way = next_way(way, signs[line].name)
@@ -94,7 +94,7 @@ fn joined(way: Way) -> Way {
 
 fn begins_in_round(instructions: [Instruction], signs: [Sign], cast_on: Size) -> Bool {
   for line in cast_on + 1..instructions.size {
-    if instructions[line].first_count() is not none { break }
+    if instructions[line].as_cast_on() is not none { break }
     way = next_way(:unknown, signs[line].name)
     if way is not :unknown { return way is not :flat }
     if signs[line].joins { return true }

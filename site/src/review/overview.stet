@@ -10,7 +10,7 @@ pub fn pieces(review: Review) -> List<Piece> {
   var found = List<Piece>()
   for line, instruction in review.pattern.instructions {
     if instruction is :note { continue }
-    if instruction.first_count() is not none or found.is_empty() {
+    if instruction.as_cast_on() is not none or found.is_empty() {
       found.push(Piece { name: review.lines[line].section, lines: [] })
     }
 

@@ -171,15 +171,14 @@ pub fn repair_title(review: Review, repair: Repair) -> Text {
   others = repair.edits.size - 1
   span = review.pattern.figures[repair.edits[0].figure].span
   (stitch, unit) = words_around(review.lines[span.line].text, span)
-  swap = "Change “{stitch}{from}{unit}” to “{stitch}{to}{unit}”"
+  twin = if others == 0 { "" } else { ", and another {from} to match" }
   match repair.target {
-    :cast_on if review.lines[span.line].name == "Pick-up" => "Pick up {to} instead of {from}"
-    :cast_on => "Cast on {to} instead of {from}"
+    :cast_on if review.lines[span.line].name == "Pick-up" => "Pick up {to} instead of {from}{twin}"
+    :cast_on => "Cast on {to} instead of {from}{twin}"
     :total if others == 0 => "Print {to} instead of {from}"
     :total =>
       "Print {to} instead of {from}, and correct {others.with_noun("later total", "later totals")}"
-    :other_stitches | :repeat if others == 0 => swap
-    :other_stitches | :repeat => "{swap}, and another {from} to match"
+    :other_stitches | :repeat => "Change “{stitch}{from}{unit}” to “{stitch}{to}{unit}”{twin}"
   }
 }
 

@@ -4,23 +4,33 @@ import ./markers { Course, Needle }
 import ./rows { Count }
 import ./work { Mismatch, Outcome, Work, fills_its_range }
 
-// `figure` is the number of stitches. Markers are only followed if the piece `has_markers`.
-pub data CastOn { figure: Size, course: Course = Course {}, has_markers: Bool = false }
+// `figures` has the stitches between its markers, so most cast-ons have one. Markers are only
+// followed if the piece `has_markers`.
+pub data CastOn { figures: List<Size>, course: Course = Course {}, has_markers: Bool = false }
 
 pub fn CastOn.needle(self, numbers: [Count]) -> Needle {
-  count = numbers[@figure]
+  claim result.count == @figures.sum(figure => Int(numbers[figure]))
+
+  var count = 0, ends = List<Int>()
+  for figure in @figures {
+    count += numbers[figure]
+    ends.push(count)
+  }
+
   if not @has_markers { return Needle { count } }
-  Needle { count, markers: markers.cast_on(count, [], @course, numbers) }
+  _ = ends.pop()
+  if @course.is_round { ends.retain(place => 0 < place < count) }
+  Needle { count, markers: markers.cast_on(count, ends, @course, numbers) }
 }
 
 // What a line tells the knitter to do. Only the count can say whether "Bind off 20 sts" ended a
 // piece, so a cast-on below that is a `cast_on_if_empty`.
 pub type Instruction = note | cast_on(CastOn) | cast_on_if_empty(CastOn) | work(Work) | unread
 
-// The figure that a cast-on of either kind starts from.
-pub fn Instruction.first_count(self) -> Size? {
+// A cast-on of either kind.
+pub fn Instruction.as_cast_on(self) -> read CastOn? {
   match self {
-    :cast_on(start) | :cast_on_if_empty(start) => start.figure
+    :cast_on(start) | :cast_on_if_empty(start) => start
     :note | :work(_) | :unread => none
   }
 }

@@ -1,7 +1,7 @@
 import ./rows { Amount, Part, Row, Span, Term }
 import ./work { Change }
 
-const cast_on = Instruction.cast_on(CastOn { figure: 0 })
+const cast_on = Instruction.cast_on(CastOn { figures: [0] })
 
 // A row that knits two together, and then knits to the end.
 fn decrease() -> Row {

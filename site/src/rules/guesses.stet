@@ -28,8 +28,13 @@ pub fn in_row(
 ) -> List<Guess> {
   claim every guess in result { start_from(guess.edits, pattern.numbers[size]) }
 
-  numbers = pattern.numbers[size]
   knobs = knobs_of(work).filter(knob => pattern.figures[knob.figure].span.line == line)
+  changes_to(knobs, pattern.numbers[size], outcome)
+}
+
+fn changes_to(knobs: [Knob], numbers: [Count], outcome: Outcome) -> List<Guess> {
+  claim every guess in result { start_from(guess.edits, numbers) }
+
   var found = List<Guess>()
   for at, knob in knobs {
     from = numbers[knob.figure]
@@ -61,10 +66,10 @@ pub fn in_row(
 pub fn to_cast_on(pattern: Pattern, size: Size, line: Size, outcome: Outcome) -> List<Guess> {
   claim every guess in result { start_from(guess.edits, pattern.numbers[size]) }
 
-  figure = pattern.instructions[..line].filter_map(it => it.first_count()).last() else return []
-  from = pattern.numbers[size][figure]
-  near(from, reach, gaps(outcome))
-    .map(to => Guess { target: :cast_on, edits: [Edit { figure, from, to }] })
+  above = pattern.instructions[..line].find_last_where(it => it.as_cast_on() is not none)
+  cast_on = pattern.instructions[above else return []].as_cast_on() else return []
+  knobs = cast_on.figures.map(figure => Knob { figure, target: :cast_on, is_repeated: false })
+  changes_to(knobs, pattern.numbers[size], outcome)
 }
 
 // Prints what the line really makes.

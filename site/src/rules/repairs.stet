@@ -139,7 +139,7 @@ fn propose(pattern: Pattern, size: Size, line: Size, checks: [Check]) -> List<Gu
 // Tries another cast-on only as far as the line, or the first one above it that it spoils.
 fn may_mend(pattern: Pattern, size: Size, line: Size, checks: [Check], edits: [Edit]) -> Bool {
   start = checks[..line].find_last_where(check => check is :cast_on(_)) else return false
-  (:cast_on(cast_on) | :cast_on_if_empty(cast_on)) = pattern.instructions[start] else return false
+  cast_on = pattern.instructions[start].as_cast_on() else return false
   var needle = cast_on.needle(edited(pattern.numbers[size], edits))
   for at in start + 1..=line {
     (:work(work), :counted(was)) = (pattern.instructions[at], checks[at]) else continue

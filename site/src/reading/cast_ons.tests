@@ -1,0 +1,26 @@
+import ../rules/tracker { ends }
+
+test ends {
+  "Cast on 20 sts, pm, cast on 10 sts."          => "20|10"
+  "With MC, CO 5. Place a marker. CO 6, pm, and CO another 7 sts. Pm and join." => "5|6|7"
+  "Pick up and knit 8 sts along neck, pm, pick up and knit 9 sts along sleeve." => "8|9"
+  "Cast on 20 sts, pm, cast on 10 more sts, pm." => "20|10"
+  "Cast on 20 sts, pm."                          => "20"
+  "Cast on 20 sts, cast on 10 sts."              => "?"
+  "Cast on 20 sts, pm A, cast on 10 sts."        => "?"
+  "Cast on 20 sts, pm, pm, cast on 10 sts."      => "?"
+  "Cast on 20 sts, pm, cast on 10 sts. (30 sts)" => "?"
+  "CO 8\nCast on 20 sts, pm, cast on 10 sts."    => "?"
+}
+
+test "flat work turns after a cast-on with markers" {
+  expect ends("CO 20, pm, CO 10\nRow 1: K10, sm, k20") == "20|10"
+  expect ends("CO 20, pm, CO 10\nRow 1: K20, sm, k10") == "!"
+  expect ends("CO 20, pm, CO 10\nWork in rib for 5 cm.\nRnd 1: K20, sm, k10") == "20|10"
+  expect ends("With RS facing, pick up 20, pm, pick up 10\nNext row (RS): K20, sm, k10") == "20|10"
+}
+
+test "a size may have no stitches on one side of a round's marker" {
+  text = "Sizes: S (M)\nCO 0 (4), pm, CO 10. Join in the round."
+  expect ends(text, 0) == "10" and ends(text, 1) == "4|10"
+}
