@@ -167,6 +167,25 @@ test "a cast-on with markers is repaired as any other is, in one size" {
   expect offered(twins).has("Cast on 10 instead of 11, and another 11 to match")
 }
 
+test "case 7: markers that are lost leave the rows that need them unchecked" {
+  text = """
+    Cast on 40 sts.
+    Rnd 1: K20, pm, k20.
+    Rnd 2: Inc 4 sts evenly.
+    Rnd 3: Knit, slipping markers.
+    Rnd 4: K to 2 sts before m, k2tog, sm, k to end.
+    Rnd 5: Knit.
+    """
+  expect followed(text) == ["40", "20|20", "44", "44", "?", "~"]
+  for lost in [text, text.replace("Inc 4 sts evenly", "K19, k2tog, k19")] {
+    expect queue(lost) == ["5 unchecked +6"] and said(lost).contains("after Rnd 2 (line 3)")
+  }
+
+  found =
+    text.replace("Knit, slipping markers.", "K to end, removing markers.\nNext rnd: K22, pm, k22.")
+  expect queue(found) == [] and ends(found) == "21|22"
+}
+
 test "case 8: a row whose side isn't known is unchecked" {
   text = turned + "Work even until piece measures 10 cm.\nNext row: K5, sm, k25."
   expect queue(text) == ["4 unchecked"] and said(text).contains("which side this row is on")

@@ -9,6 +9,7 @@ import ./cast_ons { read_cast_on }
 import ./cursor { Cursor, Problem }
 import ./glossary { Definition }
 import ./labels { RowLabel, row_word }
+import ./passing { Removal }
 import ./repeats { History }
 import ./shaping
 import ./signs
@@ -190,7 +191,9 @@ fn LineReader.unlabeled(edit self, body: Cursor, edit reading: Reading) -> Instr
   @row(body, none)
 }
 
-fn LineReader.row(edit self, body: Cursor, label: RowLabel?) -> Instruction {
+fn LineReader.row(edit self, written: Cursor, label: RowLabel?) -> Instruction {
+  cut = passing.cut(written)
+  body = Cursor { ..written, tokens: cut.tokens }
   if @piece is not :knitting and @may_start_piece() and read_cast_on(body) is some(start) {
     @piece = :knitting
     return :cast_on(start)
@@ -214,8 +217,9 @@ fn LineReader.row(edit self, body: Cursor, label: RowLabel?) -> Instruction {
   }
 
   plain_work = asides.work_beside(stitches, body)
-  var work = @work(stitches, label)
+  var work = @work(stitches, label, cut.removals)
   @add_cues(edit work.course, body, stitches, label)
+  passing.remove_in_rest(edit work, cut.removals, stitches)
   if not plain_work.all(asides.is_whole_rows) and work.rows.any(may_be_unfinished) {
     fail body.unclear_rest("If the plain work is part of this row, say how far it goes.")
   }
@@ -258,7 +262,7 @@ fn LineReader.add_cues(
   }
 }
 
-fn LineReader.work(self, body: Cursor, label: RowLabel?) -> Work {
+fn LineReader.work(self, body: Cursor, label: RowLabel?, removals: [Removal]) -> Work {
   if body.without_last(",").tokens.size < body.tokens.size {
     fail body.unclear_rest("It breaks off in the middle. {join_them}")
   }
@@ -280,7 +284,7 @@ fn LineReader.work(self, body: Cursor, label: RowLabel?) -> Work {
   }
 
   if @history.read_repeat(cursor, label) is some(work) { return work }
-  work = shaping.read_shaping(cursor) else Work { rows: [steps.read_row(cursor, @definitions)] }
+  work = shaping.read_shaping(cursor) else Work { rows: [steps.read_row(cursor, @definitions, removals)] }
   if row_count == 1 { return work }
   if work.rounds != :times(rows.one) {
     fail body.unclear_rest("It’s repeated by its label and by its words.")

@@ -2,6 +2,7 @@
 import ../rules/rows { Amount, Extent, Kind, Part, Row, Span, Step, Stitch, Term, one }
 import ./cursor { Cursor, Problem }
 import ./glossary { Definition }
+import ./passing { Removal }
 
 const deepest_bracket = 6
 const no_beginning = "It doesn’t show where the repeat begins."
@@ -37,19 +38,22 @@ data Item { terms: List<Term>, steps: List<Step>, form: Form }
 data Reader {
   cursor: Cursor,
   definitions: [Definition],
+  removals: [Removal],
   places_markers: Bool = false,
+  removes_markers: Bool = false,
   needs_markers: Bool = false,
   goes_to_marker: Bool = false,
 }
 
 // Reads all that's left of the cursor's tokens.
-pub fn read_row(cursor: Cursor, definitions: [Definition]) -> Row {
-  var reader = Reader { cursor, definitions }
+pub fn read_row(cursor: Cursor, definitions: [Definition], removals: [Removal] = []) -> Row {
+  var reader = Reader { cursor, definitions, removals }
   (parts, steps) = reader.parts()
   Row {
     parts,
     steps,
     places_markers: reader.places_markers,
+    removes_markers: reader.removes_markers,
     needs_markers: reader.needs_markers,
     goes_to_marker: reader.goes_to_marker,
   }
@@ -227,10 +231,18 @@ fn Reader.item(edit self, depth: Int) -> Item fails Problem {
     return Item { ..group, form: :starred }
   }
 
-  if not @cursor.eat("(|[|\{") { return @stitch() }
+  if not @cursor.eat("(|[|\{") { return @as_passing(@stitch(), start) }
   group = @group(")|]|}", start, depth)
   @cursor.at += 1
-  if @eat_in_one_stitch() or @cursor.sees(in_each) { in_one_stitch(group) } else { group }
+  if not (@eat_in_one_stitch() or @cursor.sees(in_each)) { return group }
+  @as_passing(in_one_stitch(group), start)
+}
+
+// `start` is the stitch's first token.
+fn Reader.as_passing(edit self, take item: Item, start: Size) -> Item {
+  if not @removals.any(removal => removal.from <= start < removal.to) { return item }
+  @removes_markers = true
+  Item { ..item, steps: item.steps.map(passing.removing) }
 }
 
 fn Reader.eat_in_one_stitch(edit self) -> Bool {

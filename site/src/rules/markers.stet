@@ -19,6 +19,8 @@ pub type Cue =
   | new_way
   // A marker is placed where the page can't follow, as in "Pm at underarm".
   | stray_marker
+  // Plain rows are worked "removing markers".
+  | no_markers
 
 // How a line's rows lie. The cues in `first` lead to its first round, if it has any, and those
 // `between` to each of the others. If it `is_unordered`, rows may be implied between any two.
@@ -122,7 +124,13 @@ pub fn Markers.set_layouts(edit self, layouts: [Layout]) {
 
 // An earlier loss stays the one to blame.
 pub fn Markers.lose(edit self, loss: Loss) {
-  @loss = @loss else loss
+  first = @loss else loss
+  @start_afresh()
+  @loss = first
+}
+
+pub fn Markers.start_afresh(edit self) {
+  @loss = none
   @set_layouts(@layouts.map(layout => Layout { places: [], side: layout.side }))
 }
 
@@ -146,6 +154,7 @@ pub fn Markers.follow(edit self, cues: [Cue], course: Course, numbers: [Count], 
       }
       :new_way => @change_way(course, count)
       :stray_marker => @lose(Loss { line: course.line, cause: :stray })
+      :no_markers => @start_afresh()
     }
   }
 }

@@ -39,7 +39,7 @@ pub type Extent =
 // row.
 pub type Kind = worked | slipped | gone | spaced
 
-pub data Stitch { uses: Amount, makes: Int, kind: Kind = :worked }
+pub data Stitch { uses: Amount, makes: Int, kind: Kind = :worked, removes_markers: Bool = false }
 
 pub type Action = place | slip | remove
 
@@ -58,6 +58,8 @@ pub data Row {
   parts: List<Part>,
   steps: List<Step> = [],
   places_markers: Bool = false,
+  // Whether any of it is worked "removing markers".
+  removes_markers: Bool = false,
   // Whether it slips, removes or goes to a marker.
   needs_markers: Bool = false,
   goes_to_marker: Bool = false,
@@ -65,9 +67,11 @@ pub data Row {
   side: Side? = none,
 }
 
-// Whether it only works one stitch into each, which leaves every marker where it is.
+// Whether it only works one stitch into each, and pays the markers no heed.
 pub fn Row.is_even(self) -> Bool {
-  @parts.all(part => part.terms.all(term => term.uses == 1 and term.makes == 1))
+  not @removes_markers
+    and not @needs_markers
+    and @parts.all(part => part.terms.all(term => term.uses == 1 and term.makes == 1))
 }
 
 // A part as it was worked. `uses` and `makes` are for one of its `times`. `spare` is how many

@@ -50,7 +50,7 @@ pub fn Tracker.work(edit self, row: Row, count: Int) -> Worked? fails Doubt {
     if not markers.are_met_alike(count) { fail Doubt.unknown_side }
   }
 
-  worked = try if row.is_even() and not row.needs_markers {
+  worked = try if row.is_even() {
     row.work(@numbers, count)
   } else {
     @walk_along(row, count, edit markers)
@@ -96,6 +96,7 @@ fn Tracker.walk_along(edit self, row: Row, count: Int, edit markers: Markers) ->
     layouts.push(layout.left_by_row(left, after))
   }
 
+  if walked.has_removed_all() { markers.loss = none }
   @has_moved = has_moved
   if markers.loss is none { markers.set_layouts(layouts) }
   if blur is some(cause) and @failed_in is none and (worked.fits() or not row.needs_markers) {

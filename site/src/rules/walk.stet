@@ -45,6 +45,10 @@ pub type Walk {
   has_passed_start: Bool = false,
   // The latest marker to go by, unless the row mentioned it.
   unmentioned: Int? = none,
+  // Whether the latest stitch was worked "removing markers", and whether any has been taken
+  // without.
+  is_removing: Bool = false,
+  has_kept_any: Bool = false,
   right: Right = Right {},
   turns: Int = 0,
   stretches: List<Stretch> = [],
@@ -85,10 +89,16 @@ fn is_fixed(step: Step) -> Bool {
 
 pub fn Walk.blur(self) -> Blur? { @right.blur }
 
+// Whether the whole row was worked "removing markers".
+pub fn Walk.has_removed_all(self) -> Bool {
+  @is_removing and not @has_kept_any and @taken >= @start.count
+}
+
 // Where the markers are among the `count` stitches that the row leaves, in the order worked.
 pub fn Walk.places_after(self, count: Int) -> List<Int> {
   var pins = @right.pins
   for at in @passed..@start.places.size {
+    if @is_removing and @start.places[at] <= @taken { continue }
     pins.push(Pin { place: @right.count + max(0, @start.places[at] - @taken) })
   }
 
@@ -244,15 +254,20 @@ fn Walk.work_stitches(edit self, stitch: Stitch, times: Int) fails Endless {
   }
 
   @taken = end
+  if uses > 0 { @is_removing = stitch.removes_markers }
+  if uses > 0 and not @is_removing { @has_kept_any = true }
   if end > @start.count { @is_astray = true }
-  if stitch.kind is :spaced and not @start.places.is_empty() { @right.blur = :spaced }
+  if stitch.kind is :spaced and not stitch.removes_markers and not @start.places.is_empty() {
+    @right.blur = :spaced
+  }
+
   @right.make(stitch, times)
   if max(@taken, @right.count.abs()) > 2 * most_stitches { fail Endless {} }
 }
 
 // Takes over a marker that's `offset` stitches into a run of this stitch.
 fn Right.carry(edit self, stitch: Stitch, uses: Int, offset: Int) {
-  if stitch.kind is :gone and (offset > 0 or @is_binding_off) { return }
+  if stitch.removes_markers or (stitch.kind is :gone and (offset > 0 or @is_binding_off)) { return }
   if offset % uses != 0 { @blur = :straddled }
   @pins.push(Pin { place: @count + offset.ceil_div(uses) * stitch.makes })
 }
