@@ -284,7 +284,8 @@ fn LineReader.work(self, body: Cursor, label: RowLabel?, removals: [Removal]) ->
   }
 
   if @history.read_repeat(cursor, label) is some(work) { return work }
-  work = shaping.read_shaping(cursor) else Work { rows: [steps.read_row(cursor, @definitions, removals)] }
+  work = shaping.read_shaping(cursor)
+    else Work { rows: [steps.read_row(cursor, @definitions, removals)] }
   if row_count == 1 { return work }
   if work.rounds != :times(rows.one) {
     fail body.unclear_rest("It’s repeated by its label and by its words.")

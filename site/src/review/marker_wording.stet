@@ -49,8 +49,7 @@ fn need(miss: Miss, available: Int) -> Text {
     :none_ahead(taken) =>
       "After {stitches(taken)} the row needs another marker to go to, but there’s none."
     :too_few(needs, has) => "The row needs {stitches(needs)} before a marker, but has {has}."
-    :uneven(width, room) =>
-      "The row needs a repeat of {width} to fit the {stitches(room)} before a marker, but it goes {(room / width).with_noun("time", "times")} with {room % width} over."
+    :uneven(width, room) => "The row needs a repeat of {width} to fit the {stitches(room)} before a marker, but it goes {(room / width).with_noun("time", "times")} with {room % width} over."
   }
 }
 

@@ -54,7 +54,9 @@ fn between_markers(places: [Int], count: Int) -> Picture {
       tone: if i % 2 == 0 { :dark } else { :pale },
       count: sections[i],
     }),
-    legend: [Entry { tone: :dark, label: "Between the markers", sum: marker_wording.sections(sections) }],
+    legend: [
+      Entry { tone: :dark, label: "Between the markers", sum: marker_wording.sections(sections) },
+    ],
   }
 }
 

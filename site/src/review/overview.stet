@@ -67,6 +67,27 @@ pub fn brief_count(review: Review, size: Size, line: Size) -> Text {
   }
 }
 
+// Past this many sections, equal ones are gathered.
+const most_listed = 8
+
+// The stitches between the known markers after a line, such as "28", "12" and "8 ×10". A row that
+// doesn't fit leaves none that are worth showing.
+pub fn sections(review: Review, size: Size, line: Size) -> List<Text> {
+  check = review.checks[size][line]
+  if check.mismatch() is some(:misfit(_)) { return [] }
+  needle = check.needle() else return []
+  counts = needle.markers?.sections(needle.count) else return []
+  var shown = List<Text>(), at = 0
+  while at < counts.size {
+    equal = counts[at..].find_where(count => count != counts[at]) else counts.size - at
+    is_gathered = counts.size > most_listed and equal > 2
+    shown.push(if is_gathered { "{counts[at]} ×{equal}" } else { "{counts[at]}" })
+    at += if is_gathered { equal } else { 1 }
+  }
+
+  shown
+}
+
 // The figures for the top of the page. They count what's still wrong, whatever has been decided.
 pub data Tally { first_faults: Int, followers: Int, unchecked_lines: Int }
 

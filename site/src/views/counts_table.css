@@ -10,3 +10,6 @@ button.count.follows { background: var(--warning-soft); color: var(--follows) }
 button.count.unread, button.count.unchecked { color: var(--unknown); font-style: italic }
 button.count.unread { outline: 1px dashed var(--unknown) }
 .corrected { background: var(--success-soft); color: var(--mended); font-weight: 700 }
+
+.sections { display: block; padding-inline-end: 0.2rem; color: var(--yarn); font-size: 0.78rem; word-spacing: -0.04em; font-variant-numeric: tabular-nums; line-height: 1.35; white-space: normal }
+.sections span { display: block }

@@ -20,6 +20,9 @@ pub view CountsTable() {
       section: opened_section(line),
     })
 
+  live has_markers =
+    desk.review.pattern.instructions.any(it => it.as_cast_on()?.has_markers == true)
+
   live columns = [
     data_table.column("number", "Line", sortable: false, width: 60),
     data_table.column("text", "Instruction", sortable: false, cell_class: "wrap"),
@@ -28,8 +31,9 @@ pub view CountsTable() {
       data_table.column(
         "{size_prefix}{size}",
         desk.review.sizes[size],
-        width: 120,
+        width: if @has_markers and desk.review.sizes.size > 5 { 104 } else { 120 },
         numeric: true,
+        cell_class: if @has_markers { "with-sections" } else { none },
         has_data: false,
       )
     })
@@ -40,6 +44,9 @@ pub view CountsTable() {
     <header>
       <p class="muted">
         "The stitches that each line uses → makes. “86 of 89” is a row that uses 86 when it has 89."
+        if @has_markers {
+          " “Marker” is a row that misses one. Below each count are the stitches between markers, in the order of the line that placed the first. “8 ×10” is ten sections of 8."
+        }
       </p>
       <data_table.Search table={@table} label="Find a line"/>
     </header>
@@ -54,6 +61,7 @@ pub view CountsTable() {
         if field.strip_prefix(size_prefix)?.to_int() is some(index)
             and Size.of(index) is some(size) {
           <Count size={size} line={entry.number - 1}/>
+          <Sections size={size} line={entry.number - 1}/>
         } else if field == "text" {
           <span class="line-text">
             if not entry.section.is_empty() { <strong>{entry.section}</strong> }
@@ -94,4 +102,23 @@ view Count(size: Size, line: Size) {
       {brief}
     </span>
   }
+}
+
+// A line has four sections, or two if they're wide, so that a raglan's or a crown's stay in step.
+view Sections(size: Size, line: Size) {
+  if size >= desk.review.sizes.size or line >= desk.review.lines.size { return }
+
+  sections = overview.sections(desk.review, size, line)
+
+  if sections.is_empty() { return }
+
+  groups = sections.chunks(if sections.all(section => section.size <= 2) { 4 } else { 2 }).list()
+
+  <span class="sections">
+    for i, group in groups key i {
+      <span>
+        {group.join(" | ")}{if i == groups.size - 1 { "" } else { " | " }}
+      </span>
+    }
+  </span>
 }
