@@ -4,11 +4,14 @@
 // row would make once it's repaired. Each is carried down the pattern for as long as the rows add
 // up with it. A later mismatch follows from the fault if it adds up with one of those counts.
 //
+// Such a count has its markers, where the designer may have meant them to be.
+//
 // A mismatch that echoes a fault, as a repeat of its row may, follows from that one in any case.
 import ./counts { Check }
 import ./echoes { echoes_of }
 import ./guesses
 import ./markers { Needle }
+import ./meant
 import ./pattern { Pattern, edited }
 import ./work { Work }
 import ./rows
@@ -158,23 +161,33 @@ fn meant_counts(pattern: Pattern, size: Size, checks: [Check], line: Size) -> Li
   (:work(work), :counted(outcome), some(start)) =
     (pattern.instructions[line], checks[line], counts.needle_before(checks, line)) else return []
   (numbers, left) = (pattern.numbers[size], outcome.needle())
-  var meant = Set<Needle>()
+  var ends = Set<Needle>()
   if work.printed_after(numbers, outcome.available) is some(count) {
-    meant.add(left.resized(count))
+    ends.add(left.resized(count))
+    for needle in meant.regrown(left, count) { ends.add(needle) }
   }
 
-  if work.total is none and outcome.mismatch is some(:misfit(_)) {
-    for count in guesses.near(outcome.available, guesses.reach, guesses.gaps(outcome)) {
-      if sound_end(work, numbers, start.resized(count)) is some(end) { meant.add(end) }
+  // A total says what count was meant, but not where the markers were meant to be.
+  is_misfit = outcome.mismatch is some(:misfit(_))
+  if (work.total is none and is_misfit) or start.markers is not none {
+    near = guesses.near(outcome.available, guesses.reach, guesses.gaps(outcome))
+    starts = if is_misfit {
+      near.map(count => start.resized(count)) + meant.starts(work, numbers, start, outcome)
+    } else {
+      []
+    }
+
+    for needle in starts {
+      if sound_end(work, numbers, needle) is some(end) { ends.add(end) }
     }
 
     for guess in guesses.in_row(pattern, size, line, work, outcome) {
-      if sound_end(work, edited(numbers, guess.edits), start) is some(end) { meant.add(end) }
+      if sound_end(work, edited(numbers, guess.edits), start) is some(end) { ends.add(end) }
     }
   }
 
   var found = List<Needle>()
-  for needle in meant {
+  for needle in ends {
     if needle != left { found.push(needle) }
   }
 

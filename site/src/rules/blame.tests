@@ -93,3 +93,31 @@ test "a repair takes in the mismatches after a repeat that it clears, and no oth
   expect roles(["CO 40", row, "{repeat} (52 sts)", "k60", "k52"]) == ". F 1 F? 1"
   expect roles(["CO 40", row, repeat, "k52"]) == ". F . F?"
 }
+
+test "a marker that was placed wrongly, or never, is one fault however many rows miss it" {
+  rows: List<Str> = [
+    "Row 2: P3, sm, p22, sm, p5",
+    "Row 3: K5, sm, k22, sm, k3",
+    "Row 4: P9, sm, p21",
+  ]
+  expect roles(["CO 30", "Row 1: K5, pm, k22, pm, k3"] + rows) == ". . . . F"
+  expect roles(["CO 30", "Row 1: K6, pm, k21, pm, k3"] + rows) == ". . F 2 F?"
+  expect roles(["CO 30", "Row 1: Knit"] + rows) == ". . F 2 F?"
+}
+
+test "rows that were worked out from a wrong number between markers follow from it" {
+  dec = "Rnd 2: K to 2 sts before m, k2tog, sm, k to end (28 sts)"
+  expect roles(["CO 10, pm, CO 20", dec, "K8, sm, k20", "K to m, sm, k20 (28 sts)"]) == ". F 1 1"
+  ribbed = "*K2, p2; rep from * to m, sm, k to end"
+  expect roles(["CO 11, pm, CO 20", "Rnd 1: {ribbed}", ribbed, "K12, sm, k to end"]) == ". F 1 1"
+}
+
+test "a wrong cast-on is one fault in a crown too" {
+  dec = "*K to 2 sts before m, k2tog, sm; rep from * around (8 sts dec'd)"
+  expect roles(["CO 66", "Rnd 1: *K8, pm; rep from *", dec, "{dec} (48 sts)"]) == ". F 1 1"
+}
+
+test "a repeat that misses the same marker follows from its row" {
+  row = "Rnd 1: K to m, sm, k to m, sm, k to m, k2"
+  expect roles(["CO 10, pm, CO 20", row, "Rep Rnd 1 twice", row]) == ". F 1 F"
+}
