@@ -194,3 +194,13 @@ test "case 8: a row whose side isn't known is unchecked" {
   expect queue(text.replace("K5", "K15").replace("k25", "k15")) == []
   expect queue(text.replace("Next row:", "Next row (WS):")) == ["4 One size"]
 }
+
+test "a slip in a row for all WS rows is queued once, and says where it's worked" {
+  rows = "Row 3: Knit.\nRow 5: Knit.\nRow 7: Knit."
+  expect queue(turned + "Row 2 and all WS rows: P5, sm, p to end.\n{rows}") == ["3 One size +5 +6"]
+  late = turned
+    + "Row 2 and all WS rows: P25, sm, p to end.\n{rows.replace("3: Knit", "3: K to end, m1")}"
+  expect queue(late) == ["5 One size +6"]
+  expect said(late)
+    .contains("The row on line 3 is worked again here, as “Row 2 and all WS rows” says.")
+}

@@ -228,6 +228,10 @@ fn LineReader.row(edit self, written: Cursor, label: RowLabel?) -> Instruction {
     fail body.unclear_rest("It’s worked at several points, and may have a different count at each.")
   }
 
+  if label?.is_scattered == true and work.rows.any(row => row.changes_markers) {
+    fail body.unclear_rest("It’s worked at several points, and would change the markers at each.")
+  }
+
   if work.total is not none and printed.total is not none {
     fail body.unclear_rest("It gives two totals.")
   }
@@ -249,9 +253,13 @@ fn LineReader.add_cues(
   stitches: Cursor,
   label: RowLabel?,
 ) {
+  course.spaced = @history.spaced_by(course)
   var own = copy stitches
   asides.skip_lead_in(edit own)
-  if label is some(rows) { course.before = @history.cues_of(rows) }
+  if label is some(rows) {
+    (course.before, course.skipped) = (@history.cues_of(rows), @history.skipped_by(rows))
+  }
+
   if not own.is_done() and not is_plain_rows(own) {
     course.before.extend(turns.cues_in(body.up_to(own.at)))
     course.after.extend(turns.cues_in(Cursor { ..body, at: own.tokens.size }))

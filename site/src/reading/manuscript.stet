@@ -96,7 +96,7 @@ fn find_pieces_with_markers(edit instructions: List<Instruction>) {
   var has_markers = false
   for line in reverse 0..instructions.size {
     match edit instructions[line] {
-      :work(work) => if work.rows.any(row => row.places_markers or row.needs_markers) {
+      :work(work) => if work.rows.any(row => row.changes_markers or row.needs_markers) {
         has_markers = true
       }
       :cast_on(start) | :cast_on_if_empty(start) => {

@@ -1,5 +1,5 @@
 // Lines that work earlier rows again, such as "Rep Rows 3–4 5 (6, 7) more times".
-import ../rules/markers { Course, Cue }
+import ../rules/markers { Course, Cue, Implied }
 import ../rules/rows { Amount, Row, Span }
 import ../rules/work { RowRange, Work }
 import ./asides
@@ -18,6 +18,9 @@ pub data History {
   latest: List<Size> = [],
   // The row that "and all WS rows" stands for.
   gap_filler: Size? = none,
+  // The rows that are worked at several points, and the latest of those that doesn't list them.
+  scattered: Set<Size> = Set(),
+  standing: Size? = none,
   has_unread_row: Bool = false,
   // The number of the last row that had one. The cast-on's is 0.
   last_number: Int = 0,
@@ -40,7 +43,7 @@ pub fn History.record(edit self, line: Size, label: RowLabel, work: Work) {
   // The numbering has started again, so the old numbers no longer apply.
   if label.numbers.any(number => @numbered.has(number)) {
     @numbered.clear()
-    @gap_filler = none
+    (@gap_filler, @standing) = (none, none)
   }
 
   is_known = work.rounds is :times(amount)
@@ -58,7 +61,43 @@ pub fn History.record(edit self, line: Size, label: RowLabel, work: Work) {
   for i in 0..label.row_count { @latest.push(first + i % work.rows.size) }
   if not label.name.is_empty() and work.rows.size == 1 { @named[label.name] = first }
   if label.covers_gaps { @gap_filler = first }
-  if label.is_scattered { @latest.clear() }
+  if label.is_scattered {
+    @latest.clear()
+    @scattered.add(first)
+    if label.covers_gaps or label.numbers.is_empty() { @standing = first }
+  }
+}
+
+// The rows that need markers among those whose numbers a label skips.
+pub fn History.skipped_by(self, label: RowLabel) -> List<Implied> {
+  next = label.numbers.first() else return []
+  if @scattered.is_empty() { return [] }
+  var found = Set<(Size, Bool)>()
+  for number in @last_number + 1..next {
+    is_other_side = (next - number) % 2 == 1
+    listed = @numbered.get(number)
+    if listed is some(position) and @scattered.has(position) {
+      found.add((position, is_other_side))
+    } else if is_other_side and @standing is some(position) {
+      found.add((position, true))
+    }
+  }
+
+  var rows = List<Implied>()
+  for (position, is_other_side) in found { rows.extend(@implied(position, is_other_side)) }
+  rows
+}
+
+// The same, for the rows between those of "every 4th row".
+pub fn History.spaced_by(self, course: Course) -> List<Implied> {
+  if not course.has_interval { return [] }
+  @implied(@standing else return [], is_other_side: true)
+}
+
+fn History.implied(self, position: Size, is_other_side: Bool) -> List<Implied> {
+  row = @rows[position]
+  line = row.repeated_from.last() else panic("a recorded row has its line")
+  if row.needs_markers { [Implied { row, line, is_other_side }] } else { [] }
 }
 
 fn History.record_order(edit self, label: RowLabel, work: Work, is_known: Bool) {
@@ -149,6 +188,7 @@ pub fn at_intervals(interval: Cursor, since: Int?, is_range: Bool = false) -> Co
     first: turns.lead_in_interval(interval, spacings, since),
     between: turns.lead_in_interval(interval, spacings, 0),
     after: if is_range and since != 0 { [rest] } else { [] },
+    has_interval: spacings.any(count => count > 1),
   }
 }
 

@@ -39,7 +39,7 @@ data Reader {
   cursor: Cursor,
   definitions: [Definition],
   removals: [Removal],
-  places_markers: Bool = false,
+  changes_markers: Bool = false,
   removes_markers: Bool = false,
   needs_markers: Bool = false,
   goes_to_marker: Bool = false,
@@ -52,7 +52,7 @@ pub fn read_row(cursor: Cursor, definitions: [Definition], removals: [Removal] =
   Row {
     parts,
     steps,
-    places_markers: reader.places_markers,
+    changes_markers: reader.changes_markers,
     removes_markers: reader.removes_markers,
     needs_markers: reader.needs_markers,
     goes_to_marker: reader.goes_to_marker,
@@ -322,7 +322,8 @@ fn Reader.named_stitch(edit self) -> Item? {
 
   for (action, phrases) in glossary.marker_actions {
     if @cursor.eat_any(phrases) {
-      if action is :place { @places_markers = true } else { @needs_markers = true }
+      if action is not :slip { @changes_markers = true }
+      if action is not :place { @needs_markers = true }
       return Item { terms: [Term { uses: 0, makes: 0 }], steps: [:marker(action)], form: :whole }
     }
   }

@@ -23,6 +23,12 @@ pub fn headline(miss: Miss) -> Text {
   }
 }
 
+// A first sentence, if the row that missed is one that the line only implies.
+pub fn implied_row(review: Review, snag: Snag) -> Text {
+  line = snag.implied_from else return ""
+  "The row on line {line + 1} is worked again here, as “{review.lines[line].name}” says. "
+}
+
 // What's on the needle, and what the row needs. It follows "There are".
 pub fn why_missed(snag: Snag, available: Int) -> Text {
   layout = if snag.places.is_empty() {

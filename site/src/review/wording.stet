@@ -71,7 +71,7 @@ pub fn explanation(review: Review, query: Query) -> Text {
 
     row = outcome.passes[pass]
     if row.snag is some(snag) {
-      return "{lead} {marker_wording.why_missed(snag, row.available)}"
+      return "{marker_wording.implied_row(review, snag)}{lead} {marker_wording.why_missed(snag, row.available)}"
     }
 
     return "{lead} {stitches(row.available)} on the needle. {why_misfit(row)}"

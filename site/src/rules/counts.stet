@@ -45,6 +45,13 @@ pub fn Check.mismatch(self) -> Mismatch? {
   outcome.mismatch
 }
 
+// The line whose row missed a marker, if that's a row which this line only implies.
+pub fn Check.implied_failure(self) -> Size? {
+  :counted(outcome) = self else return none
+  some(:misfit(pass)) = outcome.mismatch else return none
+  (try outcome.passes[pass].snag).implied_from
+}
+
 // The stitches on the needle before a line's rows, if they were counted.
 pub fn Check.before(self) -> Int? {
   :counted(outcome) = self else return none

@@ -53,6 +53,10 @@ fn is_wrong_repeat(pattern: Pattern, checks: [Check], origin: Size, line: Size) 
 }
 
 fn fails_on_same_row(pattern: Pattern, checks: [Check], origin: Size, line: Size) -> Bool {
+  if checks[line].implied_failure() is some(implied) {
+    return implied == origin and misfit_row(pattern, checks, origin) is not none
+  }
+
   (some(faulty), some(repeated)) =
     (misfit_row(pattern, checks, origin), misfit_row(pattern, checks, line)) else return false
   repeated.repeated_from.has(origin) and repeated.parts == faulty.parts

@@ -1,5 +1,5 @@
 // What's known between rows about a piece's markers, and which way the next row meets them.
-import ./rows { Amount, Count }
+import ./rows { Amount, Count, Row }
 
 pub type Side = right | wrong
 
@@ -22,6 +22,10 @@ pub type Cue =
   // Plain rows are worked "removing markers".
   | no_markers
 
+// A row such as "Row 2 and all WS rows", where it's worked again without being mentioned. It's
+// written at `line`, and unless it has a side, it faces as the next row does or `is_other_side`.
+pub data Implied { row: Row, line: Size, is_other_side: Bool }
+
 // How a line's rows lie. The cues in `first` lead to its first round, if it has any, and those
 // `between` to each of the others. If it `is_unordered`, rows may be implied between any two.
 pub data Course {
@@ -32,6 +36,10 @@ pub data Course {
   between: List<Cue> = [],
   after: List<Cue> = [],
   is_unordered: Bool = false,
+  has_interval: Bool = false,
+  // The rows that need markers among those that its number skips, and that its interval does.
+  skipped: List<Implied> = [],
+  spaced: List<Implied> = [],
 }
 
 // `unknown_side` is for shaping on a row that could have been worked from either end.

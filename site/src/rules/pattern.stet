@@ -19,7 +19,10 @@ pub fn Pattern.check(self, size: Size) -> List<Check> {
 
 // Whether `line` works a row of the line `earlier` again.
 pub fn Pattern.repeats(self, line: Size, earlier: Size) -> Bool {
-  @instructions[line] is :work(work) and work.rows.any(row => row.repeated_from.has(earlier))
+  :work(work) = @instructions[line] else return false
+  work.rows.any(row => row.repeated_from.has(earlier))
+    or work.course.skipped.any(implied => implied.line == earlier)
+    or work.course.spaced.any(implied => implied.line == earlier)
 }
 
 // A change to one figure. Which size it's for is said beside it.

@@ -57,7 +57,8 @@ pub data Part { span: Span, terms: List<Term>, extent: Extent = :times(one) }
 pub data Row {
   parts: List<Part>,
   steps: List<Step> = [],
-  places_markers: Bool = false,
+  // Whether it has "pm" or "rm".
+  changes_markers: Bool = false,
   // Whether any of it is worked "removing markers".
   removes_markers: Bool = false,
   // Whether it slips, removes or goes to a marker.

@@ -1,13 +1,14 @@
 // Follows the markers through the rows of one line.
-import ./markers { Course, Layout, Loss, Markers }
+import ./markers { Course, Implied, Layout, Loss, Markers }
 import ./rows { Count, Row, Worked }
 import ./walk { Blur, Miss, Start, Walk }
 
 // Why a row that needs its markers can't be checked.
 pub type Doubt = lost(Loss) | unknown_side
 
-// How a row missed a marker, and the places that it met them at.
-pub data Snag { miss: Miss, places: List<Int> }
+// How a row missed a marker, and the places that it met them at. If it was a row that's only
+// implied just before this one, `implied_from` is the line where that's written.
+pub data Snag { miss: Miss, places: List<Int>, implied_from: Size? = none }
 
 // `markers` is none in a piece that has none, where there's nothing to follow.
 pub type Tracker {
@@ -17,6 +18,7 @@ pub type Tracker {
   // How each of the rounds so far has left them.
   ends: List<Markers> = [],
   has_moved: Bool = false,
+  implied_snag: Snag? = none,
   // The round in which a row first didn't fit. Where they are after that is only a guess, so it
   // raises no doubt.
   failed_in: Size? = none,
@@ -32,10 +34,32 @@ pub fn Tracker.new(
   Tracker { course, numbers, markers }
 }
 
-pub fn Tracker.begin_round(edit self, count: Int) {
+pub fn Tracker.begin_round(edit self, count: Int) fails Doubt {
   some(markers) = edit @markers else return
   cues = if @ends.is_empty() { @course.first } else { @course.between }
   markers.follow(cues, @course, @numbers, count)
+  if @failed_in is not none { return }
+  if @ends.is_empty() { @try_implied(@course.skipped, count) }
+  @try_implied(@course.spaced, count)
+}
+
+// Such a row leaves the markers where they are, so it only has to find them.
+fn Tracker.try_implied(edit self, rows: [Implied], count: Int) fails Doubt {
+  for implied in rows {
+    if @implied_snag is not none { return }
+    var markers = copy @markers else return
+    if implied.is_other_side { markers.turn(@course) }
+    if implied.row.side is some(side) { markers.follow([:next_is(side)], @course, @numbers, count) }
+    require_known(markers, count)
+    places = markers.layouts[0].as_met(count)
+    miss = @walk_on(implied.row, count, places)?.miss else continue
+    @implied_snag = Snag { miss, places, implied_from: implied.line }
+  }
+}
+
+fn require_known(markers: Markers, count: Int) {
+  if markers.loss is some(loss) { fail Doubt.lost(loss) }
+  if not markers.are_met_alike(count) { fail Doubt.unknown_side }
 }
 
 // Returns none if the row can't be counted.
@@ -45,17 +69,14 @@ pub fn Tracker.work(edit self, row: Row, count: Int) -> Worked? fails Doubt {
 
   if @course.is_unordered { markers.follow([:some_rows], @course, @numbers, count) }
   if row.side is some(side) { markers.prefer(side) }
-  if row.needs_markers and @failed_in is none {
-    if markers.loss is some(loss) { fail Doubt.lost(loss) }
-    if not markers.are_met_alike(count) { fail Doubt.unknown_side }
-  }
-
-  worked = try if row.is_even() {
+  if row.needs_markers and @failed_in is none { require_known(markers, count) }
+  var worked = try if row.is_even() {
     row.work(@numbers, count)
   } else {
     @walk_along(row, count, edit markers)
   }
 
+  if @implied_snag.take() is some(snag) { worked.snag = snag }
   if not worked.fits() { @failed_in = @failed_in else @ends.size }
   markers.turn(@course)
   @markers = markers

@@ -99,3 +99,17 @@ test "a row that doesn't add up is a mismatch, even if it works across its marke
   expect ends(flat + "Row 2: P24, p2tog, sm, p5.") == "!"
   expect ends(flat + "Row 2: P24, p2tog, sm, p4.") == "?"
 }
+
+test "a row for all WS rows has to find its markers wherever one is implied" {
+  dec = "K2tog, k to m, sm, k to end."
+  for label in ["Row 2 and all WS rows", "Rows 2, 4 and 6", "WS rows"] {
+    fixed = "{flat}{label}: P to last 5 sts, sm, p5.\nRow 3: {dec}\n"
+    expect (label, followed("{fixed}Row 5: Knit.")[3..]) == (label, ["4|25", "!"])
+    expect ends("{flat}{label}: P25, sm, p to end.\nRow 3: {dec}\nRow 5: {dec}") == "3|25"
+  }
+
+  fixed = "{flat}Row 2 and all WS rows: P to last 5 sts, sm, p5.\nRow 3: {dec}\n"
+  expect ends("{fixed}Row 4: Purl.\nRow 5: Knit.") == "4|25"
+  expect ends("{fixed}Rep Row 3 every RS row once.") == "!"
+  expect ends("{flat}Row 2 and all WS rows: P5, pm, p to end.") == "?"
+}

@@ -200,7 +200,7 @@ fn Work.work_rounds(
     if (@rounds is :to_length and count != before) or passes.size >= most_passes { return none }
   }
 
-  if @rounds is :to_length { tracker.blur_by_length(@rows.any(row => row.needs_markers)) }
+  if @rounds is :to_length { tracker.blur_by_length(not @course.spaced.is_empty() or @rows.any(row => row.needs_markers)) }
   (passes, count)
 }
 
