@@ -1,4 +1,5 @@
 // Follows the count through a whole pattern, in one size.
+import ./finding { finds_its_markers }
 import ./knitting { knit_row }
 import ./markers { Course, Needle }
 import ./rows { Count }
@@ -139,14 +140,19 @@ fn state_after(check: Check) -> State {
   }
 }
 
-// A knitter can work each of the line's rows in turn, using every stitch that the one before left,
-// and has as many to work by its label as by its words.
+// A knitter can work each of the line's rows in turn, using every stitch that the one before left
+// and finding each marker that it needs, and has as many to work by its label as by its words.
 pub spec fn is_knittable(instruction: Instruction, numbers: [Count], check: Check) -> Bool {
+  opaque
+
   (:work(work), :counted(outcome)) = (instruction, check) else return false
   if not fills_its_range(work, numbers) { return false }
   if work.rows.is_empty() { return outcome.passes.is_empty() }
   every i, pass in outcome.passes {
-    knit_row(work.rows[i % work.rows.size], numbers, pass.available) == some(pass.after())
+    row = work.rows[i % work.rows.size]
+    pass.fits()
+      and finds_its_markers(pass, row, numbers)
+      and (row.goes_to_marker or knit_row(row, numbers, pass.available) == some(pass.after()))
   }
 }
 

@@ -5,6 +5,7 @@ import ./knitting {
 
 import ./markers { Side }
 import ./tracker { Snag }
+import ./walk { Start }
 
 // A number that's printed in a pattern.
 pub type Count = Int where 0 <= it <= 9999
@@ -79,8 +80,14 @@ pub fn Row.is_even(self) -> Bool {
 // stitches before its stated end a repeat stopped, and is negative if it ran past.
 pub data Stretch { uses: Int, makes: Int, times: Int, spare: Int = 0 }
 
-// A row as it was worked, with a stretch for each of its parts.
-pub data Worked { available: Int, stretches: List<Stretch>, snag: Snag? = none }
+// A row as it was worked, with a stretch for each of its parts. One that needs markers has the
+// `start` that it met them from.
+pub data Worked {
+  available: Int,
+  stretches: List<Stretch>,
+  start: Start? = none,
+  snag: Snag? = none,
+}
 
 pub fn Worked.uses(self) -> Int { @stretches.sum(stretch => stretch.uses * stretch.times) }
 
@@ -105,7 +112,10 @@ pub fn Worked.after(self) -> Int {
 // A row that goes to a marker is counted by walking it instead.
 pub fn Row.work(self, numbers: [Count], available: Int) -> Worked? {
   claim if result is some(worked) {
-    worked.available == available and worked.stretches.size == @parts.size
+    worked.available == available
+      and worked.stretches.size == @parts.size
+      and worked.snag is none
+      and not @goes_to_marker
   }
 
   // The row is found to fit just when a knitter could work it and have no stitch over, and it

@@ -1,4 +1,6 @@
 // Follows the markers through the rows of one line.
+import ./finding { finds_its_markers }
+import ./knitting { is_true_to }
 import ./markers { Course, Implied, Layout, Loss, Markers }
 import ./rows { Count, Row, Worked }
 import ./walk { Blur, Miss, Start, Walk }
@@ -62,8 +64,26 @@ fn require_known(markers: Markers, count: Int) {
   if not markers.are_met_alike(count) { fail Doubt.unknown_side }
 }
 
+// What's said of the row is what a knitter would find, by its count and among its markers.
+pub spec fn is_as_knitted(worked: Worked, row: Row, numbers: [Count]) -> Bool {
+  (row.goes_to_marker or is_true_to(worked, row, numbers))
+    and finds_its_markers(worked, row, numbers)
+}
+
+pub spec fn Tracker.uses(self, numbers: [Count]) -> Bool { @numbers == numbers }
+
 // Returns none if the row can't be counted.
 pub fn Tracker.work(edit self, row: Row, count: Int) -> Worked? fails Doubt {
+  claim @numbers == old @numbers
+  claim if succeeds and result is some(worked) {
+    worked.available == count and is_as_knitted(worked, row, @numbers)
+  }
+
+  // Where there are no markers, a row is just counted.
+  claim if (old @markers) is none and not row.needs_markers {
+    succeeds and result == row.work(@numbers, count) and @markers is none
+  }
+
   var markers = @markers.take()
     else return if row.needs_markers { none } else { row.work(@numbers, count) }
 
@@ -85,6 +105,11 @@ pub fn Tracker.work(edit self, row: Row, count: Int) -> Worked? fails Doubt {
 
 fn Tracker.walk_along(edit self, row: Row, count: Int, edit markers: Markers) -> Worked?
     fails Doubt {
+  claim @numbers == old @numbers
+  claim if succeeds and result is some(worked) {
+    worked.available == count and is_as_knitted(worked, row, @numbers)
+  }
+
   // If this row sets the layouts apart, the first is shown, and has them in the row's order.
   if markers.are_placed_alike() { markers.layouts.sort_by(layout => layout.is_reversed) }
   places = markers.layouts[0].as_met(count)
@@ -101,7 +126,13 @@ fn Tracker.walk_along(edit self, row: Row, count: Int, edit markers: Markers) ->
     worked.snag = Snag { miss, places }
   }
 
+  // A row is never passed unless its sum and its walk agree.
   after = worked.after()
+  if row.needs_markers or row.goes_to_marker {
+    if worked.fits() and walked.makes_exactly() != after { return none }
+    worked.start = Start { count, places, is_round: @course.is_round }
+  }
+
   var layouts = List<Layout>(), blur = walked.blur(), has_moved = @has_moved
   for layout in markers.layouts {
     met = layout.as_met(count)

@@ -1,4 +1,8 @@
 // Works one row along the needle, to see whether it finds its markers and where it leaves them.
+import ./finding {
+  Hands, knit_along, knit_run, knit_run_to, knit_step, knit_steps, knit_times, knit_to,
+}
+import ./knitting
 import ./rows { Action, Count, Extent, Step, Stitch, Stretch, Worked, most_stitches }
 
 // The stitches that a row starts with. A marker's place is how many of them come before it, and
@@ -38,7 +42,7 @@ data Run { times: Int, spare: Int = 0 }
 
 pub type Walk {
   numbers: [Count],
-  start: Start,
+  pub readonly start: Start,
   taken: Int = 0,
   // How many markers have gone by. The end of a round is the last.
   passed: Size = 0,
@@ -59,10 +63,29 @@ pub type Walk {
   pub readonly is_in_doubt: Bool = false,
 }
 
+spec fn Walk.hands(self) -> Hands {
+  Hands { taken: @taken, made: @right.count, passed: @passed, has_passed_start: @has_passed_start }
+}
+
+// It's still the same row, and if nothing has gone wrong, it has got as far as the knitter would.
+spec fn Walk.follows(self, before: Walk, knitted: Hands?) -> Bool {
+  @numbers == before.numbers
+    and @start == before.start
+    and if @is_on_course() { before.is_on_course() and knitted == some(@hands()) }
+}
+
 // After a miss the row is worked on as well as it can be, so that the count goes on.
 pub fn walk(steps: [Step], numbers: [Count], take start: Start) -> Walk {
+  claim if succeeds { result.start == old start }
+  claim if succeeds and result.makes_exactly() is some(count) {
+    knit_along(steps, numbers, old start) == some(count)
+  }
+
   var walked = Walk { numbers, start }
-  for step in steps {
+  spec first = walked
+  for at, step in steps {
+    invariant walked.follows(first, knit_steps(steps[..at], numbers, first.start, first.hands()))
+
     (taken, made) = (walked.taken, walked.right.count)
     run = walked.work(step)
     times = if run.times > 0 and is_fixed(step) { run.times } else { 1 }
@@ -71,6 +94,11 @@ pub fn walk(steps: [Step], numbers: [Count], take start: Start) -> Walk {
   }
 
   walked
+}
+
+// What the row makes, if it met its markers and used just the stitches that it had.
+pub fn Walk.makes_exactly(self) -> Int? {
+  if @is_on_course() and @taken == @start.count { @right.count } else { none }
 }
 
 // The count of a row that goes to a marker, with a stretch for each step.
@@ -133,49 +161,87 @@ fn Walk.need_marker(edit self) {
 }
 
 fn Walk.work(edit self, step: Step) -> ignorable Run fails Endless {
-  @turns += 1
-  if @turns > 10 * most_stitches { fail Endless {} }
-  extent = match step {
-    :marker(action) => {
-      @meet(action)
-      return Run { times: 1 }
-    }
-    :stitches(_, extent) | :repeat(_, extent) => extent
+  claim if succeeds {
+    @follows(old self, knit_step(step, @numbers, @start, (old self).hands()))
   }
 
-  match extent {
-    :times(amount) => @work_times(step, amount.value(@numbers))
-    :until(leave, least) => {
+  @turns += 1
+  if @turns > 10 * most_stitches { fail Endless {} }
+  match step {
+    :marker(action) => {
+      @meet(action)
+      Run { times: 1 }
+    }
+    :stitches(stitch, :times(amount)) => {
+      @work_stitches(stitch, amount.value(@numbers))
+      Run { times: amount.value(@numbers) }
+    }
+    :repeat(steps, :times(amount)) => {
+      @work_times(steps, amount.value(@numbers))
+      Run { times: amount.value(@numbers) }
+    }
+    :stitches(_, :until(leave, least)) | :repeat(_, :until(leave, least)) => {
       goal = @start.count - leave.value(@numbers)
       times = @work_to(goal, step, least)
       if @taken != goal { @is_astray = true }
       Run { times, spare: goal - @taken }
     }
-    :to_marker(leave, least) => Run { times: @work_to_marker(step, leave.value(@numbers), least) }
+    :stitches(_, :to_marker(leave, least)) | :repeat(_, :to_marker(leave, least)) => Run {
+      times: @work_to_marker(step, leave.value(@numbers), least),
+    }
   }
 }
 
-fn Walk.work_times(edit self, step: Step, times: Int) -> ignorable Run fails Endless {
-  match step {
-    :stitches(stitch, _) => @work_stitches(stitch, times)
-    :repeat(steps, _) => for _ in 0..times {
-      for inner in steps { @work(inner) }
-    }
-    :marker(_) => panic("a marker has no extent")
+fn Walk.work_all(edit self, steps: [Step]) fails Endless {
+  claim if succeeds {
+    @follows(old self, knit_steps(steps, @numbers, @start, (old self).hands()))
   }
 
-  Run { times }
+  for at, step in steps {
+    invariant @follows(old self, knit_steps(steps[..at], @numbers, @start, (old self).hands()))
+
+    @work(step)
+  }
+}
+
+fn Walk.work_times(edit self, steps: [Step], times: Int) fails Endless {
+  claim if succeeds {
+    @follows(old self, knit_times(steps, times, @numbers, @start, (old self).hands()))
+  }
+
+  for done in 0..times {
+    invariant @follows(old self, knit_times(steps, done, @numbers, @start, (old self).hands()))
+
+    @work_all(steps)
+  }
+}
+
+spec fn Walk.knitted_to(self, goal: Int, step: Step, least: Int) -> Hands? {
+  match step {
+    :stitches(stitch, _) => knit_run_to(stitch, goal, least, @numbers, @start, @hands())
+    :repeat(steps, _) => knit_to(steps, goal, least, most_stitches, @numbers, @start, @hands())
+    :marker(_) => none
+  }
 }
 
 fn Walk.work_to_marker(edit self, step: Step, leave: Int, least: Size) -> Int fails Endless {
+  claim if succeeds {
+    @follows(
+      old self,
+      if finding.next_marker(@start, (old self).hands()) is some(place) {
+        (old self).knitted_to(place - leave, step, least)
+      } else {
+        none
+      },
+    )
+  }
+
   @need_marker()
-  (from, marker) = (
-    @taken,
-    @next_marker() else {
-      @note(:none_ahead(@taken))
-      return 0
-    },
-  )
+  from = @taken
+  marker = @next_marker() else {
+    @note(:none_ahead(from))
+    return 0
+  }
 
   if marker - from < leave {
     @note(:too_few(leave, marker - from))
@@ -193,19 +259,44 @@ fn Walk.work_to_marker(edit self, step: Step, leave: Int, least: Size) -> Int fa
 
 // Works the step until `goal` stitches have been taken, or as near as it can, and says how often.
 fn Walk.work_to(edit self, goal: Int, step: Step, least: Size) -> Int fails Endless {
-  if step is :stitches(stitch, _) {
-    uses = stitch.uses.value(@numbers)
-    if uses <= 0 { fail Endless {} }
-    times = rows.fill(goal - @taken, uses, stitch.makes, least).times
-    @work_stitches(stitch, times)
-    return times
+  claim if succeeds { @numbers == old @numbers and @start == old @start }
+  claim if succeeds and @taken == goal {
+    @follows(old self, (old self).knitted_to(goal, step, least))
   }
 
-  has_width = is_fixed(step)
+  match step {
+    :stitches(stitch, _) => {
+      uses = stitch.uses.value(@numbers)
+      if uses <= 0 { fail Endless {} }
+      times = rows.fill(goal - @taken, uses, stitch.makes, least).times
+      @work_stitches(stitch, times)
+      times
+    }
+    :repeat(steps, _) => @repeat_to(goal, steps, least, has_width: is_fixed(step))
+    :marker(_) => panic("a marker has no extent")
+  }
+}
+
+// A repeat that `has_width` stops short of the goal if there's no room for another.
+fn Walk.repeat_to(edit self, goal: Int, steps: [Step], least: Size, has_width: Bool) -> Int
+    fails Endless {
+  spec knitted =
+    knit_to(steps, goal, least, most_stitches, old @numbers, old @start, (old self).hands())
+  claim if succeeds { @numbers == old @numbers and @start == old @start }
+  claim if succeeds and @taken == goal { @follows(old self, knitted) }
+
   var times = 0, width = 1
   while times < least or @taken + width <= goal {
+    invariant width >= 1 and @numbers == old @numbers and @start == old @start
+    invariant if @is_on_course() {
+      (old self).is_on_course()
+        and knitted
+          == knit_to(steps, goal, least - times, most_stitches - times, @numbers, @start, @hands())
+    }
+
+    if times >= most_stitches { fail Endless {} }
     (taken, passed) = (@taken, @passed)
-    @work_times(step, 1)
+    @work_all(steps)
     times += 1
     if has_width { width = max(1, @taken - taken) }
     is_stuck = (@taken, @passed) == (taken, passed)
@@ -245,10 +336,19 @@ fn Right.pass_round_end(edit self, action: Action) {
 
 // A marker goes by just before the stitch that follows it is taken.
 fn Walk.work_stitches(edit self, stitch: Stitch, times: Int) fails Endless {
+  claim if succeeds {
+    @follows(old self, knit_run(stitch, times, @numbers, @start, (old self).hands()))
+      and @taken == old @taken + knitting.number(stitch.uses, @numbers) * max(times, 0)
+  }
+
   if times <= 0 { return }
   uses = stitch.uses.value(@numbers)
   end = @taken + uses * times
   while uses > 0 and @start.places.get(@passed) is some(place) and place < end {
+    invariant @right.count == old @right.count and (uses > 0 or @passed == old @passed)
+    invariant finding.gone_by(@start.places, @passed, end)
+      == finding.gone_by(@start.places, old @passed, end)
+
     @right.carry(stitch, uses, place - @taken)
     (@passed, @unmentioned) = (@passed + 1, place)
   }

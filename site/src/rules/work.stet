@@ -1,8 +1,8 @@
 // What one line of a pattern does to the count, and whether its numbers agree with that.
-import ./knitting { is_true_to }
+import ./knitting
 import ./markers { Course, Markers, Needle }
 import ./rows { Amount, Count, Row, Worked }
-import ./tracker { Doubt, Tracker }
+import ./tracker { Doubt, Tracker, is_as_knitted }
 
 // A line that works more rows than this isn't counted.
 const most_passes = 1000
@@ -119,7 +119,7 @@ spec fn is_chain(passes: [Worked], first: Int, last: Int) -> Bool {
 
 pub spec fn works_in_turn(rows: [Row], numbers: [Count], passes: [Worked]) -> Bool {
   if rows.is_empty() { return passes.is_empty() }
-  every i, pass in passes { is_true_to(pass, rows[i % rows.size], numbers) }
+  every i, pass in passes { is_as_knitted(pass, rows[i % rows.size], numbers) }
 }
 
 // A line stops short of its stated rounds only after one that left the count as it was.
@@ -158,6 +158,7 @@ fn Work.work_rounds(
   available: Int,
   edit tracker: Tracker,
 ) -> (List<Worked>, Int)? {
+  proved require tracker.uses(numbers)
   claim if succeeds and result is some((passes, after)) { is_chain(passes, available, after) }
   claim if succeeds and result is some((passes, _)) { works_in_turn(@rows, numbers, passes) }
   claim if succeeds and result is some((passes, after)) {
@@ -173,6 +174,7 @@ fn Work.work_rounds(
 
   spec wanted = rounds_left
   while rounds_left > 0 {
+    invariant tracker.uses(numbers) and is_chain(passes, available, count)
     invariant 0 <= rounds_left <= wanted and passes.size == (wanted - rounds_left) * @rows.size
     invariant if @rounds is :to_total(owes_one) and @total is some(figure) {
       numbers.get(figure) != some(count) or (owes_one and rounds_left == wanted)
@@ -182,6 +184,7 @@ fn Work.work_rounds(
     tracker.begin_round(count)
     spec start = passes.size
     for at, row in @rows {
+      invariant tracker.uses(numbers) and is_chain(passes, available, count)
       invariant passes.size == start + at and works_in_turn(@rows, numbers, passes)
       invariant if at == 0 { count == before } else { passes[start].available == before }
 
@@ -200,7 +203,10 @@ fn Work.work_rounds(
     if (@rounds is :to_length and count != before) or passes.size >= most_passes { return none }
   }
 
-  if @rounds is :to_length { tracker.blur_by_length(not @course.spaced.is_empty() or @rows.any(row => row.needs_markers)) }
+  if @rounds is :to_length {
+    tracker.blur_by_length(not @course.spaced.is_empty() or @rows.any(row => row.needs_markers))
+  }
+
   (passes, count)
 }
 
