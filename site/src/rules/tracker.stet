@@ -79,6 +79,11 @@ pub fn Tracker.work(edit self, row: Row, count: Int) -> Worked? fails Doubt {
     worked.available == count and is_as_knitted(worked, row, @numbers)
   }
 
+  // Unless the line is wrong already, no row is counted on markers that have been lost.
+  claim if succeeds and result is not none and row.needs_markers and (old @failed_in) is none {
+    (old @markers) is some(known) and known.loss is none
+  }
+
   // Where there are no markers, a row is just counted.
   claim if (old @markers) is none and not row.needs_markers {
     succeeds and result == row.work(@numbers, count) and @markers is none
