@@ -84,13 +84,46 @@ type Lines = List<Jumble> where it.size <= 5
 
 fn pick(choices: [Str], index: u8) -> Str { choices[Int(index) % choices.size] }
 
-fn text_of(lines: [Jumble]) -> Text {
+const marker_scraps: List<Str> = [
+  "k2",
+  "p1 (2, 3)",
+  "k5, sm, k to end",
+  "k2tog",
+  "yo",
+  "sl1, k1, psso",
+  "pm",
+  "sm",
+  "rm",
+  "k to end",
+  "k to m",
+  "k to 2 (1, 9) sts before m, k2tog, sm",
+  "*k to 1 st before m, m1, k1, sm; rep from * around",
+  "[*k2, p1; rep from * to m, sm] twice",
+  "(k1, pm, k to m) in next st",
+  "[k to m] 9999 times",
+  "BO 6 sts",
+  "slipping markers",
+  "removing markers",
+  "Pm at underarm",
+  "Join in the round",
+  "CO 4 (5, 6), pm, CO 4",
+  "Work 2 (3, 4) rows even",
+  "Work even until piece measures 5 cm",
+  "Rep Rows 1–2 twice",
+  "Rep last row every 3 (4, 2) rows twice",
+  "Rep last row until piece measures 5 cm",
+  "Dec 1 st at each end of every RS row 2 times",
+  "Inc 4 sts evenly",
+  "Bind off 2 sts at beg of next 2 rows",
+]
+
+fn text_of(cast_on: Str, lines: [Jumble], choices: [Str]) -> Text {
   written = lines.map(line => {
-    body = line.scraps.map(scrap => pick(scraps, scrap)).join(", ")
+    body = line.scraps.map(scrap => pick(choices, scrap)).join(", ")
     "{pick(labels, line.label)}{body}{pick(endings, line.ending)}\n"
   })
 
-  "Sizes: S (M, L)\nCO 12 (13, 16) sts\nRow 1: k2tog, k to end\nRow 2: Purl\n" + written.join("")
+  "Sizes: S (M, L)\n{cast_on}\nRow 1: k2tog, k to end\nRow 2: Purl\n" + written.join("")
 }
 
 // What's found in one size, at every line.
@@ -102,7 +135,15 @@ fn findings(found: Review, size: Size) -> List<Text> {
 
 test "any jumble can be reviewed, and no repair to it changes another size" (lines: Lines) {
   set_time_limit(180s)
-  job = Job { text: text_of(lines) }
+  review_and_repair(Job { text: text_of("CO 12 (13, 16) sts", lines, scraps) })
+}
+
+test "so can any jumble of rows among markers" (lines: Lines) {
+  set_time_limit(180s)
+  review_and_repair(Job { text: text_of("CO 7 (8, 9), pm, CO 6", lines, marker_scraps) })
+}
+
+fn review_and_repair(job: Job) {
   before = review.review(job)
   expect before.corrected_text() == job.text
   expect not letter.plain_text(before, job).is_empty()

@@ -41,3 +41,24 @@ test "so can one in which every faulty row is repeated" with test_tabs {
   expect open_with(text).texts(css(".tally li"))
     == ["360 first faults", "360 errors that follow", "0 lines unchecked"]
 }
+
+test "so can a long yoke that has a fault at its markers every few rounds" with test_tabs {
+  set_time_limit(120s)
+  var text = "Sizes: 1 (2, 3, 4, 5, 6, 7, 8, 9)\n"
+  for piece in 0..4 {
+    text.add("# Yoke {piece + 1}\nCast on {graded(160)} sts.\n")
+    text.add("Set-up rnd: [K20, pm] 7 times, k to end.\n")
+    for section in 0..10 {
+      text.add("Inc rnd: *K1, m1, k to 1 st before m, m1, k1, sm; rep from * around.\n")
+      text.add("Rep Inc rnd every other rnd 3 more times. ({graded(224 + section * 64)} sts)\n")
+      text.add("Next rnd: *K2, p2; rep from * to end.\n".repeat(6))
+      text.add("Next rnd: K{20 + section * 9 + 9}, sm, k to end.\n")
+    }
+  }
+
+  tab = open_with(text)
+  expect tab.texts(css(".tally li"))
+    == ["360 first faults", "0 errors that follow", "0 lines unchecked"]
+  tab.click("Accept: Change “K29” to “K28”")
+  expect tab.texts(css(".tally li"))[0] == "359 first faults"
+}

@@ -136,9 +136,7 @@ fn eat_stitch_name(edit cursor: Cursor, definitions: [Definition]) -> Bool {
     return true
   }
 
-  definitions.any(definition => cursor.eat(definition.name)) or glossary.stitches.any(stitch => {
-    stitch.uses != stitch.makes and stitch.phrases.any(phrase => cursor.eat(phrase))
-  })
+  definitions.any(definition => cursor.eat(definition.name)) or glossary.stitches.any(stitch => stitch.phrases.any(phrase => cursor.eat(phrase)))
 }
 
 // Such as "C4F" or "T3B".
