@@ -32,9 +32,32 @@ const topics: List<Topic> = [
     remark: "“Rep from * 3 times” and “Rep Rows 1–2 3 times” are taken as 3 more times, unless they say “in all”. After a label such as “Rows 3–10”, a repeat has to come to that many rows in every size.",
   },
   Topic {
+    title: "Markers",
+    examples: [
+      "Crown: Cast on 20 (22, 24) sts, pm, cast on 20 (22, 24) sts.",
+      "Rnd 1: *K to 2 sts before m, k2tog, sm; rep from * around.",
+      "Rnd 2: K to m, rm, k3, pm, k to end.",
+    ],
+    remark: "A row has to find each marker just where it slips, removes or goes to it, every time that it’s worked. The end of a round always has one, which “pm” and “rm” leave as it is. A marker that isn’t mentioned is slipped just before the next stitch, so an increase falls before it. One inside stitches that are bound off or held is dropped, and a new count has no old ones. The Counts tab has the stitches between them.",
+  },
+  Topic {
+    title: "Which way a row meets its markers",
+    examples: [
+      "Row 3 (WS): P to m, sm, p to end.",
+      "Work even until piece measures 10 cm, ending with a WS row.",
+      "Next row: K22 (24, 26), sm, k to end.",
+    ],
+    remark: "Rounds meet them in the same order each time. Flat work turns after the cast-on and after every row, even one that’s only implied by “every 4th row” or a skipped number. After working to a length, only RS or WS in a label, or “ending with a WS row”, settles the side, and an earlier row has to have had one too. Until then a row with “sm”, “rm” or “to m” is unchecked, unless the markers are the same from both ends.",
+  },
+  Topic {
+    title: "When the markers are lost",
+    examples: ["Inc 4 sts evenly.", "Next row: Knit, removing markers."],
+    remark: "Their places are unknown after a stitch that takes from both sides of one, shaping that’s spaced evenly, rows that move them and are repeated to a length, or words such as “Pm at underarm”. The count goes on, but a row with “sm”, “rm” or “to m” is unchecked until a whole row is worked “removing markers”. Those words are for the stitches before them, and “slipping markers” changes nothing. Named markers, such as “marker A”, are unchecked.",
+  },
+  Topic {
     title: "Lines with nothing to count",
     examples: ["# Any heading", "Note: anything at all"],
-    remark: "Short rows, charts and rows for only some sizes are reported as unchecked. Rows that go to a marker are counted, but where the markers are is taken on trust.",
+    remark: "Short rows, charts and rows for only some sizes are reported as unchecked.",
   },
 ]
 
