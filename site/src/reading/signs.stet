@@ -136,7 +136,8 @@ fn eat_stitch_name(edit cursor: Cursor, definitions: [Definition]) -> Bool {
     return true
   }
 
-  definitions.any(definition => cursor.eat(definition.name)) or glossary.stitches.any(stitch => stitch.phrases.any(phrase => cursor.eat(phrase)))
+  definitions.any(definition => cursor.eat(definition.name))
+    or glossary.stitches.any(stitch => stitch.phrases.any(phrase => cursor.eat(phrase)))
 }
 
 // Such as "C4F" or "T3B".
