@@ -198,6 +198,7 @@ fn Walk.work_all(edit self, steps: [Step]) fails Endless {
   }
 
   for at, step in steps {
+    // It has kept pace with the knitter through the steps so far.
     invariant @follows(old self, knit_steps(steps[..at], @numbers, @start, (old self).hands()))
 
     @work(step)
@@ -346,6 +347,8 @@ fn Walk.work_stitches(edit self, stitch: Stitch, times: Int) fails Endless {
   end = @taken + uses * times
   while uses > 0 and @start.places.get(@passed) is some(place) and place < end {
     invariant @right.count == old @right.count and (uses > 0 or @passed == old @passed)
+
+    // The knitter would go by the same markers from here as from where the run began.
     invariant finding.gone_by(@start.places, @passed, end)
       == finding.gone_by(@start.places, old @passed, end)
 

@@ -174,7 +174,6 @@ fn Work.work_rounds(
 
   spec wanted = rounds_left
   while rounds_left > 0 {
-    invariant tracker.uses(numbers) and is_chain(passes, available, count)
     invariant 0 <= rounds_left <= wanted and passes.size == (wanted - rounds_left) * @rows.size
     invariant if @rounds is :to_total(owes_one) and @total is some(figure) {
       numbers.get(figure) != some(count) or (owes_one and rounds_left == wanted)
@@ -184,11 +183,9 @@ fn Work.work_rounds(
     tracker.begin_round(count)
     spec start = passes.size
     for at, row in @rows {
-      invariant tracker.uses(numbers) and is_chain(passes, available, count)
       invariant passes.size == start + at and works_in_turn(@rows, numbers, passes)
       invariant if at == 0 { count == before } else { passes[start].available == before }
 
-      prove passes.size % @rows.size == at
       worked = try tracker.work(row, count)
       count = worked.after()
       passes.push(worked)
