@@ -23,15 +23,24 @@ pub view CountsTable() {
   live has_markers =
     desk.review.pattern.instructions.any(it => it.as_cast_on()?.has_markers == true)
 
+  // Many sizes get narrower columns, and scroll before they crowd out the instructions.
+  live is_crowded = @has_markers and desk.review.sizes.size > 5
+
   live columns = [
     data_table.column("number", "Line", sortable: false, width: 60),
-    data_table.column("text", "Instruction", sortable: false, cell_class: "wrap"),
+    data_table.column(
+      "text",
+      "Instruction",
+      sortable: false,
+      width: if @is_crowded { 310 } else { none },
+      cell_class: "wrap",
+    ),
   ]
     + List.filled_by(desk.review.sizes.size, size => {
       data_table.column(
         "{size_prefix}{size}",
         desk.review.sizes[size],
-        width: if @has_markers and desk.review.sizes.size > 5 { 104 } else { 120 },
+        width: if @is_crowded { 104 } else { 120 },
         numeric: true,
         cell_class: if @has_markers { "with-sections" } else { none },
         has_data: false,
