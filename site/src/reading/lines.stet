@@ -256,17 +256,15 @@ fn LineReader.add_cues(
   course.spaced = @history.spaced_by(course)
   var own = copy stitches
   asides.skip_lead_in(edit own)
-  if label is some(rows) {
-    (course.before, course.skipped) = (@history.cues_of(rows), @history.skipped_by(rows))
-  }
-
+  named = label else RowLabel {}
+  (course.before, course.skipped) = (@history.cues_of(named) + course.before, @history.skipped_by(named))
   if not own.is_done() and not is_plain_rows(own) {
     course.before.extend(turns.cues_in(body.up_to(own.at)))
     course.after.extend(turns.cues_in(Cursor { ..body, at: own.tokens.size }))
   } else if label is some(rows) {
     course.after = turns.after_plain_label(body, rows.is_range)
   } else {
-    course.before = turns.cues_in(body)
+    course.before.extend(turns.cues_in(body))
   }
 }
 

@@ -22,18 +22,24 @@ pub data History {
   scattered: Set<Size> = Set(),
   standing: Size? = none,
   has_unread_row: Bool = false,
-  // The number of the last row that had one. The cast-on's is 0.
+  // The number of the last row that had one, which for the cast-on is 0, and the highest that a
+  // label such as "Rows 2, 4 and 6" has listed ahead.
   last_number: Int = 0,
+  last_listed: Int = 0,
   // Where each of the latest rows is written, as far back as no other may be implied between them.
   unbroken: List<Span> = [],
+}
+
+// A line with no number of its own comes after all the rows that have been listed.
+fn History.next_number(self, label: RowLabel) -> Int? {
+  if label.numbers.first() is some(number) { return number }
+  if @last_listed > @last_number { @last_listed + 1 } else { none }
 }
 
 // The cues in a row's label.
 pub fn History.cues_of(self, label: RowLabel) -> List<Cue> {
   var cues = List<Cue>()
-  if label.numbers.first() is some(number) {
-    cues.push(:numbered(number, number > @last_number + 1))
-  }
+  if @next_number(label) is some(number) { cues.push(:numbered(number, number > @last_number + 1)) }
 
   if label.side is some(side) { cues.push(:next_is(side)) }
   cues
@@ -43,7 +49,7 @@ pub fn History.record(edit self, line: Size, label: RowLabel, work: Work) {
   // The numbering has started again, so the old numbers no longer apply.
   if label.numbers.any(number => @numbered.has(number)) {
     @numbered.clear()
-    (@gap_filler, @standing) = (none, none)
+    (@gap_filler, @standing, @last_listed) = (none, none, 0)
   }
 
   is_known = work.rounds is :times(amount)
@@ -70,7 +76,7 @@ pub fn History.record(edit self, line: Size, label: RowLabel, work: Work) {
 
 // The rows that need markers among those whose numbers a label skips.
 pub fn History.skipped_by(self, label: RowLabel) -> List<Implied> {
-  next = label.numbers.first() else return []
+  next = @next_number(label) else return []
   if @scattered.is_empty() { return [] }
   var found = Set<(Size, Bool)>()
   for number in @last_number + 1..next {
@@ -103,6 +109,9 @@ fn History.implied(self, position: Size, is_other_side: Bool) -> List<Implied> {
 fn History.record_order(edit self, label: RowLabel, work: Work, is_known: Bool) {
   if not label.numbers.is_empty() {
     @last_number = label.numbers[if label.is_range { label.numbers.size - 1 } else { 0 }]
+    if label.is_scattered { @last_listed = max(@last_listed, label.numbers.max() else 0) }
+  } else {
+    @last_number = max(@last_number, @last_listed)
   }
 
   course = work.course
@@ -134,6 +143,7 @@ pub fn History.read_repeat(self, body: Cursor, label: RowLabel?) -> Work? {
     return none
   }
 
+  before = @cues_to_repeat(cursor, label)
   rows = @referred_to(edit cursor) else {
     if body.sees("work") and not body.sees("work as|{row_word}") { return none }
     if @has_unread_row {
@@ -152,7 +162,7 @@ pub fn History.read_repeat(self, body: Cursor, label: RowLabel?) -> Work? {
   course = if has_interval {
     at_intervals(interval, @rows_since(rows[0]), is_range)
   } else {
-    Course { is_unordered: @may_have_gaps(rows, body) }
+    Course { before, is_unordered: @may_have_gaps(rows, body) }
   }
 
   if not cursor.is_done() {
@@ -167,6 +177,16 @@ pub fn History.read_repeat(self, body: Cursor, label: RowLabel?) -> Work? {
   }
 
   fail body.unclear_rest("It doesn’t say how many times.")
+}
+
+// Where every other row is implied, as by "all WS rows", one may come before "Rep Rows 1–4".
+fn History.cues_to_repeat(self, rows: Cursor, label: RowLabel?) -> List<Cue> {
+  var cursor = copy rows
+  if @standing is none or label?.numbers.is_empty() == false or not cursor.eat(row_word) {
+    return []
+  }
+
+  [:numbered(cursor.plain_number() else return [], true)]
 }
 
 // "The last 2 rows" may have had others between them, if their numbers or their sides say so.

@@ -113,3 +113,17 @@ test "a row for all WS rows has to find its markers wherever one is implied" {
   expect ends("{fixed}Rep Row 3 every RS row once.") == "!"
   expect ends("{flat}Row 2 and all WS rows: P5, pm, p to end.") == "?"
 }
+
+test "a row that's listed under an earlier label is worked before whatever follows the last" {
+  right = "K5, sm, k25."
+  for label in ["Row 2 and all WS rows", "Rows 2, 4 and 6"] {
+    rows = "{flat}{label}: Purl.\nRow 3: {right}\nRow 5: {right}\n"
+    for repeat in ["Rep Rows 3-6 twice.", "Next 4 rows: Rep Rows 3-6."] {
+      expect (label, repeat, ends(rows + repeat)) == (label, repeat, "5|25")
+    }
+  }
+
+  listed = "{flat}Rows 2, 4 and 6: Purl.\nRow 3: {right}\nRow 5: {right}\n"
+  expect ends("{listed}Next row: {right}") == "5|25"
+  expect ends("{listed}Next row: Knit.\nNext row: {right}") == "!"
+}
