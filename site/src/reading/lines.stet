@@ -257,7 +257,8 @@ fn LineReader.add_cues(
   var own = copy stitches
   asides.skip_lead_in(edit own)
   named = label else RowLabel {}
-  (course.before, course.skipped) = (@history.cues_of(named) + course.before, @history.skipped_by(named))
+  (course.before, course.skipped) =
+    (@history.cues_of(named) + course.before, @history.skipped_by(named))
   if not own.is_done() and not is_plain_rows(own) {
     course.before.extend(turns.cues_in(body.up_to(own.at)))
     course.after.extend(turns.cues_in(Cursor { ..body, at: own.tokens.size }))
