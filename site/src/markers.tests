@@ -7,10 +7,10 @@ import ./review/review { Review }
 import ./review/wording
 import ./rules/tracker { ends, followed }
 
-fn reviewed(text: Str) -> Review { review.review(Job { text }) }
+pub fn reviewed(text: Str) -> Review { review.review(Job { text }) }
 
 // Each query as its line, counted from 1, its size, and the lines that are listed under it.
-fn queue(text: Str) -> List<Text> {
+pub fn queue(text: Str) -> List<Text> {
   found = reviewed(text)
   found.queries.map(query => {
     size = query.spot.size.map(size => found.sizes[size]) else "unchecked"
@@ -19,19 +19,19 @@ fn queue(text: Str) -> List<Text> {
 }
 
 // The first query's headline and explanation.
-fn said(text: Str) -> Text {
+pub fn said(text: Str) -> Text {
   found = reviewed(text)
   "{wording.headline(found.queries[0].fault)}: {wording.explanation(found, found.queries[0])}"
 }
 
 // The titles of the repairs for the first query.
-fn offered(text: Str) -> List<Text> {
+pub fn offered(text: Str) -> List<Text> {
   found = reviewed(text)
   offers.offers(found, found.queries[0]).map(offer => wording.repair_title(found, offer.repair))
 }
 
 // The corrected text, once the likeliest repair for the first query is accepted.
-fn repaired(text: Str) -> Text {
+pub fn repaired(text: Str) -> Text {
   found = reviewed(text)
   verdict = offers.offers(found, found.queries[0])[0].verdict
   review.review(Job { text, verdicts: [verdict] }).corrected_text().trim()

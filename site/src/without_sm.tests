@@ -1,0 +1,74 @@
+// Patterns whose designer leaves out "sm", as the editor sees them reviewed.
+import ./markers { offered, queue, repaired, said }
+import ./rules/tracker { ends, followed }
+
+const crown = """
+  Sizes: S (M, L)
+  Cast on 64 (80, 96) sts. Pm and join to work in the round.
+  Set-up rnd: *K8 (10, 12), pm; rep from * around.
+  Dec rnd: *Knit to 2 sts before marker, k2tog; rep from * around. (8 sts dec'd)
+  Next rnd: Knit.
+  Rep last 2 rnds 5 (7, 9) more times. (16 sts)
+  Next rnd: *K2tog; rep from * around. (8 sts)
+  """
+
+test "a crown goes on from each marker to the next" {
+  expect queue(crown) == []
+  expect followed(crown)[2] == "7|7|7|7|7|7|7|7" and followed(crown)[4] == "2|2|2|2|2|2|2|2"
+}
+
+test "one that's decreased too often runs out of stitches, and is repaired" {
+  wrong = crown.replace("5 (7, 9)", "5 (9, 9)")
+  expect queue(wrong) == ["6 M +7"]
+  expect said(wrong).starts_with("Needs 2 sts before a marker but has 1")
+  expect offered(wrong)[0] == "Change “9 more times” to “7 more times”" and repaired(wrong) == crown
+}
+
+fn six_sections(row: Str) -> Text {
+  "Cast on 24 sts.\nRnd 1: [K4, pm] 6 times.\nRnd 2: {row}. (30 sts)"
+}
+
+test "an increase falls before each marker in turn" {
+  text = six_sections(
+    each(
+      "[K to m, m1] 6 times",
+      "*K to m, m1; rep from * around",
+      "*K to 1 st before m, kfb; rep from * around",
+    )
+  )
+  expect queue(text) == [] and ends(text) == "5|5|5|5|5|5"
+}
+
+test "“removing markers” removes those that a row goes on from" {
+  text = six_sections("[K to m, m1] 6 times, removing markers")
+  expect queue(text) == [] and ends(text) == "30"
+}
+
+test "it's a mismatch if there's no marker to go on to" {
+  text = six_sections("[K to m, m1] 7 times")
+  expect queue(text) == ["3 One size"] and said(text).starts_with("No marker to go to")
+  expect offered(text) == ["Change “7 times” to “6 times”"]
+}
+
+test "a flat row goes on to its second marker, so a sound row below isn't blamed" {
+  text = """
+    Cast on 30 sts.
+    Row 1 (RS): K5, pm, k20, pm, k5.
+    Row 2: K to m, *k2, p2; rep from * to m, k to end.
+    Row 3: K to m, m1, k to m, m1, k to end.
+    Row 4: K5, sm, p21, sm, k6.
+    """
+  expect queue(text) == [] and followed(text)[2..] == ["5|20|5", "6|21|5", "6|21|5"]
+}
+
+test "a row stays with a marker that has a stitch before it, or that it hasn't yet gone to" {
+  text = """
+    Cast on 48 sts.
+    Rnd 1: [K8, pm] 6 times.
+    Rnd 2: K to 3 sts before m, k2tog, k to m, m1, k to end.
+    Rnd 3: *Ssk, k to m; rep from * around.
+    Rep Rnd 3 6 more times. (6 sts)
+    """
+  expect queue(text) == []
+  expect followed(text)[2] == "8|8|8|8|8|8" and ends(text) == "1|1|1|1|1|1"
+}
