@@ -20,7 +20,16 @@ type Move =
   | pairs_to_marker
 
 // Few rows of random moves could be worked, so most phrases are those that designers write.
-type Phrase = any_move(Move) | slip_next | remove_next | decrease | increase | shift
+type Phrase =
+  | any_move(Move)
+  | slip_next
+  | remove_next
+  | decrease
+  | increase
+  | shift
+  | decrease_without_sm
+  | increase_without_sm
+
 type Phrases = List<Phrase> where 1 <= it.size <= 2
 type Group = once(Phrase) | times(Phrases, Few) | to_end(Phrases)
 data Row { groups: List<Group>, removes: Bool } where 1 <= groups.size <= 2
@@ -43,6 +52,8 @@ fn Phrase.moves(self) -> List<Move> {
     :decrease => [:to_marker(2), :k2tog, :sm]
     :increase => [:to_marker(0), :m1, :sm, :m1]
     :shift => [:to_marker(1), :pm, :knit(1), :rm]
+    :decrease_without_sm => [:to_marker(2), :k2tog]
+    :increase_without_sm => [:to_marker(0), :m1]
   }
 }
 
@@ -108,14 +119,23 @@ data Knitter {
   has_begun: Bool = false,
   is_binding_off: Bool = false,
   has_gone_across: Bool = false,
+  // Whether a "to m" has gone to the first marker that's still on the left needle.
+  has_gone_to_next: Bool = false,
 }
 
 fn Knitter.stitches_left(self) -> Int { @left.count(thing => thing is :stitch) }
 
+fn Knitter.is_at_marker(self) -> Bool { @left.first() is some(:marker | :round_end) }
+
+fn Knitter.lift_marker(edit self) -> Thing {
+  @has_gone_to_next = false
+  @left.remove(0)
+}
+
 fn Knitter.work(edit self, uses: Int, makes: Int) {
   for nth in 0..uses {
     while @left.first() is some(:marker) {
-      _ = @left.remove(0)
+      _ = @lift_marker()
       if @removes or (makes == 0 and @is_binding_off) { continue }
       if nth > 0 { @has_gone_across = true }
       @right.push(:marker)
@@ -135,10 +155,20 @@ fn Knitter.to_next_marker(self) -> Int {
   @left.find_where(thing => thing is not :stitch) else fail Trouble.stuck
 }
 
+// She doesn't go to a marker again once she's at it.
+fn Knitter.set_out(edit self) {
+  if @is_at_marker() and @has_gone_to_next {
+    marker = @lift_marker()
+    if not @removes { @right.push(marker) }
+  }
+
+  @has_gone_to_next = true
+}
+
 fn Knitter.take_marker(edit self, is_slipped: Bool) {
   if @has_gone_across { fail Trouble.across }
-  found: Thing = if @left.first() is some(:marker | :round_end) {
-    @left.remove(0)
+  found: Thing = if @is_at_marker() {
+    @lift_marker()
   } else if @is_round and not @has_begun {
     @has_begun = true
     :round_end
@@ -166,10 +196,12 @@ fn Knitter.make(edit self, move: Move) {
     :sm => @take_marker(is_slipped: true)
     :rm => @take_marker(is_slipped: false)
     :to_marker(before) => {
+      @set_out()
       if @to_next_marker() < before { fail Trouble.stuck }
       while @to_next_marker() > before { @work(1, 1) }
     }
     :pairs_to_marker => {
+      @set_out()
       count = @to_next_marker()
       if count == 0 or count % 2 == 1 { fail Trouble.stuck }
       for _ in 0..count { @work(1, 1) }
@@ -188,10 +220,10 @@ fn Knitter.knit(edit self, row: Row) {
       :once(phrase) => @say([phrase])
       :times(phrases, times) => for _ in 0..times { @say(phrases) }
       :to_end(phrases) => loop {
-        before = @left.size
+        before = (@left.size, @has_gone_to_next)
         @say(phrases)
         has_no_stitch = phrases.all(phrase => phrase is :any_move(:m1 | :pm | :sm | :rm))
-        if has_no_stitch or @left.size == before { fail Trouble.endless }
+        if has_no_stitch or (@left.size, @has_gone_to_next) == before { fail Trouble.endless }
         if @stitches_left() == 0 { break }
       }
     }
@@ -311,7 +343,10 @@ const moves: List<Move> = [
 
 test "so does every pair of phrases, worked once or repeated" {
   set_time_limit(120s)
-  usual: List<Phrase> = [:slip_next, :remove_next, :decrease, :increase, :shift]
+  usual: List<Phrase> = [
+    :slip_next, :remove_next, :decrease, :increase, :shift, :decrease_without_sm,
+    :increase_without_sm,
+  ]
   phrases = usual + moves.map(move => Phrase.any_move(move))
   is_round = each(false, true)
   layouts: List<List<Width>> = [[4, 8], [2, 2, 6, 6]]

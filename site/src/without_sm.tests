@@ -72,3 +72,32 @@ test "a row stays with a marker that has a stitch before it, or that it hasn't y
   expect queue(text) == []
   expect followed(text)[2] == "8|8|8|8|8|8" and ends(text) == "1|1|1|1|1|1"
 }
+
+// The ways to work up to a marker, and what each adds to the stitches before it.
+table Approach | words: Str                    | gain: Int {
+  plain        | "k to m"                      | 0
+  m1           | "k to m, m1"                  | 1
+  kfb          | "k to 1 st before m, kfb"     | 1
+  k2tog        | "k to 2 sts before m, k2tog"  | -1
+  rib          | "*k1, p1; rep from * to m"    | 0
+  eyelets      | "*yo, k2tog; rep from * to m" | 0
+}
+
+type Pairs = Int where 1 <= it <= 5
+data Section { pairs: Pairs, approach: Approach, has_sm: Bool }
+type Sections = List<Section> where 2 <= it.size <= 6
+
+test "each section gets its own shaping, whichever of the row's “sm”s are left out" (
+  sections: Sections,
+  is_round: Bool,
+) {
+  cast_on = sections.map(section => "CO {section.pairs * 2}").join(", pm, ")
+  phrases = sections.map(it => "{it.approach.words}{if it.has_sm { ", sm" } else { "" }}")
+  meant = sections.map(section => "{section.pairs * 2 + section.approach.gain}").join("|")
+  if is_round {
+    expect ends("{cast_on}\nRnd 1: {phrases.join(", ")}.") == meant
+  } else {
+    expect ends("{cast_on}, pm, CO 3\nRow 1: Purl.\nRow 2: {phrases.join(", ")}, k3.")
+      == "{meant}|3"
+  }
+}

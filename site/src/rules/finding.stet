@@ -5,8 +5,15 @@ import ./rows { Count, Row, Step, Stitch, Worked, most_stitches }
 import ./walk { Start }
 
 // How far a knitter has got: the stitches that she has taken and made, how many markers have gone
-// by, and whether she has slipped the one at the beginning of the round.
-pub spec data Hands { taken: Int, made: Int, passed: Int, has_passed_start: Bool }
+// by, and whether she has slipped the one at the beginning of the round. `went_to` is the marker
+// that the row's latest "to m" went to, counted from 0.
+pub spec data Hands {
+  taken: Int,
+  made: Int,
+  passed: Int,
+  has_passed_start: Bool,
+  went_to: Int? = none,
+}
 
 // If the row needs markers and is found to fit, a knitter who starts as it did finds each one just
 // where she needs it, has no stitch over, and makes as many as it says.
@@ -49,14 +56,11 @@ pub spec fn knit_step(step: Step, numbers: [Count], start: Start, hands: Hands) 
       knit_run(stitch, number(times, numbers), numbers, start, hands)
     :stitches(stitch, :until(leave, least)) =>
       knit_run_to(stitch, start.count - number(leave, numbers), least, numbers, start, hands)
-    :stitches(stitch, :to_marker(leave, least)) => knit_run_to(
-      stitch,
-      (try next_marker(start, hands)) - number(leave, numbers),
-      least,
-      numbers,
-      start,
-      hands,
-    )
+    :stitches(stitch, :to_marker(leave, least)) => {
+      going = set_out(start, hands)
+      goal = (try next_marker(start, going)) - number(leave, numbers)
+      knit_run_to(stitch, goal, least, numbers, start, going)
+    }
     :repeat(steps, :times(times)) =>
       knit_times(steps, number(times, numbers), numbers, start, hands)
     :repeat(steps, :until(leave, least)) => knit_to(
@@ -68,15 +72,11 @@ pub spec fn knit_step(step: Step, numbers: [Count], start: Start, hands: Hands) 
       start,
       hands,
     )
-    :repeat(steps, :to_marker(leave, least)) => knit_to(
-      steps,
-      (try next_marker(start, hands)) - number(leave, numbers),
-      least,
-      most_stitches,
-      numbers,
-      start,
-      hands,
-    )
+    :repeat(steps, :to_marker(leave, least)) => {
+      going = set_out(start, hands)
+      goal = (try next_marker(start, going)) - number(leave, numbers)
+      knit_to(steps, goal, least, most_stitches, numbers, start, going)
+    }
   }
 }
 
@@ -163,6 +163,15 @@ pub spec fn gone_by(places: [Int], passed: Int, taken: Int) -> Int {
 pub spec fn next_marker(start: Start, hands: Hands) -> Int? {
   if 0 <= hands.passed < start.places.size { return start.places[hands.passed] }
   if start.is_round and hands.passed == start.places.size { start.count } else { none }
+}
+
+// She begins a "to m". If the marker at the tip of her needle is one that an earlier "to m" went
+// to, she slips it and goes to the next.
+pub spec fn set_out(start: Start, hands: Hands) -> Hands {
+  is_at_tip = next_marker(start, hands) == some(hands.taken)
+  slips = is_at_tip and hands.went_to == some(hands.passed)
+  passed = if slips { hands.passed + 1 } else { hands.passed }
+  Hands { ..hands, passed, went_to: passed }
 }
 
 // The marker has to be at the tip of her needle, or be the round's before she has begun.
