@@ -99,6 +99,7 @@ const marker_scraps: List<Str> = [
   "k to 2 (1, 9) sts before m, k2tog, sm",
   "*k to 1 st before m, m1, k1, sm; rep from * around",
   "[*k2, p1; rep from * to m, sm] twice",
+  "*k to 2 sts before m, k2tog; rep from * around",
   "(k1, pm, k to m) in next st",
   "[k to m] 9999 times",
   "BO 6 sts",

@@ -22,6 +22,8 @@ pub type Blur = straddled | spaced
 // The row comes to more stitches, markers or repeats than any needle holds.
 pub data Endless {}
 
+const plain = Stitch { uses: rows.one, makes: 1 }
+
 // `is_new` if this row placed it.
 data Pin { place: Int, is_new: Bool = false }
 
@@ -47,6 +49,8 @@ pub type Walk {
   // How many markers have gone by. The end of a round is the last.
   passed: Size = 0,
   has_passed_start: Bool = false,
+  // The marker that the latest "to m" went to, counted from 0.
+  went_to: Int? = none,
   // The latest marker to go by, unless the row mentioned it.
   unmentioned: Int? = none,
   // Whether the latest stitch was worked "removing markers", and whether any has been taken
@@ -64,7 +68,13 @@ pub type Walk {
 }
 
 spec fn Walk.hands(self) -> Hands {
-  Hands { taken: @taken, made: @right.count, passed: @passed, has_passed_start: @has_passed_start }
+  Hands {
+    taken: @taken,
+    made: @right.count,
+    passed: @passed,
+    has_passed_start: @has_passed_start,
+    went_to: @went_to,
+  }
 }
 
 // It's still the same row, and if nothing has gone wrong, it has got as far as the knitter would.
@@ -149,6 +159,11 @@ fn Walk.next_marker(self) -> Int? {
   @start.places.get(@passed)
 }
 
+fn Walk.is_at_marker(self) -> Bool { @next_marker() == some(@taken) }
+
+// Whether the marker at the tip of the needle is one that a "to m" has gone to.
+fn Walk.has_arrived(self) -> Bool { @is_at_marker() and @went_to == some(@passed) }
+
 // Only the first thing that goes wrong says anything about the row.
 fn Walk.is_on_course(self) -> Bool { @miss is none and not @is_astray }
 
@@ -186,8 +201,9 @@ fn Walk.work(edit self, step: Step) -> ignorable Run fails Endless {
       if @taken != goal { @is_astray = true }
       Run { times, spare: goal - @taken }
     }
-    :stitches(_, :to_marker(leave, least)) | :repeat(_, :to_marker(leave, least)) => Run {
-      times: @work_to_marker(step, leave.value(@numbers), least),
+    :stitches(_, :to_marker(leave, least)) | :repeat(_, :to_marker(leave, least)) => {
+      @set_out(step)
+      Run { times: @work_to_marker(step, leave.value(@numbers), least) }
     }
   }
 }
@@ -222,6 +238,26 @@ spec fn Walk.knitted_to(self, goal: Int, step: Step, least: Int) -> Hands? {
     :stitches(stitch, _) => knit_run_to(stitch, goal, least, @numbers, @start, @hands())
     :repeat(steps, _) => knit_to(steps, goal, least, most_stitches, @numbers, @start, @hands())
     :marker(_) => none
+  }
+}
+
+// Begins a "to m", which goes on past a marker that an earlier one has arrived at.
+fn Walk.set_out(edit self, step: Step) {
+  claim @follows(old self, finding.set_out(@start, (old self).hands()))
+
+  if @has_arrived() {
+    if @passed < @start.places.size { @right.carry(first_stitch(step) else plain, 1, 0) }
+    (@passed, @unmentioned) = (@passed + 1, @taken)
+  }
+
+  @went_to = @passed
+}
+
+fn first_stitch(step: Step) -> Stitch? {
+  match step {
+    :stitches(stitch, _) => stitch
+    :marker(_) => none
+    :repeat(steps, _) => steps.filter_map(first_stitch).first()
   }
 }
 
@@ -296,11 +332,11 @@ fn Walk.repeat_to(edit self, goal: Int, steps: [Step], least: Size, has_width: B
     }
 
     if times >= most_stitches { fail Endless {} }
-    (taken, passed) = (@taken, @passed)
+    (taken, passed, had_arrived) = (@taken, @passed, @has_arrived())
     @work_all(steps)
     times += 1
     if has_width { width = max(1, @taken - taken) }
-    is_stuck = (@taken, @passed) == (taken, passed)
+    is_stuck = (@taken, @passed, @has_arrived()) == (taken, passed, had_arrived)
     if is_stuck and @is_on_course() { fail Endless {} }
     if is_stuck or (not has_width and not @is_on_course() and @next_marker() is none) { break }
   }
@@ -315,7 +351,7 @@ fn Walk.meet(edit self, action: Action) {
   }
 
   @need_marker()
-  is_here = @next_marker() == some(@taken)
+  is_here = @is_at_marker()
   if is_here and @passed < @start.places.size {
     (@passed, @unmentioned) = (@passed + 1, none)
     if action is :slip { @right.pins.push(Pin { place: @right.count }) }

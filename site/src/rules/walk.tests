@@ -100,12 +100,32 @@ test "a row that never ends is given up" {
 }
 
 test "a row goes to the next marker that hasn't been slipped or removed" {
-  expect worked("K to m, m1, k to m, m1, sm, k to m, rm, k to end", [5, 20]) == "7"
   expect worked("K6, k to 2 sts before m, k2tog, k to end", [5, 20]) == "5 19"
   expect worked("K to m, pm, k to m, sm, k to m", [5]) == "none after 5"
-  expect worked("K to 2 sts before m, k2tog, k to 2 sts before m", [5, 20]) == "needs 2, has 0"
   expect round("K to m, sm, k to 1 st before m, pm, k1", [5]) == "5 29"
   expect round("K to m, sm, k to m", []) == "none after 30"
+}
+
+test "it goes on from one that it has gone to, once no stitch is left before that" {
+  expect worked("K to m, m1, k to m, m1, sm, k to m, rm, k to end", [5, 20, 25]) == "6 22"
+  expect worked("K to m, m1, k to m, m1, sm, k to m, rm, k to end", [5, 20]) == "none after 20"
+  expect worked("K to 2 sts before m, k2tog, k to 2 sts before m, pm", [5, 20]) == "4 17 19"
+  expect worked("K to 3 sts before m, k2tog, k to m, m1, k to end", [5, 20]) == "5 20"
+  expect worked("K to 3 sts before m, k2tog, k to 2 sts before m", [5, 20]) == "needs 2, has 1"
+  expect round("K to m, k to m, k to m", [5]) == "none after 30"
+}
+
+test "it goes by one marker at a time, where two are together or one comes first" {
+  expect worked("K to m, m1, k to m, m1, k to m, m1, k to end", [5, 5, 20]) == "6 7 23"
+  expect round("*K to m, m1; rep from * around", [0, 20]) == "1 22"
+}
+
+test "the marker that it goes on from is slipped, removed or dropped with the stitches after it" {
+  expect worked("K to m, *yo, k2tog; rep from * to m, k to end", [5, 25]) == "5 25"
+  expect worked("K to m, *k2, p2; rep from * to m, k to end, removing markers", [5, 25]) == ""
+  expect worked("K to m, slipping markers, k to m, removing markers, k to end", [5, 25]) == "25"
+  expect worked("K to m, BO to m, k to end", [5, 25]) == "5 5"
+  expect worked("BO to m, BO to m, k to end", [5, 25]) == "0"
 }
 
 test "there are several ways to say how far before it" {
@@ -140,7 +160,8 @@ test "a repeat between markers takes each section as it finds it" {
   expect round(crown, [2, 29]) == "needs 2, has 1"
   expect worked(crown, [2, 20]) == "none after 20"
   expect round("*K to m, sm, m1; rep from * around", [5, 5]) == "6 7"
-  expect round("*K to m, m1; rep from * around", [5]) == "endless"
+  expect round("*K to m, m1; rep from * around", [5]) == "6"
+  expect round("*K to 1 st before m, m1; rep from * around", [5]) == "endless"
 }
 
 test "shaping after other stitches needs a star to be repeated to a marker" {

@@ -41,6 +41,14 @@ const topics: List<Topic> = [
     remark: "A row has to find each marker just where it slips, removes or goes to it, every time that it’s worked. The end of a round always has one, which “pm” and “rm” leave as it is. A marker that isn’t mentioned is slipped just before the next stitch, so an increase falls before it. One inside stitches that are bound off or held is dropped, and a new count has no old ones. The Counts tab has the stitches between them.",
   },
   Topic {
+    title: "When “sm” is left out",
+    examples: [
+      "Rnd 3: [K to m, m1] twice.",
+      "Rnd 4: *K to 2 sts before m, k2tog; rep from * around.",
+    ],
+    remark: "Once a “to m” has gone to a marker and no stitch is left before it, the next “to m” in that row slips it and goes to the next marker. It’s a mismatch if there’s none.",
+  },
+  Topic {
     title: "Which way a row meets its markers",
     examples: [
       "Row 3 (WS): P to m, sm, p to end.",
