@@ -1,5 +1,8 @@
 // Patterns whose designer leaves out "sm", as the editor sees them reviewed.
-import ./markers { offered, queue, repaired, said }
+import ./markers { offered, queue, repaired, reviewed, said }
+import ./review/job { Job }
+import ./review/letter
+import ./review/wording
 import ./rules/tracker { ends, followed }
 
 const crown = """
@@ -100,4 +103,48 @@ test "each section gets its own shaping, whichever of the row's “sm”s are le
     expect ends("{cast_on}, pm, CO 3\nRow 1: Purl.\nRow 2: {phrases.join(", ")}, k3.")
       == "{meant}|3"
   }
+}
+
+const unclear = "it isn’t clear which marker is meant, and the row may need an “sm”."
+
+const border = """
+  Sizes: S (M)
+  Cast on 30 (32) sts.
+  Rnd 1: K5 (4), pm, k20 (23), pm, k5.
+  Rnd 2: K5, p to m, k5.
+  Rnd 3: Knit.
+  """
+
+test "a row that could mean either marker is unchecked in that size, with no repair" {
+  expect queue(border) == ["4 unchecked +5"] and offered(border) == []
+  expect followed(border, 0)[2..] == ["?", "~"] and followed(border, 1)[2..] == ["4|23|5", "4|23|5"]
+  expect queue(border.replace("K5, p to m", "K5 (4), sm, p to m")) == []
+}
+
+test "its query and the letter say that it may need an “sm”" {
+  found = reviewed(border)
+  why = wording.explanation(found, found.queries[0])
+  expect why.starts_with("In size S, ") and why.ends_with(unclear)
+  expect letter.plain_text(found, Job { text: border })
+    .contains("I haven’t checked this line. {why}")
+  expect wording.question(found, found.queries[0]) == "{why} Which marker did you intend?"
+}
+
+test "“removing markers” doesn't settle which is meant, and “rm” does" {
+  yoke = "Cast on 80 sts.\nRnd 1: K28, pm, k12, pm, k28, pm, k12.\nRnd 2: "
+  text = yoke + "[K to m, place next 12 sts on holder, CO 4 sts] twice, removing markers. (64 sts)"
+  expect queue(text) == ["3 unchecked"] and said(text).ends_with(unclear)
+  expect queue(yoke + "[K to m, rm, place next 12 sts on holder, CO 4 sts, rm] twice. (64 sts)")
+    == []
+}
+
+test "it's still a fault if the row has an “sm”, or only its total is wrong" {
+  start = "Cast on 12 sts.\nRnd 1: [K3, pm] 4 times.\nRnd 2: "
+  text = start + "*K1, ssk, k to 2 sts before m, k2tog, sm; rep from * around."
+  expect queue(text) == ["3 One size"]
+  expect said(text).starts_with("Needs 2 sts before a marker but has 0")
+  bare = text.replace(", sm", "")
+  expect queue(bare) == ["3 unchecked"] and said(bare).ends_with(unclear)
+  total = start + "*K1, ssk, k to m; rep from * around. (9 sts)"
+  expect queue(total) == ["3 One size"] and said(total).starts_with("Says 9 sts but makes 8")
 }
