@@ -73,6 +73,8 @@ fn Move.text(self) -> Text {
   }
 }
 
+fn Row.has_sm_or_rm(self) -> Bool { @text().contains("sm") or @text().contains("rm") }
+
 fn text_of(phrases: [Phrase]) -> Text {
   phrases.flat_map(phrase => phrase.moves()).map(move => move.text()).join(", ")
 }
@@ -87,11 +89,14 @@ fn Row.text(self) -> Text {
   "{groups.join(", ")}, k to end{if @removes { ", removing markers" } else { "" }}."
 }
 
+fn cast_on_text(sections: [Width]) -> Text {
+  "{sections.map(count => "cast on {count} sts").join(", pm, ")}."
+}
+
 // Each of the sample's lines is one entry, though a repeated row takes two lines of text.
 fn Sample.texts(self) -> List<Text> {
   word = if @is_round { "rnd" } else { "row" }
-  cast_on = @sections.map(count => "cast on {count} sts").join(", pm, ")
-  ["{cast_on}."] + @lines.map(line => match line {
+  [cast_on_text(@sections)] + @lines.map(line => match line {
     :row(row) => "Next {word}: {row.text()}"
     :repeated(row, every, times) =>
       "Next {word}: {row.text()}\nRep last {word} every {every} {word}s {times} more times."
@@ -121,6 +126,8 @@ data Knitter {
   has_gone_across: Bool = false,
   // Whether a "to m" has gone to the first marker that's still on the left needle.
   has_gone_to_next: Bool = false,
+  // Whether a "to m" in this row could have meant the marker at the tip or the one beyond.
+  has_had_choice: Bool = false,
 }
 
 fn Knitter.stitches_left(self) -> Int { @left.count(thing => thing is :stitch) }
@@ -160,6 +167,8 @@ fn Knitter.set_out(edit self) {
   if @is_at_marker() and @has_gone_to_next {
     marker = @lift_marker()
     if not @removes { @right.push(marker) }
+  } else if @is_at_marker() and @left[1..].any(thing => thing is not :stitch) {
+    @has_had_choice = true
   }
 
   @has_gone_to_next = true
@@ -295,16 +304,21 @@ fn Knitter.sections(self) -> List<Int> {
   counts
 }
 
-fn compare(sample: Sample) {
-  texts = sample.texts()
-  checks = manuscript.read(texts.join("\n").lines(), []).pattern.check(0)
-  var knitter = Knitter { is_round: sample.is_round }, at = 1
-  for i, count in sample.sections {
+fn cast_on(sections: [Width], is_round: Bool) -> Knitter {
+  var knitter = Knitter { is_round }
+  for i, count in sections {
     if i > 0 { knitter.right.push(:marker) }
     knitter.right.grow_by(count, :stitch)
   }
 
   knitter.finish()
+  knitter
+}
+
+fn compare(sample: Sample) {
+  texts = sample.texts()
+  checks = manuscript.read(texts.join("\n").lines(), []).pattern.check(0)
+  var knitter = cast_on(sample.sections, sample.is_round), at = 1
   for i, line in sample.lines {
     own = checks[at..at + texts[i + 1].lines().size]
     at += own.size
@@ -318,8 +332,12 @@ fn compare(sample: Sample) {
         :across => expect not is_passed or sections == [] or line is :repeated(_, _, _)
       }
 
-      if trouble is :stuck and not knitter.has_gone_across and line is :row(_) {
-        expect own[0].mismatch() is not none or "{line}".contains("to_end")
+      if trouble is :stuck and not knitter.has_gone_across and line is :row(row) {
+        if knitter.has_had_choice and not row.has_sm_or_rm() {
+          expect own[0] is :unchecked(_)
+        } else {
+          expect own[0].mismatch() is not none or "{line}".contains("to_end")
+        }
       }
 
       return
@@ -364,5 +382,30 @@ test "so does every pair of phrases, worked once or repeated" {
         compare(Sample { is_round, sections, lines: [:row(row), :repeated(row, 2, 5)] })
       }
     }
+  }
+}
+
+// These rows don't end with "k to end", so they can leave stitches over.
+test "a row that she can't finish is unchecked just if she had a choice, and it has no sm or rm" {
+  set_time_limit(120s)
+  choices: List<Move> = [
+    :knit(2), :knit(4), :to_marker(0), :to_marker(2), :pairs_to_marker, :sm, :rm,
+  ]
+  layouts: List<List<Width>> = [[2, 4, 2], [4, 4]]
+  (is_round, sections) = (each(false, true), layouts[each(0, 1)])
+  for code in 0..choices.size.pow(4) {
+    row = List.filled_by(4, i => choices[code / choices.size.pow(i) % choices.size])
+    var knitter = cast_on(sections, is_round)
+    fits = {
+      for move in row { knitter.make(move) }
+      knitter.stitches_left() == 0
+    } catch _ {
+      false
+    }
+
+    is_unclear = not fits and knitter.has_had_choice and not row.any(move => move is :sm | :rm)
+    text = "Next {if is_round { "rnd" } else { "row" }}: {row.map(move => move.text()).join(", ")}."
+    check = manuscript.read([cast_on_text(sections)[..], text], []).pattern.check(0)[1]
+    expect (text, check.is_sound(), check is :unchecked(_)) == (text, fits, is_unclear)
   }
 }

@@ -148,3 +148,24 @@ test "it's still a fault if the row has an “sm”, or only its total is wrong"
   total = start + "*K1, ssk, k to m; rep from * around. (9 sts)"
   expect queue(total) == ["3 One size"] and said(total).starts_with("Says 9 sts but makes 8")
 }
+
+// One with no `approach` is knitted by its number of stitches.
+data Panel { pairs: Pairs, approach: Approach? }
+type Panels = List<Panel> where 2 <= it.size <= 6
+
+test "a sound row is never called a fault, and so never repaired, for leaving out every “sm”" (
+  panels: Panels,
+  is_round: Bool,
+) {
+  cast_on = panels.map(panel => "CO {panel.pairs * 2}").join(", pm, ")
+  row = panels.map(panel => "{panel.approach?.words else "k{panel.pairs * 2}"}, sm").join(", ")
+  text = if is_round {
+    "{cast_on}\nRnd 1: {row}."
+  } else {
+    "{cast_on}, pm, CO 3\nRow 1: Purl.\nRow 2: {row}, k3."
+  }
+
+  expect queue(text) == []
+  bare = text.replace(", sm", "")
+  expect queue(bare) == [] or said(bare).ends_with(unclear)
+}
