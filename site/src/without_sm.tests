@@ -149,6 +149,33 @@ test "it's still a fault if the row has an “sm”, or only its total is wrong"
   expect queue(total) == ["3 One size"] and said(total).starts_with("Says 9 sts but makes 8")
 }
 
+const edged = "Cast on 30 sts.\nRow 1 (RS): K5, pm, k20, pm, k5.\n"
+
+test "a row that fits on the nearer marker is taken that way" {
+  expect ends(edged + "Row 2: K5, p to m, m1, k to end.") == "5|20|6"
+}
+
+test "it's a fault if no marker is beyond that one, but the end of a round counts" {
+  expect ends(edged + "Row 2: K25, p to m, k4.") == "!"
+  expect ends(edged.replace("Row 1 (RS)", "Rnd 1") + "Rnd 2: K25, p to m, k4.") == "?"
+}
+
+test "it's a fault if the row, or an earlier row of its line, has gone wrong already" {
+  expect ends(edged + "Row 2: K4, k to 2 sts before m, k1, p to m, k5.") == "!"
+  rounds = "CO 7, pm, CO 23\nRnd 1: K2tog, k26, k2tog.\nRnd 2: K5, p to m, k22.\nRep Rnds 1-2 once."
+  expect followed(rounds)[2..] == ["6|22", "!"]
+}
+
+test "a row is unchecked where it's repeated or implied, if it only has the choice there" {
+  start = "CO 4, pm, CO 21, pm, CO 5\n"
+  rounds = start + "Rnd 1: M1, k5, p to m, k5.\nRep Rnd 1 twice."
+  expect followed(rounds)[1..] == ["5|21|5", "?"] and said(rounds).ends_with(unclear)
+  rows = start
+    + "Row 1 (RS): Knit.\nRow 2 and all WS rows: K5, p to last st before m, k to end.\nRow 3: K to end, m1.\nRow 5: Knit."
+  expect queue(rows) == ["5 unchecked"]
+  expect said(rows).starts_with("Unchecked: The row on line 3, which is worked again here, is")
+}
+
 // One with no `approach` is knitted by its number of stitches.
 data Panel { pairs: Pairs, approach: Approach? }
 type Panels = List<Panel> where 2 <= it.size <= 6

@@ -1,6 +1,6 @@
 // Puts what was found about markers into sentences.
 import ../rules/counts
-import ../rules/markers { Cause }
+import ../rules/markers { Cause, Loss }
 import ../rules/tracker { Doubt, Snag }
 import ../rules/walk { Miss }
 import ./review { Review, positions_where }
@@ -59,13 +59,25 @@ fn need(miss: Miss, available: Int) -> Text {
   }
 }
 
-// Why the markers leave a line unchecked, if they do in any size.
-pub fn why_in_doubt(review: Review, line: Size) -> Text? {
-  :work(work) = review.pattern.instructions[line] else return none
-  doubts = List.filled_by(review.sizes.size, size => {
+fn doubts_by_size(review: Review, line: Size) -> List<Doubt?> {
+  :work(work) = review.pattern.instructions[line] else return []
+  List.filled_by(review.sizes.size, size => {
     work.doubt(review.pattern.numbers[size], try counts.needle_before(review.checks[size], line))
   })
+}
 
+// What to ask the designer about a line that the markers leave unchecked.
+pub fn question(review: Review, line: Size) -> Str {
+  if doubts_by_size(review, line).all(doubt => doubt is none | some(:which_marker(_))) {
+    "Which marker did you intend?"
+  } else {
+    "How many stitches should this row find between the markers?"
+  }
+}
+
+// Why the markers leave a line unchecked, if they do in any size.
+pub fn why_in_doubt(review: Review, line: Size) -> Text? {
+  doubts = doubts_by_size(review, line)
   var sentences = List<Text>()
   for size, found in doubts {
     doubt = found else continue
@@ -80,9 +92,17 @@ pub fn why_in_doubt(review: Review, line: Size) -> Text? {
 }
 
 fn reason(review: Review, line: Size, doubt: Doubt) -> Text {
-  :lost(loss) = doubt
-    else return "text doesn’t settle which side this row is on, so it could meet its markers from either end."
+  match doubt {
+    :lost(loss) => why_lost(review, line, loss)
+    :unknown_side => "text doesn’t settle which side this row is on, so it could meet its markers from either end."
+    :which_marker(implied_from) => {
+      row = implied_from.map(from => "row on line {from + 1}, which is worked again here,") else "row"
+      "{row} is already at a marker when it’s told to work to one, and doesn’t fit if that’s the one. So it isn’t clear which marker is meant, and the row may need an “sm”."
+    }
+  }
+}
 
+fn why_lost(review: Review, line: Size, loss: Loss) -> Text {
   place = if loss.line == line {
     "partway through this line"
   } else {

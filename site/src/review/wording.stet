@@ -233,7 +233,7 @@ pub fn question(review: Review, query: Query) -> Text {
     why = marker_wording.why_in_doubt(review, query.spot.line)
       else return unread_question(review.lines[query.spot.line])
 
-    return "{why} How many stitches should this row find between the markers?"
+    return "{why} {marker_wording.question(review, query.spot.line)}"
   }
 
   ask = match query.fault {

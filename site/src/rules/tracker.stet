@@ -5,8 +5,8 @@ import ./markers { Course, Implied, Layout, Loss, Markers }
 import ./rows { Count, Row, Worked }
 import ./walk { Blur, Miss, Start, Walk }
 
-// Why a row that needs its markers can't be checked.
-pub type Doubt = lost(Loss) | unknown_side
+// Why a row that needs its markers can't be checked. `implied_from` is as in a Snag.
+pub type Doubt = lost(Loss) | unknown_side | which_marker(implied_from: Size?)
 
 // How a row missed a marker, and the places that it met them at. If it was a row that's only
 // implied just before this one, `implied_from` is the line where that's written.
@@ -54,7 +54,9 @@ fn Tracker.try_implied(edit self, rows: [Implied], count: Int) fails Doubt {
     if implied.row.side is some(side) { markers.follow([:next_is(side)], @course, @numbers, count) }
     require_known(markers, count)
     places = markers.layouts[0].as_met(count)
-    miss = @walk_on(implied.row, count, places)?.miss else continue
+    walked = @walk_on(implied.row, count, places) else continue
+    if walked.may_mean_another_marker(implied.row.steps) { fail Doubt.which_marker(implied.line) }
+    miss = walked.miss else continue
     @implied_snag = Snag { miss, places, implied_from: implied.line }
   }
 }
@@ -125,6 +127,10 @@ fn Tracker.walk_along(edit self, row: Row, count: Int, edit markers: Markers) ->
   is_plainly_wrong = not row.goes_to_marker and not worked.is_exact()
   if walked.is_in_doubt and not is_plainly_wrong and @failed_in is none {
     fail Doubt.lost(loss_by(walked.blur() else panic("only a blur raises a doubt"), @course))
+  }
+
+  if walked.may_mean_another_marker(row.steps) and @failed_in is none and @implied_snag is none {
+    fail Doubt.which_marker(none)
   }
 
   if walked.miss is some(miss) and not (walked.is_in_doubt and is_plainly_wrong) {

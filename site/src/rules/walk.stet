@@ -51,6 +51,8 @@ pub type Walk {
   has_passed_start: Bool = false,
   // The marker that the latest "to m" went to, counted from 0.
   went_to: Int? = none,
+  // Whether a "to m" went to the marker at the tip, and could have meant the one beyond.
+  has_had_choice: Bool = false,
   // The latest marker to go by, unless the row mentioned it.
   unmentioned: Int? = none,
   // Whether the latest stitch was worked "removing markers", and whether any has been taken
@@ -111,6 +113,16 @@ pub fn Walk.makes_exactly(self) -> Int? {
   if @is_on_course() and @taken == @start.count { @right.count } else { none }
 }
 
+// Whether the row may only have failed by taking the nearer of two markers. A designer who writes
+// "sm" or "rm" anywhere among its `steps` is taken to have left none out.
+pub fn Walk.may_mean_another_marker(self, steps: [Step]) -> Bool {
+  @has_had_choice and @makes_exactly() is none and not steps.any(has_sm_or_rm)
+}
+
+fn has_sm_or_rm(step: Step) -> Bool {
+  step is :marker(:slip | :remove) or (step is :repeat(steps, _) and steps.any(has_sm_or_rm))
+}
+
 // The count of a row that goes to a marker, with a stretch for each step.
 pub fn Walk.worked(self) -> Worked? {
   worked = Worked { available: @start.count, stretches: @stretches }
@@ -160,6 +172,10 @@ fn Walk.next_marker(self) -> Int? {
 }
 
 fn Walk.is_at_marker(self) -> Bool { @next_marker() == some(@taken) }
+
+fn Walk.has_marker_beyond(self) -> Bool {
+  @passed + 1 < @start.places.size or (@start.is_round and @passed < @start.places.size)
+}
 
 // Whether the marker at the tip of the needle is one that a "to m" has gone to.
 fn Walk.has_arrived(self) -> Bool { @is_at_marker() and @went_to == some(@passed) }
@@ -248,6 +264,8 @@ fn Walk.set_out(edit self, step: Step) {
   if @has_arrived() {
     if @passed < @start.places.size { @right.carry(first_stitch(step) else plain, 1, 0) }
     (@passed, @unmentioned) = (@passed + 1, @taken)
+  } else if @is_at_marker() and @has_marker_beyond() and @is_on_course() {
+    @has_had_choice = true
   }
 
   @went_to = @passed

@@ -46,7 +46,7 @@ const topics: List<Topic> = [
       "Rnd 3: [K to m, m1] twice.",
       "Rnd 4: *K to 2 sts before m, k2tog; rep from * around.",
     ],
-    remark: "Once a “to m” has gone to a marker and no stitch is left before it, the next “to m” in that row slips it and goes to the next marker. It’s a mismatch if there’s none.",
+    remark: "Once a “to m” has gone to a marker and no stitch is left before it, the next “to m” in that row slips it and goes to the next marker. It’s a mismatch if there’s none. A “to m” that begins at a marker which no earlier one went to, as in “K5, p to m”, stays at that marker. If the row then doesn’t fit, has no “sm” or “rm”, and has another marker or the end of a round beyond, it’s unchecked, since it isn’t clear which is meant. A row that fits on the nearer marker is taken that way without a word.",
   },
   Topic {
     title: "Which way a row meets its markers",
