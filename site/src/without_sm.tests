@@ -176,6 +176,17 @@ test "a row is unchecked where it's repeated or implied, if it only has the choi
   expect said(rows).starts_with("Unchecked: The row on line 3, which is worked again here, is")
 }
 
+// Line 3 only has a choice if the 31 sts that line 2 may have meant lie as 5 | 21 | 5.
+test "a choice that a row only has with a count that may have been meant changes no blame" {
+  text = """
+    CO 4, pm, CO 21, pm, CO 5
+    Rnd 1: Knit. (31 sts)
+    Rnd 2: K5, p to m, k3.
+    Rnd 3: K5, sm, k26.
+    """
+  expect queue(text) == ["2 One size +4", "3 One size"]
+}
+
 // One with no `approach` is knitted by its number of stitches.
 data Panel { pairs: Pairs, approach: Approach? }
 type Panels = List<Panel> where 2 <= it.size <= 6

@@ -123,7 +123,8 @@ fn add_echoes(edit echoed: Map<Size, Size>, lines: [Size], origin: Size) {
   }
 }
 
-// Works the line from each suspect's count.
+// Works the line from each suspect's count. A choice of markers that only a suspect has doesn't
+// rule it out.
 fn carry(
   suspects: [Suspect],
   pattern: Pattern,
@@ -137,7 +138,7 @@ fn carry(
 
   :work(work) = pattern.instructions[line] else return []
   suspects.filter_map(suspect => {
-    outcome = try work.outcome(pattern.numbers[size], suspect.needle)
+    outcome = try work.outcome(pattern.numbers[size], suspect.needle, takes_nearer: true)
     if must_add_up and outcome.mismatch is not none { return none }
     Suspect { origin: suspect.origin, needle: outcome.needle() }
   })

@@ -24,6 +24,8 @@ pub type Tracker {
   // The round in which a row first didn't fit. Where they are after that is only a guess, so it
   // raises no doubt.
   failed_in: Size? = none,
+  // Whether a row that could mean two markers is worked on from the nearer, even if it then fails.
+  takes_nearer: Bool,
 }
 
 pub fn Tracker.new(
@@ -31,9 +33,10 @@ pub fn Tracker.new(
   numbers: [Count],
   take markers: Markers?,
   count: Int,
+  takes_nearer: Bool = false,
 ) -> Tracker {
   if edit markers is some(known) { known.follow(course.before, course, numbers, count) }
-  Tracker { course, numbers, markers }
+  Tracker { course, numbers, markers, takes_nearer }
 }
 
 pub fn Tracker.begin_round(edit self, count: Int) fails Doubt {
@@ -55,10 +58,16 @@ fn Tracker.try_implied(edit self, rows: [Implied], count: Int) fails Doubt {
     require_known(markers, count)
     places = markers.layouts[0].as_met(count)
     walked = @walk_on(implied.row, count, places) else continue
-    if walked.may_mean_another_marker(implied.row.steps) { fail Doubt.which_marker(implied.line) }
+    if @is_unclear(implied.row, walked) { fail Doubt.which_marker(implied.line) }
     miss = walked.miss else continue
     @implied_snag = Snag { miss, places, implied_from: implied.line }
   }
+}
+
+// A line that's wrong already stays a mismatch.
+fn Tracker.is_unclear(self, row: Row, walked: Walk) -> Bool {
+  is_wrong = @failed_in is not none or @implied_snag is not none
+  not (is_wrong or @takes_nearer) and walked.may_mean_another_marker(row.steps)
 }
 
 fn require_known(markers: Markers, count: Int) {
@@ -129,10 +138,7 @@ fn Tracker.walk_along(edit self, row: Row, count: Int, edit markers: Markers) ->
     fail Doubt.lost(loss_by(walked.blur() else panic("only a blur raises a doubt"), @course))
   }
 
-  if walked.may_mean_another_marker(row.steps) and @failed_in is none and @implied_snag is none {
-    fail Doubt.which_marker(none)
-  }
-
+  if @is_unclear(row, walked) { fail Doubt.which_marker(none) }
   if walked.miss is some(miss) and not (walked.is_in_doubt and is_plainly_wrong) {
     worked.snag = Snag { miss, places }
   }

@@ -46,8 +46,9 @@ pub data Outcome {
 
 pub fn Outcome.needle(self) -> Needle { Needle { count: @after, markers: @markers } }
 
-// Returns none if the line can't be counted.
-pub fn Work.outcome(self, numbers: [Count], needle: Needle) -> Outcome? {
+// Returns none if the line can't be counted. With `takes_nearer`, a row that fails on the nearer of
+// two markers that it could mean is a mismatch, and is counted.
+pub fn Work.outcome(self, numbers: [Count], needle: Needle, takes_nearer: Bool = false) -> Outcome? {
   spec available = needle.count
   claim if result is some(outcome) {
     outcome.available == available and is_chain(outcome.passes, available, outcome.after)
@@ -71,7 +72,7 @@ pub fn Work.outcome(self, numbers: [Count], needle: Needle) -> Outcome? {
   claim result is none or fills_its_range(self, numbers)
 
   if @range is some(range) and @stated_rows(numbers) != range.rows { return none }
-  var tracker = Tracker(@course, numbers, needle.markers, needle.count)
+  var tracker = Tracker(@course, numbers, needle.markers, needle.count, takes_nearer)
   (passes, after) = try (@work_rounds(numbers, needle.count, edit tracker) catch _ { return none })
   mismatch = @compare(numbers, passes, needle.count, after)
   Outcome { available: needle.count, after, passes, mismatch, markers: tracker.finish(after) }
