@@ -28,3 +28,23 @@ test "eight sections are listed, more are gathered, and those that aren't known 
   tab.click("Counts")
   expect tab.texts(css(".sections")) == ["8 | 8 | 8 | 8 | 8 | 8 | 8 | 8", "3 | 5 | 8 ×7"]
 }
+
+const seven_sizes = """
+  Sizes: XS (S, M, L, XL, 2X, 3X)
+  Cast on 80 (84, 88, 92, 96, 100, 104) sts.
+  Row 1: K28 (30, 32, 34, 36, 38, 40), p12, k28 (30, 32, 34, 36, 38, 40), p12.
+  Row 2: K1, ssk, k to last 3 sts, k2tog, k1. 78 (82, 86, 90, 94, 98, 102) sts.
+  """
+
+test "seven sizes fit beside whole instructions, and a narrow window cuts none off" {
+  set_time_limit(120s)
+  tab = open_with(seven_sizes)
+  tab.click("Counts")
+  tab.resize(1280, 800)
+  expect tab.texts(css("td .line-text")).join("\n") == seven_sizes.lines()[1..].join("\n")
+  expect not tab.overflows_horizontally(css(".counts, .counts div, .counts td"))
+  for width in [820, 390] {
+    tab.resize(width, 800)
+    expect (width, tab.overflows_horizontally(css("html, .counts td"))) == (width, false)
+  }
+}
