@@ -48,3 +48,34 @@ test "seven sizes fit beside whole instructions, and a narrow window cuts none o
     expect (width, tab.overflows_horizontally(css("html, .counts td"))) == (width, false)
   }
 }
+
+// It has a long heading and a long word, and the widest things that a count's cell usually shows.
+fn graded_pattern(size_count: Int, has_markers: Bool) -> Text {
+  others = List.filled_by(size_count - 1, size => "{208 + size * 8}").join(", ")
+  counts = if size_count == 1 { "200" } else { "200 ({others})" }
+  marker = if has_markers { "pm, " } else { "" }
+  """
+    # Back and front, which are worked alike as far as the armholes
+    Cast on {counts} sts.
+    Row 1: K100, {marker}k to last 2 sts, k2tog.
+    Row 2: K{counts}.
+    Row 3: {"k1p1".repeat(20)}
+    """
+}
+
+test "no cell is cut off, with any number of sizes, with or without markers, in any window" {
+  set_time_limit(120s)
+  size_count = each(1, 3, 5, 6, 7, 8, 14)
+  tab = open_with(graded_pattern(size_count, has_markers: each(false, true)))
+  tab.click("Counts")
+  for width in [320, 390, 600, 820, 1024, 1280, 1920] {
+    tab.resize(width, 900)
+    expect (width, tab.overflows_horizontally(css("html, .counts td"))) == (width, false)
+
+    // An instruction isn't squeezed to a few letters a line instead.
+    expect tab.bounding_boxes(css("td .line-text")).all(box => box.width >= 200.0)
+    if width >= 1280 and size_count <= 7 {
+      expect not tab.overflows_horizontally(css(".counts div"))
+    }
+  }
+}
