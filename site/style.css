@@ -51,7 +51,11 @@ h3 { font-family: var(--font-sans); font-size: 1rem }
 }
 .size-tag.unread { outline: 2px dashed var(--unknown); outline-offset: -2px; background: none; color: var(--unknown) }
 
+/* The table's own inline minimum leaves too little for a column that has no set width. */
+.counts table { min-width: var(--least-width) !important }
+
 /* Seven sizes fit side by side, and a rule keeps one's sections from running into the next's. */
+.counts td.count-only { padding-inline: 0.15rem }
 .counts td.with-sections { padding: 0.4rem 0.15rem; border-inline-start: 1px solid var(--rule); vertical-align: top }
 
 .line-number { min-width: 1.6em; color: var(--muted-foreground); font: 0.8rem var(--font-sans); text-align: end }

@@ -1,7 +1,7 @@
 .counts { --background: var(--sheet); --row-background: var(--sheet); display: grid; grid-template-columns: minmax(0, 1fr); gap: 0.8rem }
 header { display: flex; flex-wrap: wrap; align-items: center; justify-content: space-between; gap: 0.5rem 1rem }
 header p { margin: 0 }
-.line-text { display: block; min-width: 16rem; font-size: 1rem; white-space: normal }
+.line-text { display: block; font-size: 1rem; white-space: normal }
 .line-text strong { display: block; color: var(--yarn); font: 650 0.8rem var(--font-sans) }
 
 .count, button.plain.count { display: inline-block; width: auto; min-height: 0; padding: 0.1rem 0.4rem; border-radius: 6px; font-variant-numeric: tabular-nums; white-space: nowrap }

@@ -11,6 +11,10 @@ Entry is fields.Fields
 
 const size_prefix = "size "
 
+// The instructions get the room that's left, and the table scrolls before they have less than this.
+const least_text_width = 260
+const number_width = 60
+
 pub view CountsTable() {
   live entries: List<Entry> = overview.pieces(desk.review)
     .flat_map(piece => piece.lines)
@@ -23,33 +27,28 @@ pub view CountsTable() {
   live has_markers =
     desk.review.pattern.instructions.any(it => it.as_cast_on()?.has_markers == true)
 
-  // Many sizes get narrower columns, and scroll before they crowd out the instructions.
-  live is_crowded = @has_markers and desk.review.sizes.size > 5
+  // Many sizes get narrower columns.
+  live size_width: data_table.Width = if desk.review.sizes.size > 5 { 104 } else { 120 }
+  live least_width = number_width + least_text_width + desk.review.sizes.size * @size_width
 
   live columns = [
-    data_table.column("number", "Line", sortable: false, width: 60),
-    data_table.column(
-      "text",
-      "Instruction",
-      sortable: false,
-      width: if @is_crowded { 310 } else { none },
-      cell_class: "wrap",
-    ),
+    data_table.column("number", "Line", sortable: false, width: number_width),
+    data_table.column("text", "Instruction", sortable: false, cell_class: "wrap"),
   ]
     + List.filled_by(desk.review.sizes.size, size => {
       data_table.column(
         "{size_prefix}{size}",
         desk.review.sizes[size],
-        width: if @is_crowded { 104 } else { 120 },
+        width: @size_width,
         numeric: true,
-        cell_class: if @has_markers { "with-sections" } else { none },
+        cell_class: if @has_markers { "with-sections" } else { "count-only" },
         has_data: false,
       )
     })
 
   live table = data_table.table(@entries, entry => "{entry.number}", @columns, is_paged: false)
 
-  <section class="counts sheet">
+  <section class="counts sheet" style.--least-width="{@least_width}px">
     <header>
       <p class="muted">
         "The stitches that each line uses → makes. “86 of 89” is a row that uses 86 when it has 89."

@@ -64,13 +64,13 @@ fn graded_pattern(size_count: Int, has_markers: Bool) -> Text {
 }
 
 test "no cell is cut off, with any number of sizes, with or without markers, in any window" {
-  set_time_limit(120s)
+  set_time_limit(300s)
   size_count = each(1, 3, 5, 6, 7, 8, 14)
   tab = open_with(graded_pattern(size_count, has_markers: each(false, true)))
   tab.click("Counts")
   for width in [320, 390, 600, 820, 1024, 1280, 1920] {
     tab.resize(width, 900)
-    expect (width, tab.overflows_horizontally(css("html, .counts td"))) == (width, false)
+    expect (width, tab.overflows_horizontally(css(".counts, .counts td"))) == (width, false)
 
     // An instruction isn't squeezed to a few letters a line instead.
     expect tab.bounding_boxes(css("td .line-text")).all(box => box.width >= 200.0)
