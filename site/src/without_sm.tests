@@ -1,4 +1,6 @@
 // Patterns whose designer leaves out "sm", as the editor sees them reviewed.
+import test_tabs { css }
+import ./app_helpers { open_with }
 import ./markers { offered, queue, repaired, reviewed, said }
 import ./review/job { Job }
 import ./review/letter
@@ -25,6 +27,14 @@ test "one that's decreased too often runs out of stitches, and is repaired" {
   expect queue(wrong) == ["6 M +7"]
   expect said(wrong).starts_with("Needs 2 sts before a marker but has 1")
   expect offered(wrong)[0] == "Change “9 more times” to “7 more times”" and repaired(wrong) == crown
+}
+
+test "a repair that brings a row to its markers is judged by the same rule" {
+  text = "CO 24\nRnd 1: [K8, pm] 3 times.\nRnd 2: *K to 3 sts before m, k2tog; rep from * around."
+  expect queue(text) == ["3 One size"] and offered(text) == ["Change “3 sts” to “2 sts”"]
+
+  // Only a second marker could make this row fit.
+  expect offered("CO 5, pm, CO 9\nRow 1: *K1, p1; rep from * to m, k to m, k to end.") == []
 }
 
 fn six_sections(row: Str) -> Text {
@@ -128,6 +138,17 @@ test "its query and the letter say that it may need an “sm”" {
   expect letter.plain_text(found, Job { text: border })
     .contains("I haven’t checked this line. {why}")
   expect wording.question(found, found.queries[0]) == "{why} Which marker did you intend?"
+}
+
+test "the page shows that size unchecked, until the row is reworded with an “sm”" with test_tabs {
+  set_time_limit(120s)
+  tab = open_with(border)
+  expect tab.texts(css(".tally li"))
+    == ["0 first faults", "0 errors that follow", "2 lines unchecked"]
+  expect tab.has_text(css(".explanation"), unclear)
+  tab.type("Reword the line", "Rnd 2: K5 (4), sm, p to m, k5.")
+  tab.click("Reword")
+  expect tab.texts(css(".tally li"))[2] == "0 lines unchecked"
 }
 
 test "“removing markers” doesn't settle which is meant, and “rm” does" {
