@@ -94,9 +94,11 @@ pub fn why_in_doubt(review: Review, line: Size) -> Text? {
 fn reason(review: Review, line: Size, doubt: Doubt) -> Text {
   match doubt {
     :lost(loss) => why_lost(review, line, loss)
-    :unknown_side => "text doesn’t settle which side this row is on, so it could meet its markers from either end."
+    :unknown_side =>
+      "text doesn’t settle which side this row is on, so it could meet its markers from either end."
     :which_marker(implied_from) => {
-      row = implied_from.map(from => "row on line {from + 1}, which is worked again here,") else "row"
+      row = implied_from.map(from => "row on line {from + 1}, which is worked again here,")
+        else "row"
       "{row} is already at a marker when it’s told to work to one, and doesn’t fit if that’s the one. So it isn’t clear which marker is meant, and the row may need an “sm”."
     }
   }

@@ -48,7 +48,12 @@ pub fn Outcome.needle(self) -> Needle { Needle { count: @after, markers: @marker
 
 // Returns none if the line can't be counted. With `takes_nearer`, a row that fails on the nearer of
 // two markers that it could mean is a mismatch, and is counted.
-pub fn Work.outcome(self, numbers: [Count], needle: Needle, takes_nearer: Bool = false) -> Outcome? {
+pub fn Work.outcome(
+  self,
+  numbers: [Count],
+  needle: Needle,
+  takes_nearer: Bool = false,
+) -> Outcome? {
   spec available = needle.count
   claim if result is some(outcome) {
     outcome.available == available and is_chain(outcome.passes, available, outcome.after)
