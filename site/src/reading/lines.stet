@@ -16,6 +16,7 @@ import ./signs
 import ./steps { sts }
 import ./totals
 import ./turns
+import ./vouching { Vouch }
 
 pub const may_add_stitches =
   "It may add stitches or start a new piece. A heading above it would start one."
@@ -24,7 +25,7 @@ const join_them = "If the next line is the rest of it, edit the text to join the
 
 // `name` is what the editor would call the line, such as "Row 3", and `heading` is any that it
 // gives.
-pub data Reading { instruction: Instruction, name: Text = "", heading: Text = "" }
+pub data Reading { instruction: Instruction, name: Text = "", heading: Text = "", vouch: Vouch = :barred }
 
 // A piece runs from a cast-on to the last bind-off. One that's `adrift` began with an unread line,
 // which may only be prose. It's `lost` once it plainly has stitches on the needle.
@@ -51,12 +52,26 @@ pub fn LineReader.new(definitions: [Definition], take size_phrases: List<Text>) 
 
 pub fn LineReader.is_in_piece(self) -> Bool { @piece is not :finished }
 
+// Whether the piece has one, read or not.
+fn LineReader.has_cast_on(self) -> Bool {
+  @piece is :knitting or (@piece is :lost and @has_unread_cast_on)
+}
+
 // Returns the reason too, if the line is unread.
-pub fn LineReader.read(edit self, text: Str, whole: Cursor) -> (Reading, Problem?) {
+pub fn LineReader.read(edit self, text: Str, whole: Cursor, is_vouched: Bool) -> (Reading, Problem?) {
   var reading = Reading { instruction: :note }, problem: Problem? = none
   reading.instruction = @instruction(text, whole, edit reading) catch found {
     problem = found
     Instruction.unread
+  }
+
+  if problem is some(found) and @has_cast_on() and vouching.work_of(whole, found) is some(work) {
+    if is_vouched {
+      (reading.instruction, reading.vouch, problem) = (:work(work), :given, none)
+      @history.record_vouched(whole.line)
+    } else {
+      reading.vouch = :offered
+    }
   }
 
   if reading.instruction.as_cast_on() is not none {
@@ -239,7 +254,7 @@ fn LineReader.row(edit self, written: Cursor, label: RowLabel?) -> Instruction {
   @history.record(body.line, label else RowLabel {}, work)
 
   // The plain rows in "K2tog, k to end. Work 3 rows even." aren't recorded.
-  if not plain_work.is_empty() { @history.latest.clear() }
+  if not plain_work.is_empty() { @history.forget_latest() }
   if body.has("bo") or body.has("bind|cast off") { @has_bound_off = true }
   if work.rows.last() is some(row) and binds_off_all(row) { @piece = :finished }
   :work(Work { ..work, total: work.total else printed.total, change: printed.change })

@@ -7,11 +7,12 @@ import ./glossary { Definition }
 import ./lines { LineReader }
 import ./sizes
 import ./tokens { Token }
+import ./vouching { Vouch }
 import ./ways { Sign }
 import ./written { is_as_printed }
 
 // `section` is the headings that the line is under, as in "Back, Armholes".
-pub data Line { text: Text, name: Text, section: Text, is_heading: Bool, problem: Problem? }
+pub data Line { text: Text, name: Text, section: Text, is_heading: Bool, problem: Problem?, vouch: Vouch }
 
 pub data Manuscript { title: Text, sizes: List<Text>, lines: List<Line>, pattern: Pattern }
 
@@ -20,7 +21,8 @@ pub fn Line.place(self) -> Text {
   if @section.is_empty() { @name } else { "{@section}, {@name}" }
 }
 
-pub fn read(texts: [Str], definitions: [Definition]) -> Manuscript {
+// `vouched` has the lines that the editor says leave the count alone.
+pub fn read(texts: [Str], definitions: [Definition], vouched: [Size] = []) -> Manuscript {
   claim result.lines.size == texts.size and result.pattern.instructions.size == texts.size
   claim result.sizes.size > 0 and result.pattern.numbers.size == result.sizes.size
   claim are_in_order(result.pattern.figures)
@@ -39,11 +41,11 @@ pub fn read(texts: [Str], definitions: [Definition]) -> Manuscript {
 
   // The sizes depend on which lines are instructions, so those are read first. They only have to be
   // read again if one of them turns out not to suit the sizes.
-  var (found, instructions) = read_lines(texts, all_tokens, figures, definitions, none)
+  var (found, instructions) = read_lines(texts, all_tokens, figures, definitions, vouched, none)
   given = figures.filter(figure => instructions[figure.span.line] is not :note)
   names = sizes.size_names(texts, given)
   if not given.all(figure => figure.suits(names.size)) {
-    (found, instructions) = read_lines(texts, all_tokens, figures, definitions, names.size)
+    (found, instructions) = read_lines(texts, all_tokens, figures, definitions, vouched, names.size)
   }
 
   numbers = List.filled_by(names.size, size => figures.map(figure => figure.printed(size)))
@@ -61,6 +63,7 @@ fn read_lines(
   all_tokens: [List<Token>],
   figures: [Figure],
   definitions: [Definition],
+  vouched: [Size],
   size_count: Size?,
 ) -> (List<Line>, List<Instruction>) {
   claim result.0.size == texts.size and result.1.size == texts.size
@@ -70,7 +73,7 @@ fn read_lines(
   var found = List<Line>(), instructions = List<Instruction>(), signs = List<Sign>()
   for line, text in texts {
     cursor = Cursor { tokens: all_tokens[line], figures, size_count, line }
-    (reading, problem) = reader.read(text, cursor)
+    (reading, problem) = reader.read(text, cursor, is_vouched: vouched.has(line))
     headings.follow(reading)
     found.push(Line {
       text,
@@ -78,6 +81,7 @@ fn read_lines(
       section: headings.section(),
       is_heading: reading.instruction is :note and not reading.heading.is_empty(),
       problem,
+      vouch: reading.vouch,
     })
 
     signs.push(ways.sign_of(cursor, reading.instruction))

@@ -1,8 +1,8 @@
 // What each line leaves on the needle in one size. A fault is "!", a line that can't be read is
 // "?", one that depends on it is "~", and a note is "-".
-pub fn counted(text: Str, size: Size = 0) -> Text {
+pub fn counted(text: Str, size: Size = 0, vouched: [Size] = []) -> Text {
   var marks = List<Text>()
-  for line, check in read(text.lines(), []).pattern.check(size) {
+  for line, check in read(text.lines(), [], vouched).pattern.check(size) {
     marks.push(match check {
       :skipped => "-"
       :cast_on(needle) => "{needle.count}"

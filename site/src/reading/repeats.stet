@@ -8,6 +8,8 @@ import ./labels { RowLabel, row_word }
 import ./steps { sts }
 import ./turns
 
+const verbs: List<Str> = ["rep|repeat", "work|same? as", "work"]
+
 // The rows of the piece so far, by the ways that a later line may refer to them. The maps and
 // `latest` hold positions in `rows`.
 pub data History {
@@ -22,6 +24,8 @@ pub data History {
   scattered: Set<Size> = Set(),
   standing: Size? = none,
   has_unread_row: Bool = false,
+  // The line that `latest` begins after, if that was vouched for.
+  vouched_line: Size? = none,
   // The number of the last row that had one, which for the cast-on is 0, and the highest that a
   // label such as "Rows 2, 4 and 6" has listed ahead.
   last_number: Int = 0,
@@ -56,7 +60,7 @@ pub fn History.record(edit self, line: Size, label: RowLabel, work: Work) {
     and amount.figure is none
     and amount.plus * work.rows.size == label.row_count
   @record_order(label, work, is_known)
-  if not is_known { return @latest.clear() }
+  if not is_known { return @forget_latest() }
   first = @rows.size
   for row in work.rows {
     side = if label.row_count == 1 { label.side } else { none }
@@ -68,10 +72,17 @@ pub fn History.record(edit self, line: Size, label: RowLabel, work: Work) {
   if not label.name.is_empty() and work.rows.size == 1 { @named[label.name] = first }
   if label.covers_gaps { @gap_filler = first }
   if label.is_scattered {
-    @latest.clear()
+    @forget_latest()
     @scattered.add(first)
     if label.covers_gaps or label.numbers.is_empty() { @standing = first }
   }
+}
+
+pub fn History.forget_latest(edit self) { (@latest, @vouched_line) = ([], none) }
+
+// Such a line may have any rows in it.
+pub fn History.record_vouched(edit self, line: Size) {
+  (@latest, @unbroken, @vouched_line) = ([], [], line)
 }
 
 // The rows that need markers among those whose numbers a label skips.
@@ -139,15 +150,19 @@ fn History.rows_since(self, row: Row) -> Int? {
 // Returns none if the line isn't a repeat of rows.
 pub fn History.read_repeat(self, body: Cursor, label: RowLabel?) -> Work? {
   var cursor = copy body
-  if not cursor.has(row_word) or not cursor.eat_any(["rep|repeat", "work|same? as", "work"]) {
-    return none
-  }
+  if not cursor.has(row_word) or not cursor.eat_any(verbs) { return none }
 
   before = @cues_to_repeat(cursor, label)
   rows = @referred_to(edit cursor) else {
     if body.sees("work") and not body.sees("work as|{row_word}") { return none }
     if @has_unread_row {
       fail Problem { reason: :repeats_unread_row, span: body.span_from(body.at) }
+    }
+
+    if @vouched_line is some(line) and body.has("last|these|this|previous #? {row_word}") {
+      fail body.unclear_rest(
+        "It reaches back past line {line + 1}, which may have rows of its own. Name the rows instead, as in “Rep Rows 1–2”."
+      )
     }
 
     fail body.unclear_rest("The page can’t find the rows that it repeats in this piece.")
@@ -177,6 +192,24 @@ pub fn History.read_repeat(self, body: Cursor, label: RowLabel?) -> Work? {
   }
 
   fail body.unclear_rest("It doesn’t say how many times.")
+}
+
+// Whether the words are a repeat that could be read if its rows were there.
+pub fn is_repeat_of_rows(words: Cursor) -> Bool {
+  var cursor = copy words
+  ways: List<Str> = [
+    "the? last|these|this|previous #? {row_word}",
+    "{row_word} # -|to|through|and|& #",
+    "{row_word} #",
+  ]
+  if not (cursor.eat_any(verbs) and cursor.eat_any(ways)) { return false }
+  cursor.eat(",")
+  _ = eat_interval(edit cursor)
+  _ = read_rounds(cursor, [], Course {}, is_repeat: true) catch problem {
+    return problem.reason is :wrong_size_count(_, _)
+  }
+
+  true
 }
 
 // Where every other row is implied, as by "all WS rows", one may come before "Rep Rows 1–4".

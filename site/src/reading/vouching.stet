@@ -1,0 +1,44 @@
+// A line that can't be read, and that the editor may vouch for with "Count stays the same".
+import ../rules/markers { Course }
+import ../rules/work { Work }
+import ./asides
+import ./cast_ons { read_cast_on }
+import ./cursor { Cursor, Problem }
+import ./labels { row_word }
+import ./passing
+import ./repeats
+import ./totals
+
+// Whether that verdict is `offered` for a line, or has been `given` and is how the line is counted.
+pub type Vouch = barred | offered | given
+
+// What a line within a piece does if it's vouched for. Returns none if it can't be.
+pub fn work_of(line: Cursor, problem: Problem) -> Work? {
+  if problem.reason is :wrong_size_count(_, _) { return none }
+  var written = copy line
+  if labels.cut_label(edit written) is some(label) {
+    if label.has(row_word) { return none }
+    if not labels.is_title(label) { written.at = line.at }
+  }
+
+  cut = passing.cut(written)
+  var words = asides.without_asides(Cursor { ..written, tokens: cut.tokens })
+  if totals.is_only_totals(words) { return none }
+
+  // A total for other sizes than the pattern's couldn't be checked.
+  printed = totals.cut_totals(edit words) catch _ { return none }
+  if are_understood(asides.without_asides(words)) { return none }
+  Work {
+    rows: [],
+    total: printed.total,
+    change: printed.change,
+    course: Course { after: [:some_rows] },
+  }
+}
+
+// The page can read such words, and only the lines above them leave them unchecked.
+fn are_understood(words: Cursor) -> Bool {
+  var cursor = copy words
+  asides.skip_lead_in(edit cursor)
+  (read_cast_on(words) is not none or repeats.is_repeat_of_rows(cursor)) catch _ { true }
+}

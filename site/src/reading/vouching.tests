@@ -1,0 +1,82 @@
+import ./glossary { Definition }
+import ./manuscript { counted, read }
+
+const piece = "Sizes: S (M, L)\nCast on 40 sts.\nRow 1: Knit.\nRow 2: Purl.\n"
+
+fn last_vouch(text: Str) -> Vouch? { read(text.lines(), []).lines.last()?.vouch }
+
+test "it's offered for words in a piece that the page can't read" {
+  line = each(
+    "Cont straight until armhole meas 20 (21, 22) cm.",
+    "Cont straight until armhole meas 20 (21) cm.",
+    "Cont straight until armhole meas 20 cm, ending with a WS row: 40 sts",
+    "Armholes: cont straight until they meas 20 cm.",
+    "Try it on",
+    "Join second ball of yarn.",
+    "K2, p2 across.",
+    "Rep Rows 1–2 until armhole meas 20 cm.",
+    "Rep last 9 rows until armhole meas 20 cm.",
+    "Work as for back to armhole, ending with a WS row.",
+  )
+  expect last_vouch(piece + line) == :offered
+  expect counted("{piece}{line}\nK40") == "- 40 40 40 ? ~"
+  expect counted("{piece}{line}\nK40", vouched: [4]) == "- 40 40 40 40 40"
+}
+
+test "it isn't offered, and changes nothing, where there's a row's label or the words are read" {
+  line = each(
+    "Row 3: K9, frob, k9.",
+    "Row 3 (RS) K9, frob, k9.",
+    "(RS) Row 3: Frob.",
+    "Next rnd: Frob.",
+    "Row 3:",
+    "K2tog, k to end.",
+    "Note: frob",
+    "Cast on 8 sts.",
+    "Cast on 8 sts. (48 sts)",
+    "(2 sts dec’d)",
+    "Rep last 9 rows 4 more times. (35 sts)",
+    "With CC, work last 9 rows 4 more times.",
+    "Rep Rows 7–8 until piece measures 10 cm.",
+    "Rep Row 7 every 4th row 2 (3) times.",
+    "Rep Rows 1–2 until 20 (22) sts rem.",
+    "K20 (22), k to end.",
+    "Cont straight until armhole meas 20 cm. 40 (44) sts.",
+  )
+  expect last_vouch(piece + line) == :barred
+  expect read((piece + line).lines(), [], [4]) == read((piece + line).lines(), [])
+}
+
+test "a piece runs from its cast-on, read or not, to its bind-off" {
+  for above in ["", "K2, frob.\n", "Row 1: Knit.\n", "{piece}Bind off.\n"] {
+    expect (above, last_vouch("{above}K2, frob, k2.")) == (above, some(:barred))
+  }
+
+  unread_cast_on = "Cast on 40 sts by frobbing.\nK2, frob, k2."
+  expect last_vouch(unread_cast_on) == :offered
+  expect counted(unread_cast_on, vouched: [0, 1]) == "? ~"
+}
+
+test "a total or a change at its end is checked" {
+  expect counted("CO 40\nFrob. 40 sts.\nFrob (41 sts)\nFrob (2 sts dec’d)\nK40", vouched: [1, 2, 3])
+    == "40 40 40! 40! 40"
+}
+
+test "only a repeat of the last rows that reaches back past it is unchecked" {
+  above = "CO 30\nRow 1: M1, k to end\nRow 2: Purl\nFrob.\n"
+  expect counted(above + "Rep last row twice\nKnit", vouched: [3]) == "30 31 31 31 ? ~"
+  expect counted(above + "Rep Rows 1–2 twice", vouched: [3]) == "30 31 31 31 33"
+  below = "{above}Row 3: M1, k to end\n"
+  expect counted(below + "Rep last row twice", vouched: [3]) == "30 31 31 31 32 34"
+  expect counted(below + "Rep last 2 rows twice", vouched: [3]) == "30 31 31 31 32 ?"
+}
+
+test "a repeat that she has vouched for stays so when she vouches for the line above" {
+  text = "CO 30\nRow 1: Knit\nFrob.\nRep last row until it meas 5 cm.\nKnit"
+  expect counted(text, vouched: [2, 3]) == "30 30 30 30 30"
+}
+
+test "the page's own reading wins" {
+  found = read(["CO 30", "Frob, k to end."], [Definition { name: "frob", uses: 2, makes: 1 }], [1])
+  expect found.lines[1].vouch == :barred and found.pattern.check(0)[1].after() == 29
+}
