@@ -65,7 +65,7 @@ pub fn LineReader.read(edit self, text: Str, whole: Cursor, is_vouched: Bool) ->
     Instruction.unread
   }
 
-  if problem is some(found) and @has_cast_on() and vouching.work_of(whole, found) is some(work) {
+  if problem is some(found) and @has_cast_on() and vouching.work_of(whole, found, @definitions) is some(work) {
     if is_vouched {
       (reading.instruction, reading.vouch, problem) = (:work(work), :given, none)
       @history.record_vouched(whole.line)

@@ -84,7 +84,7 @@ fn read_lines(
       vouch: reading.vouch,
     })
 
-    signs.push(ways.sign_of(cursor, reading.instruction))
+    signs.push(ways.sign_of(cursor, reading.instruction, is_read: reading.vouch is not :given))
     instructions.push(reading.instruction)
     if not reader.is_in_piece() { headings.piece = "" }
   }

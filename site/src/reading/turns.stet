@@ -96,6 +96,19 @@ pub fn after_plain_label(words: Cursor, is_range: Bool) -> List<Cue> {
   cues.filter(cue => cue is :stray_marker or (cue is :next_is(_) and has_ending))
 }
 
+// The cues after `words` that can't be read, and so may be any number of rows. Only a close such as
+// "ending with a WS row" says more, or a sentence that follows them in the `line`.
+pub fn after_unread(words: Cursor, line: Cursor) -> List<Cue> {
+  var cursor = copy words
+  while not cursor.is_done()
+      and not (cursor.sees("end|ending with|on")
+        and asides.is_harmless(cursor, allows_figures: true)) {
+    cursor.at += 1
+  }
+
+  [Cue.some_rows] + cues_in(Cursor { ..line, at: cursor.at })
+}
+
 // The cues that lead to a row of "every 4th row", once `since` rows have followed the last of them.
 // `spacings` has the rows that each takes up, for all sizes or for each.
 pub fn lead_in_interval(interval: Cursor, spacings: [Int], since: Int?) -> List<Cue> {

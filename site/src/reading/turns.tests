@@ -9,6 +9,7 @@ fn words_for(cues: [Cue], numbers: [rows.Count]) -> Text {
       :numbered(number, skips) => if skips { "skip to {number}" } else { "row {number}" }
       :new_way => "new way"
       :stray_marker => "stray"
+      :unread_stitches => "unread"
       :no_markers => "none"
     })
     .join(", ")

@@ -4,16 +4,19 @@ import ../rules/work { Work }
 import ./asides
 import ./cast_ons { read_cast_on }
 import ./cursor { Cursor, Problem }
+import ./glossary { Definition }
 import ./labels { row_word }
 import ./passing
 import ./repeats
+import ./signs
 import ./totals
+import ./turns
 
 // Whether that verdict is `offered` for a line, or has been `given` and is how the line is counted.
 pub type Vouch = barred | offered | given
 
 // What a line within a piece does if it's vouched for. Returns none if it can't be.
-pub fn work_of(line: Cursor, problem: Problem) -> Work? {
+pub fn work_of(line: Cursor, problem: Problem, definitions: [Definition]) -> Work? {
   if problem.reason is :wrong_size_count(_, _) { return none }
   var written = copy line
   if labels.cut_label(edit written) is some(label) {
@@ -22,18 +25,24 @@ pub fn work_of(line: Cursor, problem: Problem) -> Work? {
   }
 
   cut = passing.cut(written)
-  var words = asides.without_asides(Cursor { ..written, tokens: cut.tokens })
+  body = Cursor { ..written, tokens: cut.tokens }
+  var words = asides.without_asides(body)
   if totals.is_only_totals(words) { return none }
 
   // A total for other sizes than the pattern's couldn't be checked.
   printed = totals.cut_totals(edit words) catch _ { return none }
   if are_understood(asides.without_asides(words)) { return none }
-  Work {
-    rows: [],
-    total: printed.total,
-    change: printed.change,
-    course: Course { after: [:some_rows] },
+  var after = turns.after_unread(words, body)
+  if not cut.removals.is_empty() or may_move_markers(Cursor { ..body, at: 0 }, definitions) {
+    after.push(:unread_stitches)
   }
+
+  Work { rows: [], total: printed.total, change: printed.change, course: Course { after } }
+}
+
+// Her word is only for the count.
+fn may_move_markers(words: Cursor, definitions: [Definition]) -> Bool {
+  words.has("m|ms|marker|markers|pm|sm|slm|rm") or signs.has_stitches(words, definitions)
 }
 
 // The page can read such words, and only the lines above them leave them unchecked.

@@ -1,3 +1,4 @@
+import ../rules/tracker { followed }
 import ./glossary { Definition }
 import ./manuscript { counted, read }
 
@@ -79,4 +80,55 @@ test "a repeat that she has vouched for stays so when she vouches for the line a
 test "the page's own reading wins" {
   found = read(["CO 30", "Frob, k to end."], [Definition { name: "frob", uses: 2, makes: 1 }], [1])
   expect found.lines[1].vouch == :barred and found.pattern.check(0)[1].after() == 29
+}
+
+const flat = "Cast on 30 sts.\nRow 1 (RS): K5, pm, k25.\n"
+const in_rounds = "Cast on 30 sts.\nRnd 1: K5, pm, k25.\n"
+
+// What's found from the third line on, once that's vouched for.
+fn below(start: Str, lines: Str) -> Text { followed("{start}{lines}", vouched: [2])[2..].join(" ") }
+
+test "the markers stay where they were, and the rows below have to find them" {
+  expect below(in_rounds, "Try on the hat.\nK5, sm, k to end.") == "5|25 5|25"
+  expect below(in_rounds, "Try on the hat.\nK6, sm, k to end.") == "5|25 !"
+  expect below(in_rounds, "Cont, slipping markers, until it meas 9 cm.\nK5, sm, k25.")
+    == "5|25 5|25"
+}
+
+test "words that may move the markers lose them, and the count goes on" {
+  line = each(
+    "Shift the marker one stitch to the left.",
+    "Frob, removing markers.",
+    "Frob. Pm at underarm.",
+    "K2tog, frob to end, m1.",
+    "Dec at the start and inc at the end.",
+    "Rep Rnd 1 until it meas 9 cm.",
+  )
+  expect below(in_rounds, "{line}\nKnit.\nK5, sm, k to end.") == "30 30 ?"
+}
+
+test "in flat work the side is unknown after it, unless the text settles that" {
+  prose = "Cont straight until it meas 9 cm"
+  for row in ["Next row: K5, sm, k25.", "Row 2: P25, sm, p5."] {
+    expect below(flat, "{prose}.\n{row}") == "5|25 ?"
+    expect below(flat, "Frob 2 rows and twiddle.\n{row}") == "5|25 ?"
+    expect below(flat, "{prose}, ending with a WS row, and twiddle.\n{row}") == "5|25 ?"
+  }
+
+  expect below(flat, "{prose}.\nNext row (RS): K5, sm, k25.") == "5|25 5|25"
+  for close in [
+    ", ending with a WS row.",
+    ", ending with RS facing for next row. 30 sts.",
+    ". End with a WS row.",
+    ", ending with a RS row. Work 1 row even.",
+  ] {
+    expect (close, below(flat, "{prose}{close}\nK5, sm, k25.")) == (close, "5|25 5|25")
+    expect (close, below(flat, "{prose}{close}\nK25, sm, k5.")) == (close, "5|25 !")
+  }
+}
+
+test "it can join the work in the round, but not by the word “around”" {
+  twice = "K5, sm, k25.\nK5, sm, k25."
+  expect below(flat, "Join in the round, minding the frob.\n{twice}") == "5|25 5|25 5|25"
+  expect below(flat, "Wrap it around you. End with a WS row.\n{twice}") == "5|25 5|25 !"
 }

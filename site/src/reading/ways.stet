@@ -25,7 +25,8 @@ table next_way(way: Way, name: Name) -> Way {
   _       | :row         => :flat
 }
 
-pub fn sign_of(line: Cursor, instruction: Instruction) -> Sign {
+// In words that aren't read, "around" may have nothing to do with a round.
+pub fn sign_of(line: Cursor, instruction: Instruction, is_read: Bool) -> Sign {
   if instruction is :note | :unread { return Sign {} }
   joins = line.has("in the? round")
     or line.has("bor")
@@ -34,7 +35,7 @@ pub fn sign_of(line: Cursor, instruction: Instruction) -> Sign {
 
   // The first word for a row is the label's, if there's a label.
   first = line.tokens.find_where(token => is_row_word(token.text))
-  is_around = instruction is :work(_) and line.has("around")
+  is_around = is_read and instruction is :work(_) and line.has("around")
   name: Name = if first is some(at) and (Cursor { ..line, at }).sees(rows) {
     if turns.side_in(line) is not none {
       :row_on_side

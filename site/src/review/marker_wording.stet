@@ -120,4 +120,5 @@ table cause_of(cause: Cause) -> Str {
   :to_length    => "rows that move them are repeated to a length"
   :unknown_side => "the text doesn’t settle which end was shaped"
   :stray        => "it places one without saying how many stitches come first"
+  :unread       => "it has words that may move them"
 }

@@ -19,6 +19,8 @@ pub type Cue =
   | new_way
   // A marker is placed where the page can't follow, as in "Pm at underarm".
   | stray_marker
+  // Words that can't be read keep the count, but may move the markers.
+  | unread_stitches
   // Plain rows are worked "removing markers".
   | no_markers
 
@@ -43,7 +45,7 @@ pub data Course {
 }
 
 // `unknown_side` is for shaping on a row that could have been worked from either end.
-pub type Cause = straddled | spaced | to_length | unknown_side | stray
+pub type Cause = straddled | spaced | to_length | unknown_side | stray | unread
 
 // Where and why the markers' places stopped being known.
 pub data Loss { line: Size, cause: Cause }
@@ -162,6 +164,7 @@ pub fn Markers.follow(edit self, cues: [Cue], course: Course, numbers: [Count], 
       }
       :new_way => @change_way(course, count)
       :stray_marker => @lose(Loss { line: course.line, cause: :stray })
+      :unread_stitches => @lose(Loss { line: course.line, cause: :unread })
       :no_markers => @start_afresh()
     }
   }

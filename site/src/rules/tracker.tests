@@ -2,9 +2,9 @@ import ../reading/manuscript
 
 // What each line leaves between the markers, or its count if none is known. A fault is "!", an
 // unchecked line is "?", and one that depends on that is "~".
-pub fn followed(text: Str, size: Size = 0) -> List<Text> {
+pub fn followed(text: Str, size: Size = 0, vouched: [Size] = []) -> List<Text> {
   var marks = List<Text>()
-  for line, check in manuscript.read(text.lines(), []).pattern.check(size) {
+  for line, check in manuscript.read(text.lines(), [], vouched).pattern.check(size) {
     if check is :unchecked(cause) {
       marks.push(if cause == line { "?" } else { "~" })
     }
