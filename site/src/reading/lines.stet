@@ -25,7 +25,12 @@ const join_them = "If the next line is the rest of it, edit the text to join the
 
 // `name` is what the editor would call the line, such as "Row 3", and `heading` is any that it
 // gives.
-pub data Reading { instruction: Instruction, name: Text = "", heading: Text = "", vouch: Vouch = :barred }
+pub data Reading {
+  instruction: Instruction,
+  name: Text = "",
+  heading: Text = "",
+  vouch: Vouch = :barred,
+}
 
 // A piece runs from a cast-on to the last bind-off. One that's `adrift` began with an unread line,
 // which may only be prose. It's `lost` once it plainly has stitches on the needle.
@@ -58,14 +63,21 @@ fn LineReader.has_cast_on(self) -> Bool {
 }
 
 // Returns the reason too, if the line is unread.
-pub fn LineReader.read(edit self, text: Str, whole: Cursor, is_vouched: Bool) -> (Reading, Problem?) {
+pub fn LineReader.read(
+  edit self,
+  text: Str,
+  whole: Cursor,
+  is_vouched: Bool,
+) -> (Reading, Problem?) {
   var reading = Reading { instruction: :note }, problem: Problem? = none
   reading.instruction = @instruction(text, whole, edit reading) catch found {
     problem = found
     Instruction.unread
   }
 
-  if problem is some(found) and @has_cast_on() and vouching.work_of(whole, found, @definitions) is some(work) {
+  if problem is some(found)
+      and @has_cast_on()
+      and vouching.work_of(whole, found, @definitions) is some(work) {
     if is_vouched {
       (reading.instruction, reading.vouch, problem) = (:work(work), :given, none)
       @history.record_vouched(whole.line)

@@ -12,7 +12,14 @@ import ./ways { Sign }
 import ./written { is_as_printed }
 
 // `section` is the headings that the line is under, as in "Back, Armholes".
-pub data Line { text: Text, name: Text, section: Text, is_heading: Bool, problem: Problem?, vouch: Vouch }
+pub data Line {
+  text: Text,
+  name: Text,
+  section: Text,
+  is_heading: Bool,
+  problem: Problem?,
+  vouch: Vouch,
+}
 
 pub data Manuscript { title: Text, sizes: List<Text>, lines: List<Line>, pattern: Pattern }
 

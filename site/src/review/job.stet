@@ -17,7 +17,8 @@ pub type Fault =
 // A change to the figure that starts at a byte of a line.
 pub data Correction { line: Size, start: Size, from: Count, to: Count }
 
-pub type Decision = repaired(List<Correction>) | reworded(Text) | asked(Text) | left
+// `vouched` is "Count stays the same".
+pub type Decision = repaired(List<Correction>) | reworded(Text) | asked(Text) | left | vouched
 
 // A line that can't be read is one query for all sizes, and has none. `available` is the count that
 // the line started from, which an unchecked line and an older job don't have.
@@ -52,6 +53,12 @@ pub fn Job.decide(edit self, take verdict: Verdict) {
 
   claim @text == old @text and @definitions == old @definitions
 
+  // It replaces nothing, so that reopening it leaves all as it was.
+  if verdict.decision is :vouched {
+    if not @verdicts.has(verdict) { @verdicts.push(verdict) }
+    return
+  }
+
   if verdict.decision is :reworded(_) {
     @verdicts.retain(other => not other.lines().has(verdict.line))
   }
@@ -78,6 +85,10 @@ pub fn Job.withdraw(edit self, index: Size) {
   if verdict.decision is :reworded(_) {
     @verdicts.retain(other => not other.lines().has(verdict.line))
   }
+}
+
+pub fn Job.vouched_lines(self) -> List<Size> {
+  @verdicts.filter(verdict => verdict.decision is :vouched).map(verdict => verdict.line)
 }
 
 pub fn Job.define(edit self, take definition: Definition) {

@@ -35,6 +35,7 @@ pub fn sections(review: Review, job: Job) -> List<Section> {
     Section { title: "Left as printed", items: findings(review, :left) },
     Section { title: "Not settled yet", items: findings(review, none) },
     Section { title: "Not checked", items: unchecked_lines(review) },
+    Section { title: "Taken to leave the count alone", items: vouched_lines(review) },
     Section {
       title: "Stitches as I’ve counted them",
       items: job.definitions.map(it => Item {
@@ -182,6 +183,13 @@ fn unchecked_lines(review: Review) -> List<Item> {
 fn not_checked(review: Review, line: Size) -> Text {
   words = "I haven’t checked this line."
   "{words} {marker_wording.why_in_doubt(review, line) else return words}"
+}
+
+fn vouched_lines(review: Review) -> List<Item> {
+  positions_where(review.lines.size, line => review.lines[line].vouch is :given).map(line => Item {
+    heading: review.lines[line].place() + wording.line_note(review, line),
+    details: ["“{review.corrected_line(line).trim()}”"],
+  })
 }
 
 // `lead` introduces the lines that follow from the query.

@@ -8,7 +8,7 @@ import ./review { Review }
 
 pub fn reread(found: Review, job: Job) -> Pattern {
   text = found.corrected_text()
-  manuscript.read(text.lines(), job.definitions).pattern
+  manuscript.read(text.lines(), job.definitions, job.vouched_lines()).pattern
 }
 
 // Whether the text gives each size the numbers and the counts that were reviewed.

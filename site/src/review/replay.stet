@@ -1,5 +1,5 @@
 // Makes the changes that a job's verdicts call for: first the new wordings, and then the repairs.
-import ../reading/manuscript { Manuscript }
+import ../reading/manuscript { Line, Manuscript }
 import ../rules/figures { Figure }
 import ../rules/pattern { Edit, Pattern, with_edits }
 import ../rules/rows { Count }
@@ -7,7 +7,9 @@ import ./job { Correction, Job, Verdict, repairs_in, rewordings }
 import ./review { Standing }
 
 // The pattern as it's worded now, with the numbers that the designer printed.
-pub fn printed(job: Job) -> Manuscript { manuscript.read(reworded_lines(job), job.definitions) }
+pub fn printed(job: Job) -> Manuscript {
+  manuscript.read(reworded_lines(job), job.definitions, job.vouched_lines())
+}
 
 pub fn reworded_lines(job: Job) -> List<Str> {
   claim result == reworded(job.text.lines(), rewordings(job.verdicts))
@@ -38,6 +40,18 @@ pub fn new_wordings(verdicts: [Verdict], line_count: Size) -> List<Standing> {
   }
 
   changes
+}
+
+// Such a verdict only stands while its line is one that could be given it.
+pub fn vouchings(verdicts: [Verdict], lines: [Line]) -> List<Standing> {
+  var found = List<Standing>()
+  for index, verdict in verdicts {
+    if verdict.decision is :vouched and lines.get(verdict.line)?.vouch is some(:given) {
+      found.push(Standing { index, verdict })
+    }
+  }
+
+  found
 }
 
 // A repair lapses if a number that it changed is no longer there, as when it was made on top of one

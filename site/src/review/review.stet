@@ -48,6 +48,7 @@ pub type Review {
   pub readonly statuses: List<List<Status>>,
   pub readonly queries: List<Query>,
   pub readonly changes: List<Standing>,
+  pub readonly vouchings: List<Standing>,
 }
   // Every line is counted in every size.
   claim @sizes.size > 0 and @checks.size == @sizes.size and @statuses.size == @sizes.size
@@ -117,6 +118,7 @@ pub fn review(job: Job) -> Review {
   claim every query in result.queries { keeps_last_question(query, job.verdicts) }
 
   manuscript.Manuscript { title, sizes, lines, pattern: printed } = take replay.printed(job)
+  vouchings = replay.vouchings(job.verdicts, lines)
   var changes = replay.new_wordings(job.verdicts, lines.size)
   pattern = replay.corrected(printed, job.verdicts, edit changes)
 
@@ -157,6 +159,7 @@ pub fn review(job: Job) -> Review {
     statuses,
     queries: queued(queries, job.verdicts),
     changes,
+    vouchings,
   }
 }
 
@@ -340,7 +343,7 @@ fn answers(verdict: Verdict, query: Query) -> Bool {
   is_same_fault and match verdict.decision {
     :asked(_) => verdict.available is none or verdict.available == query.available
     :left => true
-    :repaired(_) | :reworded(_) => false
+    :repaired(_) | :reworded(_) | :vouched => false
   }
 }
 
@@ -392,7 +395,7 @@ pub fn Standing.spot(self) -> Spot {
 
 // Every verdict that stands, in the order of the pattern.
 pub fn Review.settled(self) -> List<Standing> {
-  (@changes + @queries.filter_map(query => query.answer)).sorted_by(
+  (@changes + @vouchings + @queries.filter_map(query => query.answer)).sorted_by(
     standing => standing.spot().order()
   )
 }

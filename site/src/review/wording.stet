@@ -147,7 +147,10 @@ fn row_counts(labelled: Int, worded: [Int]) -> Text {
 pub fn how_it_reads(review: Review, job: Job, line: Size, text: Str) -> Text {
   var texts = review.lines.map(it => it.text[..])
   texts[line] = text
-  reading = manuscript.read(texts, job.definitions)
+
+  // A new wording drops the line's own verdicts.
+  vouched = job.vouched_lines().filter(other => other != line)
+  reading = manuscript.read(texts, job.definitions, vouched)
   match reading.pattern.instructions[line] {
     :unread => "It would still be unchecked. {why_unread(reading.lines[line])}"
     :note => "That would be a note, with no stitches to count."
@@ -266,5 +269,6 @@ pub fn decision(verdict: Verdict) -> Text {
     :reworded(_) => "Reworded"
     :asked(_) => "Asking the designer"
     :left => if verdict.fault is :unread { "Left unchecked" } else { "Left as printed" }
+    :vouched => "Count stays the same"
   }
 }

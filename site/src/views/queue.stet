@@ -59,6 +59,7 @@ view Settled(standing: Standing) {
       :repaired(_) | :reworded(_) => <Icon name={icons.check} class="mended"/>
       :asked(_) => <Icon name={icons.message_circle}/>
       :left => <Icon name={icons.ellipsis}/>
+      :vouched => <Icon name={icons.equal}/>
     }
     <div><span>{wording.decision(standing.verdict)}</span><small>{name}</small></div>
     <button class="ghost small" aria-label="Reopen {name}" on.click={desk.withdraw(standing)}>

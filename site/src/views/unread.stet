@@ -1,4 +1,6 @@
-// The ways to make a line readable: teach the page a stitch, or reword the line.
+// The ways to get past a line that can't be read: vouch for it, teach the page a stitch, or reword
+// it.
+import icons { Icon }
 import ../desk
 import ../drafts
 import ../reading/glossary { Definition, Width }
@@ -11,6 +13,7 @@ const most_words_in_a_name = 3
 pub view MakeReadable(query: Query) {
   live line = desk.review.lines[query.spot.line]
 
+  if @line.vouch is :offered { <Vouch query={query}/> }
   if @line.problem is some(problem)
       and problem.reason is :unknown_words(name)
       and name.words().list().size <= most_words_in_a_name {
@@ -22,6 +25,20 @@ pub view MakeReadable(query: Query) {
     />
   }
   <Reword key={@line.text} query={query} text={@line.text}/>
+}
+
+view Vouch(query: Query) {
+  <div class="remedy vouch">
+    <div>
+      <strong>"If it ends with as many stitches as it began with, in every size"</strong>
+      <small>
+        "The text stays as it is, and the letter says that this line was taken on trust."
+      </small>
+    </div>
+    <button on.click={desk.decide(query.verdict(:vouched))}>
+      <Icon name={icons.equal}/>"Count stays the same"
+    </button>
+  </div>
 }
 
 view Teach(query: Query, name: Str, written: Str) {
