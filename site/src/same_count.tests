@@ -211,3 +211,33 @@ test "a row that needs the markers says that the line may have moved them" {
     == ["The markers’ places aren’t known after Line 3, since it has words that may move them."]
   expect not tab.is_visible(css(".query button", text: verdict))
 }
+
+test "Counts marks that line, and only that one, as her verdict" {
+  set_time_limit(120s)
+  tab = open_with(armhole)
+  tab.click("Counts")
+  expect tab.count(css(".counts .verdict, .counts .vouched")) == 0
+  tab.click("Queries")
+  tab.click(verdict)
+  tab.click("Counts")
+  expect tab.texts(css(".counts .vouched")) == ["58", "64", "70"]
+  expect tab.texts(css("tr:has(.verdict) .line-number")) == ["4"]
+  expect tab.texts(css(".counts .verdict")) == ["Your verdict: count stays the same"]
+}
+
+test "while the text is edited, the line isn't said to be unchecked until it's changed" {
+  set_time_limit(120s)
+  tab = open_with(armhole)
+  tab.click(verdict)
+  tab.click("Edit text")
+  tab.type("Pattern", "Vest\n{armhole}")
+  expect tab.texts(css(".text-dialog p[role=status]")) == ["4 instructions in 3 sizes."]
+  tab.type("Pattern", armhole.replace("straight", "on"))
+  expect tab.has_text(css(".text-dialog p[role=status]"), "1 can’t be read")
+}
+
+test "Help describes it" {
+  tab = open_with(armhole)
+  tab.click("Help")
+  expect tab.texts(css(".help h3")).has("“{verdict}”")
+}

@@ -102,16 +102,30 @@ pub fn Job.forget(edit self, name: Str) { @definitions.retain(other => other.nam
 // if the sizes have.
 pub fn Job.retype(edit self, text: Str) {
   (before, after) = (@text.lines(), text.lines())
-  var moved = Map<Size, Size>()
-  for change in diff.items(before, after) {
-    if change is :same(from, to) { moved[from] = to }
-  }
-
+  moved = unchanged_lines(before, after)
   has_same_sizes = manuscript.read(before, []).sizes == manuscript.read(after, []).sizes
   @verdicts = @verdicts
     .filter(verdict => has_same_sizes or verdict.size is none)
     .filter_map(verdict => verdict.moved(moved))
   @text = text
+}
+
+// The lines that would still be vouched for if this were the text.
+pub fn Job.vouched_lines_in(self, text: Str) -> List<Size> {
+  vouched = @vouched_lines()
+  if vouched.is_empty() { return [] }
+  moved = unchanged_lines(@text.lines(), text.lines())
+  vouched.filter_map(line => moved.get(line))
+}
+
+// Where each has moved to.
+fn unchanged_lines(before: [Str], after: [Str]) -> Map<Size, Size> {
+  var moved = Map<Size, Size>()
+  for change in diff.items(before, after) {
+    if change is :same(from, to) { moved[from] = to }
+  }
+
+  moved
 }
 
 fn Verdict.is_about(self, other: Verdict) -> Bool {

@@ -9,6 +9,8 @@ button.count.first { background: var(--fault); color: var(--sheet); font-weight:
 button.count.follows { background: var(--warning-soft); color: var(--follows) }
 button.count.unread, button.count.unchecked { color: var(--unknown); font-style: italic }
 button.count.unread { outline: 1px dashed var(--unknown) }
+.verdict { display: block; color: var(--yarn); font-style: italic; white-space: normal }
+.vouched { outline: 1px dashed var(--yarn); color: var(--yarn) }
 .corrected { background: var(--success-soft); color: var(--mended); font-weight: 700 }
 
 .sections { display: block; padding-inline-end: 0.2rem; color: var(--yarn); font-size: 0.78rem; word-spacing: -0.04em; font-variant-numeric: tabular-nums; line-height: 1.35; white-space: normal }

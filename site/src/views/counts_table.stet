@@ -75,6 +75,9 @@ pub view CountsTable() {
             if not entry.section.is_empty() { <strong>{entry.section}</strong> }
             {entry.text}
           </span>
+          if is_vouched(entry.number - 1) {
+            <small class="verdict">"Your verdict: count stays the same"</small>
+          }
         } else {
           <span class="line-number">{entry.number}</span>
         }
@@ -91,6 +94,8 @@ fn opened_section(line: Size) -> Text {
   if desk.review.lines[above].section == section { "" } else { section }
 }
 
+fn is_vouched(line: Size) -> Bool { desk.review.lines.get(line)?.vouch is some(:given) }
+
 view Count(size: Size, line: Size) {
   status = (desk.review.statuses.get(size) else return).get(line) else return
   brief = overview.brief_count(desk.review, size, line)
@@ -106,7 +111,11 @@ view Count(size: Size, line: Size) {
       {brief}
     </button>
   } else {
-    <span class="count" class.corrected={overview.is_corrected(desk.review, size, line)}>
+    <span
+      class="count"
+      class.vouched={is_vouched(line)}
+      class.corrected={overview.is_corrected(desk.review, size, line)}
+    >
       {brief}
     </span>
   }

@@ -68,7 +68,8 @@ view Editor() {
   live is_new = @draft.purpose is :paste
   live title = if @is_new { "Paste a pattern" } else { "Edit the designer’s text" }
   live definitions: List<Definition> = if @is_new { [] } else { desk.job.definitions }
-  live reading = manuscript.read(@draft.text.lines(), @definitions)
+  live vouched: List<Size> = if @is_new { [] } else { desk.job.vouched_lines_in(@draft.text) }
+  live reading = manuscript.read(@draft.text.lines(), @definitions, @vouched)
 
   <dialog.AlertDialog class="text-dialog" aria-label={@title} on.close={@is_open = false}>
     <h2>{@title}</h2>
