@@ -6,6 +6,7 @@
 :root {
   --radius: 10px;
   --font-size: 15px;
+  --gutter: clamp(0.9rem, 3vw, 2rem);
   --font-heading: "Iowan Old Style", "Palatino Linotype", Palatino, Charter, Georgia, serif;
   --paper: light-dark(#f6f1e7, #191817);
   --sheet: light-dark(#fffdf9, #232120);
@@ -23,7 +24,7 @@
 
 html, body { background: var(--paper) }
 
-.top, .app > main { max-width: 76rem; margin-inline: auto; padding-inline: clamp(0.9rem, 3vw, 2rem) }
+.top, .app > main { max-width: 76rem; margin-inline: auto; padding-inline: var(--gutter) }
 .top { display: flex; align-items: center; gap: 0.4rem; padding-block: 0.8rem }
 .top .brand { display: flex; align-items: center; gap: 0.5rem; margin-inline-end: auto; font-weight: 650; color: var(--yarn) }
 .app > main { display: grid; grid-template-columns: minmax(0, 1fr); gap: 1rem; padding-block-end: 4rem }
@@ -57,6 +58,7 @@ h3 { font-family: var(--font-sans); font-size: 1rem }
 /* Seven sizes fit side by side, and a rule keeps one's sections from running into the next's. */
 .counts td.count-only { padding-inline: 0.15rem }
 .counts td.with-sections { padding: 0.4rem 0.15rem; border-inline-start: 1px solid var(--rule); vertical-align: top }
+.narrow-columns td:nth-child(-n + 2), .narrow-columns th:nth-child(-n + 2) { padding-inline: 4px }
 
 .line-number { min-width: 1.6em; color: var(--muted-foreground); font: 0.8rem var(--font-sans); text-align: end }
 

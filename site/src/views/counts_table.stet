@@ -1,5 +1,7 @@
 // Every line's count in every size.
+import browser
 import fields
+import icons { Icon }
 import extra/data_table
 import ../desk
 import ../review/overview
@@ -11,9 +13,16 @@ Entry is fields.Fields
 
 const size_prefix = "size "
 
-// The instructions get the room that's left, and the table scrolls before they have less than this.
-const least_text_width = 260
-const number_width = 60
+// The instructions get the room that's left, and the table scrolls before they have less than
+// `least_text`.
+data Widths { number: data_table.Width, least_text: Int, size: data_table.Width }
+
+const roomy = Widths { number: 60, least_text: 260, size: 120 }
+
+// These leave room on a phone for the first size.
+const narrow = Widths { number: 48, least_text: 208, size: 104 }
+
+fn Widths.least_total(self, size_count: Size) -> Int { @number + @least_text + size_count * @size }
 
 pub view CountsTable() {
   live entries: List<Entry> = overview.pieces(desk.review)
@@ -27,19 +36,31 @@ pub view CountsTable() {
   live has_markers =
     desk.review.pattern.instructions.any(it => it.as_cast_on()?.has_markers == true)
 
+  // How much of the table can be in view, once that's been measured.
+  var room: Int? = none
+
+  fn measure(box: HTMLElement) { ResizeObserver(_ => @room = box.client_width).observe(box) }
+
   // Many sizes get narrower columns.
-  live size_width: data_table.Width = if desk.review.sizes.size > 5 { 104 } else { 120 }
-  live least_width = number_width + least_text_width + desk.review.sizes.size * @size_width
+  live widths = if @room is some(width) and width < roomy.least_total(1) {
+    narrow
+  } else if desk.review.sizes.size > 5 {
+    Widths { ..roomy, size: narrow.size }
+  } else {
+    roomy
+  }
+
+  live least_width = @widths.least_total(desk.review.sizes.size)
 
   live columns = [
-    data_table.column("number", "Line", sortable: false, width: number_width),
+    data_table.column("number", "Line", sortable: false, width: @widths.number),
     data_table.column("text", "Instruction", sortable: false, cell_class: "wrap"),
   ]
     + List.filled_by(desk.review.sizes.size, size => {
       data_table.column(
         "{size_prefix}{size}",
         desk.review.sizes[size],
-        width: @size_width,
+        width: @widths.size,
         numeric: true,
         cell_class: if @has_markers { "with-sections" } else { "count-only" },
         has_data: false,
@@ -48,7 +69,11 @@ pub view CountsTable() {
 
   live table = data_table.table(@entries, entry => "{entry.number}", @columns, is_paged: false)
 
-  <section class="counts sheet" style.--least-width="{@least_width}px">
+  <section
+    class="counts sheet"
+    class.narrow-columns={@widths == narrow}
+    style.--least-width="{@least_width}px"
+  >
     <header>
       <p class="muted">
         "The stitches that each line uses → makes. “86 of 89” is a row that uses 86 when it has 89."
@@ -58,12 +83,25 @@ pub view CountsTable() {
       </p>
       <data_table.Search table={@table} label="Find a line"/>
     </header>
+    if @room is some(width) and width < @least_width {
+      <p class="more-sizes">
+        if desk.review.sizes.size > 1 {
+          "Scroll sideways for more sizes"
+        } else {
+          "Scroll sideways for the counts"
+        }
+        <Icon name={icons.move_horizontal}/>
+      </p>
+    }
     <data_table.Table
       table={@table}
       label="Counts"
       empty="There are no rows to count."
       cards={false}
       style.max-height="75vh"
+      style.margin-inline="0"
+      style.padding-inline="0"
+      on.mount={measure(element)}
     >
       view cell(entry, field) {
         if field.strip_prefix(size_prefix)?.to_int() is some(index)

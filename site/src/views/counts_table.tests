@@ -1,4 +1,4 @@
-import test_tabs { css }
+import test_tabs { BrowserTab, css }
 import ../app_helpers { open_with }
 import ../markers { raglan }
 
@@ -74,8 +74,39 @@ test "no cell is cut off, with any number of sizes, with or without markers, in 
 
     // An instruction isn't squeezed to a few letters a line instead.
     expect tab.bounding_boxes(css("td .line-text")).all(box => box.width >= 200.0)
+    expect (width, tab.is_visible(css(".more-sizes"))) == (width, sizes_in_view(tab) < size_count)
+    if width >= 390 { expect sizes_in_view(tab) >= 1 }
     if width >= 1280 and size_count <= 7 {
       expect not tab.overflows_horizontally(css(".counts div"))
     }
   }
+}
+
+const one_row = """
+  Sizes: XS (S, M, L, XL, 2X, 3X)
+  Cast on 80 (84, 88, 92, 96, 100, 104) sts.
+  Row 1: K1, ssk, k to last 3 sts, k2tog, k1. 78 (82, 86, 90, 94, 98, 102) sts.
+  """
+
+const sign = "Scroll sideways for more sizes"
+
+// How many of the sizes' columns are wholly in view.
+fn sizes_in_view(tab: BrowserTab) -> Int {
+  box = tab.bounding_box(css(".counts div:has(> table)"))
+  tab.bounding_boxes(css(".counts th"))[2..]
+    .count(column => column.x + column.width <= box.x + box.width + 0.5)
+}
+
+test "a phone shows whole instructions and the first size, and says that there are more" {
+  set_time_limit(120s)
+  tab = open_with(one_row)
+  tab.click("Counts")
+  for (width, in_view) in [(390, 1), (820, 3), (1280, 7), (390, 1)] {
+    tab.resize(width, 800)
+    expect (width, sizes_in_view(tab), tab.is_visible(sign)) == (width, in_view, in_view < 7)
+    expect tab.texts(css("td .line-text")) == one_row.lines()[1..].map(line => "{line}")
+    expect not tab.overflows_horizontally(css("html, .counts td"))
+  }
+
+  expect tab.texts(css("td:nth-child(3) .count")) == ["80", "80 → 78"]
 }
