@@ -144,6 +144,26 @@ test "so can any jumble of rows among markers" (lines: Lines) {
   review_and_repair(Job { text: text_of("CO 7 (8, 9), pm, CO 6", lines, marker_scraps) })
 }
 
+test "and so can either, once she has vouched for every line that she can" (lines: Lines) {
+  set_time_limit(180s)
+  var job = Job {
+    text: if each(false, true) {
+      text_of("CO 12 (13, 16) sts", lines, scraps)
+    } else {
+      text_of("CO 7 (8, 9), pm, CO 6", lines, marker_scraps)
+    },
+  }
+
+  found = review.review(job)
+  for query in found.queries {
+    if found.lines[query.spot.line].vouch is :offered { job.decide(query.verdict(:vouched)) }
+  }
+
+  // No such verdict puts another out of force.
+  expect review.review(job).vouchings.size == job.verdicts.size
+  review_and_repair(job)
+}
+
 fn review_and_repair(job: Job) {
   before = review.review(job)
   expect before.corrected_text() == job.text
@@ -154,8 +174,8 @@ fn review_and_repair(job: Job) {
     expect needle.picture(before, size, query.spot.line) is not none
     for offer in offers.offers(before, query) {
       expect not wording.repair_title(before, offer.repair).is_empty()
-      after = review.review(Job { ..job, verdicts: [offer.verdict] })
-      reread = review.review(Job { text: after.corrected_text() })
+      after = review.review(Job { ..job, verdicts: job.verdicts + [offer.verdict] })
+      reread = review.review(Job { ..job, text: after.corrected_text() })
       expect review.fault_of(reread.checks[size][query.spot.line])
         is not some(:misfit(_, _) | :marker(_, _))
       for other in 0..3 {
