@@ -1,6 +1,6 @@
 // Decides what each line is, from its words and from the lines above it.
 import unicode
-import ../rules/counts { Instruction }
+import ../rules/counts { Instruction, works_no_row }
 import ../rules/markers { Course }
 import ../rules/rows { Amount, Row }
 import ../rules/work { Work }
@@ -69,6 +69,8 @@ pub fn LineReader.read(
   whole: Cursor,
   is_vouched: Bool,
 ) -> (Reading, Problem?) {
+  claim if result.0.vouch is :given { is_vouched and works_no_row(result.0.instruction) }
+
   var reading = Reading { instruction: :note }, problem: Problem? = none
   reading.instruction = @instruction(text, whole, edit reading) catch found {
     problem = found

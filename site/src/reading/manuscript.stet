@@ -1,5 +1,5 @@
 // Reads a whole pattern.
-import ../rules/counts { Instruction }
+import ../rules/counts { Instruction, works_no_row }
 import ../rules/figures { Figure, are_in_order }
 import ../rules/pattern { Pattern }
 import ./cursor { Cursor, Problem }
@@ -39,6 +39,13 @@ pub fn read(texts: [Str], definitions: [Definition], vouched: [Size] = []) -> Ma
     result.lines[line].text == text and is_as_printed(line, result.pattern)
   }
 
+  // A line is only taken on trust if it was vouched for, and then it works no row.
+  claim every at, line in result.lines {
+    if line.vouch is :given {
+      vouched.has(at) and works_no_row(result.pattern.instructions[at])
+    }
+  }
+
   var figures = List<Figure>(), all_tokens = List<List<Token>>()
   for line, text in texts {
     invariant are_in_order(figures) and every figure in figures { figure.span.line < line }
@@ -75,6 +82,9 @@ fn read_lines(
 ) -> (List<Line>, List<Instruction>) {
   claim result.0.size == texts.size and result.1.size == texts.size
   claim every line, text in texts { result.0[line].text == text }
+  claim every at, line in result.0 {
+    if line.vouch is :given { vouched.has(at) and works_no_row(result.1[at]) }
+  }
 
   var reader = LineReader(definitions, sizes.size_phrases(texts)), headings = Headings {}
   var found = List<Line>(), instructions = List<Instruction>(), signs = List<Sign>()
@@ -103,6 +113,9 @@ fn read_lines(
 
 fn find_pieces_with_markers(edit instructions: List<Instruction>) {
   claim instructions.size == old instructions.size
+  claim every line, was in old instructions {
+    if works_no_row(was) { works_no_row(instructions[line]) }
+  }
 
   var has_markers = false
   for line in reverse 0..instructions.size {

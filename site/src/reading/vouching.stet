@@ -17,6 +17,8 @@ pub type Vouch = barred | offered | given
 
 // What a line within a piece does if it's vouched for. Returns none if it can't be.
 pub fn work_of(line: Cursor, problem: Problem, definitions: [Definition]) -> Work? {
+  claim if result is some(work) { work.rows.is_empty() }
+
   if problem.reason is :wrong_size_count(_, _) { return none }
   var written = copy line
   if labels.cut_label(edit written) is some(label) {

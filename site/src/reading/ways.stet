@@ -1,5 +1,5 @@
 // Decides which lines are worked flat and which in the round.
-import ../rules/counts { Instruction }
+import ../rules/counts { Instruction, works_no_row }
 import ./cursor { Cursor }
 import ./turns
 
@@ -61,6 +61,9 @@ fn is_row_word(word: Str) -> Bool { word is "row" | "rows" | "rnd" | "rnds" | "r
 // start of a piece as the first that does say. A piece that never says is flat.
 pub fn settle(edit instructions: List<Instruction>, signs: [Sign]) {
   claim instructions.size == old instructions.size
+  claim every line, was in old instructions {
+    if works_no_row(was) { works_no_row(instructions[line]) }
+  }
 
   var way = Way.unknown, was_round = false
   for line in 0..instructions.size {

@@ -2,7 +2,7 @@
 import ../rules/counts { is_knittable }
 import ../rules/pattern { Edit, with_edits }
 import ../rules/rows { Count }
-import ./job { Job, Verdict, repairs_in, rewordings }
+import ./job { Job, Verdict, repairs_in, rewordings, vouchings }
 import ./offers { Offer, are_for_distinct_sizes, is_sound, move_alike }
 import ./replay { after_verdict, replayed }
 import ./review { Query, Review }
@@ -36,9 +36,11 @@ spec fn taken(offer: Offer, with_alike: Bool) -> [Offer] {
 }
 
 spec fn adds(after: [Verdict], before: [Verdict], added: [Offer]) -> Bool {
-  rewordings(after) == rewordings(before) and every size: Size {
-    repairs_in(after, size) == repairs_in(before, size) + verdicts_in(added, size)
-  }
+  rewordings(after) == rewordings(before)
+    and vouchings(after) == vouchings(before)
+    and every size: Size {
+      repairs_in(after, size) == repairs_in(before, size) + verdicts_in(added, size)
+    }
 }
 
 spec fn verdicts_in(added: [Offer], size: Size) -> [Verdict] {
@@ -64,6 +66,7 @@ pub proof fn accepting_makes_the_repair(job: Job, query: Query, choice: Size, wi
       and accepted(job, offer, with_alike) returns next
       and review.review(next) returns after {
     prove replay.reworded_lines(next) == replay.reworded_lines(job)
+    prove next.vouched_lines() == job.vouched_lines()
     prove replay.printed(next).pattern == replay.printed(job).pattern
     replays_make_repairs(
       replay.printed(job).pattern,

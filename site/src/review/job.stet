@@ -41,6 +41,10 @@ pub spec fn rewordings(verdicts: [Verdict]) -> [Verdict] {
   verdicts.filter(verdict => verdict.decision is :reworded(_))
 }
 
+pub spec fn vouchings(verdicts: [Verdict]) -> [Verdict] {
+  verdicts.filter(verdict => verdict.decision is :vouched)
+}
+
 // A new question or stet replaces an earlier one on the same fault and count, and a new wording
 // replaces all that was decided about the old.
 pub fn Job.decide(edit self, take verdict: Verdict) {
@@ -51,9 +55,15 @@ pub fn Job.decide(edit self, take verdict: Verdict) {
     }
   }
 
+  claim if verdict.decision is :repaired(_) { vouchings(@verdicts) == vouchings(old @verdicts) }
+
+  // "Count stays the same" replaces nothing, so that reopening it leaves all as it was.
+  claim if verdict.decision is :vouched {
+    @verdicts == old @verdicts + if (old @verdicts).has(verdict) { [] } else { [verdict] }
+  }
+
   claim @text == old @text and @definitions == old @definitions
 
-  // It replaces nothing, so that reopening it leaves all as it was.
   if verdict.decision is :vouched {
     if not @verdicts.has(verdict) { @verdicts.push(verdict) }
     return
@@ -64,23 +74,25 @@ pub fn Job.decide(edit self, take verdict: Verdict) {
   }
 
   proof keeps_changes(@verdicts, verdict)
-  @verdicts.retain(
-    other => other.decision is :repaired(_) | :reworded(_) or not other.is_about(verdict)
-  )
+  @verdicts.retain(other => not verdict.replaces(other))
   @verdicts.push(verdict)
 }
 
 proof fn keeps_changes(verdicts: [Verdict], verdict: Verdict) {
-  spec kept = verdicts.filter(
-    other => other.decision is :repaired(_) | :reworded(_) or not other.is_about(verdict)
-  )
-  claim rewordings(kept) == rewordings(verdicts)
+  spec kept = verdicts.filter(other => not verdict.replaces(other))
+  claim rewordings(kept) == rewordings(verdicts) and vouchings(kept) == vouchings(verdicts)
   claim every size: Size { repairs_in(kept, size) == repairs_in(verdicts, size) }
 
   if verdicts.size > 0 { keeps_changes(verdicts[..verdicts.size - 1], verdict) }
 }
 
 pub fn Job.withdraw(edit self, index: Size) {
+  // Reopening "Count stays the same" takes back that verdict, and nothing else.
+  claim if (old @verdicts)[index].decision is :vouched {
+    identical(self, Job { ..old self, verdicts: @verdicts })
+      and @verdicts == (old @verdicts)[..index] + (old @verdicts)[index + 1..]
+  }
+
   verdict = @verdicts.remove(index)
   if verdict.decision is :reworded(_) {
     @verdicts.retain(other => not other.lines().has(verdict.line))
@@ -88,6 +100,8 @@ pub fn Job.withdraw(edit self, index: Size) {
 }
 
 pub fn Job.vouched_lines(self) -> List<Size> {
+  claim result == vouchings(@verdicts).map(verdict => verdict.line)
+
   @verdicts.filter(verdict => verdict.decision is :vouched).map(verdict => verdict.line)
 }
 
@@ -128,8 +142,9 @@ fn unchanged_lines(before: [Str], after: [Str]) -> Map<Size, Size> {
   moved
 }
 
-fn Verdict.is_about(self, other: Verdict) -> Bool {
-  (@line, @size, @fault, @available) == (other.line, other.size, other.fault, other.available)
+fn Verdict.replaces(self, other: Verdict) -> Bool {
+  other.decision is :asked(_) | :left
+    and (@line, @size, @fault, @available) == (other.line, other.size, other.fault, other.available)
 }
 
 // The lines that it's about or changes.

@@ -29,6 +29,16 @@ pub fn sections(review: Review, job: Job) -> List<Section> {
     }
   }
 
+  // Each line that's counted on the editor's word is named, with its number and its words.
+  claim every at, line in review.lines {
+    if line.vouch is :given {
+      any section in result {
+        section.title == "Taken to leave the count alone"
+          and any item in section.items { quotes(item, review, at) }
+      }
+    }
+  }
+
   all: List<Section> = [
     Section { title: "Questions for you", items: questions(review) },
     Section { title: "Corrections I’ve made", items: corrections(review, job) },
@@ -72,6 +82,11 @@ spec fn reports(item: Item, review: Review, query: Query) -> Bool {
   names_spot(item.heading, review, query.spot) and every line in query.followers {
     any detail in item.details { detail.contains("{line + 1}") }
   }
+}
+
+spec fn quotes(item: Item, review: Review, line: Size) -> Bool {
+  names_spot(item.heading, review, Spot { line, size: none })
+    and any detail in item.details { detail.contains(review.corrected_line(line).trim()) }
 }
 
 spec fn names_spot(heading: Str, review: Review, spot: Spot) -> Bool {
@@ -186,6 +201,12 @@ fn not_checked(review: Review, line: Size) -> Text {
 }
 
 fn vouched_lines(review: Review) -> List<Item> {
+  claim every at, line in review.lines {
+    if line.vouch is :given {
+      any item in result { quotes(item, review, at) }
+    }
+  }
+
   positions_where(review.lines.size, line => review.lines[line].vouch is :given).map(line => Item {
     heading: review.lines[line].place() + wording.line_note(review, line),
     details: ["“{review.corrected_line(line).trim()}”"],

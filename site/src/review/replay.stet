@@ -43,7 +43,7 @@ pub fn new_wordings(verdicts: [Verdict], line_count: Size) -> List<Standing> {
 }
 
 // Such a verdict only stands while its line is one that could be given it.
-pub fn vouchings(verdicts: [Verdict], lines: [Line]) -> List<Standing> {
+pub fn vouchings_in_force(verdicts: [Verdict], lines: [Line]) -> List<Standing> {
   var found = List<Standing>()
   for index, verdict in verdicts {
     if verdict.decision is :vouched and lines.get(verdict.line)?.vouch is some(:given) {

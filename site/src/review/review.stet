@@ -107,6 +107,7 @@ spec fn asks_at(verdict: Verdict, spot: Spot) -> Bool {
 pub fn review(job: Job) -> Review {
   claim replay.printed(job) returns _
   claim is_replay(result.pattern, replay.printed(job).pattern, job.verdicts)
+  claim result.lines == replay.printed(job).lines
 
   // The counts are those of the pattern with its corrections made.
   claim is_counted(result)
@@ -118,7 +119,7 @@ pub fn review(job: Job) -> Review {
   claim every query in result.queries { keeps_last_question(query, job.verdicts) }
 
   manuscript.Manuscript { title, sizes, lines, pattern: printed } = take replay.printed(job)
-  vouchings = replay.vouchings(job.verdicts, lines)
+  vouchings = replay.vouchings_in_force(job.verdicts, lines)
   var changes = replay.new_wordings(job.verdicts, lines.size)
   pattern = replay.corrected(printed, job.verdicts, edit changes)
 

@@ -28,6 +28,10 @@ pub fn CastOn.needle(self, numbers: [Count]) -> Needle {
 // piece, so a cast-on below that is a `cast_on_if_empty`.
 pub type Instruction = note | cast_on(CastOn) | cast_on_if_empty(CastOn) | work(Work) | unread
 
+pub spec fn works_no_row(instruction: Instruction) -> Bool {
+  instruction is :work(work) and work.rows.is_empty()
+}
+
 // A cast-on of either kind.
 pub fn Instruction.as_cast_on(self) -> read CastOn? {
   match self {
