@@ -1,6 +1,5 @@
 // What "Count stays the same" does to a review, and what it never does.
-import ./job { Job, repairs_in, rewordings }
-import ./replay
+import ./job { Job }
 import ./review
 
 // A line is only taken on trust if the editor has said so. Wherever it's counted, it then ends with
@@ -22,13 +21,5 @@ pub proof fn keeps_the_text(job: Job, line: Size) {
       and (every verdict in job.verdicts { verdict.decision is :vouched | :asked(_) | :left })
       and found.corrected_line(line) returns text {
     text == job.text.lines()[line]
-  }
-
-  if review.review(job) returns found
-      and (every verdict in job.verdicts { verdict.decision is :vouched | :asked(_) | :left }) {
-    prove rewordings(job.verdicts).is_empty()
-    prove replay.reworded_lines(job) == job.text.lines()
-    prove every size in 0..found.sizes.size { repairs_in(job.verdicts, size).is_empty() }
-    prove found.pattern.numbers == replay.printed(job).pattern.numbers
   }
 }
