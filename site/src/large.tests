@@ -1,6 +1,8 @@
 // A pattern far longer than a real sweater's, with nine sizes and a wrong total every ten rows.
+import json
 import test_tabs { css }
 import ./app_helpers { open_with }
+import ./review/job { Job, Verdict }
 
 fn graded(first: Int) -> Text {
   "{first} ({List.filled_by(8, size => "{first + (size + 1) * 8}").join(", ")})"
@@ -61,4 +63,26 @@ test "so can a long yoke that has a fault at its markers every few rounds" with 
     == ["360 first faults", "0 errors that follow", "0 lines unchecked"]
   tab.click("Accept: Change “K29” to “K28”")
   expect tab.texts(css(".tally li"))[0] == "359 first faults"
+}
+
+test "so can one with hundreds of lines that have been vouched for" with test_tabs {
+  set_time_limit(120s)
+  text = long_pattern(8).replace("Row ", "Cont straight until it meas 9 cm.\nRow ")
+  var job = Job { text }
+  for line, words in text.lines() {
+    if words.starts_with("Cont") and line > 4 {
+      job.decide(Verdict { line, size: none, fault: :unread, decision: :vouched })
+    }
+  }
+
+  tab = open_with("")
+  tab.store(:local, "job", json.encode(job))
+  tab.reload()
+  expect tab.texts(css(".tally li"))
+    == ["315 first faults", "0 errors that follow", "100 lines unchecked"]
+  tab.click("Count stays the same")
+  expect tab.texts(css(".tally li"))
+    == ["360 first faults", "0 errors that follow", "0 lines unchecked"]
+  tab.click("Letter")
+  expect tab.count(css(".letter section:last-child li")) == 400
 }
