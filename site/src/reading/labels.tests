@@ -67,3 +67,27 @@ test "one that says any more leaves its shaping unchecked" {
   )
   expect (label, counted("CO 8\n{label}: k2tog, k to end")) == (label, "8 ?")
 }
+
+test "an instruction in front of a label leaves its line unchecked" {
+  label = each(
+    "Place sleeve sts on hold. Next rnd",
+    "Kfb in each st. Next rnd",
+    "Work Chart A, then next rnd",
+    "Row 3 (dec both ends of row)",
+  )
+  for total in [80, 120] {
+    text = "Cast on 120 sts.\n{label}: Knit. ({total} sts)\nNext rnd: Knit."
+    expect (text, counted(text)) == (text, "120 ? ~")
+  }
+}
+
+test "harmless words and a row's name don't" {
+  text = """
+    Cast on 40 sts.
+    Change to larger needles. Next row: *K2, k2tog; rep from * to end. (30 sts)
+    With WS facing, next row: P2tog, p to end. (29 sts)
+    Row 3 (dec row): K2tog, k to end. (28 sts)
+    Row 4 (buttonhole row): P2, yo, p2tog, p to end. (28 sts)
+    """
+  expect counted(text) == "40 30 29 28 28"
+}
