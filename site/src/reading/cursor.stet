@@ -103,6 +103,11 @@ pub fn Cursor.has(self, phrase: Str) -> Bool {
   false
 }
 
+// Whether the last token is left, and is one of these words.
+pub fn Cursor.ends_with(self, words: Str) -> Bool {
+  not @is_done() and (Cursor { ..self, at: @tokens.size - 1 }).sees(words)
+}
+
 pub fn Cursor.up_to(self, end: Size) -> Cursor { Cursor { ..self, tokens: @tokens[..end] } }
 
 // Drops any of these marks, such as ".|;", from the end.

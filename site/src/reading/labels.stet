@@ -1,15 +1,18 @@
 // What comes before a line's colon, as in "Row 3 (RS):", "Dec rnd:" or "Gauge:".
-import ../rules/markers { Side }
-import ./asides
+import ../rules/markers { Cue, Side }
 import ./cursor { Cursor }
+import ./naming
 import ./totals
 import ./turns
 
 pub const row_word = "row|rows|rnd|rnds|round|rounds|r"
 pub const rows_word = "rows|rnds|rounds"
 
+pub const may_say_more = "The words before the colon may do more than name the row."
+
 // "Rows 2–6" are worked one after another. "Rows 2, 4 and 6" and "Row 2 and all WS rows" have
-// others between them.
+// others between them. `lead` has the cues in any words that come first, as in "Work even. Next
+// row".
 pub data RowLabel {
   name: Text = "",
   numbers: List<Int> = [],
@@ -18,12 +21,8 @@ pub data RowLabel {
   is_scattered: Bool = false,
   covers_gaps: Bool = false,
   side: Side? = none,
+  lead: List<Cue> = [],
 }
-
-const label_words: List<Str> = [
-  "[|as|follows|through|nd|rd|th|all|every|each|other|alt|alternate|odd|foll|following",
-  "dec|inc|decrease|increase|decreases|increases|setup|up|eyelet|eyelets|buttonhole|lace|cc1|cc2",
-]
 
 const note_words = "note|notes|tip|gauge|tension|yarn|yarns|needle|needles|notions|materials|"
   + "measurements|finished|abbreviations|size|sizes|designer|design|by|difficulty|ease"
@@ -89,34 +88,20 @@ pub fn read_row_label(label: Cursor) -> RowLabel? {
   if not label.has(row_word) { return none }
   if label.has("only|size|sizes") { fail label.unclear_rest("It’s only for some of the sizes.") }
   var cursor = label
-  var found = read_next_few(edit cursor)
-    else read_numbers(edit cursor)
-    else RowLabel { name: name_of(label), is_scattered: label.has(rows_word) }
+  numbered = read_next_few(edit cursor) else read_numbers(edit cursor)
   if cursor.has("#") {
     fail label.unclear_rest("The page can’t tell which rows these are.")
   }
 
-  if not only_names_rows(label) {
-    fail label.unclear_rest("The words before the colon may do more than name the row.")
-  }
-
-  found.side = turns.side_in(label)
-  recurs =
-    cursor.has("all|every|each|alt|alternate|odd|even") or label.has("and|& the? foll|following")
+  own = naming.row_name_in(label, past_numbers: if numbered is none { 0 } else { cursor.at })
+    else fail label.unclear_rest(may_say_more)
+  lead = label.up_to(own.at)
+  var found = numbered else RowLabel { name: name_of(own), is_scattered: own.has(rows_word) }
+  found.lead = turns.cues_in(lead)
+  found.side = turns.side_in(if lead.without_last(",|.").ends_with("facing") { label } else { own })
+  recurs = own.has("all|every|each|alt|alternate|odd|even") or own.has("and|& the? foll|following")
   if not recurs { return found }
   RowLabel { ..found, is_scattered: true, covers_gaps: true }
-}
-
-// A row may have any name, as in "Eyelet row". Each of a label's other words has to be known.
-fn only_names_rows(label: Cursor) -> Bool {
-  var cursor = copy label
-  while cursor.has(row_word) { cursor.at += 1 }
-  loop {
-    asides.skip_harmless(edit cursor, allows_figures: true)
-    if not cursor.eat_any(label_words) { break }
-  }
-
-  cursor.is_done() and not label.has("at|across|around|evenly|until")
 }
 
 // Such as "Next 2 rows".

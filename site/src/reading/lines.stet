@@ -9,6 +9,7 @@ import ./cast_ons { read_cast_on }
 import ./cursor { Cursor, Problem }
 import ./glossary { Definition }
 import ./labels { RowLabel, row_word }
+import ./naming
 import ./passing { Removal }
 import ./repeats { History }
 import ./shaping
@@ -157,6 +158,13 @@ fn LineReader.instruction(
   }
 
   @refuse_some_sizes(label)
+  if @piece is :knitting
+      and not body.is_done()
+      and read_cast_on(body) is none
+      and not naming.only_names_section(label) {
+    fail label.unclear_rest(labels.may_say_more)
+  }
+
   reading.heading = if body.is_done() { @heading(words, label) } else { words }
   @gap = :heading
   if body.is_done() { :note } else { @unlabeled(body, edit reading) }

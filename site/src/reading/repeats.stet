@@ -42,7 +42,7 @@ fn History.next_number(self, label: RowLabel) -> Int? {
 
 // The cues in a row's label.
 pub fn History.cues_of(self, label: RowLabel) -> List<Cue> {
-  var cues = List<Cue>()
+  var cues = copy label.lead
   if @next_number(label) is some(number) { cues.push(:numbered(number, number > @last_number + 1)) }
 
   if label.side is some(side) { cues.push(:next_is(side)) }
@@ -56,6 +56,7 @@ pub fn History.record(edit self, line: Size, label: RowLabel, work: Work) {
     (@gap_filler, @standing, @last_listed) = (none, none, 0)
   }
 
+  if implies_rows(label.lead) { @forget_latest() }
   is_known = work.rounds is :times(amount)
     and amount.figure is none
     and amount.plus * work.rows.size == label.row_count
