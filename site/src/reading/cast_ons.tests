@@ -1,4 +1,5 @@
 import ../rules/tracker { ends }
+import ./manuscript { counted }
 
 test ends {
   "Cast on 20 sts, pm, cast on 10 sts."          => "20|10"
@@ -23,4 +24,16 @@ test "flat work turns after a cast-on with markers" {
 test "a size may have no stitches on one side of a round's marker" {
   text = "Sizes: S (M)\nCO 0 (4), pm, CO 10. Join in the round."
   expect ends(text, 0) == "10" and ends(text, 1) == "4|10"
+}
+
+test "“Begin with 4 rounds” casts nothing on" {
+  line = each("Begin with 4 rounds in garter stitch.", "Begin with 2 inches of ribbing.")
+  text = "Cast on 80 sts.\nRnd 1: *K2, p2; rep from * around.\nBody\n{line}\nRnd 2: Knit. (80 sts)"
+  expect counted(text) == "80 80 - ? ~"
+  expect counted(text, vouched: [3]) == "80 80 - 80 80"
+}
+
+test "nor does “Start with 4 mm needles”" {
+  cast_on = each("Cast on 80 sts.", "Start with 80 sts.")
+  expect counted("Hat\nStart with 4 mm needles.\n{cast_on}\nRnd 1: Knit. (80 sts)") == "- - 80 80"
 }
