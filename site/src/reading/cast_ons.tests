@@ -37,3 +37,68 @@ test "nor does “Start with 4 mm needles”" {
   cast_on = each("Cast on 80 sts.", "Start with 80 sts.")
   expect counted("Hat\nStart with 4 mm needles.\n{cast_on}\nRnd 1: Knit. (80 sts)") == "- - 80 80"
 }
+
+const openings: List<Str> = [
+  "Begin with",
+  "Start with",
+  "With CC, begin with",
+  "Cast on",
+  "Pick up",
+  "Pick up and knit",
+  "Cast on 20 sts, pm, cast on",
+]
+
+const other_things: List<Str> = [
+  " rounds",
+  " rnds in garter stitch",
+  " more rounds",
+  " garter rounds",
+  " st st rounds",
+  " inches of ribbing",
+  " in of ribbing",
+  " in.",
+  "\" of ribbing",
+  "” of ribbing",
+  " cm",
+  "–5 cm of rib",
+  " to 5 cm of rib",
+  " (4.5) mm needles",
+  "mm needles",
+  " dpns",
+  " circular needles",
+  " stitch marker",
+  "-st rib",
+]
+
+test "no number of anything but stitches is ever a starting count, for a repair to change" {
+  opening = openings[each(0..openings.size)]
+  for things in other_things {
+    for above in ["", "CO 80\n# Body\n", "CO 80\nFrob.\n# Body\n", "CO 80\nBind off.\n"] {
+      text = "{above}{opening} 4{things}"
+      last = manuscript.read(text.lines(), []).pattern.instructions.last()
+      expect (text, last is some(:note | :unread)) == (text, true)
+    }
+  }
+}
+
+test "a number of stitches is, whether or not it says so" {
+  line = each(
+    "Begin with 4 sts.",
+    "Start with 4 stitches in MC.",
+    "Start with 4.",
+    "CO 4 st.",
+    "CO 4 loosely.",
+    "Cast on 4 in MC.",
+    "Cast on 4 with 3 mm needles.",
+    "Cast on 4 (long-tail method).",
+    "Cast on 4, pm and join.",
+    "Cast on 4 and join to work in the round.",
+    "Pick up 4 along the neck edge.",
+    "Cast on 1 st, pm, cast on 3 more.",
+  )
+  expect (line, counted(line)) == (line, "4")
+}
+
+test "a needle's sizes aren't taken for a cast-on's" {
+  expect counted("Start with 4 (5) mm needles.\nCast on 80 (88, 96) sts.") == "- 80"
+}
