@@ -9,17 +9,27 @@ import ./turns
 
 const verbs: List<Str> = ["co", "cast on", "pick up and knit|k", "pick up"]
 
+// These can follow a cast-on's number, and can't be what it counts.
+const sequels: List<Str> = [
+  "with|using|on|for|from|along|around|at|loosely|provisionally|evenly|pm|place|join|work|continue",
+  "in the|a|b|c|mc|cc|main|contrast|color|colour|yarn|rib|ribbing|patt|pattern",
+  "long tail",
+]
+
 // Reads "With smaller needles, cast on 82 (90) sts. Join in the round." and "CO 20, pm, CO 10".
 pub fn read_cast_on(body: Cursor) -> CastOn? {
   var cursor = asides.without_asides(body)
   asides.skip_lead_in(edit cursor)
   before = turns.cues_in(body.up_to(cursor.at))
-  if not cursor.eat_any(verbs) and not cursor.eat("start|begin with") { return none }
+  has_verb = cursor.eat_any(verbs)
+  if not has_verb and not cursor.eat("start|begin with") { return none }
+  if not counts_stitches(cursor, has_verb) { return none }
   var figures: List<Size> = [try cursor.figure_in("loosely? # {sts}?")]
   while next_section(cursor) is some((marker, number)) {
     words = cursor.up_to(marker)
     if not says_no_more(words) or words.has("pm|marker") { return none }
     cursor.at = number
+    if not counts_stitches(cursor, has_verb: true) { return none }
     figures.push(try cursor.figure_in("another? # more? {sts}?"))
   }
 
@@ -28,6 +38,23 @@ pub fn read_cast_on(body: Cursor) -> CastOn? {
     figures,
     course: Course { before, after: turns.cues_in(Cursor { ..body, at: cursor.at }) },
   }
+}
+
+// Whether the next number is of stitches, as it isn't in "Begin with 4 rounds" or "Pick up 2–3 cm".
+// If it doesn't say, only a verb such as "cast on" lets any words follow it.
+fn counts_stitches(rest: Cursor, has_verb: Bool) -> Bool {
+  var cursor = asides.first_sentence(rest)
+  if not cursor.eat("loosely|another? # more?") { return false }
+  if cursor.sees("sts|stitches") { return true }
+
+  // One "st" may begin "st st" or "stitch marker".
+  is_of_stitches = cursor.eat("st|stitch") or has_verb
+  while not cursor.is_done()
+      and (cursor.sees("#|,|;|(|)|-|and|to") or cursor.next()[0].is_digit()) {
+    cursor.at += 1
+  }
+
+  cursor.is_done() or (is_of_stitches and cursor.eat_any(sequels))
 }
 
 // Finds a marker that has more stitches cast on after it. Returns where it is, and their number is.
