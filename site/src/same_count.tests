@@ -1,6 +1,7 @@
 // The verdict "Count stays the same", as the editor meets it.
 import test_tabs { BrowserTab, css }
-import ./app_helpers { open_with }
+import ./app_helpers { open_job, open_with }
+import ./review/job { Job, Verdict }
 
 with test_tabs
 
@@ -240,4 +241,45 @@ test "Help describes it" {
   tab = open_with(armhole)
   tab.click("Help")
   expect tab.texts(css(".help h3")).has("“{verdict}”")
+}
+
+fn for_one_size(heading: Str) -> Text {
+  """
+    Sizes: S (M, L)
+    Cast on 40 (44, 48) sts.
+    {heading}
+    Next row: K1, ssk, k to last 3 sts, k2tog, k1.
+    All sizes:
+    Next row: Purl. 40 (44, 46) sts.
+    """
+}
+
+test "it isn't offered for a line that names a size, and one that's saved there has no effect" {
+  set_time_limit(120s)
+  heading = each("Size L only:", "# Size L only", "For size L, work the next row once.")
+  var job = Job { text: for_one_size(heading) }
+  if each(false, true) {
+    job.decide(Verdict { line: 2, size: none, fault: :unread, decision: :vouched })
+  }
+
+  tab = open_job(job)
+  expect open_queries(tab) == ["Line 3", "Line 5"] and not tab.is_visible(verdict)
+  expect not copy_of(tab, "Letter").contains("Taken to leave the count alone")
+  tab.click("Line 5")
+  tab.click(verdict)
+  expect open_queries(tab) == ["Line 3"] and tab.texts(css(".settled small")) == ["Line 5"]
+  for line in [4, 6] {
+    expect counts_at(tab, line) == ["unchecked", "unchecked", "unchecked"]
+  }
+}
+
+test "a length doesn't name a size that's numbered" {
+  tab = open_with("""
+    Sizes: 1 (2, 3)
+    Cast on 40 (44, 48) sts.
+    Cont straight until cuff meas 3 cm.
+    Next row: Purl. 40 (44, 48) sts.
+    """)
+  tab.click(verdict)
+  expect open_queries(tab) == [] and unchecked(tab) == "0 lines unchecked"
 }
