@@ -132,3 +132,54 @@ test "it can join the work in the round, but not by the word “around”" {
   expect below(flat, "Join in the round, minding the frob.\n{twice}") == "5|25 5|25 5|25"
   expect below(flat, "Wrap it around you. End with a WS row.\n{twice}") == "5|25 5|25 !"
 }
+
+// A list of sizes, and ways to name some of them.
+const size_names: List<(Str, List<Str>)> = [
+  ("Sizes: S (M, L)", ["size L", "L", "M", "sizes S and M", "size m", "Large", "the largest size"]),
+  ("Sizes: 1 (2, 3)", ["size 3", "sizes 1 and 2", "3", "2nd size", "all other sizes"]),
+  ("Sizes: A (B, C)", ["size C", "A", "B and C", "all sizes but the first"]),
+  ("Sizes: Baby (Child, Adult)", ["Adult", "the child version"]),
+  ("Sizes: 2 (4, 6) years", ["6 years", "age 6 only"]),
+  ("Sizes: 81 (91, 102) cm", ["102 cm", "the 102 cm chest", "size 102"]),
+  ("Lace Cowl", ["size XL", "XL", "the larger size"]),
+]
+
+// "…" is where the size goes.
+const size_headings: List<Str> = [
+  "… only:",
+  "… only",
+  "# … only",
+  "For …:",
+  "Only for ….",
+  "For …, work the next row once.",
+  "Armholes (… only)",
+  "… only: try it on.",
+]
+
+test "whichever lines she vouches for, a row for some sizes is never counted" {
+  (list, names) = size_names[each(0..size_names.size)]
+  for name in names {
+    for heading in size_headings {
+      text = "{list}\nCO 40 (44, 48)\nTry it on.\n{heading.replace("…", name)}\nK2tog, k to end."
+      expect (text, counted(text, vouched: [0, 1, 2, 3, 4])) == (text, "- 40 40 ? ~")
+      expect read(text.lines(), [], [3]).lines[3].vouch == :barred
+    }
+  }
+}
+
+test "it's still offered for words that only look like a size's" {
+  list = size_names[each(0..size_names.size)].0
+  for line in [
+    "All sizes:",
+    "Try it on for size.",
+    "Cont to the length for your size.",
+    "Change to size 8 (5 mm) needles and try it on.",
+    "Cont in MC only until it meas 3 cm.",
+    "Twiddle with yarn B for a few row(s).",
+    "Shift m by a stitch.",
+    "3. Sew on a large button.",
+    "For the 2nd sleeve, try it on.",
+  ] {
+    expect (line, last_vouch("{list}\nCO 40 (44, 48)\n{line}")) == (line, some(:offered))
+  }
+}
