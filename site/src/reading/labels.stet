@@ -8,6 +8,7 @@ import ./turns
 pub const row_word = "row|rows|rnd|rnds|round|rounds|r"
 pub const rows_word = "rows|rnds|rounds"
 
+pub const most_title_words = 5
 pub const may_say_more = "The words before the colon may do more than name the row."
 
 // "Rows 2–6" are worked one after another. "Rows 2, 4 and 6" and "Row 2 and all WS rows" have
@@ -80,7 +81,9 @@ pub fn names_a_section(words: Cursor) -> Bool { section_words.words().any(word =
 // Whether the words could be the name of a piece or a section, such as "Shape armholes".
 pub fn is_title(words: Cursor) -> Bool {
   count = words.tokens.size - words.at
-  0 < count <= 5 and not words.has(instruction_words) and not words.has("{row_word}|.|,|;|*")
+  0 < count <= most_title_words
+    and not words.has(instruction_words)
+    and not words.has("{row_word}|.|,|;|*")
 }
 
 // Returns none if the label isn't a row's.

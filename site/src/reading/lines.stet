@@ -14,6 +14,7 @@ import ./passing { Removal }
 import ./repeats { History }
 import ./shaping
 import ./signs
+import ./sizes
 import ./steps { sts }
 import ./totals
 import ./turns
@@ -80,6 +81,7 @@ pub fn LineReader.read(
 
   if problem is some(found)
       and @has_cast_on()
+      and not sizes.singles_out(text, whole, @size_phrases)
       and vouching.work_of(whole, found, @definitions) is some(work) {
     if is_vouched {
       (reading.instruction, reading.vouch, problem) = (:work(work), :given, none)

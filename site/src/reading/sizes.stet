@@ -1,6 +1,8 @@
 // Finds out what the sizes are.
 import unicode
 import ../rules/figures { Figure }
+import ./cursor { Cursor }
+import ./labels
 import ./tokens
 
 const between_names = ascii_set(`,;()[]{}`)
@@ -11,6 +13,16 @@ const units: List<Str> = ["cm", "in", "inch", "inches", "\"", "”", "“", "\u{
 // These are units too, after the list's last bracket.
 const ages: List<Str> = ["month", "months", "mos", "year", "years", "yrs"]
 const around_age = ascii_set(`,;()[]{}. `)
+
+// These have a size's name or the word "size" in them, and single none out.
+const look_alikes: List<Str> = [
+  "your|desired|correct|needle|us size",
+  "size #? needle|needles|circular|dpn|dpns|hook",
+  "on for size",
+  "yarn|color|colour|chart|marker a|b|c",
+  "row|rnd|round|st|marker|needle ( s )",
+  "mc|cc only",
+]
 
 // A line such as "Sizes: S (M, L)". One that says "Size:" may hold measurements instead.
 data Listing { is_plural: Bool, names: List<Text>, is_by_age: Bool }
@@ -45,6 +57,41 @@ pub fn size_phrases(lines: [Str]) -> List<Text> {
   }
 
   phrases
+}
+
+// Whether a line names a size, or is a heading for only some. `phrases` are from size_phrases.
+pub fn singles_out(text: Str, line: Cursor, phrases: [Text]) -> Bool {
+  if text.trim_start().starts_with("#") and line.has("only") { return true }
+  measure = "# {units.join("|")}?"
+  if line.sees("for? the? small|medium|large")
+      or line.sees("for? the? {measure} ,|:|and|chest|bust") {
+    return true
+  }
+
+  (has_needles, has_exception) = (line.has("needle|needles|dpns"), line.has("but|except"))
+  var cursor = copy line
+  while cursor.tokens.get(cursor.at) is some(token) {
+    if cursor.eat_any(look_alikes) { continue }
+    if has_needles and cursor.eat("to|with|using a? size") { continue }
+    if not has_exception and cursor.eat("all|both|each|every size|sizes") { continue }
+    if cursor.sees("size|sizes") or is_only_of_heading(cursor) { return true }
+
+    // In lower case, these are a marker and an article.
+    is_plain_word = text[token.start..token.end] is "m" | "a"
+    if not is_plain_word and phrases.any(phrase => cursor.sees(phrase)) { return true }
+    cursor.at += 1
+  }
+
+  false
+}
+
+// Whether the next word is the "only" of "Child only" or "Only for a child".
+fn is_only_of_heading(cursor: Cursor) -> Bool {
+  if not cursor.sees("only") { return false }
+  ends_clause = cursor.tokens.get(cursor.at + 1)?.is_word() != true
+  cursor.has(":")
+    or cursor.sees("only for|)")
+    or (ends_clause and cursor.at <= labels.most_title_words)
 }
 
 fn listing(line: Str) -> Listing? {

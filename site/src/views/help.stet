@@ -84,7 +84,7 @@ pub view Help(on.close) {
     }
     <h3>"“Count stays the same”"</h3>
     <p class="muted">
-      "This verdict is for a line within a piece that has no row’s label, and whose words the page can’t read, such as “Try on the sweater”. It says that the line ends with as many stitches as it began with, in every size, so any total at its end and the lines below are checked. The text isn’t changed. Counts marks the line, and the letter lists it under “Taken to leave the count alone”."
+      "This verdict is for a line within a piece that has no row’s label, and whose words the page can’t read, such as “Try on the sweater”. It isn’t for a line that names a size, such as “Size L only”. It says that the line ends with as many stitches as it began with, in every size, so any total at its end and the lines below are checked. The text isn’t changed. Counts marks the line, and the letter lists it under “Taken to leave the count alone”."
     </p>
     <p class="muted">
       "A repeat of the last few rows that reaches back past it is unchecked. The side is unknown after it, as after working to a length, and the markers are lost if it mentions one, or a stitch, shaping or a repeat. If you teach a stitch that makes the line readable, the page’s own reading wins."
