@@ -1,3 +1,7 @@
+import ../review/job { Job }
+import ../review/offers
+import ../review/review
+import ../review/wording
 import ./manuscript { counted }
 
 // Each line, and the stitches that each of its rows adds.
@@ -28,4 +32,33 @@ test "a repeat of the last rows works those that the knitter worked last, or is 
   for which in ["these", "the last", "previous", "Inc"] {
     expect counted("{text}Rep {which} rows once.").ends_with("?")
   }
+}
+
+test "“Rep dec row” takes the neck's “Row 1 (dec row)”, and not the armhole's “Dec row”" {
+  text = """
+    Cast on 60 sts.
+    Dec row (RS): K1, ssk, k to last 3 sts, k2tog, k1. (58 sts)
+    Next row: Purl.
+    Shape neck
+    Row 1 (dec row): K1, ssk, k to end. (57 sts)
+    Row 2: Purl.
+    Rep dec row every RS row 4 more times. (53 sts)
+    """
+  expect counted(text) == "60 58 58 - 57 57 53"
+  wrong = review.review(Job { text: text.replace("53 sts", "49 sts") })
+  [query] = wrong.queries else panic("there's one query")
+  expect query.spot.line == 6 and query.fault == :total(49, 53)
+  expect offers.offers(wrong, query)
+    .any(it => wording.repair_title(wrong, it.repair) == "Print 53 instead of 49")
+}
+
+test "“Rnd 2 (inc)” is an inc rnd" {
+  text = """
+    Cast on 40 sts.
+    Inc rnd: K1, m1, k to last st, m1, k1. (42 sts)
+    Rnd 1: Knit.
+    Rnd 2 (inc): K1, m1, k to end. (43 sts)
+    Rep inc rnd 3 more times. (46 sts)
+    """
+  expect counted(text) == "40 42 42 43 46"
 }
