@@ -62,3 +62,47 @@ test "“Rnd 2 (inc)” is an inc rnd" {
     """
   expect counted(text) == "40 42 42 43 46"
 }
+
+// Each label, and whether it has the name "dec row".
+const labelled: List<(Str, Bool)> = [
+  ("Dec row", true),
+  ("Decrease row (RS)", true),
+  ("Dec row [RS]", true),
+  ("Dec. row", true),
+  ("Dec row (neck)", true),
+  ("Next row (RS, dec)", true),
+  ("Next (dec) row", true),
+  ("Row 1 (dec)", true),
+  ("Row 3 (right side, decrease row)", true),
+  ("Row 5 (with CC) – decreases", true),
+  ("7th row (RS dec row)", true),
+  ("Change to CC. Dec row", true),
+  ("Row 1", false),
+  ("Row 9 (inc row)", false),
+  ("Eyelet row", false),
+]
+
+test "a repeat by name works the nearest row of that name in its piece" {
+  (first, second) = (labelled[each(0..labelled.size)], labelled[each(0..labelled.size)])
+  text = "CO 9\nDec row: CO 7, k to end\nBack\nCO 1\n{first.0}: CO 10, k to end\n{second.0}: CO 100, k to end\nRep dec row once more."
+  expected = if second.1 { "211" } else if first.1 { "121" } else { "?" }
+  expect (text, counted(text).cut_last(' ').1 else "") == (text, expected)
+}
+
+// What the repeat adds, where the older row adds 10 and the nearer adds 100.
+fn added(older: Str, nearer: Str, name: Str) -> Text {
+  marks = counted("CO 1\n{older}: CO 10, k to end\n{nearer}\nRep {name} once more.").words().list()
+  before = marks[2].to_int() else panic("the nearer row is counted")
+  "{(marks[3].to_int() else return "?") - before}"
+}
+
+test added {
+  "Dec rnd", "Row 1 (dec row): CO 100, k to end", "dec rnd"                   => "10"
+  "Eyelet row", "Rnd 1 (dec): CO 100, k to end", "dec row"                    => "100"
+  "RS dec row", "Row 2 (WS dec row): CO 100, k to end", "RS dec row"          => "10"
+  "Neck dec row", "Row 1 (dec row): CO 100, k to end", "neck dec row"         => "10"
+  "Neck dec row", "Neck row (dec): CO 100, k to end", "neck dec row"          => "100"
+  "Dec row", "Row 1 (neck dec row): CO 100, k to end", "dec row"              => "?"
+  "Dec row", "Dec row: Inc 1 st at each end of every RS row twice", "dec row" => "?"
+  "Dec row", "Row 1 (dec row): CO 100, k to end", "2nd dec row"               => "?"
+}
