@@ -11,11 +11,14 @@ pub const rows_word = "rows|rnds|rounds"
 pub const most_title_words = 5
 pub const may_say_more = "The words before the colon may do more than name the row."
 
+// What a repeat may call a row. `parts` has each run of words between a label's marks.
+pub data RowName { parts: List<Text> = [], side: Side? = none, is_round: Bool? = none }
+
 // "Rows 2–6" are worked one after another. "Rows 2, 4 and 6" and "Row 2 and all WS rows" have
 // others between them. `lead` has the cues in any words that come first, as in "Work even. Next
 // row".
 pub data RowLabel {
-  name: Text = "",
+  name: RowName = RowName {},
   numbers: List<Int> = [],
   row_count: Size = 1,
   is_range: Bool = false,
@@ -99,8 +102,8 @@ pub fn read_row_label(label: Cursor) -> RowLabel? {
   own = naming.row_name_in(label, past_numbers: if numbered is none { 0 } else { cursor.at })
     else fail label.unclear_rest(may_say_more)
   lead = label.up_to(own.at)
-  var found = numbered else RowLabel { name: name_of(own), is_scattered: own.has(rows_word) }
-  found.lead = turns.cues_in(lead)
+  var found = numbered else RowLabel { is_scattered: own.has(rows_word) }
+  (found.name, found.lead) = (name_of(own), turns.cues_in(lead))
   found.side = turns.side_in(if lead.without_last(",|.").ends_with("facing") { label } else { own })
   recurs = own.has("all|every|each|alt|alternate|odd|even") or own.has("and|& the? foll|following")
   if not recurs { return found }
@@ -143,14 +146,40 @@ fn read_numbers(edit cursor: Cursor) -> RowLabel? {
   RowLabel { is_scattered: numbers.size > 1, numbers }
 }
 
-// "Dec row (RS)" and "Next row (decrease)" are both named "dec".
-pub fn name_of(label: Cursor) -> Text {
-  var cursor = label, words = List<Text>()
-  while not cursor.is_done() {
-    if cursor.eat("{row_word}|next|the|rs|ws|(|)") { continue }
-    words.push(cursor.next().replace("decrease", "dec").replace("increase", "inc"))
+// "Decrease row (RS)" and "Row 3 (CC, dec row)" both have the name "dec".
+pub fn name_of(label: Cursor) -> RowName {
+  var cursor = label, parts: List<List<Text>> = [[]]
+  while cursor.tokens.get(cursor.at) is some(token) {
+    if cursor.eat_any(["next|the|rs|ws", "right|wrong side", "# st|nd|rd|th?"]) { continue }
+    if cursor.sees(row_word) or not token.is_word() {
+      parts.push([])
+    } else {
+      word = token.text.trim_suffix("s").replace("decrease", "dec").replace("increase", "inc")
+      parts[parts.size - 1].push(word)
+    }
+
     cursor.at += 1
   }
 
-  words.join(" ")
+  (is_row, is_round) = (label.has("row|rows"), label.has("rnd|rnds|round|rounds"))
+  RowName {
+    parts: parts.filter(words => not words.is_empty()).map(words => words.join(" ")),
+    side: turns.side_in(label),
+    is_round: if is_row == is_round { none } else { is_round },
+  }
+}
+
+pub fn RowName.whole(self) -> Text { @parts.join(" ") }
+
+pub fn RowName.is_called(self, name: RowName) -> Bool {
+  @parts.has(name.whole()) or @whole() == name.whole()
+}
+
+// As "Neck dec row" does "dec row".
+pub fn RowName.mentions(self, name: RowName) -> Bool { " {@whole()} ".contains(" {name.whole()} ") }
+
+// Whether they're for different sides, or one is a row and the other a round.
+pub fn RowName.is_unlike(self, other: RowName) -> Bool {
+  (@side is some(side) and other.side == some(side.other()))
+    or (@is_round is some(is_round) and other.is_round == some(not is_round))
 }

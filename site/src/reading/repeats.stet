@@ -4,18 +4,21 @@ import ../rules/rows { Amount, Row, Span }
 import ../rules/work { RowRange, Work }
 import ./asides
 import ./cursor { Cursor, Problem }
-import ./labels { RowLabel, row_word }
+import ./labels { RowLabel, RowName, row_word }
 import ./steps { sts }
 import ./turns
 
 const verbs: List<Str> = ["rep|repeat", "work|same? as", "work"]
 
-// The rows of the piece so far, by the ways that a later line may refer to them. The maps and
-// `latest` hold positions in `rows`.
+// A line that has a name has no position unless it's one row.
+pub data Named { name: RowName, position: Size? }
+
+// The rows of the piece so far, by the ways that a later line may refer to them. `numbered`,
+// `named` and `latest` hold positions in `rows`.
 pub data History {
   rows: List<Row> = [],
   numbered: Map<Int, Size> = Map(),
-  named: Map<Text, Size> = Map(),
+  named: List<Named> = [],
   // The rows that were worked last, as far back as their order is known.
   latest: List<Size> = [],
   // The row that "and all WS rows" stands for.
@@ -61,8 +64,13 @@ pub fn History.record(edit self, line: Size, label: RowLabel, work: Work) {
     and amount.figure is none
     and amount.plus * work.rows.size == label.row_count
   @record_order(label, work, is_known)
-  if not is_known { return @forget_latest() }
   first = @rows.size
+  if not label.name.parts.is_empty() {
+    position: Size? = if is_known and work.rows.size == 1 { first } else { none }
+    @named.push(Named { name: label.name, position })
+  }
+
+  if not is_known { return @forget_latest() }
   for row in work.rows {
     side = if label.row_count == 1 { label.side } else { none }
     @rows.push(Row { ..row, repeated_from: row.repeated_from + [line], side })
@@ -70,7 +78,6 @@ pub fn History.record(edit self, line: Size, label: RowLabel, work: Work) {
 
   for i, number in label.numbers { @numbered[number] = first + i % work.rows.size }
   for i in 0..label.row_count { @latest.push(first + i % work.rows.size) }
-  if not label.name.is_empty() and work.rows.size == 1 { @named[label.name] = first }
   if label.covers_gaps { @gap_filler = first }
   if label.is_scattered {
     @forget_latest()
@@ -285,8 +292,8 @@ fn History.positions(self, edit cursor: Cursor) -> List<Size>? {
     start = cursor.at
     while not cursor.is_done() and not cursor.eat(row_word) { cursor.at += 1 }
     name = Cursor { ..cursor.up_to(cursor.at), at: start }
-    if name.has(labels.rows_word) { return none }
-    return [try @named.get(labels.name_of(name))]
+    if name.has("#|{labels.rows_word}") { return none }
+    return [try @nearest_called(name)]
   }
 
   first = try cursor.plain_number()
@@ -299,6 +306,21 @@ fn History.positions(self, edit cursor: Cursor) -> List<Size>? {
   var found = List<Size>()
   for number in first..=last { found.push(@numbered.get(number) else try @gap_filler) }
   found
+}
+
+// A row for another side, or a round in place of a row, is only taken if there's no other.
+fn History.nearest_called(self, words: Cursor) -> Size? {
+  name = labels.name_of(words)
+  last = try @named.last_where(row => row.name.is_called(name))
+  nearest =
+    @named.last_where(row => row.name.mentions(name) and not row.name.is_unlike(name)) else last
+  if not nearest.name.is_called(name) {
+    fail words.unclear_rest(
+      "It may mean a nearer row, whose name has more words. Give the row’s number instead."
+    )
+  }
+
+  nearest.position
 }
 
 // Moves past "every 6th (4th) row". The rows between are worked even, so they keep the count.
