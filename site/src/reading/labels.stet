@@ -1,4 +1,5 @@
 // What comes before a line's colon, as in "Row 3 (RS):", "Dec rnd:" or "Gauge:".
+import unicode
 import ../rules/markers { Cue, Side }
 import ./cursor { Cursor }
 import ./naming
@@ -87,6 +88,23 @@ pub fn is_title(words: Cursor) -> Bool {
   0 < count <= most_title_words
     and not words.has(instruction_words)
     and not words.has("{row_word}|.|,|;|*")
+}
+
+// The "Sleeves" of "Sleeves (make 2)".
+pub fn without_brackets(heading: Str) -> Str {
+  var end = heading.size, depth = 0
+  for at, byte in reverse heading.bytes {
+    if byte is ')' | ']' {
+      depth += 1
+    } else if byte is '(' | '[' and depth > 0 {
+      depth -= 1
+      if depth == 0 { end = at }
+    } else if depth == 0 and not byte.is_space() {
+      break
+    }
+  }
+
+  unicode.trim(heading[..end])
 }
 
 // Returns none if the label isn't a row's.

@@ -60,7 +60,7 @@ pub fn LineReader.new(definitions: [Definition], take size_phrases: List<Text>) 
 pub fn LineReader.is_in_piece(self) -> Bool { @piece is not :finished }
 
 // Whether the piece has one, read or not.
-fn LineReader.has_cast_on(self) -> Bool {
+pub fn LineReader.has_cast_on(self) -> Bool {
   @piece is :knitting or (@piece is :lost and @has_unread_cast_on)
 }
 
@@ -73,6 +73,7 @@ pub fn LineReader.read(
 ) -> (Reading, Problem?) {
   claim if result.0.vouch is :given { is_vouched and works_no_row(result.0.instruction) }
 
+  is_between_pieces = not @has_cast_on()
   var reading = Reading { instruction: :note }, problem: Problem? = none
   reading.instruction = @instruction(text, whole, edit reading) catch found {
     problem = found
@@ -106,6 +107,11 @@ pub fn LineReader.read(
     @gap = :heading
   } else if whole.is_done() and @gap is :unbroken {
     @gap = :blank_line
+  }
+
+  // This comes last, since such a heading only names its piece and never lets a count start.
+  if is_between_pieces and reading.heading.is_empty() {
+    reading.heading = @bracketed_heading(text, whole, reading.instruction) else ""
   }
 
   (reading, problem)
@@ -197,6 +203,19 @@ fn LineReader.heading(self, text: Str, whole: Cursor) -> Text {
   }
 
   unicode.trim(unicode.trim(text).trim_start_chars(ascii_set("#")))
+}
+
+// Such as "Sleeves (make 2)". One with an instruction in its brackets, as in "Front (work as for
+// back)", is unread as well, and has to name a section.
+fn LineReader.bracketed_heading(self, text: Str, whole: Cursor, found: Instruction) -> Text? {
+  written = unicode.trim(text).trim_suffix(":")
+  name = labels.without_brackets(written)
+  if name == written { return none }
+  start = (try whole.tokens.first()).start
+  words = whole.up_to(whole.tokens.count(token => token.start < start + name.size))
+  is_possible = found is :note or (found is :unread and labels.names_a_section(words))
+  if not is_possible or labels.is_note_label(words) { return none }
+  if is_heading(name, words, @definitions) { written } else { none }
 }
 
 fn is_heading(text: Str, whole: Cursor, definitions: [Definition]) -> Bool {

@@ -4,6 +4,7 @@ import ../rules/figures { Figure, are_in_order }
 import ../rules/pattern { Pattern }
 import ./cursor { Cursor, Problem }
 import ./glossary { Definition }
+import ./labels
 import ./lines { LineReader }
 import ./sizes
 import ./tokens { Token }
@@ -11,17 +12,20 @@ import ./vouching { Vouch }
 import ./ways { Sign }
 import ./written { is_as_printed }
 
-// `section` is the headings that the line is under, as in "Back, Armholes".
+// `section` is the headings that the line is under, as in "Back, Armholes". `heading` is empty
+// unless the line is one.
 pub data Line {
   text: Text,
   name: Text,
   section: Text,
-  is_heading: Bool,
+  heading: Text,
   problem: Problem?,
   vouch: Vouch,
 }
 
 pub data Manuscript { title: Text, sizes: List<Text>, lines: List<Line>, pattern: Pattern }
+
+pub fn Line.is_heading(self) -> Bool { not @heading.is_empty() }
 
 // Such as "Back, Row 3".
 pub fn Line.place(self) -> Text {
@@ -65,7 +69,11 @@ pub fn read(texts: [Str], definitions: [Definition], vouched: [Size] = []) -> Ma
   numbers = List.filled_by(names.size, size => figures.map(figure => figure.printed(size)))
   first: read Line? = found.first_where(line => not line.text.is_blank())
   Manuscript {
-    title: if first is some(line) and line.is_heading { line.section } else { "Untitled pattern" },
+    title: if first is some(line) and line.is_heading() {
+      line.heading
+    } else {
+      "Untitled pattern"
+    },
     sizes: names,
     lines: found,
     pattern: Pattern { instructions, figures, numbers },
@@ -90,20 +98,21 @@ fn read_lines(
   var found = List<Line>(), instructions = List<Instruction>(), signs = List<Sign>()
   for line, text in texts {
     cursor = Cursor { tokens: all_tokens[line], figures, size_count, line }
+    (was_in_piece, had_cast_on) = (reader.is_in_piece(), reader.has_cast_on())
     (reading, problem) = reader.read(text, cursor, is_vouched: vouched.has(line))
-    headings.follow(reading)
+    headings.follow(reading, is_between_pieces: not had_cast_on)
     found.push(Line {
       text,
       name: if reading.name.is_empty() { "Line {line + 1}" } else { reading.name },
       section: headings.section(),
-      is_heading: reading.instruction is :note and not reading.heading.is_empty(),
+      heading: if reading.instruction is :note { reading.heading } else { "" },
       problem,
       vouch: reading.vouch,
     })
 
     signs.push(ways.sign_of(cursor, reading.instruction, is_read: reading.vouch is not :given))
     instructions.push(reading.instruction)
-    if not reader.is_in_piece() { headings.piece = "" }
+    if was_in_piece and not reader.is_in_piece() { headings = Headings {} }
   }
 
   ways.settle(edit instructions, signs)
@@ -134,9 +143,14 @@ fn find_pieces_with_markers(edit instructions: List<Instruction>) {
 // `piece` is the heading that the latest cast-on was under.
 data Headings { piece: Text = "", latest: Text = "" }
 
-fn Headings.follow(edit self, reading: lines.Reading) {
+fn Headings.follow(edit self, reading: lines.Reading, is_between_pieces: Bool) {
   if not reading.heading.is_empty() { @latest = reading.heading }
-  if reading.instruction.as_cast_on() is not none { @piece = @latest }
+
+  // Such a cast-on comes after a bind-off, with no heading between them.
+  if reading.instruction is :cast_on_if_empty(_) { @latest = "" }
+  starts_piece = reading.instruction.as_cast_on() is not none
+  if is_between_pieces or starts_piece { @latest = labels.without_brackets(@latest) }
+  if starts_piece { @piece = @latest }
 }
 
 fn Headings.section(self) -> Text {

@@ -58,7 +58,7 @@ fn paragraphs(text: Str) -> List<Paragraph> {
   var found = List<Paragraph>()
   for i, line in text.lines() {
     if line.is_blank() { continue }
-    is_heading = desk.review.lines.get(i)?.is_heading == true
+    is_heading = desk.review.lines.get(i)?.is_heading() == true
     found.push(Paragraph {
       kind: if is_heading { :heading(3) } else { :paragraph },
       spans: [Span { text: line }],
