@@ -283,3 +283,32 @@ test "a length doesn't name a size that's numbered" {
   tab.click(verdict)
   expect open_queries(tab) == [] and unchecked(tab) == "0 lines unchecked"
 }
+
+fn after_moving(line: Str, round: Str) -> BrowserTab {
+  tab = open_with(
+    "Cast on 30 sts.\nRnd 1: K10, pm, k20.\n{line}\nRnd 2: Knit. (30 sts)\nRnd 3: {round}."
+  )
+  tab.click(verdict)
+  expect counts_at(tab, 4) == ["30"]
+  tab
+}
+
+test "the markers' places are unknown after a line that moves the start of the round" {
+  set_time_limit(120s)
+  line = each(
+    "Shift the beginning of the round 2 sts to the left.",
+    "Move BOR 3 sts to the left.",
+    "Turn the work inside out and continue in the other direction.",
+    "Break yarn and rejoin at the centre back.",
+  )
+  tab = after_moving(line, each("K10, sm, k20", "K8, sm, k22"))
+  expect open_queries(tab) == ["Rnd 3"] and unchecked(tab) == "1 line unchecked"
+  expect tab.texts(css(".explanation"))
+    == ["The markers’ places aren’t known after Line 3, since it has words that may move them."]
+}
+
+test "but not after one that only goes on" {
+  set_time_limit(120s)
+  tab = after_moving("Cont straight until yoke meas 10 cm.", "K10, sm, k20")
+  expect open_queries(tab) == [] and unchecked(tab) == "0 lines unchecked"
+}
