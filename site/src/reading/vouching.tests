@@ -183,3 +183,44 @@ test "it's still offered for words that only look like a size's" {
     expect (line, last_vouch("{list}\nCO 40 (44, 48)\n{line}")) == (line, some(:offered))
   }
 }
+
+test "no round is judged by its markers after words that may move its start or turn it" {
+  words = each(
+    "shift the beginning of the round",
+    "shift the start of rnd",
+    "shift the beg. of each round",
+    "find a new beginning-of-round",
+    "shift the round’s start",
+    "the rounds now begin at the side",
+    "start the next round at the side",
+    "shift BOR",
+    "turn it",
+    "go on after turning it",
+    "have it inside out",
+    "change direction",
+    "go the other way",
+    "go counterclockwise",
+    "shift it all to the right",
+    "rejoin at the side",
+    "re-join at the side",
+    "go on, rejoining at the side",
+  )
+  for line in [
+    "Now {words}.",
+    "Body: {words}. 30 sts.",
+    "Break yarn. Frob, and {words}. Join CC.",
+  ] {
+    for round in ["K5, sm, k25.", "K3, sm, k27."] {
+      expect (line, below(in_rounds, "{line}\nKnit.\n{round}")) == (line, "30 30 ?")
+    }
+  }
+}
+
+test "other beginnings, and other rounds, leave the markers alone" {
+  line = each(
+    "Cont straight until it meas 9 cm from beg.",
+    "Cont in rounds until left front meas 9 cm from the start of the rib.",
+    "Cont in reverse st st until it meas 9 cm.",
+  )
+  expect below(in_rounds, "{line}\nK5, sm, k25.") == "5|25 5|25"
+}
