@@ -12,6 +12,23 @@ import ./signs
 import ./totals
 import ./turns
 
+const round_word = "rnd|rnds|round|rounds|rnd's|round's"
+const start_word = "beg|begin|begins|beginning|start|starts|starting"
+
+// A marker's place is counted from the start of the round, in the way that it's worked.
+const new_bearings: List<Str> = [
+  "{start_word} .? of? a|the|each|every|this|your? next|new? {round_word}",
+  "{round_word} will? now? {start_word}",
+  "bor",
+  "turn|turns|turned|turning",
+  "inside out",
+  "direction|directions|clockwise|anticlockwise|counterclockwise|backward|backwards",
+  "other|opposite way",
+  "to the? left|right",
+  "rejoin|rejoins|rejoined|rejoining",
+  "re join|joins|joined|joining",
+]
+
 // Whether that verdict is `offered` for a line, or has been `given` and is how the line is counted.
 pub type Vouch = barred | offered | given
 
@@ -44,7 +61,9 @@ pub fn work_of(line: Cursor, problem: Problem, definitions: [Definition]) -> Wor
 
 // Her word is only for the count.
 fn may_move_markers(words: Cursor, definitions: [Definition]) -> Bool {
-  words.has("m|ms|marker|markers|pm|sm|slm|rm") or signs.has_stitches(words, definitions)
+  words.has("m|ms|marker|markers|pm|sm|slm|rm")
+    or new_bearings.any(phrase => words.has(phrase))
+    or signs.has_stitches(words, definitions)
 }
 
 // The page can read such words, and only the lines above them leave them unchecked.

@@ -87,7 +87,7 @@ pub view Help(on.close) {
       "This verdict is for a line within a piece that has no row’s label, and whose words the page can’t read, such as “Try on the sweater”. It isn’t for a line that names a size, such as “Size L only”. It says that the line ends with as many stitches as it began with, in every size, so any total at its end and the lines below are checked. The text isn’t changed. Counts marks the line, and the letter lists it under “Taken to leave the count alone”."
     </p>
     <p class="muted">
-      "A repeat of the last few rows that reaches back past it is unchecked. The side is unknown after it, as after working to a length, and the markers are lost if it mentions one, or a stitch, shaping or a repeat. If you teach a stitch that makes the line readable, the page’s own reading wins."
+      "A repeat of the last few rows that reaches back past it is unchecked. The side is unknown after it, as after working to a length, and the markers are lost if it mentions one, or a stitch, shaping, a repeat, the start of the round, turning, a direction or rejoining. If you teach a stitch that makes the line readable, the page’s own reading wins."
     </p>
     <h3>"Questions"</h3>
     <p class="muted">
