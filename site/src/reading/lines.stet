@@ -23,6 +23,11 @@ import ./vouching { Vouch }
 pub const may_add_stitches =
   "It may add stitches or start a new piece. A heading above it would start one."
 
+const no_count = "It has no count to start from, such as “Cast on 80 (88) sts” above it."
+
+const unread_cast_on =
+  "The page can’t read this cast-on. Give just its number of stitches, with no total after it."
+
 const join_them = "If the next line is the rest of it, edit the text to join them."
 
 // `name` is what the editor would call the line, such as "Row 3", and `heading` is any that it
@@ -258,7 +263,7 @@ fn LineReader.row(edit self, written: Cursor, label: RowLabel?) -> Instruction {
   }
 
   if @piece is :finished {
-    fail body.unclear_rest("It has no count to start from, such as “Cast on 80 (88) sts” above it.")
+    fail body.unclear_rest(if @is_meant_as_cast_on(body) { unread_cast_on } else { no_count })
   }
 
   var cursor = asides.without_asides(body)
@@ -301,6 +306,21 @@ fn LineReader.row(edit self, written: Cursor, label: RowLabel?) -> Instruction {
   if body.has("bo") or body.has("bind|cast off") { @has_bound_off = true }
   if work.rows.last() is some(row) and binds_off_all(row) { @piece = :finished }
   :work(Work { ..work, total: work.total else printed.total, change: printed.change })
+}
+
+// A row may cast on too, as "Cast on 2 sts, k to end" does, but it works stitches that are there.
+fn LineReader.is_meant_as_cast_on(self, body: Cursor) -> Bool {
+  if not signs.casts_on(body) { return false }
+  var words = asides.without_asides(body)
+  work = {
+    _ = totals.cut_totals(edit words)
+    @work(words, none, [])
+  } catch _ {
+    verb = body.tokens.find_where(token => token.text is "co" | "cast" | "pick") else return true
+    return not signs.has_stitches(body.up_to(verb), @definitions)
+  }
+
+  work.rows.all(row => row.parts.all(part => part.terms.all(term => term.uses == 0)))
 }
 
 // Adds the cues from a line's label, and from the words on either side of its stitches.
