@@ -12,7 +12,9 @@ const verbs: List<Str> = ["co", "cast on", "pick up and knit|k", "pick up"]
 // These can follow a cast-on's number, and can't be what it counts.
 const sequels: List<Str> = [
   "with|using|on|for|from|along|around|at|loosely|provisionally|evenly|pm|place|join|work|continue",
-  "in the|a|b|c|mc|cc|main|contrast|color|colour|yarn|rib|ribbing|patt|pattern",
+  "in the|a|b|c|mc|cc|main|contrast|color|colour|yarn|established|rib|ribbing|patt|pattern",
+  "as set|established",
+  "rib|patt to",
   "long tail",
 ]
 
@@ -41,20 +43,21 @@ pub fn read_cast_on(body: Cursor) -> CastOn? {
 }
 
 // Whether the next number is of stitches, as it isn't in "Begin with 4 rounds" or "Pick up 2–3 cm".
-// If it doesn't say, only a verb such as "cast on" lets any words follow it.
+// With no verb such as "cast on", "4 in rib" may be inches.
 fn counts_stitches(rest: Cursor, has_verb: Bool) -> Bool {
   var cursor = asides.first_sentence(rest)
   if not cursor.eat("loosely|another? # more?") { return false }
   if cursor.sees("sts|stitches") { return true }
 
   // One "st" may begin "st st" or "stitch marker".
-  is_of_stitches = cursor.eat("st|stitch") or has_verb
+  cursor.eat("st|stitch")
   while not cursor.is_done()
       and (cursor.sees("#|,|;|(|)|-|and|to") or cursor.next()[0].is_digit()) {
     cursor.at += 1
   }
 
-  cursor.is_done() or (is_of_stitches and cursor.eat_any(sequels))
+  if cursor.sees("in") and not has_verb { return false }
+  cursor.is_done() or cursor.eat_any(sequels)
 }
 
 // Finds a marker that has more stitches cast on after it. Returns where it is, and their number is.

@@ -86,6 +86,8 @@ test "a number of stitches is, whether or not it says so" {
     "Begin with 4 sts.",
     "Start with 4 stitches in MC.",
     "Start with 4.",
+    "Start with 4, pm and join.",
+    "CO 4 as set.",
     "CO 4 st.",
     "CO 4 loosely.",
     "Cast on 4 in MC.",
@@ -97,6 +99,10 @@ test "a number of stitches is, whether or not it says so" {
     "Cast on 1 st, pm, cast on 3 more.",
   )
   expect (line, counted(line)) == (line, "4")
+}
+
+test "“Begin with 2 in rib” may be inches" {
+  expect counted("CO 80\nBody\nBegin with {each("2", "2 (2.5)", "2–3")} in rib.") == "80 - ?"
 }
 
 test "a needle's sizes aren't taken for a cast-on's" {
