@@ -21,7 +21,7 @@ const look_alikes: List<Str> = [
   "on for size",
   "yarn|color|colour|chart|marker a|b|c",
   "row|rnd|round|st|marker|needle ( s )",
-  "mc|cc only",
+  "smallest|largest needle|needles",
 ]
 
 // A line such as "Sizes: S (M, L)". One that says "Size:" may hold measurements instead.
@@ -62,8 +62,11 @@ pub fn size_phrases(lines: [Str]) -> List<Text> {
 // Whether a line names a size, or is a heading for only some. `phrases` are from size_phrases.
 pub fn singles_out(text: Str, line: Cursor, phrases: [Text]) -> Bool {
   if text.trim_start().starts_with("#") and line.has("only") { return true }
+
+  // A line may open with a size that the list spells another way, or gives as a number.
   measure = "# {units.join("|")}?"
   if line.sees("for? the? small|medium|large")
+      or line.sees("for m")
       or line.sees("for? the? {measure} ,|:|and|chest|bust") {
     return true
   }
@@ -74,7 +77,7 @@ pub fn singles_out(text: Str, line: Cursor, phrases: [Text]) -> Bool {
     if cursor.eat_any(look_alikes) { continue }
     if has_needles and cursor.eat("to|with|using a? size") { continue }
     if not has_exception and cursor.eat("all|both|each|every size|sizes") { continue }
-    if cursor.sees("size|sizes") or is_only_of_heading(cursor) { return true }
+    if cursor.sees("size|sizes|smallest|largest") or is_only_of_heading(cursor) { return true }
 
     // In lower case, these are a marker and an article.
     is_plain_word = text[token.start..token.end] is "m" | "a"
@@ -85,13 +88,15 @@ pub fn singles_out(text: Str, line: Cursor, phrases: [Text]) -> Bool {
   false
 }
 
-// Whether the next word is the "only" of "Child only" or "Only for a child".
+// Whether the next word is the "only" of "Child only" or "Only for a child", and not of
+// "Use MC only".
 fn is_only_of_heading(cursor: Cursor) -> Bool {
   if not cursor.sees("only") { return false }
+  if cursor.has(":") or cursor.sees("only for|)") { return true }
+  line = Cursor { ..cursor, at: 0 }
+  if line.sees("work|continue|cont|use|using|with|in") and not line.has("for") { return false }
   ends_clause = cursor.tokens.get(cursor.at + 1)?.is_word() != true
-  cursor.has(":")
-    or cursor.sees("only for|)")
-    or (ends_clause and cursor.at <= labels.most_title_words)
+  ends_clause and cursor.at <= labels.most_title_words
 }
 
 fn listing(line: Str) -> Listing? {

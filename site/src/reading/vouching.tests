@@ -135,8 +135,14 @@ test "it can join the work in the round, but not by the word “around”" {
 
 // A list of sizes, and ways to name some of them.
 const size_names: List<(Str, List<Str>)> = [
-  ("Sizes: S (M, L)", ["size L", "L", "M", "sizes S and M", "size m", "Large", "the largest size"]),
-  ("Sizes: 1 (2, 3)", ["size 3", "sizes 1 and 2", "3", "2nd size", "all other sizes"]),
+  (
+    "Sizes: S (M, L)",
+    ["size L", "L", "M", "sizes S and M", "size m", "m", "Large", "the largest size"],
+  ),
+  (
+    "Sizes: 1 (2, 3)",
+    ["size 3", "sizes 1 and 2", "3", "2nd size", "the two largest", "all other sizes"],
+  ),
   ("Sizes: A (B, C)", ["size C", "A", "B and C", "all sizes but the first"]),
   ("Sizes: Baby (Child, Adult)", ["Adult", "the child version"]),
   ("Sizes: 2 (4, 6) years", ["6 years", "age 6 only"]),
@@ -175,6 +181,7 @@ test "it's still offered for words that only look like a size's" {
     "Cont to the length for your size.",
     "Change to size 8 (5 mm) needles and try it on.",
     "Cont in MC only until it meas 3 cm.",
+    "Cont with main colour only.",
     "Twiddle with yarn B for a few row(s).",
     "Shift m by a stitch.",
     "3. Sew on a large button.",
