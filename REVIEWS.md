@@ -244,3 +244,7 @@ These may be deliberate, or beyond what the text can settle. In each, the page m
 - **A dropped digit in the cast-on is queued twice.** With 18 for 108, a k2, p2 rib is one first fault, and is offered 16 or 20. A later "K54, m1, k54" is another, and only that one is offered 108.
 - **A slip in a row that still fits, and has no total, is blamed on a later row.** In a crown on 60 sts with repeats of k8, k4, k6 and k5 before each k2tog, the k4 should be k7. The k6 round is queried, and nothing points to the round above it.
 - **Teaching a stitch can unmake a heading.** Once "bobble" is taught, the title "Bobble Hat" is an unchecked line, and the letter is for "Untitled pattern".
+
+## What the owner decided
+
+Bugs 1, 3 and 4 of the first review are fixed, and so are bugs 1 and 6 of the second, and the verdict on "Move BOR 3 sts to the left". So is the half of the second's bug 4 that's about names. The other bugs are still open. The owner accepts the other readings in both lists as limits.
