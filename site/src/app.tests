@@ -1,6 +1,6 @@
 import test_tabs { BrowserTab, css, open_tab }
-import ./app_helpers { open_with }
 import ./sample
+import ./tests/helpers/page { open_with }
 
 with test_tabs
 

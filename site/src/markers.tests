@@ -2,40 +2,11 @@
 import ./review/job { Job }
 import ./review/letter
 import ./review/needle
-import ./review/offers
-import ./review/review { Review }
+import ./review/review
 import ./review/wording
-import ./rules/tracker { ends, followed }
-
-pub fn reviewed(text: Str) -> Review { review.review(Job { text }) }
-
-// Each query as its line, counted from 1, its size, and the lines that are listed under it.
-pub fn queue(text: Str) -> List<Text> {
-  found = reviewed(text)
-  found.queries.map(query => {
-    size = query.spot.size.map(size => found.sizes[size]) else "unchecked"
-    "{query.spot.line + 1} {size}{query.followers.map(line => " +{line + 1}").join("")}"
-  })
-}
-
-// The first query's headline and explanation.
-pub fn said(text: Str) -> Text {
-  found = reviewed(text)
-  "{wording.headline(found.queries[0].fault)}: {wording.explanation(found, found.queries[0])}"
-}
-
-// The titles of the repairs for the first query.
-pub fn offered(text: Str) -> List<Text> {
-  found = reviewed(text)
-  offers.offers(found, found.queries[0]).map(offer => wording.repair_title(found, offer.repair))
-}
-
-// The corrected text, once the likeliest repair for the first query is accepted.
-pub fn repaired(text: Str) -> Text {
-  found = reviewed(text)
-  verdict = offers.offers(found, found.queries[0])[0].verdict
-  review.review(Job { text, verdicts: [verdict] }).corrected_text().trim()
-}
+import ./tests/helpers/counting { ends, followed }
+import ./tests/helpers/patterns { raglan }
+import ./tests/helpers/reviewing { offered, queue, repaired, reviewed, said }
 
 const turned = "Cast on 30 sts.\nRow 1 (RS): K5, pm, k25.\n"
 
@@ -75,7 +46,7 @@ test "an unchecked row names the line that lost the markers, and the sizes that 
   expect wording.question(found, found.queries[0]).starts_with(why)
 }
 
-pub const crown = """
+const crown = """
   Sizes: S (M, L)
   Cast on 64 (80, 96) sts. Pm and join to work in the round.
   Set-up rnd: *K8 (10, 12), pm; rep from * around.
@@ -95,15 +66,6 @@ test "case 1: a crown that's decreased too often runs out of stitches before its
     == "Needs 2 sts before a marker but has 1: After 16 rows of this there are 8 sts on the needle, which the row meets as 1 | 1 | 1 | 1 | 1 | 1 | 1 | 1. The row needs 2 sts before a marker, but has 1."
   expect offered(wrong)[0] == "Change “9 more times” to “7 more times”" and repaired(wrong) == crown
 }
-
-pub const raglan = """
-  Sizes: S (M)
-  Cast on 80 (88) sts.
-  Set-up rnd: K28 (32), pm, k12, pm, k28 (32), pm, k12.
-  Inc rnd: *K1, m1, k to 1 st before m, m1, k1, sm; rep from * 3 more times. (8 sts inc'd)
-  Rep Inc rnd every other rnd 9 (11) more times. (160 (184) sts)
-  Next rnd: [K to m, rm, place next 32 (34) sts on holder, CO 4 sts, sm] twice. (104 (120) sts)
-  """
 
 test "case 2: a raglan's sleeve is held up to its marker" {
   expect followed(raglan, 0)[3] == "48|32|48|32" and followed(raglan, 1)[3] == "56|36|56|36"

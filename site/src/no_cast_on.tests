@@ -1,8 +1,8 @@
 // What a query says of a line that has no count to start from.
 import test_tabs { css }
-import ./app_helpers { open_with }
 import ./reading/manuscript
 import ./review/wording
+import ./tests/helpers/page { open_with }
 
 const unreadable = "The page can’t read this cast-on."
 const missing = "It has no count to start from, such as “Cast on 80 (88) sts” above it."

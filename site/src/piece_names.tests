@@ -1,7 +1,8 @@
 // Which piece the queue and the letter put a fault in.
 import test_tabs { css }
-import ./app_helpers { open_with }
 import ./reading/manuscript
+import ./tests/helpers/counting { counted }
+import ./tests/helpers/page { open_with }
 
 fn pullover(heading: Str) -> Text {
   """
@@ -74,8 +75,8 @@ test last_place {
 }
 
 test "a heading's brackets change no count, and stay in the pattern's title" {
-  expect manuscript.counted("CO 80\nSleeves (make 2)\nCO 42") == "80 ? ?"
-  expect manuscript.counted("Row 1: Knit.\nSleeves (make 2)\nCO 42") == "? - ?"
-  expect manuscript.counted("CO 80\nBind off.\nFront (work as for back)") == "80 0 ?"
+  expect counted("CO 80\nSleeves (make 2)\nCO 42") == "80 ? ?"
+  expect counted("Row 1: Knit.\nSleeves (make 2)\nCO 42") == "? - ?"
+  expect counted("CO 80\nBind off.\nFront (work as for back)") == "80 0 ?"
   expect manuscript.read(["Cowl (DK)", "CO 80"], []).title == "Cowl (DK)"
 }

@@ -1,9 +1,9 @@
 // A label such as "Rows 3–10" and the words after it have to have the same number of rows.
-import ./reading/manuscript { counted }
 import ./review/job { Job }
 import ./review/offers
 import ./review/review
 import ./review/wording
+import ./tests/helpers/counting { counted }
 
 const above = "Sizes: S (M)\nCast on 20 (30) sts.\nRow 1: K1, m1, k to end.\nRow 2: Purl.\n"
 

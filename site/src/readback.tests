@@ -1,8 +1,8 @@
 // Reads back the sentences, figures and marks that an editor would rely on.
 import json
 import test_tabs { css, open_tab }
-import ./app_helpers { open_with }
 import ./review/job { Correction, Job, Verdict }
+import ./tests/helpers/page { open_with }
 
 with test_tabs
 

@@ -1,17 +1,11 @@
 // The verdict "Count stays the same", as the editor meets it.
 import test_tabs { BrowserTab, css }
-import ./app_helpers { open_job, open_with }
 import ./review/job { Job, Verdict }
+import ./tests/helpers/page { copy_of, followers, open_job, open_queries, open_with }
 
 with test_tabs
 
 const verdict = "Count stays the same"
-
-fn open_queries(tab: BrowserTab) -> List<Text> {
-  tab.texts(css(".queue .entry small:not(.consequence)"))
-}
-
-fn followers(tab: BrowserTab) -> List<Text> { tab.texts(css(".followers .line-number")) }
 
 fn unchecked(tab: BrowserTab) -> Text { tab.texts(css(".tally li"))[2] }
 
@@ -23,15 +17,6 @@ fn counts_at(tab: BrowserTab, line: Int) -> List<Text> {
   width = all.size / tab.count(css("td .line-number"))
   tab.click("Queries")
   all[row * width..(row + 1) * width]
-}
-
-// The text that a tab copies.
-fn copy_of(tab: BrowserTab, name: Str) -> Text {
-  tab.click(name)
-  expect tab.count(css(".document .alert.danger")) == 0
-  tab.click("Copy")
-  tab.click("Queries")
-  tab.copied() else ""
 }
 
 fn retype(tab: BrowserTab, from: Str, to: Str) {

@@ -1,14 +1,9 @@
 // Lines that two knitters could follow differently. The page must neither pass nor repair them.
-import test_tabs { BrowserTab, css }
-import ./app_helpers { open_with }
-import ./reading/manuscript { counted }
+import test_tabs { css }
+import ./tests/helpers/counting { counted }
+import ./tests/helpers/page { open_with, shown_queue }
 
 with test_tabs
-
-// The queries that are open, and the lines that are listed under the first.
-fn queue(tab: BrowserTab) -> (List<Text>, List<Text>) {
-  (tab.texts(css(".queue .entry strong")), tab.texts(css(".followers .line-number")))
-}
 
 test "a crown with no star is unchecked, and isn't repaired" {
   row = each(
@@ -19,7 +14,7 @@ test "a crown with no star is unchecked, and isn't repaired" {
     "K2, k2tog to last 2 sts, k2. (56 sts)",
   )
   tab = open_with("Cast on 64 sts.\nRnd 1: {row}\nRnd 2: Knit.")
-  expect queue(tab) == (["Unchecked"], ["3"]) and tab.count(css(".repair")) == 0
+  expect shown_queue(tab) == (["Unchecked"], ["3"]) and tab.count(css(".repair")) == 0
   expect tab.texts(css(".explanation")) == ["It doesn’t show where the repeat begins."]
 }
 
@@ -42,7 +37,7 @@ test "stitches that are added after a blank line don't restart the count" {
   expect counted(text) == "80 80 - ? ~"
   expect counted(text.replace("Row 1: Knit.", "Row 1: K2, zq, k to end.")) == "80 ? - ? ~"
   tab = open_with(text)
-  expect queue(tab) == (["Unchecked"], ["5"]) and tab.count(css(".repair")) == 0
+  expect shown_queue(tab) == (["Unchecked"], ["5"]) and tab.count(css(".repair")) == 0
 }
 
 test "a piece still starts at the first cast-on, after a bind-off, and under a heading" {
@@ -66,7 +61,7 @@ test "a piece still starts at the first cast-on, after a bind-off, and under a h
 test "a cast-on below a few bound-off stitches is unchecked, and below all of them is repaired" {
   text = "Cast on 20 sts.\nBind off 5 sts at beg of next 2 rows.\n\nCast on 9 sts.\nRow 1: K8."
   tab = open_with(text)
-  expect queue(tab) == (["Unchecked"], ["5"])
+  expect shown_queue(tab) == (["Unchecked"], ["5"])
     and tab.texts(css(".explanation"))
       == ["It may add stitches or start a new piece. A heading above it would start one."]
   other = open_with(text.replace("5 sts", "10 sts"))
@@ -79,13 +74,13 @@ const increase = "Cast on 20 sts.\nRow 1: K1, m1, k to end.\nRow 2: Purl.\n"
 test "a label and words that have different numbers of rows are unchecked" {
   text = "{increase}Rows 3–10: Rep Rows 1–2 twice.\nNext row: K23."
   tab = open_with(text)
-  expect queue(tab) == (["Unchecked"], ["5"])
+  expect shown_queue(tab) == (["Unchecked"], ["5"])
   expect tab.texts(css(".explanation")) == ["The label has 8 rows and the words have 4."]
   expect counted(text.replace("3–10", "3–6")) == "20 21 21 23 23"
 }
 
 test "no repair makes them differ" {
   tab = open_with("{increase}Rows 3–10: Rep Rows 1–2 4 times. (27 sts)")
-  expect queue(tab) == (["Says 27 sts but makes 25"], [])
+  expect shown_queue(tab) == (["Says 27 sts but makes 25"], [])
   expect tab.texts(css(".repair strong")) == ["Print 25 instead of 27", "Cast on 22 instead of 20"]
 }

@@ -1,11 +1,11 @@
 // Patterns whose designer leaves out "sm", as the editor sees them reviewed.
 import test_tabs { css }
-import ./app_helpers { open_with }
-import ./markers { offered, queue, repaired, reviewed, said }
 import ./review/job { Job }
 import ./review/letter
 import ./review/wording
-import ./rules/tracker { ends, followed }
+import ./tests/helpers/counting { ends, followed }
+import ./tests/helpers/page { open_with }
+import ./tests/helpers/reviewing { offered, queue, repaired, reviewed, said }
 
 const crown = """
   Sizes: S (M, L)

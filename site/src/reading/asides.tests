@@ -1,4 +1,4 @@
-import ./manuscript { counted }
+import ../tests/helpers/counting { counted }
 
 // Each of these uses 40 stitches, and makes 39.
 const rows: List<List<Str>> = [

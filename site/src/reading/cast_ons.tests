@@ -1,5 +1,5 @@
-import ../rules/tracker { ends }
-import ./manuscript { counted }
+import ../tests/helpers/counting { counted, ends }
+import ./manuscript
 
 test ends {
   "Cast on 20 sts, pm, cast on 10 sts."          => "20|10"

@@ -1,4 +1,4 @@
-import ./manuscript { counted }
+import ../tests/helpers/counting { counted }
 
 const rows: List<Str> = [
   "Kfb across row",

@@ -1,22 +1,4 @@
-// What each line leaves on the needle in one size. A fault is "!", a line that can't be read is
-// "?", one that depends on it is "~", and a note is "-".
-pub fn counted(text: Str, size: Size = 0, vouched: [Size] = []) -> Text {
-  var marks = List<Text>()
-  for line, check in read(text.lines(), [], vouched).pattern.check(size) {
-    marks.push(match check {
-      :skipped => "-"
-      :cast_on(needle) => "{needle.count}"
-      :counted(outcome) => if outcome.mismatch is none {
-        "{outcome.after}"
-      } else {
-        "{outcome.after}!"
-      }
-      :unchecked(cause) => if cause == line { "?" } else { "~" }
-    })
-  }
-
-  marks.join(" ")
-}
+import ../tests/helpers/counting { counted }
 
 const cuff = """
   Plain Cuff

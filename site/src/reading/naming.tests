@@ -1,6 +1,5 @@
 // Whatever comes before a row's colon is read, known to be harmless, or leaves the row unchecked.
-import ../rules/tracker { ends }
-import ./manuscript { counted }
+import ../tests/helpers/counting { counted, ends }
 
 // Each of these changes the count, or may.
 const instructions: List<Str> = [

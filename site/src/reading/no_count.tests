@@ -1,6 +1,7 @@
 // Rows that could be taken for notes or headings, and so go unchecked without a word.
+import ../tests/helpers/counting { counted }
 import ./glossary { Definition }
-import ./manuscript { counted, read }
+import ./manuscript { read }
 
 const bound_off = "Cast on 40 sts.\nRow 1: Knit.\nBind off.\n\nEdging\n"
 

@@ -1,4 +1,4 @@
-import ../rules/tracker { ends }
+import ../tests/helpers/counting { ends }
 
 fn after(text: Str) -> Text { ends("CO 10, pm, CO 10, pm, CO 10.\nRnd 1: Knit.\n{text}") }
 

@@ -1,5 +1,5 @@
 // When a cast-on starts a count of its own, and when it may be adding to the piece above it.
-import ./manuscript { counted }
+import ../tests/helpers/counting { counted }
 
 const cast_ons: List<Str> = [
   "Cast on 80 sts.",

@@ -2,7 +2,7 @@ import ../review/job { Job }
 import ../review/offers
 import ../review/review
 import ../review/wording
-import ./manuscript { counted }
+import ../tests/helpers/counting { counted }
 
 // Each line, and the stitches that each of its rows adds.
 const lines: List<(Str, List<Int>)> = [

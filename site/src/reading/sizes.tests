@@ -1,4 +1,5 @@
-import ./manuscript { counted }
+import ../tests/helpers/counting { counted }
+import ./manuscript
 
 fn found(text: Str) -> Text { manuscript.read(text.lines(), []).sizes.join("|") }
 

@@ -1,4 +1,5 @@
-import ./manuscript { counted, read }
+import ../tests/helpers/counting { counted }
+import ./manuscript { read }
 
 type CastOn = Int where 20 <= it <= 9000
 type Few = Int where 1 <= it <= 9

@@ -1,6 +1,6 @@
-import ../rules/tracker { followed }
+import ../tests/helpers/counting { counted, followed }
 import ./glossary { Definition }
-import ./manuscript { counted, read }
+import ./manuscript { read }
 
 const piece = "Sizes: S (M, L)\nCast on 40 sts.\nRow 1: Knit.\nRow 2: Purl.\n"
 

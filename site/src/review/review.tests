@@ -1,7 +1,8 @@
-import ./job { Correction }
-import ./offers
 import ../reading/glossary { Definition }
 import ../rules/rows
+import ../tests/helpers/reviewing { queue_of }
+import ./job { Correction }
+import ./offers
 
 const hat = """
   Sizes: S (M, L)
@@ -13,14 +14,6 @@ const hat = """
   Rnd 4: k2tog around (20 (22, 25) sts)
   """
 
-fn summary(job: Job) -> List<Text> {
-  review(job).queries.map(query => {
-    size = query.spot.size.map(size => "{size}") else "all"
-    followers = query.followers.map(line => "{line}").join(",")
-    "{query.spot.line}/{size} [{followers}]{if query.is_open() { "" } else { " settled" }}"
-  })
-}
-
 fn accept_best(edit job: Job) {
   found = review(job)
   job.decide(offers.offers(found, found.queries[0])[0].verdict)
@@ -31,13 +24,13 @@ fn settle(edit job: Job, query: Size, take decision: Decision) {
 }
 
 test "the queue has first faults and unread lines, each with what depends on it" {
-  expect summary(Job { text: hat }) == ["2/1 [3]", "4/all [5,6]"]
+  expect queue_of(Job { text: hat }) == ["3 M +4", "5 unchecked +6 +7"]
 }
 
 test "a repair clears its followers and changes one number of the text" {
   var job = Job { text: hat }
   accept_best(edit job)
-  expect summary(job) == ["4/all [5,6]"]
+  expect queue_of(job) == ["5 unchecked +6 +7"]
   expect review(job).corrected_text() == hat.replace("(45, 48)", "(44, 48)") + "\n"
   job.withdraw(0)
   expect job == Job { text: hat }
@@ -47,23 +40,23 @@ test "teaching a stitch uncovers the fault that it hid" {
   var job = Job { text: hat }
   accept_best(edit job)
   job.define(Definition { name: "c4f", uses: 4, makes: 4 })
-  expect summary(job) == ["6/2 []"]
+  expect queue_of(job) == ["7 L"]
 }
 
 test "a line that's left or asked about stays unchecked" {
   var job = Job { text: hat }
   settle(edit job, 1, :left)
   settle(edit job, 1, :asked("What is C4F?"))
-  expect summary(job) == ["2/1 [3]", "4/all [5,6] settled"] and job.verdicts.size == 1
+  expect queue_of(job) == ["3 M +4", "5 unchecked +6 +7 settled"] and job.verdicts.size == 1
   expect review(job).statuses[0][4..] == [:unread, :unchecked(4), :unchecked(4)]
 }
 
 test "a stet lapses when the numbers that it was about have changed" {
   var job = Job { text: "CO 9\n*k2; rep from *\nk2tog, k to end (50 sts)" }
   settle(edit job, 1, :left)
-  expect summary(job) == ["1/0 []", "2/0 [] settled"]
+  expect queue_of(job) == ["2 One size", "3 One size settled"]
   accept_best(edit job)
-  expect summary(job) == ["2/0 []"]
+  expect queue_of(job) == ["3 One size"]
 }
 
 test "withdrawing a wording takes the repairs to it along" {
@@ -92,9 +85,9 @@ test "verdicts follow their lines when the text is edited" {
   accept_best(edit job)
   settle(edit job, 0, :left)
   job.retype("Hat\n\n" + hat)
-  expect summary(job) == ["6/all [7,8] settled"]
+  expect queue_of(job) == ["7 unchecked +8 +9 settled"]
   job.retype(job.text.replace("CO 40", "Cast on 40"))
-  expect summary(job) == ["4/1 [5]", "6/all [7,8] settled"]
+  expect queue_of(job) == ["5 M +6", "7 unchecked +8 +9 settled"]
 }
 
 test "a repair is dropped when the sizes are changed" {
@@ -128,7 +121,7 @@ test "a new wording drops what was decided about the old one, and nothing else" 
   accept_best(edit job)
   settle(edit job, 0, :asked("What is MB?"))
   settle(edit job, 0, :reworded("k3, p3, k3"))
-  expect job.verdicts.map(verdict => verdict.line) == [2, 3] and summary(job) == []
+  expect job.verdicts.map(verdict => verdict.line) == [2, 3] and queue_of(job) == []
   expect review(job).corrected_text() == "CO 9\nKnit (9 sts)\nKnit (9 sts)\nk3, p3, k3\n"
 }
 
@@ -159,5 +152,5 @@ test "a stet stands while its fault does, whatever the count" {
   found = review(job)
   choices = offers.offers(found, found.queries[0])
   job.decide(choices.filter(offer => offer.repair.target is :cast_on)[0].verdict)
-  expect summary(job) == ["2/0 [] settled"]
+  expect queue_of(job) == ["3 One size settled"]
 }

@@ -1,31 +1,4 @@
-import ../reading/manuscript
-
-// What each line leaves between the markers, or its count if none is known. A fault is "!", an
-// unchecked line is "?", and one that depends on that is "~".
-pub fn followed(text: Str, size: Size = 0, vouched: [Size] = []) -> List<Text> {
-  var marks = List<Text>()
-  for line, check in manuscript.read(text.lines(), [], vouched).pattern.check(size) {
-    if check is :unchecked(cause) {
-      marks.push(if cause == line { "?" } else { "~" })
-    }
-
-    needle = check.needle() else continue
-    sections = needle.markers?.sections(needle.count) else []
-    marks.push(
-      if check.mismatch() is not none {
-        "!"
-      } else if sections.is_empty() {
-        "{needle.count}"
-      } else {
-        sections.map(count => "{count}").join("|")
-      }
-    )
-  }
-
-  marks
-}
-
-pub fn ends(text: Str, size: Size = 0) -> Text { followed(text, size).last() else "" }
+import ../tests/helpers/counting { ends, followed }
 
 const flat = "Cast on 30 sts.\nRow 1 (RS): K5, pm, k25.\n"
 

@@ -1,6 +1,6 @@
 import test_tabs { BrowserTab, css }
-import ../app_helpers { open_with }
-import ../markers { raglan }
+import ../tests/helpers/page { open_with }
+import ../tests/helpers/patterns { raglan }
 
 with test_tabs
 
