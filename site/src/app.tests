@@ -365,6 +365,14 @@ test "the queue can be worked from the keyboard" {
   expect tab.is_visible("What the page reads")
 }
 
+test "holding a key down settles only one query" {
+  tab = open_tab("/")
+  tab.key_down("s")
+  tab.key_repeat("s")
+  tab.key_up("s")
+  expect tab.count(css(".settled span")) == 1
+}
+
 test "a key settles nothing while she's writing, or looking at another tab" {
   tab = open_tab("/")
   tab.click("Ask the designer")

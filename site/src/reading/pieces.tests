@@ -74,3 +74,45 @@ test "so it is after a number of stitches is bound off, in each size where that'
   expect last_two("CO 20\nMB\n{bind_off}\n\nCast on 8 sts.\nKnit.") == "? ~"
   expect last_two("CO 20\nPlace 20 sts on holder.\n\nCast on 8 sts.\nKnit.") == "? ~"
 }
+
+test "a few stitches that are cast on don't restart a count that was lost" {
+  back = "Cast on 80 sts using the German twisted method.\nRow 1: Knit.\n"
+  expect counted(back + "Cast on 4 sts.\nRow 2: Knit. (84 sts)") == "? ~ ? ~"
+}
+
+test "however a piece began, only a cast-on after a break starts another" {
+  beginning = each(
+    "CO 80",
+    "Cast on 80 sts with an i-cord.",
+    "Pick up 40 sts on the left and 40 on the right.",
+    "Row 1: Knit.",
+    "Row 1: MB",
+    "Work as for back.\nKnit.",
+    "CO 80\nMB",
+  )
+  for cast_on in ["Cast on 4 sts.", "Row 5: CO 4", "Pick up 4 sts."] {
+    text = "{beginning}\n{cast_on}\nKnit. (4 sts)"
+    expect (text, counted(text).ends_with(" 4")) == (text, false)
+  }
+
+  is_cast_on = beginning.contains("80") or beginning.starts_with("Pick up")
+  expect counted("{beginning}\n\nCO 4\nKnit.").ends_with(if is_cast_on { "- ? ~" } else { "- 4 4" })
+  expect counted("{beginning}\nSleeve\nCO 4\nKnit.").ends_with("- 4 4")
+
+  // Prose that's taken for a row doesn't begin a piece.
+  expect counted("Use a multiple of 4 sts.\nCO 4\nKnit.") == "? 4 4"
+}
+
+test "a cast-on that has a total isn't a row of the piece above it" {
+  expect counted("CO 40\nKnit.\n\nSleeve\nCast on 20 sts. (20 sts)\nKnit. (20 sts)")
+    == "40 40 - - ? ~"
+}
+
+test "a new piece reads the same whether or not the one above was bound off" {
+  cast_on = each("CO 20", "With CC, cast on 20 sts", "Pick up and knit 20 sts")
+  for ending in ["", ". (20 sts)", ": 20 sts", " – 21 sts", ". Join in the round. (20 sts)"] {
+    sleeve = "\n\nSleeve\n{cast_on}{ending}\nKnit."
+    expect (sleeve, counted("CO 40\nKnit.{sleeve}").cut('-').1)
+      == (sleeve, counted("CO 40\nBind off.{sleeve}").cut('-').1)
+  }
+}

@@ -1,6 +1,6 @@
 // A question leaves the letter when its line's counts change, but her words aren't lost.
 import test_tabs { BrowserTab, css, open_blank_tab }
-import ./tests/helpers/page { open_with }
+import ./helpers/page { open_with }
 
 with test_tabs
 

@@ -1,7 +1,7 @@
 // Generates patterns with markers as text, and compares what the page finds with a knitter who has
 // the stitches and markers on her needles, and moves them one at a time. She shares no code with
 // the page.
-import ./reading/manuscript
+import ../../reading/manuscript
 
 type Few = Int where 1 <= it <= 4
 type Before = Int where 0 <= it <= 2

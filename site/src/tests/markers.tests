@@ -1,12 +1,12 @@
 // Patterns with markers, as the editor sees them reviewed.
-import ./review/job { Job }
-import ./review/letter
-import ./review/needle
-import ./review/review
-import ./review/wording
-import ./tests/helpers/counting { ends, followed }
-import ./tests/helpers/patterns { raglan }
-import ./tests/helpers/reviewing { offered, queue, repaired, reviewed, said }
+import ../review/job { Job }
+import ../review/letter
+import ../review/needle
+import ../review/review
+import ../review/wording
+import ./helpers/counting { ends, followed }
+import ./helpers/patterns { raglan }
+import ./helpers/reviewing { offered, queue, repaired, reviewed, said }
 
 const turned = "Cast on 30 sts.\nRow 1 (RS): K5, pm, k25.\n"
 
@@ -56,7 +56,7 @@ const crown = """
   Next rnd: *K2tog; rep from * around. (8 sts)
   """
 
-test "case 1: a crown that's decreased too often runs out of stitches before its markers" {
+test "a crown that's decreased too often runs out of stitches before its markers" {
   expect queue(crown) == []
   expect followed(crown)[1..5]
     == ["8|8|8|8|8|8|8|8", "7|7|7|7|7|7|7|7", "7|7|7|7|7|7|7|7", "2|2|2|2|2|2|2|2"]
@@ -67,7 +67,7 @@ test "case 1: a crown that's decreased too often runs out of stitches before its
   expect offered(wrong)[0] == "Change “9 more times” to “7 more times”" and repaired(wrong) == crown
 }
 
-test "case 2: a raglan's sleeve is held up to its marker" {
+test "a raglan's sleeve is held up to its marker" {
   expect followed(raglan, 0)[3] == "48|32|48|32" and followed(raglan, 1)[3] == "56|36|56|36"
   expect queue(raglan) == ["6 M"] and said(raglan).starts_with("“Sm” comes 2 sts before the marker")
   expect offered(raglan) == ["Change “34 sts” to “36 sts”"]
@@ -75,7 +75,7 @@ test "case 2: a raglan's sleeve is held up to its marker" {
   expect queue(mended) == [] and ends(mended, 0) == "52|52" and ends(mended, 1) == "60|60"
 }
 
-test "case 3: a wrong-side row meets its marker from the other end" {
+test "a wrong-side row meets its marker from the other end" {
   text = turned
     + "Row 2: P25, sm, p5.\nRow 3: K to 2 sts before m, k2tog, sm, k to end. (29 sts)\nRow 4: P4, sm, p25."
   expect followed(text) == ["30", "5|25", "5|25", "4|25", "!"]
@@ -84,7 +84,7 @@ test "case 3: a wrong-side row meets its marker from the other end" {
   expect queue(text.replace("P4, sm, p25", "P25, sm, p4")) == []
 }
 
-test "case 4: a repair that would miss a marker isn't offered" {
+test "a repair that would miss a marker isn't offered" {
   text =
     "Cast on 30 sts.\nRow 1 (RS): K5, pm, k to last 5 sts, pm, k5.\nRow 2: K5, sm, p20, sm, k6."
   expect queue(text) == ["3 One size"] and offered(text) == ["Change “k6” to “k5”"]
@@ -92,7 +92,7 @@ test "case 4: a repair that would miss a marker isn't offered" {
   expect queue(bare) == ["3 One size"] and said(bare).starts_with("No marker to slip")
 }
 
-test "case 5: a marker that travels is followed though the count stays the same" {
+test "a marker that travels is followed though the count stays the same" {
   text = """
     Cast on 40 sts.
     Rnd 1: K10, pm, k30.
@@ -108,7 +108,7 @@ test "case 5: a marker that travels is followed though the count stays the same"
   expect queue(to_length) == ["4 unchecked"] and said(to_length).contains("repeated to a length")
 }
 
-test "case 6: an increase falls before a marker that the row doesn't mention" {
+test "an increase falls before a marker that the row doesn't mention" {
   text = """
     Cast on 10 sts, pm, cast on 20 sts.
     Rnd 1: K10, m1, k to end.
@@ -129,7 +129,7 @@ test "a cast-on with markers is repaired as any other is, in one size" {
   expect offered(twins).has("Cast on 10 instead of 11, and another 11 to match")
 }
 
-test "case 7: markers that are lost leave the rows that need them unchecked" {
+test "markers that are lost leave the rows that need them unchecked" {
   text = """
     Cast on 40 sts.
     Rnd 1: K20, pm, k20.
@@ -148,7 +148,7 @@ test "case 7: markers that are lost leave the rows that need them unchecked" {
   expect queue(found) == [] and ends(found) == "21|22"
 }
 
-test "case 8: a row whose side isn't known is unchecked" {
+test "a row whose side isn't known is unchecked" {
   text = turned + "Work even until piece measures 10 cm.\nNext row: K5, sm, k25."
   expect queue(text) == ["4 unchecked"] and said(text).contains("which side this row is on")
   expect queue(text.replace("Next row:", "Next row (RS):")) == []

@@ -1,9 +1,9 @@
 // Generates patterns as text, and compares what the page finds with a knitter who works them a
 // stitch at a time. The knitter shares no code with the page.
-import ./reading/manuscript
-import ./reading/writer
-import ./rules/blame
-import ./rules/repairs
+import ../../reading/manuscript
+import ../../reading/writer
+import ../../rules/blame
+import ../../rules/repairs
 
 type Few = Int where 1 <= it <= 4
 type CastOn = Int where 4 <= it <= 24

@@ -1,8 +1,8 @@
 // A pattern far longer than a real sweater's, with nine sizes and a wrong total every ten rows.
 import json
 import test_tabs { css }
-import ./review/job { Job, Verdict }
-import ./tests/helpers/page { open_with }
+import ../review/job { Job, Verdict }
+import ./helpers/page { open_with }
 
 fn graded(first: Int) -> Text {
   "{first} ({List.filled_by(8, size => "{first + (size + 1) * 8}").join(", ")})"

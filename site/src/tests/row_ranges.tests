@@ -1,9 +1,11 @@
 // A label such as "Rows 3–10" and the words after it have to have the same number of rows.
-import ./review/job { Job }
-import ./review/offers
-import ./review/review
-import ./review/wording
-import ./tests/helpers/counting { counted }
+import test_tabs { css }
+import ../review/job { Job }
+import ../review/offers
+import ../review/review
+import ../review/wording
+import ./helpers/counting { counted }
+import ./helpers/page { open_with, shown_queue }
 
 const above = "Sizes: S (M)\nCast on 20 (30) sts.\nRow 1: K1, m1, k to end.\nRow 2: Purl.\n"
 
@@ -72,7 +74,7 @@ test "a label for one row only names where the repeat begins" {
   expect counted("{above}{each("Row 3", "Next row")}: Rep Rows 1–2 twice.").ends_with(" 23")
 }
 
-test "a repair that was saved before this rule doesn't get past it" {
+test "a saved repair that makes them differ leaves the line unchecked" {
   text = "{above}Rows 3–10: Rep Rows 1–2 4 times. (27 (35) sts)"
   correction = job.Correction { line: 4, start: 28, from: 4, to: 6 }
   verdict = job.Verdict {
@@ -111,4 +113,20 @@ test "it's counted just as it is with the number of times that fills it" {
 test "a printed change is over all of a range's rows" {
   expect counted("CO 10\nRows 1–3: k2tog, k to end. (3 sts dec’d)") == "10 7"
   expect counted("CO 10\nRows 1–3: k2tog, k to end. (1 st dec’d)") == "10 7!"
+}
+
+const increase = "Cast on 20 sts.\nRow 1: K1, m1, k to end.\nRow 2: Purl.\n"
+
+test "a label and words that have different numbers of rows are unchecked" with test_tabs {
+  text = "{increase}Rows 3–10: Rep Rows 1–2 twice.\nNext row: K23."
+  tab = open_with(text)
+  expect shown_queue(tab) == (["Unchecked"], ["5"])
+  expect tab.texts(css(".explanation")) == ["The label has 8 rows and the words have 4."]
+  expect counted(text.replace("3–10", "3–6")) == "20 21 21 23 23"
+}
+
+test "no repair is offered that makes them differ" with test_tabs {
+  tab = open_with("{increase}Rows 3–10: Rep Rows 1–2 4 times. (27 sts)")
+  expect shown_queue(tab) == (["Says 27 sts but makes 25"], [])
+  expect tab.texts(css(".repair strong")) == ["Print 25 instead of 27", "Cast on 22 instead of 20"]
 }

@@ -1,11 +1,11 @@
 // Patterns whose designer leaves out "sm", as the editor sees them reviewed.
 import test_tabs { css }
-import ./review/job { Job }
-import ./review/letter
-import ./review/wording
-import ./tests/helpers/counting { ends, followed }
-import ./tests/helpers/page { open_with }
-import ./tests/helpers/reviewing { offered, queue, repaired, reviewed, said }
+import ../review/job { Job }
+import ../review/letter
+import ../review/wording
+import ./helpers/counting { ends, followed }
+import ./helpers/page { open_with }
+import ./helpers/reviewing { offered, queue, repaired, reviewed, said }
 
 const crown = """
   Sizes: S (M, L)

@@ -1,6 +1,6 @@
 // How many sizes the page finds, and what that does to the queue and the corrected pattern.
 import test_tabs { BrowserTab, css }
-import ./tests/helpers/page { open_with }
+import ./helpers/page { open_with }
 
 with test_tabs
 

@@ -1,8 +1,8 @@
 // Writes a pattern for a known number of sizes, and surrounds it with measurements. They must
 // change nothing that the page finds.
-import ./review/job { Job }
-import ./review/offers
-import ./review/review
+import ../../review/job { Job }
+import ../../review/offers
+import ../../review/review
 
 type Few = Int where 1 <= it <= 4
 

@@ -1,7 +1,7 @@
 // Writes a pattern that adds up, with its rows repeated in each way that the page reads, and then
 // makes one slip in one row of one size. However far that spreads, it's one query.
-import ./review/job { Job }
-import ./review/review { Spot, positions_where }
+import ../../review/job { Job }
+import ../../review/review { Spot, positions_where }
 
 type Few = Int where 1 <= it <= 4
 

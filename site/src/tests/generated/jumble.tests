@@ -1,12 +1,12 @@
 // Builds patterns from scraps of real ones, in any order, and does all that the page does with
 // them.
-import ./review/job { Job }
-import ./review/letter
-import ./review/needle
-import ./review/offers
-import ./review/overview
-import ./review/review { Review }
-import ./review/wording
+import ../../review/job { Job }
+import ../../review/letter
+import ../../review/needle
+import ../../review/offers
+import ../../review/overview
+import ../../review/review { Review }
+import ../../review/wording
 
 const labels: List<Str> = [
   "",

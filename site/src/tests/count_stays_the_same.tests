@@ -1,7 +1,7 @@
 // The verdict "Count stays the same", as the editor meets it.
 import test_tabs { BrowserTab, css }
-import ./review/job { Job, Verdict }
-import ./tests/helpers/page { copy_of, followers, open_job, open_queries, open_with }
+import ../review/job { Job, Verdict }
+import ./helpers/page { copy_of, followers, open_job, open_queries, open_with }
 
 with test_tabs
 

@@ -1,8 +1,8 @@
 // Which piece the queue and the letter put a fault in.
 import test_tabs { css }
-import ./reading/manuscript
-import ./tests/helpers/counting { counted }
-import ./tests/helpers/page { open_with }
+import ../reading/manuscript
+import ./helpers/counting { counted }
+import ./helpers/page { open_with }
 
 fn pullover(heading: Str) -> Text {
   """

@@ -1,13 +1,13 @@
 // An editor works through a pattern in any order. After each verdict, the text that the designer
 // would get is read afresh, and compared with the one that she sent.
-import ./reading/manuscript
-import ./review/acceptance
-import ./review/job { Job, Verdict }
-import ./review/letter
-import ./review/offers
-import ./review/overview
-import ./review/proofreading
-import ./review/review
+import ../../reading/manuscript
+import ../../review/acceptance
+import ../../review/job { Job, Verdict }
+import ../../review/letter
+import ../../review/offers
+import ../../review/overview
+import ../../review/proofreading
+import ../../review/review
 
 // Most of these are wrong in several sizes, and have numbers that the sizes share.
 const rows: List<Str> = [

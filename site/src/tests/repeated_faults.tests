@@ -1,6 +1,6 @@
 // A slip in a row is one query, however often that row is repeated.
 import test_tabs { css }
-import ./tests/helpers/page { open_with, shown_queue }
+import ./helpers/page { open_with, shown_queue }
 
 test "a row that doesn't fit is one query, and one item in the letter" with test_tabs {
   tab = open_with("""
