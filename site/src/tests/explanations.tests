@@ -1,6 +1,6 @@
 // How a query explains its fault, and what it says of each repair.
 import test_tabs { css, open_tab }
-import ./helpers/page { open_with }
+import ./helpers/page { followers, open_queries, open_with }
 
 with test_tabs
 
@@ -38,4 +38,20 @@ test "a repair that upsets a later line says so, and isn't the one in green" {
   tab = open_with("CO 11\n*k2, p2; rep from *\nk11")
   expect tab.count(css(".best")) == 0
   expect tab.texts(css(".effect"))[0] == "The line adds up. Upsets 1 line that added up."
+}
+
+test "one repair corrects a run of totals, and is settled as one" {
+  tab = open_with("""
+    Cast on 40 sts.
+    Row 1: K2tog, k to end. (38 sts)
+    Row 2: K2tog, k to end. (37 sts)
+    Row 3: K2tog, k to end. (36 sts)
+    """)
+  expect open_queries(tab) == ["Row 1"] and followers(tab) == ["3", "4"]
+  title = "Print 39 instead of 38, and correct 2 later totals"
+  expect tab.texts(css(".repair strong"))[0] == title
+  tab.click("Accept: {title}")
+  expect tab.texts(css(".settled span")) == ["38 → 39, 37 → 38, 36 → 37"]
+  tab.click("Corrected pattern")
+  expect tab.is_visible("3 lines corrected")
 }

@@ -166,3 +166,11 @@ test "a slip in a row for all WS rows is queued once, and says where it's worked
   expect said(late)
     .contains("The row on line 3 is worked again here, as “Row 2 and all WS rows” says.")
 }
+
+test "“R2” is a round or a row, like the line before it" {
+  text = "Cast on 30 sts.\nRnd 1: K5, pm, k25.\nR2: K5, sm, k25."
+  expect queue(text) == []
+  flat = text.replace("Rnd 1:", "R1:")
+  expect queue(flat) == ["3 One size"]
+  expect said(flat).starts_with("“Sm” comes 20 sts before the marker:")
+}

@@ -3,7 +3,8 @@ import test_tabs { css }
 import ../reading/manuscript
 import ../review/wording
 import ./helpers/counting { counted }
-import ./helpers/page { open_with, shown_queue }
+import ./helpers/page { copy_of, open_queries, open_with, shown_queue }
+import ./helpers/reviewing { offered }
 
 const unreadable = "The page can’t read this cast-on."
 const missing = "It has no count to start from, such as “Cast on 80 (88) sts” above it."
@@ -101,4 +102,30 @@ test "a cast-on below a few bound-off stitches is unchecked, and below all of th
   other = open_with(text.replace("5 sts", "10 sts"))
   other.click("Accept: Cast on 8 instead of 9")
   expect other.is_visible("Every row adds up")
+}
+
+test "a pick-up is repaired, and named in the letter, as a pick-up" with test_tabs {
+  tab = open_with("""
+    Sizes: S (M)
+    Neckband
+    Pick up and knit 81 (88) sts.
+    Rnd 1: *K2, p2; rep from * around. (80 (88) sts)
+    """)
+  expect open_queries(tab) == ["Neckband, Rnd 1"] and tab.texts(css(".queue .size-tag")) == ["S"]
+  expect tab.texts(css(".repair strong"))[0] == "Pick up 80 instead of 81"
+  tab.click("Accept: Pick up 80 instead of 81")
+  expect open_queries(tab) == []
+  letter = copy_of(tab, "Letter")
+  expect letter.contains("1. Neckband, Pick-up, size S (line 3)\n")
+  expect letter.contains("Now: Pick up and knit 80 (88) sts.\n")
+}
+
+fn first_repair(start: Str) -> Text { offered("{start}\nRow 2: *K2, p2; rep from *. (80 sts)")[0] }
+
+// Under a row's label, it goes by what the label calls the row.
+test first_repair {
+  "Cast on 81 sts."                   => "Cast on 80 instead of 81"
+  "Neckband: Pick up 81 sts."         => "Pick up 80 instead of 81"
+  "Row 1: Pick up 81 sts."            => "Cast on 80 instead of 81"
+  "Pick-up (RS row): Pick up 81 sts." => "Pick up 80 instead of 81"
 }
