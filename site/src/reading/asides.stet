@@ -3,15 +3,16 @@
 // A sentence is only passed over if every word of it is known to be harmless. Skipping one that
 // shapes the piece would make every later count wrong without a warning.
 import ./cursor { Cursor }
-import ./labels
+import ./vocabulary { full_row_word, plural_row_word, row_word, sure_unit }
 
 const harmless_words = """
   a an the and or with in into on at to for from of until when approx approximately about more
   work working continue cont even evenly straight plain st stitch stockinette stocking reverse rev
   garter seed moss rib ribbing patt pattern established set
   piece it body sleeve cuff back front hat leg foot neck neckline armhole armholes underarm edge hem
-  measures measure long length beg beginning start end ending finishing cm mm inch inches
-  row rows rnd rnds round rounds rs ws right wrong side facing along around
+  measures measure long length beg beginning start end ending finishing mm
+  {"{sure_unit}|{full_row_word}".replace("|", " ")}
+  rs ws right wrong side facing along around
   change switch using use larger smaller size us circular needle needles dpn dpns
   mc cc b c yarn color colour contrast main held double loosely provisionally
   tail method cable tubular provisional pm marker bor being careful taking care not twist
@@ -32,6 +33,8 @@ const harmless_phrases: List<Str> = [
   "draw|thread it? through the? rem|remaining? sts|stitches",
 ]
 
+const harmless_figures: List<Str> = ["# {vocabulary.harmless_unit}", "us|size #"]
+
 // "Work as established" may go on with the shaping, so a sentence about work has to name one.
 const even_fabrics =
   "even|straight|plain|stockinette|stocking|st|garter|seed|moss|rib|ribbing|patt|pattern"
@@ -41,7 +44,8 @@ pub fn is_aside(sentence: Cursor) -> Bool {
     if goes_to_marker(sentence) { return false }
 
     // "Work Rows 1–8 of the pattern" is a repeat, and may shape the piece.
-    if sentence.has("rows|rnds|rounds # -|to|and") or sentence.sees("work row|rnd|round") {
+    if sentence.has("{plural_row_word} # -|to|and")
+        or sentence.sees("work {vocabulary.single_row_word}") {
       return false
     }
 
@@ -66,8 +70,8 @@ fn is_about_work(sentence: Cursor) -> Bool {
 
 // Whether a sentence about work gives a number of rows or a length.
 pub fn is_whole_rows(sentence: Cursor) -> Bool {
-  sentence.has("until|for|measures|{labels.rows_word}|cm|inch|inches|\"|”")
-    or sentence.has("# in|{labels.row_word}")
+  sentence.has("until|for|measures|{plural_row_word}|{sure_unit}")
+    or sentence.has("# in|{row_word}")
 }
 
 // Such as "Work in pattern to end".
@@ -99,7 +103,7 @@ pub fn first_sentence(rest: Cursor) -> Cursor {
 // Such as "These 2 rows form the rib", which only names the rows above it.
 pub fn is_remark(line: Cursor) -> Bool {
   var cursor = copy line
-  cursor.eat("these|this|last #? row|rows|rnd|rnds form|forms|set|sets")
+  cursor.eat("these|this|last #? {vocabulary.remark_row_word} form|forms|set|sets")
     and is_harmless(cursor, allows_figures: false)
 }
 
@@ -129,9 +133,7 @@ pub fn skip_lead_in(edit cursor: Cursor) {
 pub fn skip_harmless(edit cursor: Cursor, allows_figures: Bool) {
   names_a_rib = cursor.has("rib|ribbing")
   while not cursor.is_done() {
-    if cursor.eat_any(harmless_phrases) or cursor.eat_any(["# mm|cm|\"|”", "us|size #"]) {
-      continue
-    }
+    if cursor.eat_any(harmless_phrases) or cursor.eat_any(harmless_figures) { continue }
 
     if allows_figures and (cursor.eat("# x?") or (names_a_rib and cursor.eat("k|p #"))) { continue }
     if cursor.at == cursor.tokens.size - 1 and cursor.eat("join") { return }

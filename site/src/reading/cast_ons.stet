@@ -4,10 +4,8 @@ import ../rules/markers { Course }
 import ./asides
 import ./cursor { Cursor }
 import ./glossary
-import ./steps { sts }
 import ./turns
-
-const verbs: List<Str> = ["co", "cast on", "pick up and knit|k", "pick up"]
+import ./vocabulary { cast_on_or_pick_up, sts }
 
 // These can follow a cast-on's number, and can't be what it counts.
 const sequels: List<Str> = [
@@ -23,8 +21,8 @@ pub fn read_cast_on(body: Cursor) -> CastOn? {
   var cursor = asides.without_asides(body)
   asides.skip_lead_in(edit cursor)
   before = turns.cues_in(body.up_to(cursor.at))
-  has_verb = cursor.eat_any(verbs)
-  if not has_verb and not cursor.eat("start|begin with") { return none }
+  has_verb = cursor.eat_any(cast_on_or_pick_up)
+  if not has_verb and not cursor.eat(vocabulary.start_with) { return none }
   if not counts_stitches(cursor, has_verb) { return none }
   var figures: List<Size> = [try cursor.figure_in("loosely? # {sts}?")]
   while next_section(cursor) is some((marker, number)) {
@@ -66,7 +64,7 @@ fn next_section(rest: Cursor) -> (Size, Size)? {
     var cursor = Cursor { ..rest, at }
     if not cursor.eat_any(glossary.place_marker) { continue }
     cursor.skip_separators()
-    if cursor.eat_any(verbs) and cursor.sees("another? #") { return (at, cursor.at) }
+    if cursor.eat_any(cast_on_or_pick_up) and cursor.sees("another? #") { return (at, cursor.at) }
   }
 
   none

@@ -103,6 +103,13 @@ pub fn Cursor.has(self, phrase: Str) -> Bool {
   false
 }
 
+pub fn Cursor.has_any(self, phrases: [Str]) -> Bool { phrases.any(phrase => @has(phrase)) }
+
+// Where the first of these words is, among all the tokens.
+pub fn Cursor.find_word(self, words: Str) -> Size? {
+  @tokens.find_where(token => words.split('|').any(word => word == token.text))
+}
+
 // Whether the last token is left, and is one of these words.
 pub fn Cursor.ends_with(self, words: Str) -> Bool {
   not @is_done() and (Cursor { ..self, at: @tokens.size - 1 }).sees(words)

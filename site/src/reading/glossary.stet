@@ -1,6 +1,7 @@
 // The stitches that the page knows by name.
 import json { Json }
 import ../rules/rows { Action }
+import ./vocabulary
 
 pub type Width = Int where 0 <= it <= 99, "must be from 0 to 99"
 
@@ -9,7 +10,7 @@ pub data Definition { key name: Text, uses: Width, makes: Width }
 pub Definition is Json
 
 // `phrases` are as Cursor.eat takes them.
-pub data Stitch { phrases: List<Text>, uses: Int, makes: Int }
+pub data Stitch { phrases: List<Str>, uses: Int, makes: Int }
 
 pub const stitches: List<Stitch> = [
   Stitch {
@@ -28,8 +29,8 @@ pub const stitches: List<Stitch> = [
 // These take a count, as in "k3".
 pub const counted_stitches: List<Stitch> = [
   Stitch { phrases: ["k|knit|p|purl|sl|slip|work|rib|patt"], uses: 1, makes: 1 },
-  Stitch { phrases: ["bo", "bind|cast off"], uses: 1, makes: 0 },
-  Stitch { phrases: ["co", "cast on", "pick up and knit|k", "pick up"], uses: 0, makes: 1 },
+  Stitch { phrases: vocabulary.bind_off, uses: 1, makes: 0 },
+  Stitch { phrases: vocabulary.cast_on_or_pick_up, uses: 0, makes: 1 },
 ]
 
 pub const place_marker: List<Str> = ["pm", "place a? marker|m"]

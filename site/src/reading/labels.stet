@@ -5,9 +5,7 @@ import ./cursor { Cursor }
 import ./naming
 import ./totals
 import ./turns
-
-pub const row_word = "row|rows|rnd|rnds|round|rounds|r"
-pub const rows_word = "rows|rnds|rounds"
+import ./vocabulary { flat_word, plural_row_word, round_word, row_word }
 
 pub const most_title_words = 5
 pub const may_say_more = "The words before the colon may do more than name the row."
@@ -120,7 +118,7 @@ pub fn read_row_label(label: Cursor) -> RowLabel? {
   own = naming.row_name_in(label, past_numbers: if numbered is none { 0 } else { cursor.at })
     else fail label.unclear_rest(may_say_more)
   lead = label.up_to(own.at)
-  var found = numbered else RowLabel { is_scattered: own.has(rows_word) }
+  var found = numbered else RowLabel { is_scattered: own.has(plural_row_word) }
   (found.name, found.lead) = (name_of(own), turns.cues_in(lead))
   found.side = turns.side_in(if lead.without_last(",|.").ends_with("facing") { label } else { own })
   recurs = own.has("all|every|each|alt|alternate|odd|even") or own.has("and|& the? foll|following")
@@ -179,7 +177,7 @@ pub fn name_of(label: Cursor) -> RowName {
     cursor.at += 1
   }
 
-  (is_row, is_round) = (label.has("row|rows"), label.has("rnd|rnds|round|rounds"))
+  (is_row, is_round) = (label.has(flat_word), label.has(round_word))
   RowName {
     parts: parts.filter(words => not words.is_empty()).map(words => words.join(" ")),
     side: turns.side_in(label),

@@ -8,16 +8,17 @@ import ./asides
 import ./cast_ons { read_cast_on }
 import ./cursor { Cursor, Problem }
 import ./glossary { Definition }
-import ./labels { RowLabel, row_word }
+import ./labels { RowLabel }
 import ./naming
 import ./passing { Removal }
 import ./repeats { History }
 import ./shaping
 import ./signs
 import ./sizes
-import ./steps { sts }
+import ./steps
 import ./totals
 import ./turns
+import ./vocabulary { row_word, sts }
 import ./vouching { Vouch }
 
 pub const may_add_stitches =
@@ -244,7 +245,7 @@ fn LineReader.unlabeled(edit self, body: Cursor, edit reading: Reading) -> Instr
     is_sure = @may_start_piece()
     may_be_empty = @piece is :knitting and @has_bound_off and @gap is :blank_line
     if not (is_sure or may_be_empty) { fail body.unclear_rest(may_add_stitches) }
-    reading.name = if body.has("pick up") { "Pick-up" } else { "Cast-on" }
+    reading.name = if body.has(vocabulary.pick_up) { "Pick-up" } else { "Cast-on" }
     @piece = :knitting
     return if is_sure { :cast_on(start) } else { :cast_on_if_empty(start) }
   }
@@ -303,7 +304,7 @@ fn LineReader.row(edit self, written: Cursor, label: RowLabel?) -> Instruction {
 
   // The plain rows in "K2tog, k to end. Work 3 rows even." aren't recorded.
   if not plain_work.is_empty() { @history.forget_latest() }
-  if body.has("bo") or body.has("bind|cast off") { @has_bound_off = true }
+  if body.has_any(vocabulary.bind_off) { @has_bound_off = true }
   if work.rows.last() is some(row) and binds_off_all(row) { @piece = :finished }
   :work(Work { ..work, total: work.total else printed.total, change: printed.change })
 }
@@ -316,7 +317,7 @@ fn LineReader.is_meant_as_cast_on(self, body: Cursor) -> Bool {
     _ = totals.cut_totals(edit words)
     @work(words, none, [])
   } catch _ {
-    verb = body.tokens.find_where(token => token.text is "co" | "cast" | "pick") else return true
+    verb = body.find_word(vocabulary.cast_on_opening) else return true
     return not signs.has_stitches(body.up_to(verb), @definitions)
   }
 

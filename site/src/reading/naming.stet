@@ -4,7 +4,8 @@
 // where it stands, and by having none of the words that make a sentence.
 import ./asides
 import ./cursor { Cursor }
-import ./labels { row_word }
+import ./labels
+import ./vocabulary { row_word }
 
 const sentence_words = "a|an|the|this|that|these|those|it|them|next|each|every|all|both|any|"
   + "of|on|onto|in|into|to|for|from|with|without|by|as|after|before|then|while|when|if|again|not|"

@@ -4,9 +4,10 @@ import ../rules/rows { Amount, Row, Span }
 import ../rules/work { RowRange, Work }
 import ./asides
 import ./cursor { Cursor, Problem }
-import ./labels { RowLabel, RowName, row_word }
-import ./steps { sts }
+import ./labels { RowLabel, RowName }
+import ./steps
 import ./turns
+import ./vocabulary { plural_row_word, row_word, sts, unit }
 
 const verbs: List<Str> = ["rep|repeat", "work|same? as", "work"]
 
@@ -282,7 +283,7 @@ fn History.referred_to(self, edit cursor: Cursor) -> List<Row>? {
 
 fn History.positions(self, edit cursor: Cursor) -> List<Size>? {
   if cursor.eat("the? last|these|this|previous") {
-    if cursor.sees(labels.rows_word) { return none }
+    if cursor.sees(plural_row_word) { return none }
     count = cursor.plain_number() else 1
     if not cursor.eat(row_word) or not (0 < count <= @latest.size) { return none }
     return @latest[@latest.size - count..]
@@ -292,7 +293,7 @@ fn History.positions(self, edit cursor: Cursor) -> List<Size>? {
     start = cursor.at
     while not cursor.is_done() and not cursor.eat(row_word) { cursor.at += 1 }
     name = Cursor { ..cursor.up_to(cursor.at), at: start }
-    if name.has("#|{labels.rows_word}") { return none }
+    if name.has("#|{plural_row_word}") { return none }
     return [try @nearest_called(name)]
   }
 
@@ -365,7 +366,7 @@ pub fn read_rounds(
       is some(total) {
     (work.rounds, work.total) = (:to_total(false), total)
     cursor.eat("on the? needle|needles")
-  } else if cursor.sees("until|for") and cursor.has("cm|in|inch|inches|length|measures|\"|”") {
+  } else if cursor.sees("until|for") and cursor.has("{unit}|length|measures") {
     work.rounds = :to_length
     work.course.after.push(:some_rows)
   } else {

@@ -3,10 +3,10 @@ import ../rules/markers { Course, Cue }
 import ../rules/rows { Amount, Part, Row, Step, Stitch, Term, one }
 import ../rules/work { Work }
 import ./cursor { Cursor }
-import ./labels { row_word }
 import ./repeats
-import ./steps { sts }
+import ./steps
 import ./turns
+import ./vocabulary { row_word, sts }
 
 // Returns none if the line isn't of that kind.
 pub fn read_shaping(body: Cursor) -> Work? {
@@ -52,8 +52,8 @@ fn at_edge(term: Term, count: Amount) -> (Step, Amount) {
 fn read_verb(edit cursor: Cursor) -> Term? {
   if cursor.eat("inc|increase|increasing") { return Term { uses: 0, makes: 1 } }
   if cursor.eat("dec|decrease|decreasing") { return Term { uses: 2, makes: 1 } }
-  if cursor.eat_any(["bo", "bind|cast off"]) { return Term { uses: 1, makes: 0 } }
-  if cursor.eat_any(["co", "cast on"]) { return Term { uses: 0, makes: 1 } }
+  if cursor.eat_any(vocabulary.bind_off) { return Term { uses: 1, makes: 0 } }
+  if cursor.eat_any(vocabulary.cast_on) { return Term { uses: 0, makes: 1 } }
   none
 }
 

@@ -5,16 +5,15 @@
 import ./asides
 import ./cursor { Cursor }
 import ./glossary { Definition }
-import ./labels { row_word }
-import ./steps { sts }
+import ./labels
+import ./steps
 import ./tokens { Token }
 import ./totals
+import ./vocabulary { row_word, sts }
 
-const openings: List<Str> = [
+const openings: List<Str> = vocabulary.bind_off + [
   "k|knit|p|purl|sl|slip|rib|patt|work #",
   "k|p to|across|around",
-  "bo",
-  "bind|cast off",
   "next {row_word}",
   "work|follow the? chart",
 ]
@@ -41,8 +40,8 @@ const row_phrases: List<Str> = [
 // Whether a line that isn't in a piece is a row all the same.
 pub fn is_stray_row(line: Cursor, definitions: [Definition]) -> Bool {
   if opens_as_row(line, definitions) or is_described(line) { return true }
-  if line.has("co|cast #|on") or line.has("pick up") { return true }
-  if line.has("gauge|tension") or line.has("= # cm|in|inch|inches|\"|”") { return false }
+  if line.has_any(vocabulary.rough_cast_on) { return true }
+  if line.has("gauge|tension") or line.has("= # {vocabulary.unit}") { return false }
   if has_stitches(line, definitions) or is_short_with_total(line) { return true }
 
   // These are as likely in a line such as "Stitch multiple: 4 sts".
@@ -68,19 +67,17 @@ pub fn is_described(line: Cursor) -> Bool {
 
 // Whether a line tells the knitter to cast on or pick up, as "Use a stretchy cast on" doesn't.
 pub fn casts_on(line: Cursor) -> Bool {
-  if casts_on_a_number(line) or line.has("start|begin with # {sts}") { return true }
+  if casts_on_a_number(line) or line.has("{vocabulary.start_with} # {sts}") { return true }
   for at in line.at..line.tokens.size {
     var rest = Cursor { ..line, at }
-    if not rest.eat_any(["co", "cast on", "pick up"]) { continue }
+    if not rest.eat_any(vocabulary.cast_on_or_pick_up) { continue }
     if starts_clause(line, at) or rest.has("# {sts}") { return true }
   }
 
   false
 }
 
-pub fn casts_on_a_number(line: Cursor) -> Bool {
-  line.has("co|cast on? #") or line.has("pick up and? knit|k? #")
-}
+pub fn casts_on_a_number(line: Cursor) -> Bool { line.has_any(vocabulary.rough_cast_on_number) }
 
 fn starts_clause(words: Cursor, at: Size) -> Bool {
   at == words.at or not words.tokens[at - 1].is_word()

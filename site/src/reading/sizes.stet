@@ -4,11 +4,11 @@ import ../rules/figures { Figure }
 import ./cursor { Cursor }
 import ./labels
 import ./tokens
+import ./vocabulary { single_row_word, size_unit }
 
 const between_names = ascii_set(`,;()[]{}`)
 
-// The last four are inch marks: straight, curly either way, and the double prime.
-const units: List<Str> = ["cm", "in", "inch", "inches", "\"", "”", "“", "\u{2033}"]
+const units: List<Str> = size_unit.split('|').list()
 
 // These are units too, after the list's last bracket.
 const ages: List<Str> = ["month", "months", "mos", "year", "years", "yrs"]
@@ -20,7 +20,7 @@ const look_alikes: List<Str> = [
   "size #? needle|needles|circular|dpn|dpns|hook",
   "on for size",
   "yarn|color|colour|chart|marker a|b|c",
-  "row|rnd|round|st|marker|needle ( s )",
+  "{single_row_word}|st|marker|needle ( s )",
   "smallest|largest needle|needles",
 ]
 
@@ -64,7 +64,7 @@ pub fn singles_out(text: Str, line: Cursor, phrases: [Text]) -> Bool {
   if text.trim_start().starts_with("#") and line.has("only") { return true }
 
   // A line may open with a size that the list spells another way, or gives as a number.
-  measure = "# {units.join("|")}?"
+  measure = "# {size_unit}?"
   if line.sees("for? the? small|medium|large")
       or line.sees("for m")
       or line.sees("for? the? {measure} ,|:|and|chest|bust") {

@@ -3,11 +3,10 @@ import ../rules/rows { Amount, Extent, Kind, Part, Row, Span, Step, Stitch, Term
 import ./cursor { Cursor, Problem }
 import ./glossary { Definition }
 import ./passing { Removal }
+import ./vocabulary { single_row_word, sts }
 
 const deepest_bracket = 6
 const no_beginning = "It doesn’t show where the repeat begins."
-
-pub const sts = "st|sts|stitch|stitches"
 
 pub const to_the_end = Extent.until(Amount {}, 0)
 
@@ -25,9 +24,9 @@ const in_one = "all? in|into the? next|same|first|last st|stitch"
 const in_each = "all? in|into each|every {sts}"
 
 const ends: List<Str> = [
-  "to the? end of the? row|rnd|round",
+  "to the? end of the? {single_row_word}",
   "to the? end",
-  "across|around the? row|rnd|round?",
+  "across|around the? {single_row_word}?",
 ]
 
 // A stitch or a group, before the words that say how often it's worked. A `bare` one, such as

@@ -1,18 +1,18 @@
 // The counts that are printed at the end of a row, as in "(2 sts dec'd; 80 (88, 96) sts rem)".
 import ../rules/work { Change }
 import ./cursor { Cursor }
-import ./steps { sts }
+import ./vocabulary { single_row_word, sts }
 
 pub data Totals { total: Size? = none, change: Change? = none }
 
 const marks = ".|,|;|:|-|=|(|["
+const before_totals = "{marks}|)|]|end|{single_row_word}|around|across|times"
 
 // Cuts the totals off the end of the cursor's tokens, and returns them.
 pub fn cut_totals(edit cursor: Cursor) -> Totals {
   for at in cursor.at..cursor.tokens.size {
     // Without something to set it off, "3 sts" belongs to the row, as in "to last 3 sts".
-    is_set_off = at == cursor.at
-      or (Cursor { ..cursor, at: at - 1 }).sees("{marks}|)|]|end|row|rnd|round|around|across|times")
+    is_set_off = at == cursor.at or (Cursor { ..cursor, at: at - 1 }).sees(before_totals)
     if not is_set_off { continue }
     totals = read_totals(Cursor { ..cursor, at }) else continue
     cursor = cursor.up_to(at).without_last(marks)

@@ -4,9 +4,9 @@ import ../rules/rows { Amount, one }
 import ./asides
 import ./cursor { Cursor }
 import ./glossary
-import ./labels { row_word }
+import ./vocabulary { row_word, single_round_word, sure_unit }
 
-const lengths = "until|measures|cm|inch|inches|length|\"|”"
+const lengths = "until|measures|length|{sure_unit}"
 const some_rows = "# more? {row_word}"
 
 // The side that a label or an interval names, unless it names both.
@@ -68,10 +68,12 @@ fn rows_in(cursor: Cursor, plus: Int) -> Cue {
 // The rows of "Work even" or "Work in rib to end", where no number of them follows.
 fn uncounted_work(rest: Cursor) -> List<Cue> {
   sentence = asides.first_sentence(rest)
-  if sentence.has(lengths) or sentence.has("# in") { return [:some_rows] }
+  if gives_length(sentence) { return [:some_rows] }
   if sentence.has(some_rows) { return [] }
   if sentence.has("to the? end") { [:rows(one)] } else { [:some_rows] }
 }
+
+fn gives_length(words: Cursor) -> Bool { words.has(lengths) or words.has("# in") }
 
 // Whether a marker is placed at `at`, and somewhere other than between two rows.
 fn is_stray_marker(words: Cursor, at: Size) -> Bool {
@@ -81,14 +83,14 @@ fn is_stray_marker(words: Cursor, at: Size) -> Bool {
     return words.up_to(at).has("work") and rest.has("work") and not rest.has("join")
   }
 
-  not rest.has("join|bor|beg|beginning|start|end|rnd|round")
+  not rest.has("join|bor|beg|beginning|start|end|{single_round_word}")
 }
 
 // The cues after a row whose label is followed by nothing but plain work. The label has told how
 // many rows that is, unless it's for one and the words go on for longer.
 pub fn after_plain_label(words: Cursor, is_range: Bool) -> List<Cue> {
   cues = cues_in(words)
-  if not is_range and (words.has(some_rows) or words.has(lengths) or words.has("# in")) {
+  if not is_range and (words.has(some_rows) or gives_length(words)) {
     return [Cue.rows(one)] + cues
   }
 

@@ -5,20 +5,20 @@ import ./asides
 import ./cast_ons { read_cast_on }
 import ./cursor { Cursor, Problem }
 import ./glossary { Definition }
-import ./labels { row_word }
+import ./labels
 import ./passing
 import ./repeats
 import ./signs
 import ./totals
 import ./turns
+import ./vocabulary { round_or_possessive, row_word }
 
-const round_word = "rnd|rnds|round|rounds|rnd's|round's"
 const start_word = "beg|begin|begins|beginning|start|starts|starting"
 
 // A marker's place is counted from the start of the round, in the way that it's worked.
 const new_bearings: List<Str> = [
-  "{start_word} .? of? a|the|each|every|this|your? next|new? {round_word}",
-  "{round_word} will? now? {start_word}",
+  "{start_word} .? of? a|the|each|every|this|your? next|new? {round_or_possessive}",
+  "{round_or_possessive} will? now? {start_word}",
   "bor",
   "turn|turns|turned|turning",
   "inside out",
@@ -62,7 +62,7 @@ pub fn work_of(line: Cursor, problem: Problem, definitions: [Definition]) -> Wor
 // Her word is only for the count.
 fn may_move_markers(words: Cursor, definitions: [Definition]) -> Bool {
   words.has("m|ms|marker|markers|pm|sm|slm|rm")
-    or new_bearings.any(phrase => words.has(phrase))
+    or words.has_any(new_bearings)
     or signs.has_stitches(words, definitions)
 }
 

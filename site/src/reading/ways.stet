@@ -2,8 +2,9 @@
 import ../rules/counts { Instruction, works_no_row }
 import ./cursor { Cursor }
 import ./turns
+import ./vocabulary { flat_word, full_row_word, single_round_word }
 
-const rows = "row|rows"
+const start_marker = "pm|marker for|at the? beg|beginning|start|end of the? {single_round_word}"
 
 // What a line's words call its rows. A row that's worked `around` may be a loose name for a round,
 // and one on a named `side` can't be.
@@ -30,13 +31,13 @@ pub fn sign_of(line: Cursor, instruction: Instruction, is_read: Bool) -> Sign {
   if instruction is :note | :unread { return Sign {} }
   joins = line.has("in the? round")
     or line.has("bor")
-    or line.has("pm|marker for|at the? beg|beginning|start|end of the? rnd|round")
+    or line.has(start_marker)
     or line.without_last(".").tokens.last()?.text == "join"
 
   // The first word for a row is the label's, if there's a label.
-  first = line.tokens.find_where(token => is_row_word(token.text))
+  first = line.find_word(full_row_word)
   is_around = is_read and instruction is :work(_) and line.has("around")
-  name: Name = if first is some(at) and (Cursor { ..line, at }).sees(rows) {
+  name: Name = if first is some(at) and (Cursor { ..line, at }).sees(flat_word) {
     if turns.side_in(line) is not none {
       :row_on_side
     } else if is_around {
@@ -54,8 +55,6 @@ pub fn sign_of(line: Cursor, instruction: Instruction, is_read: Bool) -> Sign {
 
   Sign { name, joins }
 }
-
-fn is_row_word(word: Str) -> Bool { word is "row" | "rows" | "rnd" | "rnds" | "round" | "rounds" }
 
 // Gives each line's course its way. A line that doesn't say goes on as the one before it, or at the
 // start of a piece as the first that does say. A piece that never says is flat.
