@@ -2,16 +2,13 @@
 import unicode
 import ../rules/markers { Cue, Side }
 import ./cursor { Cursor }
-import ./naming
+import ./naming { RowName }
 import ./totals
 import ./turns
-import ./vocabulary { flat_word, plural_row_word, round_word, row_word }
+import ./vocabulary { plural_row_word, row_word }
 
 pub const most_title_words = 5
 pub const may_say_more = "The words before the colon may do more than name the row."
-
-// What a repeat may call a row. `parts` has each run of words between a label's marks.
-pub data RowName { parts: List<Text> = [], side: Side? = none, is_round: Bool? = none }
 
 // "Rows 2–6" are worked one after another. "Rows 2, 4 and 6" and "Row 2 and all WS rows" have
 // others between them. `lead` has the cues in any words that come first, as in "Work even. Next
@@ -34,15 +31,6 @@ const note_words = "note|notes|tip|gauge|tension|yarn|yarns|needle|needles|notio
 const instruction_words =
   "work|knit|purl|k|p|inc|dec|increase|decrease|bind|cast|co|bo|rep|repeat|pick|"
     + "reverse|make|graft|add|remove|place|slip|divide|join|continue|cont|as|at|until|only|size|sizes|st|sts|stitches|turn|#"
-
-// In the middle of a piece, a few unknown words could as well be stitches. So they're only taken
-// for a heading there if one of them is among these.
-const section_words = """
-  back front fronts sleeve sleeves body yoke neck neckline neckband collar hood band bands cuff cuffs
-  hem armhole armholes shoulder shoulders cap waist bust raglan pocket pockets brim crown hat thumb
-  gusset hand fingers leg heel flap foot toe ribbing edging border section shaping finishing
-  decreases increases
-  """
 
 // Moves past the label, and returns its tokens.
 pub fn cut_label(edit cursor: Cursor) -> Cursor? {
@@ -77,8 +65,6 @@ pub fn may_introduce_stitches(label: Cursor) -> Bool { label.sees("needle|needle
 pub fn never_introduces_stitches(label: Cursor) -> Bool {
   label.sees("note|notes|gauge|tension|abbreviations")
 }
-
-pub fn names_a_section(words: Cursor) -> Bool { section_words.words().any(word => words.has(word)) }
 
 // Whether the words could be the name of a piece or a section, such as "Shape armholes".
 pub fn is_title(words: Cursor) -> Bool {
@@ -119,7 +105,7 @@ pub fn read_row_label(label: Cursor) -> RowLabel? {
     else fail label.unclear_rest(may_say_more)
   lead = label.up_to(own.at)
   var found = numbered else RowLabel { is_scattered: own.has(plural_row_word) }
-  (found.name, found.lead) = (name_of(own), turns.cues_in(lead))
+  (found.name, found.lead) = (naming.name_of(own), turns.cues_in(lead))
   found.side = turns.side_in(if lead.without_last(",|.").ends_with("facing") { label } else { own })
   recurs = own.has("all|every|each|alt|alternate|odd|even") or own.has("and|& the? foll|following")
   if not recurs { return found }
@@ -160,42 +146,4 @@ fn read_numbers(edit cursor: Cursor) -> RowLabel? {
   while cursor.eat(",? and|&?") and cursor.plain_number() is some(next) { numbers.push(next) }
   if numbers == [first, first + 1] { return RowLabel { numbers, row_count: 2, is_range: true } }
   RowLabel { is_scattered: numbers.size > 1, numbers }
-}
-
-// "Decrease row (RS)" and "Row 3 (CC, dec row)" both have the name "dec".
-pub fn name_of(label: Cursor) -> RowName {
-  var cursor = label, parts: List<List<Text>> = [[]]
-  while cursor.tokens.get(cursor.at) is some(token) {
-    if cursor.eat_any(["next|the|rs|ws", "right|wrong side", "# st|nd|rd|th?"]) { continue }
-    if cursor.sees(row_word) or not token.is_word() {
-      parts.push([])
-    } else {
-      word = token.text.trim_suffix("s").replace("decrease", "dec").replace("increase", "inc")
-      parts[parts.size - 1].push(word)
-    }
-
-    cursor.at += 1
-  }
-
-  (is_row, is_round) = (label.has(flat_word), label.has(round_word))
-  RowName {
-    parts: parts.filter(words => not words.is_empty()).map(words => words.join(" ")),
-    side: turns.side_in(label),
-    is_round: if is_row == is_round { none } else { is_round },
-  }
-}
-
-pub fn RowName.whole(self) -> Text { @parts.join(" ") }
-
-pub fn RowName.is_called(self, name: RowName) -> Bool {
-  @parts.has(name.whole()) or @whole() == name.whole()
-}
-
-// As "Neck dec row" does "dec row".
-pub fn RowName.mentions(self, name: RowName) -> Bool { " {@whole()} ".contains(" {name.whole()} ") }
-
-// Whether they're for different sides, or one is a row and the other a round.
-pub fn RowName.is_unlike(self, other: RowName) -> Bool {
-  (@side is some(side) and other.side == some(side.other()))
-    or (@is_round is some(is_round) and other.is_round == some(not is_round))
 }

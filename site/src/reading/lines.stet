@@ -202,7 +202,7 @@ fn LineReader.is_labelled_note(self, label: Cursor, body: Cursor) -> Bool {
 
 fn LineReader.heading(self, text: Str, whole: Cursor) -> Text {
   is_marked = text.trim_start().starts_with("#")
-  if @piece is :knitting and not is_marked and not labels.names_a_section(whole) {
+  if @piece is :knitting and not is_marked and not naming.names_a_section(whole) {
     fail whole.unclear_rest(
       "It may be a heading or some stitches. If it’s a heading, begin it with “#”."
     )
@@ -219,7 +219,7 @@ fn LineReader.bracketed_heading(self, text: Str, whole: Cursor, found: Instructi
   if name == written { return none }
   start = (try whole.tokens.first()).start
   words = whole.up_to(whole.tokens.count(token => token.start < start + name.size))
-  is_possible = found is :note or (found is :unread and labels.names_a_section(words))
+  is_possible = found is :note or (found is :unread and naming.names_a_section(words))
   if not is_possible or labels.is_note_label(words) { return none }
   if is_heading(name, words, @definitions) { written } else { none }
 }

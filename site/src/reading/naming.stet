@@ -1,11 +1,12 @@
-// Whether the words before a colon only name a row or a section, or are known to be harmless.
+// The names of rows and sections: where a label has one, and what a repeat may call a row.
 //
 // A designer can make up any name, as in "Bobble row". So a name is told from an instruction by
 // where it stands, and by having none of the words that make a sentence.
+import ../rules/markers { Side }
 import ./asides
 import ./cursor { Cursor }
-import ./labels
-import ./vocabulary { row_word }
+import ./turns
+import ./vocabulary { flat_word, round_word, row_word }
 
 const sentence_words = "a|an|the|this|that|these|those|it|them|next|each|every|all|both|any|"
   + "of|on|onto|in|into|to|for|from|with|without|by|as|after|before|then|while|when|if|again|not|"
@@ -29,8 +30,60 @@ const label_words: List<Str> = [
 
 const shaping_word = "dec|inc|decrease|increase|decreases|increases"
 
+// In the middle of a piece, a few unknown words could as well be stitches. So they're only taken
+// for a heading there if one of them is among these.
+const section_words = """
+  back front fronts sleeve sleeves body yoke neck neckline neckband collar hood band bands cuff cuffs
+  hem armhole armholes shoulder shoulders cap waist bust raglan pocket pockets brim crown hat thumb
+  gusset hand fingers leg heel flap foot toe ribbing edging border section shaping finishing
+  decreases increases
+  """
+
 // With the words for sections, these say where the knitter has got to.
 const place_words = "shape|left|right|wrong|side|rs|ws|facing|top|of|the|to|for|and|now|then|next"
+
+// What a repeat may call a row. `parts` has each run of words between a label's marks.
+pub data RowName { parts: List<Text> = [], side: Side? = none, is_round: Bool? = none }
+
+// "Decrease row (RS)" and "Row 3 (CC, dec row)" both have the name "dec".
+pub fn name_of(label: Cursor) -> RowName {
+  var cursor = label, parts: List<List<Text>> = [[]]
+  while cursor.tokens.get(cursor.at) is some(token) {
+    if cursor.eat_any(["next|the|rs|ws", "right|wrong side", "# st|nd|rd|th?"]) { continue }
+    if cursor.sees(row_word) or not token.is_word() {
+      parts.push([])
+    } else {
+      word = token.text.trim_suffix("s").replace("decrease", "dec").replace("increase", "inc")
+      parts[parts.size - 1].push(word)
+    }
+
+    cursor.at += 1
+  }
+
+  (is_row, is_round) = (label.has(flat_word), label.has(round_word))
+  RowName {
+    parts: parts.filter(words => not words.is_empty()).map(words => words.join(" ")),
+    side: turns.side_in(label),
+    is_round: if is_row == is_round { none } else { is_round },
+  }
+}
+
+pub fn RowName.whole(self) -> Text { @parts.join(" ") }
+
+pub fn RowName.is_called(self, name: RowName) -> Bool {
+  @parts.has(name.whole()) or @whole() == name.whole()
+}
+
+// As "Neck dec row" does "dec row".
+pub fn RowName.mentions(self, name: RowName) -> Bool { " {@whole()} ".contains(" {name.whole()} ") }
+
+// Whether they're for different sides, or one is a row and the other a round.
+pub fn RowName.is_unlike(self, other: RowName) -> Bool {
+  (@side is some(side) and other.side == some(side.other()))
+    or (@is_round is some(is_round) and other.is_round == some(not is_round))
+}
+
+pub fn names_a_section(words: Cursor) -> Bool { section_words.words().any(word => words.has(word)) }
 
 // The part of a row's label that names it, as "next row" does in "With WS facing, next row".
 // Returns none if the label says any more than that. Its rows' numbers end at `past_numbers`.
@@ -153,7 +206,7 @@ fn only_says_where(words: Cursor) -> Bool {
   for at in words.at..words.tokens.size {
     word = Cursor { ..words.up_to(at + 1), at }
     is_mark = not words.tokens[at].is_word() and not word.sees("#")
-    if not (is_mark or word.sees(place_words) or labels.names_a_section(word)) { return false }
+    if not (is_mark or word.sees(place_words) or names_a_section(word)) { return false }
   }
 
   true

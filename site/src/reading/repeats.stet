@@ -4,7 +4,8 @@ import ../rules/rows { Amount, Row, Span }
 import ../rules/work { RowRange, Work }
 import ./asides
 import ./cursor { Cursor, Problem }
-import ./labels { RowLabel, RowName }
+import ./labels { RowLabel }
+import ./naming { RowName }
 import ./steps
 import ./turns
 import ./vocabulary { plural_row_word, row_word, sts, unit }
@@ -311,7 +312,7 @@ fn History.positions(self, edit cursor: Cursor) -> List<Size>? {
 
 // A row for another side, or a round in place of a row, is only taken if there's no other.
 fn History.nearest_called(self, words: Cursor) -> Size? {
-  name = labels.name_of(words)
+  name = naming.name_of(words)
   last = try @named.last_where(row => row.name.is_called(name))
   nearest =
     @named.last_where(row => row.name.mentions(name) and not row.name.is_unlike(name)) else last
