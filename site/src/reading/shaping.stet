@@ -3,7 +3,7 @@ import ../rules/markers { Course, Cue }
 import ../rules/rows { Amount, Part, Row, Step, Stitch, Term, one }
 import ../rules/work { Work }
 import ./cursor { Cursor }
-import ./repeats
+import ./schedules
 import ./steps
 import ./turns
 import ./vocabulary { row_word, sts }
@@ -80,15 +80,15 @@ fn read_schedule(rest: Cursor, take row: Row) -> Work? {
   follows = cursor.eat(",? and? then")
   cursor.eat(",? and?")
   start = cursor.at
-  if not repeats.eat_interval(edit cursor) { return none }
+  if not schedules.eat_interval(edit cursor) { return none }
   interval = Cursor { ..cursor.up_to(cursor.at), at: start }
 
   // "Every RS row" begins with the next of those, however soon it comes.
   var course =
-    repeats.at_intervals(interval, if turns.side_in(interval) is none { 0 } else { none })
+    schedules.at_intervals(interval, if turns.side_in(interval) is none { 0 } else { none })
   if has_first { course.first = first }
   cursor.eat(",")
-  var work = repeats.read_rounds(cursor, [row], course, is_repeat: follows, is_new: not has_first)
+  var work = schedules.read_rounds(cursor, [row], course, is_repeat: follows, is_new: not has_first)
   if has_first and work.rounds is :to_total(_) { work.rounds = :to_total(true) }
   if has_first and work.rounds is :times(amount) {
     work.rounds = :times(Amount { ..amount, plus: amount.plus + 1 })
