@@ -8,10 +8,11 @@ import ./asides
 import ./cast_ons { read_cast_on }
 import ./cursor { Cursor, Problem }
 import ./glossary { Definition }
+import ./history { History }
 import ./labels { RowLabel }
 import ./naming
 import ./passing { Removal }
-import ./repeats { History }
+import ./repeats
 import ./shaping
 import ./signs
 import ./sizes
@@ -51,7 +52,7 @@ pub type LineReader {
   definitions: [Definition],
   size_phrases: List<Text>,
   piece: Piece = :finished,
-  history: History = History {},
+  history: History,
   // Whether one of the piece's unread lines may be its cast-on.
   has_unread_cast_on: Bool = false,
   // Whether some of its stitches have been bound off, which may have been all of them.
@@ -60,7 +61,7 @@ pub type LineReader {
 }
 
 pub fn LineReader.new(definitions: [Definition], take size_phrases: List<Text>) -> LineReader {
-  LineReader { definitions, size_phrases }
+  LineReader { definitions, size_phrases, history: History() }
 }
 
 pub fn LineReader.is_in_piece(self) -> Bool { @piece is not :finished }
@@ -99,10 +100,10 @@ pub fn LineReader.read(
   }
 
   if reading.instruction.as_cast_on() is not none {
-    (@history, @has_bound_off) = (History {}, false)
+    (@history, @has_bound_off) = (History(), false)
   }
 
-  if reading.instruction is :unread { @history.has_unread_row = true }
+  if reading.instruction is :unread { @history.record_unread() }
   if reading.instruction is :unread and @piece is :finished { @piece = :adrift }
   if @piece is :adrift and is_plainly_knitted(reading, whole) { @piece = :lost }
   if reading.instruction is :unread and signs.casts_on(whole) { @has_unread_cast_on = true }
@@ -300,10 +301,7 @@ fn LineReader.row(edit self, written: Cursor, label: RowLabel?) -> Instruction {
     fail body.unclear_rest("It gives two totals.")
   }
 
-  @history.record(body.line, label else RowLabel {}, work)
-
-  // The plain rows in "K2tog, k to end. Work 3 rows even." aren't recorded.
-  if not plain_work.is_empty() { @history.forget_latest() }
+  @history.record(body.line, label else RowLabel {}, work, not plain_work.is_empty())
   if body.has_any(vocabulary.bind_off) { @has_bound_off = true }
   if work.rows.last() is some(row) and binds_off_all(row) { @piece = :finished }
   :work(Work { ..work, total: work.total else printed.total, change: printed.change })
@@ -337,7 +335,7 @@ fn LineReader.add_cues(
   asides.skip_lead_in(edit own)
   named = label else RowLabel {}
   (course.before, course.skipped) =
-    (@history.cues_of(named) + course.before, @history.skipped_by(named))
+    (@history.numbering.cues_of(named) + course.before, @history.skipped_by(named))
   if not own.is_done() and not is_plain_rows(own) {
     course.before.extend(turns.cues_in(body.up_to(own.at)))
     course.after.extend(turns.cues_in(Cursor { ..body, at: own.tokens.size }))
@@ -369,7 +367,7 @@ fn LineReader.work(self, body: Cursor, label: RowLabel?, removals: [Removal]) ->
     }
   }
 
-  if @history.read_repeat(cursor, label) is some(work) { return work }
+  if repeats.read_repeat(cursor, label, @history) is some(work) { return work }
   work = shaping.read_shaping(cursor)
     else Work { rows: [steps.read_row(cursor, @definitions, removals)] }
   if row_count == 1 { return work }
