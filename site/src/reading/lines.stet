@@ -1,24 +1,19 @@
 // Decides what each line is, from its words and from the lines above it.
 import unicode
 import ../rules/counts { Instruction, works_no_row }
-import ../rules/markers { Course }
-import ../rules/rows { Amount, Row }
-import ../rules/work { Work }
+import ../rules/rows { Row }
 import ./asides
+import ./bodies { BodyReader }
 import ./cast_ons { read_cast_on }
 import ./cursor { Cursor, Problem }
 import ./glossary { Definition }
 import ./history { History }
 import ./labels { RowLabel }
 import ./naming
-import ./passing { Removal }
-import ./repeats
-import ./shaping
+import ./passing
 import ./signs
 import ./sizes
 import ./steps
-import ./totals
-import ./turns
 import ./vocabulary { row_word, sts }
 import ./vouching { Vouch }
 
@@ -29,8 +24,6 @@ const no_count = "It has no count to start from, such as “Cast on 80 (88) sts�
 
 const unread_cast_on =
   "The page can’t read this cast-on. Give just its number of stitches, with no total after it."
-
-const join_them = "If the next line is the rest of it, edit the text to join them."
 
 // `name` is what the editor would call the line, such as "Row 3", and `heading` is any that it
 // gives.
@@ -160,7 +153,10 @@ fn LineReader.instruction(
   if label.has(row_word) { reading.name = unicode.trim(words.cut('(').0) }
   if labels.read_row_label(label) is some(rows) {
     @refuse_some_sizes(label)
-    if body.is_done() { fail label.unclear_rest("It has no stitches. {join_them}") }
+    if body.is_done() {
+      fail label.unclear_rest("It has no stitches. {bodies.join_them}")
+    }
+
     return @row(body, rows)
   }
 
@@ -264,141 +260,19 @@ fn LineReader.row(edit self, written: Cursor, label: RowLabel?) -> Instruction {
     return :cast_on(start)
   }
 
+  reader = BodyReader { definitions: @definitions, history: @history }
   if @piece is :finished {
-    fail body.unclear_rest(if @is_meant_as_cast_on(body) { unread_cast_on } else { no_count })
+    fail body.unclear_rest(if reader.is_meant_as_cast_on(body) { unread_cast_on } else { no_count })
   }
 
-  var cursor = asides.without_asides(body)
-  printed = totals.cut_totals(edit cursor)
-  if printed.change is not none and totals.is_only_totals(body) {
-    fail body.unclear_rest(
-      "It has no stitches. If it belongs to the line above, edit the text to join them."
-    )
-  }
-
-  stitches = asides.without_asides(cursor)
-  if label is none and read_cast_on(stitches) is not none {
-    fail body.unclear_rest("The page only reads a cast-on that has no total after it.")
-  }
-
-  plain_work = asides.work_beside(stitches, body)
-  var work = @work(stitches, label, cut.removals)
-  @add_cues(edit work.course, body, stitches, label)
-  passing.remove_in_rest(edit work, cut.removals, stitches)
-  if not plain_work.all(asides.is_whole_rows) and work.rows.any(may_be_unfinished) {
-    fail body.unclear_rest("If the plain work is part of this row, say how far it goes.")
-  }
-
-  if label?.is_scattered == true and not work.rows.all(fits_any_count) {
-    fail body.unclear_rest("It’s worked at several points, and may have a different count at each.")
-  }
-
-  if label?.is_scattered == true and work.rows.any(row => row.changes_markers) {
-    fail body.unclear_rest("It’s worked at several points, and would change the markers at each.")
-  }
-
-  if work.total is not none and printed.total is not none {
-    fail body.unclear_rest("It gives two totals.")
-  }
-
-  @history.record(body.line, label else RowLabel {}, work, not plain_work.is_empty())
-  if body.has_any(vocabulary.bind_off) { @has_bound_off = true }
+  (work, details) = reader.read(body, label, cut.removals)
+  @history.record(body.line, details.label, work, details.has_plain_work)
+  if details.mentions_bind_off { @has_bound_off = true }
   if work.rows.last() is some(row) and binds_off_all(row) { @piece = :finished }
-  :work(Work { ..work, total: work.total else printed.total, change: printed.change })
-}
-
-// A row may cast on too, as "Cast on 2 sts, k to end" does, but it works stitches that are there.
-fn LineReader.is_meant_as_cast_on(self, body: Cursor) -> Bool {
-  if not signs.casts_on(body) { return false }
-  var words = asides.without_asides(body)
-  work = {
-    _ = totals.cut_totals(edit words)
-    @work(words, none, [])
-  } catch _ {
-    verb = body.find_word(vocabulary.cast_on_opening) else return true
-    return not signs.has_stitches(body.up_to(verb), @definitions)
-  }
-
-  work.rows.all(row => row.parts.all(part => part.terms.all(term => term.uses == 0)))
-}
-
-// Adds the cues from a line's label, and from the words on either side of its stitches.
-fn LineReader.add_cues(
-  self,
-  edit course: Course,
-  body: Cursor,
-  stitches: Cursor,
-  label: RowLabel?,
-) {
-  course.spaced = @history.spaced_by(course)
-  var own = copy stitches
-  asides.skip_lead_in(edit own)
-  named = label else RowLabel {}
-  (course.before, course.skipped) =
-    (@history.numbering.cues_of(named) + course.before, @history.skipped_by(named))
-  if not own.is_done() and not is_plain_rows(own) {
-    course.before.extend(turns.cues_in(body.up_to(own.at)))
-    course.after.extend(turns.cues_in(Cursor { ..body, at: own.tokens.size }))
-  } else if label is some(rows) {
-    course.after = turns.after_plain_label(body, rows.is_range)
-  } else {
-    course.before.extend(turns.cues_in(body))
-  }
-}
-
-fn LineReader.work(self, body: Cursor, label: RowLabel?, removals: [Removal]) -> Work {
-  if body.without_last(",").tokens.size < body.tokens.size {
-    fail body.unclear_rest("It breaks off in the middle. {join_them}")
-  }
-
-  var cursor = copy body
-  asides.skip_lead_in(edit cursor)
-  row_count = label?.row_count else 1
-  if cursor.is_done() or is_plain_rows(cursor) {
-    if label is none { return Work { rows: [] } }
-    return Work {
-      rows: [
-        Row {
-          parts: [steps.plain_to_end(body.line)],
-          steps: [steps.plain_stitches(steps.to_the_end)],
-        },
-      ],
-      rounds: :times(Amount { plus: row_count }),
-    }
-  }
-
-  if repeats.read_repeat(cursor, label, @history) is some(work) { return work }
-  work = shaping.read_shaping(cursor)
-    else Work { rows: [steps.read_row(cursor, @definitions, removals)] }
-  if row_count == 1 { return work }
-  if work.rounds != :times(rows.one) {
-    fail body.unclear_rest("It’s repeated by its label and by its words.")
-  }
-
-  Work { ..work, rounds: :times(Amount { plus: row_count }) }
-}
-
-// Such as "Knit 4 rows".
-fn is_plain_rows(body: Cursor) -> Bool {
-  var cursor = copy body
-  cursor.eat_any(["knit|k|purl|p # {row_word}", "knit|k the knits and? ,? purl|p the purls"])
-    and asides.is_harmless(cursor, allows_figures: false)
-    and not asides.goes_to_marker(cursor)
+  :work(work)
 }
 
 fn binds_off_all(row: Row) -> Bool {
   row.parts.all(part => part.terms.all(term => term.makes == 0))
     and row.parts.any(part => part.extent == steps.to_the_end)
-}
-
-// Whether the row is written in this line, and nothing in it takes up the stitches that are left.
-fn may_be_unfinished(row: Row) -> Bool {
-  if not row.repeated_from.is_empty() { return false }
-  fill = row.parts.find_last_where(part => part.extent is :until(_, _)) else return true
-  fill == row.parts.size - 1 and row.parts[fill].extent is :until(leave, _) and leave != Amount {}
-}
-
-fn fits_any_count(row: Row) -> Bool {
-  row.parts.all(part => part.terms.all(term => term.uses == term.makes))
-    and row.parts.any(part => steps.is_plain(part.terms) and part.extent is :until(_, _))
 }
