@@ -1,20 +1,20 @@
 // Decides what each line is, from its words and from the lines above it.
 import unicode
 import ../rules/counts { Instruction, works_no_row }
-import ../rules/rows { Row }
 import ./asides
-import ./bodies { BodyReader }
+import ./bodies { BodyReader, Details }
 import ./cast_ons { read_cast_on }
 import ./cursor { Cursor, Problem }
 import ./glossary { Definition }
+import ./headings
 import ./history { History }
 import ./labels { RowLabel }
 import ./naming
 import ./passing
+import ./pieces { Gap, Progress }
 import ./signs
 import ./sizes
-import ./steps
-import ./vocabulary { row_word, sts }
+import ./vocabulary { row_word }
 import ./vouching { Vouch }
 
 pub const may_add_stitches =
@@ -25,124 +25,115 @@ const no_count = "It has no count to start from, such as “Cast on 80 (88) sts�
 const unread_cast_on =
   "The page can’t read this cast-on. Give just its number of stitches, with no total after it."
 
-// `name` is what the editor would call the line, such as "Row 3", and `heading` is any that it
-// gives.
 pub data Reading {
-  instruction: Instruction,
+  instruction: Instruction = :note,
+  // Why the line is unread.
+  problem: Problem? = none,
+  vouch: Vouch = :barred,
+  // What the editor would call it, such as "Row 3", and any heading that it gives.
   name: Text = "",
   heading: Text = "",
-  vouch: Vouch = :barred,
+  // The break that it makes between instructions.
+  gap: Gap = :unbroken,
+  details: Details = Details {},
 }
 
-// A piece runs from a cast-on to the last bind-off. One that's `adrift` began with an unread line,
-// which may only be prose. It's `lost` once it plainly has stitches on the needle.
-type Piece = finished | knitting | adrift | lost
-
-// The clearest break that has come since the last instruction.
-type Gap = unbroken | blank_line | heading
-
+// Only `move_past` changes `progress` and `history`.
 pub type LineReader {
   definitions: [Definition],
   size_phrases: List<Text>,
-  piece: Piece = :finished,
+  progress: Progress,
   history: History,
-  // Whether one of the piece's unread lines may be its cast-on.
-  has_unread_cast_on: Bool = false,
-  // Whether some of its stitches have been bound off, which may have been all of them.
-  has_bound_off: Bool = false,
-  gap: Gap = :unbroken,
 }
 
 pub fn LineReader.new(definitions: [Definition], take size_phrases: List<Text>) -> LineReader {
-  LineReader { definitions, size_phrases, history: History() }
+  LineReader { definitions, size_phrases, progress: Progress(), history: History() }
 }
 
-pub fn LineReader.is_in_piece(self) -> Bool { @piece is not :finished }
+pub fn LineReader.read(self, text: Str, whole: Cursor, is_vouched: Bool) -> Reading {
+  claim if result.vouch is :given { is_vouched and works_no_row(result.instruction) }
 
-// Whether the piece has one, read or not.
-pub fn LineReader.has_cast_on(self) -> Bool {
-  @piece is :knitting or (@piece is :lost and @has_unread_cast_on)
-}
-
-// Returns the reason too, if the line is unread.
-pub fn LineReader.read(
-  edit self,
-  text: Str,
-  whole: Cursor,
-  is_vouched: Bool,
-) -> (Reading, Problem?) {
-  claim if result.0.vouch is :given { is_vouched and works_no_row(result.0.instruction) }
-
-  is_between_pieces = not @has_cast_on()
-  var reading = Reading { instruction: :note }, problem: Problem? = none
-  reading.instruction = @instruction(text, whole, edit reading) catch found {
-    problem = found
+  // A line that turns out to be unread keeps any name or heading that was found on the way.
+  var reading = Reading {}
+  reading.instruction = @instruction(text, whole, edit reading) catch problem {
+    reading.problem = problem
     Instruction.unread
   }
 
-  if problem is some(found)
-      and @has_cast_on()
-      and not sizes.singles_out(text, whole, @size_phrases)
-      and vouching.work_of(whole, found, @definitions) is some(work) {
-    if is_vouched {
-      (reading.instruction, reading.vouch, problem) = (:work(work), :given, none)
-      @history.record_vouched(whole.line)
-    } else {
-      reading.vouch = :offered
+  if @progress.has_cast_on() { return @with_verdict(reading, text, whole, is_vouched) }
+  @with_bracketed_heading(reading, text, whole)
+}
+
+// Within a piece, "Count stays the same" may be offered for an unread line, or stand in for it.
+fn LineReader.with_verdict(
+  self,
+  take reading: Reading,
+  text: Str,
+  whole: Cursor,
+  is_vouched: Bool,
+) -> Reading {
+  problem = reading.problem else return reading
+  if sizes.singles_out(text, whole, @size_phrases) { return reading }
+  work = vouching.work_of(whole, problem, @definitions) else return reading
+  if not is_vouched { return Reading { ..reading, vouch: :offered } }
+  Reading { ..reading, instruction: :work(work), problem: none, vouch: :given }
+}
+
+// Between pieces, "Sleeves (make 2)" names the next. It makes no gap, so it never lets a count
+// start.
+fn LineReader.with_bracketed_heading(
+  self,
+  take reading: Reading,
+  text: Str,
+  whole: Cursor,
+) -> Reading {
+  if reading.heading.is_empty() {
+    reading.heading = headings.bracketed(text, whole, reading.instruction, @definitions) else ""
+  }
+
+  reading
+}
+
+// Goes on to the next line, and returns the headings that this one is under.
+pub fn LineReader.move_past(edit self, reading: Reading, whole: Cursor) -> Text {
+  section = @progress.enter_line(reading.heading, reading.instruction)
+  details = reading.details
+  match reading.instruction {
+    :note => @progress.pass_note(reading.gap)
+    :cast_on(_) | :cast_on_if_empty(_) => {
+      @progress.pass_cast_on()
+      @history = History()
+    }
+    :work(work) => {
+      @progress.pass_work(work, details.mentions_bind_off)
+      if reading.vouch is :given {
+        @history.record_vouched(whole.line)
+      } else {
+        @history.record(whole.line, details.label, work, details.has_plain_work)
+      }
+    }
+    :unread => {
+      @progress.pass_unread(whole, has_row_label: not reading.name.is_empty())
+      @history.record_unread()
     }
   }
 
-  if reading.instruction.as_cast_on() is not none {
-    (@history, @has_bound_off) = (History(), false)
-  }
-
-  if reading.instruction is :unread { @history.record_unread() }
-  if reading.instruction is :unread and @piece is :finished { @piece = :adrift }
-  if @piece is :adrift and is_plainly_knitted(reading, whole) { @piece = :lost }
-  if reading.instruction is :unread and signs.casts_on(whole) { @has_unread_cast_on = true }
-  if @piece is :finished { @has_unread_cast_on = false }
-  if reading.instruction is not :note {
-    @gap = :unbroken
-  } else if not reading.heading.is_empty() {
-    @gap = :heading
-  } else if whole.is_done() and @gap is :unbroken {
-    @gap = :blank_line
-  }
-
-  // This comes last, since such a heading only names its piece and never lets a count start.
-  if is_between_pieces and reading.heading.is_empty() {
-    reading.heading = @bracketed_heading(text, whole, reading.instruction) else ""
-  }
-
-  (reading, problem)
+  section
 }
 
-fn is_plainly_knitted(reading: Reading, whole: Cursor) -> Bool {
-  if reading.instruction is not :unread { return reading.instruction is :work(_) }
-  has_row_label = not reading.name.is_empty()
-  has_row_label or signs.casts_on_a_number(whole) or (signs.casts_on(whole) and whole.has(sts))
-}
-
-// Otherwise a cast-on may be adding to the stitches that are there.
-fn LineReader.may_start_piece(self) -> Bool {
-  match @piece {
-    :finished | :adrift => true
-    :knitting => @gap is :heading
-    :lost => @gap is :heading or (@gap is :blank_line and not @has_unread_cast_on)
+fn LineReader.instruction(self, text: Str, whole: Cursor, edit reading: Reading) -> Instruction {
+  if whole.is_done() {
+    reading.gap = :blank_line
+    return :note
   }
-}
 
-fn LineReader.instruction(
-  edit self,
-  text: Str,
-  whole: Cursor,
-  edit reading: Reading,
-) -> Instruction {
-  if whole.is_done() or asides.is_remark(whole) { return :note }
-  if @piece is not :knitting and signs.explains_a_stitch(whole, @definitions) { return :note }
-  if is_heading(text, whole, @definitions) {
+  is_knitting = @progress.is_knitting()
+  if asides.is_remark(whole) { return :note }
+  if not is_knitting and signs.explains_a_stitch(whole, @definitions) { return :note }
+  if headings.is_heading(text, whole, @definitions) {
     @refuse_some_sizes(whole)
-    reading.heading = @heading(text, whole)
+    reading.heading = headings.words_of(text, whole, is_knitting)
+    if not reading.heading.is_empty() { reading.gap = :heading }
     return :note
   }
 
@@ -157,33 +148,51 @@ fn LineReader.instruction(
       fail label.unclear_rest("It has no stitches. {bodies.join_them}")
     }
 
-    return @row(body, rows)
+    return @row(body, rows, edit reading)
   }
 
-  if not labels.is_title(label) or signs.has_stitches(label, @definitions) {
-    if @piece is :knitting or not signs.opens_as_row(body, @definitions) {
-      return @unlabeled(whole, edit reading)
-    }
-
-    return @row(whole, none)
+  if labels.is_title(label) and not signs.has_stitches(label, @definitions) {
+    return @under_title(words, label, body, edit reading)
   }
 
+  // The colon is just part of the line.
+  if is_knitting or not signs.opens_as_row(body, @definitions) {
+    return @unlabeled(whole, edit reading)
+  }
+
+  @row(whole, none, edit reading)
+}
+
+// A short label, as in "Sleeve: Cast on 40 sts", is a heading. `words` is its text.
+fn LineReader.under_title(
+  self,
+  words: Str,
+  label: Cursor,
+  body: Cursor,
+  edit reading: Reading,
+) -> Instruction {
   @refuse_some_sizes(label)
-  if @piece is :knitting
+  is_knitting = @progress.is_knitting()
+  if is_knitting
       and not body.is_done()
       and read_cast_on(body) is none
       and not naming.only_names_section(label) {
     fail label.unclear_rest(labels.may_say_more)
   }
 
-  reading.heading = if body.is_done() { @heading(words, label) } else { words }
-  @gap = :heading
+  reading.heading = if body.is_done() {
+    headings.words_of(words, label, is_knitting)
+  } else {
+    words
+  }
+
+  reading.gap = :heading
   if body.is_done() { :note } else { @unlabeled(body, edit reading) }
 }
 
 // Every size is counted through the same rows, so a piece can't go on with those for just some.
 fn LineReader.refuse_some_sizes(self, words: Cursor) {
-  if @piece is :knitting and @size_phrases.any(phrase => words.has(phrase)) {
+  if @progress.is_knitting() and @size_phrases.any(phrase => words.has(phrase)) {
     fail words.unclear_rest("It may be only for some of the sizes.")
   }
 }
@@ -192,87 +201,37 @@ fn LineReader.refuse_some_sizes(self, words: Cursor) {
 fn LineReader.is_labelled_note(self, label: Cursor, body: Cursor) -> Bool {
   if not labels.is_note_label(label) { return false }
   if labels.never_introduces_stitches(label) { return true }
-  if @piece is :knitting and labels.may_introduce_stitches(label) { return false }
+  if @progress.is_knitting() and labels.may_introduce_stitches(label) { return false }
   if label.sees("tip") { return not signs.is_stray_row(body, @definitions) }
   not signs.opens_as_row(body, @definitions) and not signs.has_stitches(body, @definitions)
 }
 
-fn LineReader.heading(self, text: Str, whole: Cursor) -> Text {
-  is_marked = text.trim_start().starts_with("#")
-  if @piece is :knitting and not is_marked and not naming.names_a_section(whole) {
-    fail whole.unclear_rest(
-      "It may be a heading or some stitches. If it’s a heading, begin it with “#”."
-    )
-  }
-
-  unicode.trim(unicode.trim(text).trim_start_chars(ascii_set("#")))
-}
-
-// Such as "Sleeves (make 2)". One with an instruction in its brackets, as in "Front (work as for
-// back)", is unread as well, and has to name a section.
-fn LineReader.bracketed_heading(self, text: Str, whole: Cursor, found: Instruction) -> Text? {
-  written = unicode.trim(text).trim_suffix(":")
-  name = labels.without_brackets(written)
-  if name == written { return none }
-  start = (try whole.tokens.first()).start
-  words = whole.up_to(whole.tokens.count(token => token.start < start + name.size))
-  is_possible = found is :note or (found is :unread and naming.names_a_section(words))
-  if not is_possible or labels.is_note_label(words) { return none }
-  if is_heading(name, words, @definitions) { written } else { none }
-}
-
-fn is_heading(text: Str, whole: Cursor, definitions: [Definition]) -> Bool {
-  if text.trim_start().starts_with("#") { return not whole.has("only") }
-  if not labels.is_title(whole) or whole.has(":") or asides.is_aside(whole) { return false }
-  if signs.has_stitches(whole, definitions)
-      or signs.opens_as_row(whole, definitions)
-      or signs.is_described(whole) {
-    return false
-  }
-
-  _ = steps.read_row(whole, definitions) catch _ {
-    return not unicode.trim(text).first_chars(1).chars.any(unicode.is_lower)
-  }
-
-  false
-}
-
-fn LineReader.unlabeled(edit self, body: Cursor, edit reading: Reading) -> Instruction {
+fn LineReader.unlabeled(self, body: Cursor, edit reading: Reading) -> Instruction {
   if read_cast_on(body) is some(start) {
-    is_sure = @may_start_piece()
-    may_be_empty = @piece is :knitting and @has_bound_off and @gap is :blank_line
-    if not (is_sure or may_be_empty) { fail body.unclear_rest(may_add_stitches) }
+    instruction =
+      @progress.start_of(start, reading.gap) else fail body.unclear_rest(may_add_stitches)
     reading.name = if body.has(vocabulary.pick_up) { "Pick-up" } else { "Cast-on" }
-    @piece = :knitting
-    return if is_sure { :cast_on(start) } else { :cast_on_if_empty(start) }
+    return instruction
   }
 
   // Between pieces there's no count to spoil, so prose there is only a note.
-  if @piece is not :knitting and not signs.is_stray_row(body, @definitions) { return :note }
-  @row(body, none)
+  if not @progress.is_knitting() and not signs.is_stray_row(body, @definitions) { return :note }
+  @row(body, none, edit reading)
 }
 
-fn LineReader.row(edit self, written: Cursor, label: RowLabel?) -> Instruction {
+fn LineReader.row(self, written: Cursor, label: RowLabel?, edit reading: Reading) -> Instruction {
   cut = passing.cut(written)
   body = Cursor { ..written, tokens: cut.tokens }
-  if @piece is not :knitting and @may_start_piece() and read_cast_on(body) is some(start) {
-    @piece = :knitting
-    return :cast_on(start)
-  }
 
+  // While knitting, "Row 5: CO 4" adds to the stitches that are there.
+  may_start = not @progress.is_knitting() and @progress.may_start_piece(reading.gap)
+  if may_start and read_cast_on(body) is some(start) { return :cast_on(start) }
   reader = BodyReader { definitions: @definitions, history: @history }
-  if @piece is :finished {
+  if not @progress.is_in_piece() {
     fail body.unclear_rest(if reader.is_meant_as_cast_on(body) { unread_cast_on } else { no_count })
   }
 
   (work, details) = reader.read(body, label, cut.removals)
-  @history.record(body.line, details.label, work, details.has_plain_work)
-  if details.mentions_bind_off { @has_bound_off = true }
-  if work.rows.last() is some(row) and binds_off_all(row) { @piece = :finished }
+  reading.details = details
   :work(work)
-}
-
-fn binds_off_all(row: Row) -> Bool {
-  row.parts.all(part => part.terms.all(term => term.makes == 0))
-    and row.parts.any(part => part.extent == steps.to_the_end)
 }

@@ -4,7 +4,6 @@ import ../rules/figures { Figure, are_in_order }
 import ../rules/pattern { Pattern }
 import ./cursor { Cursor, Problem }
 import ./glossary { Definition }
-import ./labels
 import ./lines { LineReader }
 import ./sizes
 import ./tokens { Token }
@@ -94,25 +93,23 @@ fn read_lines(
     if line.vouch is :given { vouched.has(at) and works_no_row(result.1[at]) }
   }
 
-  var reader = LineReader(definitions, sizes.size_phrases(texts)), headings = Headings {}
+  var reader = LineReader(definitions, sizes.size_phrases(texts))
   var found = List<Line>(), instructions = List<Instruction>(), signs = List<Sign>()
   for line, text in texts {
     cursor = Cursor { tokens: all_tokens[line], figures, size_count, line }
-    (was_in_piece, had_cast_on) = (reader.is_in_piece(), reader.has_cast_on())
-    (reading, problem) = reader.read(text, cursor, is_vouched: vouched.has(line))
-    headings.follow(reading, is_between_pieces: not had_cast_on)
+    reading = reader.read(text, cursor, is_vouched: vouched.has(line))
+    section = reader.move_past(reading, cursor)
     found.push(Line {
       text,
       name: if reading.name.is_empty() { "Line {line + 1}" } else { reading.name },
-      section: headings.section(),
+      section,
       heading: if reading.instruction is :note { reading.heading } else { "" },
-      problem,
+      problem: reading.problem,
       vouch: reading.vouch,
     })
 
     signs.push(ways.sign_of(cursor, reading.instruction, is_read: reading.vouch is not :given))
     instructions.push(reading.instruction)
-    if was_in_piece and not reader.is_in_piece() { headings = Headings {} }
   }
 
   ways.settle(edit instructions, signs)
@@ -138,21 +135,4 @@ fn find_pieces_with_markers(edit instructions: List<Instruction>) {
       :note | :unread => {}
     }
   }
-}
-
-// `piece` is the heading that the latest cast-on was under.
-data Headings { piece: Text = "", latest: Text = "" }
-
-fn Headings.follow(edit self, reading: lines.Reading, is_between_pieces: Bool) {
-  if not reading.heading.is_empty() { @latest = reading.heading }
-
-  // Such a cast-on comes after a bind-off, with no heading between them.
-  if reading.instruction is :cast_on_if_empty(_) { @latest = "" }
-  starts_piece = reading.instruction.as_cast_on() is not none
-  if is_between_pieces or starts_piece { @latest = labels.without_brackets(@latest) }
-  if starts_piece { @piece = @latest }
-}
-
-fn Headings.section(self) -> Text {
-  if @piece.is_empty() or @piece == @latest { @latest } else { "{@piece}, {@latest}" }
 }
