@@ -21,8 +21,7 @@ pub type Tracker {
   ends: List<Markers> = [],
   has_moved: Bool = false,
   implied_snag: Snag? = none,
-  // The round in which a row first didn't fit. Where they are after that is only a guess, so it
-  // raises no doubt.
+  // The round in which a row first didn't fit.
   failed_in: Size? = none,
   // Whether a row that could mean two markers is worked on from the nearer, even if it then fails.
   takes_nearer: Bool,
@@ -39,11 +38,20 @@ pub fn Tracker.new(
   Tracker { course, numbers, markers, takes_nearer }
 }
 
+// Once a row hasn't fitted, the markers' places are only a guess for the rest of its line. So the
+// line stays a mismatch: it raises no doubt, tries no implied row, and isn't blamed for a blur.
+fn Tracker.is_guessing(self) -> Bool { @failed_in is not none }
+
+// Leaves the line unchecked, unless it's wrong already.
+fn Tracker.raise(self, doubt: Doubt) fails Doubt {
+  if not @is_guessing() { fail doubt }
+}
+
 pub fn Tracker.begin_round(edit self, count: Int) fails Doubt {
   some(markers) = edit @markers else return
   cues = if @ends.is_empty() { @course.first } else { @course.between }
   markers.follow(cues, @course, @numbers, count)
-  if @failed_in is not none { return }
+  if @is_guessing() { return }
   if @ends.is_empty() { @try_implied(@course.skipped, count) }
   @try_implied(@course.spaced, count)
 }
@@ -55,24 +63,23 @@ fn Tracker.try_implied(edit self, rows: [Implied], count: Int) fails Doubt {
     var markers = copy @markers else return
     if implied.is_other_side { markers.turn(@course) }
     if implied.row.side is some(side) { markers.follow([:next_is(side)], @course, @numbers, count) }
-    require_known(markers, count)
+    @require_known(markers, count)
     places = markers.layouts[0].as_met(count)
     walked = @walk_on(implied.row, count, places) else continue
-    if @is_unclear(implied.row, walked) { fail Doubt.which_marker(implied.line) }
+    if @is_unclear(implied.row, walked) { @raise(:which_marker(implied.line)) }
     miss = walked.miss else continue
     @implied_snag = Snag { miss, places, implied_from: implied.line }
   }
 }
 
-// A line that's wrong already stays a mismatch.
+// An implied row that has missed a marker is about to make this one a mismatch.
 fn Tracker.is_unclear(self, row: Row, walked: Walk) -> Bool {
-  is_wrong = @failed_in is not none or @implied_snag is not none
-  not (is_wrong or @takes_nearer) and walked.may_mean_another_marker(row.steps)
+  not @takes_nearer and @implied_snag is none and walked.may_mean_another_marker(row.steps)
 }
 
-fn require_known(markers: Markers, count: Int) {
-  if markers.loss is some(loss) { fail Doubt.lost(loss) }
-  if not markers.are_met_alike(count) { fail Doubt.unknown_side }
+fn Tracker.require_known(self, markers: Markers, count: Int) fails Doubt {
+  if markers.loss is some(loss) { @raise(:lost(loss)) }
+  if not markers.are_met_alike(count) { @raise(:unknown_side) }
 }
 
 // What's said of the row is what a knitter would find, by its count and among its markers.
@@ -105,7 +112,7 @@ pub fn Tracker.work(edit self, row: Row, count: Int) -> Worked? fails Doubt {
 
   if @course.is_unordered { markers.follow([:some_rows], @course, @numbers, count) }
   if row.side is some(side) { markers.prefer(side) }
-  if row.needs_markers and @failed_in is none { require_known(markers, count) }
+  if row.needs_markers { @require_known(markers, count) }
   var worked = try if row.is_even() {
     row.work(@numbers, count)
   } else {
@@ -128,32 +135,57 @@ fn Tracker.walk_along(edit self, row: Row, count: Int, edit markers: Markers) ->
 
   // If this row sets the layouts apart, the first is shown, and has them in the row's order.
   if markers.are_placed_alike() { markers.layouts.sort_by(layout => layout.is_reversed) }
-  places = markers.layouts[0].as_met(count)
-  walked = try @walk_on(row, count, places)
-  var worked = try if row.goes_to_marker { walked.worked() } else { row.work(@numbers, count) }
+  walked = try @walk_on(row, count, markers.layouts[0].as_met(count))
+  counted = try if row.goes_to_marker { walked.worked() } else { row.work(@numbers, count) }
+  @raise_doubts(row, walked, counted)
+  worked = try judged(row, walked, counted)
+  has_moved = try @move_markers(row, walked, worked, edit markers)
+  if has_moved { @has_moved = true }
+  worked
+}
 
-  // A row that doesn't add up is wrong wherever its markers are.
-  is_plainly_wrong = not row.goes_to_marker and not worked.is_exact()
-  if walked.is_in_doubt and not is_plainly_wrong and @failed_in is none {
-    fail Doubt.lost(loss_by(walked.blur() else panic("only a blur raises a doubt"), @course))
+// A row that doesn't add up is wrong wherever its markers are.
+fn is_plainly_wrong(row: Row, counted: Worked) -> Bool {
+  not row.goes_to_marker and not counted.is_exact()
+}
+
+fn Tracker.raise_doubts(self, row: Row, walked: Walk, counted: Worked) fails Doubt {
+  if walked.is_in_doubt and not is_plainly_wrong(row, counted) {
+    @raise(:lost(loss_by(walked.blur() else panic("only a blur raises a doubt"), @course)))
   }
 
-  if @is_unclear(row, walked) { fail Doubt.which_marker(none) }
-  if walked.miss is some(miss) and not (walked.is_in_doubt and is_plainly_wrong) {
-    worked.snag = Snag { miss, places }
+  if @is_unclear(row, walked) { @raise(:which_marker(none)) }
+}
+
+// Adds to a row's count how it met its markers. It's never passed unless its sum and its walk
+// agree.
+fn judged(row: Row, walked: Walk, take counted: Worked) -> Worked? {
+  if walked.miss is some(miss) and not (walked.is_in_doubt and is_plainly_wrong(row, counted)) {
+    counted.snag = Snag { miss, places: walked.start.places }
   }
 
-  // A row is never passed unless its sum and its walk agree.
-  after = worked.after()
   if row.needs_markers or row.goes_to_marker {
-    if worked.fits() and walked.makes_exactly() != after { return none }
-    worked.start = Start { count, places, is_round: @course.is_round }
+    if counted.fits() and walked.makes_exactly() != counted.after() { return none }
+    counted.start = walked.start
   }
 
-  var layouts = List<Layout>(), blur = walked.blur(), has_moved = @has_moved
+  counted
+}
+
+// Leaves each layout as the row would, and says whether any marker has moved. Returns none if the
+// row would never end on one of them.
+fn Tracker.move_markers(
+  self,
+  row: Row,
+  walked: Walk,
+  worked: Worked,
+  edit markers: Markers,
+) -> Bool? {
+  (count, after) = (walked.start.count, worked.after())
+  var layouts = List<Layout>(), blur = walked.blur(), has_moved = false
   for layout in markers.layouts {
     met = layout.as_met(count)
-    left = if met == places {
+    left = if met == walked.start.places {
       walked.places_after(after)
     } else {
       other = try @walk_on(row, count, met)
@@ -166,13 +198,12 @@ fn Tracker.walk_along(edit self, row: Row, count: Int, edit markers: Markers) ->
   }
 
   if walked.has_removed_all() { markers.loss = none }
-  @has_moved = has_moved
   if markers.loss is none { markers.set_layouts(layouts) }
-  if blur is some(cause) and @failed_in is none and (worked.fits() or not row.needs_markers) {
+  if blur is some(cause) and not @is_guessing() and (worked.fits() or not row.needs_markers) {
     markers.lose(loss_by(cause, @course))
   }
 
-  worked
+  has_moved
 }
 
 fn Tracker.walk_on(self, row: Row, count: Int, places: [Int]) -> Walk? {
@@ -200,6 +231,9 @@ pub fn Tracker.may_stop(self, rounds_left: Int?) -> Bool {
 pub fn Tracker.blur_by_length(edit self, needs_markers: Bool) fails Doubt {
   if not @has_moved { return }
   loss = Loss { line: @course.line, cause: :to_length }
+
+  // This isn't left to `raise`, since only the first round is sure to be worked. A row that fails
+  // in a later one doesn't make the line wrong.
   if needs_markers and not @is_in_cycle() and @failed_in != 0 { fail Doubt.lost(loss) }
   if edit @markers is some(markers) and markers.has_any() { markers.lose(loss) }
 }
