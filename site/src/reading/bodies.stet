@@ -48,9 +48,9 @@ pub fn BodyReader.read(
   }
 
   plain_work = asides.work_beside(stitches, body)
-  var work = @work(stitches, label, removals)
+  var (work, has_met_removal) = @work(stitches, label, removals)
   @add_cues(edit work.course, body, stitches, label)
-  passing.remove_in_rest(edit work, removals, stitches)
+  passing.remove_in_rest(edit work, removals, stitches, has_met_removal)
   if not plain_work.all(asides.is_whole_rows) and work.rows.any(may_be_unfinished) {
     fail body.unclear_rest("If the plain work is part of this row, say how far it goes.")
   }
@@ -82,7 +82,7 @@ pub fn BodyReader.is_meant_as_cast_on(self, body: Cursor) -> Bool {
   var words = asides.without_asides(body)
   work = {
     _ = totals.cut_totals(edit words)
-    @work(words, none, [])
+    @work(words, none, []).0
   } catch _ {
     verb = body.find_word(vocabulary.cast_on_opening) else return true
     return not signs.has_stitches(body.up_to(verb), @definitions)
@@ -115,30 +115,31 @@ fn BodyReader.add_cues(
   }
 }
 
-fn BodyReader.work(self, body: Cursor, label: RowLabel?, removals: [Removal]) -> Work {
+// Also says whether one of the removals covers stitches that the line spells out.
+fn BodyReader.work(self, body: Cursor, label: RowLabel?, removals: [Removal]) -> (Work, Bool) {
   if body.without_last(",").tokens.size < body.tokens.size {
     fail body.unclear_rest("It breaks off in the middle. {join_them}")
   }
 
   var cursor = copy body
   asides.skip_lead_in(edit cursor)
-  row_count = label?.row_count else 1
-  if cursor.is_done() or is_plain_rows(cursor) {
-    if label is none { return Work { rows: [] } }
-    return Work {
-      rows: [
-        Row {
-          parts: [steps.plain_to_end(body.line)],
-          steps: [steps.plain_stitches(steps.to_the_end)],
-        },
-      ],
-      rounds: :times(Amount { plus: row_count }),
-    }
-  }
+  if cursor.is_done() or is_plain_rows(cursor) { return (plain_rows(label, body.line), false) }
+  if repeats.read_repeat(cursor, label, @history) is some(work) { return (work, false) }
+  if shaping.read_shaping(cursor) is some(work) { return (as_labelled(work, label, body), false) }
+  (row, has_met_removal) = steps.read_row_removing(cursor, @definitions, removals)
+  (as_labelled(Work { rows: [row] }, label, body), has_met_removal)
+}
 
-  if repeats.read_repeat(cursor, label, @history) is some(work) { return work }
-  work = shaping.read_shaping(cursor)
-    else Work { rows: [steps.read_row(cursor, @definitions, removals)] }
+// Plain work only has rows of its own if it has a label.
+fn plain_rows(label: RowLabel?, line: Size) -> Work {
+  row_count = label?.row_count else return Work { rows: [] }
+  row = Row([steps.plain_to_end(line)], [steps.plain_stitches(steps.to_the_end)])
+  Work { rows: [row], rounds: :times(Amount { plus: row_count }) }
+}
+
+// Works it once for each of the label's rows.
+fn as_labelled(take work: Work, label: RowLabel?, body: Cursor) -> Work {
+  row_count = label?.row_count else 1
   if row_count == 1 { return work }
   if work.rounds != :times(rows.one) {
     fail body.unclear_rest("It’s repeated by its label and by its words.")

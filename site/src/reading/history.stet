@@ -38,8 +38,10 @@ pub fn History.record(edit self, line: Size, label: RowLabel, work: Work, has_pl
 
   @numbering.assign(label, first else return, work.rows.size)
   for row in work.rows {
-    side = if label.row_count == 1 { label.side } else { none }
-    @rows.push(Row { ..row, repeated_from: row.repeated_from + [line], side })
+    var recorded = copy row
+    recorded.repeated_from.push(line)
+    recorded.side = if label.row_count == 1 { label.side } else { none }
+    @rows.push(recorded)
   }
 }
 

@@ -67,18 +67,21 @@ pub fn removing(step: Step) -> Step {
   }
 }
 
-// Applies the removals that weren't about stitches which the line spells out.
-pub fn remove_in_rest(edit work: Work, removals: [Removal], stitches: Cursor) {
+// Applies the removals that weren't about stitches which the line spells out. If one was, then the
+// row `has_met_removal`, and is left as it was read.
+pub fn remove_in_rest(
+  edit work: Work,
+  removals: [Removal],
+  stitches: Cursor,
+  has_met_removal: Bool,
+) {
   for removal in removals {
     if removal.to < stitches.at {
       work.course.before.push(:no_markers)
     } else if work.rows.is_empty() or stitches.is_done() or removal.to > stitches.tokens.size + 1 {
       work.course.after.push(:no_markers)
-    } else {
-      for edit row in work.rows {
-        if row.removes_markers and row.repeated_from.is_empty() { continue }
-        (row.steps, row.removes_markers) = (row.steps.map(removing), true)
-      }
+    } else if not has_met_removal {
+      work.rows = work.rows.map(row => row.with_steps(row.steps.map(removing)))
     }
   }
 }

@@ -18,6 +18,7 @@ test after {
   "Rnd 2: K15, then removing markers, k to end."              => "10|20"
   "Rnd 2: K to m, sm, k5, pm, k to end, removing markers."    => "10|5|15"
   "Rnd 2: K15, removing markers, k to m, rm, k to end."       => "30"
+  "Rnd 2: K5, slipping markers, pm, removing markers, k25."   => "5|5|10|10"
   "Rnd 2: K5, pm, k25. Work 1 rnd even, removing markers."    => "30"
   "Work 1 rnd even, removing markers. K5, pm, k25."           => "5|25"
   "Rnd 2: Work even, removing markers."                       => "30"

@@ -63,7 +63,7 @@ fn row_with(take terms: List<Term>, take order: List<Step>, cursor: Cursor, star
     Part { span: cursor.span_from(start), terms },
     steps.plain_to_end(cursor.line),
   ]
-  Row { parts, steps: order }
+  Row(parts, order)
 }
 
 // Reads "of next row", "every 6th row 8 times" or "of next row, then every 6th row 7 more times".

@@ -38,24 +38,23 @@ data Reader {
   cursor: Cursor,
   definitions: [Definition],
   removals: [Removal],
-  changes_markers: Bool = false,
-  removes_markers: Bool = false,
-  needs_markers: Bool = false,
-  goes_to_marker: Bool = false,
+  has_met_removal: Bool = false,
 }
 
 // Reads all that's left of the cursor's tokens.
-pub fn read_row(cursor: Cursor, definitions: [Definition], removals: [Removal] = []) -> Row {
+pub fn read_row(cursor: Cursor, definitions: [Definition]) -> Row {
+  read_row_removing(cursor, definitions, []).0
+}
+
+// Also says whether a removal covers any of it. The steps can't show that if it's only an "sm".
+pub fn read_row_removing(
+  cursor: Cursor,
+  definitions: [Definition],
+  removals: [Removal],
+) -> (Row, Bool) {
   var reader = Reader { cursor, definitions, removals }
   (parts, steps) = reader.parts()
-  Row {
-    parts,
-    steps,
-    changes_markers: reader.changes_markers,
-    removes_markers: reader.removes_markers,
-    needs_markers: reader.needs_markers,
-    goes_to_marker: reader.goes_to_marker,
-  }
+  (Row(parts, steps), reader.has_met_removal)
 }
 
 // Whether the terms are just one knit, purl or the like, which fits any count.
@@ -203,16 +202,9 @@ pub fn read_repeats(edit cursor: Cursor) -> Repeats? {
 // Reads "to m" or "to 2 sts before m", and returns how many stitches that leaves.
 fn Reader.way_to_marker(edit self) -> Amount? {
   marker = "the? next? m|marker"
-  leave = if @cursor.eat("to before? {marker}") {
-    Amount {}
-  } else if @cursor.eat("to|until the? last? st|stitch before {marker}") {
-    one
-  } else {
-    try @cursor.amount_in("to|until the? last? # {sts}? rem|remain|remains? before {marker}")
-  }
-
-  (@needs_markers, @goes_to_marker) = (true, true)
-  leave
+  if @cursor.eat("to before? {marker}") { return Amount {} }
+  if @cursor.eat("to|until the? last? st|stitch before {marker}") { return one }
+  @cursor.amount_in("to|until the? last? # {sts}? rem|remain|remains? before {marker}")
 }
 
 fn Reader.item(edit self, depth: Int) -> Item fails Problem {
@@ -240,7 +232,7 @@ fn Reader.item(edit self, depth: Int) -> Item fails Problem {
 // `start` is the stitch's first token.
 fn Reader.as_passing(edit self, take item: Item, start: Size) -> Item {
   if not @removals.any(removal => removal.from <= start < removal.to) { return item }
-  @removes_markers = true
+  @has_met_removal = true
   Item { ..item, steps: item.steps.map(passing.removing) }
 }
 
@@ -321,8 +313,6 @@ fn Reader.named_stitch(edit self) -> Item? {
 
   for (action, phrases) in glossary.marker_actions {
     if @cursor.eat_any(phrases) {
-      if action is not :slip { @changes_markers = true }
-      if action is not :place { @needs_markers = true }
       return Item { terms: [Term { uses: 0, makes: 0 }], steps: [:marker(action)], form: :whole }
     }
   }

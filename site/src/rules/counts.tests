@@ -8,7 +8,7 @@ fn decrease() -> Row {
   span = Span { line: 0, start: 0, end: 0 }
   k2tog = Part { span, terms: [Term { uses: 2, makes: 1 }] }
   rest = Part { span, terms: [Term { uses: 1, makes: 1 }], extent: :until(Amount {}, 0) }
-  Row { parts: [k2tog, rest] }
+  Row([k2tog, rest], [])
 }
 
 fn after_ten(take work: Work, printed: Count) -> Check {

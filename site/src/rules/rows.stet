@@ -55,18 +55,47 @@ pub data Part { span: Span, terms: List<Term>, extent: Extent = :times(one) }
 
 // `repeated_from` has the lines above that the row was taken from. After "Row 3: As Row 1", the row
 // in "Rep Row 3" is from them both. `side` is from the label that it had there.
-pub data Row {
-  parts: List<Part>,
-  steps: List<Step> = [],
+//
+// The four flags say nothing that `steps` doesn't, and only Row.new sets them. They're stored since
+// the search for a repair asks them of each row again for every number that it tries.
+pub type Row {
+  pub readonly parts: List<Part>,
+  pub readonly steps: List<Step>,
   // Whether it has "pm" or "rm".
-  changes_markers: Bool = false,
+  pub readonly changes_markers: Bool,
   // Whether any of it is worked "removing markers".
-  removes_markers: Bool = false,
+  pub readonly removes_markers: Bool,
   // Whether it slips, removes or goes to a marker.
-  needs_markers: Bool = false,
-  goes_to_marker: Bool = false,
-  repeated_from: List<Size> = [],
-  side: Side? = none,
+  pub readonly needs_markers: Bool,
+  pub readonly goes_to_marker: Bool,
+  pub repeated_from: List<Size> = [],
+  pub side: Side? = none,
+}
+
+pub fn Row.new(take parts: List<Part>, take steps: List<Step>) -> Row {
+  goes_to_marker =
+    has_step(steps, step => step is :stitches(_, :to_marker(_, _)) | :repeat(_, :to_marker(_, _)))
+  Row {
+    parts,
+    changes_markers: has_step(steps, step => step is :marker(:place | :remove)),
+    removes_markers: has_step(
+      steps,
+      step => step is :stitches(stitch, _) and stitch.removes_markers,
+    ),
+    needs_markers: goes_to_marker or has_step(steps, step => step is :marker(:slip | :remove)),
+    goes_to_marker,
+    steps,
+  }
+}
+
+// The same row, with other steps.
+pub fn Row.with_steps(self, take steps: List<Step>) -> Row {
+  Row { ..Row(@parts, steps), repeated_from: @repeated_from, side: @side }
+}
+
+// It looks inside repeats too.
+fn has_step(steps: [Step], is_wanted: fn(Step) -> Bool) -> Bool {
+  steps.any(step => is_wanted(step) or (step is :repeat(inner, _) and has_step(inner, is_wanted)))
 }
 
 // Whether it only works one stitch into each, and pays the markers no heed.

@@ -12,7 +12,7 @@ fn to_last(leave: Int, take terms: List<Term>) -> Part {
 
 // Returns what the row uses, the count after it and whether it's exact.
 fn summary(take parts: List<Part>, available: Int) -> (Int, Int, Bool)? {
-  worked = try Row { parts }.work([], available)
+  worked = try Row(parts, []).work([], available)
   (worked.uses(), worked.after(), worked.is_exact())
 }
 
