@@ -8,7 +8,7 @@ import ./lines { LineReader }
 import ./sizes
 import ./tokens { Token }
 import ./vouching { Vouch }
-import ./ways { Sign }
+import ./ways { Hint }
 import ./written { is_as_printed }
 
 // `section` is the headings that the line is under, as in "Back, Armholes". `heading` is empty
@@ -94,7 +94,7 @@ fn read_lines(
   }
 
   var reader = LineReader(definitions, sizes.size_phrases(texts))
-  var found = List<Line>(), instructions = List<Instruction>(), signs = List<Sign>()
+  var found = List<Line>(), instructions = List<Instruction>(), hints = List<Hint>()
   for line, text in texts {
     cursor = Cursor { tokens: all_tokens[line], figures, size_count, line }
     reading = reader.read(text, cursor, is_vouched: vouched.has(line))
@@ -108,11 +108,11 @@ fn read_lines(
       vouch: reading.vouch,
     })
 
-    signs.push(ways.sign_of(cursor, reading.instruction, is_read: reading.vouch is not :given))
+    hints.push(ways.hint_in(cursor, reading.instruction, is_read: reading.vouch is not :given))
     instructions.push(reading.instruction)
   }
 
-  ways.settle(edit instructions, signs)
+  ways.settle(edit instructions, hints)
   find_pieces_with_markers(edit instructions)
   (found, instructions)
 }

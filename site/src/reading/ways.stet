@@ -10,8 +10,8 @@ const start_marker = "pm|marker for|at the? beg|beginning|start|end of the? {sin
 // and one on a named `side` can't be.
 pub type Name = unsaid | round | row | row_around | row_on_side
 
-// A line that `joins` does so after its own rows.
-pub data Sign { name: Name = :unsaid, joins: Bool = false }
+// What a line says about which way it's worked. One that `joins` does so after its own rows.
+pub data Hint { name: Name = :unsaid, joins: Bool = false }
 
 // A piece is `joined` until it calls a round by that name, and till then a "row" is a round too.
 type Way = unknown | flat | joined | in_rounds
@@ -27,8 +27,8 @@ table next_way(way: Way, name: Name) -> Way {
 }
 
 // In words that aren't read, "around" may have nothing to do with a round.
-pub fn sign_of(line: Cursor, instruction: Instruction, is_read: Bool) -> Sign {
-  if instruction is :note | :unread { return Sign {} }
+pub fn hint_in(line: Cursor, instruction: Instruction, is_read: Bool) -> Hint {
+  if instruction is :note | :unread { return Hint {} }
   joins = line.has("in the? round")
     or line.has("bor")
     or line.has(start_marker)
@@ -53,12 +53,12 @@ pub fn sign_of(line: Cursor, instruction: Instruction, is_read: Bool) -> Sign {
     :unsaid
   }
 
-  Sign { name, joins }
+  Hint { name, joins }
 }
 
 // Gives each line's course its way. A line that doesn't say goes on as the one before it, or at the
 // start of a piece as the first that does say. A piece that never says is flat.
-pub fn settle(edit instructions: List<Instruction>, signs: [Sign]) {
+pub fn settle(edit instructions: List<Instruction>, hints: [Hint]) {
   claim instructions.size == old instructions.size
   claim every line, was in old instructions {
     if works_no_row(was) { works_no_row(instructions[line]) }
@@ -69,12 +69,12 @@ pub fn settle(edit instructions: List<Instruction>, signs: [Sign]) {
     is_cast_on = instructions[line].as_cast_on() is not none
     if is_cast_on { way = :unknown }
     has_rows = instructions[line] is :work(work) and not work.rows.is_empty()
-    way = next_way(way, signs[line].name)
-    if signs[line].joins and not has_rows { way = joined(way) }
+    way = next_way(way, hints[line].name)
+    if hints[line].joins and not has_rows { way = joined(way) }
     is_round = if way is not :unknown {
       way is not :flat
     } else if is_cast_on {
-      begins_in_round(instructions, signs, line)
+      begins_in_round(instructions, hints, line)
     } else {
       was_round
     }
@@ -87,7 +87,7 @@ pub fn settle(edit instructions: List<Instruction>, signs: [Sign]) {
     }
 
     if instructions[line] is not :note { was_round = is_round }
-    if signs[line].joins { way = joined(way) }
+    if hints[line].joins { way = joined(way) }
   }
 }
 
@@ -95,12 +95,12 @@ fn joined(way: Way) -> Way {
   if way is :in_rounds { way } else { :joined }
 }
 
-fn begins_in_round(instructions: [Instruction], signs: [Sign], cast_on: Size) -> Bool {
+fn begins_in_round(instructions: [Instruction], hints: [Hint], cast_on: Size) -> Bool {
   for line in cast_on + 1..instructions.size {
     if instructions[line].as_cast_on() is not none { break }
-    way = next_way(:unknown, signs[line].name)
+    way = next_way(:unknown, hints[line].name)
     if way is not :unknown { return way is not :flat }
-    if signs[line].joins { return true }
+    if hints[line].joins { return true }
   }
 
   false

@@ -17,7 +17,7 @@ pub type Fault =
 // A change to the figure that starts at a byte of a line.
 pub data Correction { line: Size, start: Size, from: Count, to: Count }
 
-// `vouched` is "Count stays the same".
+// `left` is "Leave as printed" or "Leave unchecked", and `vouched` is "Count stays the same".
 pub type Decision = repaired(List<Correction>) | reworded(Text) | asked(Text) | left | vouched
 
 // A line that can't be read is one query for all sizes, and has none. `available` is the count that
@@ -45,8 +45,8 @@ pub spec fn vouchings(verdicts: [Verdict]) -> [Verdict] {
   verdicts.filter(verdict => verdict.decision is :vouched)
 }
 
-// A new question or stet replaces an earlier one on the same fault and count, and a new wording
-// replaces all that was decided about the old.
+// A new question or "Leave as printed" replaces an earlier one on the same fault and count, and a
+// new wording replaces all that was decided about the old.
 pub fn Job.decide(edit self, take verdict: Verdict) {
   // A repair goes on top of those already made, and disturbs none of them.
   claim if verdict.decision is :repaired(_) {

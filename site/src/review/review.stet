@@ -63,7 +63,7 @@ pub type Review {
   // Nothing else is in it, and nothing is a query twice.
   claim every query in @queries { is_real(query, @checks) }
   claim has_no_spot_twice(@queries)
-  // A query is only closed by a stet on that very fault, or a question on that fault and count.
+  // A query is only closed by leaving that very fault, or by a question on that fault and count.
   claim every query in @queries {
     if query.answer is some(answer) { is_answer(answer.verdict, query) }
   }

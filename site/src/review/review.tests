@@ -51,7 +51,7 @@ test "a line that's left or asked about stays unchecked" {
   expect review(job).statuses[0][4..] == [:unread, :unchecked(4), :unchecked(4)]
 }
 
-test "a stet lapses when the numbers that it was about have changed" {
+test "“Leave as printed” lapses when the numbers that it was about have changed" {
   var job = Job { text: "CO 9\n*k2; rep from *\nk2tog, k to end (50 sts)" }
   settle(edit job, 1, :left)
   expect queue_of(job) == ["2 One size", "3 One size settled"]
@@ -146,7 +146,7 @@ test "an open query has her last question, and each is back in force with its ow
   expect review(job).queries[0].answer?.verdict.decision == :asked("From 40?")
 }
 
-test "a stet stands while its fault does, whatever the count" {
+test "“Leave as printed” stands while its fault does, whatever the count" {
   var job = Job { text: "CO 40\nKnit (39 sts)\nk2tog, k to end (2 sts dec'd)" }
   settle(edit job, 1, :left)
   found = review(job)
