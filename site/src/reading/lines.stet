@@ -33,6 +33,8 @@ pub data Reading {
   // What the editor would call it, such as "Row 3", and any heading that it gives.
   name: Text = "",
   heading: Text = "",
+  // Whether a count that it starts is called a pick-up, and not a cast-on.
+  is_pick_up: Bool = false,
   // The break that it makes between instructions.
   gap: Gap = :unbroken,
   details: Details = Details {},
@@ -141,7 +143,13 @@ fn LineReader.instruction(self, text: Str, whole: Cursor, edit reading: Reading)
   label = labels.cut_label(edit body) else return @unlabeled(whole, edit reading)
   if @is_labelled_note(label, body) { return :note }
   words = unicode.trim(text[..label.span_from(label.tokens.size).end])
-  if label.has(row_word) { reading.name = unicode.trim(words.cut('(').0) }
+  if label.has(row_word) {
+    reading.name = unicode.trim(words.cut('(').0)
+
+    // A row is what its designer calls it, as in "Pick-up (RS row):", whatever its verb is.
+    reading.is_pick_up = reading.name == "Pick-up"
+  }
+
   if labels.read_row_label(label) is some(rows) {
     @refuse_some_sizes(label)
     if body.is_done() {
@@ -210,7 +218,8 @@ fn LineReader.unlabeled(self, body: Cursor, edit reading: Reading) -> Instructio
   if read_cast_on(body) is some(start) {
     instruction =
       @progress.start_of(start, reading.gap) else fail body.unclear_rest(may_add_stitches)
-    reading.name = if body.has(vocabulary.pick_up) { "Pick-up" } else { "Cast-on" }
+    reading.is_pick_up = body.has(vocabulary.pick_up)
+    reading.name = if reading.is_pick_up { "Pick-up" } else { "Cast-on" }
     return instruction
   }
 

@@ -18,6 +18,7 @@ pub data Line {
   name: Text,
   section: Text,
   heading: Text,
+  is_pick_up: Bool,
   problem: Problem?,
   vouch: Vouch,
 }
@@ -104,6 +105,7 @@ fn read_lines(
       name: if reading.name.is_empty() { "Line {line + 1}" } else { reading.name },
       section,
       heading: if reading.instruction is :note { reading.heading } else { "" },
+      is_pick_up: reading.is_pick_up,
       problem: reading.problem,
       vouch: reading.vouch,
     })

@@ -39,12 +39,31 @@ pub fn sections(review: Review, job: Job) -> List<Section> {
     }
   }
 
+  asked = Section { title: "Questions for you", items: questions(review) }
+  left = Section { title: "Left as printed", items: findings(review, :left) }
+  unsettled = Section { title: "Not settled yet", items: findings(review, none) }
+  unchecked = Section { title: "Not checked", items: unchecked_lines(review) }
+
+  // This shows the prover which section has each query.
+  prove every query in review.queries {
+    section = if query.fault is :unread {
+      unchecked
+    } else if query.answer is some(answer) {
+      if answer.verdict.decision is :left { left } else { asked }
+    } else {
+      unsettled
+    }
+
+    section.title == section_for(query)
+      and any item in section.items { reports(item, review, query) }
+  }
+
   all: List<Section> = [
-    Section { title: "Questions for you", items: questions(review) },
+    asked,
     Section { title: "Corrections I’ve made", items: corrections(review, job) },
-    Section { title: "Left as printed", items: findings(review, :left) },
-    Section { title: "Not settled yet", items: findings(review, none) },
-    Section { title: "Not checked", items: unchecked_lines(review) },
+    left,
+    unsettled,
+    unchecked,
     Section { title: "Taken to leave the count alone", items: vouched_lines(review) },
     Section {
       title: "Stitches as I’ve counted them",
@@ -54,19 +73,6 @@ pub fn sections(review: Review, job: Job) -> List<Section> {
       }),
     },
   ]
-
-  prove every query in review.queries {
-    at = if query.fault is :unread {
-      4
-    } else if query.answer is some(answer) {
-      if answer.verdict.decision is :left { 2 } else { 0 }
-    } else {
-      3
-    }
-
-    all[at].title == section_for(query)
-      and any item in all[at].items { reports(item, review, query) }
-  }
 
   all.filter(section => not section.items.is_empty())
 }

@@ -179,7 +179,7 @@ pub fn repair_title(review: Review, repair: Repair) -> Text {
   (stitch, unit) = words_around(review.lines[span.line].text, span)
   twin = if others == 0 { "" } else { ", and another {from} to match" }
   match repair.target {
-    :cast_on if review.lines[span.line].name == "Pick-up" => "Pick up {to} instead of {from}{twin}"
+    :cast_on if review.lines[span.line].is_pick_up => "Pick up {to} instead of {from}{twin}"
     :cast_on => "Cast on {to} instead of {from}{twin}"
     :total if others == 0 => "Print {to} instead of {from}"
     :total =>

@@ -14,8 +14,10 @@ type Purpose = paste | revise
 // `source` is the text that the draft began as. Escape keeps a draft, and Cancel throws it away.
 data Draft { purpose: Purpose, source: Text, text: Text }
 
+// Pasting and editing each keep a draft of their own, so that opening one doesn't lose the other's.
+// The dialog only ever shows `draft`, so `open` swaps the two when the purpose changes.
 var draft = Draft { purpose: :paste, source: "", text: "" }
-var other_draft = Draft { purpose: :revise, source: "", text: "" }
+var waiting_draft = Draft { purpose: :revise, source: "", text: "" }
 var is_open = false
 
 const example =
@@ -26,7 +28,7 @@ pub fn paste_new() { open(:paste, "") }
 pub fn edit_text() { open(:revise, desk.job.text) }
 
 fn open(purpose: Purpose, source: Str) {
-  if @draft.purpose != purpose { (@draft, @other_draft) = (@other_draft, @draft) }
+  if @draft.purpose != purpose { (@draft, @waiting_draft) = (@waiting_draft, @draft) }
   if @draft.source != source { @draft = Draft { purpose, source, text: source } }
   @is_open = true
 }
