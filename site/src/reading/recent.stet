@@ -1,6 +1,6 @@
 // The order in which a piece's rows were worked, for "the last 2 rows" and "every 4th row".
 import ../rules/markers { Cue }
-import ../rules/rows { Span }
+import ../rules/rows { Row, Span }
 import ../rules/work { Work }
 import ./labels { RowLabel }
 
@@ -47,28 +47,47 @@ fn implies_rows(cues: [Cue]) -> Bool {
   cues.any(cue => cue is :rows(_) | :some_rows | :numbered(_, true))
 }
 
-fn Recent.last_barrier(self) -> Size? {
-  @events.find_last_where(event => event is :barrier | :vouched(_))
-}
-
 // The positions of "the last 2 rows".
 pub fn Recent.last(self, count: Int) -> List<Size>? {
-  positions = @events[(@last_barrier() else 0)..].filter_map(event => {
-    if event is :row(position, _) { position } else { none }
-  })
+  var positions = List<Size>()
+  for event in reverse @events {
+    if event is :barrier | :vouched(_) { break }
+    :row(some(position), _) = event else continue
+    positions.push(position)
+    if positions.size == count { return positions.reversed() }
+  }
 
-  if 0 < count <= positions.size { positions[positions.size - count..] } else { none }
+  none
 }
 
 // The line that "the last 2 rows" can't reach back past, if that was vouched for.
 pub fn Recent.vouched_line(self) -> Size? {
-  if @events[try @last_barrier()] is :vouched(line) { line } else { none }
+  barrier = try @events.last_where(event => event is :barrier | :vouched(_))
+  if barrier is :vouched(line) { line } else { none }
 }
 
-// Where each of the latest rows is written, as far back as no other may be implied between them.
-pub fn Recent.unbroken(self) -> List<Span> {
-  gap = @events.find_last_where(event => event is :gap | :vouched(_)) else 0
-  @events[gap..].filter_map(event => if event is :row(_, span) { span } else { none })
+// Counts the latest rows, back to the first that `is_enough`. Returns none if a gap comes before.
+fn Recent.count_back(self, is_enough: fn(Span, Int) -> Bool) -> Int? {
+  var count = 0
+  for event in reverse @events {
+    if event is :gap | :vouched(_) { break }
+    :row(_, some(span)) = event else continue
+    count += 1
+    if is_enough(span, count) { return count }
+  }
+
+  none
+}
+
+// How many rows have been worked since this one, if that's known.
+pub fn Recent.rows_since(self, row: Row) -> Int? {
+  written = (try row.parts.first()).span
+  (try @count_back((span, _) => span == written)) - 1
+}
+
+// Whether no row may be implied between any of the last `count`.
+pub fn Recent.are_unbroken(self, count: Int) -> Bool {
+  @count_back((_, found) => found == count) is not none
 }
 
 pub fn Recent.has_unread(self) -> Bool { @events.any(event => event is :unread) }

@@ -34,7 +34,7 @@ pub fn read_repeat(body: Cursor, label: RowLabel?, history: History) -> Work? {
   }
 
   course = if has_interval {
-    schedules.at_intervals(interval, rows_since(rows[0], history), is_range)
+    schedules.at_intervals(interval, history.recent.rows_since(rows[0]), is_range)
   } else {
     Course { before, is_unordered: may_have_gaps(rows, body, history) }
   }
@@ -105,13 +105,7 @@ fn may_have_gaps(rows: [Row], body: Cursor, history: History) -> Bool {
     if rows[at].side is not none and rows[at].side == rows[at - 1].side { return true }
   }
 
-  rows.size > history.recent.unbroken().size
-}
-
-// How many rows have been worked since this one.
-fn rows_since(row: Row, history: History) -> Int? {
-  (span, unbroken) = ((try row.parts.first()).span, history.recent.unbroken())
-  unbroken.size - 1 - try unbroken.find_last_where(other => other == span)
+  not history.recent.are_unbroken(rows.size)
 }
 
 // A stated number of rounds has to come to the label's rows in every size. `per_round` has one
