@@ -104,6 +104,7 @@ fn Layout.turned(take self) -> Layout {
 
 // Whether the next row meets the markers at the same places, however the work lies.
 pub fn Markers.are_met_alike(self, count: Int) -> Bool {
+  if @layouts.size == 1 { return true }
   first = @layouts[0].as_met(count)
   @layouts[1..].all(layout => layout.as_met(count) == first)
 }
